@@ -1,0 +1,2 @@
+# warmheap
+A heap in simulated memory that outlasts a processor reset. SPEC.md describes it.
