@@ -1,0 +1,61 @@
+// Simulated memory, which keeps its contents when the processor resets.
+
+// Sizes are stored in 32 bits.
+pub const max_size = 0xffff_ffff
+
+// A position in a memory, or a number of bytes that one could hold.
+pub type Address = Int where 0 <= it <= max_size
+
+// The bytes from start up to, but not including, end.
+pub data Extent { start: Address, end: Address } where start < end
+
+pub fn Extent.size(self) -> Address { @end - @start }
+
+pub type Memory {
+  pub readonly bytes: List<u8>,
+  // How many more bytes can be stored before the reset, if one is scheduled.
+  stores_left: Size? = none,
+  // Whether a scheduled reset has cut a store short.
+  pub readonly was_interrupted: Bool = false,
+} where bytes.size <= max_size
+
+// Returns a memory that's full of zeros.
+pub fn Memory.new(size: Address) -> Memory { Memory { bytes: List.filled(size, u8(0)) } }
+
+// Returns a memory that holds these bytes, such as a saved image, or the noise after a power cut.
+pub fn Memory.of(take bytes: List<u8>) -> Memory {
+  require bytes.size <= max_size
+
+  Memory { bytes }
+}
+
+// Simulates a stray particle.
+pub fn Memory.flip_bit(edit self, at: Address, bit: Int) {
+  require at < @bytes.size, 0 <= bit < 8
+
+  @bytes[at] ^= u8(1) << bit
+}
+
+// Schedules a reset. After this many more bytes have been stored, the memory stops changing, as if
+// the processor had halted there, even in the middle of a call.
+pub fn Memory.interrupt_after(edit self, byte_count: Size) { @stores_left = byte_count }
+
+// Ends the reset, so that stores work again.
+pub fn Memory.restart(edit self) {
+  @stores_left = none
+  @was_interrupted = false
+}
+
+// Stores the bytes in order of address. A reset can come between any two of them.
+pub fn Memory.store(edit self, at: Address, data: [u8]) {
+  require at + data.size <= @bytes.size
+
+  var count = data.size
+  if @stores_left is some(left) {
+    count = min(count, left)
+    @stores_left = left - count
+    if count < data.size { @was_interrupted = true }
+  }
+
+  @bytes[at..at + count].copy_from(data[..count])
+}
