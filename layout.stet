@@ -1,0 +1,237 @@
+// How one block is laid out in memory, and the order in which its bytes have to be stored.
+//
+// Memory is divided into slots of 16 bytes, and a block takes a run of them. Free space has no
+// headers: it's whatever no block covers. Numbers are little-endian, and checksums are CRC-32.
+//
+//   offset  size
+//    0       8    the mark, which says that a block starts here
+//    8       8    the serial number
+//   16       4    the version
+//   20       4    the number of dependencies
+//   24       4    the size of the name
+//   28       4    the size of the contents
+//   32       4    the checksum of the tag
+//   36       4    the checksum of the block's address, and of offsets 8 to 36
+//   40       4    the checksum of the contents
+//   44       4    the seal, which is zero during an update
+//   48            the tag: each dependency's serial number, and then the name
+//                 the contents, from the start of the next slot
+//
+// The header has a checksum of its own so that its sizes can be trusted before they're followed.
+
+import crc
+import ./memory { Address, Extent, Memory }
+
+pub const slot_size = 16
+pub const header_size = 48
+
+const serial_offset = 8
+const version_offset = 16
+const dependency_count_offset = 20
+const name_size_offset = 24
+const contents_size_offset = 28
+const tag_checksum_offset = 32
+const header_checksum_offset = 36
+const contents_checksum_offset = 40
+const seal_offset = 44
+
+const serial_size = 8
+
+// These bytes aren't UTF-8, so no name has them.
+const mark: u64 = 0x58c1_62fa_3b9d_c0f7
+const seal_word: u32 = 0x5ea1_ed5a
+
+// A word that's this close to the mark is taken for a damaged one. That covers any one wrong byte,
+// and noise comes as close in about one slot in three billion.
+const max_wrong_mark_bits = 8
+
+// Each allocation gets a higher one than any in the memory. Dependencies are stored by serial
+// number, so that a new block can't stand in for a lost one that had the same name.
+pub type Serial = u64
+
+// What a task knows its block by. The version is that of the contents' format.
+pub data Label { name: Text, version: u32 }
+
+pub data Tag { label: Label, depends_on: List<Serial> }
+
+// Where a block is. Its header is at the start of the extent.
+pub data Place { extent: Extent, contents_start: Address, contents_size: Address }
+  where extent.start + header_size <= contents_start
+    and contents_start + contents_size <= extent.end
+
+pub type Damage = bad_header | unsealed | bad_contents
+
+// A damaged block has no tag if the damage was to that.
+pub type Condition = intact(Tag) | damaged(Tag?, Damage)
+
+pub data Found { serial: Serial, place: Place, condition: Condition }
+
+pub type Reading = nothing | bad_header | block(Found)
+
+// Returns how many bytes of memory a block takes.
+pub fn block_size(name_size: Size, dependency_count: Size, contents_size: Size) -> Int {
+  contents_offset(name_size, dependency_count) + contents_size.round_up(slot_size)
+}
+
+fn contents_offset(name_size: Size, dependency_count: Size) -> Int {
+  header_size + (dependency_count * serial_size + name_size).round_up(slot_size)
+}
+
+pub fn Place.contents(self, bytes: [u8]) -> [u8] {
+  require @extent.end <= bytes.size
+
+  bytes[@contents_start..@contents_start + @contents_size]
+}
+
+// Stores a sealed block in an extent of just its size.
+pub fn write_block(
+  edit memory: Memory,
+  extent: Extent,
+  serial: Serial,
+  tag: Tag,
+  contents: [u8],
+) -> Place {
+  require extent.end <= memory.bytes.size
+  require extent.size() == block_size(tag.label.name.size, tag.depends_on.size, contents.size)
+
+  start = extent.start
+  contents_start = start + contents_offset(tag.label.name.size, tag.depends_on.size)
+  header = encode_header(start, serial, tag, contents.size)
+
+  // The mark's first byte is zero until the rest is in place, so no reset leaves half a header.
+  memory.store(start, [0])
+  memory.store(start + 1, header[1..])
+  tag_start = start + header_size
+  for i, dependency in tag.depends_on {
+    memory.store(tag_start + i * serial_size, dependency.le_bytes())
+  }
+
+  memory.store(tag_start + tag.depends_on.size * serial_size, tag.label.name)
+  memory.store(start, header[..1])
+
+  // The contents come after the header, so that a scan steps over them whatever they look like.
+  place = Place { extent, contents_start, contents_size: contents.size }
+  memory.store(contents_start, contents)
+  seal(edit memory, place)
+  place
+}
+
+fn encode_header(
+  at: Address,
+  serial: Serial,
+  tag: Tag,
+  contents_size: Address,
+) -> [u8; header_size] {
+  var tag_checksum = u32(0)
+  for dependency in tag.depends_on {
+    tag_checksum = crc.crc32(tag_checksum, dependency.le_bytes())
+  }
+
+  var header = [u8(0); header_size]
+  header.store_le64(0, mark)
+  header.store_le64(serial_offset, serial)
+  header.store_le32(version_offset, tag.label.version)
+  header.store_le32(dependency_count_offset, u32(tag.depends_on.size))
+  header.store_le32(name_size_offset, u32(tag.label.name.size))
+  header.store_le32(contents_size_offset, u32(contents_size))
+  header.store_le32(tag_checksum_offset, crc.crc32(tag_checksum, tag.label.name))
+  header.store_le32(header_checksum_offset, header_checksum(at, header))
+  header
+}
+
+// Starting from the address keeps a copy of a header from being valid anywhere else.
+fn header_checksum(at: Address, header: [u8]) -> u32 {
+  require header.size == header_size
+
+  crc.crc32(u32(at), header[serial_offset..header_checksum_offset])
+}
+
+// Breaks the seal first, so that a half-finished update is always noticed, whatever its checksum.
+pub fn write_contents(edit memory: Memory, place: Place, offset: Size, data: [u8]) {
+  require place.extent.end <= memory.bytes.size, offset + data.size <= place.contents_size
+
+  memory.store(place.extent.start + seal_offset, u32(0).le_bytes())
+  memory.store(place.contents_start + offset, data)
+}
+
+// A block that's already sealed is left alone, since a new checksum could only hide damage.
+pub fn seal(edit memory: Memory, place: Place) {
+  require place.extent.end <= memory.bytes.size
+
+  start = place.extent.start
+  if memory.bytes.load_le32(start + seal_offset) == seal_word { return }
+  checksum = crc.crc32(0, place.contents(memory.bytes))
+  memory.store(start + contents_checksum_offset, checksum.le_bytes())
+  memory.store(start + seal_offset, seal_word.le_bytes())
+}
+
+// Makes an extent free space. Contents can look like a header, so every mark in it is cleared. The
+// block's own goes last, as it's what hides the others from a scan.
+pub fn erase(edit memory: Memory, extent: Extent) {
+  require extent.end <= memory.bytes.size
+
+  for slot in reverse 0..extent.size() / slot_size {
+    at = extent.start + slot * slot_size
+    if resembles_mark(memory.bytes.load_le64(at)) { memory.store(at, u64(0).le_bytes()) }
+  }
+}
+
+// A first byte of zero means that the header was being stored or erased.
+fn resembles_mark(word: u64) -> Bool {
+  (word ^ mark).count_ones() <= max_wrong_mark_bits and word & 0xff != 0
+}
+
+// Says what starts in a slot. The bytes may be anything.
+pub fn read_slot(bytes: [u8], at: Address) -> Reading {
+  require at + slot_size <= bytes.size <= memory.max_size
+
+  if not resembles_mark(bytes.load_le64(at)) { return :nothing }
+  header = bytes.slice(at, at + header_size) else return :bad_header
+  place = read_place(header, at, bytes.size) else return :bad_header
+  serial = header.load_le64(serial_offset)
+  :block(Found { serial, place, condition: read_condition(bytes, header, place) })
+}
+
+fn read_place(header: [u8], at: Address, memory_size: Address) -> Place? {
+  require header.size == header_size
+
+  if header.load_le64(0) != mark { return none }
+  if header.load_le32(header_checksum_offset) != header_checksum(at, header) { return none }
+
+  name_size = header.load_le32(name_size_offset)
+  dependency_count = header.load_le32(dependency_count_offset)
+  contents_size = header.load_le32(contents_size_offset)
+  end = at + block_size(name_size, dependency_count, contents_size)
+  if end > memory_size { return none }
+
+  contents_start = at + contents_offset(name_size, dependency_count)
+  Place { extent: Extent { start: at, end }, contents_start, contents_size }
+}
+
+fn read_condition(bytes: [u8], header: [u8], place: Place) -> Condition {
+  require header.size == header_size, place.extent.end <= bytes.size
+
+  tag = read_tag(header, bytes[place.extent.start + header_size..place.contents_start])
+    else return :damaged(none, :bad_header)
+
+  if header.load_le32(seal_offset) != seal_word { return :damaged(tag, :unsealed) }
+  if header.load_le32(contents_checksum_offset) != crc.crc32(0, place.contents(bytes)) {
+    return :damaged(tag, :bad_contents)
+  }
+
+  :intact(tag)
+}
+
+fn read_tag(header: [u8], padded: [u8]) -> Tag? {
+  require header.size == header_size
+
+  name_start = Int(header.load_le32(dependency_count_offset)) * serial_size
+  encoded = try padded.slice(0, name_start + header.load_le32(name_size_offset))
+  if header.load_le32(tag_checksum_offset) != crc.crc32(0, encoded) { return none }
+
+  name = try encoded[name_start..].utf8()
+  Tag {
+    label: Label { name, version: header.load_le32(version_offset) },
+    depends_on: encoded[..name_start].load_le64s(serial => serial),
+  }
+}

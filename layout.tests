@@ -1,0 +1,106 @@
+import codec
+
+fn wind() -> Tag {
+  Tag { label: Label { name: "wind", version: 2 }, depends_on: [5] }
+}
+
+fn write_at(edit memory: Memory, start: Address, tag: Tag, contents: [u8]) -> Place {
+  end = start + block_size(tag.label.name.size, tag.depends_on.size, contents.size)
+  write_block(edit memory, Extent { start, end }, 7, tag, contents)
+}
+
+fn condition_at(memory: Memory, at: Address) -> Condition? {
+  if read_slot(memory.bytes, at) is :block(found) { found.condition } else { none }
+}
+
+// A firmware update has to read what the last one stored. The checksums are from Python's zlib.
+test "the format, worked by hand" {
+  var memory = Memory.new(96)
+  _ = write_at(edit memory, 16, wind(), "abc")
+  expect memory.bytes.chunks(slot_size).map(slot => codec.hex(slot)) == [
+    "00000000000000000000000000000000",
+    "f7c09d3bfa62c1580700000000000000",
+    "02000000010000000400000003000000",
+    "9d3a39e3ace95827c24124355aeda15e",
+    "050000000000000077696e6400000000",
+    "61626300000000000000000000000000",
+  ]
+}
+
+test "a block reads back as it was written" (tag: Tag, contents: List<u8>) {
+  var memory = Memory.new(32 + block_size(tag.label.name.size, tag.depends_on.size, contents.size))
+  place = write_at(edit memory, 32, tag, contents)
+  expect read_slot(memory.bytes, 32) == :block(Found { serial: 7, place, condition: :intact(tag) })
+  expect place.contents(memory.bytes) == contents
+}
+
+test "a block is unsealed from a write until the next seal" {
+  var memory = Memory.new(80)
+  place = write_at(edit memory, 0, wind(), "abc")
+  write_contents(edit memory, place, 1, "x")
+  expect condition_at(memory, 0) == :damaged(wind(), :unsealed)
+  seal(edit memory, place)
+  expect condition_at(memory, 0) == :intact(wind()) and place.contents(memory.bytes) == "axc".bytes
+}
+
+test "sealing again doesn't hide damage" {
+  var memory = Memory.new(80)
+  place = write_at(edit memory, 0, wind(), "abc")
+  memory.flip_bit(place.contents_start, 0)
+  seal(edit memory, place)
+  expect condition_at(memory, 0) == :damaged(wind(), :bad_contents)
+}
+
+test "each flipped bit is noticed, apart from those in the padding" {
+  var sound = Memory.new(80)
+  place = write_at(edit sound, 0, wind(), "abc")
+  for at in 0..80 {
+    for bit in 0..8 {
+      var memory = copy sound
+      memory.flip_bit(at, bit)
+      condition: Condition? = match at {
+        0..=39 => none
+        40..=43 | 64..=66 => :damaged(wind(), :bad_contents)
+        44..=47 => :damaged(wind(), :unsealed)
+        48..=59 => :damaged(none, :bad_header)
+        else => :intact(wind())
+      }
+
+      expect read_slot(memory.bytes, 0) == match condition {
+        some(known) => :block(Found { serial: 7, place, condition: known })
+        none => :bad_header
+      }
+    }
+  }
+}
+
+test "a header isn't valid at another address, or if its block runs past the memory" {
+  var memory = Memory.new(160)
+  _ = write_at(edit memory, 0, wind(), "abc")
+  memory.store(80, copy memory.bytes[..80])
+  expect read_slot(memory.bytes, 80) == :bad_header
+  expect read_slot(memory.bytes[..64], 0) == :bad_header
+  expect read_slot(memory.bytes[..16], 0) == :bad_header
+}
+
+test "a write that's cut short leaves nothing, or an unsealed block" {
+  var memory = Memory.of(List.filled(80, u8(0xf7)))
+  memory.interrupt_after(each(0..72))
+  _ = write_at(edit memory, 0, wind(), "abc")
+  expect memory.was_interrupted
+  expect read_slot(memory.bytes, 0) == :nothing
+    or condition_at(memory, 0) == :damaged(wind(), :unsealed)
+}
+
+test "erasing never uncovers contents that look like a block" {
+  var decoy = Memory.new(144)
+  _ = write_at(edit decoy, 64, wind(), "abc")
+  var memory = Memory.new(144)
+  place = write_at(edit memory, 0, wind(), decoy.bytes[64..])
+  expect condition_at(memory, 64) == :intact(wind())
+
+  memory.interrupt_after(each(0..=16))
+  erase(edit memory, place.extent)
+  expect read_slot(memory.bytes, 0) is :block(_) or read_slot(memory.bytes, 64) == :nothing
+  expect memory.was_interrupted or read_slot(memory.bytes, 0) == :nothing
+}
