@@ -1,0 +1,50 @@
+test "a block holds what was written to it" {
+  var heap = WarmHeap.new(256)
+  wind = heap.allocate("wind", 1, "calm")
+  track = heap.allocate("track", 1, "north")
+  heap.write(wind, 1, "ol")
+  heap.write(wind, 3, "d")
+  heap.seal(wind)
+  expect heap.contents(wind) == "cold".bytes and heap.contents(track) == "north".bytes
+}
+
+test "a write has to fit in its block" {
+  var heap = WarmHeap.new(256)
+  wind = heap.allocate("wind", 1, "calm")
+  offset = each(-1, 3, 5, Int.max_value(), Int.min_value())
+  expect heap.write(wind, offset, "xx") fails :out_of_bounds
+  expect heap.contents(wind) == "calm".bytes
+}
+
+test "two blocks can share a name, but not a version too" {
+  var heap = WarmHeap.new(256)
+  _ = heap.allocate("wind", 1, "calm")
+  expect heap.allocate("wind", 1, "gale") fails :label_in_use
+  expect heap.allocate("wind", 2, "gale") succeeds
+}
+
+test "a name and the contents may be empty" {
+  var heap = WarmHeap.new(48)
+  block = heap.allocate("", 0, [])
+  expect heap.contents(block).is_empty() and heap.free_size() == 0
+}
+
+test "freeing makes room, and the old handle doesn't reach the new block" {
+  var heap = WarmHeap.new(90)
+  old_block = heap.allocate("wind", 1, "calm")
+  expect heap.allocate("track", 1, "north") fails :no_room
+  heap.free(old_block)
+  expect heap.free_size() == 80
+
+  new_block = heap.allocate("wind", 1, "gale")
+  expect heap.contents(old_block) fails :not_held
+  expect heap.write(old_block, 0, "x") fails :not_held
+  expect heap.seal(old_block) fails :not_held
+  expect heap.free(old_block) fails :not_held
+  expect heap.contents(new_block) == "gale".bytes
+}
+
+test "serial numbers never start over" {
+  var heap = WarmHeap { ..WarmHeap.new(256), last_serial: u64.max_value() }
+  expect heap.allocate("wind", 1, "calm") fails :out_of_serial_numbers
+}
