@@ -6,17 +6,34 @@ import ./arena { Arena }
 import ./directory { Directory, Entry }
 import ./layout { Serial, Tag }
 import ./memory
+import ./period { Period }
+import ./recovery { Recovered }
 
 pub type Address = memory.Address
 pub type Memory = memory.Memory
 pub type Label = layout.Label
+pub type Damage = layout.Damage
+pub type DamagedBlock = period.DamagedBlock
+pub type Report = period.Report
+pub type Refusal = period.Refusal
 
 // Refers to a block that a task holds. Use it only with the heap that it came from.
 pub type Block { serial: Serial }
 
-pub type WarmHeap { arena: Arena, directory: Directory, last_serial: Serial }
+pub type WarmHeap {
+  arena: Arena,
+  directory: Directory,
+  period: Period?,  // This is none once the claim period is over.
+  last_serial: Serial,
+}
 
-pub type Problem = no_room | label_in_use | not_held | out_of_bounds | out_of_serial_numbers
+pub type Problem =
+  | no_room
+  | label_in_use
+  | not_held
+  | out_of_bounds
+  | out_of_serial_numbers
+  | not_recovering
 
 Problem is Shown {
   fn text(self) -> Text {
@@ -26,13 +43,65 @@ Problem is Shown {
       :not_held => "the block isn't held"
       :out_of_bounds => "the write doesn't fit in the block"
       :out_of_serial_numbers => "the last serial number has been used"
+      :not_recovering => "the claim period is over"
     }
   }
 }
 
 // Returns an empty heap, in a new memory of this many bytes.
 pub fn WarmHeap.new(size: Address) -> WarmHeap {
-  WarmHeap { arena: Arena.new(size), directory: Directory.new(), last_serial: 0 }
+  WarmHeap { arena: Arena.new(size), directory: Directory.new(), period: none, last_serial: 0 }
+}
+
+// Starts the heap after a reset, and opens the claim period. The memory may hold anything, so this
+// suits the first start too.
+pub fn WarmHeap.recover(take memory: Memory) -> WarmHeap {
+  Recovered { arena, directory, period: opened, last_serial } = recovery.recover(memory)
+  WarmHeap { arena, directory, period: opened, last_serial }
+}
+
+pub fn WarmHeap.is_recovering(self) -> Bool { @period is not none }
+
+// Hands back a block that survived the reset. A refusal leaves every block as it was.
+pub fn WarmHeap.reclaim(edit self, name: Str, version: u32) -> Block fails Refusal {
+  edit open = @period else fail :too_late
+  label = Label { name, version }
+  open.note_request(label)
+  serial = @directory.find(label)
+    else fail open.explain_absence(label, other => @directory.is_waiting(other))
+
+  if @directory.entries[serial].is_held { fail :already_held }
+  @directory.entries[serial].is_held = true
+  open.note_kept(label)
+  Block { serial }
+}
+
+// Ends the claim period, and frees every block that nobody holds.
+pub fn WarmHeap.finish_recovery(edit self) -> Report fails Problem {
+  var ended = @period.take() else fail :not_recovering
+  for serial in @directory.waiting() {
+    entry = @directory.remove(serial) else panic("a waiting block is in the directory")
+    @arena.erase(entry.place.extent)
+    ended.note_dropped(entry.tag.label)
+  }
+
+  @arena.erase_wrecks()
+  ended.report
+}
+
+// Simulates a reset, which leaves nothing but the memory.
+pub fn WarmHeap.reset(take self) -> Memory {
+  var surviving = @arena.memory
+  surviving.restart()
+  surviving
+}
+
+pub fn WarmHeap.memory(self) -> read Memory { @arena.memory }
+
+// Has the next reset take effect after this many more bytes have been stored, even in the middle of
+// a call. Calls still return after that, but change nothing in the memory.
+pub fn WarmHeap.interrupt_after(edit self, byte_count: Size) {
+  @arena.memory.interrupt_after(byte_count)
 }
 
 // The bytes that are free, which may be in several gaps.
@@ -45,13 +114,15 @@ pub fn WarmHeap.allocate(edit self, name: Str, version: u32, contents: [u8]) -> 
   if @directory.find(tag.label) is not none { fail :label_in_use }
   serial = @last_serial.checked_add(1) else fail :out_of_serial_numbers
   place = @arena.store(serial, tag, contents) else fail :no_room
-  @directory.add(serial, Entry { tag, place })
+  @directory.add(serial, Entry { tag, place, is_held: true })
   @last_serial = serial
   Block { serial }
 }
 
 fn WarmHeap.held(self, block: Block) -> read Entry fails Problem {
-  @directory.entries.get(block.serial) else fail :not_held
+  entry = @directory.entries.get(block.serial) else fail :not_held
+  if not entry.is_held { fail :not_held }
+  entry
 }
 
 // Returns the block's contents, without copying them.
@@ -73,6 +144,7 @@ pub fn WarmHeap.seal(edit self, block: Block) fails Problem {
 }
 
 pub fn WarmHeap.free(edit self, block: Block) fails Problem {
-  entry = @directory.remove(block.serial) else fail :not_held
-  @arena.erase(entry.place.extent)
+  extent = @held(block).place.extent
+  _ = @directory.remove(block.serial)
+  @arena.erase(extent)
 }

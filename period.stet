@@ -1,0 +1,87 @@
+// What a heap remembers while blocks can be claimed, and the report that it ends with.
+
+import ./layout { Damage, Label }
+import ./memory { Address }
+
+// Each block that the restart found is in just one of these lists.
+pub data Report {
+  // Handed back to a task.
+  kept: List<Label> = [],
+  // Intact, but a task asked for another version.
+  outdated: List<Label> = [],
+  damaged: List<DamagedBlock> = [],
+  // Intact, but nobody came back for it.
+  unclaimed: List<Label> = [],
+}
+
+// The label is unknown if the header was damaged.
+pub data DamagedBlock { address: Address, label: Label?, damage: Damage }
+
+// Why a block wasn't handed back.
+pub type Refusal =
+  | missing
+  | outdated(u32)  // This version of the block is there instead.
+  | damaged(Damage)
+  | already_held
+  | too_late
+
+Refusal is Shown {
+  fn text(self) -> Text {
+    match self {
+      :missing => "no such block was found"
+      :outdated(version) => "the block that was found has version {version}"
+      :damaged(:bad_header) => "the block's header is damaged"
+      :damaged(:unsealed) => "the block wasn't sealed after its last update"
+      :damaged(:bad_contents) => "the block doesn't match its checksum"
+      :already_held => "a task already holds the block"
+      :too_late => "the claim period is over"
+    }
+  }
+}
+
+pub type Period {
+  pub readonly report: Report,
+  losses: Map<Label, Refusal>,
+  // The versions that survived under each name, oldest block first.
+  survivors: Map<Text, List<u32>>,
+  // The version that was last asked for under each name.
+  wanted: Map<Text, u32>,
+}
+
+pub fn Period.new() -> Period {
+  Period { report: Report {}, losses: Map(), survivors: Map(), wanted: Map() }
+}
+
+pub fn Period.note_survivor(edit self, label: Label) {
+  @survivors.get_or_insert(label.name, []).push(label.version)
+}
+
+pub fn Period.note_damage(edit self, take block: DamagedBlock) {
+  if block.label is some(label) { @losses[label] = :damaged(block.damage) }
+  @report.damaged.push(block)
+}
+
+// Notes an intact block that a later one with the same label has taken the place of.
+pub fn Period.note_superseded(edit self, take label: Label) { @report.outdated.push(label) }
+
+pub fn Period.note_request(edit self, label: Label) { @wanted[label.name] = label.version }
+
+pub fn Period.note_kept(edit self, take label: Label) { @report.kept.push(label) }
+
+// Notes a survivor that's being freed without having been handed back.
+pub fn Period.note_dropped(edit self, take label: Label) {
+  if @wanted.get(label.name) is some(version) and version != label.version {
+    @report.outdated.push(label)
+  } else {
+    @report.unclaimed.push(label)
+  }
+}
+
+// Says why there's no block with this label.
+pub fn Period.explain_absence(self, label: Label, is_waiting: fn(Label) -> Bool) -> Refusal {
+  if @losses.get(label) is some(refusal) { return refusal }
+  versions = @survivors.get(label.name) else return :missing
+  other =
+    versions.last_where(version => is_waiting(Label { ..label, version })) else return :missing
+  :outdated(other)
+}

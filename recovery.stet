@@ -1,0 +1,66 @@
+// Decides which of the blocks that a survey found can be claimed.
+
+import ./arena { Arena }
+import ./directory { Directory, Entry }
+import ./layout { Found, Label, Serial }
+import ./memory { Memory }
+import ./period { DamagedBlock, Period }
+import ./survey
+
+pub data Recovered { arena: Arena, directory: Directory, period: Period, last_serial: Serial }
+
+pub fn recover(take memory: Memory) -> Recovered {
+  var seen = survey.survey(memory.bytes)
+  var state = Recovered {
+    arena: Arena.with_gaps(memory, seen.gaps),
+    directory: Directory.new(),
+    period: Period.new(),
+    last_serial: 0,
+  }
+
+  for slot in seen.bad_headers {
+    state.period.note_damage(DamagedBlock { address: slot.start, label: none, damage: :bad_header })
+    state.arena.add_wreck(slot)
+  }
+
+  seen.blocks.sort_by(found => found.serial)
+  newest = newest_by_label(seen.blocks)
+  for found in take seen.blocks {
+    state.last_serial = found.serial
+    state.judge(found, newest)
+  }
+
+  state
+}
+
+// A label is only reused once its block is lost, and an old block mustn't come back in place of the
+// new one, even if its damage has gone. The blocks have to be in order of serial number.
+fn newest_by_label(blocks: [Found]) -> Map<Label, Serial> {
+  var newest = Map<Label, Serial>()
+  for found in blocks {
+    if found.condition is :intact(tag) | :damaged(some(tag), _) { newest[tag.label] = found.serial }
+  }
+
+  newest
+}
+
+fn Recovered.judge(edit self, take found: Found, newest: Map<Label, Serial>) {
+  Found { serial, place, condition } = take found
+  match take condition {
+    :damaged(tag, damage) => {
+      @period.note_damage(DamagedBlock { address: place.extent.start, label: tag?.label, damage })
+    }
+    :intact(tag) => if newest.get(tag.label) != serial {
+      // This can't wait, or freeing the later block would bring this one back.
+      @arena.erase(place.extent)
+      @period.note_superseded(tag.label)
+      return
+    } else {
+      @period.note_survivor(tag.label)
+      @directory.add(serial, Entry { tag, place, is_held: false })
+      return
+    }
+  }
+
+  @arena.add_wreck(place.extent)
+}

@@ -1,0 +1,12 @@
+import warmheap { Label, Memory, WarmHeap }
+
+pub fn label(name: Str, version: u32 = 1) -> Label { Label { name, version } }
+
+pub fn restarted(take heap: WarmHeap) -> WarmHeap { WarmHeap.recover(heap.reset()) }
+
+// Flips a bit where these bytes first appear. Flipping them back needs the address that's returned.
+pub fn damage(edit memory: Memory, bytes: [u8]) -> ignorable Int {
+  at = memory.bytes.find_bytes(bytes) else panic("the bytes aren't in the memory")
+  memory.flip_bit(at, 0)
+  at
+}
