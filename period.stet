@@ -10,6 +10,8 @@ pub data Report {
   // Intact, but a task asked for another version.
   outdated: List<Label> = [],
   damaged: List<DamagedBlock> = [],
+  // Intact, but a block that it depends on wasn't kept.
+  orphaned: List<Label> = [],
   // Intact, but nobody came back for it.
   unclaimed: List<Label> = [],
 }
@@ -22,6 +24,8 @@ pub type Refusal =
   | missing
   | outdated(u32)  // This version of the block is there instead.
   | damaged(Damage)
+  | orphaned            // A block that it depends on was lost.
+  | waiting_for(Label)  // It depends on this block, which has to be claimed first.
   | already_held
   | too_late
 
@@ -33,6 +37,8 @@ Refusal is Shown {
       :damaged(:bad_header) => "the block's header is damaged"
       :damaged(:unsealed) => "the block wasn't sealed after its last update"
       :damaged(:bad_contents) => "the block doesn't match its checksum"
+      :orphaned => "a block that it depends on was lost"
+      :waiting_for(label) => "version {label.version} of {label.name} has to be claimed first"
       :already_held => "a task already holds the block"
       :too_late => "the claim period is over"
     }
@@ -68,10 +74,13 @@ pub fn Period.note_request(edit self, label: Label) { @wanted[label.name] = labe
 
 pub fn Period.note_kept(edit self, take label: Label) { @report.kept.push(label) }
 
-// Notes a survivor that's being freed without having been handed back.
-pub fn Period.note_dropped(edit self, take label: Label) {
+// Notes an intact block that can no longer be handed back.
+pub fn Period.note_dropped(edit self, take label: Label, is_orphan: Bool) {
+  if is_orphan { @losses[label] = :orphaned }
   if @wanted.get(label.name) is some(version) and version != label.version {
     @report.outdated.push(label)
+  } else if is_orphan {
+    @report.orphaned.push(label)
   } else {
     @report.unclaimed.push(label)
   }

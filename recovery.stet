@@ -23,6 +23,7 @@ pub fn recover(take memory: Memory) -> Recovered {
     state.arena.add_wreck(slot)
   }
 
+  // A block is younger than its dependencies, so in this order they're judged before it is.
   seen.blocks.sort_by(found => found.serial)
   newest = newest_by_label(seen.blocks)
   for found in take seen.blocks {
@@ -50,7 +51,9 @@ fn Recovered.judge(edit self, take found: Found, newest: Map<Label, Serial>) {
     :damaged(tag, damage) => {
       @period.note_damage(DamagedBlock { address: place.extent.start, label: tag?.label, damage })
     }
-    :intact(tag) => if newest.get(tag.label) != serial {
+    :intact(tag) => if not tag.depends_on.all(dependency => @directory.entries.has(dependency)) {
+      @period.note_dropped(tag.label, is_orphan: true)
+    } else if newest.get(tag.label) != serial {
       // This can't wait, or freeing the later block would bring this one back.
       @arena.erase(place.extent)
       @period.note_superseded(tag.label)

@@ -31,6 +31,7 @@ pub type Problem =
   | no_room
   | label_in_use
   | not_held
+  | needed_by(Label)
   | out_of_bounds
   | out_of_serial_numbers
   | not_recovering
@@ -41,6 +42,7 @@ Problem is Shown {
       :no_room => "no gap in the memory is large enough"
       :label_in_use => "there's already a block with that name and version"
       :not_held => "the block isn't held"
+      :needed_by(label) => "version {label.version} of {label.name} depends on the block"
       :out_of_bounds => "the write doesn't fit in the block"
       :out_of_serial_numbers => "the last serial number has been used"
       :not_recovering => "the claim period is over"
@@ -62,7 +64,8 @@ pub fn WarmHeap.recover(take memory: Memory) -> WarmHeap {
 
 pub fn WarmHeap.is_recovering(self) -> Bool { @period is not none }
 
-// Hands back a block that survived the reset. A refusal leaves every block as it was.
+// Hands back a block that survived the reset. Its dependencies have to be claimed first, since
+// until then they may yet be found outdated, or be freed. A refusal leaves every block as it was.
 pub fn WarmHeap.reclaim(edit self, name: Str, version: u32) -> Block fails Refusal {
   edit open = @period else fail :too_late
   label = Label { name, version }
@@ -70,7 +73,12 @@ pub fn WarmHeap.reclaim(edit self, name: Str, version: u32) -> Block fails Refus
   serial = @directory.find(label)
     else fail open.explain_absence(label, other => @directory.is_waiting(other))
 
-  if @directory.entries[serial].is_held { fail :already_held }
+  entry = @directory.entries[serial]
+  if entry.is_held { fail :already_held }
+  if entry.tag.depends_on.first_where(other => not @directory.is_held(other)) is some(dependency) {
+    fail :waiting_for(@directory.entries[dependency].tag.label)
+  }
+
   @directory.entries[serial].is_held = true
   open.note_kept(label)
   Block { serial }
@@ -82,7 +90,8 @@ pub fn WarmHeap.finish_recovery(edit self) -> Report fails Problem {
   for serial in @directory.waiting() {
     entry = @directory.remove(serial) else panic("a waiting block is in the directory")
     @arena.erase(entry.place.extent)
-    ended.note_dropped(entry.tag.label)
+    is_orphan = not entry.tag.depends_on.all(dependency => @directory.is_held(dependency))
+    ended.note_dropped(entry.tag.label, is_orphan)
   }
 
   @arena.erase_wrecks()
@@ -107,10 +116,17 @@ pub fn WarmHeap.interrupt_after(edit self, byte_count: Size) {
 // The bytes that are free, which may be in several gaps.
 pub fn WarmHeap.free_size(self) -> Int { @arena.free_size() }
 
-// Makes a block that's sealed with these contents.
-pub fn WarmHeap.allocate(edit self, name: Str, version: u32, contents: [u8]) -> Block
-    fails Problem {
-  tag = Tag { label: Label { name, version }, depends_on: [] }
+// Makes a block that's sealed with these contents. After a reset, it's only handed back together
+// with the blocks that it depends on.
+pub fn WarmHeap.allocate(
+  edit self,
+  name: Str,
+  version: u32,
+  contents: [u8],
+  depends_on: [Block] = [],
+) -> Block fails Problem {
+  if not depends_on.all(block => @directory.is_held(block.serial)) { fail :not_held }
+  tag = Tag { label: Label { name, version }, depends_on: depends_on.map(block => block.serial) }
   if @directory.find(tag.label) is not none { fail :label_in_use }
   serial = @last_serial.checked_add(1) else fail :out_of_serial_numbers
   place = @arena.store(serial, tag, contents) else fail :no_room
@@ -143,8 +159,29 @@ pub fn WarmHeap.seal(edit self, block: Block) fails Problem {
   layout.seal(edit @arena.memory, place)
 }
 
+// Frees a block, unless a held one depends on it. Any that depend on it and are still waiting to be
+// claimed are orphaned.
 pub fn WarmHeap.free(edit self, block: Block) fails Problem {
-  extent = @held(block).place.extent
-  _ = @directory.remove(block.serial)
-  @arena.erase(extent)
+  for dependent in @held(block).dependents {
+    entry = @directory.entries[dependent]
+    if entry.is_held { fail :needed_by(entry.tag.label) }
+  }
+
+  @remove(block.serial)
+}
+
+// Only the block itself is erased, so that this takes effect in one step. Orphans become wrecks.
+fn WarmHeap.remove(edit self, serial: Serial) {
+  entry = @directory.remove(serial) else panic("the block is in the directory")
+  @arena.erase(entry.place.extent)
+
+  // After the claim period every block is held, and so this one had no dependents.
+  edit open = @period else return
+  var pending = entry.dependents.keys()
+  while pending.pop() is some(dependent) {
+    orphan = @directory.remove(dependent) else continue  // It was reached by another path.
+    pending.append(orphan.dependents.keys())
+    @arena.add_wreck(orphan.place.extent)
+    open.note_dropped(orphan.tag.label, is_orphan: true)
+  }
 }
