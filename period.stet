@@ -86,11 +86,12 @@ pub fn Period.note_dropped(edit self, take label: Label, is_orphan: Bool) {
   }
 }
 
+pub fn Period.surviving_versions(self, name: Str) -> [u32] { @survivors.get(name) else return [] }
+
 // Says why there's no block with this label.
 pub fn Period.explain_absence(self, label: Label, is_waiting: fn(Label) -> Bool) -> Refusal {
   if @losses.get(label) is some(refusal) { return refusal }
-  versions = @survivors.get(label.name) else return :missing
-  other =
-    versions.last_where(version => is_waiting(Label { ..label, version })) else return :missing
-  :outdated(other)
+  versions = @surviving_versions(label.name)
+  other = versions.last_where(version => is_waiting(Label { ..label, version }))
+  if other is some(version) { :outdated(version) } else { :missing }
 }

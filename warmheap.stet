@@ -84,6 +84,20 @@ pub fn WarmHeap.reclaim(edit self, name: Str, version: u32) -> Block fails Refus
   Block { serial }
 }
 
+// Gives up on each version under this name that's still waiting to be claimed, and orphans the
+// blocks that depend on one. Their tasks can then start afresh without waiting for the period to
+// end. Held blocks are left alone.
+pub fn WarmHeap.discard_unclaimed(edit self, name: Str) {
+  versions = copy @period?.surviving_versions(name) else return
+  for version in versions {
+    label = Label { name, version }
+    serial = @directory.find(label) else continue
+    if @directory.is_held(serial) { continue }
+    if edit @period is some(open) { open.note_dropped(label, is_orphan: false) }
+    @remove(serial)
+  }
+}
+
 // Ends the claim period, and frees every block that nobody holds.
 pub fn WarmHeap.finish_recovery(edit self) -> Report fails Problem {
   var ended = @period.take() else fail :not_recovering

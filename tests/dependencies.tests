@@ -78,3 +78,20 @@ test "freeing a block orphans those that are waiting for it" {
   expect restarted(heap).finish_recovery().orphaned == [label("track"), label("landing")]
   expect heap.allocate("track", 1, "south") succeeds
 }
+
+test "discarding an outdated block lets the tasks that depended on it start afresh" {
+  var heap = restarted(flight())
+  expect heap.reclaim("calibration", 2) fails :outdated(1)
+  calibration = heap.allocate("calibration", 2, "+300 Pa")
+  heap.discard_unclaimed("calibration")
+
+  expect heap.reclaim("calibration", 1) fails :missing
+  expect heap.reclaim("track", 1) fails :orphaned
+  expect heap.allocate("track", 1, "", depends_on: [calibration]) succeeds
+  expect heap.contents(calibration) == "+300 Pa".bytes
+  expect heap.finish_recovery() == Report {
+    outdated: [label("calibration")],
+    orphaned: [label("track"), label("landing")],
+    unclaimed: [label("radio")],
+  }
+}
