@@ -24,11 +24,17 @@ pub fn recover(take memory: Memory) -> Recovered {
   }
 
   // A block is younger than its dependencies, so in this order they're judged before it is.
-  seen.blocks.sort_by(found => found.serial)
+  seen.blocks.sort_by(found => (found.serial, found.condition is :damaged(_, _)))
   newest = newest_by_label(seen.blocks)
-  for found in take seen.blocks {
-    state.last_serial = found.serial
-    state.judge(found, newest)
+  for i, found in take seen.blocks {
+    // A reset during `replace` leaves two copies. An intact one sorts first, and either will do.
+    // The other is erased now, so that it can't come back once the first is changed or freed.
+    if i > 0 and found.serial == state.last_serial {
+      state.arena.erase(found.place.extent)
+    } else {
+      state.last_serial = found.serial
+      state.judge(found, newest)
+    }
   }
 
   state

@@ -173,6 +173,16 @@ pub fn WarmHeap.seal(edit self, block: Block) fails Problem {
   layout.seal(edit @arena.memory, place)
 }
 
+// Gives a block new contents of any size, and seals it. A reset during this call leaves either the
+// old contents or the new ones, so it needs room for both.
+pub fn WarmHeap.replace(edit self, block: Block, contents: [u8]) fails Problem {
+  entry = @held(block)
+  old_extent = entry.place.extent
+  place = @arena.store(block.serial, entry.tag, contents) else fail :no_room
+  @directory.entries[block.serial].place = place
+  @arena.erase(old_extent)
+}
+
 // Frees a block, unless a held one depends on it. Any that depend on it and are still waiting to be
 // claimed are orphaned.
 pub fn WarmHeap.free(edit self, block: Block) fails Problem {
