@@ -10,3 +10,19 @@ pub fn damage(edit memory: Memory, bytes: [u8]) -> ignorable Int {
   memory.flip_bit(at, 0)
   at
 }
+
+pub type Saved = Map<Label, List<u8>>
+
+// Returns what tasks would get back from this memory, if they tried each label until none was left
+// waiting for another.
+pub fn claimable(memory: Memory, labels: [Label]) -> Saved {
+  var heap = WarmHeap.recover(memory), saved = Saved()
+  for _ in labels {
+    for wanted in labels {
+      block = heap.reclaim(wanted.name, wanted.version) catch _ { continue }
+      saved[wanted] = copy heap.contents(block)
+    }
+  }
+
+  saved
+}

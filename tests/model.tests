@@ -1,0 +1,233 @@
+// Runs long random histories on a heap and on a plain list, with resets at any byte of any call.
+
+import random { Rng }
+import warmheap { Block, Label, Memory, WarmHeap }
+import ./helpers { Saved, claimable, label }
+
+// This is small enough to fill up.
+const memory_size = 640
+
+data ModelBlock {
+  label: Label,
+  contents: List<u8>,
+  depends_on: List<Label>,
+  is_sealed: Bool = true,
+  handle: Block?,  // This is none while it waits to be claimed.
+}
+
+// It has just the blocks that are held or can be claimed, oldest first.
+data Model { blocks: List<ModelBlock> = [], is_recovering: Bool = false }
+
+fn Model.get(self, wanted: Label) -> edit ModelBlock? {
+  @blocks.first_where(block => block.label == wanted)
+}
+
+// Keeps the blocks that pass the test, if their dependencies are kept too.
+fn Model.keep(edit self, passes: fn(ModelBlock) -> Bool) {
+  var kept = List<ModelBlock>()
+  for block in @blocks {
+    has_dependencies = block.depends_on.all(needed => kept.any(other => other.label == needed))
+    if passes(block) and has_dependencies { kept.push(block) }
+  }
+
+  @blocks = kept
+}
+
+fn Model.after_reset(self) -> Model {
+  var next = Model { blocks: @blocks, is_recovering: true }
+  next.keep(block => block.is_sealed)
+  for edit block in next.blocks { block.handle = none }
+  next
+}
+
+fn Model.saved(self) -> Saved { Map.of(@blocks, block => (block.label, block.contents)) }
+
+fn Model.held(self) -> List<ModelBlock> { @blocks.filter(block => block.handle is not none) }
+
+fn slots_for(size: Int) -> Int { (size + 15) / 16 * 16 }
+
+fn ModelBlock.size(self) -> Int {
+  48 + slots_for(@label.name.size + 8 * @depends_on.size) + slots_for(@contents.size)
+}
+
+fn Model.free_size(self) -> Int { memory_size - @blocks.sum(block => block.size()) }
+
+// The model doesn't know where blocks are, but there's at most one more gap than there are blocks.
+fn Model.must_have_room(self, block: ModelBlock) -> Bool {
+  @free_size() >= block.size() * (@blocks.size + 1)
+}
+
+type Action = allocate | write | seal | replace | free | reclaim | discard | finish
+
+const actions: List<Action> = [
+  :allocate,
+  :allocate,
+  :allocate,
+  :write,
+  :seal,
+  :seal,
+  :replace,
+  :free,
+  :reclaim,
+  :reclaim,
+  :reclaim,
+  :reclaim,
+  :reclaim,
+  :reclaim,
+  :discard,
+  :finish,
+]
+
+const labels: List<Label> = [
+  label("wind"),
+  label("wind", 2),
+  label("track"),
+  label("radio"),
+  label("barometer calibration"),
+]
+
+fn pick<T: Copy>(edit rng: Rng, items: [T]) -> T { items[rng.below(items.size)] }
+
+fn noise(edit rng: Rng, size: Size) -> List<u8> { List.filled_by(size, _ => u8(rng.below(256))) }
+
+fn allocate(edit heap: WarmHeap, edit model: Model, edit rng: Rng) {
+  needed = model.held().filter(_ => rng.below(3) == 0)
+  var block = ModelBlock {
+    label: pick(edit rng, labels),
+    contents: noise(edit rng, rng.below(100)),
+    depends_on: needed.map(other => other.label),
+    handle: none,
+  }
+
+  is_taken = model.get(block.label) is not none
+  handles = needed.filter_map(other => other.handle)
+  block.handle = heap.allocate(
+    block.label.name, block.label.version, block.contents, handles,
+  ) catch problem {
+    expect problem == if is_taken { :label_in_use } else { :no_room }
+    expect is_taken or not model.must_have_room(block)
+    return
+  }
+
+  expect not is_taken
+  model.blocks.push(block)
+}
+
+fn reclaim(edit heap: WarmHeap, edit model: Model, wanted: Label) {
+  can_be_claimed = model.is_recovering
+    and model.get(wanted) is some(block)
+    and block.handle is none
+    and block.depends_on.all(needed => model.held().any(other => other.label == needed))
+
+  handle = heap.reclaim(wanted.name, wanted.version) catch _ {
+    expect not can_be_claimed
+    return
+  }
+
+  expect can_be_claimed
+  if edit model.get(wanted) is some(claimed) { claimed.handle = handle }
+}
+
+fn change_held_block(edit heap: WarmHeap, edit model: Model, edit rng: Rng, action: Action) {
+  var block = rng.choice(model.held()) else return
+  handle = block.handle else panic("it's held")
+  match action {
+    :write => {
+      offset = rng.below(block.contents.size + 1)
+      data = noise(edit rng, rng.below(block.contents.size - offset + 1))
+      heap.write(handle, offset, data)
+      block.contents[offset..offset + data.size].copy_from(data)
+      block.is_sealed = false
+    }
+    :seal => {
+      heap.seal(handle)
+      block.is_sealed = true
+    }
+    :replace => {
+      block = ModelBlock { ..block, contents: noise(edit rng, rng.below(100)), is_sealed: true }
+      heap.replace(handle, block.contents) catch :no_room {
+        expect not model.must_have_room(block)
+        return
+      }
+    }
+    else => if model.held().any(other => other.depends_on.has(block.label)) {
+      expect heap.free(handle) fails :needed_by(_)
+    } else {
+      heap.free(handle)
+      model.keep(other => other.label != block.label)
+    }
+  }
+
+  if edit model.get(block.label) is some(stored) { stored = block }
+}
+
+fn act(edit heap: WarmHeap, edit model: Model, edit rng: Rng, action: Action) {
+  match action {
+    :allocate => allocate(edit heap, edit model, edit rng)
+    :reclaim => reclaim(edit heap, edit model, pick(edit rng, labels))
+    :write | :seal | :replace | :free => change_held_block(edit heap, edit model, edit rng, action)
+    :discard => {
+      name = pick(edit rng, labels).name
+      heap.discard_unclaimed(name)
+      model.keep(block => block.handle is not none or block.label.name != name)
+    }
+    :finish => if model.is_recovering {
+      _ = heap.finish_recovery()
+      model = Model { blocks: model.held() }
+    }
+  }
+}
+
+// Returns the model of a memory whose last action may have been cut short.
+fn settle(memory: Memory, before: Model, after: Model, action: Action) -> Model {
+  found = claimable(memory, labels)
+  if found == after.saved() { return after }
+
+  // These two free several blocks, and may have got through only some of them.
+  var partial = before
+  if action is :finish | :discard {
+    partial.keep(block => after.get(block.label) is not none or found.has(block.label))
+  }
+
+  expect found == partial.saved()
+  partial
+}
+
+// A flipped bit costs at most one block, along with those that depend on it.
+fn flip_a_bit(edit memory: Memory, edit model: Model, edit rng: Rng) {
+  memory.flip_bit(rng.below(memory_size), rng.below(8))
+  found = claimable(memory, labels)
+  victim = model.blocks.first_where(block => not found.has(block.label))?.label
+  model.keep(block => block.label != victim)
+  expect found == model.saved()
+}
+
+test "a heap agrees with a plain list, through resets and flipped bits" (seed: u64) {
+  var rng = random.new(seed), heap = WarmHeap.new(memory_size), model = Model {}
+  for _ in 0..300 {
+    action = pick(edit rng, actions)
+    if rng.below(12) > 0 {
+      act(edit heap, edit model, edit rng, action)
+    } else {
+      before = model.after_reset()
+      heap.interrupt_after(rng.below(pick(edit rng, [10, 200])))
+      act(edit heap, edit model, edit rng, action)
+      was_interrupted = heap.memory().was_interrupted
+      var memory = heap.reset()
+      model = model.after_reset()
+      if was_interrupted {
+        model = settle(memory, before, model, action)
+      } else if rng.below(3) == 0 {
+        flip_a_bit(edit memory, edit model, edit rng)
+      }
+
+      heap = WarmHeap.recover(memory)
+    }
+
+    for block in model.blocks {
+      if block.handle is some(handle) { expect heap.contents(handle) == block.contents }
+    }
+
+    expect model.is_recovering or heap.free_size() == model.free_size()
+  }
+}
