@@ -48,3 +48,30 @@ test "serial numbers never start over" {
   var heap = WarmHeap { ..WarmHeap.new(256), last_serial: u64.max_value() }
   expect heap.allocate("wind", 1, "calm") fails :out_of_serial_numbers
 }
+
+type Small = u8 where it < 4
+
+// A block that this package would never have stored, though its checksums are right.
+data Forgery { serial: Small, version: Small, depends_on: List<Small> }
+
+test "repeated serial numbers and labels, and cycles, don't confuse a recovery" (
+  forgeries: List<Forgery>,
+) {
+  var forged = Arena.new(forgeries.sum(forgery => 80 + 8 * forgery.depends_on.size))
+  size = forged.free_size()
+  for forgery in forgeries {
+    label = Label { name: "wind", version: forgery.version }
+    tag = Tag { label, depends_on: forgery.depends_on.map(serial => u64(serial)) }
+    expect forged.store(forgery.serial, tag, []) is not none
+  }
+
+  var heap = WarmHeap.recover(forged.memory), claimed = List<Block>()
+  for attempt in 0..16 {
+    claimed.push(heap.reclaim("wind", u32(attempt % 4)) catch _ { continue })
+  }
+
+  expect heap.finish_recovery().kept.size == claimed.size
+  for block in reverse claimed { heap.free(block) }
+  expect heap.free_size() == size
+  expect WarmHeap.recover(heap.reset()).finish_recovery() == Report {}
+}
