@@ -20,7 +20,7 @@
 // The header has a checksum of its own so that its sizes can be trusted before they're followed.
 
 import crc
-import ./memory { Address, Extent, Memory }
+import ./memory { Address, Extent, Memory, only_changed }
 
 pub const slot_size = 16
 pub const header_size = 48
@@ -68,6 +68,30 @@ pub data Found { serial: Serial, place: Place, condition: Condition }
 
 pub type Reading = nothing | bad_header | block(Found)
 
+// Whether a block's bytes have this name and version, are sealed, and match their checksum.
+pub spec fn is_sound(block: [u8], place: Place, label: Label) -> Bool {
+  if block.size != place.extent.size() { return false }
+  name_start = header_size + Int(block.load_le32(dependency_count_offset)) * serial_size
+  name_end = name_start + block.load_le32(name_size_offset)
+  start = place.contents_start - place.extent.start
+
+  name_end <= start
+    and block[name_start..name_end] == label.name.bytes
+    and block.load_le32(version_offset) == label.version
+    and block.load_le32(contents_size_offset) == place.contents_size
+    and block.load_le32(seal_offset) == seal_word
+    and block.load_le32(contents_checksum_offset)
+      == crc.crc32_of(0, block[start..start + place.contents_size])
+}
+
+pub spec fn Found.is_true_of(self, bytes: [u8]) -> Bool {
+  extent = @place.extent
+  extent.end <= bytes.size
+    and if @condition is :intact(tag) {
+      is_sound(bytes[extent.start..extent.end], @place, tag.label)
+    }
+}
+
 // Returns how many bytes of memory a block takes.
 pub fn block_size(name_size: Size, dependency_count: Size, contents_size: Size) -> Int {
   contents_offset(name_size, dependency_count) + contents_size.round_up(slot_size)
@@ -93,6 +117,8 @@ pub fn write_block(
 ) -> Place {
   require extent.end <= memory.bytes.size
   require extent.size() == block_size(tag.label.name.size, tag.depends_on.size, contents.size)
+  claim result.extent == extent
+  claim only_changed(old memory.bytes, memory.bytes, extent.start, extent.end)
 
   start = extent.start
   contents_start = start + contents_offset(tag.label.name.size, tag.depends_on.size)
@@ -149,6 +175,7 @@ fn header_checksum(at: Address, header: [u8]) -> u32 {
 // Breaks the seal first, so that a half-finished update is always noticed, whatever its checksum.
 pub fn write_contents(edit memory: Memory, place: Place, offset: Size, data: [u8]) {
   require place.extent.end <= memory.bytes.size, offset + data.size <= place.contents_size
+  claim only_changed(old memory.bytes, memory.bytes, place.extent.start, place.extent.end)
 
   memory.store(place.extent.start + seal_offset, u32(0).le_bytes())
   memory.store(place.contents_start + offset, data)
@@ -157,6 +184,7 @@ pub fn write_contents(edit memory: Memory, place: Place, offset: Size, data: [u8
 // A block that's already sealed is left alone, since a new checksum could only hide damage.
 pub fn seal(edit memory: Memory, place: Place) {
   require place.extent.end <= memory.bytes.size
+  claim only_changed(old memory.bytes, memory.bytes, place.extent.start, place.extent.end)
 
   start = place.extent.start
   if memory.bytes.load_le32(start + seal_offset) == seal_word { return }
@@ -169,6 +197,7 @@ pub fn seal(edit memory: Memory, place: Place) {
 // block's own goes last, as it's what hides the others from a scan.
 pub fn erase(edit memory: Memory, extent: Extent) {
   require extent.end <= memory.bytes.size
+  claim only_changed(old memory.bytes, memory.bytes, extent.start, extent.end)
 
   for slot in reverse 0..extent.size() / slot_size {
     at = extent.start + slot * slot_size
@@ -184,6 +213,8 @@ fn resembles_mark(word: u64) -> Bool {
 // Says what starts in a slot. The bytes may be anything.
 pub fn read_slot(bytes: [u8], at: Address) -> Reading {
   require at + slot_size <= bytes.size <= memory.max_size
+  claim never panics
+  claim if result is :block(found) { found.place.extent.start == at and found.is_true_of(bytes) }
 
   if not resembles_mark(bytes.load_le64(at)) { return :nothing }
   header = bytes.slice(at, at + header_size) else return :bad_header

@@ -11,6 +11,26 @@ pub data Extent { start: Address, end: Address } where start < end
 
 pub fn Extent.size(self) -> Address { @end - @start }
 
+pub spec fn Extent.is_apart_from(self, other: Extent) -> Bool {
+  @end <= other.start or other.end <= @start
+}
+
+pub spec fn Extent.is_apart_from_all(self, others: [Extent]) -> Bool {
+  every other in others { @is_apart_from(other) }
+}
+
+pub spec fn are_apart(extents: [Extent]) -> Bool {
+  every i, a in extents {
+    every j, b in extents { i == j or a.is_apart_from(b) }
+  }
+}
+
+// The memory has the same size, and the same bytes everywhere but from start to end.
+pub spec fn only_changed(before: [u8], after: [u8], start: Int, end: Int) -> Bool {
+  after.size == before.size
+    and every at in 0..before.size { start <= at < end or after[at] == before[at] }
+}
+
 pub type Memory {
   pub readonly bytes: List<u8>,
   // How many more bytes can be stored before the reset, if one is scheduled.
@@ -49,6 +69,7 @@ pub fn Memory.restart(edit self) {
 // Stores the bytes in order of address. A reset can come between any two of them.
 pub fn Memory.store(edit self, at: Address, data: [u8]) {
   require at + data.size <= @bytes.size
+  claim only_changed(old @bytes, @bytes, at, at + data.size)
 
   var count = data.size
   if @stores_left is some(left) {

@@ -1,7 +1,7 @@
 // The one pass over memory that a restart makes.
 
 import ./layout { Found, slot_size }
-import ./memory { Address, Extent }
+import ./memory { Address, Extent, are_apart }
 
 // Each slot of the memory is in just one of these lists, which are in order of address.
 pub data Survey {
@@ -15,10 +15,18 @@ pub data Survey {
 // header costs only its own block, and not the ones that come after it.
 pub fn survey(bytes: [u8]) -> Survey {
   require bytes.size <= memory.max_size
+  claim never panics
+  claim terminates
+  claim result.fits_before(bytes.size) and result.has_no_overlaps()
+  claim every found in result.blocks { found.is_true_of(bytes) }
 
   var seen = Survey {}
   var at: Address = 0, gap_start: Address = 0
   while at + slot_size <= bytes.size {
+    invariant gap_start <= at <= bytes.size and seen.fits_before(gap_start)
+    invariant seen.has_no_overlaps()
+    invariant every found in seen.blocks { found.is_true_of(bytes) }
+
     start = at
     match layout.read_slot(bytes, at) {
       :nothing => {
@@ -41,4 +49,27 @@ pub fn survey(bytes: [u8]) -> Survey {
 
   if gap_start < at { seen.gaps.push(Extent { start: gap_start, end: at }) }
   seen
+}
+
+pub spec fn Survey.fits_before(self, end: Int) -> Bool {
+  (every found in @blocks { found.place.extent.end <= end })
+    and (every slot in @bad_headers { slot.end <= end })
+    and every gap in @gaps { gap.end <= end }
+}
+
+pub spec fn Survey.has_no_overlaps(self) -> Bool {
+  are_apart(@bad_headers)
+    and are_apart(@gaps)
+    and blocks_are_apart(@blocks)
+    and (every slot in @bad_headers { slot.is_apart_from_all(@gaps) })
+    and every found in @blocks {
+      found.place.extent.is_apart_from_all(@gaps)
+        and found.place.extent.is_apart_from_all(@bad_headers)
+    }
+}
+
+pub spec fn blocks_are_apart(blocks: [Found]) -> Bool {
+  every i, a in blocks {
+    every j, b in blocks { i == j or a.place.extent.is_apart_from(b.place.extent) }
+  }
 }
