@@ -1,5 +1,6 @@
 // The blocks that are in use. Like the free space, this is rebuilt by each recovery.
 
+import ./arena { Arena }
 import ./layout { Label, Place, Serial, Tag }
 
 // A block that isn't held is waiting: it survived the reset, and can still be claimed.
@@ -31,17 +32,78 @@ pub fn Directory.waiting(self) -> List<Serial> {
 
 // The serial number and the label have to be new, and the dependencies have to be here.
 pub fn Directory.add(edit self, serial: Serial, take entry: Entry) {
-  for dependency in entry.tag.depends_on { @entries[dependency].dependents.add(serial) }
+  proved require @has_true_labels() and not @entries.has(serial)
+  claim @has_true_labels()
+  claim @entries.get(serial) is some(added) and added.is_like(old entry)
+  claim every other: Serial { other == serial or @agrees_with(old self, other) }
+
+  for dependency in entry.tag.depends_on {
+    invariant every other: Serial { @agrees_with(old self, other) }
+
+    @entries[dependency].dependents.add(serial)
+  }
+
   @serials[entry.tag.label] = serial
   @entries[serial] = entry
 }
 
 pub fn Directory.remove(edit self, serial: Serial) -> Entry? {
+  proved require @has_true_labels()
+  claim @has_true_labels()
+  claim identical(result, (old @entries).get(serial)) and not @entries.has(serial)
+  claim every other: Serial { other == serial or @agrees_with(old self, other) }
+
   entry = try @entries.swap_remove(serial)
   @serials.swap_remove(entry.tag.label)
   for dependency in entry.tag.depends_on {
+    invariant not @entries.has(serial)
+    invariant every other: Serial { other == serial or @agrees_with(old self, other) }
+
     if edit @entries.get(dependency) is some(needed) { needed.dependents.swap_remove(serial) }
   }
 
   entry
+}
+
+// The entries are the same, apart from their dependents.
+pub spec fn Entry.is_like(self, other: Entry) -> Bool {
+  @tag == other.tag and @place == other.place and @is_held == other.is_held
+}
+
+pub spec fn Directory.agrees_with(self, other: Directory, serial: Serial) -> Bool {
+  if other.entries.get(serial) is some(theirs) {
+    @entries.get(serial) is some(ours) and ours.is_like(theirs)
+  } else {
+    not @entries.has(serial)
+  }
+}
+
+pub spec fn Directory.has_true_labels(self) -> Bool {
+  every label, serial in @serials {
+    @entries.get(serial) is some(entry) and entry.tag.label == label
+  }
+}
+
+// No block overlaps another or the free space, and each one that's waiting is still sound.
+pub spec fn Directory.is_stored_in(self, arena: Arena) -> Bool {
+  (every _, entry in @entries {
+    extent = entry.place.extent
+    arena.protects(extent)
+      and if not entry.is_held {
+        layout.is_sound(arena.memory.bytes[extent.start..extent.end], entry.place, entry.tag.label)
+      }
+  })
+    and every serial, entry in @entries {
+      every other_serial, other in @entries {
+        serial == other_serial or entry.place.extent.is_apart_from(other.place.extent)
+      }
+    }
+}
+
+// What holds between any two calls on a heap.
+pub spec fn Directory.is_valid(self, arena: Arena, last_serial: Serial) -> Bool {
+  arena.is_valid()
+    and @has_true_labels()
+    and @is_stored_in(arena)
+    and every serial, _ in @entries { serial <= last_serial }
 }

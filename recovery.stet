@@ -10,6 +10,9 @@ import ./survey
 pub data Recovered { arena: Arena, directory: Directory, period: Period, last_serial: Serial }
 
 pub fn recover(take memory: Memory) -> Recovered {
+  claim result.is_valid()
+  claim every _, entry in result.directory.entries { not entry.is_held }
+
   var seen = survey.survey(memory.bytes)
   var state = Recovered {
     arena: Arena.with_gaps(memory, seen.gaps),
@@ -18,7 +21,11 @@ pub fn recover(take memory: Memory) -> Recovered {
     last_serial: 0,
   }
 
-  for slot in seen.bad_headers {
+  for i, slot in seen.bad_headers {
+    invariant state.arena.is_valid()
+    invariant every later in seen.bad_headers[i..] { state.arena.protects(later) }
+    invariant every found in seen.blocks { state.can_judge(found) }
+
     state.period.note_damage(DamagedBlock { address: slot.start, label: none, damage: :bad_header })
     state.arena.add_wreck(slot)
   }
@@ -26,10 +33,16 @@ pub fn recover(take memory: Memory) -> Recovered {
   // A block is younger than its dependencies, so in this order they're judged before it is.
   seen.blocks.sort_by(found => (found.serial, found.condition is :damaged(_, _)))
   newest = newest_by_label(seen.blocks)
+  spec blocks = seen.blocks
+  prove survey.blocks_are_apart(blocks)
   for i, found in take seen.blocks {
+    invariant state.is_valid() and (i > 0 or state.directory.entries.is_empty())
+    invariant every _, entry in state.directory.entries { not entry.is_held }
+    invariant every j in i..blocks.size { state.can_judge(blocks[j]) }
+
     // A reset during `replace` leaves two copies. An intact one sorts first, and either will do.
     // The other is erased now, so that it can't come back once the first is changed or freed.
-    if i > 0 and found.serial == state.last_serial {
+    if i > 0 and found.serial <= state.last_serial {
       state.arena.erase(found.place.extent)
     } else {
       state.last_serial = found.serial
@@ -52,6 +65,19 @@ fn newest_by_label(blocks: [Found]) -> Map<Label, Serial> {
 }
 
 fn Recovered.judge(edit self, take found: Found, newest: Map<Label, Serial>) {
+  proved require @is_valid() and @can_judge(found)
+  proved require found.serial <= @last_serial and not @directory.entries.has(found.serial)
+  claim @is_valid() and @last_serial == old @last_serial
+  claim every serial, entry in @directory.entries {
+    if entry.is_held { (old @directory).is_held(serial) }
+  }
+
+  claim every other: Found {
+    if (old self).can_judge(other) and other.place.extent.is_apart_from((old found).place.extent) {
+      @can_judge(other)
+    }
+  }
+
   Found { serial, place, condition } = take found
   match take condition {
     :damaged(tag, damage) => {
@@ -72,4 +98,15 @@ fn Recovered.judge(edit self, take found: Found, newest: Map<Label, Serial>) {
   }
 
   @arena.add_wreck(place.extent)
+}
+
+pub spec fn Recovered.is_valid(self) -> Bool { @directory.is_valid(@arena, @last_serial) }
+
+// What the survey said about the block is still true, and nothing else has its room.
+spec fn Recovered.can_judge(self, found: Found) -> Bool {
+  @arena.protects(found.place.extent)
+    and found.is_true_of(@arena.memory.bytes)
+    and every _, entry in @directory.entries {
+      entry.place.extent.is_apart_from(found.place.extent)
+    }
 }

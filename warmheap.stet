@@ -26,6 +26,7 @@ pub type WarmHeap {
   period: Period?,  // This is none once the claim period is over.
   last_serial: Serial,
 }
+  claim @directory.is_valid(@arena, @last_serial)
 
 pub type Problem =
   | no_room
@@ -67,6 +68,19 @@ pub fn WarmHeap.is_recovering(self) -> Bool { @period is not none }
 // Hands back a block that survived the reset. Its dependencies have to be claimed first, since
 // until then they may yet be found outdated, or be freed. A refusal leaves every block as it was.
 pub fn WarmHeap.reclaim(edit self, name: Str, version: u32) -> Block fails Refusal {
+  claim @arena.memory.bytes == old @arena.memory.bytes
+  claim if succeeds {
+    @directory.entries.get(result.serial) is some(entry)
+      and entry.is_held
+      and not (old @directory).is_held(result.serial)
+      and layout.is_sound(@bytes_of(entry), entry.place, Label { name, version })
+      and every dependency in entry.tag.depends_on { (old @directory).is_held(dependency) }
+  }
+
+  claim every serial: Serial {
+    @keeps(old self, serial) or (succeeds and serial == result.serial)
+  }
+
   edit open = @period else fail :too_late
   label = Label { name, version }
   open.note_request(label)
@@ -100,8 +114,17 @@ pub fn WarmHeap.discard_unclaimed(edit self, name: Str) {
 
 // Ends the claim period, and frees every block that nobody holds.
 pub fn WarmHeap.finish_recovery(edit self) -> Report fails Problem {
+  claim every serial: Serial {
+    if (old @directory).is_held(serial) { @keeps(old self, serial) }
+  }
+
   var ended = @period.take() else fail :not_recovering
   for serial in @directory.waiting() {
+    invariant @directory.is_valid(@arena, @last_serial)
+    invariant every held: Serial {
+      if (old @directory).is_held(held) { @keeps(old self, held) }
+    }
+
     entry = @directory.remove(serial) else panic("a waiting block is in the directory")
     @arena.erase(entry.place.extent)
     is_orphan = not entry.tag.depends_on.all(dependency => @directory.is_held(dependency))
@@ -139,6 +162,8 @@ pub fn WarmHeap.allocate(
   contents: [u8],
   depends_on: [Block] = [],
 ) -> Block fails Problem {
+  claim every serial: Serial { @keeps(old self, serial) }
+
   if not depends_on.all(block => @directory.is_held(block.serial)) { fail :not_held }
   tag = Tag { label: Label { name, version }, depends_on: depends_on.map(block => block.serial) }
   if @directory.find(tag.label) is not none { fail :label_in_use }
@@ -162,6 +187,8 @@ pub fn WarmHeap.contents(self, block: Block) -> [u8] fails Problem {
 
 // Changes part of a block in place. Until the block is sealed again, a reset loses it.
 pub fn WarmHeap.write(edit self, block: Block, offset: Int, data: [u8]) fails Problem {
+  claim every serial: Serial { serial == block.serial or @keeps(old self, serial) }
+
   place = @held(block).place
   if not 0 <= offset <= place.contents_size - data.size { fail :out_of_bounds }
   layout.write_contents(edit @arena.memory, place, offset, data)
@@ -169,6 +196,8 @@ pub fn WarmHeap.write(edit self, block: Block, offset: Int, data: [u8]) fails Pr
 
 // Ends an update by storing the checksum of the block's contents.
 pub fn WarmHeap.seal(edit self, block: Block) fails Problem {
+  claim every serial: Serial { serial == block.serial or @keeps(old self, serial) }
+
   place = @held(block).place
   layout.seal(edit @arena.memory, place)
 }
@@ -176,6 +205,10 @@ pub fn WarmHeap.seal(edit self, block: Block) fails Problem {
 // Gives a block new contents of any size, and seals it. A reset during this call leaves either the
 // old contents or the new ones, so it needs room for both.
 pub fn WarmHeap.replace(edit self, block: Block, contents: [u8]) fails Problem {
+  claim every serial: Serial {
+    (succeeds and serial == block.serial) or @keeps(old self, serial)
+  }
+
   entry = @held(block)
   old_extent = entry.place.extent
   place = @arena.store(block.serial, entry.tag, contents) else fail :no_room
@@ -203,9 +236,22 @@ fn WarmHeap.remove(edit self, serial: Serial) {
   edit open = @period else return
   var pending = entry.dependents.keys()
   while pending.pop() is some(dependent) {
+    invariant @directory.is_valid(@arena, @last_serial)
+
     orphan = @directory.remove(dependent) else continue  // It was reached by another path.
     pending.append(orphan.dependents.keys())
     @arena.add_wreck(orphan.place.extent)
     open.note_dropped(orphan.tag.label, is_orphan: true)
+  }
+}
+
+spec fn WarmHeap.bytes_of(self, entry: Entry) -> [u8] {
+  @arena.memory.bytes[entry.place.extent.start..entry.place.extent.end]
+}
+
+// If the block was held or waiting before, it still is, and none of its bytes has changed.
+spec fn WarmHeap.keeps(self, before: WarmHeap, serial: Serial) -> Bool {
+  if before.directory.entries.get(serial) is some(entry) {
+    @directory.agrees_with(before.directory, serial) and @bytes_of(entry) == before.bytes_of(entry)
   }
 }
