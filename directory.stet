@@ -27,18 +27,34 @@ pub fn Directory.is_held(self, serial: Serial) -> Bool {
 
 // Returns the blocks that are waiting, oldest first.
 pub fn Directory.waiting(self) -> List<Serial> {
+  claim every serial in result { not @is_held(serial) }
+  claim every serial, entry in @entries { entry.is_held or result.has(serial) }
+
   @entries.filter_map((serial, entry) => if entry.is_held { none } else { some(serial) }).sorted()
 }
 
 // The serial number and the label have to be new, and the dependencies have to be here.
 pub fn Directory.add(edit self, serial: Serial, take entry: Entry) {
-  proved require @has_true_labels() and not @entries.has(serial)
-  claim @has_true_labels()
+  proved require @has_true_labels() and @has_true_links() and @mentions_none_after(serial - 1)
+  proved require entry.dependents.is_empty()
+  claim @has_true_labels() and @has_true_links() and @mentions_none_after(serial)
+  claim if (old self).holds_dependencies() and (old self).can_add(old entry) {
+    @holds_dependencies()
+  }
+
   claim @entries.get(serial) is some(added) and added.is_like(old entry)
   claim every other: Serial { other == serial or @agrees_with(old self, other) }
 
-  for dependency in entry.tag.depends_on {
+  for i, dependency in entry.tag.depends_on {
     invariant every other: Serial { @agrees_with(old self, other) }
+    invariant every done in entry.tag.depends_on[..i] { @entries.has(done) }
+    invariant every other, now in @entries {
+      every dependent: Serial {
+        now.dependents.has(dependent)
+          == ((old @entries)[other].dependents.has(dependent)
+            or (dependent == serial and entry.tag.depends_on[..i].has(other)))
+      }
+    }
 
     @entries[dependency].dependents.add(serial)
   }
@@ -48,15 +64,20 @@ pub fn Directory.add(edit self, serial: Serial, take entry: Entry) {
 }
 
 pub fn Directory.remove(edit self, serial: Serial) -> Entry? {
-  proved require @has_true_labels()
-  claim @has_true_labels()
+  proved require @has_true_labels() and @has_true_links() and @holds_dependencies()
+  claim @has_true_labels() and @has_true_links()
+  claim if not (old self).is_needed(serial) { @holds_dependencies() }
+  claim every last: Serial {
+    if (old self).mentions_none_after(last) { @mentions_none_after(last) }
+  }
+
   claim identical(result, (old @entries).get(serial)) and not @entries.has(serial)
   claim every other: Serial { other == serial or @agrees_with(old self, other) }
 
   entry = try @entries.swap_remove(serial)
   @serials.swap_remove(entry.tag.label)
   for dependency in entry.tag.depends_on {
-    invariant not @entries.has(serial)
+    invariant not @entries.has(serial) and @has_only_unlinked(old self, serial)
     invariant every other: Serial { other == serial or @agrees_with(old self, other) }
 
     if edit @entries.get(dependency) is some(needed) { needed.dependents.swap_remove(serial) }
@@ -78,9 +99,55 @@ pub spec fn Directory.agrees_with(self, other: Directory, serial: Serial) -> Boo
   }
 }
 
+// Each block has the dependents that it had, except that it may have lost this one.
+pub spec fn Directory.has_only_unlinked(self, before: Directory, removed: Serial) -> Bool {
+  every serial, now in @entries {
+    before.entries.get(serial) is some(was) and every dependent: Serial {
+      if now.dependents.has(dependent) {
+        was.dependents.has(dependent)
+      } else {
+        dependent == removed or not was.dependents.has(dependent)
+      }
+    }
+  }
+}
+
 pub spec fn Directory.has_true_labels(self) -> Bool {
   every label, serial in @serials {
     @entries.get(serial) is some(entry) and entry.tag.label == label
+  }
+}
+
+// Between two blocks that are both here, each lists the other or neither does.
+pub spec fn Directory.has_true_links(self) -> Bool {
+  every serial, entry in @entries {
+    every other_serial, other in @entries {
+      entry.tag.depends_on.has(other_serial) == other.dependents.has(serial)
+    }
+  }
+}
+
+pub spec fn Directory.can_add(self, entry: Entry) -> Bool {
+  not entry.is_held or every dependency in entry.tag.depends_on { @is_held(dependency) }
+}
+
+pub spec fn Directory.is_needed(self, serial: Serial) -> Bool {
+  any _, entry in @entries { entry.is_held and entry.tag.depends_on.has(serial) }
+}
+
+pub spec fn Directory.holds_dependencies(self) -> Bool {
+  every _, entry in @entries {
+    if entry.is_held {
+      every dependency in entry.tag.depends_on { @is_held(dependency) }
+    }
+  }
+}
+
+pub spec fn Directory.mentions_none_after(self, last: Int) -> Bool {
+  every serial, entry in @entries {
+    serial <= last
+      and (every dependency in entry.tag.depends_on { dependency <= last })
+      and every dependent in entry.dependents { dependent <= last }
   }
 }
 
@@ -90,7 +157,7 @@ pub spec fn Directory.is_stored_in(self, arena: Arena) -> Bool {
     extent = entry.place.extent
     arena.protects(extent)
       and if not entry.is_held {
-        layout.is_sound(arena.memory.bytes[extent.start..extent.end], entry.place, entry.tag.label)
+        layout.is_sound(arena.memory.bytes[extent.start..extent.end], entry.place, entry.tag)
       }
   })
     and every serial, entry in @entries {
@@ -105,5 +172,7 @@ pub spec fn Directory.is_valid(self, arena: Arena, last_serial: Serial) -> Bool 
   arena.is_valid()
     and @has_true_labels()
     and @is_stored_in(arena)
-    and every serial, _ in @entries { serial <= last_serial }
+    and @has_true_links()
+    and @holds_dependencies()
+    and @mentions_none_after(last_serial)
 }

@@ -68,16 +68,18 @@ pub data Found { serial: Serial, place: Place, condition: Condition }
 
 pub type Reading = nothing | bad_header | block(Found)
 
-// Whether a block's bytes have this name and version, are sealed, and match their checksum.
-pub spec fn is_sound(block: [u8], place: Place, label: Label) -> Bool {
+// Whether a block's bytes have this tag, are sealed, and match their checksum.
+pub spec fn is_sound(block: [u8], place: Place, tag: Tag) -> Bool {
   if block.size != place.extent.size() { return false }
   name_start = header_size + Int(block.load_le32(dependency_count_offset)) * serial_size
   name_end = name_start + block.load_le32(name_size_offset)
   start = place.contents_start - place.extent.start
 
   name_end <= start
-    and block[name_start..name_end] == label.name.bytes
-    and block.load_le32(version_offset) == label.version
+    and block[name_start..name_end] == tag.label.name.bytes
+    and block.load_le32(version_offset) == tag.label.version
+    and block.load_le32(dependency_count_offset) == tag.depends_on.size
+    and (every i, serial in tag.depends_on { block.load_le64(header_size + 8 * i) == serial })
     and block.load_le32(contents_size_offset) == place.contents_size
     and block.load_le32(seal_offset) == seal_word
     and block.load_le32(contents_checksum_offset)
@@ -87,9 +89,7 @@ pub spec fn is_sound(block: [u8], place: Place, label: Label) -> Bool {
 pub spec fn Found.is_true_of(self, bytes: [u8]) -> Bool {
   extent = @place.extent
   extent.end <= bytes.size
-    and if @condition is :intact(tag) {
-      is_sound(bytes[extent.start..extent.end], @place, tag.label)
-    }
+    and if @condition is :intact(tag) { is_sound(bytes[extent.start..extent.end], @place, tag) }
 }
 
 // Returns how many bytes of memory a block takes.

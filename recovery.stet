@@ -66,7 +66,7 @@ fn newest_by_label(blocks: [Found]) -> Map<Label, Serial> {
 
 fn Recovered.judge(edit self, take found: Found, newest: Map<Label, Serial>) {
   proved require @is_valid() and @can_judge(found)
-  proved require found.serial <= @last_serial and not @directory.entries.has(found.serial)
+  proved require found.serial == @last_serial and @directory.mentions_none_after(found.serial - 1)
   claim @is_valid() and @last_serial == old @last_serial
   claim every serial, entry in @directory.entries {
     if entry.is_held { (old @directory).is_held(serial) }

@@ -69,11 +69,13 @@ pub fn WarmHeap.is_recovering(self) -> Bool { @period is not none }
 // until then they may yet be found outdated, or be freed. A refusal leaves every block as it was.
 pub fn WarmHeap.reclaim(edit self, name: Str, version: u32) -> Block fails Refusal {
   claim @arena.memory.bytes == old @arena.memory.bytes
+  claim succeeds == (old self).can_hand_back(Label { name, version })
   claim if succeeds {
     @directory.entries.get(result.serial) is some(entry)
       and entry.is_held
       and not (old @directory).is_held(result.serial)
-      and layout.is_sound(@bytes_of(entry), entry.place, Label { name, version })
+      and entry.tag.label == Label { name, version }
+      and layout.is_sound(@bytes_of(entry), entry.place, entry.tag)
       and every dependency in entry.tag.depends_on { (old @directory).is_held(dependency) }
   }
 
@@ -102,8 +104,12 @@ pub fn WarmHeap.reclaim(edit self, name: Str, version: u32) -> Block fails Refus
 // blocks that depend on one. Their tasks can then start afresh without waiting for the period to
 // end. Held blocks are left alone.
 pub fn WarmHeap.discard_unclaimed(edit self, name: Str) {
+  claim @keeps_held_blocks(old self, apart_from: none)
+
   versions = copy @period?.surviving_versions(name) else return
   for version in versions {
+    invariant @keeps_held_blocks(old self, apart_from: none)
+
     label = Label { name, version }
     serial = @directory.find(label) else continue
     if @directory.is_held(serial) { continue }
@@ -114,19 +120,21 @@ pub fn WarmHeap.discard_unclaimed(edit self, name: Str) {
 
 // Ends the claim period, and frees every block that nobody holds.
 pub fn WarmHeap.finish_recovery(edit self) -> Report fails Problem {
-  claim every serial: Serial {
-    if (old @directory).is_held(serial) { @keeps(old self, serial) }
+  claim if succeeds {
+    every _, entry in @directory.entries { entry.is_held }
   }
 
-  var ended = @period.take() else fail :not_recovering
-  for serial in @directory.waiting() {
-    invariant @directory.is_valid(@arena, @last_serial)
-    invariant every held: Serial {
-      if (old @directory).is_held(held) { @keeps(old self, held) }
-    }
+  claim @keeps_held_blocks(old self, apart_from: none)
 
-    entry = @directory.remove(serial) else panic("a waiting block is in the directory")
-    @arena.erase(entry.place.extent)
+  var ended = @period.take() else fail :not_recovering
+  waiting = @directory.waiting()
+  for i, serial in waiting {
+    invariant every j in i..waiting.size { not @directory.is_held(waiting[j]) }
+    invariant every other, entry in @directory.entries { entry.is_held or waiting.has(other) }
+    invariant every j in 0..i { not @directory.entries.has(waiting[j]) }
+    invariant @keeps_held_blocks(old self, apart_from: none)
+
+    entry = @erase(serial)
     is_orphan = not entry.tag.depends_on.all(dependency => @directory.is_held(dependency))
     ended.note_dropped(entry.tag.label, is_orphan)
   }
@@ -166,6 +174,7 @@ pub fn WarmHeap.allocate(
 
   if not depends_on.all(block => @directory.is_held(block.serial)) { fail :not_held }
   tag = Tag { label: Label { name, version }, depends_on: depends_on.map(block => block.serial) }
+  prove every dependency in tag.depends_on { @directory.is_held(dependency) }
   if @directory.find(tag.label) is not none { fail :label_in_use }
   serial = @last_serial.checked_add(1) else fail :out_of_serial_numbers
   place = @arena.store(serial, tag, contents) else fail :no_room
@@ -219,6 +228,8 @@ pub fn WarmHeap.replace(edit self, block: Block, contents: [u8]) fails Problem {
 // Frees a block, unless a held one depends on it. Any that depend on it and are still waiting to be
 // claimed are orphaned.
 pub fn WarmHeap.free(edit self, block: Block) fails Problem {
+  claim @keeps_held_blocks(old self, apart_from: block.serial)
+
   for dependent in @held(block).dependents {
     entry = @directory.entries[dependent]
     if entry.is_held { fail :needed_by(entry.tag.label) }
@@ -229,20 +240,41 @@ pub fn WarmHeap.free(edit self, block: Block) fails Problem {
 
 // Only the block itself is erased, so that this takes effect in one step. Orphans become wrecks.
 fn WarmHeap.remove(edit self, serial: Serial) {
-  entry = @directory.remove(serial) else panic("the block is in the directory")
-  @arena.erase(entry.place.extent)
+  proved require not @directory.is_needed(serial)
+  claim @keeps_held_blocks(old self, apart_from: serial)
+
+  spec before = @directory
+  entry = @erase(serial)
+  prove every dependent in entry.dependents { not before.is_held(dependent) }
 
   // After the claim period every block is held, and so this one had no dependents.
   edit open = @period else return
   var pending = entry.dependents.keys()
   while pending.pop() is some(dependent) {
     invariant @directory.is_valid(@arena, @last_serial)
+    invariant @keeps_held_blocks(old self, apart_from: serial)
+    invariant every other in pending { not @directory.is_held(other) }
 
     orphan = @directory.remove(dependent) else continue  // It was reached by another path.
     pending.append(orphan.dependents.keys())
     @arena.add_wreck(orphan.place.extent)
     open.note_dropped(orphan.tag.label, is_orphan: true)
   }
+}
+
+fn WarmHeap.erase(edit self, serial: Serial) -> Entry {
+  proved require not @directory.is_needed(serial)
+  claim identical(some(result), (old @directory.entries).get(serial))
+  claim not @directory.entries.has(serial)
+  claim every other: Serial {
+    other == serial or @directory.agrees_with(old @directory, other)
+  }
+
+  claim every other: Serial { other == serial or @keeps(old self, other) }
+
+  entry = @directory.remove(serial) else panic("the block is in the directory")
+  @arena.erase(entry.place.extent)
+  entry
 }
 
 spec fn WarmHeap.bytes_of(self, entry: Entry) -> [u8] {
@@ -254,4 +286,18 @@ spec fn WarmHeap.keeps(self, before: WarmHeap, serial: Serial) -> Bool {
   if before.directory.entries.get(serial) is some(entry) {
     @directory.agrees_with(before.directory, serial) and @bytes_of(entry) == before.bytes_of(entry)
   }
+}
+
+spec fn WarmHeap.keeps_held_blocks(self, before: WarmHeap, apart_from: Serial?) -> Bool {
+  every serial: Serial {
+    if before.directory.is_held(serial) and apart_from != serial { @keeps(before, serial) }
+  }
+}
+
+spec fn WarmHeap.can_hand_back(self, label: Label) -> Bool {
+  @period is not none
+    and @directory.find(label) is some(serial)
+    and @directory.entries.get(serial) is some(entry)
+    and not entry.is_held
+    and every dependency in entry.tag.depends_on { @directory.is_held(dependency) }
 }
