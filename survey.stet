@@ -1,5 +1,6 @@
 // The one pass over memory that a restart makes.
 
+import cost
 import ./layout { Found, slot_size }
 import ./memory { Address, Extent, are_apart }
 
@@ -17,6 +18,7 @@ pub fn survey(bytes: [u8]) -> Survey {
   require bytes.size <= memory.max_size
   claim never panics
   claim terminates
+  claim cost.steps() <= 4 * bytes.size + 10
   claim result.fits_before(bytes.size) and result.has_no_overlaps()
   claim every found in result.blocks { found.is_true_of(bytes) }
 
@@ -25,6 +27,7 @@ pub fn survey(bytes: [u8]) -> Survey {
   while at + slot_size <= bytes.size {
     invariant gap_start <= at <= bytes.size and seen.fits_before(gap_start)
     invariant seen.has_no_overlaps()
+    invariant cost.steps() <= 4 * at + 5
     invariant every found in seen.blocks { found.is_true_of(bytes) }
 
     start = at
