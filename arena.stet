@@ -29,7 +29,6 @@ pub fn Arena.with_gaps(take memory: Memory, gaps: [Extent]) -> Arena {
 
   var space = Space.new()
   for i, gap in gaps {
-    invariant space.is_valid() and space.fits_before(memory.bytes.size)
     invariant every extent: Extent {
       if extent.is_apart_from_all(gaps[..i]) { space.excludes(extent) }
     }

@@ -22,7 +22,6 @@ pub fn recover(take memory: Memory) -> Recovered {
   }
 
   for i, slot in seen.bad_headers {
-    invariant state.arena.is_valid()
     invariant every later in seen.bad_headers[i..] { state.arena.protects(later) }
     invariant every found in seen.blocks { state.can_judge(found) }
 

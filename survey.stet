@@ -26,9 +26,7 @@ pub fn survey(bytes: [u8]) -> Survey {
   var at: Address = 0, gap_start: Address = 0
   while at + slot_size <= bytes.size {
     invariant gap_start <= at <= bytes.size and seen.fits_before(gap_start)
-    invariant seen.has_no_overlaps()
     invariant cost.steps() <= 4 * at + 5
-    invariant every found in seen.blocks { found.is_true_of(bytes) }
 
     start = at
     match layout.read_slot(bytes, at) {

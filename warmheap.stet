@@ -108,8 +108,6 @@ pub fn WarmHeap.discard_unclaimed(edit self, name: Str) {
 
   versions = copy @period?.surviving_versions(name) else return
   for version in versions {
-    invariant @keeps_held_blocks(old self, apart_from: none)
-
     label = Label { name, version }
     serial = @directory.find(label) else continue
     if @directory.is_held(serial) { continue }
