@@ -125,8 +125,11 @@ pub fn write_block(
   contents_start = start + contents_offset(tag.label.name.size, tag.depends_on.size)
   header = encode_header(start, serial, tag, contents.size)
 
-  // The mark's first byte is zero until the rest is in place, so no reset leaves half a header.
-  memory.store(start, [0])
+  // An earlier reset may have left all but the first byte of a mark here, which a stray byte of
+  // this header could complete.
+  for at in start..contents_start by slot_size { clear_mark(edit memory, at) }
+
+  // The mark's first byte stays zero until the rest is in place, so no reset leaves half a header.
   memory.store(start + 1, header[1..])
   tag_start = start + header_size
   for i, dependency in tag.depends_on {
@@ -202,9 +205,11 @@ pub fn erase(edit memory: Memory, extent: Extent) {
 
   for slot in reverse 0..extent.size() / slot_size {
     at = extent.start + slot * slot_size
-    if resembles_mark(memory.bytes.load_le64(at)) { memory.store(at, u64(0).le_bytes()) }
+    if resembles_mark(memory.bytes.load_le64(at)) { clear_mark(edit memory, at) }
   }
 }
+
+fn clear_mark(edit memory: Memory, at: Address) { memory.store(at, u64(0).le_bytes()) }
 
 // A first byte of zero means that the header was being stored or erased.
 fn resembles_mark(word: u64) -> Bool {

@@ -85,7 +85,7 @@ test "a header isn't valid at another address, or if its block runs past the mem
 
 test "a write that's cut short leaves nothing, or an unsealed block" {
   var memory = Memory.of(List.filled(80, u8(0xf7)))
-  memory.interrupt_after(each(0..72))
+  memory.interrupt_after(each(0..103))
   _ = write_at(edit memory, 0, wind(), "abc")
   expect memory.was_interrupted
   expect read_slot(memory.bytes, 0) == :nothing
@@ -103,4 +103,17 @@ test "erasing never uncovers contents that look like a block" {
   erase(edit memory, place.extent)
   expect read_slot(memory.bytes, 0) is :block(_) or read_slot(memory.bytes, 64) == :nothing
   expect memory.was_interrupted or read_slot(memory.bytes, 0) == :nothing
+}
+
+// This version's first byte is the same as the mark's, and lands where the erased mark was.
+test "a header that's cut short doesn't complete the mark of a half-erased block" {
+  var memory = Memory.new(96)
+  place = write_at(edit memory, 16, wind(), "abc")
+  memory.interrupt_after(1)
+  erase(edit memory, place.extent)
+  memory.restart()
+
+  memory.interrupt_after(each(0..60))
+  _ = write_at(edit memory, 0, Tag { ..wind(), label: Label { name: "rain", version: 0xf7 } }, "")
+  expect read_slot(memory.bytes, 16) == :nothing
 }

@@ -210,7 +210,7 @@ test "a heap agrees with a plain list, through resets and flipped bits" (seed: u
       act(edit heap, edit model, edit rng, action)
     } else {
       before = model.after_reset()
-      heap.interrupt_after(rng.below(pick(edit rng, [10, 200])))
+      heap.interrupt_after(rng.below(pick(edit rng, [10, 240])))
       act(edit heap, edit model, edit rng, action)
       was_interrupted = heap.memory().was_interrupted
       var memory = heap.reset()

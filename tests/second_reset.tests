@@ -22,7 +22,7 @@ fn after_first_reset() -> Memory {
   camera = heap.allocate("camera", 1, "f/8")
   _ = heap.allocate("album", 1, "12 pictures", depends_on: [camera])
   _ = heap.allocate("experiment", 1, "yeast")
-  heap.interrupt_after(74)
+  heap.interrupt_after(105)
   heap.replace(calibration, "+3 hPa")
 
   var memory = heap.reset()
