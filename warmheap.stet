@@ -1,4 +1,7 @@
 // A heap that outlasts a processor reset.
+//
+// Tasks keep named, versioned blocks in it. After a reset, `recover` finds the blocks that are
+// still sound, each task calls `reclaim` for its own, and `finish_recovery` frees the rest.
 
 pub module
 
@@ -112,7 +115,7 @@ pub fn WarmHeap.discard_unclaimed(edit self, name: Str) {
     serial = @directory.find(label) else continue
     if @directory.is_held(serial) { continue }
     if edit @period is some(open) { open.note_dropped(label, is_orphan: false) }
-    @remove(serial)
+    @erase_and_orphan(serial)
   }
 }
 
@@ -189,6 +192,12 @@ fn WarmHeap.held(self, block: Block) -> read Entry fails Problem {
 
 // Returns the block's contents, without copying them.
 pub fn WarmHeap.contents(self, block: Block) -> [u8] fails Problem {
+  claim succeeds == @directory.is_held(block.serial)
+  claim if succeeds and @directory.entries.get(block.serial) is some(entry) {
+    start = entry.place.contents_start
+    result == @arena.memory.bytes[start..start + entry.place.contents_size]
+  }
+
   @held(block).place.contents(@arena.memory.bytes)
 }
 
@@ -233,11 +242,11 @@ pub fn WarmHeap.free(edit self, block: Block) fails Problem {
     if entry.is_held { fail :needed_by(entry.tag.label) }
   }
 
-  @remove(block.serial)
+  @erase_and_orphan(block.serial)
 }
 
 // Only the block itself is erased, so that this takes effect in one step. Orphans become wrecks.
-fn WarmHeap.remove(edit self, serial: Serial) {
+fn WarmHeap.erase_and_orphan(edit self, serial: Serial) {
   proved require not @directory.is_needed(serial)
   claim @keeps_held_blocks(old self, apart_from: serial)
 
@@ -274,6 +283,8 @@ fn WarmHeap.erase(edit self, serial: Serial) -> Entry {
   @arena.erase(entry.place.extent)
   entry
 }
+
+// The claims above are written in these terms, which are never compiled.
 
 spec fn WarmHeap.bytes_of(self, entry: Entry) -> [u8] {
   @arena.memory.bytes[entry.place.extent.start..entry.place.extent.end]
