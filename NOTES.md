@@ -14,3 +14,16 @@
 5. A reset at any moment of recovery loses nothing that the recovery would have kept.
 6. Once the claim period is over, all the memory that nobody holds is free, and what was freed never comes back.
 7. Whatever is in the memory, recovery gets through it in one pass, without crashing.
+
+## Other rules
+- A block is known by its name and version together, so two versions can exist side by side while one is converted. Names are compared byte for byte.
+- `allocate` refuses a name and version that can still be claimed, so a task can't lose its block by forgetting to claim it.
+- Dependencies are fixed when a block is allocated, and are on that very block. They outlast its updates, but a new block with the same name doesn't count. There can be no cycles.
+- Freeing a block orphans any that depend on it and haven't been claimed yet.
+- A block that wasn't claimed is reported as outdated if the last request for its name was for another version. Otherwise it's orphaned if one of its dependencies wasn't kept, and else unclaimed. One whose dependency was already lost at the restart is always orphaned.
+- If damage hits a block's header or name, the report has its address but no name, and `reclaim` says that it's missing. If the 8 bytes that mark a header lose more than 8 bits, or their first byte becomes zero, the block looks like free space and isn't reported.
+- Damaged and orphaned blocks stay in memory until the period ends, so a second reset reports them again, even if they've been made afresh. They go sooner if an allocation finds no other room.
+- A reset during `allocate` leaves nothing, or a block that's reported as unsealed.
+- A seal vouches for all of a block's contents as they are then. Sealing a block that hasn't been written to does nothing.
+- Blocks never move, except by `replace`, so an allocation can fail when the free bytes are in several gaps.
+- The memory stores one byte at a time, in program order, and a reset can come between any two.
