@@ -52,10 +52,11 @@ With a million blocks of 64 bytes, on one x86-64 core, allocating one took about
 - Allocating changes no byte of any block that's held or can still be claimed, and takes none of them away. Nor does writing, sealing or replacing another block. Freeing, discarding and ending the period leave every other held block as it was.
 - Blocks never overlap each other or the free space, whatever memory the heap started from. That a chosen gap is large enough is checked on every call.
 - Once `finish_recovery` returns, the only blocks in use are held ones.
-- The pass over memory can't panic on any bytes, and its work is at most proportional to the memory's size. Sorting and indexing what it found come after it, and aren't covered.
+- The pass over memory always ends, can't panic on any bytes, and looks for a header no more often than once per 16 bytes of memory. Sorting and indexing what it found come after it, and aren't covered.
 
 ## What's only tested
 The proofs don't say that a block does survive, or that an allocation finds room and stores the right bytes. These are tested:
 - A sealed block comes back with its contents, a freed one doesn't, and no space leaks. Long random histories are compared with a plain list, with resets at any byte of a call, and flipped bits.
 - A second reset loses nothing more. It's tried at every stored byte of a recovery that has a block of each kind, and at every byte of a `replace`.
+- Recovery is quick on large memories, even one that's full of bad headers.
 - The report, and the reason for each refusal.

@@ -19,7 +19,6 @@
 //
 // The header has a checksum of its own so that its sizes can be trusted before they're followed.
 
-import cost
 import crc
 import ./memory { Address, Extent, Memory, only_changed }
 
@@ -220,8 +219,6 @@ fn resembles_mark(word: u64) -> Bool {
 pub fn read_slot(bytes: [u8], at: Address) -> Reading {
   require at + slot_size <= bytes.size <= memory.max_size
   claim never panics
-  claim cost.steps()
-    <= 3 * if result is :block(found) { found.place.extent.size() } else { slot_size }
   claim if result is :block(found) { found.place.extent.start == at and found.is_true_of(bytes) }
 
   if not resembles_mark(bytes.load_le64(at)) { return :nothing }

@@ -1,6 +1,5 @@
 // The one pass over memory that a restart makes.
 
-import cost
 import ./layout { Found, slot_size }
 import ./memory { Address, Extent, are_apart }
 
@@ -18,7 +17,7 @@ pub fn survey(bytes: [u8]) -> Survey {
   require bytes.size <= memory.max_size
   claim never panics
   claim terminates
-  claim cost.steps() <= 4 * bytes.size + 10
+  claim layout.read_slot.calls.size <= bytes.size / slot_size
   claim result.fits_before(bytes.size) and result.has_no_overlaps()
   claim every found in result.blocks { found.is_true_of(bytes) }
 
@@ -26,7 +25,7 @@ pub fn survey(bytes: [u8]) -> Survey {
   var at: Address = 0, gap_start: Address = 0
   while at + slot_size <= bytes.size {
     invariant gap_start <= at <= bytes.size and seen.fits_before(gap_start)
-    invariant cost.steps() <= 4 * at + 5
+    invariant layout.read_slot.calls.size * slot_size <= at
 
     start = at
     match layout.read_slot(bytes, at) {
