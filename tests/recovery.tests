@@ -40,6 +40,29 @@ test "another version is refused, but the old one can be claimed in order to con
     == Report { kept: [label("track")], outdated: [label("wind")], unclaimed: [label("radio")] }
 }
 
+test "a refusal names the newest version that can still be claimed" {
+  var heap = WarmHeap.new(240)
+  for version in [u32(5), 3] { _ = heap.allocate("wind", version, "calm") }
+  heap = restarted(heap)
+  expect heap.reclaim("wind", 9) fails :outdated(3)
+  _ = heap.reclaim("wind", 3)
+  expect heap.reclaim("wind", 9) fails :outdated(5)
+  _ = heap.reclaim("wind", 5)
+  expect heap.reclaim("wind", 9) fails :missing
+}
+
+test "the last request for a name decides whether its block is outdated" {
+  var heap = WarmHeap.new(240)
+  wind = heap.allocate("wind", 1, "calm")
+  for name in ["track", "radio"] { _ = heap.allocate(name, 1, "", depends_on: [wind]) }
+  heap = restarted(heap)
+  for version in [u32(1), 2] { expect heap.reclaim("track", version) fails _ }
+  for version in [u32(2), 1] { expect heap.reclaim("radio", version) fails _ }
+  _ = heap.reclaim("wind", 1)
+  expect heap.finish_recovery()
+    == Report { kept: [label("wind")], outdated: [label("track")], unclaimed: [label("radio")] }
+}
+
 test "each kind of damage is reported" {
   var before = full_heap().reset()
   damage(edit before, "saved wind")
@@ -81,7 +104,8 @@ test "a damaged block's room is used when there's no other" {
   expect heap.finish_recovery().damaged.is_empty()
 }
 
-test "a block that was replaced doesn't return if its bit flips back" {
+// The wind was "calm", was damaged, and was made again as "gale". Then the bit flipped back.
+fn with_old_and_new_wind() -> Memory {
   var heap = WarmHeap.new(160)
   _ = heap.allocate("wind", 1, "calm")
   var memory = heap.reset()
@@ -91,9 +115,30 @@ test "a block that was replaced doesn't return if its bit flips back" {
 
   memory = heap.reset()
   memory.flip_bit(at, 0)
-  heap = WarmHeap.recover(memory)
+  memory
+}
+
+test "a block that was replaced doesn't return if its bit flips back" {
+  var heap = WarmHeap.recover(with_old_and_new_wind())
   expect heap.contents(heap.reclaim("wind", 1)) == "gale".bytes
   expect heap.finish_recovery() == Report { kept: [label("wind")], outdated: [label("wind")] }
+}
+
+test "freeing the new block doesn't bring the old one back" {
+  var heap = WarmHeap.recover(with_old_and_new_wind())
+  heap.free(heap.reclaim("wind", 1))
+  expect restarted(heap).reclaim("wind", 1) fails :missing
+}
+
+test "an old block doesn't stand in for a newer one that's damaged" {
+  var memory = with_old_and_new_wind()
+  damage(edit memory, "gale")
+  var heap = WarmHeap.recover(memory)
+  expect heap.reclaim("wind", 1) fails :damaged(:bad_contents)
+  expect heap.finish_recovery() == Report {
+    outdated: [label("wind")],
+    damaged: [DamagedBlock { address: 80, label: label("wind"), damage: :bad_contents }],
+  }
 }
 
 test "a handle from before the reset doesn't skip the claim" {
