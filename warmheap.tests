@@ -1,3 +1,7 @@
+import random
+import ./tests/helpers
+import ./tests/plain
+
 test "a block holds what was written to it" {
   var heap = WarmHeap.new(256)
   wind = heap.allocate("wind", 1, "calm")
@@ -74,4 +78,50 @@ test "repeated serial numbers and labels, and cycles, don't confuse a recovery" 
   for block in reverse claimed { heap.free(block) }
   expect heap.free_size() == size
   expect WarmHeap.recover(heap.reset()).finish_recovery() == Report {}
+}
+
+const wind_labels: List<Label> = List.filled_by(4, i => Label { name: "wind", version: u32(i) })
+
+// Returns a memory of blocks that are each other's copies, successors and dependencies. Some are
+// damaged. Only in a forged one do blocks with the same serial number have different tags.
+fn tangle(seed: u64, is_forged: Bool) -> Memory {
+  var rng = random.new(seed), tangled = Arena.new(640), tags = Map<Int, Tag>()
+  for i in 0..8 {
+    serial = rng.below(7)
+    depends_on = List.filled_by(rng.below(3) / 2, _ => u64(rng.below(serial + 1)))
+    if is_forged or not tags.has(serial) {
+      tags[serial] = Tag { label: wind_labels[rng.below(4)], depends_on }
+    }
+
+    expect tangled.store(u64(serial), tags[serial], [u8(i)]) is not none
+  }
+
+  for _ in 0..rng.below(8) { tangled.memory.flip_bit(rng.below(640), rng.below(8)) }
+  tangled.memory
+}
+
+test "a recovery agrees with a plain one, on blocks that compete" (seed: u64, is_forged: Bool) {
+  tangled = tangle(seed, is_forged)
+  expected = plain.findings(tangled.bytes)
+  expect helpers.claimable(tangled, wind_labels) == expected.saved
+  opened = WarmHeap.recover(tangled).period else panic("it's recovering")
+  expect plain.in_order(opened.report) == plain.in_order(expected.report)
+}
+
+test "a reset at any byte of `recover` loses nothing" (seed: u64, is_forged: Bool) {
+  expected = plain.findings(tangle(seed, is_forged).bytes).saved
+  var byte_count = 0
+  loop {
+    var tangled = tangle(seed, is_forged)
+    tangled.interrupt_after(byte_count)
+    heap = WarmHeap.recover(tangled)
+    was_interrupted = heap.memory().was_interrupted
+    found = helpers.claimable(heap.reset(), wind_labels)
+    expect expected.all((label, contents) => found.get(label) == contents)
+
+    // A forged copy can come into its own, once the block that had its serial number is erased.
+    expect is_forged or found == expected
+    if not was_interrupted { break }
+    byte_count += 1
+  }
 }

@@ -1,0 +1,117 @@
+// A slow, plain recovery, written from NOTES.md and the table in layout.stet. It shares no code
+// with the package.
+
+import crc
+import warmheap { Damage, DamagedBlock, Label, Refusal, Report }
+import ./helpers { Saved }
+
+// What's in the memory, before any task has asked for anything.
+pub data Findings {
+  saved: Saved = Saved(),
+  report: Report = Report {},
+  losses: Map<Label, Refusal> = Map(),
+}
+
+data Stored {
+  address: Int,
+  size: Int = 16,
+  serial: u64? = none,
+  label: Label? = none,
+  depends_on: List<u64> = [],
+  contents: List<u8> = [],
+  damage: Damage? = :bad_header,
+}
+
+pub const mark: [u8; 8] = [0xf7, 0xc0, 0x9d, 0x3b, 0xfa, 0x62, 0xc1, 0x58]
+
+pub fn slots_for(size: Int) -> Int { (size + 15) / 16 * 16 }
+
+fn stored_at(bytes: [u8], address: Int) -> Stored? {
+  block = bytes[address..]
+  if block[0] == 0 or (block.load_le64(0) ^ mark.load_le64(0)).count_ones() > 8 { return none }
+
+  var stored = Stored { address }
+  if block.size < 48 or not block.starts_with(mark) { return stored }
+  if block.load_le32(36) != crc.crc32(u32(address), block[8..36]) { return stored }
+  name_start = 48 + 8 * Int(block.load_le32(20))
+  name_end = name_start + block.load_le32(24)
+  contents_end = slots_for(name_end) + block.load_le32(28)
+  if slots_for(contents_end) > block.size { return stored }
+
+  stored.size = slots_for(contents_end)
+  stored.serial = block.load_le64(8)
+  if block.load_le32(32) != crc.crc32(0, block[48..name_end]) { return stored }
+  name = block[name_start..name_end].utf8() else return stored
+
+  stored.label = Label { name, version: block.load_le32(16) }
+  stored.depends_on = block[48..name_start].chunks(8).map(serial => serial.load_le64(0))
+  stored.contents = block[slots_for(name_end)..contents_end]
+  stored.damage = if block.load_le32(44) != 0x5ea1_ed5a {
+    :unsealed
+  } else if block.load_le32(40) != crc.crc32(0, stored.contents) {
+    :bad_contents
+  } else {
+    none
+  }
+
+  stored
+}
+
+fn all_stored(bytes: [u8]) -> List<Stored> {
+  var blocks = List<Stored>(), address = 0
+  while address + 16 <= bytes.size {
+    stored = stored_at(bytes, address)
+    address += stored?.size else 16
+    if stored is some(block) { blocks.push(block) }
+  }
+
+  blocks
+}
+
+// Of the copies that share a serial number, the first intact one counts, or else the first.
+fn is_spare(block: Stored, blocks: [Stored]) -> Bool {
+  copies = blocks.filter(other => other.serial == block.serial)
+  best = copies.first_where(other => other.damage is none) else copies[0]
+  block.serial is not none and best.address != block.address
+}
+
+pub fn findings(bytes: [u8]) -> Findings {
+  blocks = all_stored(bytes).sorted_by(block => block.serial else 0)
+  var found = Findings {}, kept = List<u64>()
+  for block in blocks.filter(block => not is_spare(block, blocks)) {
+    if block.damage is some(damage) {
+      found.report.damaged.push(DamagedBlock { address: block.address, label: block.label, damage })
+      if block.label is some(label) { found.losses[label] = :damaged(damage) }
+      continue
+    }
+
+    (some(serial), some(label)) = (block.serial, block.label) else panic("it's intact")
+    if not block.depends_on.all(needed => kept.has(needed)) {
+      found.report.orphaned.push(label)
+      found.losses[label] = :orphaned
+    } else if blocks.any(other => other.label == label and (other.serial else 0) > serial) {
+      found.report.outdated.push(label)
+    } else {
+      found.saved[label] = block.contents
+      kept.push(serial)
+    }
+  }
+
+  found
+}
+
+// The order of a report's lists isn't promised.
+pub fn in_order(take report: Report) -> Report {
+  report.damaged.sort_by(block => block.address)
+  Report {
+    kept: sorted(report.kept),
+    outdated: sorted(report.outdated),
+    damaged: report.damaged,
+    orphaned: sorted(report.orphaned),
+    unclaimed: sorted(report.unclaimed),
+  }
+}
+
+fn sorted(labels: [Label]) -> List<Label> {
+  labels.sorted_by(label => (label.name[..], label.version))
+}
