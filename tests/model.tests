@@ -1,8 +1,9 @@
 // Runs long random histories on a heap and on a plain list, with resets at any byte of any call.
 
 import random { Rng }
-import warmheap { Block, Label, Memory, WarmHeap }
+import warmheap { Block, Label, Memory, Refusal, Report, WarmHeap }
 import ./helpers { Saved, claimable, label }
+import ./plain { in_order, slots_for }
 
 // This is small enough to fill up.
 const memory_size = 640
@@ -16,7 +17,9 @@ data ModelBlock {
 }
 
 // It has just the blocks that are held or can be claimed, oldest first.
-data Model { blocks: List<ModelBlock> = [], is_recovering: Bool = false }
+data Model { blocks: List<ModelBlock> = [], period: ModelPeriod? = none }
+
+data ModelPeriod { report: Report, losses: Map<Label, Refusal>, requests: List<Label> = [] }
 
 fn Model.get(self, wanted: Label) -> edit ModelBlock? {
   @blocks.first_where(block => block.label == wanted)
@@ -33,8 +36,42 @@ fn Model.keep(edit self, passes: fn(ModelBlock) -> Bool) {
   @blocks = kept
 }
 
+// Drops the blocks that are chosen, and those that depend on them. Waiting ones are reported.
+fn Model.drop(edit self, is_chosen: fn(ModelBlock) -> Bool) {
+  before = copy @blocks
+  @keep(block => not is_chosen(block))
+  for block in before {
+    if block.handle is not none or @get(block.label) is not none { continue }
+    is_orphan = block.depends_on.any(needed => @get(needed) is none)
+    edit period = @period else panic("a block was waiting")
+    if is_orphan { period.losses[block.label] = :orphaned }
+
+    request = period.requests.last_where(asked => asked.name == block.label.name)
+    if request is some(asked) and asked != block.label {
+      period.report.outdated.push(block.label)
+    } else if is_orphan {
+      period.report.orphaned.push(block.label)
+    } else {
+      period.report.unclaimed.push(block.label)
+    }
+  }
+}
+
+fn Model.refusal(self, wanted: Label) -> Refusal? {
+  period = @period else return :too_late
+  waiting = @blocks.filter(block => block.handle is none).map(block => block.label)
+  if @get(wanted) is some(block) {
+    if block.handle is not none { return :already_held }
+    return :waiting_for(try block.depends_on.first_where(needed => waiting.has(needed)))
+  }
+
+  if period.losses.get(wanted) is some(loss) { return loss }
+  other = waiting.last_where(other => other.name == wanted.name) else return :missing
+  :outdated(other.version)
+}
+
 fn Model.after_reset(self) -> Model {
-  var next = Model { blocks: @blocks, is_recovering: true }
+  var next = Model { blocks: @blocks }
   next.keep(block => block.is_sealed)
   for edit block in next.blocks { block.handle = none }
   next
@@ -43,8 +80,6 @@ fn Model.after_reset(self) -> Model {
 fn Model.saved(self) -> Saved { Map.of(@blocks, block => (block.label, block.contents)) }
 
 fn Model.held(self) -> List<ModelBlock> { @blocks.filter(block => block.handle is not none) }
-
-fn slots_for(size: Int) -> Int { (size + 15) / 16 * 16 }
 
 fn ModelBlock.size(self) -> Int {
   48 + slots_for(@label.name.size + 8 * @depends_on.size) + slots_for(@contents.size)
@@ -114,18 +149,36 @@ fn allocate(edit heap: WarmHeap, edit model: Model, edit rng: Rng) {
 }
 
 fn reclaim(edit heap: WarmHeap, edit model: Model, wanted: Label) {
-  can_be_claimed = model.is_recovering
-    and model.get(wanted) is some(block)
-    and block.handle is none
-    and block.depends_on.all(needed => model.held().any(other => other.label == needed))
-
-  handle = heap.reclaim(wanted.name, wanted.version) catch _ {
-    expect not can_be_claimed
+  expected = model.refusal(wanted)
+  if edit model.period is some(period) { period.requests.push(wanted) }
+  handle = heap.reclaim(wanted.name, wanted.version) catch refusal {
+    expect expected == refusal
     return
   }
 
-  expect can_be_claimed
+  expect expected is none
   if edit model.get(wanted) is some(claimed) { claimed.handle = handle }
+  if edit model.period is some(period) { period.report.kept.push(wanted) }
+}
+
+fn free(edit heap: WarmHeap, edit model: Model, freed: Label, handle: Block) {
+  dependents = model.held().filter(other => other.depends_on.has(freed)).map(other => other.label)
+  heap.free(handle) catch problem {
+    expect problem is :needed_by(dependent) and dependents.has(dependent)
+    return
+  }
+
+  expect dependents.is_empty()
+  model.drop(other => other.label == freed)
+}
+
+fn finish(edit heap: WarmHeap, edit model: Model) {
+  model.drop(block => block.handle is none)
+  if model.period.take() is some(period) {
+    expect in_order(heap.finish_recovery()) == in_order(period.report)
+  } else {
+    expect heap.finish_recovery() fails :not_recovering
+  }
 }
 
 fn change_held_block(edit heap: WarmHeap, edit model: Model, edit rng: Rng, action: Action) {
@@ -150,12 +203,7 @@ fn change_held_block(edit heap: WarmHeap, edit model: Model, edit rng: Rng, acti
         return
       }
     }
-    else => if model.held().any(other => other.depends_on.has(block.label)) {
-      expect heap.free(handle) fails :needed_by(_)
-    } else {
-      heap.free(handle)
-      model.keep(other => other.label != block.label)
-    }
+    else => free(edit heap, edit model, block.label, handle)
   }
 
   if edit model.get(block.label) is some(stored) { stored = block }
@@ -169,12 +217,9 @@ fn act(edit heap: WarmHeap, edit model: Model, edit rng: Rng, action: Action) {
     :discard => {
       name = pick(edit rng, labels).name
       heap.discard_unclaimed(name)
-      model.keep(block => block.handle is not none or block.label.name != name)
+      model.drop(block => block.handle is none and block.label.name == name)
     }
-    :finish => if model.is_recovering {
-      _ = heap.finish_recovery()
-      model = Model { blocks: model.held() }
-    }
+    :finish => finish(edit heap, edit model)
   }
 }
 
@@ -202,6 +247,14 @@ fn flip_a_bit(edit memory: Memory, edit model: Model, edit rng: Rng) {
   expect found == model.saved()
 }
 
+// The list doesn't know where lost blocks are, so the plain recovery says what's left of them.
+fn recover(take memory: Memory, edit model: Model) -> WarmHeap {
+  found = plain.findings(memory.bytes)
+  expect found.saved == model.saved()
+  model.period = ModelPeriod { report: found.report, losses: found.losses }
+  WarmHeap.recover(memory)
+}
+
 test "a heap agrees with a plain list, through resets and flipped bits" (seed: u64) {
   var rng = random.new(seed), heap = WarmHeap.new(memory_size), model = Model {}
   for _ in 0..300 {
@@ -221,13 +274,14 @@ test "a heap agrees with a plain list, through resets and flipped bits" (seed: u
         flip_a_bit(edit memory, edit model, edit rng)
       }
 
-      heap = WarmHeap.recover(memory)
+      heap = recover(memory, edit model)
     }
 
     for block in model.blocks {
       if block.handle is some(handle) { expect heap.contents(handle) == block.contents }
     }
 
-    expect model.is_recovering or heap.free_size() == model.free_size()
+    expect heap.is_recovering() == (model.period is not none)
+    expect heap.is_recovering() or heap.free_size() == model.free_size()
   }
 }
