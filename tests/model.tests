@@ -9,15 +9,21 @@ import ./plain { in_order, slots_for }
 const memory_size = 640
 
 data ModelBlock {
+  id: Int,  // A later block has a higher one.
   label: Label,
   contents: List<u8>,
   depends_on: List<Label>,
+  dependency_ids: List<Int>,
   is_sealed: Bool = true,
   handle: Block?,  // This is none while it waits to be claimed.
 }
 
-// It has just the blocks that are held or can be claimed, oldest first.
-data Model { blocks: List<ModelBlock> = [], period: ModelPeriod? = none }
+data Model {
+  blocks: List<ModelBlock> = [],  // Those that are held or can be claimed, oldest first.
+  period: ModelPeriod? = none,
+  flipped_away: List<ModelBlock> = [],  // Lost to a flipped bit since a period last ended.
+  last_id: Int = 0,
+}
 
 data ModelPeriod { report: Report, losses: Map<Label, Refusal>, requests: List<Label> = [] }
 
@@ -71,7 +77,7 @@ fn Model.refusal(self, wanted: Label) -> Refusal? {
 }
 
 fn Model.after_reset(self) -> Model {
-  var next = Model { blocks: @blocks }
+  var next = Model { ..self, period: none }
   next.keep(block => block.is_sealed)
   for edit block in next.blocks { block.handle = none }
   next
@@ -127,7 +133,10 @@ fn noise(edit rng: Rng, size: Size) -> List<u8> { List.filled_by(size, _ => u8(r
 
 fn allocate(edit heap: WarmHeap, edit model: Model, edit rng: Rng) {
   needed = model.held().filter(_ => rng.below(3) == 0)
+  model.last_id += 1
   var block = ModelBlock {
+    id: model.last_id,
+    dependency_ids: needed.map(other => other.id),
     label: pick(edit rng, labels),
     contents: noise(edit rng, rng.below(100)),
     depends_on: needed.map(other => other.label),
@@ -174,6 +183,7 @@ fn free(edit heap: WarmHeap, edit model: Model, freed: Label, handle: Block) {
 
 fn finish(edit heap: WarmHeap, edit model: Model) {
   model.drop(block => block.handle is none)
+  model.flipped_away = []
   if model.period.take() is some(period) {
     expect in_order(heap.finish_recovery()) == in_order(period.report)
   } else {
@@ -243,12 +253,75 @@ fn flip_a_bit(edit memory: Memory, edit model: Model, edit rng: Rng) {
   memory.flip_bit(rng.below(memory_size), rng.below(8))
   found = claimable(memory, labels)
   victim = model.blocks.first_where(block => not found.has(block.label))?.label
+  before = copy model.blocks
   model.keep(block => block.label != victim)
-  expect found == model.saved()
+
+  // If it undoes an earlier flip, blocks may return, but only with the very ones that they need.
+  for lost in copy model.flipped_away.sorted_by(block => block.id) {
+    if model.get(lost.label) is none
+        and found.get(lost.label) == lost.contents
+        and lost.dependency_ids.all(id => model.blocks.any(block => block.id == id)) {
+      model.blocks.push(lost)
+      model.flipped_away.retain(block => block.id != lost.id)
+    }
+  }
+
+  model.blocks.sort_by(block => block.id)
+  model.flipped_away.append(before.filter(block => model.get(block.label) is none))
 }
 
-// The list doesn't know where lost blocks are, so the plain recovery says what's left of them.
-fn recover(take memory: Memory, edit model: Model) -> WarmHeap {
+// Returns how many bytes the action would store.
+fn stores_of(heap: WarmHeap, model: Model, rng: Rng, action: Action) -> Int {
+  List.filled_by(512, count => count).partition_point(count => {
+    var trial = copy heap, trial_model = copy model, trial_rng = copy rng
+    trial.interrupt_after(count)
+    act(edit trial, edit trial_model, edit trial_rng, action)
+    trial.memory().was_interrupted
+  })
+}
+
+// Acts with a reset on its way, and returns the memory after that, and after any flipped bit.
+fn act_until_reset(
+  take heap: WarmHeap,
+  edit model: Model,
+  edit rng: Rng,
+  action: Action,
+) -> Memory {
+  var action_rng = random.new(u64(rng.below(1 << 32)))
+  total = stores_of(heap, model, action_rng, action)
+
+  // Much happens at a call's first and last bytes. A `replace` has two copies 8 before its end.
+  count =
+    pick(edit rng, [rng.below(10), rng.below(total + 1), total - rng.below(10), total - 8, total])
+  heap.interrupt_after(max(count, 0))
+  before = model.after_reset()
+  act(edit heap, edit model, edit action_rng, action)
+  after = model.after_reset()
+  was_interrupted = heap.memory().was_interrupted
+
+  var memory = heap.reset()
+  model = if was_interrupted { settle(memory, before, after, action) } else { after }
+  if was_interrupted { model.flipped_away = before.flipped_away }
+  if rng.below(3) == 0 {
+    flip_a_bit(edit memory, edit model, edit rng)
+
+    // If it hit one of two intact copies, the other one survives.
+    if action is :replace and count == total - 8 and claimable(memory, labels) != model.saved() {
+      model = if claimable(memory, labels) == after.saved() { after } else { before }
+    }
+  }
+
+  memory
+}
+
+// Recovers, perhaps after some tries that are cut short. The list doesn't know where lost blocks
+// are, so the plain recovery says what's left of them.
+fn recover(take memory: Memory, edit model: Model, edit rng: Rng) -> WarmHeap {
+  while rng.below(2) == 0 {
+    memory.interrupt_after(rng.below(10))
+    memory = WarmHeap.recover(memory).reset()
+  }
+
   found = plain.findings(memory.bytes)
   expect found.saved == model.saved()
   model.period = ModelPeriod { report: found.report, losses: found.losses }
@@ -262,19 +335,8 @@ test "a heap agrees with a plain list, through resets and flipped bits" (seed: u
     if rng.below(12) > 0 {
       act(edit heap, edit model, edit rng, action)
     } else {
-      before = model.after_reset()
-      heap.interrupt_after(rng.below(pick(edit rng, [10, 240])))
-      act(edit heap, edit model, edit rng, action)
-      was_interrupted = heap.memory().was_interrupted
-      var memory = heap.reset()
-      model = model.after_reset()
-      if was_interrupted {
-        model = settle(memory, before, model, action)
-      } else if rng.below(3) == 0 {
-        flip_a_bit(edit memory, edit model, edit rng)
-      }
-
-      heap = recover(memory, edit model)
+      memory = act_until_reset(heap, edit model, edit rng, action)
+      heap = recover(memory, edit model, edit rng)
     }
 
     for block in model.blocks {
