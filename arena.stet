@@ -83,6 +83,18 @@ pub fn Arena.add_wreck(edit self, extent: Extent) {
   @wrecks.push(extent)
 }
 
+pub fn Arena.add_bad_header(edit self, slot: Extent) {
+  require slot.size() == slot_size
+  proved require @is_valid() and @protects(slot)
+  claim @is_valid()
+  claim every other: Extent {
+    if other.is_apart_from(slot) { @still_protects(old self, other) }
+  }
+
+  layout.spoil_header(edit @memory, slot.start)
+  @add_wreck(slot)
+}
+
 pub fn Arena.erase_wrecks(edit self) {
   proved require @is_valid()
   claim @is_valid() and every extent: Extent { @still_protects(old self, extent) }

@@ -45,6 +45,9 @@ const seal_word: u32 = 0x5ea1_ed5a
 // and noise comes as close in about one slot in three billion.
 const max_wrong_mark_bits = 8
 
+// A spoiled mark has these bits of its first byte flipped. It still resembles the mark.
+const spoiling_bits: u8 = 0x0f
+
 // Each allocation gets a higher one than any in the memory. Dependencies are stored by serial
 // number, so that a new block can't stand in for a lost one that had the same name.
 pub type Serial = u64
@@ -205,6 +208,17 @@ pub fn erase(edit memory: Memory, extent: Extent) {
   for slot in reverse 0..extent.size() / slot_size {
     at = extent.start + slot * slot_size
     if resembles_mark(memory.bytes.load_le64(at)) { clear_mark(edit memory, at) }
+  }
+}
+
+// Keeps a bad header bad, even if its damage goes away. Its serial number and its block's room may
+// be given out again, so it could otherwise take a newer block's place.
+pub fn spoil_header(edit memory: Memory, at: Address) {
+  require at + slot_size <= memory.bytes.size
+  claim only_changed(old memory.bytes, memory.bytes, at, at + slot_size)
+
+  if (memory.bytes.load_le64(at) ^ mark).count_ones() < spoiling_bits.count_ones() {
+    memory.store(at, [u8.wrap(mark) ^ spoiling_bits])
   }
 }
 

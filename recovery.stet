@@ -26,7 +26,7 @@ pub fn recover(take memory: Memory) -> Recovered {
     invariant every found in seen.blocks { state.can_judge(found) }
 
     state.period.note_damage(DamagedBlock { address: slot.start, label: none, damage: :bad_header })
-    state.arena.add_wreck(slot)
+    state.arena.add_bad_header(slot)
   }
 
   // A block is younger than its dependencies, so in this order they're judged before it is.

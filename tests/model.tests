@@ -23,6 +23,7 @@ data Model {
   period: ModelPeriod? = none,
   flipped_away: List<ModelBlock> = [],  // Lost to a flipped bit since a period last ended.
   last_id: Int = 0,
+  weak_bit: Int = 0,
 }
 
 data ModelPeriod { report: Report, losses: Map<Label, Refusal>, requests: List<Label> = [] }
@@ -250,7 +251,9 @@ fn settle(memory: Memory, before: Model, after: Model, action: Action) -> Model 
 
 // A flipped bit costs at most one block, along with those that depend on it.
 fn flip_a_bit(edit memory: Memory, edit model: Model, edit rng: Rng) {
-  memory.flip_bit(rng.below(memory_size), rng.below(8))
+  // A weak cell flips back and forth.
+  if rng.below(2) == 0 { model.weak_bit = rng.below(memory_size * 8) }
+  memory.flip_bit(model.weak_bit / 8, model.weak_bit % 8)
   found = claimable(memory, labels)
   victim = model.blocks.first_where(block => not found.has(block.label))?.label
   before = copy model.blocks
