@@ -21,7 +21,7 @@
 - Dependencies are fixed when a block is allocated, and are on that very block. They outlast its updates, but a new block with the same name doesn't count. There can be no cycles.
 - Freeing a block orphans any that depend on it and haven't been claimed yet.
 - A block that wasn't claimed is reported as outdated if the last request for its name was for another version. Otherwise it's orphaned if one of its dependencies wasn't kept, and else unclaimed. One whose dependency was already lost at the restart is always orphaned.
-- If damage hits a block's header or name, the report has its address but no name, and `reclaim` says that it's missing. If the 8 bytes that mark a header lose more than 8 bits, or their first byte becomes zero, the block looks like free space and isn't reported.
+- If damage hits a block's header or name, the report has its address but no name, and `reclaim` says that it's missing. If the 8 bytes that mark a header lose more than 8 bits, or their last byte becomes zero, the block looks like free space and isn't reported.
 - If a flipped bit flips back before the period ends, its block can be claimed after the next reset, unless the memory has a later block with its name and version. It's then reported as outdated. A damaged header stays damaged for good.
 - Damaged and orphaned blocks stay in memory until the period ends, so a second reset reports them again, even if they've been made afresh. They go sooner if an allocation finds no other room.
 - A reset during `allocate` leaves nothing, or a block that's reported as unsealed.

@@ -25,6 +25,10 @@ import ./memory { Address, Extent, Memory, only_changed }
 pub const slot_size = 16
 pub const header_size = 48
 
+// The mark's last byte is the one that makes or unmakes a block. If it were the first, a later
+// block's contents could stop just after it, and so complete a mark that a reset had left.
+const commit_offset = 7
+
 const serial_offset = 8
 const version_offset = 16
 const dependency_count_offset = 20
@@ -127,19 +131,17 @@ pub fn write_block(
   contents_start = start + contents_offset(tag.label.name.size, tag.depends_on.size)
   header = encode_header(start, serial, tag, contents.size)
 
-  // An earlier reset may have left all but the first byte of a mark here, which a stray byte of
-  // this header could complete.
-  for at in start..contents_start by slot_size { clear_mark(edit memory, at) }
-
-  // The mark's first byte stays zero until the rest is in place, so no reset leaves half a header.
-  memory.store(start + 1, header[1..])
+  // The mark's last byte stays zero until the rest is in place, so no reset leaves half a header.
+  memory.store(start + commit_offset, [0])
+  memory.store(start, header[..commit_offset])
+  memory.store(start + serial_offset, header[serial_offset..])
   tag_start = start + header_size
   for i, dependency in tag.depends_on {
     memory.store(tag_start + i * serial_size, dependency.le_bytes())
   }
 
   memory.store(tag_start + tag.depends_on.size * serial_size, tag.label.name)
-  memory.store(start, header[..1])
+  memory.store(start + commit_offset, [header[commit_offset]])
 
   // The contents come after the header, so that a scan steps over them whatever they look like.
   place = Place { extent, contents_start, contents_size: contents.size }
@@ -222,11 +224,14 @@ pub fn spoil_header(edit memory: Memory, at: Address) {
   }
 }
 
-fn clear_mark(edit memory: Memory, at: Address) { memory.store(at, u64(0).le_bytes()) }
+fn clear_mark(edit memory: Memory, at: Address) {
+  memory.store(at + commit_offset, [0])
+  memory.store(at, [u8(0); commit_offset])
+}
 
-// A first byte of zero means that the header was being stored or erased.
+// A last byte of zero means that the header was being stored or erased.
 fn resembles_mark(word: u64) -> Bool {
-  (word ^ mark).count_ones() <= max_wrong_mark_bits and word & 0xff != 0
+  (word ^ mark).count_ones() <= max_wrong_mark_bits and word >> 56 != 0
 }
 
 // Says what starts in a slot. The bytes may be anything.

@@ -84,8 +84,8 @@ test "a header isn't valid at another address, or if its block runs past the mem
 }
 
 test "a write that's cut short leaves nothing, or an unsealed block" {
-  var memory = Memory.of(List.filled(80, u8(0xf7)))
-  memory.interrupt_after(each(0..103))
+  var memory = Memory.of(List.filled(80, each(u8(0xf7), 0x58)))
+  memory.interrupt_after(each(0..72))
   _ = write_at(edit memory, 0, wind(), "abc")
   expect memory.was_interrupted
   expect read_slot(memory.bytes, 0) == :nothing

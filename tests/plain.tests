@@ -28,7 +28,7 @@ pub fn slots_for(size: Int) -> Int { (size + 15) / 16 * 16 }
 
 fn stored_at(bytes: [u8], address: Int) -> Stored? {
   block = bytes[address..]
-  if block[0] == 0 or (block.load_le64(0) ^ mark.load_le64(0)).count_ones() > 8 { return none }
+  if block[7] == 0 or (block.load_le64(0) ^ mark.load_le64(0)).count_ones() > 8 { return none }
 
   var stored = Stored { address }
   if block.size < 48 or not block.starts_with(mark) { return stored }

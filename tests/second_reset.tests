@@ -1,5 +1,6 @@
-import warmheap { Label, Memory, WarmHeap }
+import warmheap { Label, Memory, Report, WarmHeap }
 import ./helpers { claimable, damage, label, restarted }
+import ./plain { mark }
 
 const labels: List<Label> = [
   label("calibration"),
@@ -22,7 +23,7 @@ fn after_first_reset() -> Memory {
   camera = heap.allocate("camera", 1, "f/8")
   _ = heap.allocate("album", 1, "12 pictures", depends_on: [camera])
   _ = heap.allocate("experiment", 1, "yeast")
-  heap.interrupt_after(105)
+  heap.interrupt_after(74)
   heap.replace(calibration, "+3 hPa")
 
   var memory = heap.reset()
@@ -85,4 +86,22 @@ test "a second reset during the claim period leaves the report as it was" {
   report = second.finish_recovery()
   expect report == first.finish_recovery()
   expect report.damaged.map(block => block.label) == [some(label("camera"))]
+}
+
+// The new contents end with the start of a mark, and a damaged header uncovers them.
+test "a new block's contents don't complete the mark of one that was half freed" {
+  var heap = WarmHeap.new(160)
+  filler = heap.allocate("filler", 1, "x")
+  wind = heap.allocate("wind", 1, "calm")
+  heap.free(filler)
+  erased = each(1..8)
+  heap.interrupt_after(erased)
+  heap.free(wind)
+
+  heap = restarted(heap)
+  expect heap.finish_recovery() == Report {}
+  _ = heap.allocate("log", 1, concat(["sixteen bytes...", mark[..erased]]))
+  var memory = heap.reset()
+  memory.flip_bit(8, 0)
+  expect claimable(memory, [label("wind")]).is_empty()
 }
