@@ -38,6 +38,7 @@ pub type Memory {
   // Whether a scheduled reset has cut a store short.
   pub readonly was_interrupted: Bool = false,
 } where bytes.size <= max_size
+  claim if @was_interrupted { @stores_left == 0 }
 
 // Returns a memory that's full of zeros.
 pub fn Memory.new(size: Address) -> Memory { Memory { bytes: List.filled(size, u8(0)) } }
@@ -57,8 +58,10 @@ pub fn Memory.flip_bit(edit self, at: Address, bit: Int) {
 }
 
 // Schedules a reset. After this many more bytes have been stored, the memory stops changing, as if
-// the processor had halted there, even in the middle of a call.
-pub fn Memory.interrupt_after(edit self, byte_count: Size) { @stores_left = byte_count }
+// the processor had halted there, even in the middle of a call. One that has halted stays so.
+pub fn Memory.interrupt_after(edit self, byte_count: Size) {
+  if not @was_interrupted { @stores_left = byte_count }
+}
 
 // Ends the reset, so that stores work again.
 pub fn Memory.restart(edit self) {
@@ -69,7 +72,11 @@ pub fn Memory.restart(edit self) {
 // Stores the bytes in order of address. A reset can come between any two of them.
 pub fn Memory.store(edit self, at: Address, data: [u8]) {
   require at + data.size <= @bytes.size
-  claim only_changed(old @bytes, @bytes, at, at + data.size)
+  spec stored = min(data.size, (old @stores_left) else data.size)
+  claim only_changed(old @bytes, @bytes, at, at + stored)
+  claim appears_at(@bytes, data[..stored], at)
+  claim @was_interrupted == (old @was_interrupted or stored < data.size)
+  claim @stores_left == if old @stores_left is some(left) { some(left - stored) } else { none }
 
   var count = data.size
   if @stores_left is some(left) {

@@ -18,6 +18,15 @@ test "a reset cuts a store short, and later ones are lost until the restart" {
   expect not memory.was_interrupted and memory.bytes == [1, 2, 0, 0, 5]
 }
 
+test "scheduling another reset doesn't wake a memory that has halted" {
+  var memory = Memory.new(2)
+  memory.interrupt_after(0)
+  memory.store(0, [1])
+  memory.interrupt_after(5)
+  memory.store(1, [2])
+  expect memory.bytes == [0, 0]
+}
+
 test "flip_bit changes one bit" {
   var memory = Memory.of([0xff, 0xff])
   memory.flip_bit(1, 7)
