@@ -1,6 +1,7 @@
 // The blocks that are in use. Like the free space, this is rebuilt by each recovery.
 
 import ./arena { Arena }
+import ./format
 import ./layout { Label, Place, Serial, Tag }
 
 // A block that isn't held is waiting: it survived the reset, and can still be claimed.
@@ -157,7 +158,7 @@ pub spec fn Directory.is_stored_in(self, arena: Arena) -> Bool {
     extent = entry.place.extent
     arena.protects(extent)
       and if not entry.is_held {
-        layout.is_sound(arena.memory.bytes[extent.start..extent.end], entry.place, entry.tag)
+        format.is_sound(arena.memory.bytes[extent.start..extent.end], entry.place, entry.tag)
       }
   })
     and every serial, entry in @entries {

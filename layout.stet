@@ -20,6 +20,7 @@
 // The header has a checksum of its own so that its sizes can be trusted before they're followed.
 
 import crc
+import ./format
 import ./memory { Address, Extent, Memory, only_changed }
 
 pub const slot_size = 16
@@ -75,28 +76,9 @@ pub data Found { serial: Serial, place: Place, condition: Condition }
 
 pub type Reading = nothing | bad_header | block(Found)
 
-// Whether a block's bytes have this tag, are sealed, and match their checksum.
-pub spec fn is_sound(block: [u8], place: Place, tag: Tag) -> Bool {
-  if block.size != place.extent.size() { return false }
-  name_start = header_size + Int(block.load_le32(dependency_count_offset)) * serial_size
-  name_end = name_start + block.load_le32(name_size_offset)
-  start = place.contents_start - place.extent.start
-
-  name_end <= start
-    and block[name_start..name_end] == tag.label.name.bytes
-    and block.load_le32(version_offset) == tag.label.version
-    and block.load_le32(dependency_count_offset) == tag.depends_on.size
-    and (every i, serial in tag.depends_on { block.load_le64(header_size + 8 * i) == serial })
-    and block.load_le32(contents_size_offset) == place.contents_size
-    and block.load_le32(seal_offset) == seal_word
-    and block.load_le32(contents_checksum_offset)
-      == crc.crc32_of(0, block[start..start + place.contents_size])
-}
-
 pub spec fn Found.is_true_of(self, bytes: [u8]) -> Bool {
   extent = @place.extent
-  extent.end <= bytes.size
-    and if @condition is :intact(tag) { is_sound(bytes[extent.start..extent.end], @place, tag) }
+  extent.end <= bytes.size and format.describes(self, bytes[extent.start..extent.end])
 }
 
 // Returns how many bytes of memory a block takes.
@@ -239,6 +221,8 @@ pub fn read_slot(bytes: [u8], at: Address) -> Reading {
   require at + slot_size <= bytes.size <= memory.max_size
   claim never panics
   claim if result is :block(found) { found.place.extent.start == at and found.is_true_of(bytes) }
+  claim (result is :block(_)) == (format.block_at(bytes, at).size > 0)
+  claim (result is :nothing) == not format.resembles_mark(bytes, at)
 
   if not resembles_mark(bytes.load_le64(at)) { return :nothing }
   header = bytes.slice(at, at + header_size) else return :bad_header

@@ -7,6 +7,7 @@ pub module
 
 import ./arena { Arena }
 import ./directory { Directory, Entry }
+import ./format
 import ./layout { Serial, Tag }
 import ./memory
 import ./period { Period }
@@ -78,7 +79,7 @@ pub fn WarmHeap.reclaim(edit self, name: Str, version: u32) -> Block fails Refus
       and entry.is_held
       and not (old @directory).is_held(result.serial)
       and entry.tag.label == Label { name, version }
-      and layout.is_sound(@bytes_of(entry), entry.place, entry.tag)
+      and format.is_sound(@bytes_of(entry), entry.place, entry.tag)
       and every dependency in entry.tag.depends_on { (old @directory).is_held(dependency) }
   }
 

@@ -1,0 +1,130 @@
+// What a block's bytes mean, for claims. It follows the table in layout.stet, and shares no code
+// with it. None of this is compiled.
+
+import crc
+import ./layout { Found, Label, Place, Tag }
+
+pub spec fn has_mark(bytes: [u8], at: Int) -> Bool {
+  0 <= at <= bytes.size - 8 and bytes.load_le64(at) == 0x58c1_62fa_3b9d_c0f7
+}
+
+pub spec fn resembles_mark(bytes: [u8], at: Int) -> Bool {
+  0 <= at <= bytes.size - 8
+    and bytes[at + 7] != 0
+    and (bytes.load_le64(at) ^ 0x58c1_62fa_3b9d_c0f7).count_ones() <= 8
+}
+
+spec fn field(block: [u8], offset: Int) -> Int {
+  claim result >= 0
+
+  if 0 <= offset <= block.size - 4 { block.load_le32(offset) } else { 0 }
+}
+
+spec fn checksum(block: [u8], start: Int, end: Int, seed: u32) -> Int {
+  if 0 <= start <= end <= block.size { crc.crc32_of(seed, block[start..end]) } else { -1 }
+}
+
+pub spec fn serial_of(block: [u8]) -> u64 {
+  if block.size >= 16 { block.load_le64(8) } else { 0 }
+}
+
+spec fn name_start(block: [u8]) -> Int { 48 + 8 * field(block, 20) }
+
+pub spec fn name_end(block: [u8]) -> Int { name_start(block) + field(block, 24) }
+
+pub spec fn contents_start(block: [u8]) -> Int { (name_end(block) + 15) / 16 * 16 }
+
+spec fn contents_end(block: [u8]) -> Int { contents_start(block) + field(block, 28) }
+
+spec fn stated_size(block: [u8]) -> Int { (contents_end(block) + 15) / 16 * 16 }
+
+// Whether these bytes are just one block, with a header that's valid at this address.
+pub spec fn is_block(block: [u8], address: Int) -> Bool {
+  opaque
+
+  claim if result {
+    block.size >= 48 and block.size % 16 == 0 and has_mark(block, 0)
+  }
+
+  has_mark(block, 0)
+    and 0 <= address <= 0xffff_ffff
+    and field(block, 36) == checksum(block, 8, 36, u32(address))
+    and block.size == stated_size(block)
+}
+
+// The block whose header is at this address, or no bytes if there's no valid header there.
+pub spec fn block_at(bytes: [u8], at: Int) -> [u8] {
+  opaque
+
+  claim result.size == 0
+    or (0 <= at <= bytes.size - result.size
+      and result == bytes[at..at + result.size]
+      and is_block(result, at))
+
+  if not 0 <= at <= bytes.size { return [] }
+  end = at + stated_size(bytes[at..])
+  if end <= bytes.size and is_block(bytes[at..end], at) { bytes[at..end] } else { [] }
+}
+
+pub proof fn header_decides_size(bytes: [u8], start: Int, end: Int) {
+  require 0 <= start <= end <= bytes.size, is_block(bytes[start..end], start)
+  claim block_at(bytes, start) == bytes[start..end]
+}
+
+spec fn has_readable_tag(block: [u8]) -> Bool {
+  field(block, 32) == checksum(block, 48, name_end(block), 0)
+    and is_utf8(block[name_start(block)..name_end(block)])
+}
+
+pub spec fn has_label(block: [u8], label: Label) -> Bool {
+  opaque
+
+  has_readable_tag(block)
+    and field(block, 16) == label.version
+    and block[name_start(block)..name_end(block)] == label.name.bytes
+}
+
+// Whether the block has a valid header that gives this place, and has this tag.
+pub spec fn is_tagged(block: [u8], place: Place, tag: Tag) -> Bool {
+  opaque
+
+  claim if result { has_place(block, place) and has_label(block, tag.label) }
+
+  has_place(block, place)
+    and has_label(block, tag.label)
+    and field(block, 20) == tag.depends_on.size
+    and every i, serial in tag.depends_on { block.load_le64(48 + 8 * i) == serial }
+}
+
+pub spec fn has_place(block: [u8], place: Place) -> Bool {
+  is_block(block, place.extent.start)
+    and block.size == place.extent.size()
+    and place.contents_start == place.extent.start + contents_start(block)
+    and place.contents_size == field(block, 28)
+}
+
+pub spec fn has_seal(block: [u8]) -> Bool { field(block, 44) == 0x5ea1_ed5a }
+
+// Whether the block's tag and contents match their checksums, and it's sealed.
+pub spec fn is_intact(block: [u8]) -> Bool {
+  opaque
+
+  has_readable_tag(block)
+    and has_seal(block)
+    and field(block, 40) == checksum(block, contents_start(block), contents_end(block), 0)
+}
+
+pub spec fn is_sound(block: [u8], place: Place, tag: Tag) -> Bool {
+  is_tagged(block, place, tag) and is_intact(block)
+}
+
+// Whether this is just what the block's bytes say.
+pub spec fn describes(found: Found, block: [u8]) -> Bool {
+  has_place(block, found.place) and serial_of(block) == found.serial and match found.condition {
+    :intact(tag) => is_sound(block, found.place, tag)
+    :damaged(some(tag), damage) => is_tagged(block, found.place, tag)
+      and not is_intact(block)
+      and damage == if has_seal(block) { :bad_contents } else { :unsealed }
+    :damaged(none, damage) => not has_readable_tag(block) and damage == :bad_header
+  }
+}
