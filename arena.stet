@@ -1,5 +1,6 @@
 // A memory together with its free space.
 
+import ./format
 import ./layout { Place, Serial, Tag, slot_size }
 import ./memory { Address, Extent, Memory, are_apart }
 import ./space { Space }
@@ -49,6 +50,12 @@ pub fn Arena.store(edit self, serial: Serial, tag: Tag, contents: [u8]) -> Place
     @protects(place.extent) and every extent: Extent {
       if (old self).protects(extent) { extent.is_apart_from(place.extent) }
     }
+  }
+
+  claim if result is some(place) and not @memory.was_interrupted {
+    format.is_stored(place.extent.of(@memory.bytes), serial, place, tag)
+      and format.is_intact(place.extent.of(@memory.bytes))
+      and place.contents(@memory.bytes) == contents
   }
 
   size = layout.block_size(tag.label.name.size, tag.depends_on.size, contents.size)
@@ -118,10 +125,11 @@ pub spec fn Arena.protects(self, extent: Extent) -> Bool {
   extent.end <= @memory.bytes.size and @space.excludes(extent) and extent.is_apart_from_all(@wrecks)
 }
 
-// If the extent was protected, it still is, and it has the same bytes.
+// If the extent was protected, it still is, and it has the same bytes. No reset was forgotten.
 pub spec fn Arena.still_protects(self, before: Arena, extent: Extent) -> Bool {
   if before.protects(extent) {
     @protects(extent)
-      and @memory.bytes[extent.start..extent.end] == before.memory.bytes[extent.start..extent.end]
+      and extent.of(@memory.bytes) == extent.of(before.memory.bytes)
+      and (@memory.was_interrupted or not before.memory.was_interrupted)
   }
 }

@@ -152,20 +152,45 @@ pub spec fn Directory.mentions_none_after(self, last: Int) -> Bool {
   }
 }
 
-// No block overlaps another or the free space, and each one that's waiting is still sound.
+// The block isn't in the free space, and it's still sound if it's waiting. It's in the memory as
+// it's listed here, unless a reset has stopped the stores.
+pub spec fn Entry.is_stored_in(self, arena: Arena, serial: Serial) -> Bool {
+  block = @place.extent.of(arena.memory.bytes)
+  arena.protects(@place.extent)
+    and (@is_held or format.is_sound(block, @place, @tag))
+    and (arena.memory.was_interrupted or format.is_stored(block, serial, @place, @tag))
+}
+
 pub spec fn Directory.is_stored_in(self, arena: Arena) -> Bool {
-  (every _, entry in @entries {
-    extent = entry.place.extent
-    arena.protects(extent)
-      and if not entry.is_held {
-        format.is_sound(arena.memory.bytes[extent.start..extent.end], entry.place, entry.tag)
-      }
-  })
+  (every serial, entry in @entries { entry.is_stored_in(arena, serial) })
     and every serial, entry in @entries {
       every other_serial, other in @entries {
         serial == other_serial or entry.place.extent.is_apart_from(other.place.extent)
       }
     }
+}
+
+// A change to one block leaves the others stored.
+pub proof fn others_stay_stored(
+  was: Directory,
+  now: Directory,
+  before: Arena,
+  after: Arena,
+  changed: Serial,
+) {
+  require was.is_stored_in(before)
+  require every serial: Serial { serial == changed or now.agrees_with(was, serial) }
+  require every serial, entry in was.entries {
+    serial == changed or after.still_protects(before, entry.place.extent)
+  }
+
+  require if now.entries.get(changed) is some(new) {
+    new.is_stored_in(after, changed) and every serial, entry in was.entries {
+      serial == changed or entry.place.extent.is_apart_from(new.place.extent)
+    }
+  }
+
+  claim now.is_stored_in(after)
 }
 
 // What holds between any two calls on a heap.

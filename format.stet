@@ -3,6 +3,7 @@
 
 import crc
 import ./layout { Found, Label, Place, Tag }
+import ./memory { Address }
 
 pub spec fn has_mark(bytes: [u8], at: Int) -> Bool {
   0 <= at <= bytes.size - 8 and bytes.load_le64(at) == 0x58c1_62fa_3b9d_c0f7
@@ -112,6 +113,105 @@ pub spec fn is_intact(block: [u8]) -> Bool {
   has_readable_tag(block)
     and has_seal(block)
     and field(block, 40) == checksum(block, contents_start(block), contents_end(block), 0)
+}
+
+// Whether it's the block that the directory takes it for. It may be in the middle of an update,
+// but if it has a seal, that's true.
+pub spec fn is_stored(block: [u8], serial: u64, place: Place, tag: Tag) -> Bool {
+  opaque
+
+  is_tagged(block, place, tag)
+    and serial_of(block) == serial
+    and has_seal(block) == is_intact(block)
+}
+
+// An update changes only the contents, their checksum and the seal.
+proof fn update_keeps_tag(before: [u8], after: [u8], place: Place, tag: Tag) {
+  require is_tagged(before, place, tag), after.size == before.size
+  require every at in 0..contents_start(before) { 40 <= at < 48 or after[at] == before[at] }
+  claim is_tagged(after, place, tag) and serial_of(after) == serial_of(before)
+
+  prove after[8..36] == before[8..36]
+  prove name_start(after) == name_start(before) and name_end(after) == name_end(before)
+  prove after[48..name_end(after)] == before[48..name_end(before)]
+  prove after[name_start(after)..name_end(after)] == before[name_start(before)..name_end(before)]
+}
+
+pub spec fn is_same_block(before: [u8], after: [u8], place: Place) -> Bool {
+  every tag: Tag {
+    if is_stored(before, serial_of(before), place, tag) {
+      is_stored(after, serial_of(before), place, tag)
+    }
+  }
+}
+
+pub proof fn update_keeps_block(before: [u8], after: [u8], place: Place) {
+  spec start = place.contents_start - place.extent.start
+
+  require after.size == before.size == place.extent.size()
+  require every at in 0..start { 40 <= at < 48 or after[at] == before[at] }
+
+  claim if not has_seal(after)
+      or field(after, 40) == checksum(after, start, start + place.contents_size, 0) {
+    is_same_block(before, after, place)
+  }
+
+  prove every tag: Tag {
+    if is_tagged(before, place, tag) {
+      is_tagged(after, place, tag) and serial_of(after) == serial_of(before)
+    }
+  } by {
+    update_keeps_tag(before, after, place, tag)
+  }
+}
+
+pub spec fn serial_bytes(serials: [u64]) -> [u8] {
+  claim result.size == 8 * serials.size
+  claim every i, serial in serials { result.load_le64(8 * i) == serial }
+
+  last = serials.last() else return []
+  serial_bytes(serials[..serials.size - 1]) + last.le_bytes()
+}
+
+pub spec fn tag_bytes(tag: Tag) -> [u8] { serial_bytes(tag.depends_on) + tag.label.name.bytes }
+
+// Whether this is the header of a block that hasn't been sealed yet.
+pub spec fn is_new_header(
+  header: [u8],
+  address: Address,
+  serial: u64,
+  tag: Tag,
+  contents_size: Int,
+) -> Bool {
+  header.size == 48
+    and has_mark(header, 0)
+    and serial_of(header) == serial
+    and field(header, 16) == tag.label.version
+    and field(header, 20) == tag.depends_on.size
+    and field(header, 24) == tag.label.name.size
+    and field(header, 28) == contents_size
+    and field(header, 32) == crc.crc32_of(0, tag_bytes(tag))
+    and field(header, 36) == checksum(header, 8, 36, u32(address))
+    and not has_seal(header)
+}
+
+pub proof fn header_and_tag_make_a_block(
+  block: [u8],
+  header: [u8],
+  serial: u64,
+  place: Place,
+  tag: Tag,
+) {
+  require is_new_header(header, place.extent.start, serial, tag, place.contents_size)
+  require appears_at(block, header, 0), appears_at(block, tag_bytes(tag), 48)
+  require block.size == place.extent.size() == stated_size(header)
+  require place.contents_start == place.extent.start + contents_start(header)
+  claim is_stored(block, serial, place, tag) and not has_seal(block)
+
+  prove block[8..36] == header[8..36]
+  prove name_start(block) == name_start(header) and name_end(block) == name_end(header)
+  prove block[48..name_end(block)] == tag_bytes(tag)
+  prove block[name_start(block)..name_end(block)] == tag.label.name.bytes
 }
 
 pub spec fn is_sound(block: [u8], place: Place, tag: Tag) -> Bool {

@@ -77,8 +77,7 @@ pub data Found { serial: Serial, place: Place, condition: Condition }
 pub type Reading = nothing | bad_header | block(Found)
 
 pub spec fn Found.is_true_of(self, bytes: [u8]) -> Bool {
-  extent = @place.extent
-  extent.end <= bytes.size and format.describes(self, bytes[extent.start..extent.end])
+  @place.extent.end <= bytes.size and format.describes(self, @place.extent.of(bytes))
 }
 
 // Returns how many bytes of memory a block takes.
@@ -108,28 +107,74 @@ pub fn write_block(
   require extent.size() == block_size(tag.label.name.size, tag.depends_on.size, contents.size)
   claim result.extent == extent
   claim only_changed(old memory.bytes, memory.bytes, extent.start, extent.end)
+  claim if not memory.was_interrupted {
+    block = extent.of(memory.bytes)
+    format.is_stored(block, serial, result, tag)
+      and format.is_intact(block)
+      and result.contents(memory.bytes) == contents
+  }
 
-  start = extent.start
-  contents_start = start + contents_offset(tag.label.name.size, tag.depends_on.size)
-  header = encode_header(start, serial, tag, contents.size)
+  contents_start = extent.start + contents_offset(tag.label.name.size, tag.depends_on.size)
+  place = Place { extent, contents_start, contents_size: contents.size }
+  write_header(edit memory, place, serial, tag)
+
+  // The contents come after the header, so that a scan steps over them whatever they look like.
+  spec before = extent.of(memory.bytes)
+  memory.store(contents_start, contents)
+  proof format.update_keeps_block(before, extent.of(memory.bytes), place)
+  seal(edit memory, place)
+  place
+}
+
+fn write_header(edit memory: Memory, place: Place, serial: Serial, tag: Tag) {
+  spec name_size = tag.label.name.size
+  spec dependency_count = tag.depends_on.size
+  require place.extent.end <= memory.bytes.size
+  proved require place.extent.size() == block_size(name_size, dependency_count, place.contents_size)
+  proved require place.contents_start
+    == place.extent.start + contents_offset(name_size, dependency_count)
+  claim only_changed(old memory.bytes, memory.bytes, place.extent.start, place.extent.end)
+  claim if not memory.was_interrupted {
+    block = place.extent.of(memory.bytes)
+    format.is_stored(block, serial, place, tag) and not format.has_seal(block)
+  }
+
+  start = place.extent.start
+  header = encode_header(start, serial, tag, place.contents_size)
 
   // The mark's last byte stays zero until the rest is in place, so no reset leaves half a header.
   memory.store(start + commit_offset, [0])
   memory.store(start, header[..commit_offset])
   memory.store(start + serial_offset, header[serial_offset..])
-  tag_start = start + header_size
-  for i, dependency in tag.depends_on {
-    memory.store(tag_start + i * serial_size, dependency.le_bytes())
+  write_tag(edit memory, start + header_size, tag)
+  memory.store(start + commit_offset, [header[commit_offset]])
+  prove if not memory.was_interrupted {
+    format.is_stored(place.extent.of(memory.bytes), serial, place, tag)
+      and not format.has_seal(place.extent.of(memory.bytes))
+  } by {
+    format.header_and_tag_make_a_block(place.extent.of(memory.bytes), header, serial, place, tag)
+  }
+}
+
+fn write_tag(edit memory: Memory, start: Address, tag: Tag) {
+  spec end = start + format.tag_bytes(tag).size
+  proved require end <= memory.bytes.size
+  claim only_changed(old memory.bytes, memory.bytes, start, end)
+  claim if not memory.was_interrupted {
+    not (old memory.was_interrupted) and appears_at(memory.bytes, format.tag_bytes(tag), start)
   }
 
-  memory.store(tag_start + tag.depends_on.size * serial_size, tag.label.name)
-  memory.store(start + commit_offset, [header[commit_offset]])
+  for i, dependency in tag.depends_on {
+    invariant only_changed(old memory.bytes, memory.bytes, start, end)
+    invariant if not memory.was_interrupted {
+      not (old memory.was_interrupted)
+        and appears_at(memory.bytes, format.serial_bytes(tag.depends_on[..i]), start)
+    }
 
-  // The contents come after the header, so that a scan steps over them whatever they look like.
-  place = Place { extent, contents_start, contents_size: contents.size }
-  memory.store(contents_start, contents)
-  seal(edit memory, place)
-  place
+    memory.store(start + i * serial_size, dependency.le_bytes())
+  }
+
+  memory.store(start + tag.depends_on.size * serial_size, tag.label.name)
 }
 
 fn encode_header(
@@ -138,11 +183,22 @@ fn encode_header(
   tag: Tag,
   contents_size: Address,
 ) -> [u8; header_size] {
+  claim format.is_new_header(result, at, serial, tag, contents_size)
+
   var tag_checksum = u32(0)
-  for dependency in tag.depends_on {
+  proof crc.crc32_of_concatenation(0, [], [])
+  for i, dependency in tag.depends_on {
+    invariant tag_checksum == crc.crc32_of(0, format.serial_bytes(tag.depends_on[..i]))
+
+    proof crc.crc32_of_concatenation(
+      0,
+      format.serial_bytes(tag.depends_on[..i]),
+      dependency.le_bytes(),
+    )
     tag_checksum = crc.crc32(tag_checksum, dependency.le_bytes())
   }
 
+  proof crc.crc32_of_concatenation(0, format.serial_bytes(tag.depends_on), tag.label.name.bytes)
   var header = [u8(0); header_size]
   header.store_le64(0, mark)
   header.store_le64(serial_offset, serial)
@@ -166,21 +222,37 @@ fn header_checksum(at: Address, header: [u8]) -> u32 {
 pub fn write_contents(edit memory: Memory, place: Place, offset: Size, data: [u8]) {
   require place.extent.end <= memory.bytes.size, offset + data.size <= place.contents_size
   claim only_changed(old memory.bytes, memory.bytes, place.extent.start, place.extent.end)
+  claim if not memory.was_interrupted {
+    (before, after) = (place.extent.of(old memory.bytes), place.extent.of(memory.bytes))
+    was = place.contents(old memory.bytes)
+    place.contents(memory.bytes) == was[..offset] + data + was[offset + data.size..]
+      and not format.has_seal(after)
+      and format.is_same_block(before, after, place)
+  }
 
+  spec before = place.extent.of(memory.bytes)
   memory.store(place.extent.start + seal_offset, u32(0).le_bytes())
   memory.store(place.contents_start + offset, data)
+  proof format.update_keeps_block(before, place.extent.of(memory.bytes), place)
 }
 
 // A block that's already sealed is left alone, since a new checksum could only hide damage.
 pub fn seal(edit memory: Memory, place: Place) {
   require place.extent.end <= memory.bytes.size
   claim only_changed(old memory.bytes, memory.bytes, place.extent.start, place.extent.end)
+  claim place.contents(memory.bytes) == place.contents(old memory.bytes)
+  claim if not memory.was_interrupted {
+    (before, after) = (place.extent.of(old memory.bytes), place.extent.of(memory.bytes))
+    format.has_seal(after) and format.is_same_block(before, after, place)
+  }
 
+  spec before = place.extent.of(memory.bytes)
   start = place.extent.start
   if memory.bytes.load_le32(start + seal_offset) == seal_word { return }
   checksum = crc.crc32(0, place.contents(memory.bytes))
   memory.store(start + contents_checksum_offset, checksum.le_bytes())
   memory.store(start + seal_offset, seal_word.le_bytes())
+  proof format.update_keeps_block(before, place.extent.of(memory.bytes), place)
 }
 
 // Makes an extent free space. Contents can look like a header, so every mark in it is cleared. The

@@ -19,6 +19,10 @@ pub spec fn Extent.is_apart_from_all(self, others: [Extent]) -> Bool {
   every other in others { @is_apart_from(other) }
 }
 
+pub spec fn Extent.of(self, bytes: [u8]) -> [u8] {
+  if @end <= bytes.size { bytes[@start..@end] } else { [] }
+}
+
 pub spec fn are_apart(extents: [Extent]) -> Bool {
   every i, a in extents {
     every j, b in extents { i == j or a.is_apart_from(b) }

@@ -173,6 +173,12 @@ pub fn WarmHeap.allocate(
   depends_on: [Block] = [],
 ) -> Block fails Problem {
   claim every serial: Serial { @keeps(old self, serial) }
+  claim if succeeds {
+    @directory.entries.get(result.serial) is some(entry)
+      and entry.tag.label == Label { name, version }
+      and entry.tag.depends_on == depends_on.map(block => block.serial)
+      and (@was_interrupted() or (@is_sealed(result) and @contents(result) == contents))
+  }
 
   if not depends_on.all(block => @directory.is_held(block.serial)) { fail :not_held }
   tag = Tag { label: Label { name, version }, depends_on: depends_on.map(block => block.serial) }
@@ -181,6 +187,7 @@ pub fn WarmHeap.allocate(
   serial = @last_serial.checked_add(1) else fail :out_of_serial_numbers
   place = @arena.store(serial, tag, contents) else fail :no_room
   @directory.add(serial, Entry { tag, place, is_held: true })
+  proof directory.others_stay_stored(old @directory, @directory, old @arena, @arena, serial)
   @last_serial = serial
   Block { serial }
 }
@@ -205,6 +212,12 @@ pub fn WarmHeap.contents(self, block: Block) -> [u8] fails Problem {
 // Changes part of a block in place. Until the block is sealed again, a reset loses it.
 pub fn WarmHeap.write(edit self, block: Block, offset: Int, data: [u8]) fails Problem {
   claim every serial: Serial { serial == block.serial or @keeps(old self, serial) }
+  claim succeeds == ((old self).contents(block) returns was and 0 <= offset <= was.size - data.size)
+  claim if fails { identical(self, old self) }
+  claim if succeeds and not @was_interrupted() {
+    was = (old self).contents(block)
+    @contents(block) == was[..offset] + data + was[offset + data.size..] and not @is_sealed(block)
+  }
 
   place = @held(block).place
   if not 0 <= offset <= place.contents_size - data.size { fail :out_of_bounds }
@@ -214,6 +227,10 @@ pub fn WarmHeap.write(edit self, block: Block, offset: Int, data: [u8]) fails Pr
 // Ends an update by storing the checksum of the block's contents.
 pub fn WarmHeap.seal(edit self, block: Block) fails Problem {
   claim every serial: Serial { serial == block.serial or @keeps(old self, serial) }
+  claim succeeds == (old @directory).is_held(block.serial)
+  claim if succeeds {
+    @contents(block) == (old self).contents(block) and (@was_interrupted() or @is_sealed(block))
+  }
 
   place = @held(block).place
   layout.seal(edit @arena.memory, place)
@@ -226,11 +243,16 @@ pub fn WarmHeap.replace(edit self, block: Block, contents: [u8]) fails Problem {
     (succeeds and serial == block.serial) or @keeps(old self, serial)
   }
 
+  claim if succeeds and not @was_interrupted() {
+    @is_sealed(block) and @contents(block) == contents
+  }
+
   entry = @held(block)
   old_extent = entry.place.extent
   place = @arena.store(block.serial, entry.tag, contents) else fail :no_room
   @directory.entries[block.serial].place = place
   @arena.erase(old_extent)
+  proof directory.others_stay_stored(old @directory, @directory, old @arena, @arena, block.serial)
 }
 
 // Frees a block, unless a held one depends on it. Any that depend on it and are still waiting to be
@@ -287,8 +309,13 @@ fn WarmHeap.erase(edit self, serial: Serial) -> Entry {
 
 // The claims above are written in these terms, which are never compiled.
 
-spec fn WarmHeap.bytes_of(self, entry: Entry) -> [u8] {
-  @arena.memory.bytes[entry.place.extent.start..entry.place.extent.end]
+spec fn WarmHeap.bytes_of(self, entry: Entry) -> [u8] { entry.place.extent.of(@arena.memory.bytes) }
+
+spec fn WarmHeap.was_interrupted(self) -> Bool { @arena.memory.was_interrupted }
+
+spec fn WarmHeap.is_sealed(self, block: Block) -> Bool {
+  @directory.entries.get(block.serial) is some(entry)
+    and format.is_sound(@bytes_of(entry), entry.place, entry.tag)
 }
 
 // If the block was held or waiting before, it still is, and none of its bytes has changed.
