@@ -37,7 +37,8 @@ pub fn Directory.waiting(self) -> List<Serial> {
 // The serial number and the label have to be new, and the dependencies have to be here.
 pub fn Directory.add(edit self, serial: Serial, take entry: Entry) {
   proved require @has_true_labels() and @has_true_links() and @mentions_none_after(serial - 1)
-  proved require entry.dependents.is_empty()
+  proved require entry.dependents.is_empty() and @find(entry.tag.label) is none
+  proved require every dependency in entry.tag.depends_on { @entries.has(dependency) }
   claim @has_true_labels() and @has_true_links() and @mentions_none_after(serial)
   claim if (old self).holds_dependencies() and (old self).can_add(old entry) {
     @holds_dependencies()
@@ -114,9 +115,9 @@ pub spec fn Directory.has_only_unlinked(self, before: Directory, removed: Serial
 }
 
 pub spec fn Directory.has_true_labels(self) -> Bool {
-  every label, serial in @serials {
+  (every label, serial in @serials {
     @entries.get(serial) is some(entry) and entry.tag.label == label
-  }
+  }) and every serial, entry in @entries { @serials.get(entry.tag.label) == serial }
 }
 
 // Between two blocks that are both here, each lists the other or neither does.
@@ -144,10 +145,66 @@ pub spec fn Directory.holds_dependencies(self) -> Bool {
   }
 }
 
+pub spec fn Directory.has_dependencies(self) -> Bool {
+  every _, entry in @entries {
+    every dependency in entry.tag.depends_on { @entries.has(dependency) }
+  }
+}
+
+pub spec fn Directory.is_part_of(self, before: Directory) -> Bool {
+  every serial, entry in @entries {
+    before.entries.get(serial) is some(was) and entry.is_like(was)
+  }
+}
+
+// Each block here was there before, and has the same bytes.
+pub spec fn Directory.is_left_of(self, bytes: [u8], was: Directory, before: [u8]) -> Bool {
+  opaque
+
+  @is_part_of(was) and every _, entry in @entries {
+    entry.place.extent.of(bytes) == entry.place.extent.of(before)
+  }
+}
+
+// This block is gone, and any other that's gone was waiting, and depended on one that is.
+pub spec fn Directory.has_dropped(self, before: Directory, dropped: Serial) -> Bool {
+  @is_part_of(before) and not @entries.has(dropped) and every serial, entry in before.entries {
+    serial == dropped
+      or @entries.has(serial)
+      or (not entry.is_held and @has_orphaned(before, entry))
+  }
+}
+
+// The pending blocks are just those that have lost a dependency, and some that are gone already.
+pub spec fn Directory.is_dropping(
+  self,
+  before: Directory,
+  dropped: Serial,
+  pending: [Serial],
+) -> Bool {
+  opaque
+
+  @has_dropped(before, dropped) and every serial, entry in @entries {
+    if pending.has(serial) {
+      not entry.is_held and @has_orphaned(before, entry)
+    } else {
+      every dependency in entry.tag.depends_on { @entries.has(dependency) }
+    }
+  }
+}
+
+// Whether the entry depends on a block that was there before, and is now gone.
+pub spec fn Directory.has_orphaned(self, before: Directory, entry: Entry) -> Bool {
+  any dependency in entry.tag.depends_on {
+    before.entries.has(dependency) and not @entries.has(dependency)
+  }
+}
+
+// A block is also younger than its dependencies, so there are no cycles.
 pub spec fn Directory.mentions_none_after(self, last: Int) -> Bool {
   every serial, entry in @entries {
     serial <= last
-      and (every dependency in entry.tag.depends_on { dependency <= last })
+      and (every dependency in entry.tag.depends_on { dependency < serial })
       and every dependent in entry.dependents { dependent <= last }
   }
 }
@@ -201,4 +258,65 @@ pub spec fn Directory.is_valid(self, arena: Arena, last_serial: Serial) -> Bool 
     and @has_true_links()
     and @holds_dependencies()
     and @mentions_none_after(last_serial)
+}
+
+pub proof fn dropping_starts(
+  before: Directory,
+  now: Directory,
+  dropped: Serial,
+  pending: [Serial],
+) {
+  require before.has_true_links() and before.has_dependencies() and not before.is_needed(dropped)
+  require not now.entries.has(dropped),
+    every other: Serial { other == dropped or now.agrees_with(before, other) }
+  require before.entries.get(dropped) is some(entry)
+    and every other: Serial { pending.has(other) == entry.dependents.has(other) }
+  claim now.is_dropping(before, dropped, pending)
+}
+
+pub proof fn dropping_goes_on(
+  before: Directory,
+  was: Directory,
+  now: Directory,
+  dropped: Serial,
+  rest: [Serial],
+  orphan: Serial,
+  pending: [Serial],
+) {
+  require was.is_dropping(before, dropped, rest + [orphan])
+    and was.has_true_links()
+    and was.holds_dependencies()
+  require not now.entries.has(orphan),
+    every other: Serial { other == orphan or now.agrees_with(was, other) }
+  require every other: Serial {
+    pending.has(other)
+      == (rest.has(other)
+        or (was.entries.get(orphan) is some(entry) and entry.dependents.has(other)))
+  }
+
+  claim now.is_dropping(before, dropped, pending)
+
+  prove every other: Serial {
+    (rest + [orphan]).has(other) == (rest.has(other) or other == orphan)
+  }
+
+  prove now.is_part_of(was)
+  prove every _, entry in before.entries {
+    if was.has_orphaned(before, entry) { now.has_orphaned(before, entry) }
+  }
+
+  prove now.has_dropped(before, dropped)
+}
+
+pub proof fn losses_add_up(
+  first: Directory,
+  first_bytes: [u8],
+  second: Directory,
+  second_bytes: [u8],
+  third: Directory,
+  third_bytes: [u8],
+) {
+  require second.is_left_of(second_bytes, first, first_bytes),
+    third.is_left_of(third_bytes, second, second_bytes)
+  claim third.is_left_of(third_bytes, first, first_bytes)
 }

@@ -53,6 +53,7 @@ pub type Period {
   // The version that was last asked for under each name.
   wanted: Map<Text, u32>,
 }
+  claim every _, loss in @losses { loss is :damaged(_) | :orphaned }
 
 pub fn Period.new() -> Period {
   Period { report: Report {}, losses: Map(), survivors: Map(), wanted: Map() }
@@ -70,7 +71,11 @@ pub fn Period.note_damage(edit self, take block: DamagedBlock) {
 // Notes an intact block that a later one with the same label has taken the place of.
 pub fn Period.note_superseded(edit self, take label: Label) { @report.outdated.push(label) }
 
-pub fn Period.note_request(edit self, label: Label) { @wanted[label.name] = label.version }
+pub fn Period.note_request(edit self, label: Label) {
+  claim @wanted.get(label.name) == label.version
+
+  @wanted[label.name] = label.version
+}
 
 pub fn Period.note_kept(edit self, take label: Label) { @report.kept.push(label) }
 
@@ -87,6 +92,10 @@ pub fn Period.note_dropped(edit self, take label: Label, is_orphan: Bool) {
 }
 
 pub fn Period.surviving_versions(self, name: Str) -> [u32] { @survivors.get(name) else return [] }
+
+pub spec fn Period.knows(self, label: Label) -> Bool {
+  @survivors.get(label.name) is some(versions) and versions.has(label.version)
+}
 
 // Says why there's no block with this label.
 pub fn Period.explain_absence(self, label: Label, is_waiting: fn(Label) -> Bool) -> Refusal {

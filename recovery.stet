@@ -37,6 +37,7 @@ pub fn recover(take memory: Memory) -> Recovered {
   for i, found in take seen.blocks {
     invariant state.is_valid() and (i > 0 or state.directory.entries.is_empty())
     invariant every _, entry in state.directory.entries { not entry.is_held }
+    invariant state.has_only_newest(newest)
     invariant every j in i..blocks.size { state.can_judge(blocks[j]) }
 
     // A reset during `replace` leaves two copies. An intact one sorts first, and either will do.
@@ -64,9 +65,9 @@ fn newest_by_label(blocks: [Found]) -> Map<Label, Serial> {
 }
 
 fn Recovered.judge(edit self, take found: Found, newest: Map<Label, Serial>) {
-  proved require @is_valid() and @can_judge(found)
+  proved require @is_valid() and @can_judge(found) and @has_only_newest(newest)
   proved require found.serial == @last_serial and @directory.mentions_none_after(found.serial - 1)
-  claim @is_valid() and @last_serial == old @last_serial
+  claim @is_valid() and @last_serial == old @last_serial and @has_only_newest(newest)
   claim every serial, entry in @directory.entries {
     if entry.is_held { (old @directory).is_held(serial) }
   }
@@ -99,7 +100,15 @@ fn Recovered.judge(edit self, take found: Found, newest: Map<Label, Serial>) {
   @arena.add_wreck(place.extent)
 }
 
-pub spec fn Recovered.is_valid(self) -> Bool { @directory.is_valid(@arena, @last_serial) }
+pub spec fn Recovered.is_valid(self) -> Bool {
+  @directory.is_valid(@arena, @last_serial)
+    and @directory.has_dependencies()
+    and every _, entry in @directory.entries { @period.knows(entry.tag.label) }
+}
+
+spec fn Recovered.has_only_newest(self, newest: Map<Label, Serial>) -> Bool {
+  every serial, entry in @directory.entries { newest.get(entry.tag.label) == serial }
+}
 
 // What the survey said about the block is still true, and nothing else has its room.
 spec fn Recovered.can_judge(self, found: Found) -> Bool {

@@ -30,7 +30,11 @@ pub type WarmHeap {
   period: Period?,  // This is none once the claim period is over.
   last_serial: Serial,
 }
-  claim @directory.is_valid(@arena, @last_serial)
+  claim @directory.is_valid(@arena, @last_serial) and @directory.has_dependencies()
+  // Blocks only wait during the claim period, which knows of each.
+  claim every _, entry in @directory.entries {
+    entry.is_held or (@period is some(open) and open.knows(entry.tag.label))
+  }
 
 pub type Problem =
   | no_room
@@ -74,6 +78,7 @@ pub fn WarmHeap.is_recovering(self) -> Bool { @period is not none }
 pub fn WarmHeap.reclaim(edit self, name: Str, version: u32) -> Block fails Refusal {
   claim @arena.memory.bytes == old @arena.memory.bytes
   claim succeeds == (old self).can_hand_back(Label { name, version })
+  claim if fails refusal { @is_true_reason(refusal, Label { name, version }) }
   claim if succeeds {
     @directory.entries.get(result.serial) is some(entry)
       and entry.is_held
@@ -108,10 +113,30 @@ pub fn WarmHeap.reclaim(edit self, name: Str, version: u32) -> Block fails Refus
 // blocks that depend on one. Their tasks can then start afresh without waiting for the period to
 // end. Held blocks are left alone.
 pub fn WarmHeap.discard_unclaimed(edit self, name: Str) {
-  claim @keeps_held_blocks(old self, apart_from: none)
+  claim @keeps_held_blocks(old self, apart_from: none) and @has_no_more_than(old self)
+  claim every serial, entry in (old @directory).entries {
+    if entry.tag.label.name == name and not entry.is_held {
+      not @directory.entries.has(serial)
+    } else {
+      @keeps(old self, serial) or @directory.has_orphaned(old @directory, entry)
+    }
+  }
 
   versions = copy @period?.surviving_versions(name) else return
-  for version in versions {
+  for i, version in versions {
+    invariant @keeps_held_blocks(old self, apart_from: none) and @has_no_more_than(old self)
+    invariant every _, entry in @directory.entries {
+      entry.is_held
+        or entry.tag.label.name != name
+        or not versions[..i].has(entry.tag.label.version)
+    }
+
+    invariant every serial, entry in (old @directory).entries {
+      @directory.entries.has(serial)
+        or entry.tag.label.name == name
+        or @directory.has_orphaned(old @directory, entry)
+    }
+
     label = Label { name, version }
     serial = @directory.find(label) else continue
     if @directory.is_held(serial) { continue }
@@ -134,14 +159,36 @@ pub fn WarmHeap.finish_recovery(edit self) -> Report fails Problem {
     invariant every j in i..waiting.size { not @directory.is_held(waiting[j]) }
     invariant every other, entry in @directory.entries { entry.is_held or waiting.has(other) }
     invariant every j in 0..i { not @directory.entries.has(waiting[j]) }
-    invariant @keeps_held_blocks(old self, apart_from: none)
+    invariant @directory.is_valid(@arena, @last_serial)
+    invariant @has_no_more_than(old self)
+    invariant every other, _ in (old @directory).entries {
+      @directory.entries.has(other) or waiting[..i].has(other)
+    }
 
-    entry = @erase(serial)
+    spec (was, before) = (@directory, @arena.memory.bytes)
+    entry = erase(edit @directory, edit @arena, serial, proof_only(@last_serial))
+    proof directory.losses_add_up(
+      old @directory,
+      old @arena.memory.bytes,
+      was,
+      before,
+      @directory,
+      @arena.memory.bytes,
+    )
     is_orphan = not entry.tag.depends_on.all(dependency => @directory.is_held(dependency))
     ended.note_dropped(entry.tag.label, is_orphan)
   }
 
+  spec swept = @arena.memory.bytes
   @arena.erase_wrecks()
+  proof directory.losses_add_up(
+    old @directory,
+    old @arena.memory.bytes,
+    @directory,
+    swept,
+    @directory,
+    @arena.memory.bytes,
+  )
   ended.report
 }
 
@@ -258,6 +305,15 @@ pub fn WarmHeap.replace(edit self, block: Block, contents: [u8]) fails Problem {
 // Frees a block, unless a held one depends on it. Any that depend on it and are still waiting to be
 // claimed are orphaned.
 pub fn WarmHeap.free(edit self, block: Block) fails Problem {
+  claim succeeds
+    == ((old @directory).is_held(block.serial) and not (old @directory).is_needed(block.serial))
+  claim if fails {
+    identical(self, old self)
+  } else {
+    @directory.has_dropped(old @directory, block.serial)
+  }
+
+  claim @has_no_more_than(old self)
   claim @keeps_held_blocks(old self, apart_from: block.serial)
 
   for dependent in @held(block).dependents {
@@ -270,40 +326,55 @@ pub fn WarmHeap.free(edit self, block: Block) fails Problem {
 
 // Only the block itself is erased, so that this takes effect in one step. Orphans become wrecks.
 fn WarmHeap.erase_and_orphan(edit self, serial: Serial) {
-  proved require not @directory.is_needed(serial)
-  claim @keeps_held_blocks(old self, apart_from: serial)
+  proved require @directory.entries.has(serial) and not @directory.is_needed(serial)
+  claim @directory.has_dropped(old @directory, serial) and @has_no_more_than(old self)
 
   spec before = @directory
-  entry = @erase(serial)
-  prove every dependent in entry.dependents { not before.is_held(dependent) }
+  entry = erase(edit @directory, edit @arena, serial, proof_only(@last_serial))
+  spec erased = @arena.memory
 
   // After the claim period every block is held, and so this one had no dependents.
   edit open = @period else return
   var pending = entry.dependents.keys()
+  proof directory.dropping_starts(before, @directory, serial, pending)
   while pending.pop() is some(dependent) {
-    invariant @directory.is_valid(@arena, @last_serial)
-    invariant @keeps_held_blocks(old self, apart_from: serial)
-    invariant every other in pending { not @directory.is_held(other) }
+    invariant @directory.is_valid(@arena, @last_serial) and identical(@arena.memory, erased)
+    invariant every _, other in before.entries { other.is_held or open.knows(other.tag.label) }
+    invariant @directory.is_dropping(before, serial, pending)
 
-    orphan = @directory.remove(dependent) else continue  // It was reached by another path.
-    pending.append(orphan.dependents.keys())
-    @arena.add_wreck(orphan.place.extent)
-    open.note_dropped(orphan.tag.label, is_orphan: true)
+    spec (was, rest) = (@directory, pending)
+    prove was.is_dropping(before, serial, rest + [dependent])
+    prove not was.is_held(dependent) and not was.is_needed(dependent)
+    spec stored = @arena
+
+    // It may have been reached by another path.
+    if @directory.remove(dependent) is some(orphan) {
+      pending.append(orphan.dependents.keys())
+      @arena.add_wreck(orphan.place.extent)
+      open.note_dropped(orphan.tag.label, is_orphan: true)
+    }
+
+    proof directory.others_stay_stored(was, @directory, stored, @arena, dependent)
+    proof directory.dropping_goes_on(before, was, @directory, serial, rest, dependent, pending)
   }
 }
 
-fn WarmHeap.erase(edit self, serial: Serial) -> Entry {
-  proved require not @directory.is_needed(serial)
-  claim identical(some(result), (old @directory.entries).get(serial))
-  claim not @directory.entries.has(serial)
-  claim every other: Serial {
-    other == serial or @directory.agrees_with(old @directory, other)
-  }
+// This leaves the block's dependents to the caller, so it can't take a whole heap.
+fn erase(
+  edit listed: Directory,
+  edit stored: Arena,
+  serial: Serial,
+  last_serial: ProofOnly<Serial>,
+) -> Entry {
+  proved require listed.is_valid(stored, last_serial) and not listed.is_needed(serial)
+  claim listed.is_valid(stored, last_serial)
+  claim identical(some(result), (old listed.entries).get(serial)) and not listed.entries.has(serial)
+  claim every other: Serial { other == serial or listed.agrees_with(old listed, other) }
+  claim listed.is_left_of(stored.memory.bytes, old listed, old stored.memory.bytes)
 
-  claim every other: Serial { other == serial or @keeps(old self, other) }
-
-  entry = @directory.remove(serial) else panic("the block is in the directory")
-  @arena.erase(entry.place.extent)
+  entry = listed.remove(serial) else panic("the block is in the directory")
+  stored.erase(entry.place.extent)
+  proof directory.others_stay_stored(old listed, listed, old stored, stored, serial)
   entry
 }
 
@@ -331,10 +402,36 @@ spec fn WarmHeap.keeps_held_blocks(self, before: WarmHeap, apart_from: Serial?) 
   }
 }
 
+spec fn WarmHeap.has_no_more_than(self, before: WarmHeap) -> Bool {
+  @directory.is_left_of(@arena.memory.bytes, before.directory, before.arena.memory.bytes)
+}
+
 spec fn WarmHeap.can_hand_back(self, label: Label) -> Bool {
   @period is not none
     and @directory.find(label) is some(serial)
     and @directory.entries.get(serial) is some(entry)
     and not entry.is_held
     and every dependency in entry.tag.depends_on { @directory.is_held(dependency) }
+}
+
+// Which of `:damaged` and `:orphaned` a lost block gets isn't covered.
+spec fn WarmHeap.is_true_reason(self, refusal: Refusal, wanted: Label) -> Bool {
+  if @period is none { return refusal is :too_late }
+  if @directory.find(wanted) is some(serial) and @directory.entries.get(serial) is some(entry) {
+    if entry.is_held { return refusal is :already_held }
+    return refusal is :waiting_for(label)
+      and @directory.find(label) is some(dependency)
+      and entry.tag.depends_on.has(dependency)
+      and not @directory.is_held(dependency)
+  }
+
+  match refusal {
+    :outdated(version) => any _, other in @directory.entries {
+      not other.is_held and other.tag.label == Label { ..wanted, version }
+    }
+    :missing => every _, other in @directory.entries {
+      other.is_held or other.tag.label.name != wanted.name
+    }
+    else => refusal is :damaged(_) | :orphaned
+  }
 }
