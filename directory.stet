@@ -28,7 +28,8 @@ pub fn Directory.is_held(self, serial: Serial) -> Bool {
 
 // Returns the blocks that are waiting, oldest first.
 pub fn Directory.waiting(self) -> List<Serial> {
-  claim every serial in result { not @is_held(serial) }
+  claim every serial in result { @entries.has(serial) and not @is_held(serial) }
+  claim result.all_distinct(serial => serial)
   claim every serial, entry in @entries { entry.is_held or result.has(serial) }
 
   @entries.filter_map((serial, entry) => if entry.is_held { none } else { some(serial) }).sorted()
@@ -75,6 +76,7 @@ pub fn Directory.remove(edit self, serial: Serial) -> Entry? {
 
   claim identical(result, (old @entries).get(serial)) and not @entries.has(serial)
   claim every other: Serial { other == serial or @agrees_with(old self, other) }
+  claim @entries.size == old @entries.size - if result is none { 0 } else { 1 }
 
   entry = try @entries.swap_remove(serial)
   @serials.swap_remove(entry.tag.label)

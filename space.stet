@@ -1,13 +1,13 @@
 // Keeps track of free space. It's never stored in the memory, as each recovery rebuilds it.
 
-import sorted { SortedSet }
+import sorted { SortedMap }
 import ./memory { Address, Extent }
 
 // Free space is a set of gaps, no two of which touch. Each is listed three ways.
 pub type Space {
   end_by_start: Map<Address, Address>,
   start_by_end: Map<Address, Address>,
-  by_size: SortedSet<(Address, Address)>,  // Each gap's size and start.
+  by_size: SortedMap<(Address, Address), ()>,  // Each gap's size and start.
   pub readonly size: Int,
 }
 
@@ -15,7 +15,7 @@ pub fn Space.new() -> Space {
   claim result.is_valid() and result.fits_before(0)
   claim every extent: Extent { result.excludes(extent) }
 
-  Space { end_by_start: Map(), start_by_end: Map(), by_size: SortedSet.new(), size: 0 }
+  Space { end_by_start: Map(), start_by_end: Map(), by_size: SortedMap.new(), size: 0 }
 }
 
 // Takes the start of the smallest gap that's large enough, which saves large gaps for large blocks.
@@ -45,7 +45,7 @@ pub fn Space.reserve(edit self, size: Int) -> Extent? {
 }
 
 fn Space.best_fit(self, size: Address) -> Address? {
-  for (_, start) in @by_size.iter().at_least((size, 0)) { return start }
+  for gap in @by_size.iter().at_least((size, 0)) { return gap.key.1 }
   none
 }
 
@@ -69,13 +69,34 @@ pub fn Space.release(edit self, extent: Extent) {
 }
 
 fn Space.add_gap(edit self, gap: Extent) {
+  proved require @is_valid() and @excludes(gap)
+
+  // A SortedMap panics at 2^48 entries. The prover doesn't see that this one's size rules it out.
+  claim never panics except [sorted.SortedMap.count_one_more]
+  claim @by_size.size <= 1 << 32
+  claim @is_valid() and @end_by_start.get(gap.start) == gap.end
+  claim every start: Address {
+    start == gap.start or @end_by_start.get(start) == (old @end_by_start).get(start)
+  }
+
+  proof size_is_an_address(self)
+  prove not @end_by_start.has(gap.start) and not @start_by_end.has(gap.end)
+  prove not @by_size.has((gap.size(), gap.start))
   @end_by_start[gap.start] = gap.end
   @start_by_end[gap.end] = gap.start
-  _ = @by_size.add((gap.size(), gap.start))
+  _ = @by_size.put((gap.size(), gap.start), ())
   @size += gap.size()
 }
 
 fn Space.remove_gap(edit self, gap: Extent) {
+  proved require @is_valid() and @end_by_start.get(gap.start) == gap.end
+  claim never panics
+  claim @is_valid() and not @end_by_start.has(gap.start)
+  claim every start: Address {
+    start == gap.start or @end_by_start.get(start) == (old @end_by_start).get(start)
+  }
+
+  proof size_is_an_address(self)
   @end_by_start.swap_remove(gap.start)
   @start_by_end.swap_remove(gap.end)
   _ = @by_size.remove((gap.size(), gap.start))
@@ -86,9 +107,56 @@ fn Space.remove_gap(edit self, gap: Extent) {
 pub spec fn Space.is_valid(self) -> Bool {
   (every start, end in @end_by_start { start < end and @start_by_end.get(end) == start })
     and (every end, start in @start_by_end { @end_by_start.get(start) == end })
-    and every start, end in @end_by_start {
+    and (every start, end in @end_by_start {
       every other, _ in @end_by_start { other <= start or end <= other }
+    })
+    and @has_true_totals()
+}
+
+spec fn Space.has_true_totals(self) -> Bool {
+  opaque
+
+  @size == @end_by_start.entry_list().sum(gap => gap.value - gap.key)
+    and @by_size.is_valid()
+    and @by_size.size == @end_by_start.size
+    and (every start, end in @end_by_start { start < end and @by_size.has((end - start, start)) })
+    and every gap in @by_size.entries() {
+      @end_by_start.get(gap.key.1) is some(end) and end == gap.key.0 + gap.key.1
     }
+}
+
+// Gaps that don't overlap have no more bytes below an address than there are.
+proof fn gaps_fit(gaps: [MapEntry<Address, Address>], limit: Int) {
+  require limit >= 0
+  require every i, a in gaps {
+    every j, b in gaps { i == j or a.value <= b.key or b.value <= a.key }
+  }
+
+  claim gaps.sum(gap => max(0, min(gap.value, limit) - gap.key)) <= limit
+  decreases limit
+
+  if limit > 0 {
+    gaps_fit(gaps, limit - 1)
+    one_gap_at_most(gaps, limit - 1)
+    prove gaps.sum(gap => max(0, min(gap.value, limit) - gap.key))
+      == gaps.sum(gap => max(0, min(gap.value, limit - 1) - gap.key))
+        + gaps.count(gap => gap.key <= limit - 1 < gap.value)
+  }
+}
+
+proof fn one_gap_at_most(gaps: [MapEntry<Address, Address>], at: Int) {
+  require every i, a in gaps {
+    every j, b in gaps { i == j or a.value <= b.key or b.value <= a.key }
+  }
+
+  claim gaps.count(gap => gap.key <= at < gap.value) <= 1
+}
+
+proof fn size_is_an_address(space: Space) {
+  require space.is_valid()
+  claim 0 <= space.size <= memory.max_size
+
+  gaps_fit(space.end_by_start.entry_list(), memory.max_size)
 }
 
 // No byte of the extent is free.

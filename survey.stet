@@ -20,6 +20,7 @@ pub fn survey(bytes: [u8]) -> Survey {
   claim layout.read_slot.calls.size <= bytes.size / slot_size
   claim result.fits_before(bytes.size) and result.has_no_overlaps()
   claim every found in result.blocks { found.is_true_of(bytes) }
+  claim every slot in result.bad_headers { slot.size() == slot_size }
 
   var seen = Survey {}
   var at: Address = 0, gap_start: Address = 0

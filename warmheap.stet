@@ -5,6 +5,7 @@
 
 pub module
 
+import sorted
 import ./arena { Arena }
 import ./directory { Directory, Entry }
 import ./format
@@ -67,6 +68,9 @@ pub fn WarmHeap.new(size: Address) -> WarmHeap {
 // Starts the heap after a reset, and opens the claim period. The memory may hold anything, so this
 // suits the first start too.
 pub fn WarmHeap.recover(take memory: Memory) -> WarmHeap {
+  claim never panics except [sorted.SortedMap.count_one_more]
+  claim terminates
+
   Recovered { arena, directory, period: opened, last_serial } = recovery.recover(memory)
   WarmHeap { arena, directory, period: opened, last_serial }
 }
@@ -76,6 +80,8 @@ pub fn WarmHeap.is_recovering(self) -> Bool { @period is not none }
 // Hands back a block that survived the reset. Its dependencies have to be claimed first, since
 // until then they may yet be found outdated, or be freed. A refusal leaves every block as it was.
 pub fn WarmHeap.reclaim(edit self, name: Str, version: u32) -> Block fails Refusal {
+  claim never panics
+  claim terminates
   claim @arena.memory.bytes == old @arena.memory.bytes
   claim succeeds == (old self).can_hand_back(Label { name, version })
   claim if fails refusal { @is_true_reason(refusal, Label { name, version }) }
@@ -113,6 +119,8 @@ pub fn WarmHeap.reclaim(edit self, name: Str, version: u32) -> Block fails Refus
 // blocks that depend on one. Their tasks can then start afresh without waiting for the period to
 // end. Held blocks are left alone.
 pub fn WarmHeap.discard_unclaimed(edit self, name: Str) {
+  claim never panics except [sorted.SortedMap.count_one_more]
+  claim terminates
   claim @keeps_held_blocks(old self, apart_from: none) and @has_no_more_than(old self)
   claim every serial, entry in (old @directory).entries {
     if entry.tag.label.name == name and not entry.is_held {
@@ -147,6 +155,9 @@ pub fn WarmHeap.discard_unclaimed(edit self, name: Str) {
 
 // Ends the claim period, and frees every block that nobody holds.
 pub fn WarmHeap.finish_recovery(edit self) -> Report fails Problem {
+  claim never panics except [sorted.SortedMap.count_one_more]
+  claim terminates
+  claim fails == (old @period is none)
   claim if succeeds {
     every _, entry in @directory.entries { entry.is_held }
   }
@@ -158,7 +169,7 @@ pub fn WarmHeap.finish_recovery(edit self) -> Report fails Problem {
   for i, serial in waiting {
     invariant every j in i..waiting.size { not @directory.is_held(waiting[j]) }
     invariant every other, entry in @directory.entries { entry.is_held or waiting.has(other) }
-    invariant every j in 0..i { not @directory.entries.has(waiting[j]) }
+    invariant every j in 0..waiting.size { @directory.entries.has(waiting[j]) == (j >= i) }
     invariant @directory.is_valid(@arena, @last_serial)
     invariant @has_no_more_than(old self)
     invariant every other, _ in (old @directory).entries {
@@ -341,6 +352,7 @@ fn WarmHeap.erase_and_orphan(edit self, serial: Serial) {
     invariant @directory.is_valid(@arena, @last_serial) and identical(@arena.memory, erased)
     invariant every _, other in before.entries { other.is_held or open.knows(other.tag.label) }
     invariant @directory.is_dropping(before, serial, pending)
+    decreases (@directory.entries.size, pending.size)
 
     spec (was, rest) = (@directory, pending)
     prove was.is_dropping(before, serial, rest + [dependent])
@@ -366,7 +378,9 @@ fn erase(
   serial: Serial,
   last_serial: ProofOnly<Serial>,
 ) -> Entry {
-  proved require listed.is_valid(stored, last_serial) and not listed.is_needed(serial)
+  proved require listed.is_valid(stored, last_serial)
+    and listed.entries.has(serial)
+    and not listed.is_needed(serial)
   claim listed.is_valid(stored, last_serial)
   claim identical(some(result), (old listed.entries).get(serial)) and not listed.entries.has(serial)
   claim every other: Serial { other == serial or listed.agrees_with(old listed, other) }
