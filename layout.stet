@@ -296,11 +296,19 @@ pub fn read_slot(bytes: [u8], at: Address) -> Reading {
   claim (result is :block(_)) == (format.block_at(bytes, at).size > 0)
   claim (result is :nothing) == not format.resembles_mark(bytes, at)
 
+  // It looks past a header's 48 bytes only if that's valid, and then at just that block, once.
+  spec block = format.block_at(bytes, at)
+  claim before read_condition(given, _) { given == block and block.size > 0 }
+  claim read_condition.calls.size == if result is :block(_) { 1 } else { 0 }
+  claim before read_place(header, _, _) { header.size == header_size }
+  claim read_place.calls.size <= 1
+
   if not resembles_mark(bytes.load_le64(at)) { return :nothing }
   header = bytes.slice(at, at + header_size) else return :bad_header
   place = read_place(header, at, bytes.size) else return :bad_header
   serial = header.load_le64(serial_offset)
-  :block(Found { serial, place, condition: read_condition(bytes, header, place) })
+  proof format.header_decides_size(bytes, at, place.extent.end)
+  :block(Found { serial, place, condition: read_condition(bytes[at..place.extent.end], place) })
 }
 
 fn read_place(header: [u8], at: Address, memory_size: Address) -> Place? {
@@ -319,14 +327,16 @@ fn read_place(header: [u8], at: Address, memory_size: Address) -> Place? {
   Place { extent: Extent { start: at, end }, contents_start, contents_size }
 }
 
-fn read_condition(bytes: [u8], header: [u8], place: Place) -> Condition {
-  require header.size == header_size, place.extent.end <= bytes.size
+pub fn read_condition(block: [u8], place: Place) -> Condition {
+  require block.size == place.extent.size()
 
-  tag = read_tag(header, bytes[place.extent.start + header_size..place.contents_start])
-    else return :damaged(none, :bad_header)
+  header = block[..header_size]
+  start = place.contents_start - place.extent.start
+  tag = read_tag(header, block[header_size..start]) else return :damaged(none, :bad_header)
 
   if header.load_le32(seal_offset) != seal_word { return :damaged(tag, :unsealed) }
-  if header.load_le32(contents_checksum_offset) != crc.crc32(0, place.contents(bytes)) {
+  if header.load_le32(contents_checksum_offset)
+      != crc.crc32(0, block[start..start + place.contents_size]) {
     return :damaged(tag, :bad_contents)
   }
 

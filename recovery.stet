@@ -10,6 +10,8 @@ import ./survey
 pub data Recovered { arena: Arena, directory: Directory, period: Period, last_serial: Serial }
 
 pub fn recover(take memory: Memory) -> Recovered {
+  claim survey.survey.calls.size == 1
+  claim never uses layout.read_slot except [survey.survey]
   claim result.is_valid()
   claim every _, entry in result.directory.entries { not entry.is_held }
 

@@ -18,6 +18,11 @@ pub fn survey(bytes: [u8]) -> Survey {
   claim never panics
   claim terminates
   claim layout.read_slot.calls.size <= bytes.size / slot_size
+
+  // The blocks that it finds are the only ones that it reads, and together they're no larger than
+  // the memory.
+  claim layout.read_condition.calls.size == result.blocks.size
+  claim result.blocks.sum(found => found.place.extent.size()) <= bytes.size
   claim result.fits_before(bytes.size) and result.has_no_overlaps()
   claim every found in result.blocks { found.is_true_of(bytes) }
   claim every slot in result.bad_headers { slot.size() == slot_size }
@@ -27,6 +32,8 @@ pub fn survey(bytes: [u8]) -> Survey {
   while at + slot_size <= bytes.size {
     invariant gap_start <= at <= bytes.size and seen.fits_before(gap_start)
     invariant layout.read_slot.calls.size * slot_size <= at
+    invariant layout.read_condition.calls.size == seen.blocks.size
+    invariant seen.blocks.sum(found => found.place.extent.size()) <= at
 
     start = at
     match layout.read_slot(bytes, at) {
