@@ -293,7 +293,8 @@ pub fn read_slot(bytes: [u8], at: Address) -> Reading {
   require at + slot_size <= bytes.size <= memory.max_size
   claim never panics
   claim if result is :block(found) { found.place.extent.start == at and found.is_true_of(bytes) }
-  claim (result is :block(_)) == (format.block_at(bytes, at).size > 0)
+  claim format.block_at(bytes, at).size
+    == if result is :block(found) { found.place.extent.size() } else { 0 }
   claim (result is :nothing) == not format.resembles_mark(bytes, at)
 
   // It looks past a header's 48 bytes only if that's valid, and then at just that block, once.

@@ -19,6 +19,8 @@ pub spec fn Extent.is_apart_from_all(self, others: [Extent]) -> Bool {
   every other in others { @is_apart_from(other) }
 }
 
+pub spec fn Extent.is_aligned(self) -> Bool { @start % 16 == 0 and @end % 16 == 0 }
+
 pub spec fn Extent.of(self, bytes: [u8]) -> [u8] {
   if @end <= bytes.size { bytes[@start..@end] } else { [] }
 }

@@ -2,6 +2,8 @@
 
 import ./layout { Found, slot_size }
 import ./memory { Address, Extent, are_apart }
+import ./format
+import ./scan
 
 // Each slot of the memory is in just one of these lists, which are in order of address.
 pub data Survey {
@@ -24,8 +26,9 @@ pub fn survey(bytes: [u8]) -> Survey {
   claim layout.read_condition.calls.size == result.blocks.size
   claim result.blocks.sum(found => found.place.extent.size()) <= bytes.size
   claim result.fits_before(bytes.size) and result.has_no_overlaps()
-  claim every found in result.blocks { found.is_true_of(bytes) }
-  claim every slot in result.bad_headers { slot.size() == slot_size }
+  claim are_all_the_blocks(result.blocks, bytes, bytes.size)
+  claim are_the_bad_headers(result.bad_headers, bytes, bytes.size)
+  claim every gap in result.gaps { gap.is_aligned() }
 
   var seen = Survey {}
   var at: Address = 0, gap_start: Address = 0
@@ -34,7 +37,11 @@ pub fn survey(bytes: [u8]) -> Survey {
     invariant layout.read_slot.calls.size * slot_size <= at
     invariant layout.read_condition.calls.size == seen.blocks.size
     invariant seen.blocks.sum(found => found.place.extent.size()) <= at
+    invariant scan.looks_at(bytes, at) and gap_start % slot_size == 0
+    invariant are_all_the_blocks(seen.blocks, bytes, at)
+    invariant are_the_bad_headers(seen.bad_headers, bytes, at)
 
+    proof scan.moves_on(bytes, at)
     start = at
     match layout.read_slot(bytes, at) {
       :nothing => {
@@ -57,6 +64,33 @@ pub fn survey(bytes: [u8]) -> Survey {
 
   if gap_start < at { seen.gaps.push(Extent { start: gap_start, end: at }) }
   seen
+}
+
+// Each is just as the bytes say, and no block that starts before the end is left out.
+pub spec fn are_all_the_blocks(blocks: [Found], bytes: [u8], end: Int) -> Bool {
+  (every found in blocks {
+    found.is_true_of(bytes) and scan.is_found(bytes, found.place.extent)
+  })
+    and every extent: Extent {
+      if extent.start < end and scan.is_found(bytes, extent) {
+        any found in blocks { found.place.extent == extent }
+      }
+    }
+}
+
+pub spec fn are_the_bad_headers(slots: [Extent], bytes: [u8], end: Int) -> Bool {
+  (every slot in slots { slot.size() == slot_size and scan.is_step(bytes, slot) })
+    and (every j, later in slots {
+      every earlier in slots[..j] { earlier.end <= later.start }
+    })
+    and every slot: Extent {
+      if slot.start < end
+          and slot.size() == slot_size
+          and scan.is_step(bytes, slot)
+          and format.resembles_mark(bytes, slot.start) {
+        slots.has(slot)
+      }
+    }
 }
 
 pub spec fn Survey.fits_before(self, end: Int) -> Bool {
