@@ -3,6 +3,7 @@
 import ./arena { Arena }
 import ./format
 import ./layout { Label, Place, Serial, Tag }
+import ./survival
 
 // A block that isn't held is waiting: it survived the reset, and can still be claimed.
 pub data Entry {
@@ -250,6 +251,30 @@ pub proof fn others_stay_stored(
   }
 
   claim now.is_stored_in(after)
+}
+
+// Each of these is here, and is older than the block with this serial number.
+pub spec fn Directory.has_older(self, serial: Serial, dependencies: [Serial]) -> Bool {
+  every dependency in dependencies { dependency < serial and @entries.has(dependency) }
+}
+
+pub spec fn Directory.can_all_survive(self, bytes: [u8]) -> Bool {
+  every serial, entry in @entries { survival.can_survive(bytes, serial, entry.place, entry.tag) }
+}
+
+// Each block up to this serial number is here, if it can survive and its dependencies are here.
+pub spec fn Directory.keeps_survivors(self, bytes: [u8], last: Int) -> Bool {
+  opaque
+
+  every serial: Serial {
+    every entry: Entry {
+      if serial <= last
+          and survival.can_survive(bytes, serial, entry.place, entry.tag)
+          and @has_older(serial, entry.tag.depends_on) {
+        @entries.get(serial) is some(ours) and ours.place == entry.place and ours.tag == entry.tag
+      }
+    }
+  }
 }
 
 // What holds between any two calls on a heap.

@@ -97,6 +97,13 @@ pub spec fn is_tagged(block: [u8], place: Place, tag: Tag) -> Bool {
     and every i, serial in tag.depends_on { block.load_le64(48 + 8 * i) == serial }
 }
 
+pub proof fn has_one_tag(block: [u8], place: Place, tag: Tag, other_place: Place, other: Tag) {
+  require is_tagged(block, place, tag),
+    is_tagged(block, other_place, other),
+    place.extent == other_place.extent
+  claim place == other_place and tag == other
+}
+
 pub spec fn has_place(block: [u8], place: Place) -> Bool {
   is_block(block, place.extent.start)
     and block.size == place.extent.size()

@@ -1,11 +1,16 @@
 // Decides which of the blocks that a survey found can be claimed.
 
+part proofs/recovery
+
 import ./arena { Arena }
 import ./directory { Directory, Entry }
-import ./layout { Found, Label, Serial }
+import ./format
+import ./layout { Found, Label, Place, Serial, Tag }
 import ./memory { Memory }
 import ./period { DamagedBlock, Period }
+import ./scan
 import ./survey
+import ./survival
 
 pub data Recovered { arena: Arena, directory: Directory, period: Period, last_serial: Serial }
 
@@ -15,6 +20,11 @@ pub fn recover(take memory: Memory) -> Recovered {
   claim result.is_valid()
   claim every _, entry in result.directory.entries { not entry.is_held }
 
+  // It keeps just the blocks that can survive, and whose dependencies it keeps.
+  claim result.directory.can_all_survive(old memory.bytes)
+  claim result.directory.keeps_survivors(old memory.bytes, u64.max_value())
+
+  spec bytes = memory.bytes
   var seen = survey.survey(memory.bytes)
   var state = Recovered {
     arena: Arena.with_gaps(memory, seen.gaps),
@@ -32,15 +42,23 @@ pub fn recover(take memory: Memory) -> Recovered {
   }
 
   // A block is younger than its dependencies, so in this order they're judged before it is.
-  seen.blocks.sort_by(found => (found.serial, found.condition is :damaged(_, _)))
+  seen.blocks.sort_by(
+    found => (found.serial, found.condition is :damaged(_, _), found.place.extent.start)
+  )
   newest = newest_by_label(seen.blocks)
   spec blocks = seen.blocks
   prove survey.blocks_are_apart(blocks)
+  prove is_in_order(blocks)
+  prove survey.are_all_the_blocks(blocks, bytes, bytes.size)
+  prove is_docket(blocks, bytes, newest)
   for i, found in take seen.blocks {
     invariant state.is_valid() and (i > 0 or state.directory.entries.is_empty())
     invariant every _, entry in state.directory.entries { not entry.is_held }
     invariant state.has_only_newest(newest)
     invariant every j in i..blocks.size { state.can_judge(blocks[j]) }
+    invariant i == 0 or state.last_serial == blocks[i - 1].serial
+    invariant state.directory.can_all_survive(bytes)
+    invariant state.directory.keeps_survivors(bytes, last_judged(blocks, i))
 
     // A reset during `replace` leaves two copies. An intact one sorts first, and either will do.
     // The other is erased now, so that it can't come back once the first is changed or freed.
@@ -48,18 +66,26 @@ pub fn recover(take memory: Memory) -> Recovered {
       state.arena.erase(found.place.extent)
     } else {
       state.last_serial = found.serial
+      spec was = state.directory
       state.judge(found, newest)
+      proof judges_rightly(bytes, blocks, newest, i, was, state.directory)
     }
   }
 
+  proof none_is_left(bytes, blocks, newest, state.directory)
   state
 }
 
 // A label is only reused once its block is lost, and an old block mustn't come back in place of the
 // new one, even if its damage has gone. The blocks have to be in order of serial number.
 fn newest_by_label(blocks: [Found]) -> Map<Label, Serial> {
+  proved require is_in_order(blocks)
+  claim lists_newest(result, blocks)
+
   var newest = Map<Label, Serial>()
-  for found in blocks {
+  for i, found in blocks {
+    invariant lists_newest(newest, blocks[..i])
+
     if found.condition is :intact(tag) | :damaged(some(tag), _) { newest[tag.label] = found.serial }
   }
 
@@ -70,6 +96,7 @@ fn Recovered.judge(edit self, take found: Found, newest: Map<Label, Serial>) {
   proved require @is_valid() and @can_judge(found) and @has_only_newest(newest)
   proved require found.serial == @last_serial and @directory.mentions_none_after(found.serial - 1)
   claim @is_valid() and @last_serial == old @last_serial and @has_only_newest(newest)
+  claim has_judged(@directory, old @directory, old found, newest)
   claim every serial, entry in @directory.entries {
     if entry.is_held { (old @directory).is_held(serial) }
   }

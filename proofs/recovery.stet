@@ -1,0 +1,201 @@
+part of recovery
+
+// These are all the blocks in the bytes, in the order in which they're judged.
+spec fn is_docket(blocks: [Found], bytes: [u8], newest: Map<Label, Serial>) -> Bool {
+  opaque
+
+  survey.are_all_the_blocks(blocks, bytes, bytes.size)
+    and survey.blocks_are_apart(blocks)
+    and is_in_order(blocks)
+    and lists_newest(newest, blocks)
+}
+
+spec fn is_in_order(blocks: [Found]) -> Bool {
+  every j, later in blocks {
+    every i in 0..j {
+      blocks[i].serial <= later.serial
+        and if blocks[i].serial == later.serial and later.condition is :intact(_) {
+          blocks[i].condition is :intact(_)
+            and blocks[i].place.extent.start <= later.place.extent.start
+        }
+    }
+  }
+}
+
+spec fn label_of(found: Found) -> Label? {
+  if found.condition is :intact(tag) | :damaged(some(tag), _) { tag.label } else { none }
+}
+
+spec fn lists_newest(newest: Map<Label, Serial>, blocks: [Found]) -> Bool {
+  (every found in blocks {
+    if label_of(found) is some(label) {
+      newest.get(label) is some(serial) and serial >= found.serial
+    }
+  })
+    and every label, serial in newest {
+      any found in blocks { found.serial == serial and label_of(found) == label }
+    }
+}
+
+// What a block's bytes say is what the survey said of it.
+proof fn reads_one_way(found: Found, block: [u8]) {
+  require format.describes(found, block)
+  claim format.is_intact(block) == (found.condition is :intact(_))
+  claim every label: Label { format.has_label(block, label) == (label_of(found) == label) }
+  claim every place: Place {
+    every tag: Tag {
+      if place.extent == found.place.extent {
+        format.is_sound(block, place, tag)
+          == (place == found.place and found.condition == :intact(tag))
+      }
+    }
+  }
+
+  if found.condition is :intact(known) | :damaged(some(known), _) {
+    prove every place: Place {
+      every tag: Tag {
+        if place.extent == found.place.extent and format.is_tagged(block, place, tag) {
+          place == found.place and tag == known
+        }
+      }
+    } by {
+      format.has_one_tag(block, place, tag, found.place, known)
+    }
+  }
+}
+
+// A block can survive just if it's the first with its serial number, intact, and its label's
+// newest.
+proof fn first_copy_wins(
+  bytes: [u8],
+  blocks: [Found],
+  newest: Map<Label, Serial>,
+  i: Int,
+  place: Place,
+  tag: Tag,
+) {
+  require is_docket(blocks, bytes, newest),
+    0 <= i < blocks.size,
+    place.extent == blocks[i].place.extent
+  claim survival.can_survive(bytes, blocks[i].serial, place, tag)
+    == ((i == 0 or blocks[i - 1].serial < blocks[i].serial)
+      and place == blocks[i].place
+      and blocks[i].condition == :intact(tag)
+      and newest.get(tag.label) == blocks[i].serial)
+
+  spec found = blocks[i]
+  reads_one_way(found, found.place.extent.of(bytes))
+  prove every other in blocks {
+    block = other.place.extent.of(bytes)
+    format.serial_of(block) == other.serial
+      and format.is_intact(block) == (other.condition is :intact(_))
+      and format.has_label(block, tag.label) == (label_of(other) == tag.label)
+  } by {
+    reads_one_way(other, other.place.extent.of(bytes))
+  }
+
+  if i > 0 { prove scan.is_found(bytes, blocks[i - 1].place.extent) }
+}
+
+spec fn last_judged(blocks: [Found], count: Int) -> Int {
+  if 0 < count <= blocks.size { blocks[count - 1].serial } else { -1 }
+}
+
+// The only block that can survive with one of the next serial numbers is the next to be judged.
+proof fn is_next(
+  bytes: [u8],
+  blocks: [Found],
+  newest: Map<Label, Serial>,
+  i: Int,
+  serial: Serial,
+  entry: Entry,
+) {
+  require is_docket(blocks, bytes, newest), 0 <= i <= blocks.size
+  require survival.can_survive(bytes, serial, entry.place, entry.tag),
+    serial > last_judged(blocks, i)
+  claim i < blocks.size and serial >= blocks[i].serial
+  claim if serial == blocks[i].serial {
+    blocks[i].place == entry.place
+      and blocks[i].condition == :intact(entry.tag)
+      and newest.get(entry.tag.label) == serial
+  }
+
+  prove scan.is_found(bytes, entry.place.extent)
+
+  if blocks.find_where(found => found.place.extent == entry.place.extent) is some(j) {
+    prove blocks[j].serial == serial
+    first_copy_wins(bytes, blocks, newest, j, entry.place, entry.tag)
+  }
+}
+
+// The directory has gained this block if it should have, and is otherwise as it was.
+spec fn has_judged(
+  now: Directory,
+  was: Directory,
+  found: Found,
+  newest: Map<Label, Serial>,
+) -> Bool {
+  (every other: Serial { other == found.serial or now.agrees_with(was, other) })
+    and if found.condition is :intact(tag)
+        and was.has_older(found.serial, tag.depends_on)
+        and newest.get(tag.label) == found.serial {
+          now.entries.get(found.serial) is some(entry)
+            and entry.place == found.place
+            and entry.tag == tag
+        } else {
+          not now.entries.has(found.serial)
+        }
+}
+
+proof fn judges_rightly(
+  bytes: [u8],
+  blocks: [Found],
+  newest: Map<Label, Serial>,
+  i: Int,
+  was: Directory,
+  now: Directory,
+) {
+  require is_docket(blocks, bytes, newest),
+    0 <= i < blocks.size,
+    blocks[i].serial > last_judged(blocks, i)
+  require has_judged(now, was, blocks[i], newest)
+  require was.keeps_survivors(bytes, last_judged(blocks, i)), was.can_all_survive(bytes)
+  claim now.keeps_survivors(bytes, blocks[i].serial) and now.can_all_survive(bytes)
+
+  if blocks[i].condition is :intact(tag) {
+    first_copy_wins(bytes, blocks, newest, i, blocks[i].place, tag)
+  }
+
+  prove every serial: Serial {
+    every entry: Entry {
+      if serial <= blocks[i].serial
+          and survival.can_survive(bytes, serial, entry.place, entry.tag)
+          and now.has_older(serial, entry.tag.depends_on) {
+        now.entries.get(serial) is some(ours)
+          and ours.place == entry.place
+          and ours.tag == entry.tag
+      }
+    }
+  } by {
+    prove was.has_older(serial, entry.tag.depends_on)
+    if serial > last_judged(blocks, i) { is_next(bytes, blocks, newest, i, serial, entry) }
+  }
+}
+
+proof fn none_is_left(bytes: [u8], blocks: [Found], newest: Map<Label, Serial>, kept: Directory) {
+  require is_docket(blocks, bytes, newest),
+    kept.keeps_survivors(bytes, last_judged(blocks, blocks.size))
+  claim kept.keeps_survivors(bytes, u64.max_value())
+
+  prove every serial: Serial {
+    every entry: Entry {
+      if survival.can_survive(bytes, serial, entry.place, entry.tag) {
+        serial <= last_judged(blocks, blocks.size)
+      }
+    }
+  } by {
+    if serial > last_judged(blocks, blocks.size) {
+      is_next(bytes, blocks, newest, blocks.size, serial, entry)
+    }
+  }
+}
