@@ -3,6 +3,7 @@
 import ./format
 import ./layout { Place, Serial, Tag, slot_size }
 import ./memory { Address, Extent, Memory, are_apart }
+import ./scan
 import ./space { Space }
 
 pub type Arena {
@@ -14,14 +15,24 @@ pub type Arena {
 
 pub fn Arena.new(size: Address) -> Arena {
   claim result.is_valid()
+  claim every extent: Extent { not scan.is_found(result.memory.bytes, extent) }
 
   end = size - size % slot_size
-  Arena.with_gaps(Memory.new(size), if end > 0 { [Extent { start: 0, end }] } else { [] })
+  blank = Memory.new(size)
+  prove every at in 0..size { not format.has_mark(blank.bytes, at) }
+  prove every extent: Extent { not scan.is_found(blank.bytes, extent) }
+  Arena.with_gaps(blank, if end > 0 { [Extent { start: 0, end }] } else { [] })
 }
 
 pub fn Arena.with_gaps(take memory: Memory, gaps: [Extent]) -> Arena {
   proved require are_apart(gaps) and every gap in gaps { gap.end <= memory.bytes.size }
-  claim result.is_valid() and result.memory.bytes == old memory.bytes
+  proved require every gap in gaps { gap.is_aligned() }
+  proved require memory.was_interrupted or scan.is_tidy(memory.bytes, memory.bytes.size)
+  proved require every extent: Extent {
+    if scan.is_found(memory.bytes, extent) { extent.is_apart_from_all(gaps) }
+  }
+
+  claim result.is_valid() and identical(result.memory, old memory)
   claim every extent: Extent {
     if extent.end <= result.memory.bytes.size and extent.is_apart_from_all(gaps) {
       result.protects(extent)
@@ -30,6 +41,7 @@ pub fn Arena.with_gaps(take memory: Memory, gaps: [Extent]) -> Arena {
 
   var space = Space.new()
   for i, gap in gaps {
+    invariant space.is_aligned()
     invariant every extent: Extent {
       if extent.is_apart_from_all(gaps[..i]) { space.excludes(extent) }
     }
@@ -56,7 +68,12 @@ pub fn Arena.store(edit self, serial: Serial, tag: Tag, contents: [u8]) -> Place
     format.is_stored(place.extent.of(@memory.bytes), serial, place, tag)
       and format.is_intact(place.extent.of(@memory.bytes))
       and place.contents(@memory.bytes) == contents
+      and scan.is_found(@memory.bytes, place.extent)
   }
+
+  claim @memory.was_interrupted or not old @memory.was_interrupted
+  claim @memory.was_interrupted
+    or scan.has_no_new_blocks(old @memory.bytes, @memory.bytes, result?.extent)
 
   size = layout.block_size(tag.label.name.size, tag.depends_on.size, contents.size)
   extent = @space.reserve(size) else {
@@ -64,24 +81,39 @@ pub fn Arena.store(edit self, serial: Serial, tag: Tag, contents: [u8]) -> Place
     try @space.reserve(size)
   }
 
-  layout.write_block(edit @memory, extent, serial, tag, contents)
+  spec before = self
+  prove before.is_valid() and before.protects(extent)
+  prove before.memory.was_interrupted or every other: Extent {
+    if scan.is_found(before.memory.bytes, other) { other.is_apart_from(extent) }
+  }
+
+  place = layout.write_block(edit @memory, extent, serial, tag, contents)
+  prove @memory.was_interrupted or not before.memory.was_interrupted
+  proof if not @memory.was_interrupted { scan.looks_outside_blocks(before.memory.bytes, extent) }
+  proof rewriting_is_safe(before, self, extent)
+  place
 }
 
 // A header that was left in free space would bring its block back, and hide any that was stored
 // over it. So nothing is freed without being erased.
 pub fn Arena.erase(edit self, extent: Extent) {
-  proved require @is_valid() and @protects(extent)
+  proved require @is_valid() and @protects(extent) and @is_step(extent)
   claim @is_valid() and @wrecks == old @wrecks
   claim every other: Extent {
     if other.is_apart_from(extent) { @still_protects(old self, other) }
   }
 
+  claim @only_loses(old self)
+  claim @memory.was_interrupted or not scan.is_found(@memory.bytes, extent)
+
+  proof if not @memory.was_interrupted { scan.steps_are_apart(@memory.bytes, extent) }
   layout.erase(edit @memory, extent)
+  proof rewriting_is_safe(old self, self, extent)
   @space.release(extent)
 }
 
 pub fn Arena.add_wreck(edit self, extent: Extent) {
-  proved require @is_valid() and @protects(extent)
+  proved require @is_valid() and @protects(extent) and @is_step(extent)
   claim @is_valid()
   claim every other: Extent {
     if other.is_apart_from(extent) { @still_protects(old self, other) }
@@ -90,24 +122,14 @@ pub fn Arena.add_wreck(edit self, extent: Extent) {
   @wrecks.push(extent)
 }
 
-pub fn Arena.add_bad_header(edit self, slot: Extent) {
-  require slot.size() == slot_size
-  proved require @is_valid() and @protects(slot)
-  claim @is_valid()
-  claim every other: Extent {
-    if other.is_apart_from(slot) { @still_protects(old self, other) }
-  }
-
-  layout.spoil_header(edit @memory, slot.start)
-  @add_wreck(slot)
-}
-
 pub fn Arena.erase_wrecks(edit self) {
   proved require @is_valid()
   claim @is_valid() and every extent: Extent { @still_protects(old self, extent) }
+  claim @only_loses(old self)
 
   while @wrecks.pop() is some(wreck) {
     invariant @is_valid() and every extent: Extent { @still_protects(old self, extent) }
+    invariant @only_loses(old self)
 
     @erase(wreck)
   }
@@ -117,7 +139,65 @@ pub spec fn Arena.is_valid(self) -> Bool {
   @space.is_valid()
     and @space.fits_before(@memory.bytes.size)
     and are_apart(@wrecks)
-    and every wreck in @wrecks { wreck.end <= @memory.bytes.size and @space.excludes(wreck) }
+    and (every wreck in @wrecks {
+      wreck.end <= @memory.bytes.size and @space.excludes(wreck) and @is_step(wreck)
+    })
+    and @is_faithful()
+}
+
+// Until a reset stops the stores, a pass would find no block in the free space, and a store can't
+// turn a bad header into one.
+spec fn Arena.is_faithful(self) -> Bool {
+  @memory.was_interrupted
+    or (@space.is_aligned()
+      and scan.is_tidy(@memory.bytes, @memory.bytes.size)
+      and every extent: Extent {
+        if scan.is_found(@memory.bytes, extent) { @space.excludes(extent) }
+      })
+}
+
+// A pass would step over just this extent, unless a reset has stopped the stores.
+pub spec fn Arena.is_step(self, extent: Extent) -> Bool {
+  @memory.was_interrupted or scan.is_step(@memory.bytes, extent)
+}
+
+pub spec fn Arena.only_loses(self, before: Arena) -> Bool {
+  @memory.was_interrupted
+    or (not before.memory.was_interrupted
+      and scan.has_no_new_blocks(before.memory.bytes, @memory.bytes, none))
+}
+
+// Storing, updating or erasing one block leaves the rest of an arena as it was.
+pub proof fn rewriting_is_safe(before: Arena, after: Arena, extent: Extent) {
+  spec was = before.memory.bytes
+  spec now = after.memory.bytes
+
+  require before.is_valid() and before.protects(extent)
+  require identical(after.space, before.space) and after.wrecks == before.wrecks
+  require memory.only_changed(was, now, extent.start, extent.end)
+  require after.memory.was_interrupted
+    or (not before.memory.was_interrupted
+      and scan.looks_at(was, extent.start)
+      and scan.looks_at(was, extent.end)
+      and (format.is_block(extent.of(now), extent.start) or scan.is_blank(now, extent)))
+
+  claim after.is_valid() and after.protects(extent)
+  claim every other: Extent {
+    if other.is_apart_from(extent) { after.still_protects(before, other) }
+  }
+
+  claim after.memory.was_interrupted or scan.has_no_new_blocks(was, now, extent)
+  claim if not after.memory.was_interrupted {
+    if scan.is_blank(now, extent) {
+      after.only_loses(before) and every other: Extent {
+        if scan.is_found(now, other) { other.is_apart_from(extent) }
+      }
+    } else {
+      scan.is_found(now, extent)
+    }
+  }
+
+  if not after.memory.was_interrupted { scan.rewriting_is_local(was, now, extent) }
 }
 
 // The extent is in the memory, and has no part that's free or is going to be erased.
@@ -131,5 +211,8 @@ pub spec fn Arena.still_protects(self, before: Arena, extent: Extent) -> Bool {
     @protects(extent)
       and extent.of(@memory.bytes) == extent.of(before.memory.bytes)
       and (@memory.was_interrupted or not before.memory.was_interrupted)
+      and if before.is_step(extent) { @is_step(extent) }
   }
 }
+
+pub spec fn Arena.with_memory(self, memory: Memory) -> Arena { Arena { ..self, memory } }

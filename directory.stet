@@ -217,6 +217,7 @@ pub spec fn Directory.mentions_none_after(self, last: Int) -> Bool {
 pub spec fn Entry.is_stored_in(self, arena: Arena, serial: Serial) -> Bool {
   block = @place.extent.of(arena.memory.bytes)
   arena.protects(@place.extent)
+    and arena.is_step(@place.extent)
     and (@is_held or format.is_sound(block, @place, @tag))
     and (arena.memory.was_interrupted or format.is_stored(block, serial, @place, @tag))
 }

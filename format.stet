@@ -60,7 +60,8 @@ pub spec fn block_at(bytes: [u8], at: Int) -> [u8] {
   claim result.size == 0
     or (0 <= at <= bytes.size - result.size
       and result == bytes[at..at + result.size]
-      and is_block(result, at))
+      and is_block(result, at)
+      and has_mark(bytes, at))
 
   if not 0 <= at <= bytes.size { return [] }
   end = at + stated_size(bytes[at..])

@@ -21,6 +21,7 @@
 
 import crc
 import ./format
+import ./scan
 import ./memory { Address, Extent, Memory, only_changed }
 
 pub const slot_size = 16
@@ -260,10 +261,25 @@ pub fn seal(edit memory: Memory, place: Place) {
 pub fn erase(edit memory: Memory, extent: Extent) {
   require extent.end <= memory.bytes.size
   claim only_changed(old memory.bytes, memory.bytes, extent.start, extent.end)
+  claim memory.was_interrupted or not old memory.was_interrupted
+  claim if not memory.was_interrupted and extent.is_aligned() {
+    scan.is_blank(memory.bytes, extent)
+  }
 
   for slot in reverse 0..extent.size() / slot_size {
+    invariant only_changed(old memory.bytes, memory.bytes, extent.start, extent.end)
+    invariant memory.was_interrupted or not old memory.was_interrupted
+    invariant memory.was_interrupted or every done in slot..extent.size() / slot_size {
+      not format.has_mark(memory.bytes, extent.start + done * slot_size)
+    }
+
     at = extent.start + slot * slot_size
+    spec before = memory.bytes
     if resembles_mark(memory.bytes.load_le64(at)) { clear_mark(edit memory, at) }
+    prove memory.was_interrupted or not format.has_mark(memory.bytes, at)
+    prove every later in at + slot_size..memory.bytes.size {
+      format.has_mark(memory.bytes, later) == format.has_mark(before, later)
+    }
   }
 }
 
@@ -272,6 +288,11 @@ pub fn erase(edit memory: Memory, extent: Extent) {
 pub fn spoil_header(edit memory: Memory, at: Address) {
   require at + slot_size <= memory.bytes.size
   claim only_changed(old memory.bytes, memory.bytes, at, at + slot_size)
+  claim if memory.was_interrupted {
+    memory.bytes == old memory.bytes
+  } else {
+    not old memory.was_interrupted and not format.has_mark(memory.bytes, at)
+  }
 
   if (memory.bytes.load_le64(at) ^ mark).count_ones() < spoiling_bits.count_ones() {
     memory.store(at, [u8.wrap(mark) ^ spoiling_bits])
@@ -279,6 +300,11 @@ pub fn spoil_header(edit memory: Memory, at: Address) {
 }
 
 fn clear_mark(edit memory: Memory, at: Address) {
+  claim only_changed(old memory.bytes, memory.bytes, at, at + 8)
+  claim memory.was_interrupted or not old memory.was_interrupted
+  claim (memory.was_interrupted and memory.bytes == old memory.bytes)
+    or not format.has_mark(memory.bytes, at)
+
   memory.store(at + commit_offset, [0])
   memory.store(at, [u8(0); commit_offset])
 }

@@ -6,7 +6,7 @@ import ./arena { Arena }
 import ./directory { Directory, Entry }
 import ./format
 import ./layout { Found, Label, Place, Serial, Tag }
-import ./memory { Memory }
+import ./memory { Extent, Memory }
 import ./period { DamagedBlock, Period }
 import ./scan
 import ./survey
@@ -26,6 +26,7 @@ pub fn recover(take memory: Memory) -> Recovered {
 
   spec bytes = memory.bytes
   var seen = survey.survey(memory.bytes)
+  spoil_headers(edit memory, seen.bad_headers)
   var state = Recovered {
     arena: Arena.with_gaps(memory, seen.gaps),
     directory: Directory.new(),
@@ -34,11 +35,14 @@ pub fn recover(take memory: Memory) -> Recovered {
   }
 
   for i, slot in seen.bad_headers {
-    invariant every later in seen.bad_headers[i..] { state.arena.protects(later) }
+    invariant every later in seen.bad_headers[i..] {
+      state.arena.protects(later) and state.arena.is_step(later)
+    }
+
     invariant every found in seen.blocks { state.can_judge(found) }
 
     state.period.note_damage(DamagedBlock { address: slot.start, label: none, damage: :bad_header })
-    state.arena.add_bad_header(slot)
+    state.arena.add_wreck(slot)
   }
 
   // A block is younger than its dependencies, so in this order they're judged before it is.
@@ -74,6 +78,42 @@ pub fn recover(take memory: Memory) -> Recovered {
 
   proof none_is_left(bytes, blocks, newest, state.directory)
   state
+}
+
+// This comes before any other store, and in order of address, as a header spans three slots.
+fn spoil_headers(edit memory: Memory, slots: [Extent]) {
+  spec bytes = old memory.bytes
+  proved require survey.are_the_bad_headers(slots, memory.bytes, memory.bytes.size)
+  claim has_same_steps(bytes, memory.bytes)
+  claim memory.was_interrupted
+    or (scan.is_tidy(memory.bytes, bytes.size) and not old memory.was_interrupted)
+
+  prove every at: Int {
+    if scan.is_loose(bytes, at) {
+      any slot in slots { slot.start == at }
+    }
+  } by {
+    prove format.resembles_mark(bytes, at)
+    prove slots.has(Extent { start: at, end: at + 16 })
+  }
+
+  for i, slot in slots {
+    invariant has_same_steps(bytes, memory.bytes)
+    invariant memory.was_interrupted or not old memory.was_interrupted
+    invariant memory.was_interrupted or every at: Int {
+      if scan.is_loose(memory.bytes, at) {
+        any j in i..slots.size { slots[j].start == at }
+      }
+    }
+
+    spec before = memory.bytes
+    layout.spoil_header(edit memory, slot.start)
+    proof if not memory.was_interrupted {
+      scan.steps_are_apart(before, slot)
+      prove scan.is_tidy(before, slot.start)
+      scan.rewriting_is_local(before, memory.bytes, slot)
+    }
+  }
 }
 
 // A label is only reused once its block is lost, and an old block mustn't come back in place of the
@@ -142,8 +182,18 @@ spec fn Recovered.has_only_newest(self, newest: Map<Label, Serial>) -> Bool {
 // What the survey said about the block is still true, and nothing else has its room.
 spec fn Recovered.can_judge(self, found: Found) -> Bool {
   @arena.protects(found.place.extent)
+    and @arena.is_step(found.place.extent)
     and found.is_true_of(@arena.memory.bytes)
     and every _, entry in @directory.entries {
       entry.place.extent.is_apart_from(found.place.extent)
     }
+}
+
+spec fn has_same_steps(before: [u8], after: [u8]) -> Bool {
+  after.size == before.size and every extent: Extent {
+    (if scan.is_step(before, extent) { scan.is_step(after, extent) })
+      and if scan.is_found(before, extent) or scan.is_found(after, extent) {
+        scan.is_found(before, extent) and extent.of(after) == extent.of(before)
+      }
+  }
 }

@@ -61,3 +61,195 @@ pub proof fn moves_on(bytes: [u8], start: Int) {
     steps_over(bytes, start, at)
   }
 }
+
+proof fn look_is_a_look(bytes: [u8], at: Int) {
+  claim looks_at(bytes, look_for(bytes, at))
+  decreases max(at, 0)
+
+  if at > 0 { look_is_a_look(bytes, at - 1) }
+}
+
+pub proof fn steps_are_apart(bytes: [u8], step: Extent) {
+  require is_step(bytes, step)
+  claim step.is_aligned() and looks_at(bytes, step.end)
+  claim every other: Extent {
+    if is_step(bytes, other) { other == step or other.is_apart_from(step) }
+  }
+
+  moves_on(bytes, step.start)
+  prove every other: Extent {
+    if is_step(bytes, other) { other == step or other.is_apart_from(step) }
+  } by {
+    moves_on(bytes, other.start)
+  }
+}
+
+// A pass looks at each end of an extent that's apart from every block.
+pub proof fn looks_outside_blocks(bytes: [u8], extent: Extent) {
+  require bytes.size <= memory.max_size, extent.is_aligned(), extent.end <= bytes.size
+  require every other: Extent {
+    if is_found(bytes, other) { other.is_apart_from(extent) }
+  }
+
+  claim looks_at(bytes, extent.start) and looks_at(bytes, extent.end)
+
+  prove every at in extent.start..=extent.end {
+    if at % 16 == 0 { looks_at(bytes, at) }
+  } by {
+    spec start = look_for(bytes, at)
+    look_is_a_look(bytes, at)
+    if start < at {
+      prove is_found(bytes, Extent { start, end: next_look(bytes, start) })
+    }
+  }
+}
+
+pub spec fn is_tidy(bytes: [u8], end: Int) -> Bool {
+  opaque
+
+  every at in 0..end { not is_loose(bytes, at) }
+}
+
+pub spec fn is_blank(bytes: [u8], extent: Extent) -> Bool {
+  every at in extent.start..extent.end { at % 16 != 0 or not has_mark(bytes, at) }
+}
+
+// The extent was made of whole steps, and has become one block or none. Nothing else has changed.
+pub spec fn is_rewritten(before: [u8], after: [u8], extent: Extent) -> Bool {
+  extent.end <= before.size <= memory.max_size
+    and memory.only_changed(before, after, extent.start, extent.end)
+    and looks_at(before, extent.start)
+    and looks_at(before, extent.end)
+    and is_tidy(before, extent.start)
+    and (is_block(extent.of(after), extent.start) or is_blank(after, extent))
+}
+
+proof fn same_block(before: [u8], after: [u8], at: Int) {
+  require after.size == before.size, block_at(before, at).size > 0
+  require every i in at..next_look(before, at) { after[i] == before[i] }
+  claim block_at(after, at) == block_at(before, at)
+
+  spec end = at + block_at(before, at).size
+  prove after[at..end] == before[at..end]
+  format.header_decides_size(after, at, end)
+}
+
+proof fn same_step(before: [u8], after: [u8], extent: Extent, at: Int) {
+  require is_rewritten(before, after, extent),
+    looks_at(before, at),
+    at < extent.start or at >= extent.end
+  claim next_look(after, at) == next_look(before, at)
+  claim at >= extent.end or next_look(before, at) <= extent.start
+  claim is_loose(before, at)
+    == (at + 16 <= after.size and has_mark(after, at) and block_at(after, at).size == 0)
+
+  moves_on(before, at)
+  prove at >= extent.end or next_look(before, at) <= extent.start
+  prove has_mark(after, at) == has_mark(before, at)
+  if block_at(before, at).size > 0 {
+    same_block(before, after, at)
+  } else if at >= extent.end {
+    if block_at(after, at).size > 0 { same_block(after, before, at) }
+  } else {
+    prove not is_loose(before, at)
+    prove not has_mark(after, at)
+  }
+}
+
+proof fn same_looks(before: [u8], after: [u8], extent: Extent, at: Int) {
+  require is_rewritten(before, after, extent), at >= 0
+  claim look_for(after, at)
+    == if not extent.start <= at < extent.end {
+      look_for(before, at)
+    } else if is_block(extent.of(after), extent.start) {
+      extent.start
+    } else {
+      at - at % 16
+    }
+
+  decreases at
+
+  if is_block(extent.of(after), extent.start) {
+    format.header_decides_size(after, extent.start, extent.end)
+  }
+
+  if at > 0 {
+    same_looks(before, after, extent, at - 1)
+    spec earlier = look_for(after, at - 1)
+    if not extent.start <= at - 1 < extent.end {
+      look_is_a_look(before, at - 1)
+      moves_on(before, earlier)
+      prove at - 1 < extent.start or earlier >= extent.end
+      same_step(before, after, extent, earlier)
+    } else if not is_block(extent.of(after), extent.start) {
+      prove not has_mark(after, earlier)
+      prove next_look(after, earlier) == earlier + 16
+    }
+  }
+}
+
+// A pass finds the same things as before, with the same bytes, everywhere but in the extent.
+pub spec fn is_same_around(before: [u8], after: [u8], extent: Extent) -> Bool {
+  every other: Extent {
+    if other.is_apart_from(extent) {
+      is_step(after, other) == is_step(before, other) and other.of(after) == other.of(before)
+    } else {
+      is_found(after, other) == (other == extent and is_block(extent.of(after), extent.start))
+    }
+  }
+}
+
+// Each block that a pass finds was there before with the same bytes, unless it's the one added.
+pub spec fn has_no_new_blocks(before: [u8], after: [u8], added: Extent?) -> Bool {
+  opaque
+
+  every extent: Extent {
+    if is_found(after, extent) and added != extent {
+      is_found(before, extent) and extent.of(after) == extent.of(before)
+    }
+  }
+}
+
+// A change to whole steps leaves the rest of a pass as it was.
+pub proof fn rewriting_is_local(before: [u8], after: [u8], extent: Extent) {
+  require is_rewritten(before, after, extent)
+  claim is_same_around(before, after, extent)
+  claim has_no_new_blocks(before, after, extent)
+  claim if is_blank(after, extent) {
+    has_no_new_blocks(before, after, none) and not is_block(extent.of(after), extent.start)
+  }
+
+  claim if is_tidy(before, before.size) { is_tidy(after, after.size) }
+  claim if extent.size() == 16 { is_step(after, extent) }
+  claim every at: Int {
+    if is_loose(after, at) { at >= extent.end and is_loose(before, at) }
+  }
+
+  if is_block(extent.of(after), extent.start) {
+    format.header_decides_size(after, extent.start, extent.end)
+  }
+
+  prove every at in 0..=after.size {
+    if extent.start < at < extent.end {
+      looks_at(after, at) == (at % 16 == 0 and not is_block(extent.of(after), extent.start))
+    } else {
+      looks_at(after, at) == looks_at(before, at)
+    }
+  } by {
+    same_looks(before, after, extent, at)
+  }
+
+  prove every at in 0..=after.size {
+    if looks_at(before, at) and not extent.start <= at < extent.end {
+      next_look(after, at) == next_look(before, at)
+        and (at >= extent.end or next_look(before, at) <= extent.start)
+        and is_loose(after, at) == is_loose(before, at)
+    }
+  } by {
+    same_step(before, after, extent, at)
+  }
+
+  prove if not is_block(extent.of(after), extent.start) {
+    every at in extent.start..extent.end { at % 16 != 0 or block_at(after, at).size == 0 }
+  }
+}

@@ -12,7 +12,7 @@ pub type Space {
 }
 
 pub fn Space.new() -> Space {
-  claim result.is_valid() and result.fits_before(0)
+  claim result.is_valid() and result.fits_before(0) and result.is_aligned()
   claim every extent: Extent { result.excludes(extent) }
 
   Space { end_by_start: Map(), start_by_end: Map(), by_size: SortedMap.new(), size: 0 }
@@ -23,6 +23,10 @@ pub fn Space.reserve(edit self, size: Int) -> Extent? {
   require size > 0
   proved require @is_valid()
   claim @is_valid()
+  claim if (old self).is_aligned() and size % 16 == 0 {
+    @is_aligned() and if result is some(taken) { taken.is_aligned() }
+  }
+
   claim every end: Int {
     if (old self).fits_before(end) { @fits_before(end) }
   }
@@ -53,6 +57,7 @@ fn Space.best_fit(self, size: Address) -> Address? {
 pub fn Space.release(edit self, extent: Extent) {
   proved require @is_valid() and @excludes(extent)
   claim @is_valid()
+  claim if (old self).is_aligned() and extent.is_aligned() { @is_aligned() }
   claim every end: Int {
     if (old self).fits_before(end) and extent.end <= end { @fits_before(end) }
   }
@@ -157,6 +162,10 @@ proof fn size_is_an_address(space: Space) {
   claim 0 <= space.size <= memory.max_size
 
   gaps_fit(space.end_by_start.entry_list(), memory.max_size)
+}
+
+pub spec fn Space.is_aligned(self) -> Bool {
+  every start, end in @end_by_start { start % 16 == 0 and end % 16 == 0 }
 }
 
 // No byte of the extent is free.

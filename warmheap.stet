@@ -13,6 +13,7 @@ import ./layout { Serial, Tag }
 import ./memory
 import ./period { Period }
 import ./recovery { Recovered }
+import ./scan
 
 pub type Address = memory.Address
 pub type Memory = memory.Memory
@@ -280,6 +281,7 @@ pub fn WarmHeap.write(edit self, block: Block, offset: Int, data: [u8]) fails Pr
   place = @held(block).place
   if not 0 <= offset <= place.contents_size - data.size { fail :out_of_bounds }
   layout.write_contents(edit @arena.memory, place, offset, data)
+  proof update_is_safe(@directory, old @arena, @arena, @last_serial, block.serial)
 }
 
 // Ends an update by storing the checksum of the block's contents.
@@ -292,6 +294,7 @@ pub fn WarmHeap.seal(edit self, block: Block) fails Problem {
 
   place = @held(block).place
   layout.seal(edit @arena.memory, place)
+  proof update_is_safe(@directory, old @arena, @arena, @last_serial, block.serial)
 }
 
 // Gives a block new contents of any size, and seals it. A reset during this call leaves either the
@@ -448,4 +451,42 @@ spec fn WarmHeap.is_true_reason(self, refusal: Refusal, wanted: Label) -> Bool {
     }
     else => refusal is :damaged(_) | :orphaned
   }
+}
+
+proof fn update_is_safe(
+  listed: Directory,
+  before: Arena,
+  after: Arena,
+  last_serial: Serial,
+  serial: Serial,
+) {
+  require listed.is_valid(before, last_serial), listed.is_held(serial)
+
+  spec entry = listed.entries[serial]
+  spec extent = entry.place.extent
+
+  require identical(after, before.with_memory(after.memory))
+  require memory.only_changed(before.memory.bytes, after.memory.bytes, extent.start, extent.end)
+  require after.memory.was_interrupted
+    or (not before.memory.was_interrupted
+      and format.is_same_block(
+        extent.of(before.memory.bytes),
+        extent.of(after.memory.bytes),
+        entry.place,
+      ))
+
+  claim listed.is_valid(after, last_serial)
+  claim every other, kept in listed.entries {
+    other == serial or after.still_protects(before, kept.place.extent)
+  }
+
+  if not after.memory.was_interrupted {
+    scan.steps_are_apart(before.memory.bytes, extent)
+    prove format.is_stored(extent.of(after.memory.bytes), serial, entry.place, entry.tag)
+    prove format.is_block(extent.of(after.memory.bytes), extent.start)
+    prove format.has_mark(after.memory.bytes, extent.start)
+  }
+
+  arena.rewriting_is_safe(before, after, extent)
+  directory.others_stay_stored(listed, listed, before, after, serial)
 }
