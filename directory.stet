@@ -3,6 +3,8 @@
 import ./arena { Arena }
 import ./format
 import ./layout { Label, Place, Serial, Tag }
+import ./memory { Extent, Memory }
+import ./scan
 import ./survival
 
 // A block that isn't held is waiting: it survived the reset, and can still be claimed.
@@ -160,13 +162,17 @@ pub spec fn Directory.is_part_of(self, before: Directory) -> Bool {
   }
 }
 
+pub spec fn Directory.has_same_bytes(self, before: [u8], after: [u8]) -> Bool {
+  every _, entry in @entries {
+    entry.place.extent.of(after) == entry.place.extent.of(before)
+  }
+}
+
 // Each block here was there before, and has the same bytes.
 pub spec fn Directory.is_left_of(self, bytes: [u8], was: Directory, before: [u8]) -> Bool {
   opaque
 
-  @is_part_of(was) and every _, entry in @entries {
-    entry.place.extent.of(bytes) == entry.place.extent.of(before)
-  }
+  @is_part_of(was) and @has_same_bytes(before, bytes)
 }
 
 // This block is gone, and any other that's gone was waiting, and depended on one that is.
@@ -263,6 +269,34 @@ pub spec fn Directory.can_all_survive(self, bytes: [u8]) -> Bool {
   every serial, entry in @entries { survival.can_survive(bytes, serial, entry.place, entry.tag) }
 }
 
+// No other block that a pass finds shares a serial number with one here, or has its label and is
+// later. So none can outrank it, now or after an update.
+pub spec fn Directory.has_no_rivals(self, memory: Memory, last_serial: Serial) -> Bool {
+  opaque
+
+  memory.was_interrupted or every extent: Extent {
+    if scan.is_found(memory.bytes, extent) {
+      block = extent.of(memory.bytes)
+      format.serial_of(block) <= last_serial and every serial, entry in @entries {
+        extent == entry.place.extent
+          or format.serial_of(block) < serial
+          or (format.serial_of(block) > serial and not format.has_label(block, entry.tag.label))
+      }
+    }
+  }
+}
+
+// The block can survive in these bytes, and so can all that it depends on, however indirectly.
+pub spec fn Directory.is_safe_in(self, bytes: [u8], serial: Serial) -> Bool {
+  decreases serial
+
+  @entries.get(serial) is some(entry)
+    and survival.can_survive(bytes, serial, entry.place, entry.tag)
+    and every dependency in entry.tag.depends_on {
+      dependency < serial and @is_safe_in(bytes, dependency)
+    }
+}
+
 // Each block up to this serial number is here, if it can survive and its dependencies are here.
 pub spec fn Directory.keeps_survivors(self, bytes: [u8], last: Int) -> Bool {
   opaque
@@ -347,4 +381,110 @@ pub proof fn losses_add_up(
   require second.is_left_of(second_bytes, first, first_bytes),
     third.is_left_of(third_bytes, second, second_bytes)
   claim third.is_left_of(third_bytes, first, first_bytes)
+}
+
+pub proof fn losses_make_no_rivals(
+  was: Directory,
+  now: Directory,
+  before: Arena,
+  after: Arena,
+  last_serial: Serial,
+) {
+  require was.has_no_rivals(before.memory, last_serial),
+    now.is_part_of(was),
+    after.only_loses(before)
+  claim now.has_no_rivals(after.memory, last_serial)
+}
+
+// A block that's stored or updated has no rival, and is none, if its old copy has gone.
+pub proof fn change_makes_no_rivals(
+  was: Directory,
+  now: Directory,
+  before: Arena,
+  after: Arena,
+  changed: Serial,
+  last_was: Serial,
+  last_now: Serial,
+) {
+  require was.has_no_rivals(before.memory, last_was), last_was <= last_now, changed <= last_now
+  require now.has_true_labels(), now.entries.has(changed)
+  require every serial: Serial { serial == changed or now.agrees_with(was, serial) }
+
+  spec entry = now.entries[changed]
+  spec extent = entry.place.extent
+
+  require entry.is_stored_in(after, changed)
+  require after.memory.was_interrupted
+    or (not before.memory.was_interrupted
+      and scan.has_no_new_blocks(before.memory.bytes, after.memory.bytes, extent))
+  require if was.entries.get(changed) is some(earlier) {
+    earlier.tag == entry.tag
+      and (after.memory.was_interrupted
+        or earlier.place.extent == extent
+        or not scan.is_found(after.memory.bytes, earlier.place.extent))
+  } else {
+    changed > last_was
+  }
+
+  claim now.has_no_rivals(after.memory, last_now)
+
+  if not after.memory.was_interrupted {
+    spec block = extent.of(after.memory.bytes)
+    prove format.serial_of(block) == changed and format.has_label(block, entry.tag.label)
+    prove every serial, other in now.entries {
+      serial == changed or not format.has_label(block, other.tag.label)
+    }
+  }
+}
+
+pub proof fn sealed_blocks_can_survive(
+  listed: Directory,
+  stored: Arena,
+  last_serial: Serial,
+  serial: Serial,
+) {
+  require listed.is_stored_in(stored),
+    listed.has_no_rivals(stored.memory, last_serial),
+    not stored.memory.was_interrupted
+  require listed.entries.has(serial)
+
+  spec entry = listed.entries[serial]
+
+  require format.is_intact(entry.place.extent.of(stored.memory.bytes))
+
+  claim survival.can_survive(stored.memory.bytes, serial, entry.place, entry.tag)
+
+  prove entry.is_stored_in(stored, serial)
+  prove scan.is_found(stored.memory.bytes, entry.place.extent)
+}
+
+pub proof fn safe_blocks_are_kept(was: Directory, bytes: [u8], kept: Directory, serial: Serial) {
+  require was.is_safe_in(bytes, serial), kept.keeps_survivors(bytes, u64.max_value())
+  claim kept.entries.get(serial) is some(entry)
+    and entry.place == was.entries[serial].place
+    and entry.tag == was.entries[serial].tag
+  decreases serial
+
+  prove every dependency in was.entries[serial].tag.depends_on { kept.entries.has(dependency) } by {
+    safe_blocks_are_kept(was, bytes, kept, dependency)
+  }
+}
+
+pub proof fn erasing_spares_entries(
+  listed: Directory,
+  before: Arena,
+  after: Arena,
+  last_serial: Serial,
+  erased: Extent,
+  bytes: [u8],
+) {
+  require listed.is_valid(before, last_serial),
+    after.is_valid(),
+    listed.has_same_bytes(bytes, before.memory.bytes)
+  require every _, entry in listed.entries { entry.place.extent.is_apart_from(erased) }
+  require every other: Extent {
+    if other.is_apart_from(erased) { after.still_protects(before, other) }
+  }
+
+  claim listed.is_valid(after, last_serial) and listed.has_same_bytes(bytes, after.memory.bytes)
 }

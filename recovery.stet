@@ -18,6 +18,8 @@ pub fn recover(take memory: Memory) -> Recovered {
   claim survey.survey.calls.size == 1
   claim never uses layout.read_slot except [survey.survey]
   claim result.is_valid()
+    and result.directory.has_no_rivals(result.arena.memory, result.last_serial)
+  claim result.directory.has_same_bytes(old memory.bytes, result.arena.memory.bytes)
   claim every _, entry in result.directory.entries { not entry.is_held }
 
   // It keeps just the blocks that can survive, and whose dependencies it keeps.
@@ -34,7 +36,9 @@ pub fn recover(take memory: Memory) -> Recovered {
     last_serial: 0,
   }
 
+  spec spoiled = state.arena.memory
   for i, slot in seen.bad_headers {
+    invariant identical(state.arena.memory, spoiled)
     invariant every later in seen.bad_headers[i..] {
       state.arena.protects(later) and state.arena.is_step(later)
     }
@@ -63,19 +67,44 @@ pub fn recover(take memory: Memory) -> Recovered {
     invariant i == 0 or state.last_serial == blocks[i - 1].serial
     invariant state.directory.can_all_survive(bytes)
     invariant state.directory.keeps_survivors(bytes, last_judged(blocks, i))
+    invariant state.directory.has_same_bytes(bytes, state.arena.memory.bytes)
+    invariant every j in i..blocks.size {
+      blocks[j].place.extent.of(state.arena.memory.bytes) == blocks[j].place.extent.of(bytes)
+    }
+
+    invariant has_no_spares(state.arena.memory, bytes, blocks, i)
+
+    spec before = state.arena
 
     // A reset during `replace` leaves two copies. An intact one sorts first, and either will do.
     // The other is erased now, so that it can't come back once the first is changed or freed.
     if i > 0 and found.serial <= state.last_serial {
       state.arena.erase(found.place.extent)
+      proof directory.erasing_spares_entries(
+        state.directory, before, state.arena, state.last_serial, found.place.extent, bytes,
+      )
     } else {
       state.last_serial = found.serial
       spec was = state.directory
       state.judge(found, newest)
+      proof bytes_stay_the_same(
+        was,
+        state.directory,
+        bytes,
+        before.memory.bytes,
+        state.arena.memory.bytes,
+        blocks[i],
+        newest,
+      )
       proof judges_rightly(bytes, blocks, newest, i, was, state.directory)
     }
+
+    proof spares_stay_gone(before, state.arena, bytes, blocks, i)
   }
 
+  proof no_rival_is_left(
+    state.arena.memory, bytes, blocks, newest, state.directory, state.last_serial,
+  )
   proof none_is_left(bytes, blocks, newest, state.directory)
   state
 }
@@ -137,6 +166,12 @@ fn Recovered.judge(edit self, take found: Found, newest: Map<Label, Serial>) {
   proved require found.serial == @last_serial and @directory.mentions_none_after(found.serial - 1)
   claim @is_valid() and @last_serial == old @last_serial and @has_only_newest(newest)
   claim has_judged(@directory, old @directory, old found, newest)
+  claim @arena.only_loses(old @arena)
+  claim @directory.has_same_bytes(old @arena.memory.bytes, @arena.memory.bytes)
+  claim every other: Extent {
+    if other.is_apart_from((old found).place.extent) { @arena.still_protects(old @arena, other) }
+  }
+
   claim every serial, entry in @directory.entries {
     if entry.is_held { (old @directory).is_held(serial) }
   }

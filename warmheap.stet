@@ -5,6 +5,8 @@
 
 pub module
 
+part resets
+
 import sorted
 import ./arena { Arena }
 import ./directory { Directory, Entry }
@@ -33,6 +35,7 @@ pub type WarmHeap {
   last_serial: Serial,
 }
   claim @directory.is_valid(@arena, @last_serial) and @directory.has_dependencies()
+  claim @directory.has_no_rivals(@arena.memory, @last_serial)
   // Blocks only wait during the claim period, which knows of each.
   claim every _, entry in @directory.entries {
     entry.is_held or (@period is some(open) and open.knows(entry.tag.label))
@@ -71,6 +74,12 @@ pub fn WarmHeap.new(size: Address) -> WarmHeap {
 pub fn WarmHeap.recover(take memory: Memory) -> WarmHeap {
   claim never panics except [sorted.SortedMap.count_one_more]
   claim terminates
+
+  // On any bytes, it keeps just the blocks that can survive and whose dependencies it keeps.
+  claim result.directory.can_all_survive(old memory.bytes)
+  claim result.directory.keeps_survivors(old memory.bytes, u64.max_value())
+  claim result.directory.has_same_bytes(old memory.bytes, result.arena.memory.bytes)
+  claim result.is_recovering() and every _, entry in result.directory.entries { not entry.is_held }
 
   Recovered { arena, directory, period: opened, last_serial } = recovery.recover(memory)
   WarmHeap { arena, directory, period: opened, last_serial }
@@ -172,7 +181,7 @@ pub fn WarmHeap.finish_recovery(edit self) -> Report fails Problem {
     invariant every other, entry in @directory.entries { entry.is_held or waiting.has(other) }
     invariant every j in 0..waiting.size { @directory.entries.has(waiting[j]) == (j >= i) }
     invariant @directory.is_valid(@arena, @last_serial)
-    invariant @has_no_more_than(old self)
+    invariant @has_no_more_than(old self) and @arena.only_loses(old @arena)
     invariant every other, _ in (old @directory).entries {
       @directory.entries.has(other) or waiting[..i].has(other)
     }
@@ -200,6 +209,13 @@ pub fn WarmHeap.finish_recovery(edit self) -> Report fails Problem {
     swept,
     @directory,
     @arena.memory.bytes,
+  )
+  proof directory.losses_make_no_rivals(
+    old @directory,
+    @directory,
+    old @arena,
+    @arena,
+    @last_serial,
   )
   ended.report
 }
@@ -247,6 +263,15 @@ pub fn WarmHeap.allocate(
   place = @arena.store(serial, tag, contents) else fail :no_room
   @directory.add(serial, Entry { tag, place, is_held: true })
   proof directory.others_stay_stored(old @directory, @directory, old @arena, @arena, serial)
+  proof directory.change_makes_no_rivals(
+    old @directory,
+    @directory,
+    old @arena,
+    @arena,
+    serial,
+    @last_serial,
+    serial,
+  )
   @last_serial = serial
   Block { serial }
 }
@@ -314,6 +339,15 @@ pub fn WarmHeap.replace(edit self, block: Block, contents: [u8]) fails Problem {
   @directory.entries[block.serial].place = place
   @arena.erase(old_extent)
   proof directory.others_stay_stored(old @directory, @directory, old @arena, @arena, block.serial)
+  proof directory.change_makes_no_rivals(
+    old @directory,
+    @directory,
+    old @arena,
+    @arena,
+    block.serial,
+    @last_serial,
+    @last_serial,
+  )
 }
 
 // Frees a block, unless a held one depends on it. Any that depend on it and are still waiting to be
@@ -346,6 +380,7 @@ fn WarmHeap.erase_and_orphan(edit self, serial: Serial) {
   spec before = @directory
   entry = erase(edit @directory, edit @arena, serial, proof_only(@last_serial))
   spec erased = @arena.memory
+  proof directory.losses_make_no_rivals(before, @directory, old @arena, @arena, @last_serial)
 
   // After the claim period every block is held, and so this one had no dependents.
   edit open = @period else return
@@ -372,6 +407,8 @@ fn WarmHeap.erase_and_orphan(edit self, serial: Serial) {
     proof directory.others_stay_stored(was, @directory, stored, @arena, dependent)
     proof directory.dropping_goes_on(before, was, @directory, serial, rest, dependent, pending)
   }
+
+  proof directory.losses_make_no_rivals(before, @directory, old @arena, @arena, @last_serial)
 }
 
 // This leaves the block's dependents to the caller, so it can't take a whole heap.
@@ -384,7 +421,7 @@ fn erase(
   proved require listed.is_valid(stored, last_serial)
     and listed.entries.has(serial)
     and not listed.is_needed(serial)
-  claim listed.is_valid(stored, last_serial)
+  claim listed.is_valid(stored, last_serial) and stored.only_loses(old stored)
   claim identical(some(result), (old listed.entries).get(serial)) and not listed.entries.has(serial)
   claim every other: Serial { other == serial or listed.agrees_with(old listed, other) }
   claim listed.is_left_of(stored.memory.bytes, old listed, old stored.memory.bytes)
@@ -460,7 +497,9 @@ proof fn update_is_safe(
   last_serial: Serial,
   serial: Serial,
 ) {
-  require listed.is_valid(before, last_serial), listed.is_held(serial)
+  require listed.is_valid(before, last_serial),
+    listed.has_no_rivals(before.memory, last_serial),
+    listed.is_held(serial)
 
   spec entry = listed.entries[serial]
   spec extent = entry.place.extent
@@ -475,7 +514,7 @@ proof fn update_is_safe(
         entry.place,
       ))
 
-  claim listed.is_valid(after, last_serial)
+  claim listed.is_valid(after, last_serial) and listed.has_no_rivals(after.memory, last_serial)
   claim every other, kept in listed.entries {
     other == serial or after.still_protects(before, kept.place.extent)
   }
@@ -489,4 +528,5 @@ proof fn update_is_safe(
 
   arena.rewriting_is_safe(before, after, extent)
   directory.others_stay_stored(listed, listed, before, after, serial)
+  directory.change_makes_no_rivals(listed, listed, before, after, serial, last_serial, last_serial)
 }

@@ -199,3 +199,64 @@ proof fn none_is_left(bytes: [u8], blocks: [Found], newest: Map<Label, Serial>, 
     }
   }
 }
+
+// No block is new, and of those judged so far, only the first with each serial number is left.
+spec fn has_no_spares(now: Memory, bytes: [u8], blocks: [Found], count: Int) -> Bool {
+  opaque
+
+  now.was_interrupted
+    or (scan.has_no_new_blocks(bytes, now.bytes, none) and every j in 1..min(count, blocks.size) {
+      blocks[j - 1].serial < blocks[j].serial
+        or not scan.is_found(now.bytes, blocks[j].place.extent)
+    })
+}
+
+proof fn spares_stay_gone(before: Arena, after: Arena, bytes: [u8], blocks: [Found], i: Int) {
+  require 0 <= i < blocks.size,
+    has_no_spares(before.memory, bytes, blocks, i),
+    after.only_loses(before)
+  require blocks[i].serial > last_judged(blocks, i)
+    or after.memory.was_interrupted
+    or not scan.is_found(after.memory.bytes, blocks[i].place.extent)
+  claim has_no_spares(after.memory, bytes, blocks, i + 1)
+}
+
+proof fn no_rival_is_left(
+  now: Memory,
+  bytes: [u8],
+  blocks: [Found],
+  newest: Map<Label, Serial>,
+  kept: Directory,
+  last_serial: Serial,
+) {
+  require is_docket(blocks, bytes, newest), has_no_spares(now, bytes, blocks, blocks.size)
+  require kept.can_all_survive(bytes), last_serial >= last_judged(blocks, blocks.size)
+  claim kept.has_no_rivals(now, last_serial)
+
+  if not now.was_interrupted {
+    prove every j, found in blocks {
+      every serial, entry in kept.entries {
+        if found.serial == serial and (j == 0 or blocks[j - 1].serial < serial) {
+          found.place == entry.place
+        }
+      }
+    } by {
+      is_next(bytes, blocks, newest, j, serial, entry)
+    }
+  }
+}
+
+proof fn bytes_stay_the_same(
+  was: Directory,
+  now: Directory,
+  bytes: [u8],
+  before: [u8],
+  after: [u8],
+  found: Found,
+  newest: Map<Label, Serial>,
+) {
+  require has_judged(now, was, found, newest),
+    found.place.extent.of(before) == found.place.extent.of(bytes)
+  require was.has_same_bytes(bytes, before), now.has_same_bytes(before, after)
+  claim now.has_same_bytes(bytes, after)
+}
