@@ -106,8 +106,19 @@ pub fn Arena.erase(edit self, extent: Extent) {
   claim @only_loses(old self)
   claim @memory.was_interrupted or not scan.is_found(@memory.bytes, extent)
 
+  spec was = @memory
   proof if not @memory.was_interrupted { scan.steps_are_apart(@memory.bytes, extent) }
   layout.erase(edit @memory, extent)
+  prove scan.only_loses(was, @memory) by {
+    if not was.was_interrupted and scan.is_blank(@memory.bytes, extent) {
+      scan.rewriting_is_local(was.bytes, @memory.bytes, extent)
+    }
+
+    prove if not was.was_interrupted and scan.has_no_decoys(was.bytes) {
+      scan.is_plain(was.bytes, extent)
+    }
+  }
+
   proof rewriting_is_safe(old self, self, extent)
   @space.release(extent)
 }
@@ -131,7 +142,9 @@ pub fn Arena.erase_wrecks(edit self) {
     invariant @is_valid() and every extent: Extent { @still_protects(old self, extent) }
     invariant @only_loses(old self)
 
+    spec was = @memory
     @erase(wreck)
+    proof scan.losses_add_up(old @memory, was, @memory)
   }
 }
 
@@ -162,9 +175,7 @@ pub spec fn Arena.is_step(self, extent: Extent) -> Bool {
 }
 
 pub spec fn Arena.only_loses(self, before: Arena) -> Bool {
-  @memory.was_interrupted
-    or (not before.memory.was_interrupted
-      and scan.has_no_new_blocks(before.memory.bytes, @memory.bytes, none))
+  scan.only_loses(before.memory, @memory)
 }
 
 // Storing, updating or erasing one block leaves the rest of an arena as it was.

@@ -488,3 +488,34 @@ pub proof fn erasing_spares_entries(
 
   claim listed.is_valid(after, last_serial) and listed.has_same_bytes(bytes, after.memory.bytes)
 }
+
+pub proof fn all_are_safe(listed: Directory, bytes: [u8], serial: Serial) {
+  require listed.can_all_survive(bytes),
+    listed.has_dependencies(),
+    listed.mentions_none_after(u64.max_value())
+  require listed.entries.has(serial)
+  claim listed.is_safe_in(bytes, serial)
+  decreases serial
+
+  prove every dependency in listed.entries[serial].tag.depends_on {
+    dependency < serial and listed.is_safe_in(bytes, dependency)
+  } by {
+    all_are_safe(listed, bytes, dependency)
+  }
+}
+
+pub proof fn stays_safe(was: Directory, before: [u8], now: Directory, after: [u8], serial: Serial) {
+  require after.size <= memory.max_size, scan.has_no_new_blocks(before, after, none)
+  require now.is_left_of(after, was, before), now.has_dependencies()
+  require was.is_safe_in(before, serial), now.entries.has(serial)
+  claim now.is_safe_in(after, serial)
+  decreases serial
+
+  spec entry = now.entries[serial]
+  survival.losing_others_does_no_harm(before, after, serial, entry.place, entry.tag)
+  prove every dependency in entry.tag.depends_on {
+    dependency < serial and now.is_safe_in(after, dependency)
+  } by {
+    stays_safe(was, before, now, after, dependency)
+  }
+}

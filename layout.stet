@@ -259,6 +259,7 @@ pub fn seal(edit memory: Memory, place: Place) {
 // Makes an extent free space. Contents can look like a header, so every mark in it is cleared. The
 // block's own goes last, as it's what hides the others from a scan.
 pub fn erase(edit memory: Memory, extent: Extent) {
+  spec is_plain = extent.is_aligned() and scan.is_plain(old memory.bytes, extent)
   require extent.end <= memory.bytes.size
   claim only_changed(old memory.bytes, memory.bytes, extent.start, extent.end)
   claim memory.was_interrupted or not old memory.was_interrupted
@@ -266,9 +267,19 @@ pub fn erase(edit memory: Memory, extent: Extent) {
     scan.is_blank(memory.bytes, extent)
   }
 
+  claim if old memory.was_interrupted { memory.bytes == old memory.bytes }
+  claim if is_plain {
+    memory.bytes == old memory.bytes or scan.is_blank(memory.bytes, extent)
+  }
+
   for slot in reverse 0..extent.size() / slot_size {
     invariant only_changed(old memory.bytes, memory.bytes, extent.start, extent.end)
     invariant memory.was_interrupted or not old memory.was_interrupted
+    invariant if old memory.was_interrupted { memory.bytes == old memory.bytes }
+    invariant if is_plain {
+      memory.bytes == old memory.bytes or (slot == 0 and scan.is_blank(memory.bytes, extent))
+    }
+
     invariant memory.was_interrupted or every done in slot..extent.size() / slot_size {
       not format.has_mark(memory.bytes, extent.start + done * slot_size)
     }
@@ -301,6 +312,7 @@ pub fn spoil_header(edit memory: Memory, at: Address) {
 
 fn clear_mark(edit memory: Memory, at: Address) {
   claim only_changed(old memory.bytes, memory.bytes, at, at + 8)
+  claim if old memory.was_interrupted { memory.bytes == old memory.bytes }
   claim memory.was_interrupted or not old memory.was_interrupted
   claim (memory.was_interrupted and memory.bytes == old memory.bytes)
     or not format.has_mark(memory.bytes, at)

@@ -19,6 +19,7 @@ pub fn recover(take memory: Memory) -> Recovered {
   claim never uses layout.read_slot except [survey.survey]
   claim result.is_valid()
     and result.directory.has_no_rivals(result.arena.memory, result.last_serial)
+  claim scan.only_loses(old memory, result.arena.memory)
   claim result.directory.has_same_bytes(old memory.bytes, result.arena.memory.bytes)
   claim every _, entry in result.directory.entries { not entry.is_held }
 
@@ -26,7 +27,7 @@ pub fn recover(take memory: Memory) -> Recovered {
   claim result.directory.can_all_survive(old memory.bytes)
   claim result.directory.keeps_survivors(old memory.bytes, u64.max_value())
 
-  spec bytes = memory.bytes
+  spec (given, bytes) = (memory, memory.bytes)
   var seen = survey.survey(memory.bytes)
   spoil_headers(edit memory, seen.bad_headers)
   var state = Recovered {
@@ -72,6 +73,7 @@ pub fn recover(take memory: Memory) -> Recovered {
       blocks[j].place.extent.of(state.arena.memory.bytes) == blocks[j].place.extent.of(bytes)
     }
 
+    invariant scan.only_loses(given, state.arena.memory)
     invariant has_no_spares(state.arena.memory, bytes, blocks, i)
 
     spec before = state.arena
@@ -99,6 +101,7 @@ pub fn recover(take memory: Memory) -> Recovered {
       proof judges_rightly(bytes, blocks, newest, i, was, state.directory)
     }
 
+    proof scan.losses_add_up(given, before.memory, state.arena.memory)
     proof spares_stay_gone(before, state.arena, bytes, blocks, i)
   }
 

@@ -24,6 +24,71 @@ fn reset_between_calls(heap: WarmHeap) -> WarmHeap {
   next
 }
 
+// A reset at any byte of `recover` loses nothing that it would have kept, whatever the memory held,
+// if it has no decoys. Returns the heap without that reset, and the one after it.
+fn reset_during_recover(image: Memory, byte_count: Size) -> (WarmHeap, WarmHeap) {
+  claim if scan.has_no_decoys(image.bytes) {
+    every serial, _ in result.0.directory.entries { result.1.offers(result.0, serial) }
+  }
+
+  undisturbed = WarmHeap.recover(image)
+  var doomed = copy image
+  doomed.interrupt_after(byte_count)
+  cut_short = WarmHeap.recover(doomed)
+  next = WarmHeap.recover((copy cut_short).reset())
+  prove every serial, _ in undisturbed.directory.entries {
+    if scan.has_no_decoys(image.bytes) { next.offers(undisturbed, serial) }
+  } by {
+    spec left = cut_short.arena.memory.bytes
+    directory.all_are_safe(undisturbed.directory, image.bytes, serial)
+    directory.safe_blocks_are_kept(undisturbed.directory, image.bytes, cut_short.directory, serial)
+    directory.all_are_safe(cut_short.directory, image.bytes, serial)
+    directory.stays_safe(cut_short.directory, image.bytes, cut_short.directory, left, serial)
+    directory.safe_blocks_are_kept(cut_short.directory, left, next.directory, serial)
+  }
+
+  (undisturbed, next)
+}
+
+type Release = finish_recovery | discard_unclaimed(Text) | free(Block)
+
+// A reset at any byte of a call that frees blocks loses no sealed block that the call keeps, if the
+// memory has no decoys. Returns the heap as the call leaves it, and the one after the reset.
+fn reset_during_release(
+  heap: WarmHeap,
+  release: Release,
+  byte_count: Size,
+) -> (WarmHeap, WarmHeap) {
+  spec is_covered = not heap.was_interrupted() and scan.has_no_decoys(heap.arena.memory.bytes)
+  claim if is_covered {
+    every serial, _ in result.0.directory.entries {
+      if heap.is_sealed_throughout(serial) { result.1.offers(heap, serial) }
+    }
+  }
+
+  var cut_short = copy heap
+  cut_short.interrupt_after(byte_count)
+  match release {
+    :finish_recovery => {
+      _ = cut_short.finish_recovery() catch _ {}
+    }
+    :discard_unclaimed(name) => cut_short.discard_unclaimed(name)
+    :free(block) => cut_short.free(block) catch _ {}
+  }
+
+  next = WarmHeap.recover((copy cut_short).reset())
+  prove every serial, _ in cut_short.directory.entries {
+    if is_covered and heap.is_sealed_throughout(serial) { next.offers(heap, serial) }
+  } by {
+    spec left = cut_short.arena.memory.bytes
+    sealed_blocks_are_safe(heap, serial)
+    directory.stays_safe(heap.directory, heap.arena.memory.bytes, cut_short.directory, left, serial)
+    directory.safe_blocks_are_kept(cut_short.directory, left, next.directory, serial)
+  }
+
+  (cut_short, next)
+}
+
 // The block is held or waiting, and sealed. So is all that it depends on, however indirectly.
 spec fn WarmHeap.is_sealed_throughout(self, serial: Serial) -> Bool {
   decreases serial

@@ -2,7 +2,7 @@
 // may be in another block's contents. None of this is compiled.
 
 import ./format { block_at, has_mark, is_block }
-import ./memory { Extent }
+import ./memory { Extent, Memory }
 
 // Where a pass looks next, after it has looked here.
 pub spec fn next_look(bytes: [u8], at: Int) -> Int { at + max(16, block_at(bytes, at).size) }
@@ -207,6 +207,73 @@ pub spec fn has_no_new_blocks(before: [u8], after: [u8], added: Extent?) -> Bool
     if is_found(after, extent) and added != extent {
       is_found(before, extent) and extent.of(after) == extent.of(before)
     }
+  }
+}
+
+// No slot but the block's first starts with anything like a mark, so one byte erases it.
+pub spec fn is_plain(bytes: [u8], extent: Extent) -> Bool {
+  every at in extent.start + 16..extent.end { at % 16 != 0 or not format.resembles_mark(bytes, at) }
+}
+
+pub spec fn has_no_decoys(bytes: [u8]) -> Bool {
+  opaque
+
+  every extent: Extent {
+    if is_found(bytes, extent) { is_plain(bytes, extent) }
+  }
+}
+
+// Some blocks may have been erased, and nothing else has happened to any. If a reset cut that
+// short, this only speaks of a memory that had no decoys.
+pub spec fn only_loses(before: Memory, after: Memory) -> Bool {
+  opaque
+
+  claim if result and not after.was_interrupted {
+    not before.was_interrupted and has_no_new_blocks(before.bytes, after.bytes, none)
+  }
+
+  (after.was_interrupted or not before.was_interrupted)
+    and if not after.was_interrupted or has_no_decoys(before.bytes) {
+      has_no_new_blocks(before.bytes, after.bytes, none)
+    }
+}
+
+pub proof fn losses_add_up(first: Memory, second: Memory, third: Memory) {
+  require only_loses(first, second), only_loses(second, third)
+  claim only_loses(first, third)
+
+  if has_no_decoys(first.bytes) {
+    prove every extent: Extent {
+      if is_found(second.bytes, extent) { is_plain(second.bytes, extent) }
+    } by {
+      stays_plain(first.bytes, second.bytes, extent)
+    }
+
+    prove has_no_decoys(second.bytes)
+  }
+}
+
+proof fn stays_plain(before: [u8], after: [u8], extent: Extent) {
+  require is_found(before, extent), is_plain(before, extent), extent.of(after) == extent.of(before)
+  claim is_plain(after, extent)
+
+  prove every at in extent.start..extent.end { after[at] == before[at] } by {
+    prove extent.of(after)[at - extent.start] == extent.of(before)[at - extent.start]
+  }
+}
+
+// A block with the same bytes is still found, unless a new one hides it.
+pub proof fn stays_found(before: [u8], after: [u8], extent: Extent) {
+  require after.size <= memory.max_size, has_no_new_blocks(before, after, none)
+  require is_found(before, extent), extent.of(after) == extent.of(before)
+  claim is_found(after, extent)
+
+  steps_are_apart(before, extent)
+  format.header_decides_size(after, extent.start, extent.end)
+  spec start = look_for(after, extent.start)
+  look_is_a_look(after, extent.start)
+  if start < extent.start {
+    prove is_found(after, Extent { start, end: next_look(after, start) })
   }
 }
 

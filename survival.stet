@@ -25,3 +25,17 @@ pub spec fn can_survive(bytes: [u8], serial: Serial, place: Place, tag: Tag) -> 
       }
     }
 }
+
+pub proof fn losing_others_does_no_harm(
+  before: [u8],
+  after: [u8],
+  serial: Serial,
+  place: Place,
+  tag: Tag,
+) {
+  require after.size <= memory.max_size, scan.has_no_new_blocks(before, after, none)
+  require can_survive(before, serial, place, tag), place.extent.of(after) == place.extent.of(before)
+  claim can_survive(after, serial, place, tag)
+
+  scan.stays_found(before, after, place.extent)
+}

@@ -75,6 +75,8 @@ pub fn WarmHeap.recover(take memory: Memory) -> WarmHeap {
   claim never panics except [sorted.SortedMap.count_one_more]
   claim terminates
 
+  claim scan.only_loses(old memory, result.arena.memory)
+
   // On any bytes, it keeps just the blocks that can survive and whose dependencies it keeps.
   claim result.directory.can_all_survive(old memory.bytes)
   claim result.directory.keeps_survivors(old memory.bytes, u64.max_value())
@@ -129,6 +131,7 @@ pub fn WarmHeap.reclaim(edit self, name: Str, version: u32) -> Block fails Refus
 // blocks that depend on one. Their tasks can then start afresh without waiting for the period to
 // end. Held blocks are left alone.
 pub fn WarmHeap.discard_unclaimed(edit self, name: Str) {
+  claim @arena.only_loses(old @arena)
   claim never panics except [sorted.SortedMap.count_one_more]
   claim terminates
   claim @keeps_held_blocks(old self, apart_from: none) and @has_no_more_than(old self)
@@ -142,6 +145,7 @@ pub fn WarmHeap.discard_unclaimed(edit self, name: Str) {
 
   versions = copy @period?.surviving_versions(name) else return
   for i, version in versions {
+    invariant @arena.only_loses(old @arena)
     invariant @keeps_held_blocks(old self, apart_from: none) and @has_no_more_than(old self)
     invariant every _, entry in @directory.entries {
       entry.is_held
@@ -159,7 +163,9 @@ pub fn WarmHeap.discard_unclaimed(edit self, name: Str) {
     serial = @directory.find(label) else continue
     if @directory.is_held(serial) { continue }
     if edit @period is some(open) { open.note_dropped(label, is_orphan: false) }
+    spec before = @arena.memory
     @erase_and_orphan(serial)
+    proof scan.losses_add_up(old @arena.memory, before, @arena.memory)
   }
 }
 
@@ -168,6 +174,7 @@ pub fn WarmHeap.finish_recovery(edit self) -> Report fails Problem {
   claim never panics except [sorted.SortedMap.count_one_more]
   claim terminates
   claim fails == (old @period is none)
+  claim @has_no_more_than(old self) and @arena.only_loses(old @arena)
   claim if succeeds {
     every _, entry in @directory.entries { entry.is_held }
   }
@@ -186,27 +193,29 @@ pub fn WarmHeap.finish_recovery(edit self) -> Report fails Problem {
       @directory.entries.has(other) or waiting[..i].has(other)
     }
 
-    spec (was, before) = (@directory, @arena.memory.bytes)
+    spec (was, before) = (@directory, @arena.memory)
     entry = erase(edit @directory, edit @arena, serial, proof_only(@last_serial))
     proof directory.losses_add_up(
       old @directory,
       old @arena.memory.bytes,
       was,
-      before,
+      before.bytes,
       @directory,
       @arena.memory.bytes,
     )
+    proof scan.losses_add_up(old @arena.memory, before, @arena.memory)
     is_orphan = not entry.tag.depends_on.all(dependency => @directory.is_held(dependency))
     ended.note_dropped(entry.tag.label, is_orphan)
   }
 
-  spec swept = @arena.memory.bytes
+  spec swept = @arena.memory
   @arena.erase_wrecks()
+  proof scan.losses_add_up(old @arena.memory, swept, @arena.memory)
   proof directory.losses_add_up(
     old @directory,
     old @arena.memory.bytes,
     @directory,
-    swept,
+    swept.bytes,
     @directory,
     @arena.memory.bytes,
   )
@@ -361,7 +370,7 @@ pub fn WarmHeap.free(edit self, block: Block) fails Problem {
     @directory.has_dropped(old @directory, block.serial)
   }
 
-  claim @has_no_more_than(old self)
+  claim @has_no_more_than(old self) and @arena.only_loses(old @arena)
   claim @keeps_held_blocks(old self, apart_from: block.serial)
 
   for dependent in @held(block).dependents {
@@ -376,6 +385,7 @@ pub fn WarmHeap.free(edit self, block: Block) fails Problem {
 fn WarmHeap.erase_and_orphan(edit self, serial: Serial) {
   proved require @directory.entries.has(serial) and not @directory.is_needed(serial)
   claim @directory.has_dropped(old @directory, serial) and @has_no_more_than(old self)
+  claim @arena.only_loses(old @arena)
 
   spec before = @directory
   entry = erase(edit @directory, edit @arena, serial, proof_only(@last_serial))
