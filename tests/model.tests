@@ -130,7 +130,17 @@ const labels: List<Label> = [
 
 fn pick<T: Copy>(edit rng: Rng, items: [T]) -> T { items[rng.below(items.size)] }
 
-fn noise(edit rng: Rng, size: Size) -> List<u8> { List.filled_by(size, _ => u8(rng.below(256))) }
+// Some has a decoy, which is nearly a mark. Erasing a block that has one takes more than one step.
+fn noise(edit rng: Rng, size: Size) -> List<u8> {
+  var bytes = List.filled_by(size, _ => u8(rng.below(256)))
+  if size >= 8 and rng.below(4) == 0 {
+    at = rng.below((size + 8) / 16) * 16
+    bytes[at..at + 8].copy_from(plain.mark)
+    bytes[at + 2] ^= 0x0f
+  }
+
+  bytes
+}
 
 fn allocate(edit heap: WarmHeap, edit model: Model, edit rng: Rng) {
   needed = model.held().filter(_ => rng.below(3) == 0)
@@ -309,7 +319,7 @@ fn act_until_reset(
     flip_a_bit(edit memory, edit model, edit rng)
 
     // If it hit one of two intact copies, the other one survives.
-    if action is :replace and count == total - 8 and claimable(memory, labels) != model.saved() {
+    if action is :replace and was_interrupted and claimable(memory, labels) != model.saved() {
       model = if claimable(memory, labels) == after.saved() { after } else { before }
     }
   }
