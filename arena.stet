@@ -18,10 +18,7 @@ pub fn Arena.new(size: Address) -> Arena {
   claim every extent: Extent { not scan.is_found(result.memory.bytes, extent) }
 
   end = size - size % slot_size
-  blank = Memory.new(size)
-  prove every at in 0..size { not format.has_mark(blank.bytes, at) }
-  prove every extent: Extent { not scan.is_found(blank.bytes, extent) }
-  Arena.with_gaps(blank, if end > 0 { [Extent { start: 0, end }] } else { [] })
+  Arena.with_gaps(Memory.new(size), if end > 0 { [Extent { start: 0, end }] } else { [] })
 }
 
 pub fn Arena.with_gaps(take memory: Memory, gaps: [Extent]) -> Arena {
@@ -41,7 +38,6 @@ pub fn Arena.with_gaps(take memory: Memory, gaps: [Extent]) -> Arena {
 
   var space = Space.new()
   for i, gap in gaps {
-    invariant space.is_aligned()
     invariant every extent: Extent {
       if extent.is_apart_from_all(gaps[..i]) { space.excludes(extent) }
     }
@@ -107,19 +103,13 @@ pub fn Arena.erase(edit self, extent: Extent) {
   claim @memory.was_interrupted or not scan.is_found(@memory.bytes, extent)
 
   spec was = @memory
-  proof if not @memory.was_interrupted { scan.steps_are_apart(@memory.bytes, extent) }
   layout.erase(edit @memory, extent)
   prove scan.only_loses(was, @memory) by {
     if not was.was_interrupted and scan.is_blank(@memory.bytes, extent) {
       scan.rewriting_is_local(was.bytes, @memory.bytes, extent)
     }
-
-    prove if not was.was_interrupted and scan.has_no_decoys(was.bytes) {
-      scan.is_plain(was.bytes, extent)
-    }
   }
 
-  proof rewriting_is_safe(old self, self, extent)
   @space.release(extent)
 }
 
@@ -140,7 +130,6 @@ pub fn Arena.erase_wrecks(edit self) {
 
   while @wrecks.pop() is some(wreck) {
     invariant @is_valid() and every extent: Extent { @still_protects(old self, extent) }
-    invariant @only_loses(old self)
 
     spec was = @memory
     @erase(wreck)

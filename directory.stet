@@ -453,9 +453,6 @@ pub proof fn sealed_blocks_can_survive(
   require format.is_intact(entry.place.extent.of(stored.memory.bytes))
 
   claim survival.can_survive(stored.memory.bytes, serial, entry.place, entry.tag)
-
-  prove entry.is_stored_in(stored, serial)
-  prove scan.is_found(stored.memory.bytes, entry.place.extent)
 }
 
 pub proof fn safe_blocks_are_kept(was: Directory, bytes: [u8], kept: Directory, serial: Serial) {

@@ -98,13 +98,6 @@ pub spec fn is_tagged(block: [u8], place: Place, tag: Tag) -> Bool {
     and every i, serial in tag.depends_on { block.load_le64(48 + 8 * i) == serial }
 }
 
-pub proof fn has_one_tag(block: [u8], place: Place, tag: Tag, other_place: Place, other: Tag) {
-  require is_tagged(block, place, tag),
-    is_tagged(block, other_place, other),
-    place.extent == other_place.extent
-  claim place == other_place and tag == other
-}
-
 pub spec fn has_place(block: [u8], place: Place) -> Bool {
   is_block(block, place.extent.start)
     and block.size == place.extent.size()
@@ -133,18 +126,6 @@ pub spec fn is_stored(block: [u8], serial: u64, place: Place, tag: Tag) -> Bool 
     and has_seal(block) == is_intact(block)
 }
 
-// An update changes only the contents, their checksum and the seal.
-proof fn update_keeps_tag(before: [u8], after: [u8], place: Place, tag: Tag) {
-  require is_tagged(before, place, tag), after.size == before.size
-  require every at in 0..contents_start(before) { 40 <= at < 48 or after[at] == before[at] }
-  claim is_tagged(after, place, tag) and serial_of(after) == serial_of(before)
-
-  prove after[8..36] == before[8..36]
-  prove name_start(after) == name_start(before) and name_end(after) == name_end(before)
-  prove after[48..name_end(after)] == before[48..name_end(before)]
-  prove after[name_start(after)..name_end(after)] == before[name_start(before)..name_end(before)]
-}
-
 pub spec fn is_same_block(before: [u8], after: [u8], place: Place) -> Bool {
   every tag: Tag {
     if is_stored(before, serial_of(before), place, tag) {
@@ -168,8 +149,6 @@ pub proof fn update_keeps_block(before: [u8], after: [u8], place: Place) {
     if is_tagged(before, place, tag) {
       is_tagged(after, place, tag) and serial_of(after) == serial_of(before)
     }
-  } by {
-    update_keeps_tag(before, after, place, tag)
   }
 }
 

@@ -187,19 +187,12 @@ fn encode_header(
   claim format.is_new_header(result, at, serial, tag, contents_size)
 
   var tag_checksum = u32(0)
-  proof crc.crc32_of_concatenation(0, [], [])
   for i, dependency in tag.depends_on {
     invariant tag_checksum == crc.crc32_of(0, format.serial_bytes(tag.depends_on[..i]))
 
-    proof crc.crc32_of_concatenation(
-      0,
-      format.serial_bytes(tag.depends_on[..i]),
-      dependency.le_bytes(),
-    )
     tag_checksum = crc.crc32(tag_checksum, dependency.le_bytes())
   }
 
-  proof crc.crc32_of_concatenation(0, format.serial_bytes(tag.depends_on), tag.label.name.bytes)
   var header = [u8(0); header_size]
   header.store_le64(0, mark)
   header.store_le64(serial_offset, serial)
@@ -273,9 +266,6 @@ pub fn erase(edit memory: Memory, extent: Extent) {
   }
 
   for slot in reverse 0..extent.size() / slot_size {
-    invariant only_changed(old memory.bytes, memory.bytes, extent.start, extent.end)
-    invariant memory.was_interrupted or not old memory.was_interrupted
-    invariant if old memory.was_interrupted { memory.bytes == old memory.bytes }
     invariant if is_plain {
       memory.bytes == old memory.bytes or (slot == 0 and scan.is_blank(memory.bytes, extent))
     }
@@ -285,12 +275,8 @@ pub fn erase(edit memory: Memory, extent: Extent) {
     }
 
     at = extent.start + slot * slot_size
-    spec before = memory.bytes
     if resembles_mark(memory.bytes.load_le64(at)) { clear_mark(edit memory, at) }
     prove memory.was_interrupted or not format.has_mark(memory.bytes, at)
-    prove every later in at + slot_size..memory.bytes.size {
-      format.has_mark(memory.bytes, later) == format.has_mark(before, later)
-    }
   }
 }
 

@@ -37,9 +37,7 @@ pub fn recover(take memory: Memory) -> Recovered {
     last_serial: 0,
   }
 
-  spec spoiled = state.arena.memory
   for i, slot in seen.bad_headers {
-    invariant identical(state.arena.memory, spoiled)
     invariant every later in seen.bad_headers[i..] {
       state.arena.protects(later) and state.arena.is_step(later)
     }
@@ -57,24 +55,20 @@ pub fn recover(take memory: Memory) -> Recovered {
   newest = newest_by_label(seen.blocks)
   spec blocks = seen.blocks
   prove survey.blocks_are_apart(blocks)
-  prove is_in_order(blocks)
   prove survey.are_all_the_blocks(blocks, bytes, bytes.size)
-  prove is_docket(blocks, bytes, newest)
   for i, found in take seen.blocks {
     invariant state.is_valid() and (i > 0 or state.directory.entries.is_empty())
-    invariant every _, entry in state.directory.entries { not entry.is_held }
     invariant state.has_only_newest(newest)
     invariant every j in i..blocks.size { state.can_judge(blocks[j]) }
     invariant i == 0 or state.last_serial == blocks[i - 1].serial
-    invariant state.directory.can_all_survive(bytes)
-    invariant state.directory.keeps_survivors(bytes, last_judged(blocks, i))
-    invariant state.directory.has_same_bytes(bytes, state.arena.memory.bytes)
     invariant every j in i..blocks.size {
       blocks[j].place.extent.of(state.arena.memory.bytes) == blocks[j].place.extent.of(bytes)
     }
 
-    invariant scan.only_loses(given, state.arena.memory)
-    invariant has_no_spares(state.arena.memory, bytes, blocks, i)
+    // So far it has kept just the right blocks, and erased each spare copy.
+    invariant state.directory.can_all_survive(bytes)
+      and state.directory.keeps_survivors(bytes, last_judged(blocks, i))
+      and has_no_spares(state.arena.memory, bytes, blocks, i)
 
     spec before = state.arena
 
@@ -131,7 +125,6 @@ fn spoil_headers(edit memory: Memory, slots: [Extent]) {
 
   for i, slot in slots {
     invariant has_same_steps(bytes, memory.bytes)
-    invariant memory.was_interrupted or not old memory.was_interrupted
     invariant memory.was_interrupted or every at: Int {
       if scan.is_loose(memory.bytes, at) {
         any j in i..slots.size { slots[j].start == at }
@@ -142,7 +135,6 @@ fn spoil_headers(edit memory: Memory, slots: [Extent]) {
     layout.spoil_header(edit memory, slot.start)
     proof if not memory.was_interrupted {
       scan.steps_are_apart(before, slot)
-      prove scan.is_tidy(before, slot.start)
       scan.rewriting_is_local(before, memory.bytes, slot)
     }
   }
@@ -155,9 +147,7 @@ fn newest_by_label(blocks: [Found]) -> Map<Label, Serial> {
   claim lists_newest(result, blocks)
 
   var newest = Map<Label, Serial>()
-  for i, found in blocks {
-    invariant lists_newest(newest, blocks[..i])
-
+  for found in blocks {
     if found.condition is :intact(tag) | :damaged(some(tag), _) { newest[tag.label] = found.serial }
   }
 

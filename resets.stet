@@ -112,6 +112,7 @@ proof fn sealed_blocks_are_safe(heap: WarmHeap, serial: Serial) {
   claim heap.directory.is_safe_in(heap.arena.memory.bytes, serial)
   decreases serial
 
+  // The heap's own claims say that a pass finds the block, and that nothing outranks it.
   directory.sealed_blocks_can_survive(heap.directory, heap.arena, heap.last_serial, serial)
   prove every dependency in heap.directory.entries[serial].tag.depends_on {
     dependency < serial and heap.directory.is_safe_in(heap.arena.memory.bytes, dependency)

@@ -57,9 +57,6 @@ pub proof fn moves_on(bytes: [u8], start: Int) {
   claim every at in start + 1..next_look(bytes, start) { not looks_at(bytes, at) }
 
   steps_over(bytes, start, next_look(bytes, start))
-  prove every at in start + 1..next_look(bytes, start) { not looks_at(bytes, at) } by {
-    steps_over(bytes, start, at)
-  }
 }
 
 proof fn look_is_a_look(bytes: [u8], at: Int) {
@@ -77,11 +74,6 @@ pub proof fn steps_are_apart(bytes: [u8], step: Extent) {
   }
 
   moves_on(bytes, step.start)
-  prove every other: Extent {
-    if is_step(bytes, other) { other == step or other.is_apart_from(step) }
-  } by {
-    moves_on(bytes, other.start)
-  }
 }
 
 // A pass looks at each end of an extent that's apart from every block.
@@ -131,7 +123,6 @@ proof fn same_block(before: [u8], after: [u8], at: Int) {
 
   spec end = at + block_at(before, at).size
   prove after[at..end] == before[at..end]
-  format.header_decides_size(after, at, end)
 }
 
 proof fn same_step(before: [u8], after: [u8], extent: Extent, at: Int) {
@@ -144,16 +135,7 @@ proof fn same_step(before: [u8], after: [u8], extent: Extent, at: Int) {
     == (at + 16 <= after.size and has_mark(after, at) and block_at(after, at).size == 0)
 
   moves_on(before, at)
-  prove at >= extent.end or next_look(before, at) <= extent.start
-  prove has_mark(after, at) == has_mark(before, at)
-  if block_at(before, at).size > 0 {
-    same_block(before, after, at)
-  } else if at >= extent.end {
-    if block_at(after, at).size > 0 { same_block(after, before, at) }
-  } else {
-    prove not is_loose(before, at)
-    prove not has_mark(after, at)
-  }
+  if block_at(before, at).size > 0 { same_block(before, after, at) }
 }
 
 proof fn same_looks(before: [u8], after: [u8], extent: Extent, at: Int) {
@@ -179,11 +161,7 @@ proof fn same_looks(before: [u8], after: [u8], extent: Extent, at: Int) {
     if not extent.start <= at - 1 < extent.end {
       look_is_a_look(before, at - 1)
       moves_on(before, earlier)
-      prove at - 1 < extent.start or earlier >= extent.end
       same_step(before, after, extent, earlier)
-    } else if not is_block(extent.of(after), extent.start) {
-      prove not has_mark(after, earlier)
-      prove next_look(after, earlier) == earlier + 16
     }
   }
 }
@@ -248,18 +226,12 @@ pub proof fn losses_add_up(first: Memory, second: Memory, third: Memory) {
     } by {
       stays_plain(first.bytes, second.bytes, extent)
     }
-
-    prove has_no_decoys(second.bytes)
   }
 }
 
 proof fn stays_plain(before: [u8], after: [u8], extent: Extent) {
   require is_found(before, extent), is_plain(before, extent), extent.of(after) == extent.of(before)
   claim is_plain(after, extent)
-
-  prove every at in extent.start..extent.end { after[at] == before[at] } by {
-    prove extent.of(after)[at - extent.start] == extent.of(before)[at - extent.start]
-  }
 }
 
 // A block with the same bytes is still found, unless a new one hides it.
@@ -314,9 +286,5 @@ pub proof fn rewriting_is_local(before: [u8], after: [u8], extent: Extent) {
     }
   } by {
     same_step(before, after, extent, at)
-  }
-
-  prove if not is_block(extent.of(after), extent.start) {
-    every at in extent.start..extent.end { at % 16 != 0 or block_at(after, at).size == 0 }
   }
 }

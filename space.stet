@@ -142,19 +142,10 @@ proof fn gaps_fit(gaps: [MapEntry<Address, Address>], limit: Int) {
 
   if limit > 0 {
     gaps_fit(gaps, limit - 1)
-    one_gap_at_most(gaps, limit - 1)
     prove gaps.sum(gap => max(0, min(gap.value, limit) - gap.key))
       == gaps.sum(gap => max(0, min(gap.value, limit - 1) - gap.key))
         + gaps.count(gap => gap.key <= limit - 1 < gap.value)
   }
-}
-
-proof fn one_gap_at_most(gaps: [MapEntry<Address, Address>], at: Int) {
-  require every i, a in gaps {
-    every j, b in gaps { i == j or a.value <= b.key or b.value <= a.key }
-  }
-
-  claim gaps.count(gap => gap.key <= at < gap.value) <= 1
 }
 
 proof fn size_is_an_address(space: Space) {

@@ -390,7 +390,6 @@ fn WarmHeap.erase_and_orphan(edit self, serial: Serial) {
   spec before = @directory
   entry = erase(edit @directory, edit @arena, serial, proof_only(@last_serial))
   spec erased = @arena.memory
-  proof directory.losses_make_no_rivals(before, @directory, old @arena, @arena, @last_serial)
 
   // After the claim period every block is held, and so this one had no dependents.
   edit open = @period else return
@@ -530,13 +529,11 @@ proof fn update_is_safe(
   }
 
   if not after.memory.was_interrupted {
-    scan.steps_are_apart(before.memory.bytes, extent)
     prove format.is_stored(extent.of(after.memory.bytes), serial, entry.place, entry.tag)
     prove format.is_block(extent.of(after.memory.bytes), extent.start)
     prove format.has_mark(after.memory.bytes, extent.start)
   }
 
   arena.rewriting_is_safe(before, after, extent)
-  directory.others_stay_stored(listed, listed, before, after, serial)
   directory.change_makes_no_rivals(listed, listed, before, after, serial, last_serial, last_serial)
 }

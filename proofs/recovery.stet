@@ -50,18 +50,6 @@ proof fn reads_one_way(found: Found, block: [u8]) {
       }
     }
   }
-
-  if found.condition is :intact(known) | :damaged(some(known), _) {
-    prove every place: Place {
-      every tag: Tag {
-        if place.extent == found.place.extent and format.is_tagged(block, place, tag) {
-          place == found.place and tag == known
-        }
-      }
-    } by {
-      format.has_one_tag(block, place, tag, found.place, known)
-    }
-  }
 }
 
 // A block can survive just if it's the first with its serial number, intact, and its label's
@@ -90,8 +78,6 @@ proof fn first_copy_wins(
     format.serial_of(block) == other.serial
       and format.is_intact(block) == (other.condition is :intact(_))
       and format.has_label(block, tag.label) == (label_of(other) == tag.label)
-  } by {
-    reads_one_way(other, other.place.extent.of(bytes))
   }
 
   if i > 0 { prove scan.is_found(bytes, blocks[i - 1].place.extent) }
@@ -120,10 +106,7 @@ proof fn is_next(
       and newest.get(entry.tag.label) == serial
   }
 
-  prove scan.is_found(bytes, entry.place.extent)
-
   if blocks.find_where(found => found.place.extent == entry.place.extent) is some(j) {
-    prove blocks[j].serial == serial
     first_copy_wins(bytes, blocks, newest, j, entry.place, entry.tag)
   }
 }
@@ -186,18 +169,6 @@ proof fn none_is_left(bytes: [u8], blocks: [Found], newest: Map<Label, Serial>, 
   require is_docket(blocks, bytes, newest),
     kept.keeps_survivors(bytes, last_judged(blocks, blocks.size))
   claim kept.keeps_survivors(bytes, u64.max_value())
-
-  prove every serial: Serial {
-    every entry: Entry {
-      if survival.can_survive(bytes, serial, entry.place, entry.tag) {
-        serial <= last_judged(blocks, blocks.size)
-      }
-    }
-  } by {
-    if serial > last_judged(blocks, blocks.size) {
-      is_next(bytes, blocks, newest, blocks.size, serial, entry)
-    }
-  }
 }
 
 // No block is new, and of those judged so far, only the first with each serial number is left.
