@@ -106,17 +106,3 @@ spec fn WarmHeap.offers(self, before: WarmHeap, serial: Serial) -> Bool {
     and entry.is_like(Entry { ..was, is_held: false })
     and @bytes_of(entry) == before.bytes_of(was)
 }
-
-proof fn sealed_blocks_are_safe(heap: WarmHeap, serial: Serial) {
-  require not heap.was_interrupted(), heap.is_sealed_throughout(serial)
-  claim heap.directory.is_safe_in(heap.arena.memory.bytes, serial)
-  decreases serial
-
-  // The heap's own claims say that a pass finds the block, and that nothing outranks it.
-  directory.sealed_blocks_can_survive(heap.directory, heap.arena, heap.last_serial, serial)
-  prove every dependency in heap.directory.entries[serial].tag.depends_on {
-    dependency < serial and heap.directory.is_safe_in(heap.arena.memory.bytes, dependency)
-  } by {
-    sealed_blocks_are_safe(heap, dependency)
-  }
-}

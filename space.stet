@@ -1,5 +1,7 @@
 // Keeps track of free space. It's never stored in the memory, as each recovery rebuilds it.
 
+part proofs/space
+
 import sorted { SortedMap }
 import ./memory { Address, Extent }
 
@@ -128,31 +130,6 @@ spec fn Space.has_true_totals(self) -> Bool {
     and every gap in @by_size.entries() {
       @end_by_start.get(gap.key.1) is some(end) and end == gap.key.0 + gap.key.1
     }
-}
-
-// Gaps that don't overlap have no more bytes below an address than there are.
-proof fn gaps_fit(gaps: [MapEntry<Address, Address>], limit: Int) {
-  require limit >= 0
-  require every i, a in gaps {
-    every j, b in gaps { i == j or a.value <= b.key or b.value <= a.key }
-  }
-
-  claim gaps.sum(gap => max(0, min(gap.value, limit) - gap.key)) <= limit
-  decreases limit
-
-  if limit > 0 {
-    gaps_fit(gaps, limit - 1)
-    prove gaps.sum(gap => max(0, min(gap.value, limit) - gap.key))
-      == gaps.sum(gap => max(0, min(gap.value, limit - 1) - gap.key))
-        + gaps.count(gap => gap.key <= limit - 1 < gap.value)
-  }
-}
-
-proof fn size_is_an_address(space: Space) {
-  require space.is_valid()
-  claim 0 <= space.size <= memory.max_size
-
-  gaps_fit(space.end_by_start.entry_list(), memory.max_size)
 }
 
 pub spec fn Space.is_aligned(self) -> Bool {

@@ -5,7 +5,7 @@
 
 pub module
 
-part resets
+part resets, proofs/warmheap
 
 import sorted
 import ./arena { Arena }
@@ -72,9 +72,9 @@ pub fn WarmHeap.new(size: Address) -> WarmHeap {
 // Starts the heap after a reset, and opens the claim period. The memory may hold anything, so this
 // suits the first start too.
 pub fn WarmHeap.recover(take memory: Memory) -> WarmHeap {
+  // That panic takes 2^48 gaps, and Space.add_gap claims that there are far fewer.
   claim never panics except [sorted.SortedMap.count_one_more]
   claim terminates
-
   claim scan.only_loses(old memory, result.arena.memory)
 
   // On any bytes, it keeps just the blocks that can survive and whose dependencies it keeps.
@@ -131,9 +131,9 @@ pub fn WarmHeap.reclaim(edit self, name: Str, version: u32) -> Block fails Refus
 // blocks that depend on one. Their tasks can then start afresh without waiting for the period to
 // end. Held blocks are left alone.
 pub fn WarmHeap.discard_unclaimed(edit self, name: Str) {
-  claim @arena.only_loses(old @arena)
   claim never panics except [sorted.SortedMap.count_one_more]
   claim terminates
+  claim @arena.only_loses(old @arena)
   claim @keeps_held_blocks(old self, apart_from: none) and @has_no_more_than(old self)
   claim every serial, entry in (old @directory).entries {
     if entry.tag.label.name == name and not entry.is_held {
@@ -497,43 +497,4 @@ spec fn WarmHeap.is_true_reason(self, refusal: Refusal, wanted: Label) -> Bool {
     }
     else => refusal is :damaged(_) | :orphaned
   }
-}
-
-proof fn update_is_safe(
-  listed: Directory,
-  before: Arena,
-  after: Arena,
-  last_serial: Serial,
-  serial: Serial,
-) {
-  require listed.is_valid(before, last_serial),
-    listed.has_no_rivals(before.memory, last_serial),
-    listed.is_held(serial)
-
-  spec entry = listed.entries[serial]
-  spec extent = entry.place.extent
-
-  require identical(after, before.with_memory(after.memory))
-  require memory.only_changed(before.memory.bytes, after.memory.bytes, extent.start, extent.end)
-  require after.memory.was_interrupted
-    or (not before.memory.was_interrupted
-      and format.is_same_block(
-        extent.of(before.memory.bytes),
-        extent.of(after.memory.bytes),
-        entry.place,
-      ))
-
-  claim listed.is_valid(after, last_serial) and listed.has_no_rivals(after.memory, last_serial)
-  claim every other, kept in listed.entries {
-    other == serial or after.still_protects(before, kept.place.extent)
-  }
-
-  if not after.memory.was_interrupted {
-    prove format.is_stored(extent.of(after.memory.bytes), serial, entry.place, entry.tag)
-    prove format.is_block(extent.of(after.memory.bytes), extent.start)
-    prove format.has_mark(after.memory.bytes, extent.start)
-  }
-
-  arena.rewriting_is_safe(before, after, extent)
-  directory.change_makes_no_rivals(listed, listed, before, after, serial, last_serial, last_serial)
 }
