@@ -102,7 +102,7 @@ pub fn Arena.erase(edit self, extent: Extent) {
   }
 
   claim @only_loses(old self)
-  claim @memory.was_interrupted or not scan.is_found(@memory.bytes, extent)
+  claim @has_erased(extent)
 
   spec was = @memory
   layout.erase(edit @memory, extent)
@@ -163,6 +163,11 @@ spec fn Arena.is_faithful(self) -> Bool {
 // A pass would step over just this extent, unless a reset has stopped the stores.
 pub spec fn Arena.is_step(self, extent: Extent) -> Bool {
   @memory.was_interrupted or scan.is_step(@memory.bytes, extent)
+}
+
+// A pass would find no block here, unless a reset has stopped the stores.
+pub spec fn Arena.has_erased(self, extent: Extent) -> Bool {
+  @memory.was_interrupted or not scan.is_found(@memory.bytes, extent)
 }
 
 pub spec fn Arena.only_loses(self, before: Arena) -> Bool {

@@ -159,6 +159,14 @@ fn Recovered.judge(edit self, take found: Found, newest: Map<Label, Serial>) {
   proved require found.serial == @last_serial and @directory.mentions_none_after(found.serial - 1)
   claim @is_valid() and @last_serial == old @last_serial and @has_only_newest(newest)
   claim has_judged(@directory, old @directory, old found, newest)
+
+  // A block that only a later one kept out is gone from the memory.
+  claim if (old found).condition is :intact(tag)
+      and (old @directory).has_older((old found).serial, tag.depends_on)
+      and not @directory.entries.has((old found).serial) {
+    @arena.has_erased((old found).place.extent)
+  }
+
   claim @arena.only_loses(old @arena)
   claim @directory.has_same_bytes(old @arena.memory.bytes, @arena.memory.bytes)
   claim every other: Extent {

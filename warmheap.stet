@@ -368,6 +368,7 @@ pub fn WarmHeap.free(edit self, block: Block) fails Problem {
     identical(self, old self)
   } else {
     @directory.has_dropped(old @directory, block.serial)
+      and @arena.has_erased((old @directory).entries[block.serial].place.extent)
   }
 
   claim @has_no_more_than(old self) and @arena.only_loses(old @arena)
@@ -386,6 +387,7 @@ fn WarmHeap.erase_and_orphan(edit self, serial: Serial) {
   proved require @directory.entries.has(serial) and not @directory.is_needed(serial)
   claim @directory.has_dropped(old @directory, serial) and @has_no_more_than(old self)
   claim @arena.only_loses(old @arena)
+  claim @arena.has_erased((old @directory).entries[serial].place.extent)
 
   spec before = @directory
   entry = erase(edit @directory, edit @arena, serial, proof_only(@last_serial))
@@ -434,6 +436,7 @@ fn erase(
   claim identical(some(result), (old listed.entries).get(serial)) and not listed.entries.has(serial)
   claim every other: Serial { other == serial or listed.agrees_with(old listed, other) }
   claim listed.is_left_of(stored.memory.bytes, old listed, old stored.memory.bytes)
+  claim stored.has_erased(result.place.extent)
 
   entry = listed.remove(serial) else panic("the block is in the directory")
   stored.erase(entry.place.extent)
