@@ -47,16 +47,35 @@ A memory can have up to 2^32 - 1 bytes. A block takes 48, plus its name and 8 fo
 With a million blocks of 64 bytes, on one x86-64 core, allocating one took about 0.5 µs, a write and seal 0.05 µs, and recovery 0.6 µs for each. Recovering 4 GiB of large blocks took under half a second. test/large.stet measures these.
 
 ## What's proved
-- A block is handed back only if its header in memory has the name and version that were asked for, it's sealed, its contents match its checksum, and every block that it depends on is held. Claiming changes nothing in the memory.
+**Getting a block back**
+- A block is handed back only if its header in memory has the name and version that were asked for, it's sealed, its checksums match, and every block that it depends on is held. A waiting block whose dependencies are held is always handed back. Claiming changes nothing in the memory.
 - A held block's dependencies are always held.
-- Allocating changes no byte of any block that's held or can still be claimed, and takes none of them away. Nor does writing, sealing or replacing another block. Freeing, discarding and ending the period leave every other held block as it was.
+- A refusal of `:too_late`, `:already_held`, `:waiting_for` or `:outdated` is true, and `:missing` means that no version is waiting. Which reason a lost block gets is only tested.
+
+**Surviving a reset**
+- When `allocate`, `write`, `seal` or `replace` succeeds and no reset cuts it short, the block has just the bytes that it was given, and all but `write` leave it sealed.
+- After a reset between any two calls, with no damage, each sealed block waits to be claimed with the same bytes, if all that it depends on is sealed too.
+- On any bytes, `recover` keeps just the sound blocks that a pass comes to, whose dependencies it keeps, and that aren't outranked by another copy or by a later block with their name and version. It changes none of their bytes.
+- A reset at any byte of `recover` loses nothing that it would have kept.
+- A reset at any byte of `finish_recovery`, `discard_unclaimed` or `free` loses no block that the call would have kept, if that and all that it depends on are sealed.
+
+resets.stet states the rules about resets. The last two stop at a *decoy*: a block with 8 bytes inside it, at the start of a slot, that are within 8 bits of a header's mark. They say nothing of a memory that has one. Random data has one in about 48 GB.
+
+**Leaving other blocks alone**
+- Allocating changes no byte of any block that's held or can still be claimed, and takes none of them away. Nor does writing, sealing or replacing another block.
+- `free` and `discard_unclaimed` drop what was named, and the waiting blocks that depend on it, however indirectly. Every other block stays as it was. A freed block is erased, unless a reset cuts the call short.
+- Once `finish_recovery` returns, the only blocks in use are the held ones, which are as they were.
 - Blocks never overlap each other or the free space, whatever memory the heap started from. That a chosen gap is large enough is checked on every call.
-- Once `finish_recovery` returns, the only blocks in use are held ones.
-- The pass over memory always ends, can't panic on any bytes, and looks for a header no more often than once per 16 bytes of memory. Sorting and indexing what it found come after it, and aren't covered.
+
+**Getting through recovery**
+- `recover`, `reclaim`, `discard_unclaimed` and `finish_recovery` always end, and don't panic, on any bytes. That leaves out running out of ordinary memory, and a library's limit of 2^48 entries in an index that's proved to have at most 2^32. The other calls keep run-time guards.
+- `recover` makes one pass, which looks for a header at most once per 16 bytes of memory. A look hands 48 bytes to the code that checks a header. If that's valid, it hands just that block, once, to the code that checks the rest, and those blocks together are no larger than the memory. How often that code goes over the bytes that it's given isn't covered, and nor is sorting, indexing or erasing what was found.
 
 ## What's only tested
-The proofs don't say that a block does survive, or that an allocation finds room and stores the right bytes. These are tested:
-- A sealed block comes back with its contents, a freed one doesn't, and no space leaks. Long random histories are compared with a plain list, with resets at any byte of a call, and flipped bits.
-- A second reset loses nothing more. It's tried at every stored byte of a recovery that has a block of each kind, and at every byte of a `replace`.
+Long random histories are compared with a plain list, and each recovery in them with a plain one. They have resets at any byte of a call or of `recover`, decoys, and bits that flip and flip back.
+- A reset during `allocate`, `write`, `seal` or `replace` costs no other block, and `replace` leaves the old contents or the new.
+- A second reset loses nothing more where there are decoys, or where tasks allocate during the claim period.
+- A flipped bit costs at most one block, and those that depend on it.
+- An allocation finds room if there is some, no space leaks, and nothing that a claim period freed comes back.
+- The report, the reason that a lost block gets, and why `allocate`, `replace` or `free` failed.
 - Recovery is quick on large memories, even one that's full of bad headers.
-- The report, and the reason for each refusal.
