@@ -26,3 +26,10 @@ pub fn claimable(memory: Memory, labels: [Label]) -> Saved {
 
   saved
 }
+
+// Flips each of the mask's bits in one byte. Doing it again undoes the damage.
+pub fn flip_bits(edit memory: Memory, at: Int, mask: u8) {
+  for bit in 0..8 {
+    if (mask >> bit) & 1 == 1 { memory.flip_bit(at, bit) }
+  }
+}
