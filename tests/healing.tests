@@ -1,7 +1,8 @@
 // Damage that goes away again, after a recovery has acted on it.
 
-import warmheap { WarmHeap }
-import ./helpers { flip_bits }
+import random
+import warmheap { Label, Memory, WarmHeap }
+import ./helpers { claimable, flip_bits, label }
 
 test "a header with a wrong byte doesn't take the place of a new block when that heals" {
   // The wind is the newest block, and the radio keeps a new one from being stored over it.
@@ -20,4 +21,43 @@ test "a header with a wrong byte doesn't take the place of a new block when that
   flip_bits(edit memory, 2, 0xff)
   heap = WarmHeap.recover(memory)
   expect heap.contents(heap.reclaim(name, 1)) == "gale".bytes
+}
+
+// Each block takes 80 bytes. The track depends on the wind.
+const labels: List<Label> = [label("wind"), label("track"), label("radio")]
+
+fn flight() -> Memory {
+  var heap = WarmHeap.new(240)
+  wind = heap.allocate("wind", 1, "calm")
+  _ = heap.allocate("track", 1, "north", depends_on: [wind])
+  _ = heap.allocate("radio", 1, "434")
+  heap.reset()
+}
+
+data Hit { at: Int, mask: u8 }
+
+// The memory is damaged and recovered, and then the damage is undone.
+fn expect_no_return(hits: [Hit]) {
+  var memory = flight()
+  for hit in hits { flip_bits(edit memory, hit.at, hit.mask) }
+  report = WarmHeap.recover(memory).finish_recovery()
+
+  memory = WarmHeap.recover(memory).reset()
+  for hit in hits { flip_bits(edit memory, hit.at, hit.mask) }
+  found = claimable(memory, labels)
+  for block in report.damaged { expect not found.has(labels[block.address / 80]) }
+}
+
+test "a header that was reported as damaged stays lost, whichever byte was wrong" {
+  for at in 0..40 {
+    for mask in 1..=255 { expect_no_return([Hit { at, mask: u8(mask) }]) }
+  }
+}
+
+test "a header that was reported as damaged stays lost, after several hits" (seed: u64) {
+  var rng = random.new(seed)
+  expect_no_return(List.filled_by(1 + rng.below(6), _ => Hit {
+    at: 80 * rng.below(3) + rng.below(40),
+    mask: if rng.below(2) == 0 { u8(1) << rng.below(8) } else { u8(rng.below(256)) },
+  }))
 }
