@@ -54,6 +54,9 @@ const max_wrong_mark_bits = 8
 // A spoiled mark has these bits of its first byte flipped. It still resembles the mark.
 const spoiling_bits: u8 = 0x0f
 
+// A spoiled header has this serial number, which doesn't match its checksum.
+const spoiled_serial: u64 = 0xa73e_9d05_c462_3f7b
+
 // Each allocation gets a higher one than any in the memory. Dependencies are stored by serial
 // number, so that a new block can't stand in for a lost one that had the same name.
 pub type Serial = u64
@@ -285,6 +288,24 @@ pub fn erase(edit memory: Memory, extent: Extent) {
 pub fn spoil_header(edit memory: Memory, at: Address) {
   require at + slot_size <= memory.bytes.size
   claim only_changed(old memory.bytes, memory.bytes, at, at + slot_size)
+  claim if old memory.was_interrupted {
+    memory.was_interrupted and memory.bytes == old memory.bytes
+  }
+
+  claim (memory.was_interrupted and memory.bytes == old memory.bytes)
+    or not format.has_mark(memory.bytes, at)
+
+  spoil_mark(edit memory, at)
+
+  // The mark has to go on resembling one, so it can't always be made worse than the damage did.
+  if memory.bytes.load_le64(at + serial_offset) != spoiled_serial {
+    memory.store(at + serial_offset, spoiled_serial.le_bytes())
+  }
+}
+
+fn spoil_mark(edit memory: Memory, at: Address) {
+  require at + slot_size <= memory.bytes.size
+  claim only_changed(old memory.bytes, memory.bytes, at, at + 1)
   claim if memory.was_interrupted {
     memory.bytes == old memory.bytes
   } else {

@@ -131,9 +131,9 @@ fn spoil_headers(edit memory: Memory, slots: [Extent]) {
       }
     }
 
-    spec before = memory.bytes
+    spec (before, had_halted) = (memory.bytes, memory.was_interrupted)
     layout.spoil_header(edit memory, slot.start)
-    proof if not memory.was_interrupted {
+    proof if not had_halted and not format.has_mark(memory.bytes, slot.start) {
       scan.steps_are_apart(before, slot)
       scan.rewriting_is_local(before, memory.bytes, slot)
     }
