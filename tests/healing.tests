@@ -2,7 +2,7 @@
 
 import random
 import warmheap { Label, Memory, WarmHeap }
-import ./helpers { claimable, flip_bits, label }
+import ./helpers { claimable, damage, flip_bits, label }
 
 test "a header with a wrong byte doesn't take the place of a new block when that heals" {
   // The wind is the newest block, and the radio keeps a new one from being stored over it.
@@ -21,6 +21,27 @@ test "a header with a wrong byte doesn't take the place of a new block when that
   flip_bits(edit memory, 2, 0xff)
   heap = WarmHeap.recover(memory)
   expect heap.contents(heap.reclaim(name, 1)) == "gale".bytes
+}
+
+type Ending = freed | lost_its_header | never_made
+
+test "a damaged block that a task gave up on isn't handed back when it heals" {
+  var heap = WarmHeap.new(160)
+  _ = heap.allocate("wind", 1, "calm")
+  var memory = heap.reset()
+  at = damage(edit memory, each("calm", "wind"))
+  heap = WarmHeap.recover(memory)
+  ending = each(Ending.all)
+  match ending {
+    :freed => heap.free(heap.allocate("wind", 1, "gale"))
+    :lost_its_header => _ = heap.allocate("wind", 1, "gale")
+    :never_made => heap.discard_unclaimed("wind")
+  }
+
+  memory = heap.reset()
+  memory.flip_bit(at, 0)
+  if ending is :lost_its_header { memory.flip_bit(90, 0) }
+  expect claimable(memory, [label("wind")]).is_empty()
 }
 
 // Each block takes 80 bytes. The track depends on the wind.
