@@ -69,16 +69,15 @@ fn expect_no_return(hits: [Hit]) {
   for block in report.damaged { expect not found.has(labels[block.address / 80]) }
 }
 
-test "a header that was reported as damaged stays lost, whichever byte was wrong" {
-  for at in 0..40 {
-    for mask in 1..=255 { expect_no_return([Hit { at, mask: u8(mask) }]) }
-  }
+test "a block that was reported as damaged stays lost, whichever byte was wrong" {
+  at = each(0..160)
+  for mask in 1..=255 { expect_no_return([Hit { at, mask: u8(mask) }]) }
 }
 
-test "a header that was reported as damaged stays lost, after several hits" (seed: u64) {
+test "a block that was reported as damaged stays lost, after several hits" (seed: u64) {
   var rng = random.new(seed)
   expect_no_return(List.filled_by(1 + rng.below(6), _ => Hit {
-    at: 80 * rng.below(3) + rng.below(40),
+    at: rng.below(240),
     mask: if rng.below(2) == 0 { u8(1) << rng.below(8) } else { u8(rng.below(256)) },
   }))
 }

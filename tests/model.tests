@@ -9,11 +9,9 @@ import ./plain { in_order, slots_for }
 const memory_size = 640
 
 data ModelBlock {
-  id: Int,  // A later block has a higher one.
   label: Label,
   contents: List<u8>,
   depends_on: List<Label>,
-  dependency_ids: List<Int>,
   is_sealed: Bool = true,
   handle: Block?,  // This is none while it waits to be claimed.
 }
@@ -21,8 +19,6 @@ data ModelBlock {
 data Model {
   blocks: List<ModelBlock> = [],  // Those that are held or can be claimed, oldest first.
   period: ModelPeriod? = none,
-  flipped_away: List<ModelBlock> = [],  // Lost to a flipped bit since a period last ended.
-  last_id: Int = 0,
   weak_bit: Int = 0,
 }
 
@@ -144,10 +140,7 @@ fn noise(edit rng: Rng, size: Size) -> List<u8> {
 
 fn allocate(edit heap: WarmHeap, edit model: Model, edit rng: Rng) {
   needed = model.held().filter(_ => rng.below(3) == 0)
-  model.last_id += 1
   var block = ModelBlock {
-    id: model.last_id,
-    dependency_ids: needed.map(other => other.id),
     label: pick(edit rng, labels),
     contents: noise(edit rng, rng.below(100)),
     depends_on: needed.map(other => other.label),
@@ -194,7 +187,6 @@ fn free(edit heap: WarmHeap, edit model: Model, freed: Label, handle: Block) {
 
 fn finish(edit heap: WarmHeap, edit model: Model) {
   model.drop(block => block.handle is none)
-  model.flipped_away = []
   if model.period.take() is some(period) {
     expect in_order(heap.finish_recovery()) == in_order(period.report)
   } else {
@@ -259,28 +251,14 @@ fn settle(memory: Memory, before: Model, after: Model, action: Action) -> Model 
   partial
 }
 
-// A flipped bit costs at most one block, along with those that depend on it.
+// A flipped bit costs at most one block, along with those that depend on it, and brings none back.
 fn flip_a_bit(edit memory: Memory, edit model: Model, edit rng: Rng) {
   // A weak cell flips back and forth.
   if rng.below(2) == 0 { model.weak_bit = rng.below(memory_size * 8) }
   memory.flip_bit(model.weak_bit / 8, model.weak_bit % 8)
   found = claimable(memory, labels)
   victim = model.blocks.first_where(block => not found.has(block.label))?.label
-  before = copy model.blocks
   model.keep(block => block.label != victim)
-
-  // If it undoes an earlier flip, blocks may return, but only with the very ones that they need.
-  for lost in copy model.flipped_away.sorted_by(block => block.id) {
-    if model.get(lost.label) is none
-        and found.get(lost.label) == lost.contents
-        and lost.dependency_ids.all(id => model.blocks.any(block => block.id == id)) {
-      model.blocks.push(lost)
-      model.flipped_away.retain(block => block.id != lost.id)
-    }
-  }
-
-  model.blocks.sort_by(block => block.id)
-  model.flipped_away.append(before.filter(block => model.get(block.label) is none))
 }
 
 // Returns how many bytes the action would store.
@@ -314,7 +292,6 @@ fn act_until_reset(
 
   var memory = heap.reset()
   model = if was_interrupted { settle(memory, before, after, action) } else { after }
-  if was_interrupted { model.flipped_away = before.flipped_away }
   if rng.below(3) == 0 {
     flip_a_bit(edit memory, edit model, edit rng)
 
