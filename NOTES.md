@@ -4,7 +4,7 @@
 - **Has a dependency "survived" if it's intact, but nobody has come back for it?** It may still turn out to be outdated, or be freed as unclaimed. So the answer here is no: a block is handed back only after the blocks that it depends on have been. A task that asks too early is told which block to wait for, and loses nothing.
 - **What if the reset comes between a write and its seal?** The old contents are gone by then, so the block is reported as damaged. For data that mustn't be lost that way, `replace` updates a block in one step, at the price of room for a second copy.
 - **Does asking for the wrong version destroy a block?** No. It can be claimed by its own version until the period ends, so that new firmware can convert it.
-- **Has a block "survived" if its damage goes away?** If a flipped bit flips back before the period ends, the next reset finds the block again, unless the memory has a later one with its name and version. So if that later one was freed meanwhile, or lost its header, a task gets the older block. Ruling that out would mean erasing a damaged block once it's made afresh, and a second reset would then no longer report it.
+- **Has a block "survived" if its damage goes away?** Not once a recovery has seen the damage. Its task may have started afresh by then, and mustn't be handed the old contents later. So the recovery makes the damage permanent. The price is that a block isn't regained if its bit flips back before a second reset.
 - **How long is the claim period?** The package has no clock. The period lasts until the program ends it.
 
 ## Rules that must always hold
@@ -23,7 +23,7 @@
 - Freeing a block orphans any that depend on it and haven't been claimed yet.
 - A block that wasn't claimed is reported as outdated if the last request for its name was for another version. Otherwise it's orphaned if one of its dependencies wasn't kept, and else unclaimed. One whose dependency was already lost at the restart is always orphaned.
 - If damage hits a block's header or name, the report has its address but no name, and `reclaim` says that it's missing. If the 8 bytes that mark a header lose more than 8 bits, or their last byte becomes zero, the block looks like free space and isn't reported.
-- A damaged header stays damaged, even if its bit flips back. An older block that's found beside a later one with its name and version is erased, and reported as outdated.
+- An older block that's found beside a later one with its name and version is erased, and reported as outdated.
 - Once a block's header is damaged, its contents are searched for headers. If they hold a header's mark, that may be reported as more damage, or be taken for a block.
 - A refusal of `:outdated` names the version of the newest block that's still waiting under that name.
 - Damaged and orphaned blocks stay in memory until the period ends, so a second reset reports them again, even if they've been made afresh. They go sooner if an allocation finds no other room.

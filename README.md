@@ -76,6 +76,7 @@ Long random histories are compared with a plain list, and each recovery in them 
 - A reset during `allocate`, `write`, `seal` or `replace` costs no other block, and `replace` leaves the old contents or the new.
 - A second reset loses nothing more where there are decoys, or where tasks allocate during the claim period.
 - A flipped bit costs at most one block, and those that depend on it.
+- A block that was reported as damaged stays lost, even if the damage is undone.
 - An allocation finds room if there is some, no space leaks, and nothing that a claim period freed comes back.
 - The report, the reason that a lost block gets, and why `allocate`, `replace` or `free` failed.
 - Recovery is quick on large memories, even one that's full of bad headers.

@@ -3,7 +3,7 @@
 part proofs/arena
 
 import ./format
-import ./layout { Place, Serial, Tag, slot_size }
+import ./layout { Damage, Place, Serial, Tag, slot_size }
 import ./memory { Address, Extent, Memory, are_apart }
 import ./scan
 import ./space { Space }
@@ -89,6 +89,7 @@ pub fn Arena.store(edit self, serial: Serial, tag: Tag, contents: [u8]) -> Place
   prove @memory.was_interrupted or not before.memory.was_interrupted
   proof if not @memory.was_interrupted { scan.looks_outside_blocks(before.memory.bytes, extent) }
   proof rewriting_is_safe(before, self, extent)
+  proof scan.new_blocks_add_up(old @memory.bytes, before.memory.bytes, @memory.bytes)
   place
 }
 
@@ -113,6 +114,18 @@ pub fn Arena.erase(edit self, extent: Extent) {
   }
 
   @space.release(extent)
+}
+
+pub fn Arena.spoil_seal(edit self, extent: Extent, damage: Damage) {
+  proved require @is_valid() and @protects(extent) and @is_step(extent) and extent.size() >= 48
+  claim @is_valid() and @protects(extent) and @is_step(extent) and @only_loses(old self)
+  claim every other: Extent {
+    if other.is_apart_from(extent) { @still_protects(old self, other) }
+  }
+
+  spec before = self
+  layout.spoil_seal(edit @memory, extent.start, damage)
+  proof spoiling_is_safe(before, self, extent)
 }
 
 pub fn Arena.add_wreck(edit self, extent: Extent) {

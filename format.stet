@@ -5,7 +5,7 @@ part proofs/format
 
 import crc
 import ./layout { Found, Label, Place, Tag }
-import ./memory { Address }
+import ./memory { Address, only_changed }
 
 pub spec fn has_mark(bytes: [u8], at: Int) -> Bool {
   0 <= at <= bytes.size - 8 and bytes.load_le64(at) == 0x58c1_62fa_3b9d_c0f7
@@ -131,6 +131,20 @@ pub spec fn is_same_block(before: [u8], after: [u8], place: Place) -> Bool {
   }
 }
 
+// The block is just as it was, unless its seal has been spoiled.
+pub spec fn is_as_before(block: [u8], before: [u8]) -> Bool {
+  opaque
+
+  claim if block == before { result }
+  claim if result {
+    serial_of(block) == serial_of(before)
+      and (block == before or not is_intact(block))
+      and every label: Label { has_label(block, label) == has_label(before, label) }
+  }
+
+  block == before or (only_changed(before, block, 44, 48) and not has_seal(block))
+}
+
 pub spec fn serial_bytes(serials: [u64]) -> [u8] {
   claim result.size == 8 * serials.size
   claim every i, serial in serials { result.load_le64(8 * i) == serial }
@@ -171,7 +185,7 @@ pub spec fn describes(found: Found, block: [u8]) -> Bool {
     :intact(tag) => is_sound(block, found.place, tag)
     :damaged(some(tag), damage) => is_tagged(block, found.place, tag)
       and not is_intact(block)
-      and damage == if has_seal(block) { :bad_contents } else { :unsealed }
+      and damage == if has_seal(block) or block[44] == 0xa5 { :bad_contents } else { :unsealed }
     :damaged(none, damage) => not has_readable_tag(block) and damage == :bad_header
   }
 }

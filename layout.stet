@@ -13,7 +13,7 @@
 //   32       4    the checksum of the tag
 //   36       4    the checksum of the block's address, and of offsets 8 to 36
 //   40       4    the checksum of the contents
-//   44       4    the seal, which is zero during an update
+//   44       4    the seal, which is zero during an update, and 0xa5 once the contents are found bad
 //   48            the tag: each dependency's serial number, and then the name
 //                 the contents, from the start of the next slot
 //
@@ -46,6 +46,9 @@ const serial_size = 8
 // These bytes aren't UTF-8, so no name has them.
 const mark: u64 = 0x58c1_62fa_3b9d_c0f7
 const seal_word: u32 = 0x5ea1_ed5a
+
+// Only the seal's first byte is compared with this, so that it takes effect in one step.
+const bad_contents_flag: u8 = 0xa5
 
 // A word that's this close to the mark is taken for a damaged one. That covers any one wrong byte,
 // and noise comes as close in about one slot in three billion.
@@ -283,6 +286,23 @@ pub fn erase(edit memory: Memory, extent: Extent) {
   }
 }
 
+// Keeps a damaged block damaged, in the same way, even if its damage goes away. Its task may make a
+// new one, and could otherwise be handed this one later.
+pub fn spoil_seal(edit memory: Memory, start: Address, damage: Damage) {
+  require start + header_size <= memory.bytes.size
+  claim only_changed(old memory.bytes, memory.bytes, start + seal_offset, start + header_size)
+  claim if old memory.was_interrupted {
+    memory.was_interrupted and memory.bytes == old memory.bytes
+  }
+
+  claim memory.bytes == old memory.bytes or memory.bytes.load_le32(start + seal_offset) != seal_word
+
+  spoiled: u32 = if damage is :bad_contents { bad_contents_flag } else { 0 }
+  if memory.bytes.load_le32(start + seal_offset) != spoiled {
+    memory.store(start + seal_offset, spoiled.le_bytes())
+  }
+}
+
 // Keeps a bad header bad, even if its damage goes away. Its serial number and its block's room may
 // be given out again, so it could otherwise take a newer block's place.
 pub fn spoil_header(edit memory: Memory, at: Address) {
@@ -380,6 +400,7 @@ pub fn read_condition(block: [u8], place: Place) -> Condition {
   start = place.contents_start - place.extent.start
   tag = read_tag(header, block[header_size..start]) else return :damaged(none, :bad_header)
 
+  if header[seal_offset] == bad_contents_flag { return :damaged(tag, :bad_contents) }
   if header.load_le32(seal_offset) != seal_word { return :damaged(tag, :unsealed) }
   if header.load_le32(contents_checksum_offset)
       != crc.crc32(0, block[start..start + place.contents_size]) {

@@ -141,7 +141,7 @@ fn spoil_headers(edit memory: Memory, slots: [Extent]) {
 }
 
 // A label is only reused once its block is lost, and an old block mustn't come back in place of the
-// new one, even if its damage has gone. The blocks have to be in order of serial number.
+// new one, even if it's intact again. The blocks have to be in order of serial number.
 fn newest_by_label(blocks: [Found]) -> Map<Label, Serial> {
   proved require is_in_order(blocks)
   claim lists_newest(result, blocks)
@@ -186,6 +186,7 @@ fn Recovered.judge(edit self, take found: Found, newest: Map<Label, Serial>) {
   Found { serial, place, condition } = take found
   match take condition {
     :damaged(tag, damage) => {
+      @arena.spoil_seal(place.extent, damage)
       @period.note_damage(DamagedBlock { address: place.extent.start, label: tag?.label, damage })
     }
     :intact(tag) => if not tag.depends_on.all(dependency => @directory.entries.has(dependency)) {

@@ -75,13 +75,13 @@ pub spec fn is_same_around(before: [u8], after: [u8], extent: Extent) -> Bool {
   }
 }
 
-// Each block that a pass finds was there before with the same bytes, unless it's the one added.
+// Each block that a pass finds was there before, unless it's the one added.
 pub spec fn has_no_new_blocks(before: [u8], after: [u8], added: Extent?) -> Bool {
   opaque
 
   every extent: Extent {
     if is_found(after, extent) and added != extent {
-      is_found(before, extent) and extent.of(after) == extent.of(before)
+      is_found(before, extent) and format.is_as_before(extent.of(after), extent.of(before))
     }
   }
 }
@@ -99,8 +99,8 @@ pub spec fn has_no_decoys(bytes: [u8]) -> Bool {
   }
 }
 
-// Some blocks may have been erased, and nothing else has happened to any. If a reset cut that
-// short, this only speaks of a memory that had no decoys.
+// Some blocks may have been erased or spoiled, and nothing else has happened to any. If a reset cut
+// that short, this only speaks of a memory that had no decoys.
 pub spec fn only_loses(before: Memory, after: Memory) -> Bool {
   opaque
 

@@ -346,7 +346,9 @@ pub fn WarmHeap.replace(edit self, block: Block, contents: [u8]) fails Problem {
   old_extent = entry.place.extent
   place = @arena.store(block.serial, entry.tag, contents) else fail :no_room
   @directory.entries[block.serial].place = place
+  spec with_both = @arena.memory.bytes
   @arena.erase(old_extent)
+  proof scan.new_blocks_add_up(old @arena.memory.bytes, with_both, @arena.memory.bytes)
   proof directory.others_stay_stored(old @directory, @directory, old @arena, @arena, block.serial)
   proof directory.change_makes_no_rivals(
     old @directory,

@@ -33,4 +33,32 @@ pub proof fn rewriting_is_safe(before: Arena, after: Arena, extent: Extent) {
   if not after.memory.was_interrupted { scan.rewriting_is_local(was, now, extent) }
 }
 
+proof fn spoiling_is_safe(before: Arena, after: Arena, extent: Extent) {
+  spec was = before.memory.bytes
+  spec now = after.memory.bytes
+
+  require before.is_valid(), before.protects(extent), before.is_step(extent), extent.size() >= 48
+  require identical(after, before.with_memory(after.memory))
+  require memory.only_changed(was, now, extent.start + 44, extent.start + 48)
+  require now == was or not format.has_seal(extent.of(now))
+  require if before.memory.was_interrupted { after.memory.was_interrupted and now == was }
+
+  claim after.is_valid() and after.protects(extent) and after.is_step(extent)
+  claim after.only_loses(before)
+  claim every other: Extent {
+    if other.is_apart_from(extent) { after.still_protects(before, other) }
+  }
+
+  if not before.memory.was_interrupted {
+    prove scan.is_found(was, extent)
+    prove format.is_as_before(extent.of(now), extent.of(was))
+    prove format.is_block(extent.of(now), extent.start)
+    scan.steps_are_apart(was, extent)
+    scan.rewriting_is_local(was, now, extent)
+    prove scan.has_no_new_blocks(was, now, none)
+  }
+
+  rewriting_is_safe(before, after, extent)
+}
+
 pub spec fn Arena.with_memory(self, memory: Memory) -> Arena { Arena { ..self, memory } }

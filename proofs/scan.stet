@@ -104,6 +104,15 @@ proof fn same_looks(before: [u8], after: [u8], extent: Extent, at: Int) {
   }
 }
 
+pub proof fn new_blocks_add_up(first: [u8], second: [u8], third: [u8]) {
+  claim every added: Extent? {
+    if (has_no_new_blocks(first, second, none) and has_no_new_blocks(second, third, added))
+        or (has_no_new_blocks(first, second, added) and has_no_new_blocks(second, third, none)) {
+      has_no_new_blocks(first, third, added)
+    }
+  }
+}
+
 pub proof fn losses_add_up(first: Memory, second: Memory, third: Memory) {
   require only_loses(first, second), only_loses(second, third)
   claim only_loses(first, third)
@@ -118,7 +127,8 @@ pub proof fn losses_add_up(first: Memory, second: Memory, third: Memory) {
 }
 
 proof fn stays_plain(before: [u8], after: [u8], extent: Extent) {
-  require is_found(before, extent), is_plain(before, extent), extent.of(after) == extent.of(before)
+  require is_found(before, extent), is_plain(before, extent)
+  require format.is_as_before(extent.of(after), extent.of(before))
   claim is_plain(after, extent)
 }
 

@@ -81,3 +81,11 @@ test "a block that was reported as damaged stays lost, after several hits" (seed
     mask: if rng.below(2) == 0 { u8(1) << rng.below(8) } else { u8(rng.below(256)) },
   }))
 }
+
+test "a reset while damage is being spoiled doesn't change how it's reported" {
+  var memory = flight()
+  memory.flip_bit(each(0..80), 0)
+  expected = WarmHeap.recover(memory).finish_recovery()
+  memory.interrupt_after(each(0..=9))
+  expect WarmHeap.recover(WarmHeap.recover(memory).reset()).finish_recovery() == expected
+}

@@ -46,7 +46,9 @@ fn stored_at(bytes: [u8], address: Int) -> Stored? {
   stored.label = Label { name, version: block.load_le32(16) }
   stored.depends_on = block[48..name_start].chunks(8).map(serial => serial.load_le64(0))
   stored.contents = block[slots_for(name_end)..contents_end]
-  stored.damage = if block.load_le32(44) != 0x5ea1_ed5a {
+  stored.damage = if block[44] == 0xa5 {
+    :bad_contents
+  } else if block.load_le32(44) != 0x5ea1_ed5a {
     :unsealed
   } else if block.load_le32(40) != crc.crc32(0, stored.contents) {
     :bad_contents

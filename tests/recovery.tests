@@ -104,21 +104,22 @@ test "a damaged block's room is used when there's no other" {
   expect heap.finish_recovery().damaged.is_empty()
 }
 
-// The wind was "calm", was damaged, and was made again as "gale". Then the bit flipped back.
+// The wind was "calm", was damaged, and was made again as "gale". Then all its old bytes came back.
 fn with_old_and_new_wind() -> Memory {
   var heap = WarmHeap.new(160)
   _ = heap.allocate("wind", 1, "calm")
   var memory = heap.reset()
-  at = damage(edit memory, "calm")
+  intact = copy memory.bytes[..80]
+  damage(edit memory, "calm")
   heap = WarmHeap.recover(memory)
   _ = heap.allocate("wind", 1, "gale")
 
   memory = heap.reset()
-  memory.flip_bit(at, 0)
+  memory.store(0, intact)
   memory
 }
 
-test "a block that was replaced doesn't return if its bit flips back" {
+test "a block that was replaced doesn't return, even if it's intact again" {
   var heap = WarmHeap.recover(with_old_and_new_wind())
   expect heap.contents(heap.reclaim("wind", 1)) == "gale".bytes
   expect heap.finish_recovery() == Report { kept: [label("wind")], outdated: [label("wind")] }
