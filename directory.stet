@@ -152,6 +152,18 @@ pub spec fn Directory.holds_dependencies(self) -> Bool {
   }
 }
 
+// Each waiting block has at least this many held dependencies at the start of its list.
+pub spec fn Directory.has_got_as_far_as(self, progress: Map<Serial, Size>) -> Bool {
+  opaque
+
+  every serial, count in progress {
+    if @entries.get(serial) is some(entry) and not entry.is_held {
+      count <= entry.tag.depends_on.size
+        and every i in 0..count { @is_held(entry.tag.depends_on[i]) }
+    }
+  }
+}
+
 pub spec fn Directory.has_dependencies(self) -> Bool {
   every _, entry in @entries {
     every dependency in entry.tag.depends_on { @entries.has(dependency) }

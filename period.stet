@@ -1,6 +1,6 @@
 // What a heap remembers while blocks can be claimed, and the report that it ends with.
 
-import ./layout { Damage, Label }
+import ./layout { Damage, Label, Serial }
 import ./memory { Address }
 
 // Each block that the restart found is in just one of these lists.
@@ -48,15 +48,17 @@ Refusal is Shown {
 pub type Period {
   pub readonly report: Report,
   losses: Map<Label, Refusal>,
-  // The versions that survived under each name, oldest block first.
+  // The versions that may still be waiting under each name, oldest block first.
   survivors: Map<Text, List<u32>>,
   // The version that was last asked for under each name.
   wanted: Map<Text, u32>,
+  // How many of a block's dependencies, from the first on, were held when it was last asked for.
+  pub progress: Map<Serial, Size>,
 }
   claim every _, loss in @losses { loss is :damaged(_) | :orphaned }
 
 pub fn Period.new() -> Period {
-  Period { report: Report {}, losses: Map(), survivors: Map(), wanted: Map() }
+  Period { report: Report {}, losses: Map(), survivors: Map(), wanted: Map(), progress: Map() }
 }
 
 pub fn Period.note_survivor(edit self, label: Label) {
@@ -93,14 +95,19 @@ pub fn Period.note_dropped(edit self, take label: Label, is_orphan: Bool) {
 
 pub fn Period.surviving_versions(self, name: Str) -> [u32] { @survivors.get(name) else return [] }
 
+pub fn Period.note_none_waiting(edit self, name: Str) { @survivors.swap_remove(name) }
+
 pub spec fn Period.knows(self, label: Label) -> Bool {
   @survivors.get(label.name) is some(versions) and versions.has(label.version)
 }
 
 // Says why there's no block with this label.
-pub fn Period.explain_absence(self, label: Label, is_waiting: fn(Label) -> Bool) -> Refusal {
+pub fn Period.explain_absence(edit self, label: Label, is_waiting: fn(Label) -> Bool) -> Refusal {
   if @losses.get(label) is some(refusal) { return refusal }
-  versions = @surviving_versions(label.name)
-  other = versions.last_where(version => is_waiting(Label { ..label, version }))
-  if other is some(version) { :outdated(version) } else { :missing }
+  edit versions = @survivors.get(label.name) else return :missing
+
+  // A block that has stopped waiting never waits again, so it needn't be looked at twice.
+  newest = versions.find_last_where(version => is_waiting(Label { ..label, version }))
+  versions.truncate(if newest is some(at) { at + 1 } else { 0 })
+  if versions.last() is some(version) { :outdated(version) } else { :missing }
 }

@@ -41,6 +41,8 @@ pub type WarmHeap {
     entry.is_held or (@period is some(open) and open.knows(entry.tag.label))
   }
 
+  claim if @period is some(open) { @directory.has_got_as_far_as(open.progress) }
+
 pub type Problem =
   | no_room
   | label_in_use
@@ -118,8 +120,13 @@ pub fn WarmHeap.reclaim(edit self, name: Str, version: u32) -> Block fails Refus
 
   entry = @directory.entries[serial]
   if entry.is_held { fail :already_held }
-  if entry.tag.depends_on.first_where(other => not @directory.is_held(other)) is some(dependency) {
-    fail :waiting_for(@directory.entries[dependency].tag.label)
+
+  // Freeing a dependency would have orphaned the block, so those that were held before still are.
+  held_count = open.progress.get(serial) else 0
+  rest = entry.tag.depends_on[held_count..]
+  if rest.find_where(other => not @directory.is_held(other)) is some(at) {
+    open.progress[serial] = held_count + at
+    fail :waiting_for(@directory.entries[rest[at]].tag.label)
   }
 
   @directory.entries[serial].is_held = true
@@ -167,6 +174,8 @@ pub fn WarmHeap.discard_unclaimed(edit self, name: Str) {
     @erase_and_orphan(serial)
     proof scan.losses_add_up(old @arena.memory, before, @arena.memory)
   }
+
+  if edit @period is some(open) { open.note_none_waiting(name) }
 }
 
 // Ends the claim period, and frees every block that nobody holds.
@@ -397,12 +406,13 @@ fn WarmHeap.erase_and_orphan(edit self, serial: Serial) {
 
   // After the claim period every block is held, and so this one had no dependents.
   edit open = @period else return
+  spec progress = open.progress
   var pending = entry.dependents.keys()
   proof directory.dropping_starts(before, @directory, serial, pending)
   while pending.pop() is some(dependent) {
     invariant @directory.is_valid(@arena, @last_serial) and identical(@arena.memory, erased)
     invariant every _, other in before.entries { other.is_held or open.knows(other.tag.label) }
-    invariant @directory.is_dropping(before, serial, pending)
+    invariant @directory.is_dropping(before, serial, pending) and identical(open.progress, progress)
     decreases (@directory.entries.size, pending.size)
 
     spec (was, rest) = (@directory, pending)
@@ -422,6 +432,7 @@ fn WarmHeap.erase_and_orphan(edit self, serial: Serial) {
   }
 
   proof directory.losses_make_no_rivals(before, @directory, old @arena, @arena, @last_serial)
+  proof directory.losses_keep_progress(before, @directory, progress)
 }
 
 // This leaves the block's dependents to the caller, so it can't take a whole heap.

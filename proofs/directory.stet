@@ -84,6 +84,12 @@ pub proof fn losses_add_up(
   claim third.is_left_of(third_bytes, first, first_bytes)
 }
 
+// A waiting block that's left has all its dependencies, and so those that were held still are.
+pub proof fn losses_keep_progress(was: Directory, now: Directory, progress: Map<Serial, Size>) {
+  require was.has_got_as_far_as(progress), now.is_part_of(was), now.has_dependencies()
+  claim now.has_got_as_far_as(progress)
+}
+
 pub proof fn losses_make_no_rivals(
   was: Directory,
   now: Directory,
