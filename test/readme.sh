@@ -1,0 +1,30 @@
+#!/bin/sh
+# Callers copy the README's example, so this builds it as it's written, and then tries its `boot`.
+set -eu
+mkdir -p tmp/readme
+
+example() { sed -n '/^```stet$/,/^```$/p' README.md | sed '/^```/d; s|balloon/warmheap|warmheap|'; }
+
+# Builds and runs the program that's piped in, and saves what it prints.
+run() {
+  cat > tmp/readme/main.stet
+  stet build tmp/readme/main.stet --dev -o tmp/readme/main
+  tmp/readme/main > tmp/readme/printed
+}
+
+with_main() {
+  example | sed '/^fn main/,$d'
+  cat
+}
+
+# It prints what its comments say.
+example | run
+example | sed -n 's|.*  // boot |boot |p' | diff - tmp/readme/printed
+
+with_main <<'END' | run
+fn main() {
+  var heap = boot(Memory.new(4096))
+  for _ in 1..300 { heap = boot(heap.reset()) }
+}
+END
+tail -n 1 tmp/readme/printed | grep -x 'boot 300 kept 2 blocks'
