@@ -28,3 +28,24 @@ fn main() {
 }
 END
 tail -n 1 tmp/readme/printed | grep -x 'boot 300 kept 2 blocks'
+
+# Whatever other firmware left, and wherever a reset or a flipped bit comes, it boots. A boot that
+# failed would fail again each time, as the memory stays as it was.
+with_main <<'END' | run
+fn main() {
+  for name in ["calibration", "boots", "pictures"] {
+    for size in 0..=192 by 16 {
+      for step in 0..256 {
+        var earlier = WarmHeap.new(256)
+        _ = earlier.allocate(name, 2, List.filled(size, u8(0xff)))
+        var memory = earlier.reset()
+        memory.interrupt_after(step)
+        memory = boot(memory).reset()
+        memory = boot(memory).reset()
+        memory.flip_bit(step, 0)
+        _ = boot(memory)
+      }
+    }
+  }
+}
+END
