@@ -4,18 +4,21 @@ A heap in simulated memory that outlasts a processor reset. Tasks keep named, ve
 Add it with `stet add DIR balloon/warmheap`, where DIR is this folder.
 
 ```stet
-import balloon/warmheap { Memory, WarmHeap }
+import balloon/warmheap { Block, Memory, WarmHeap }
 
 // The same code serves for the first start and for every restart.
 fn boot(take memory: Memory) -> WarmHeap {
   var heap = WarmHeap.recover(memory)
-  calibration = heap.reclaim("calibration", 1) catch _ { heap.allocate("calibration", 1, "+3 hPa") }
-  heap.discard_unclaimed("calibration")  // If another version is there, give up on it.
-  boots = heap.reclaim("boots", 1) catch _ { heap.allocate("boots", 1, [0], [calibration]) }
+  saved_calibration: Block? = heap.reclaim("calibration", 1) catch _ { none }
+  saved_boots: Block? = heap.reclaim("boots", 1) catch _ { none }
   report = heap.finish_recovery()
 
-  count = heap.contents(boots)[0] + 1
-  heap.write(boots, 0, [count])
+  // Make what's missing afterward, since blocks that nobody claims may have filled the memory.
+  calibration = saved_calibration else heap.allocate("calibration", 1, "+3 hPa")
+  boots = saved_boots else heap.allocate("boots", 1, u64(0).le_bytes(), [calibration])
+
+  count = heap.contents(boots).load_le64(0) +% 1
+  heap.write(boots, 0, count.le_bytes())
   heap.seal(boots)
   Console.print("boot {count} kept {report.kept.size} blocks")
   heap

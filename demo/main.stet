@@ -4,26 +4,30 @@ import warmheap { Block, Label, Memory, Report, WarmHeap }
 
 data Flight { heap: WarmHeap, calibration: Block, track: Block, camera: Block }
 
-// What a task does as it starts: it gets its block back, or else makes a new one.
-fn start_task(edit heap: WarmHeap, label: Label, fresh: [u8], depends_on: [Block] = []) -> Block {
-  block = heap.reclaim(label.name, label.version) catch refusal {
-    Console.print("  {label.name} starts afresh: {refusal}")
-    heap.allocate(label.name, label.version, fresh, depends_on)
+// What a task does as it starts: it gets its block back, if it can.
+fn start_task(edit heap: WarmHeap, name: Str, version: u32) -> Block? {
+  block: Block? = heap.reclaim(name, version) catch refusal {
+    Console.print("  {name} starts afresh: {refusal}")
+    none
   }
 
   // Any other version has to go now, or the tasks that depended on it would wait for it.
-  heap.discard_unclaimed(label.name)
+  heap.discard_unclaimed(name)
   block
 }
 
 // The same code serves for the first start and for every restart.
 fn boot(take memory: Memory, calibration_version: u32) -> Flight {
   var heap = WarmHeap.recover(memory)
-  calibration_label = Label { name: "calibration", version: calibration_version }
-  calibration = start_task(edit heap, calibration_label, "factory")
-  track = start_task(edit heap, Label { name: "track", version: 1 }, "00 km", [calibration])
-  camera = start_task(edit heap, Label { name: "camera", version: 1 }, "00 pictures")
+  saved_calibration = start_task(edit heap, "calibration", calibration_version)
+  saved_track = start_task(edit heap, "track", 1)
+  saved_camera = start_task(edit heap, "camera", 1)
   print_report(heap.finish_recovery())
+
+  // What's missing is made afterward, since blocks that nobody claims may have filled the memory.
+  calibration = saved_calibration else heap.allocate("calibration", calibration_version, "factory")
+  track = saved_track else heap.allocate("track", 1, "00 km", [calibration])
+  camera = saved_camera else heap.allocate("camera", 1, "00 pictures")
 
   values = [calibration, track, camera].map(block => heap.contents(block).utf8_lossy())
   Console.print("  now: {values.join(", ")}")
