@@ -12,6 +12,8 @@ proof fn gaps_fit(gaps: [MapEntry<Address, Address>], limit: Int) {
 
   if limit > 0 {
     gaps_fit(gaps, limit - 1)
+
+    // One more byte is in at most one gap.
     prove gaps.sum(gap => max(0, min(gap.value, limit) - gap.key))
       == gaps.sum(gap => max(0, min(gap.value, limit - 1) - gap.key))
         + gaps.count(gap => gap.key <= limit - 1 < gap.value)
