@@ -5,6 +5,9 @@
 - **What if the reset comes between a write and its seal?** The old contents are gone by then, so the block is reported as damaged. For data that mustn't be lost that way, `replace` updates a block in one step, at the price of room for a second copy.
 - **Does asking for the wrong version destroy a block?** No. It can be claimed by its own version until the period ends, so that new firmware can convert it.
 - **Has a block "survived" if its damage goes away?** Not once a recovery has seen the damage. Its task may have started afresh by then, and mustn't be handed the old contents later. So the recovery makes the damage permanent. The price is that a block isn't regained if its bit flips back before a second reset.
+- **Can a block's contents be trusted not to imitate a header?** Once a block's header is damaged, its contents are searched for headers. Those in a copy of a heap's memory are reported as more damage. But one that's valid at the very address where it lies is taken for a block, and can replace another task's, against rules 1 and 3. That takes a forgery, or a copy that was stored at the addresses it came from. Ruling it out would mean giving up the blocks after a damaged header.
+- **Must a block whose mark is destroyed be reported?** If the 8 bytes that mark a header lose more than 8 bits, or their last byte becomes zero, it looks like free space. It isn't reported or erased, so it comes back if just that damage is undone, against rule 6. A reset during `free` also leaves a last byte of zero. Reporting that would raise false alarms, and erasing to a rarer value would change the format.
+- **Can a bit flip while the heap is running?** Here damage only comes between a reset and `recover`, which is the one call that verifies checksums. If bits could flip later, `reclaim` and `contents` wouldn't notice, and the next `write` and `seal` would hide it. Checking in each would cost a pass over the block.
 - **How long is the claim period?** The package has no clock. The period lasts until the program ends it.
 
 ## Rules that must always hold
@@ -20,11 +23,10 @@
 - A block is known by its name and version together, so two versions can exist side by side while one is converted. Names are compared byte for byte.
 - `allocate` refuses a name and version that can still be claimed, so a task can't lose its block by forgetting to claim it.
 - Dependencies are fixed when a block is allocated, and are on that very block. They outlast its updates, but a new block with the same name doesn't count. There can be no cycles.
-- Freeing a block orphans any that depend on it and haven't been claimed yet.
+- Freeing a block orphans any that depend on it and haven't been claimed yet. Even a `free` that's refused may take time for each of those.
 - A block that wasn't claimed is reported as outdated if the last request for its name was for another version. Otherwise it's orphaned if one of its dependencies wasn't kept, and else unclaimed. One whose dependency was already lost at the restart is always orphaned.
-- If damage hits a block's header or name, the report has its address but no name, and `reclaim` says that it's missing. If the 8 bytes that mark a header lose more than 8 bits, or their last byte becomes zero, the block looks like free space and isn't reported.
+- If damage hits a block's header or name, the report has its address but no name, and `reclaim` says that it's missing.
 - An older block that's found beside a later one with its name and version is erased, and reported as outdated.
-- Once a block's header is damaged, its contents are searched for headers. If they hold a header's mark, that may be reported as more damage, or be taken for a block.
 - A refusal of `:outdated` names the version of the newest block that's still waiting under that name.
 - Damaged and orphaned blocks stay in memory until the period ends, so a second reset reports them again, even if they've been made afresh. They go sooner if an allocation finds no other room.
 - A reset during `allocate` leaves nothing, or a block that's reported as unsealed.

@@ -38,12 +38,12 @@ demo/main.stet is a flight with an interrupted update, a flipped bit and new fir
 | `reclaim(name, version)` | Hands a block back, or fails with the reason. Claim its dependencies first, or it fails with `:waiting_for`, and you can try again later. |
 | `discard_unclaimed(name)` | Gives up on the versions of a block that haven't been claimed, and on the blocks that depend on them. |
 | `finish_recovery()` | Frees what wasn't claimed, and reports what was `kept`, `outdated`, `damaged`, `orphaned` or `unclaimed`. |
-| `allocate(name, version, contents, depends_on)` | Makes a sealed block. |
+| `allocate(name, version, contents, depends_on)` | Makes a sealed block. During the claim period, blocks that may still be claimed keep their room. |
 | `contents(block)` | Reads a block without copying it. |
 | `write(block, offset, data)`, `seal(block)` | Update a block in place. **A reset between the two loses the block.** |
 | `replace(block, contents)` | Updates or resizes a block so that a reset leaves the old contents or the new. It needs room for both. Use it for what you can't lose. |
 | `free(block)` | Frees a block, unless a held one depends on it. |
-| `reset()`, `interrupt_after(n)`, `Memory.flip_bit(at, bit)` | Simulate a reset, one that comes n stored bytes from now, and damage. |
+| `reset()`, `interrupt_after(n)`, `Memory.flip_bit(at, bit)` | Simulate a reset, one that comes n stored bytes from now, and damage between a reset and `recover`. |
 
 A memory can have up to 2^32 - 1 bytes. A block takes 48, plus its name and 8 for each dependency, plus its contents, with those two parts each rounded up to 16. layout.stet has the format. The indexes that a recovery builds are in the program's ordinary memory. The checksums are CRC-32, which catches accidents but not forgery.
 
@@ -62,11 +62,11 @@ With a million blocks of 64 bytes, on one x86-64 core, allocating one took about
 - A reset at any byte of `recover` loses nothing that it would have kept.
 - A reset at any byte of `finish_recovery`, `discard_unclaimed` or `free` loses no block that the call would have kept, if that and all that it depends on are sealed.
 
-resets.stet states the rules about resets. The last two stop at a *decoy*: a block with 8 bytes inside it, at the start of a slot, that are within 8 bits of a header's mark. They say nothing of a memory that has one. Random data has one in about 48 GB.
+resets.stet states the rules about resets. The last two stop at a *decoy*: a block with 8 bytes inside it, at the start of a slot, that are within 8 bits of a header's mark. They say nothing of a memory that has one. Random data has one in about 57 GB, but a copy of a heap's memory has one for each of its blocks.
 
 **Leaving other blocks alone**
 - Allocating changes no byte of any block that's held or can still be claimed, and takes none of them away. Nor does writing, sealing or replacing another block.
-- `free` and `discard_unclaimed` drop what was named, and the waiting blocks that depend on it, however indirectly. Every other block stays as it was. A freed block is erased, unless a reset cuts the call short.
+- `free` and `discard_unclaimed` drop what was named, and the waiting blocks that depend on it, however indirectly. Every other block stays as it was. `free` erases its block from the memory, unless a reset cuts the call short. That `discard_unclaimed` does so is only tested.
 - Once `finish_recovery` returns, the only blocks in use are the held ones, which are as they were.
 - Blocks never overlap each other or the free space, whatever memory the heap started from. That a chosen gap is large enough is checked on every call.
 
@@ -78,8 +78,8 @@ resets.stet states the rules about resets. The last two stop at a *decoy*: a blo
 Long random histories are compared with a plain list, and each recovery in them with a plain one. They have resets at any byte of a call or of `recover`, decoys, and bits that flip and flip back.
 - A reset during `allocate`, `write`, `seal` or `replace` costs no other block, and `replace` leaves the old contents or the new.
 - A second reset loses nothing more where there are decoys, or where tasks allocate during the claim period.
-- A flipped bit costs at most one block, and those that depend on it.
+- A flipped bit costs at most one block, and those that depend on it. That isn't so if the block holds headers that are valid where they lie (see NOTES.md).
 - A block that was reported as damaged stays lost, even if the damage is undone.
 - An allocation finds room if there is some, no space leaks, and nothing that a claim period freed comes back.
 - The report, the reason that a lost block gets, and why `allocate`, `replace` or `free` failed.
-- Recovery is quick on large memories, even one that's full of bad headers.
+- Recovery is quick on large memories, even one that's full of bad headers. So is claiming, when a block has many dependencies or a name has many versions.

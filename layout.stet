@@ -51,7 +51,7 @@ const seal_word: u32 = 0x5ea1_ed5a
 const bad_contents_flag: u8 = 0xa5
 
 // A word that's this close to the mark is taken for a damaged one. That covers any one wrong byte,
-// and noise comes as close in about one slot in three billion.
+// except a last byte of zero. Noise comes as close in about one slot in 3.6 billion.
 const max_wrong_mark_bits = 8
 
 // A spoiled mark has these bits of its first byte flipped. It still resembles the mark.

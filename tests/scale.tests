@@ -1,4 +1,4 @@
-// Recoveries with many blocks. Each is quick, and would pass its time limit if it were quadratic.
+// Recoveries with many blocks. Each is quick, and would run out of time if it were quadratic.
 
 import warmheap { Block, Label, WarmHeap }
 import ./helpers { label, restarted }
