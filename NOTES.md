@@ -1,8 +1,12 @@
 # Notes
 
 ## Open questions about the spec
+None.
+
+## Settled questions
+The owner agreed with these eight answers. README.md gives three of them as limits.
 - **Has a dependency "survived" if it's intact, but nobody has come back for it?** It may still turn out to be outdated, or be freed as unclaimed. So the answer here is no: a block is handed back only after the blocks that it depends on have been. A task that asks too early is told which block to wait for, and loses nothing.
-- **What if the reset comes between a write and its seal?** The old contents are gone by then, so the block is reported as damaged. For data that mustn't be lost that way, `replace` updates a block in one step, at the price of room for a second copy.
+- **What if the reset comes between a write and its seal?** Without a spare, the old contents are gone by then, so the block is reported as damaged. For data that mustn't be lost that way, ask for a spare, or use `replace`, which updates a block in one step.
 - **Does asking for the wrong version destroy a block?** No. It can be claimed by its own version until the period ends, so that new firmware can convert it.
 - **Has a block "survived" if its damage goes away?** Not once a recovery has seen the damage. Its task may have started afresh by then, and mustn't be handed the old contents later. So the recovery makes the damage permanent. The price is that a block isn't regained if its bit flips back before a second reset.
 - **Can a block's contents be trusted not to imitate a header?** Once a block's header is damaged, its contents are searched for headers. Those in a copy of a heap's memory are reported as more damage. But one that's valid at the very address where it lies is taken for a block, and can replace another task's, against rules 1 and 3. That takes a forgery, or a copy that was stored at the addresses it came from. Ruling it out would mean giving up the blocks after a damaged header.
@@ -13,11 +17,16 @@
 ## Rules that must always hold
 1. I only get a block back if it has the name and version that I asked for, and just the contents that I last sealed.
 2. I never get a block back without every block that it depends on.
-3. A block that I sealed is there after a reset, unless it or something that it depends on was damaged, freed or left unclaimed.
+3. A block that I sealed is there after a reset, unless it or something that it depends on was lost to damage, freed or left unclaimed.
 4. Nobody's allocation or write touches a block that I hold or can still claim.
 5. A reset at any moment of recovery loses nothing that the recovery would have kept.
 6. Once the claim period is over, all the memory that nobody holds is free, and what was freed never comes back.
 7. Whatever is in the memory, recovery gets through it in one pass, without crashing.
+8. A block with a spare comes back with the contents that I last sealed, after any damage to one copy, or a reset at any byte of an update or a repair. A reset during a seal or a replace may give the old contents or the new.
+9. If damage and a reset together lose a block with a spare, I get nothing: never half-written contents, and never ones that a finished update replaced.
+10. Once a seal or a replace has finished, or a recovery has handed back the old contents or the new, that choice stands, whichever copy is damaged later.
+
+Rules 1 to 7 hold for blocks with spares too, and both copies count as the block.
 
 ## Other rules
 - A block is known by its name and version together, so two versions can exist side by side while one is converted. Names are compared byte for byte.
@@ -29,7 +38,14 @@
 - An older block that's found beside a later one with its name and version is erased, and reported as outdated.
 - A refusal of `:outdated` names the version of the newest block that's still waiting under that name.
 - Damaged and orphaned blocks stay in memory until the period ends, so a second reset reports them again, even if they've been made afresh. They go sooner if an allocation finds no other room.
-- A reset during `allocate` leaves nothing, or a block that's reported as unsealed.
+- A reset during `allocate` leaves nothing, or a block that's reported as unsealed. With a spare, it may also leave the whole block.
 - A seal vouches for all of a block's contents as they are then. Sealing a block that hasn't been written to does nothing.
 - Blocks never move, except by `replace`, so an allocation can fail when the free bytes are in several gaps.
 - The memory stores one byte at a time, in program order, and a reset can come between any two. Once it has, nothing more is stored until the restart.
+- A reset during `free` leaves a block with a spare whole, as it was last sealed, or leaves nothing to claim or report.
+- A reset during a `replace` that adds or drops a spare leaves the block wholly as before or wholly as asked.
+- `recover` repairs each block that can be claimed, in its bad copy's own room. An orphan isn't repaired. A block is only listed as repaired if it's then claimed.
+- Undoing an unsealed write counts as a repair, and so does finishing a copy that a reset cut short. A repair that was finished before a second reset isn't listed again.
+- If both copies are sound but differ, the one that was sealed later wins. That's told by a count of 32 bits, which starts over.
+- If neither copy is sound, the block is reported once, at the address of a copy whose name can be read, or else of one whose header can. It keeps the room of both until damaged blocks are freed. If neither header can be read, nothing says that they were one block, so each is reported.
+- A repair never overwrites another block. If a header that's valid where it lies is found in the bad copy's room, the block is handed back without a spare.
