@@ -4,7 +4,7 @@
 part proofs/format
 
 import crc
-import ./layout { Found, Label, Place, Tag }
+import ./layout { Found, Label, Place, Role, Tag }
 import ./memory { Address, only_changed }
 
 pub spec fn has_mark(bytes: [u8], at: Int) -> Bool {
@@ -31,7 +31,18 @@ pub spec fn serial_of(block: [u8]) -> u64 {
   if block.size >= 16 { block.load_le64(8) } else { 0 }
 }
 
-spec fn name_start(block: [u8]) -> Int { 48 + 8 * field(block, 20) }
+spec fn dependency_count(block: [u8]) -> Int { field(block, 20) % 0x4000_0000 }
+
+pub spec fn role_of(block: [u8]) -> Role {
+  if field(block, 20) < 0x4000_0000 { return :single }
+  if field(block, 20) < 0x8000_0000 { :first } else { :second }
+}
+
+pub spec fn generation_of(block: [u8]) -> u32 {
+  if role_of(block) is :single or block.size < 16 { 0 } else { block.load_le32(block.size - 16) }
+}
+
+spec fn name_start(block: [u8]) -> Int { 48 + 8 * dependency_count(block) }
 
 pub spec fn name_end(block: [u8]) -> Int { name_start(block) + field(block, 24) }
 
@@ -39,7 +50,9 @@ pub spec fn contents_start(block: [u8]) -> Int { (name_end(block) + 15) / 16 * 1
 
 spec fn contents_end(block: [u8]) -> Int { contents_start(block) + field(block, 28) }
 
-spec fn stated_size(block: [u8]) -> Int { (contents_end(block) + 15) / 16 * 16 }
+spec fn stated_size(block: [u8]) -> Int {
+  (contents_end(block) + 15) / 16 * 16 + if role_of(block) is :single { 0 } else { 16 }
+}
 
 // Whether these bytes are just one block, with a header that's valid at this address.
 pub spec fn is_block(block: [u8], address: Int) -> Bool {
@@ -91,7 +104,7 @@ pub spec fn is_tagged(block: [u8], place: Place, tag: Tag) -> Bool {
 
   has_place(block, place)
     and has_label(block, tag.label)
-    and field(block, 20) == tag.depends_on.size
+    and dependency_count(block) == tag.depends_on.size
     and every i, serial in tag.depends_on { block.load_le64(48 + 8 * i) == serial }
 }
 
@@ -100,6 +113,7 @@ pub spec fn has_place(block: [u8], place: Place) -> Bool {
     and block.size == place.extent.size()
     and place.contents_start == place.extent.start + contents_start(block)
     and place.contents_size == field(block, 28)
+    and place.role == role_of(block)
 }
 
 pub spec fn has_seal(block: [u8]) -> Bool { field(block, 44) == 0x5ea1_ed5a }
@@ -110,7 +124,8 @@ pub spec fn is_intact(block: [u8]) -> Bool {
 
   has_readable_tag(block)
     and has_seal(block)
-    and field(block, 40) == checksum(block, contents_start(block), contents_end(block), 0)
+    and field(block, 40)
+      == checksum(block, contents_start(block), contents_end(block), generation_of(block))
 }
 
 // Whether it's the block that the directory takes it for. It may be in the middle of an update,
@@ -162,12 +177,14 @@ pub spec fn is_new_header(
   serial: u64,
   tag: Tag,
   contents_size: Int,
+  role: Role,
 ) -> Bool {
   header.size == 48
     and has_mark(header, 0)
     and serial_of(header) == serial
     and field(header, 16) == tag.label.version
-    and field(header, 20) == tag.depends_on.size
+    and dependency_count(header) == tag.depends_on.size
+    and role_of(header) == role
     and field(header, 24) == tag.label.name.size
     and field(header, 28) == contents_size
     and field(header, 32) == crc.crc32_of(0, tag_bytes(tag))

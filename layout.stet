@@ -7,17 +7,21 @@
 //    0       8    the mark, which says that a block starts here
 //    8       8    the serial number
 //   16       4    the version
-//   20       4    the number of dependencies
+//   20       4    the number of dependencies, with the role in its top two bits
 //   24       4    the size of the name
 //   28       4    the size of the contents
 //   32       4    the checksum of the tag
 //   36       4    the checksum of the block's address, and of offsets 8 to 36
-//   40       4    the checksum of the contents
+//   40       4    the checksum of the contents, starting from the generation
 //   44       4    the seal, which is zero during an update, and 0xa5 once the contents are found bad
 //   48            the tag: each dependency's serial number, and then the name
 //                 the contents, from the start of the next slot
 //
 // The header has a checksum of its own so that its sizes can be trusted before they're followed.
+//
+// A block with a spare is stored twice in a row, and the two copies are each other's twins. Their
+// roles are 1 and 2, so either header says where the other copy is. Each ends with one more slot,
+// whose first 4 bytes are its generation. Any other block's role and generation are 0.
 
 import crc
 import ./format
@@ -42,6 +46,9 @@ const contents_checksum_offset = 40
 const seal_offset = 44
 
 const serial_size = 8
+
+// No memory has room for this many dependencies, so the role is stored as a multiple of it.
+const role_unit = 1 << 30
 
 // These bytes aren't UTF-8, so no name has them.
 const mark: u64 = 0x58c1_62fa_3b9d_c0f7
@@ -69,10 +76,21 @@ pub data Label { name: Text, version: u32 }
 
 pub data Tag { label: Label, depends_on: List<Serial> }
 
-// Where a block is. Its header is at the start of the extent.
-pub data Place { extent: Extent, contents_start: Address, contents_size: Address }
+// Whether a block is stored once, or else which of its two copies this is.
+pub table Role | code: u8 | trailer_size: u8 {
+  single       | 0        | 0
+  first        | 1        | 16
+  second       | 2        | 16
+}
+
+// Counts the seals of a block with a spare, to tell which of two sound copies is the later. It
+// starts over after the largest, which only lets the older copy win until that seal has finished.
+pub type Generation = u32
+
+// Where one copy of a block is. Its header is at the start of the extent.
+pub data Place { extent: Extent, contents_start: Address, contents_size: Address, role: Role }
   where extent.start + header_size <= contents_start
-    and contents_start + contents_size <= extent.end
+    and contents_start + contents_size + role.trailer_size <= extent.end
 
 pub type Damage = bad_header | unsealed | bad_contents
 
@@ -87,9 +105,16 @@ pub spec fn Found.is_true_of(self, bytes: [u8]) -> Bool {
   @place.extent.end <= bytes.size and format.describes(self, @place.extent.of(bytes))
 }
 
-// Returns how many bytes of memory a block takes.
-pub fn block_size(name_size: Size, dependency_count: Size, contents_size: Size) -> Int {
-  contents_offset(name_size, dependency_count) + contents_size.round_up(slot_size)
+// Returns how many bytes of memory one copy of a block takes.
+pub fn block_size(
+  name_size: Size,
+  dependency_count: Size,
+  contents_size: Size,
+  role: Role = :single,
+) -> Int {
+  contents_offset(name_size, dependency_count)
+    + contents_size.round_up(slot_size)
+    + role.trailer_size
 }
 
 fn contents_offset(name_size: Size, dependency_count: Size) -> Int {
@@ -102,17 +127,39 @@ pub fn Place.contents(self, bytes: [u8]) -> [u8] {
   bytes[@contents_start..@contents_start + @contents_size]
 }
 
-// Stores a sealed block in an extent of just its size.
+pub fn Place.generation(self, bytes: [u8]) -> Generation {
+  require @extent.end <= bytes.size
+
+  if @role is :single { 0 } else { bytes.load_le32(@extent.end - slot_size) }
+}
+
+// Where this copy's header says that the other one is.
+pub fn Place.twin(self) -> Place? {
+  if @role is :single { return none }
+  shift = if @role is :first { Int(@extent.size()) } else { -Int(@extent.size()) }
+  start = try Address.of(@extent.start + shift)
+  end = try Address.of(@extent.end + shift)
+  Place {
+    extent: Extent { start, end },
+    contents_start: @contents_start + shift,
+    contents_size: @contents_size,
+    role: if @role is :first { :second } else { :first },
+  }
+}
+
+// Stores a sealed block in an extent of just its size. A copy's generation follows the one given.
 pub fn write_block(
   edit memory: Memory,
   extent: Extent,
   serial: Serial,
   tag: Tag,
   contents: [u8],
+  role: Role = :single,
+  previous: Generation = 0,
 ) -> Place {
   require extent.end <= memory.bytes.size
-  require extent.size() == block_size(tag.label.name.size, tag.depends_on.size, contents.size)
-  claim result.extent == extent
+  require extent.size() == block_size(tag.label.name.size, tag.depends_on.size, contents.size, role)
+  claim result.extent == extent and result.role == role
   claim only_changed(old memory.bytes, memory.bytes, extent.start, extent.end)
   claim if not memory.was_interrupted {
     block = extent.of(memory.bytes)
@@ -122,22 +169,42 @@ pub fn write_block(
   }
 
   contents_start = extent.start + contents_offset(tag.label.name.size, tag.depends_on.size)
-  place = Place { extent, contents_start, contents_size: contents.size }
+  place = Place { extent, contents_start, contents_size: contents.size, role }
   write_header(edit memory, place, serial, tag)
 
   // The contents come after the header, so that a scan steps over them whatever they look like.
   spec before = extent.of(memory.bytes)
   memory.store(contents_start, contents)
+  if role is not :single { memory.store(extent.end - slot_size, previous.le_bytes()) }
   proof format.update_keeps_block(before, extent.of(memory.bytes), place)
   seal(edit memory, place)
   place
+}
+
+// Stores a block's other copy, where there's none. The block itself is only read.
+pub fn write_spare(edit memory: Memory, place: Place, spare: Place, serial: Serial, tag: Tag) {
+  require place.extent.end <= memory.bytes.size, spare.extent.end <= memory.bytes.size
+
+  write_header(edit memory, spare, serial, tag)
+  update_spare(edit memory, place, spare)
+}
+
+// Gives the other copy the contents of a block that's sealed, and seals it too.
+pub fn update_spare(edit memory: Memory, place: Place, spare: Place) {
+  require place.extent.end <= memory.bytes.size, spare.extent.end <= memory.bytes.size
+
+  contents = copy place.contents(memory.bytes)
+  generation = place.generation(memory.bytes)
+  write_contents(edit memory, spare, 0, contents)
+  store_seal(edit memory, spare, generation)
 }
 
 fn write_header(edit memory: Memory, place: Place, serial: Serial, tag: Tag) {
   spec name_size = tag.label.name.size
   spec dependency_count = tag.depends_on.size
   require place.extent.end <= memory.bytes.size
-  proved require place.extent.size() == block_size(name_size, dependency_count, place.contents_size)
+  proved require place.extent.size()
+    == block_size(name_size, dependency_count, place.contents_size, place.role)
   proved require place.contents_start
     == place.extent.start + contents_offset(name_size, dependency_count)
   claim only_changed(old memory.bytes, memory.bytes, place.extent.start, place.extent.end)
@@ -147,7 +214,7 @@ fn write_header(edit memory: Memory, place: Place, serial: Serial, tag: Tag) {
   }
 
   start = place.extent.start
-  header = encode_header(start, serial, tag, place.contents_size)
+  header = encode_header(start, serial, tag, place.contents_size, place.role)
 
   // The mark's last byte stays zero until the rest is in place, so no reset leaves half a header.
   memory.store(start + commit_offset, [0])
@@ -189,8 +256,10 @@ fn encode_header(
   serial: Serial,
   tag: Tag,
   contents_size: Address,
+  role: Role,
 ) -> [u8; header_size] {
-  claim format.is_new_header(result, at, serial, tag, contents_size)
+  require tag.depends_on.size < role_unit
+  claim format.is_new_header(result, at, serial, tag, contents_size, role)
 
   var tag_checksum = u32(0)
   for i, dependency in tag.depends_on {
@@ -203,7 +272,7 @@ fn encode_header(
   header.store_le64(0, mark)
   header.store_le64(serial_offset, serial)
   header.store_le32(version_offset, tag.label.version)
-  header.store_le32(dependency_count_offset, u32(tag.depends_on.size))
+  header.store_le32(dependency_count_offset, u32(Int(role.code) * role_unit + tag.depends_on.size))
   header.store_le32(name_size_offset, u32(tag.label.name.size))
   header.store_le32(contents_size_offset, u32(contents_size))
   header.store_le32(tag_checksum_offset, crc.crc32(tag_checksum, tag.label.name))
@@ -246,10 +315,27 @@ pub fn seal(edit memory: Memory, place: Place) {
     format.has_seal(after) and format.is_same_block(before, after, place)
   }
 
+  if place.has_seal(memory.bytes) { return }
+  generation = if place.role is :single { 0 } else { place.generation(memory.bytes) +% 1 }
+  store_seal(edit memory, place, generation)
+}
+
+pub fn Place.has_seal(self, bytes: [u8]) -> Bool {
+  require @extent.end <= bytes.size
+
+  bytes.load_le32(@extent.start + seal_offset) == seal_word
+}
+
+fn store_seal(edit memory: Memory, place: Place, generation: Generation) {
+  require place.extent.end <= memory.bytes.size
+
   spec before = place.extent.of(memory.bytes)
   start = place.extent.start
-  if memory.bytes.load_le32(start + seal_offset) == seal_word { return }
-  checksum = crc.crc32(0, place.contents(memory.bytes))
+  checksum = crc.crc32(generation, place.contents(memory.bytes))
+  if place.role is not :single {
+    memory.store(place.extent.end - slot_size, generation.le_bytes())
+  }
+
   memory.store(start + contents_checksum_offset, checksum.le_bytes())
   memory.store(start + seal_offset, seal_word.le_bytes())
   proof format.update_keeps_block(before, place.extent.of(memory.bytes), place)
@@ -384,13 +470,19 @@ fn read_place(header: [u8], at: Address, memory_size: Address) -> Place? {
   if header.load_le32(header_checksum_offset) != header_checksum(at, header) { return none }
 
   name_size = header.load_le32(name_size_offset)
-  dependency_count = header.load_le32(dependency_count_offset)
+  dependency_count = header.load_le32(dependency_count_offset) % role_unit
+  role: Role = match header.load_le32(dependency_count_offset) / role_unit {
+    0 => :single
+    1 => :first
+    else => :second
+  }
+
   contents_size = header.load_le32(contents_size_offset)
-  end = at + block_size(name_size, dependency_count, contents_size)
+  end = at + block_size(name_size, dependency_count, contents_size, role)
   if end > memory_size { return none }
 
   contents_start = at + contents_offset(name_size, dependency_count)
-  Place { extent: Extent { start: at, end }, contents_start, contents_size }
+  Place { extent: Extent { start: at, end }, contents_start, contents_size, role }
 }
 
 pub fn read_condition(block: [u8], place: Place) -> Condition {
@@ -402,8 +494,9 @@ pub fn read_condition(block: [u8], place: Place) -> Condition {
 
   if header[seal_offset] == bad_contents_flag { return :damaged(tag, :bad_contents) }
   if header.load_le32(seal_offset) != seal_word { return :damaged(tag, :unsealed) }
+  generation = if place.role is :single { 0 } else { block.load_le32(block.size - slot_size) }
   if header.load_le32(contents_checksum_offset)
-      != crc.crc32(0, block[start..start + place.contents_size]) {
+      != crc.crc32(generation, block[start..start + place.contents_size]) {
     return :damaged(tag, :bad_contents)
   }
 
@@ -413,7 +506,7 @@ pub fn read_condition(block: [u8], place: Place) -> Condition {
 fn read_tag(header: [u8], padded: [u8]) -> Tag? {
   require header.size == header_size
 
-  name_start = Int(header.load_le32(dependency_count_offset)) * serial_size
+  name_start = Int(header.load_le32(dependency_count_offset) % role_unit) * serial_size
   encoded = try padded.slice(0, name_start + header.load_le32(name_size_offset))
   if header.load_le32(tag_checksum_offset) != crc.crc32(0, encoded) { return none }
 

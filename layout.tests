@@ -132,3 +132,56 @@ test "a spoiled header is still reported, and no one bit mends it" {
   expect memory.bytes == spoiled
   expect (memory.bytes.load_le64(0) ^ mark).count_ones() > 1
 }
+
+// Each copy takes 96 bytes, and its generation is 9.
+fn write_twins(edit memory: Memory) -> (Place, Place) {
+  first = write_block(edit memory, Extent { start: 0, end: 96 }, 7, wind(), "abc", :first, 8)
+  second = first.twin() else panic("it's a copy")
+  write_spare(edit memory, first, second, 7, wind())
+  (first, second)
+}
+
+test "the format of a block with a spare, worked by hand" {
+  var memory = Memory.new(192)
+  _ = write_twins(edit memory)
+  expect memory.bytes.chunks(slot_size).map(slot => codec.hex(slot)) == [
+    "f7c09d3bfa62c1580700000000000000",
+    "02000000010000400400000003000000",
+    "9d3a39e3d7a98a814d7af53a5aeda15e",
+    "050000000000000077696e6400000000",
+    "61626300000000000000000000000000",
+    "09000000000000000000000000000000",
+    "f7c09d3bfa62c1580700000000000000",
+    "02000000010000800400000003000000",
+    "9d3a39e38bf9adc74d7af53a5aeda15e",
+    "050000000000000077696e6400000000",
+    "61626300000000000000000000000000",
+    "09000000000000000000000000000000",
+  ]
+}
+
+test "each copy reads back by itself, and says where the other is" {
+  var memory = Memory.new(192)
+  (first, second) = write_twins(edit memory)
+  for place in [first, second] {
+    expect read_slot(memory.bytes, place.extent.start) is :block(found)
+      and found.place == place
+      and found.condition == :intact(wind())
+  }
+
+  expect second.twin() == first
+}
+
+test "a seal starts a generation, which its checksum covers" {
+  var memory = Memory.new(192)
+  (first, second) = write_twins(edit memory)
+  write_contents(edit memory, first, 1, "x")
+  seal(edit memory, first)
+  expect first.generation(memory.bytes) == 10 and second.generation(memory.bytes) == 9
+  update_spare(edit memory, first, second)
+  expect second.generation(memory.bytes) == 10 and second.contents(memory.bytes) == "axc".bytes
+
+  memory.flip_bit(80 + each(0..4), each(0..8))
+  expect condition_at(memory, 0) == :damaged(wind(), :bad_contents)
+  expect condition_at(memory, 96) == :intact(wind())
+}

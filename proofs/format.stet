@@ -12,7 +12,8 @@ pub proof fn update_keeps_block(before: [u8], after: [u8], place: Place) {
   require every at in 0..start { 40 <= at < 48 or after[at] == before[at] }
 
   claim if not has_seal(after)
-      or field(after, 40) == checksum(after, start, start + place.contents_size, 0) {
+      or field(after, 40)
+        == checksum(after, start, start + place.contents_size, generation_of(after)) {
     is_same_block(before, after, place)
   }
 
@@ -30,7 +31,7 @@ pub proof fn header_and_tag_make_a_block(
   place: Place,
   tag: Tag,
 ) {
-  require is_new_header(header, place.extent.start, serial, tag, place.contents_size)
+  require is_new_header(header, place.extent.start, serial, tag, place.contents_size, place.role)
   require appears_at(block, header, 0), appears_at(block, tag_bytes(tag), 48)
   require block.size == place.extent.size() == stated_size(header)
   require place.contents_start == place.extent.start + contents_start(header)
