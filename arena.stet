@@ -3,7 +3,7 @@
 part proofs/arena
 
 import ./format
-import ./layout { Damage, Place, Serial, Tag, slot_size }
+import ./layout { Damage, Place, Role, Serial, Tag, slot_size }
 import ./memory { Address, Extent, Memory, are_apart }
 import ./scan
 import ./space { Space }
@@ -52,8 +52,15 @@ pub fn Arena.with_gaps(take memory: Memory, gaps: [Extent]) -> Arena {
 
 pub fn Arena.free_size(self) -> Int { @space.size }
 
-// Stores a sealed block in free space, or returns none if no gap is large enough.
-pub fn Arena.store(edit self, serial: Serial, tag: Tag, contents: [u8]) -> Place? {
+// Stores a sealed block in free space, or returns none if no gap is large enough. Its spare, if
+// it's to have one, is the twin of the place that's returned.
+pub fn Arena.store(
+  edit self,
+  serial: Serial,
+  tag: Tag,
+  contents: [u8],
+  with_spare: Bool = false,
+) -> Place? {
   proved require @is_valid()
   claim @is_valid() and every extent: Extent { @still_protects(old self, extent) }
   claim if result is some(place) {
@@ -73,23 +80,27 @@ pub fn Arena.store(edit self, serial: Serial, tag: Tag, contents: [u8]) -> Place
   claim @memory.was_interrupted
     or scan.has_no_new_blocks(old @memory.bytes, @memory.bytes, result?.extent)
 
-  size = layout.block_size(tag.label.name.size, tag.depends_on.size, contents.size)
-  extent = @space.reserve(size) else {
+  role: Role = if with_spare { :first } else { :single }
+  size = layout.block_size(tag.label.name.size, tag.depends_on.size, contents.size, role)
+  room_size = if with_spare { 2 * size } else { size }
+  room = @space.reserve(room_size) else {
     @erase_wrecks()
-    try @space.reserve(size)
+    try @space.reserve(room_size)
   }
 
+  extent = Extent { start: room.start, end: room.start + size }
   spec before = self
   prove before.is_valid() and before.protects(extent)
   prove before.memory.was_interrupted or every other: Extent {
     if scan.is_found(before.memory.bytes, other) { other.is_apart_from(extent) }
   }
 
-  place = layout.write_block(edit @memory, extent, serial, tag, contents)
+  place = layout.write_block(edit @memory, extent, serial, tag, contents, role)
   prove @memory.was_interrupted or not before.memory.was_interrupted
   proof if not @memory.was_interrupted { scan.looks_outside_blocks(before.memory.bytes, extent) }
   proof rewriting_is_safe(before, self, extent)
   proof scan.new_blocks_add_up(old @memory.bytes, before.memory.bytes, @memory.bytes)
+  if place.twin() is some(spare) { layout.write_spare(edit @memory, place, spare, serial, tag) }
   place
 }
 
@@ -114,6 +125,12 @@ pub fn Arena.erase(edit self, extent: Extent) {
   }
 
   @space.release(extent)
+}
+
+// The spare goes last, so that until then a reset finds the contents that were last sealed.
+pub fn Arena.erase_copies(edit self, place: Place, spare: Place?) {
+  @erase(place.extent)
+  if spare is some(other) { @erase(other.extent) }
 }
 
 pub fn Arena.spoil_seal(edit self, extent: Extent, damage: Damage) {

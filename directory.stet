@@ -12,7 +12,8 @@ import ./survival
 // A block that isn't held is waiting: it survived the reset, and can still be claimed.
 pub data Entry {
   tag: Tag,
-  place: Place,
+  place: Place,          // The copy that's read and written.
+  spare: Place? = none,  // Another copy, which has the contents that were last sealed.
   is_held: Bool,
   dependents: Set<Serial> = Set(),  // The blocks that name this one as a dependency.
 }

@@ -147,6 +147,15 @@ pub fn Place.twin(self) -> Place? {
   }
 }
 
+// Whether the other place is this copy's twin, with the same generation and contents.
+pub fn Place.is_mirrored_by(self, other: Place, bytes: [u8]) -> Bool {
+  require @extent.end <= bytes.size, other.extent.end <= bytes.size
+
+  @twin() == other
+    and @generation(bytes) == other.generation(bytes)
+    and @contents(bytes) == other.contents(bytes)
+}
+
 // Stores a sealed block in an extent of just its size. A copy's generation follows the one given.
 pub fn write_block(
   edit memory: Memory,

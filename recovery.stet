@@ -72,10 +72,10 @@ pub fn recover(take memory: Memory) -> Recovered {
 
     spec before = state.arena
 
-    // A reset during `replace` leaves two copies. An intact one sorts first, and either will do.
-    // The other is erased now, so that it can't come back once the first is changed or freed.
+    // A block has several copies if it has a spare, or if a reset cut a `replace` short. The best
+    // one sorts first.
     if i > 0 and found.serial <= state.last_serial {
-      state.arena.erase(found.place.extent)
+      state.judge_other_copy(found)
       proof directory.erasing_spares_entries(
         state.directory, before, state.arena, state.last_serial, found.place.extent, bytes,
       )
@@ -204,6 +204,19 @@ fn Recovered.judge(edit self, take found: Found, newest: Map<Label, Serial>) {
   }
 
   @arena.add_wreck(place.extent)
+}
+
+// A copy that mirrors the best one is its spare. Any other is erased now, so that it can't come
+// back once the best one is changed or freed.
+fn Recovered.judge_other_copy(edit self, found: Found) {
+  if found.condition is :intact(tag)
+      and @directory.entries.get(found.serial) is some(entry)
+      and entry.tag == tag
+      and entry.place.is_mirrored_by(found.place, @arena.memory.bytes) {
+    @directory.entries[found.serial].spare = found.place
+  } else {
+    @arena.erase(found.place.extent)
+  }
 }
 
 pub spec fn Recovered.is_valid(self) -> Bool {

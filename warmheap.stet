@@ -257,13 +257,15 @@ pub fn WarmHeap.interrupt_after(edit self, byte_count: Size) {
 pub fn WarmHeap.free_size(self) -> Int { @arena.free_size() }
 
 // Makes a block that's sealed with these contents. After a reset, it's only handed back together
-// with the blocks that it depends on.
+// with the blocks that it depends on. With a spare it's kept as two copies, and survives the loss
+// of either.
 pub fn WarmHeap.allocate(
   edit self,
   name: Str,
   version: u32,
   contents: [u8],
   depends_on: [Block] = [],
+  with_spare: Bool = false,
 ) -> Block fails Problem {
   claim every serial: Serial { @keeps(old self, serial) }
   claim if succeeds {
@@ -278,8 +280,8 @@ pub fn WarmHeap.allocate(
   prove every dependency in tag.depends_on { @directory.is_held(dependency) }
   if @directory.find(tag.label) is not none { fail :label_in_use }
   serial = @last_serial.checked_add(1) else fail :out_of_serial_numbers
-  place = @arena.store(serial, tag, contents) else fail :no_room
-  @directory.add(serial, Entry { tag, place, is_held: true })
+  place = @arena.store(serial, tag, contents, with_spare) else fail :no_room
+  @directory.add(serial, Entry { tag, place, spare: place.twin(), is_held: true })
   proof directory.others_stay_stored(old @directory, @directory, old @arena, @arena, serial)
   proof directory.change_makes_no_rivals(
     old @directory,
@@ -309,6 +311,12 @@ pub fn WarmHeap.contents(self, block: Block) -> [u8] fails Problem {
   }
 
   @held(block).place.contents(@arena.memory.bytes)
+}
+
+pub fn WarmHeap.has_spare(self, block: Block) -> Bool fails Problem {
+  claim succeeds == @directory.is_held(block.serial)
+
+  @held(block).spare is not none
 }
 
 // Changes part of a block in place. Until the block is sealed again, a reset loses it.
@@ -424,6 +432,7 @@ fn WarmHeap.erase_and_orphan(edit self, serial: Serial) {
     if @directory.remove(dependent) is some(orphan) {
       pending.append(orphan.dependents.keys())
       @arena.add_wreck(orphan.place.extent)
+      if orphan.spare is some(spare) { @arena.add_wreck(spare.extent) }
       open.note_dropped(orphan.tag.label, is_orphan: true)
     }
 
@@ -452,7 +461,7 @@ fn erase(
   claim stored.has_erased(result.place.extent)
 
   entry = listed.remove(serial) else panic("the block is in the directory")
-  stored.erase(entry.place.extent)
+  stored.erase_copies(entry.place, entry.spare)
   proof directory.others_stay_stored(old listed, listed, old stored, stored, serial)
   entry
 }

@@ -1,0 +1,52 @@
+// Asking for a spare, and updating a block that has one.
+
+import warmheap { Report, WarmHeap }
+import ./helpers { label, restarted }
+
+test "a spare doubles a block's room, and adds 32 bytes" (name: Text, contents: List<u8>) {
+  size = 2 * (name.size + contents.size) + 256
+  var heap = WarmHeap.new(size), spared = WarmHeap.new(size)
+  empty = heap.free_size()
+  expect not heap.has_spare(heap.allocate(name, 1, contents))
+  block = spared.allocate(name, 1, contents, with_spare: true)
+  expect spared.has_spare(block) and spared.contents(block) == contents
+  expect empty - spared.free_size() == 2 * (empty - heap.free_size()) + 32
+}
+
+test "without room for both copies, nothing is allocated" {
+  var heap = WarmHeap.new(1600)
+  contents = [u8(7); 1000]
+  expect heap.allocate("calibration", 1, contents, with_spare: true) fails :no_room
+  expect heap.free_size() == 1600
+  expect heap.allocate("calibration", 1, contents) succeeds
+}
+
+test "a block with a spare is claimed, depended on, reported and freed once" {
+  var heap = WarmHeap.new(1024)
+  wind = heap.allocate("wind", 1, "calm", with_spare: true)
+  _ = heap.allocate("track", 1, "north", depends_on: [wind])
+
+  heap = restarted(heap)
+  expect heap.has_spare(wind) fails :not_held
+  kept = heap.reclaim("wind", 1)
+  expect heap.reclaim("wind", 1) fails :already_held
+  track = heap.reclaim("track", 1)
+  expect heap.has_spare(kept) and not heap.has_spare(track)
+  expect heap.finish_recovery() == Report { kept: [label("wind"), label("track")] }
+
+  expect heap.free(kept) fails :needed_by(_)
+  heap.free(track)
+  heap.free(kept)
+  expect heap.free_size() == 1024 and restarted(heap).finish_recovery() == Report {}
+}
+
+test "both copies go when a block is unclaimed, discarded or orphaned" {
+  var heap = WarmHeap.new(1024)
+  wind = heap.allocate("wind", 1, "calm", with_spare: true)
+  _ = heap.allocate("track", 1, "north", depends_on: [wind], with_spare: true)
+
+  heap = restarted(heap)
+  if each(true, false) { heap.discard_unclaimed("wind") }
+  expect heap.finish_recovery() == Report { unclaimed: [label("wind")], orphaned: [label("track")] }
+  expect heap.free_size() == 1024 and restarted(heap).finish_recovery() == Report {}
+}
