@@ -3,7 +3,7 @@
 part proofs/arena
 
 import ./format
-import ./layout { Damage, Place, Role, Serial, Tag, slot_size }
+import ./layout { Damage, Generation, Place, Role, Serial, Tag, slot_size }
 import ./memory { Address, Extent, Memory, are_apart }
 import ./scan
 import ./space { Space }
@@ -60,6 +60,7 @@ pub fn Arena.store(
   tag: Tag,
   contents: [u8],
   with_spare: Bool = false,
+  previous: Generation = 0,
 ) -> Place? {
   proved require @is_valid()
   claim @is_valid() and every extent: Extent { @still_protects(old self, extent) }
@@ -95,7 +96,7 @@ pub fn Arena.store(
     if scan.is_found(before.memory.bytes, other) { other.is_apart_from(extent) }
   }
 
-  place = layout.write_block(edit @memory, extent, serial, tag, contents, role)
+  place = layout.write_block(edit @memory, extent, serial, tag, contents, role, previous)
   prove @memory.was_interrupted or not before.memory.was_interrupted
   proof if not @memory.was_interrupted { scan.looks_outside_blocks(before.memory.bytes, extent) }
   proof rewriting_is_safe(before, self, extent)

@@ -97,7 +97,7 @@ pub type Damage = bad_header | unsealed | bad_contents
 // A damaged block has no tag if the damage was to that.
 pub type Condition = intact(Tag) | damaged(Tag?, Damage)
 
-pub data Found { serial: Serial, place: Place, condition: Condition }
+pub data Found { serial: Serial, place: Place, condition: Condition, generation: Generation = 0 }
 
 pub type Reading = nothing | bad_header | block(Found)
 
@@ -469,7 +469,8 @@ pub fn read_slot(bytes: [u8], at: Address) -> Reading {
   place = read_place(header, at, bytes.size) else return :bad_header
   serial = header.load_le64(serial_offset)
   proof format.header_decides_size(bytes, at, place.extent.end)
-  :block(Found { serial, place, condition: read_condition(bytes[at..place.extent.end], place) })
+  condition = read_condition(bytes[at..place.extent.end], place)
+  :block(Found { serial, place, condition, generation: place.generation(bytes) })
 }
 
 fn read_place(header: [u8], at: Address, memory_size: Address) -> Place? {

@@ -49,9 +49,7 @@ pub fn recover(take memory: Memory) -> Recovered {
   }
 
   // A block is younger than its dependencies, so in this order they're judged before it is.
-  seen.blocks.sort_by(
-    found => (found.serial, found.condition is :damaged(_, _), found.place.extent.start)
-  )
+  seen.blocks.sort_by(found => (found.serial, rank(found), found.place.extent.start))
   newest = newest_by_label(seen.blocks)
   spec blocks = seen.blocks
   prove survey.blocks_are_apart(blocks)
@@ -140,6 +138,11 @@ fn spoil_headers(edit memory: Memory, slots: [Extent]) {
   }
 }
 
+// Of a block's copies, the lowest is the best: the intact one that was sealed last.
+fn rank(found: Found) -> Int {
+  if found.condition is :intact(_) { -Int(found.generation) } else { 1 }
+}
+
 // A label is only reused once its block is lost, and an old block mustn't come back in place of the
 // new one, even if it's intact again. The blocks have to be in order of serial number.
 fn newest_by_label(blocks: [Found]) -> Map<Label, Serial> {
@@ -183,7 +186,7 @@ fn Recovered.judge(edit self, take found: Found, newest: Map<Label, Serial>) {
     }
   }
 
-  Found { serial, place, condition } = take found
+  Found { serial, place, condition, .. } = take found
   match take condition {
     :damaged(tag, damage) => {
       @arena.spoil_seal(place.extent, damage)

@@ -319,7 +319,8 @@ pub fn WarmHeap.has_spare(self, block: Block) -> Bool fails Problem {
   @held(block).spare is not none
 }
 
-// Changes part of a block in place. Until the block is sealed again, a reset loses it.
+// Changes part of a block in place. Until the block is sealed again, a reset loses it, or with a
+// spare undoes the change.
 pub fn WarmHeap.write(edit self, block: Block, offset: Int, data: [u8]) fails Problem {
   claim every serial: Serial { serial == block.serial or @keeps(old self, serial) }
   claim succeeds == ((old self).contents(block) returns was and 0 <= offset <= was.size - data.size)
@@ -335,7 +336,8 @@ pub fn WarmHeap.write(edit self, block: Block, offset: Int, data: [u8]) fails Pr
   proof update_is_safe(@directory, old @arena, @arena, @last_serial, block.serial)
 }
 
-// Ends an update by storing the checksum of the block's contents.
+// Ends an update by storing the checksum of the block's contents, and then copies them to any
+// spare.
 pub fn WarmHeap.seal(edit self, block: Block) fails Problem {
   claim every serial: Serial { serial == block.serial or @keeps(old self, serial) }
   claim succeeds == (old @directory).is_held(block.serial)
@@ -343,14 +345,19 @@ pub fn WarmHeap.seal(edit self, block: Block) fails Problem {
     @contents(block) == (old self).contents(block) and (@was_interrupted() or @is_sealed(block))
   }
 
-  place = @held(block).place
+  entry = @held(block)
+  (place, spare) = (entry.place, entry.spare)
+  if place.has_seal(@arena.memory.bytes) { return }
   layout.seal(edit @arena.memory, place)
+  if spare is some(other) { layout.update_spare(edit @arena.memory, place, other) }
   proof update_is_safe(@directory, old @arena, @arena, @last_serial, block.serial)
 }
 
 // Gives a block new contents of any size, and seals it. A reset during this call leaves either the
-// old contents or the new ones, so it needs room for both.
-pub fn WarmHeap.replace(edit self, block: Block, contents: [u8]) fails Problem {
+// old contents or the new ones, so it needs room for both. The block keeps a spare or stays without
+// one, unless `with_spare` says otherwise.
+pub fn WarmHeap.replace(edit self, block: Block, contents: [u8], with_spare: Bool? = none)
+    fails Problem {
   claim every serial: Serial {
     (succeeds and serial == block.serial) or @keeps(old self, serial)
   }
@@ -360,11 +367,15 @@ pub fn WarmHeap.replace(edit self, block: Block, contents: [u8]) fails Problem {
   }
 
   entry = @held(block)
-  old_extent = entry.place.extent
-  place = @arena.store(block.serial, entry.tag, contents) else fail :no_room
-  @directory.entries[block.serial].place = place
+  (old_place, old_spare) = (entry.place, entry.spare)
+  needs_spare = with_spare else (old_spare is not none)
+  previous = old_place.generation(@arena.memory.bytes)
+  place = @arena.store(block.serial, entry.tag, contents, needs_spare, previous) else fail :no_room
+  edit moved = @directory.entries[block.serial]
+  moved.place = place
+  moved.spare = place.twin()
   spec with_both = @arena.memory.bytes
-  @arena.erase(old_extent)
+  @arena.erase_copies(old_place, old_spare)
   proof scan.new_blocks_add_up(old @arena.memory.bytes, with_both, @arena.memory.bytes)
   proof directory.others_stay_stored(old @directory, @directory, old @arena, @arena, block.serial)
   proof directory.change_makes_no_rivals(

@@ -50,3 +50,62 @@ test "both copies go when a block is unclaimed, discarded or orphaned" {
   expect heap.finish_recovery() == Report { unclaimed: [label("wind")], orphaned: [label("track")] }
   expect heap.free_size() == 1024 and restarted(heap).finish_recovery() == Report {}
 }
+
+test "a seal reaches both copies, and sealing again stores nothing" {
+  var heap = WarmHeap.new(1024)
+  wind = heap.allocate("wind", 1, "calm", with_spare: true)
+  heap.write(wind, 0, "gale")
+  expect heap.contents(wind) == "gale".bytes and heap.memory().bytes.contains("calm")
+  heap.seal(wind)
+  expect not heap.memory().bytes.contains("calm")
+
+  heap.interrupt_after(0)
+  heap.seal(wind)
+  expect not heap.memory().was_interrupted
+  heap = restarted(heap)
+  expect heap.has_spare(heap.reclaim("wind", 1))
+}
+
+test "a replace only adds or drops a spare if it's asked to" {
+  var heap = WarmHeap.new(1024)
+  had_spare = each(true, false)
+  wind = heap.allocate("wind", 1, "calm", with_spare: had_spare)
+  _ = heap.allocate("track", 1, "north", depends_on: [wind])
+  asked: Bool? = each(none, some(true), some(false))
+  heap.replace(wind, "gale", with_spare: asked)
+  has_spare = asked else had_spare
+  expect heap.has_spare(wind) == has_spare
+  expect heap.free_size() == 1024 - 80 - if has_spare { 192 } else { 80 }
+
+  heap = restarted(heap)
+  kept = heap.reclaim("wind", 1)
+  expect heap.contents(kept) == "gale".bytes and heap.has_spare(kept) == has_spare
+  expect heap.reclaim("track", 1) succeeds
+}
+
+test "a replace that has no room for a spare changes nothing" {
+  var heap = WarmHeap.new(256)
+  wind = heap.allocate("wind", 1, "calm")
+  before = copy heap.memory().bytes
+  expect heap.replace(wind, "gale", with_spare: true) fails :no_room
+  expect heap.memory().bytes == before and not heap.has_spare(wind)
+}
+
+test "a copy that goes back to all its earlier bytes doesn't undo an update" {
+  var heap = WarmHeap.new(384)
+  wind = heap.allocate("wind", 1, "calm", with_spare: true)
+  start = each(0, 96)
+  earlier = copy heap.memory().bytes[start..start + 96]
+  if each(true, false) {
+    heap.write(wind, 0, "gale")
+    heap.seal(wind)
+  } else {
+    // The second one brings the block back to where it was.
+    for contents in ["gust", "gale"] { heap.replace(wind, contents) }
+  }
+
+  var memory = heap.reset()
+  memory.store(start, earlier)
+  heap = WarmHeap.recover(memory)
+  expect heap.contents(heap.reclaim("wind", 1)) == "gale".bytes
+}
