@@ -101,8 +101,20 @@ pub fn Arena.store(
   proof if not @memory.was_interrupted { scan.looks_outside_blocks(before.memory.bytes, extent) }
   proof rewriting_is_safe(before, self, extent)
   proof scan.new_blocks_add_up(old @memory.bytes, before.memory.bytes, @memory.bytes)
-  if place.twin() is some(spare) { layout.write_spare(edit @memory, place, spare, serial, tag) }
+  if place.twin() is some(spare) { @store_spare(place, spare, serial, tag) }
   place
+}
+
+// Takes the room next to a block out of the free space, if it's all there.
+pub fn Arena.reserve_at(edit self, room: Extent) -> Bool {
+  proved require @is_valid()
+
+  @space.reserve_at(room)
+}
+
+// Stores a sound block's other copy, in room that has been reserved for it.
+pub fn Arena.store_spare(edit self, place: Place, spare: Place, serial: Serial, tag: Tag) {
+  layout.write_spare(edit @memory, place, spare, serial, tag)
 }
 
 // A header that was left in free space would bring its block back, and hide any that was stored

@@ -3,7 +3,7 @@
 import ./layout { Damage, Label, Serial }
 import ./memory { Address }
 
-// Each block that the restart found is in just one of these lists.
+// Each block that the restart found is in just one of these lists, apart from `repaired`.
 pub data Report {
   // Handed back to a task.
   kept: List<Label> = [],
@@ -14,6 +14,8 @@ pub data Report {
   orphaned: List<Label> = [],
   // Intact, but nobody came back for it.
   unclaimed: List<Label> = [],
+  // Those of the kept blocks that had one bad copy, which was made again from the other.
+  repaired: List<Label> = [],
 }
 
 // The label is unknown if the header was damaged.
@@ -54,6 +56,7 @@ pub type Period {
   wanted: Map<Text, u32>,
   // How many of a block's dependencies, from the first on, were held when it was last asked for.
   pub progress: Map<Serial, Size>,
+  pub readonly repairs: Set<Serial> = Set(),
 }
   claim every _, loss in @losses { loss is :damaged(_) | :orphaned }
 
@@ -79,7 +82,12 @@ pub fn Period.note_request(edit self, label: Label) {
   @wanted[label.name] = label.version
 }
 
-pub fn Period.note_kept(edit self, take label: Label) { @report.kept.push(label) }
+pub fn Period.note_repair(edit self, serial: Serial) { @repairs.add(serial) }
+
+pub fn Period.note_kept(edit self, serial: Serial, take label: Label) {
+  if @repairs.has(serial) { @report.repaired.push(label) }
+  @report.kept.push(label)
+}
 
 // Notes an intact block that can no longer be handed back.
 pub fn Period.note_dropped(edit self, take label: Label, is_orphan: Bool) {

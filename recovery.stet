@@ -44,8 +44,17 @@ pub fn recover(take memory: Memory) -> Recovered {
 
     invariant every found in seen.blocks { state.can_judge(found) }
 
-    state.period.note_damage(DamagedBlock { address: slot.start, label: none, damage: :bad_header })
-    state.arena.add_wreck(slot)
+    if is_in_a_twin(slot, seen.blocks) {
+      state.arena.erase(slot)
+    } else {
+      state.period.note_damage(DamagedBlock {
+        address: slot.start,
+        label: none,
+        damage: :bad_header,
+      })
+
+      state.arena.add_wreck(slot)
+    }
   }
 
   // A block is younger than its dependencies, so in this order they're judged before it is.
@@ -54,6 +63,7 @@ pub fn recover(take memory: Memory) -> Recovered {
   spec blocks = seen.blocks
   prove survey.blocks_are_apart(blocks)
   prove survey.are_all_the_blocks(blocks, bytes, bytes.size)
+  var twins = List<(Serial, Place)>()  // Where each block's best copy says that its other one is.
   for i, found in take seen.blocks {
     invariant state.is_valid() and (i > 0 or state.directory.entries.is_empty())
     invariant state.has_only_newest(newest)
@@ -79,6 +89,7 @@ pub fn recover(take memory: Memory) -> Recovered {
       )
     } else {
       state.last_serial = found.serial
+      if found.place.twin() is some(twin) { twins.push((found.serial, twin)) }
       spec was = state.directory
       state.judge(found, newest)
       proof bytes_stay_the_same(
@@ -101,7 +112,18 @@ pub fn recover(take memory: Memory) -> Recovered {
     state.arena.memory, bytes, blocks, newest, state.directory, state.last_serial,
   )
   proof none_is_left(bytes, blocks, newest, state.directory)
+  for (serial, twin) in twins { state.repair(serial, twin) }
   state
+}
+
+// A bad header there is what's left of a copy, or of its contents, and the other copy speaks for
+// the block. The blocks have to be in order of address.
+fn is_in_a_twin(slot: Extent, blocks: [Found]) -> Bool {
+  next = blocks.partition_point(found => found.place.extent.start < slot.start)
+  neighbors = blocks[max(next - 1, 0)..min(next + 1, blocks.size)]
+  neighbors.any(found => {
+    found.place.twin() is some(twin) and twin.extent.start <= slot.start < twin.extent.end
+  })
 }
 
 // This comes before any other store, and in order of address, as a header spans three slots.
@@ -220,6 +242,16 @@ fn Recovered.judge_other_copy(edit self, found: Found) {
   } else {
     @arena.erase(found.place.extent)
   }
+}
+
+// Makes a block's spare again, if it wasn't found. What was there has been erased by now. Only a
+// header that's valid where it lies can have taken that room, and then the block goes without.
+fn Recovered.repair(edit self, serial: Serial, twin: Place) {
+  edit entry = @directory.entries.get(serial) else return
+  if entry.spare is not none or not @arena.reserve_at(twin.extent) { return }
+  @arena.store_spare(entry.place, twin, serial, entry.tag)
+  entry.spare = twin
+  @period.note_repair(serial)
 }
 
 pub spec fn Recovered.is_valid(self) -> Bool {

@@ -50,6 +50,33 @@ pub fn Space.reserve(edit self, size: Int) -> Extent? {
   taken
 }
 
+// Takes just this extent, if it's at the start or the end of a gap. One that's free and next to a
+// block always is.
+pub fn Space.reserve_at(edit self, extent: Extent) -> Bool {
+  proved require @is_valid()
+  claim @is_valid()
+  claim if (old self).is_aligned() and extent.is_aligned() { @is_aligned() }
+  claim every end: Int {
+    if (old self).fits_before(end) { @fits_before(end) and (not result or extent.end <= end) }
+  }
+
+  claim every other: Extent {
+    if (old self).excludes(other) {
+      @excludes(other) and (not result or other.is_apart_from(extent))
+    }
+  }
+
+  claim if result { @excludes(extent) }
+
+  start = @start_by_end.get(extent.end) else extent.start
+  end = @end_by_start.get(start) else return false
+  if extent.start < start or end < extent.end { return false }
+  @remove_gap(Extent { start, end })
+  if start < extent.start { @add_gap(Extent { start, end: extent.start }) }
+  if extent.end < end { @add_gap(Extent { start: extent.end, end }) }
+  true
+}
+
 fn Space.best_fit(self, size: Address) -> Address? {
   for gap in @by_size.iter().at_least((size, 0)) { return gap.key.1 }
   none

@@ -14,6 +14,16 @@ test "a size that no memory could hold is refused" {
   expect space.reserve(1 << 32) is none
 }
 
+test "an extent can be taken from either end of a gap, if all of it is free" {
+  var space = Space.new()
+  space.release(Extent { start: 10, end: 40 })
+  expect not space.reserve_at(Extent { start: 9, end: 40 })
+  expect not space.reserve_at(Extent { start: 10, end: 41 })
+  expect space.reserve_at(Extent { start: 10, end: 20 })
+  expect space.reserve_at(Extent { start: 30, end: 40 })
+  expect space.reserve(10) == Extent { start: 20, end: 30 } and space.size == 0
+}
+
 type SmallSize = Int where 1 <= it <= 12
 type Step = reserve(SmallSize) | release(u8)
 

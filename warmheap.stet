@@ -72,7 +72,7 @@ pub fn WarmHeap.new(size: Address) -> WarmHeap {
 }
 
 // Starts the heap after a reset, and opens the claim period. The memory may hold anything, so this
-// suits the first start too.
+// suits the first start too. A block with one bad copy is repaired from the other.
 pub fn WarmHeap.recover(take memory: Memory) -> WarmHeap {
   // That panic takes 2^48 gaps, and Space.add_gap claims that there are far fewer.
   claim never panics except [sorted.SortedMap.count_one_more]
@@ -130,7 +130,7 @@ pub fn WarmHeap.reclaim(edit self, name: Str, version: u32) -> Block fails Refus
   }
 
   @directory.entries[serial].is_held = true
-  open.note_kept(label)
+  open.note_kept(serial, label)
   Block { serial }
 }
 

@@ -11,6 +11,19 @@ pub fn damage(edit memory: Memory, bytes: [u8]) -> ignorable Int {
   at
 }
 
+pub const calibration = "+3.2 hPa".repeat(8)
+pub const track = "north...".repeat(8)
+
+// The calibration's two copies start at 0 and at this address, and the track follows them.
+pub const copy_size = 144
+
+pub fn calibrated() -> WarmHeap {
+  var heap = WarmHeap.new(1024)
+  needed = heap.allocate("calibration", 1, calibration, with_spare: true)
+  _ = heap.allocate("track", 1, track, depends_on: [needed])
+  heap
+}
+
 pub type Saved = Map<Label, List<u8>>
 
 // Returns what tasks would get back from this memory, if they tried each label until none was left

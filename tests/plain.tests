@@ -111,6 +111,7 @@ pub fn in_order(take report: Report) -> Report {
     damaged: report.damaged,
     orphaned: sorted(report.orphaned),
     unclaimed: sorted(report.unclaimed),
+    repaired: sorted(report.repaired),
   }
 }
 
