@@ -11,7 +11,8 @@ import ./space { Space }
 pub type Arena {
   pub memory: Memory,
   space: Space,
-  // Lost blocks that haven't been erased yet. While they last, a second reset reports them too.
+  // Lost blocks that haven't been erased yet. While they last, a second reset reports them too. It
+  // would take whatever is in a copy's twin for part of it, so that room is kept here as well.
   wrecks: List<Extent>,
 }
 
@@ -110,6 +111,13 @@ pub fn Arena.reserve_at(edit self, room: Extent) -> Bool {
   proved require @is_valid()
 
   @space.reserve_at(room)
+}
+
+// Wipes the room next to a block, if it's free.
+pub fn Arena.wipe(edit self, room: Extent) {
+  if not @reserve_at(room) { return }
+  layout.wipe(edit @memory, room)
+  @space.release(room)
 }
 
 // Stores a sound block's other copy, in room that has been reserved for it.

@@ -381,6 +381,15 @@ pub fn erase(edit memory: Memory, extent: Extent) {
   }
 }
 
+// Fills the room of a copy that wasn't found with zeros, so that undoing its damage can't mend it.
+pub fn wipe(edit memory: Memory, extent: Extent) {
+  require extent.end <= memory.bytes.size
+
+  for slot in 0..extent.size() / slot_size {
+    memory.store(extent.start + slot * slot_size, [u8(0); slot_size])
+  }
+}
+
 // Keeps a damaged block damaged, in the same way, even if its damage goes away. Its task may make a
 // new one, and could otherwise be handed this one later.
 pub fn spoil_seal(edit memory: Memory, start: Address, damage: Damage) {

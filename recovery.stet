@@ -57,6 +57,11 @@ pub fn recover(take memory: Memory) -> Recovered {
     }
   }
 
+  // A copy that wasn't found mustn't heal later, whatever becomes of its twin.
+  for found in seen.blocks {
+    if found.place.twin() is some(twin) { state.arena.wipe(twin.extent) }
+  }
+
   // A block is younger than its dependencies, so in this order they're judged before it is.
   seen.blocks.sort_by(found => (found.serial, rank(found), found.place.extent.start))
   newest = newest_by_label(seen.blocks)
@@ -83,7 +88,7 @@ pub fn recover(take memory: Memory) -> Recovered {
     // A block has several copies if it has a spare, or if a reset cut a `replace` short. The best
     // one sorts first.
     if i > 0 and found.serial <= state.last_serial {
-      state.judge_other_copy(found)
+      state.judge_other_copy(found, is_twin: twins.last() == (found.serial, found.place))
       proof directory.erasing_spares_entries(
         state.directory, before, state.arena, state.last_serial, found.place.extent, bytes,
       )
@@ -112,7 +117,7 @@ pub fn recover(take memory: Memory) -> Recovered {
     state.arena.memory, bytes, blocks, newest, state.directory, state.last_serial,
   )
   proof none_is_left(bytes, blocks, newest, state.directory)
-  for (serial, twin) in twins { state.repair(serial, twin) }
+  for (serial, twin) in twins { state.settle_twin(serial, twin) }
   state
 }
 
@@ -160,9 +165,14 @@ fn spoil_headers(edit memory: Memory, slots: [Extent]) {
   }
 }
 
-// Of a block's copies, the lowest is the best: the intact one that was sealed last.
+// Of a block's copies, the lowest is the best: the intact one that was sealed last. If both twins
+// are damaged, one that has its name speaks for the block.
 fn rank(found: Found) -> Int {
-  if found.condition is :intact(_) { -Int(found.generation) } else { 1 }
+  match found.condition {
+    :intact(_) => -Int(found.generation)
+    :damaged(none, _) if found.place.role is not :single => 2
+    :damaged(_, _) => 1
+  }
 }
 
 // A label is only reused once its block is lost, and an old block mustn't come back in place of the
@@ -231,24 +241,34 @@ fn Recovered.judge(edit self, take found: Found, newest: Map<Label, Serial>) {
   @arena.add_wreck(place.extent)
 }
 
-// A copy that mirrors the best one is its spare. Any other is erased now, so that it can't come
+// A sound twin shares the best copy's fate. Any other copy is erased now, so that it can't come
 // back once the best one is changed or freed.
-fn Recovered.judge_other_copy(edit self, found: Found) {
-  if found.condition is :intact(tag)
-      and @directory.entries.get(found.serial) is some(entry)
-      and entry.tag == tag
-      and entry.place.is_mirrored_by(found.place, @arena.memory.bytes) {
-    @directory.entries[found.serial].spare = found.place
-  } else {
-    @arena.erase(found.place.extent)
+fn Recovered.judge_other_copy(edit self, found: Found, is_twin: Bool) {
+  if is_twin and found.condition is :intact(tag) {
+    if edit @directory.entries.get(found.serial) is some(entry) {
+      if entry.tag == tag and entry.place.is_mirrored_by(found.place, @arena.memory.bytes) {
+        entry.spare = found.place
+        return
+      }
+    } else if not tag.depends_on.all(dependency => @directory.entries.has(dependency)) {
+      @arena.add_wreck(found.place.extent)
+      return
+    }
   }
+
+  @arena.erase(found.place.extent)
 }
 
-// Makes a block's spare again, if it wasn't found. What was there has been erased by now. Only a
-// header that's valid where it lies can have taken that room, and then the block goes without.
-fn Recovered.repair(edit self, serial: Serial, twin: Place) {
-  edit entry = @directory.entries.get(serial) else return
-  if entry.spare is not none or not @arena.reserve_at(twin.extent) { return }
+// If a block's other copy was bad, it's been erased by now. Its room is taken back, and it's made
+// again unless the block is lost. Only a header that's valid where it lies can be in the way, and
+// then the block goes without a spare.
+fn Recovered.settle_twin(edit self, serial: Serial, twin: Place) {
+  if not @arena.reserve_at(twin.extent) { return }
+  edit entry = @directory.entries.get(serial) else {
+    @arena.add_wreck(twin.extent)
+    return
+  }
+
   @arena.store_spare(entry.place, twin, serial, entry.tag)
   entry.spare = twin
   @period.note_repair(serial)

@@ -1,0 +1,115 @@
+// A block with a spare, when neither copy is sound or a dependency is lost.
+
+import warmheap { DamagedBlock, Memory, Report, WarmHeap }
+import ./helpers { calibrated, claimable, copy_size, damage, flip_bits, label, restarted }
+
+test "with bad contents in both copies, the block is reported once and stays lost" {
+  var memory = calibrated().reset()
+  sound = copy memory.bytes
+  flipped = [64 + each(0, 63), copy_size + 64 + each(0, 63)]
+  for at in flipped { memory.flip_bit(at, 0) }
+  var heap = WarmHeap.recover(memory)
+  expect heap.reclaim("calibration", 1) fails :damaged(:bad_contents)
+  expect heap.reclaim("track", 1) fails :orphaned
+
+  memory = heap.reset()
+  for at in flipped { memory.store(at, [sound[at]]) }
+  heap = WarmHeap.recover(memory)
+  expect heap.finish_recovery() == Report {
+    damaged: [DamagedBlock { address: 0, label: label("calibration"), damage: :bad_contents }],
+    orphaned: [label("track")],
+  }
+
+  expect heap.free_size() == 1024
+}
+
+data Hit { offset: Int, mask: u8, spares_name: Bool = false }
+
+const hits: List<Hit> = [
+  Hit { offset: 0, mask: 0x01 },
+  Hit { offset: 7, mask: 0x58 },  // This destroys the mark.
+  Hit { offset: 8, mask: 0x01 },
+  Hit { offset: 23, mask: 0xc0 },  // This swaps the role.
+  Hit { offset: 40, mask: 0x01, spares_name: true },
+  Hit { offset: 44, mask: 0x01, spares_name: true },
+  Hit { offset: 48, mask: 0x01 },
+  Hit { offset: 64, mask: 0x01, spares_name: true },
+  Hit { offset: 128, mask: 0x01, spares_name: true },
+]
+
+test "wherever both copies are hit, either's name is reported, and neither heals" {
+  (first, second) = (each(hits), each(hits))
+  var memory = calibrated().reset()
+  flip_bits(edit memory, first.offset, first.mask)
+  flip_bits(edit memory, copy_size + second.offset, second.mask)
+  var heap = WarmHeap.recover(memory)
+  report = (copy heap).finish_recovery()
+  expect report.orphaned == [label("track")]
+  has_name = first.spares_name or second.spares_name
+  has_header = first.offset >= 40 or second.offset >= 40
+  if has_name { expect heap.reclaim("calibration", 1) fails :damaged(_) }
+  if has_header {
+    expect report.damaged is [block] and (block.label == label("calibration")) == has_name
+  }
+
+  // A second reset reports the same, even if it cuts the first recovery short.
+  for byte_count in 0..170 {
+    var doomed = copy memory
+    doomed.interrupt_after(byte_count)
+    expect restarted(WarmHeap.recover(doomed)).finish_recovery() == report
+  }
+
+  // README.md's limit is a destroyed mark where neither header can be read.
+  if not has_header and (first.offset == 7 or second.offset == 7) { return }
+  if each(true, false) { _ = heap.finish_recovery() }
+  memory = heap.reset()
+  flip_bits(edit memory, first.offset, first.mask)
+  flip_bits(edit memory, copy_size + second.offset, second.mask)
+  expect claimable(memory, [label("calibration")]).is_empty()
+}
+
+test "a lost block keeps the room of both copies, until there's no other" {
+  var memory = calibrated().reset()
+  start = each(0, copy_size)
+  memory.store(start, [u8(0); copy_size])
+  memory.flip_bit(copy_size - start + 64, 0)
+  var heap = WarmHeap.recover(memory)
+  expect heap.free_size() == 1024 - 2 * copy_size - 128
+  expect restarted(heap).free_size() == heap.free_size()
+  expect heap.allocate("", 1, [u8(7); 976]) succeeds
+}
+
+test "an orphan is reported once, and still is after a second reset that hits one copy" {
+  var heap = WarmHeap.new(1024)
+  wind = heap.allocate("wind", 1, "calm")
+  _ = heap.allocate("track", 1, "north", depends_on: [wind], with_spare: true)
+  var memory = heap.reset()
+  damage(edit memory, "calm")
+  memory = WarmHeap.recover(memory).reset()
+  memory.flip_bit(each(80..272), 0)
+
+  heap = WarmHeap.recover(memory)
+  expect heap.finish_recovery() == Report {
+    damaged: [DamagedBlock { address: 0, label: label("wind"), damage: :bad_contents }],
+    orphaned: [label("track")],
+  }
+
+  expect heap.free_size() == 1024
+}
+
+test "neither copy of a block that was made afresh returns, even if it's intact again" {
+  var heap = WarmHeap.new(1024)
+  _ = heap.allocate("wind", 1, "calm", with_spare: true)
+  var memory = heap.reset()
+  intact = copy memory.bytes[..192]
+  for _ in 0..2 { damage(edit memory, "calm") }
+  heap = WarmHeap.recover(memory)
+  _ = heap.allocate("wind", 1, "gale")
+
+  memory = heap.reset()
+  memory.store(0, intact)
+  heap = WarmHeap.recover(memory)
+  heap.free(heap.reclaim("wind", 1))
+  expect restarted(heap).reclaim("wind", 1) fails :missing
+  expect heap.finish_recovery() == Report { kept: [label("wind")], outdated: [label("wind")] }
+}
