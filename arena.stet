@@ -151,7 +151,9 @@ pub fn Arena.erase(edit self, extent: Extent) {
 // The spare goes last, so that until then a reset finds the contents that were last sealed.
 pub fn Arena.erase_copies(edit self, place: Place, spare: Place?) {
   @erase(place.extent)
-  if spare is some(other) { @erase(other.extent) }
+  other = spare else return
+  layout.note_freeing(edit @memory, place.extent.start)
+  @erase(other.extent)
 }
 
 pub fn Arena.spoil_seal(edit self, extent: Extent, damage: Damage) {

@@ -67,6 +67,9 @@ const spoiling_bits: u8 = 0x0f
 // A spoiled header has this serial number, which doesn't match its checksum.
 const spoiled_serial: u64 = 0xa73e_9d05_c462_3f7b
 
+// A copy that's been erased has this serial number, if its twin was to be erased next.
+const freed_serial: u64 = 0x6b1d_e847_92c3_5af0
+
 // Each allocation gets a higher one than any in the memory. Dependencies are stored by serial
 // number, so that a new block can't stand in for a lost one that had the same name.
 pub type Serial = u64
@@ -379,6 +382,20 @@ pub fn erase(edit memory: Memory, extent: Extent) {
     if resembles_mark(memory.bytes.load_le64(at)) { clear_mark(edit memory, at) }
     prove memory.was_interrupted or not format.has_mark(memory.bytes, at)
   }
+}
+
+// Erasing a copy can change its contents before its mark goes. This note, in the room of the twin
+// that was erased before it, keeps a reset at that moment from being reported as damage.
+pub fn note_freeing(edit memory: Memory, erased: Address) {
+  require erased + slot_size <= memory.bytes.size
+
+  memory.store(erased + serial_offset, freed_serial.le_bytes())
+}
+
+pub fn Found.is_half_freed(self, bytes: [u8]) -> Bool {
+  @condition is :damaged(_, _)
+    and @place.twin() is some(twin)
+    and bytes.le64(twin.extent.start + serial_offset) == freed_serial
 }
 
 // Fills the room of a copy that wasn't found with zeros, so that undoing its damage can't mend it.

@@ -59,7 +59,8 @@ pub fn recover(take memory: Memory) -> Recovered {
 
   // A copy that wasn't found mustn't heal later, whatever becomes of its twin.
   for found in seen.blocks {
-    if found.place.twin() is some(twin) { state.arena.wipe(twin.extent) }
+    twin = found.place.twin() else continue
+    if not found.is_half_freed(state.arena.memory.bytes) { state.arena.wipe(twin.extent) }
   }
 
   // A block is younger than its dependencies, so in this order they're judged before it is.
@@ -94,9 +95,10 @@ pub fn recover(take memory: Memory) -> Recovered {
       )
     } else {
       state.last_serial = found.serial
-      if found.place.twin() is some(twin) { twins.push((found.serial, twin)) }
+      (serial, place) = (found.serial, found.place)
       spec was = state.directory
-      state.judge(found, newest)
+      remains = state.judge(found, newest)
+      if remains and place.twin() is some(twin) { twins.push((serial, twin)) }
       proof bytes_stay_the_same(
         was,
         state.directory,
@@ -189,7 +191,8 @@ fn newest_by_label(blocks: [Found]) -> Map<Label, Serial> {
   newest
 }
 
-fn Recovered.judge(edit self, take found: Found, newest: Map<Label, Serial>) {
+// Returns whether the block is still in the memory, either to be claimed or as a wreck.
+fn Recovered.judge(edit self, take found: Found, newest: Map<Label, Serial>) -> Bool {
   proved require @is_valid() and @can_judge(found) and @has_only_newest(newest)
   proved require found.serial == @last_serial and @directory.mentions_none_after(found.serial - 1)
   claim @is_valid() and @last_serial == old @last_serial and @has_only_newest(newest)
@@ -218,6 +221,11 @@ fn Recovered.judge(edit self, take found: Found, newest: Map<Label, Serial>) {
     }
   }
 
+  if found.is_half_freed(@arena.memory.bytes) {
+    @arena.erase(found.place.extent)
+    return false
+  }
+
   Found { serial, place, condition, .. } = take found
   match take condition {
     :damaged(tag, damage) => {
@@ -230,15 +238,16 @@ fn Recovered.judge(edit self, take found: Found, newest: Map<Label, Serial>) {
       // This can't wait, or freeing the later block would bring this one back.
       @arena.erase(place.extent)
       @period.note_superseded(tag.label)
-      return
+      return false
     } else {
       @period.note_survivor(tag.label)
       @directory.add(serial, Entry { tag, place, is_held: false })
-      return
+      return true
     }
   }
 
   @arena.add_wreck(place.extent)
+  true
 }
 
 // A sound twin shares the best copy's fate. Any other copy is erased now, so that it can't come
@@ -250,7 +259,7 @@ fn Recovered.judge_other_copy(edit self, found: Found, is_twin: Bool) {
         entry.spare = found.place
         return
       }
-    } else if not tag.depends_on.all(dependency => @directory.entries.has(dependency)) {
+    } else {
       @arena.add_wreck(found.place.extent)
       return
     }

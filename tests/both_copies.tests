@@ -109,6 +109,7 @@ test "neither copy of a block that was made afresh returns, even if it's intact 
   memory = heap.reset()
   memory.store(0, intact)
   heap = WarmHeap.recover(memory)
+  expect heap.free_size() == 1024 - 80
   heap.free(heap.reclaim("wind", 1))
   expect restarted(heap).reclaim("wind", 1) fails :missing
   expect heap.finish_recovery() == Report { kept: [label("wind")], outdated: [label("wind")] }

@@ -1,0 +1,185 @@
+// A block with a spare, after a reset at each byte of a call.
+
+import warmheap { Block, Memory, Report, WarmHeap }
+import ./helpers { restarted }
+
+data Cut { memory: Memory, has_finished: Bool }
+
+// Returns what a reset leaves at each byte of the work, and once it has finished.
+fn cuts<E>(heap: WarmHeap, work: fn(edit WarmHeap) fails E) -> List<Cut> fails E {
+  var all = List<Cut>()
+  loop {
+    var trial = copy heap
+    trial.interrupt_after(all.size)
+    work(edit trial)
+    has_finished = not trial.memory().was_interrupted
+    all.push(Cut { memory: trial.reset(), has_finished })
+    if has_finished { return all }
+  }
+}
+
+// The track depends on the wind. New copies may go on either side of the wind's, and a repair may
+// have made its second copy the one that's written.
+fn calm(with_spare: Bool = true) -> (WarmHeap, Block) {
+  var heap = WarmHeap.new(768)
+  filler = heap.allocate("filler", 1, [u8(0); 160])
+  wind = heap.allocate("wind", 1, "calm", with_spare: with_spare)
+  _ = heap.allocate("track", 1, "north", depends_on: [wind])
+  if each(true, false) { heap.free(filler) }
+  var memory = heap.reset()
+  if with_spare and each(true, false) { memory.flip_bit(224, 0) }
+  heap = WarmHeap.recover(memory)
+  kept = heap.reclaim("wind", 1)
+  (heap, kept)
+}
+
+data Wind { contents: Text, has_spare: Bool }
+
+fn claim_wind(edit heap: WarmHeap) -> Wind {
+  block = heap.reclaim("wind", 1)
+  _ = heap.reclaim("track", 1)
+  expect heap.finish_recovery().damaged.is_empty()
+  Wind { contents: heap.contents(block).utf8_lossy(), has_spare: heap.has_spare(block) }
+}
+
+// The wind comes back as before or as asked, and then stays so, whichever copy is damaged.
+fn expect_either(cut: Cut, before: Wind, asked: Wind) {
+  var heap = WarmHeap.recover(cut.memory)
+  var memory = (copy heap).reset()
+  found = claim_wind(edit heap)
+  expect found == asked or (found == before and not cut.has_finished)
+  if not found.has_spare { return }
+
+  // Each copy's name is 48 bytes after its mark, and 4 after its seal.
+  for at in 0..memory.bytes.size by 16 {
+    if memory.bytes[at..].starts_with("wind") {
+      for offset in [-48, -4, 16] {
+        memory.flip_bit(at + offset, 0)
+        heap = WarmHeap.recover(memory)
+        expect claim_wind(edit heap) == found
+        memory.flip_bit(at + offset, 0)
+      }
+    }
+  }
+}
+
+test "a reset before the seal undoes a write, which counts as a repair" {
+  (heap, wind) = calm()
+  for i, cut in cuts(heap, (edit trial) => trial.write(wind, 0, "gale")) {
+    var next = WarmHeap.recover(cut.memory)
+    expect next.contents(next.reclaim("wind", 1)) == "calm".bytes
+    expect next.finish_recovery().repaired.map(kept => kept.name)
+      == if i > 0 { ["wind"] } else { [] }
+  }
+}
+
+test "without a spare, a reset during a write leaves the old contents or an unsealed block" {
+  (heap, wind) = calm(with_spare: false)
+  for cut in cuts(heap, (edit trial) => trial.write(wind, 0, "gale")) {
+    var next = WarmHeap.recover(cut.memory)
+    block = next.reclaim("wind", 1) catch :damaged(:unsealed) { continue }
+    expect next.contents(block) == "calm".bytes
+  }
+}
+
+test "a reset during an update gives the old contents or the new, and that stands" {
+  (heap, wind) = calm()
+  updates = cuts(heap, (edit trial) => {
+    trial.write(wind, 0, "gale")
+    trial.seal(wind)
+  })
+
+  for cut in updates {
+    expect_either(
+      cut,
+      Wind { contents: "calm", has_spare: true },
+      Wind { contents: "gale", has_spare: true },
+    )
+  }
+}
+
+test "a reset during a replace leaves the block wholly as before or as asked, and that stands" {
+  set_time_limit(120s)
+  before = Wind { contents: "calm", has_spare: each(true, false) }
+  asked = Wind { contents: "a gale from the north-west", has_spare: each(true, false) }
+  (sealed, wind) = calm(before.has_spare)
+  var heap = copy sealed
+  if before.has_spare and each(true, false) { heap.write(wind, 0, "gust") }
+  for cut in cuts(heap, (edit trial) => trial.replace(wind, asked.contents, asked.has_spare)) {
+    expect_either(cut, before, asked)
+  }
+}
+
+test "a reset and damage together never give contents that are half written or were replaced" {
+  set_time_limit(120s)
+  (sealed, wind) = calm()
+  var heap = copy sealed
+  heap.write(wind, 0, "gust")
+  heap.seal(wind)
+  updates = cuts(heap, (edit trial) => {
+    trial.write(wind, 0, "gale")
+    trial.seal(wind)
+  })
+
+  for cut in updates {
+    for at in 224..416 {
+      var memory = copy cut.memory
+      memory.flip_bit(at, at % 8)
+      var next = WarmHeap.recover(memory)
+      block = next.reclaim("wind", 1) catch _ {
+        expect not cut.has_finished
+        continue
+      }
+
+      contents = next.contents(block).utf8_lossy()
+      expect contents == "gale" or (contents == "gust" and not cut.has_finished)
+    }
+  }
+}
+
+// Erasing or storing these takes several steps, as they look like headers.
+fn awkward_contents() -> List<u8> {
+  var image = WarmHeap.new(160)
+  for name in ["radio", "track"] { _ = image.allocate(name, 1, "434") }
+  image.reset().bytes
+}
+
+test "a reset during an allocation leaves nothing, an unsealed block or the whole block" {
+  contents = each(copy "calm".bytes, awkward_contents())
+  work = cuts(WarmHeap.new(768), (edit trial) => {
+    _ = trial.allocate("wind", 1, contents, with_spare: true)
+  })
+
+  for cut in work {
+    var next = WarmHeap.recover(cut.memory)
+    block = next.reclaim("wind", 1) catch refusal {
+      expect not cut.has_finished and refusal is :missing | :damaged(:unsealed)
+      expect next.finish_recovery().damaged.size == if refusal is :missing { 0 } else { 1 }
+      expect next.free_size() == 768
+      continue
+    }
+
+    expect next.contents(block) == contents and next.has_spare(block)
+    expect next.finish_recovery().damaged.is_empty()
+  }
+}
+
+test "a reset during a free leaves the whole block or nothing" {
+  var heap = WarmHeap.new(768)
+  contents = each(copy "calm".bytes, awkward_contents())
+  wind = heap.allocate("wind", 1, contents, with_spare: true)
+  if each(true, false) { heap.write(wind, 0, "gale") }
+  second_cut = each(0, 9, 20)
+  for cut in cuts(heap, (edit trial) => trial.free(wind)) {
+    var memory = copy cut.memory
+    memory.interrupt_after(second_cut)
+    var next = restarted(WarmHeap.recover(memory))
+    block = next.reclaim("wind", 1) catch :missing {
+      expect next.free_size() == 768 and next.finish_recovery() == Report {}
+      continue
+    }
+
+    expect not cut.has_finished and next.contents(block) == contents and next.has_spare(block)
+    expect next.finish_recovery().damaged.is_empty()
+  }
+}
