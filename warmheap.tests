@@ -84,8 +84,9 @@ const wind_labels: List<Label> = List.filled_by(4, i => Label { name: "wind", ve
 
 // Returns a memory of blocks that are each other's copies, successors and dependencies. Some are
 // damaged. Only in a forged one do blocks with the same serial number have different tags.
-fn tangle(seed: u64, is_forged: Bool) -> Memory {
-  var rng = random.new(seed), tangled = Arena.new(640), tags = Map<Int, Tag>()
+fn tangle(seed: u64, is_forged: Bool, has_spares: Bool = false) -> Memory {
+  size = if has_spares { 1536 } else { 640 }
+  var rng = random.new(seed), tangled = Arena.new(size), tags = Map<Int, Tag>()
   for i in 0..8 {
     serial = rng.below(7)
     depends_on = List.filled_by(rng.below(3) / 2, _ => u64(rng.below(serial + 1)))
@@ -93,15 +94,17 @@ fn tangle(seed: u64, is_forged: Bool) -> Memory {
       tags[serial] = Tag { label: wind_labels[rng.below(4)], depends_on }
     }
 
-    expect tangled.store(u64(serial), tags[serial], [u8(i)]) is not none
+    with_spare = has_spares and rng.below(3) > 0
+    previous = if with_spare { u32(rng.below(3)) } else { 0 }
+    expect tangled.store(u64(serial), tags[serial], [u8(i)], with_spare, previous) is not none
   }
 
-  for _ in 0..rng.below(8) { tangled.memory.flip_bit(rng.below(640), rng.below(8)) }
+  for _ in 0..rng.below(size / 80) { tangled.memory.flip_bit(rng.below(size), rng.below(8)) }
   tangled.memory
 }
 
 test "a recovery agrees with a plain one, on blocks that compete" (seed: u64, is_forged: Bool) {
-  tangled = tangle(seed, is_forged)
+  tangled = tangle(seed, is_forged, has_spares: each(false, true))
   expected = plain.findings(tangled.bytes)
   expect helpers.claimable(tangled, wind_labels) == expected.saved
   opened = WarmHeap.recover(tangled).period else panic("it's recovering")
@@ -109,10 +112,11 @@ test "a recovery agrees with a plain one, on blocks that compete" (seed: u64, is
 }
 
 test "a reset at any byte of `recover` loses nothing" (seed: u64, is_forged: Bool) {
-  expected = plain.findings(tangle(seed, is_forged).bytes).saved
+  image = tangle(seed, is_forged, has_spares: each(false, true))
+  expected = plain.findings(image.bytes).saved
   var byte_count = 0
   loop {
-    var tangled = tangle(seed, is_forged)
+    var tangled = copy image
     tangled.interrupt_after(byte_count)
     heap = WarmHeap.recover(tangled)
     was_interrupted = heap.memory().was_interrupted

@@ -5,24 +5,29 @@ import warmheap { Block, Label, Memory, Refusal, Report, WarmHeap }
 import ./helpers { Saved, claimable, label }
 import ./plain { in_order, slots_for }
 
-// This is small enough to fill up.
-const memory_size = 640
-
 data ModelBlock {
   label: Label,
   contents: List<u8>,
   depends_on: List<Label>,
   is_sealed: Bool = true,
-  handle: Block?,  // This is none while it waits to be claimed.
+  spare: List<u8>? = none,  // The contents that were last sealed, if it has a spare.
+  handle: Block?,           // This is none while it waits to be claimed.
 }
 
 data Model {
+  memory_size: Int,
+  uses_spares: Bool,
   blocks: List<ModelBlock> = [],  // Those that are held or can be claimed, oldest first.
   period: ModelPeriod? = none,
   weak_bit: Int = 0,
 }
 
-data ModelPeriod { report: Report, losses: Map<Label, Refusal>, requests: List<Label> = [] }
+data ModelPeriod {
+  report: Report,
+  losses: Map<Label, Refusal>,
+  needing_repair: Set<Label>,
+  requests: List<Label> = [],
+}
 
 fn Model.get(self, wanted: Label) -> edit ModelBlock? {
   @blocks.first_where(block => block.label == wanted)
@@ -75,6 +80,11 @@ fn Model.refusal(self, wanted: Label) -> Refusal? {
 
 fn Model.after_reset(self) -> Model {
   var next = Model { ..self, period: none }
+  for edit block in next.blocks {
+    block.contents = block.spare else continue
+    block.is_sealed = true
+  }
+
   next.keep(block => block.is_sealed)
   for edit block in next.blocks { block.handle = none }
   next
@@ -82,13 +92,23 @@ fn Model.after_reset(self) -> Model {
 
 fn Model.saved(self) -> Saved { Map.of(@blocks, block => (block.label, block.contents)) }
 
+fn Model.with_spares(self) -> Set<Label> {
+  Set.of(@blocks.filter(block => block.spare is not none).map(block => block.label))
+}
+
+fn Model.is_in(self, memory: Memory) -> Bool {
+  claimable(memory, labels) == @saved()
+    and plain.findings(memory.bytes).with_spares == @with_spares()
+}
+
 fn Model.held(self) -> List<ModelBlock> { @blocks.filter(block => block.handle is not none) }
 
 fn ModelBlock.size(self) -> Int {
-  48 + slots_for(@label.name.size + 8 * @depends_on.size) + slots_for(@contents.size)
+  usual = 48 + slots_for(@label.name.size + 8 * @depends_on.size) + slots_for(@contents.size)
+  if @spare is none { usual } else { 2 * usual + 32 }
 }
 
-fn Model.free_size(self) -> Int { memory_size - @blocks.sum(block => block.size()) }
+fn Model.free_size(self) -> Int { @memory_size - @blocks.sum(block => block.size()) }
 
 // The model doesn't know where blocks are, but there's at most one more gap than there are blocks.
 fn Model.must_have_room(self, block: ModelBlock) -> Bool {
@@ -147,10 +167,12 @@ fn allocate(edit heap: WarmHeap, edit model: Model, edit rng: Rng) {
     handle: none,
   }
 
+  with_spare = model.uses_spares and rng.below(2) == 0
+  if with_spare { block.spare = block.contents }
   is_taken = model.get(block.label) is not none
   handles = needed.filter_map(other => other.handle)
   block.handle = heap.allocate(
-    block.label.name, block.label.version, block.contents, handles,
+    block.label.name, block.label.version, block.contents, handles, with_spare,
   ) catch problem {
     expect problem == if is_taken { :label_in_use } else { :no_room }
     expect is_taken or not model.must_have_room(block)
@@ -171,7 +193,9 @@ fn reclaim(edit heap: WarmHeap, edit model: Model, wanted: Label) {
 
   expect expected is none
   if edit model.get(wanted) is some(claimed) { claimed.handle = handle }
-  if edit model.period is some(period) { period.report.kept.push(wanted) }
+  edit period = model.period else panic("it's recovering")
+  period.report.kept.push(wanted)
+  if period.needing_repair.has(wanted) { period.report.repaired.push(wanted) }
 }
 
 fn free(edit heap: WarmHeap, edit model: Model, freed: Label, handle: Block) {
@@ -208,10 +232,18 @@ fn change_held_block(edit heap: WarmHeap, edit model: Model, edit rng: Rng, acti
     :seal => {
       heap.seal(handle)
       block.is_sealed = true
+      if block.spare is not none { block.spare = block.contents }
     }
     :replace => {
       block = ModelBlock { ..block, contents: noise(edit rng, rng.below(100)), is_sealed: true }
-      heap.replace(handle, block.contents) catch :no_room {
+      with_spare: Bool? = if model.uses_spares and rng.below(2) == 0 {
+        rng.below(2) == 0
+      } else {
+        none
+      }
+
+      block.spare = if with_spare else (block.spare is not none) { block.contents } else { none }
+      heap.replace(handle, block.contents, with_spare) catch :no_room {
         expect not model.must_have_room(block)
         return
       }
@@ -239,7 +271,7 @@ fn act(edit heap: WarmHeap, edit model: Model, edit rng: Rng, action: Action) {
 // Returns the model of a memory whose last action may have been cut short.
 fn settle(memory: Memory, before: Model, after: Model, action: Action) -> Model {
   found = claimable(memory, labels)
-  if found == after.saved() { return after }
+  if after.is_in(memory) { return after }
 
   // These two free several blocks, and may have got through only some of them.
   var partial = before
@@ -247,28 +279,33 @@ fn settle(memory: Memory, before: Model, after: Model, action: Action) -> Model 
     partial.keep(block => after.get(block.label) is not none or found.has(block.label))
   }
 
-  expect found == partial.saved()
+  expect partial.is_in(memory)
   partial
 }
 
 // A flipped bit costs at most one block, along with those that depend on it, and brings none back.
+// It costs none that has two sound copies.
 fn flip_a_bit(edit memory: Memory, edit model: Model, edit rng: Rng) {
   // A weak cell flips back and forth.
-  if rng.below(2) == 0 { model.weak_bit = rng.below(memory_size * 8) }
+  if rng.below(2) == 0 { model.weak_bit = rng.below(model.memory_size * 8) }
+  exposed = plain.findings(memory.bytes).needing_repair
   memory.flip_bit(model.weak_bit / 8, model.weak_bit % 8)
   found = claimable(memory, labels)
   victim = model.blocks.first_where(block => not found.has(block.label))?.label
+  expect victim is not some(lost) or exposed.has(lost) or not model.with_spares().has(lost)
   model.keep(block => block.label != victim)
 }
 
 // Returns how many bytes the action would store.
 fn stores_of(heap: WarmHeap, model: Model, rng: Rng, action: Action) -> Int {
-  List.filled_by(512, count => count).partition_point(count => {
-    var trial = copy heap, trial_model = copy model, trial_rng = copy rng
-    trial.interrupt_after(count)
-    act(edit trial, edit trial_model, edit trial_rng, action)
-    trial.memory().was_interrupted
-  })
+  List
+    .filled_by(if model.uses_spares { 2048 } else { 512 }, count => count)
+    .partition_point(count => {
+      var trial = copy heap, trial_model = copy model, trial_rng = copy rng
+      trial.interrupt_after(count)
+      act(edit trial, edit trial_model, edit trial_rng, action)
+      trial.memory().was_interrupted
+    })
 }
 
 // Acts with a reset on its way, and returns the memory after that, and after any flipped bit.
@@ -288,16 +325,22 @@ fn act_until_reset(
   before = model.after_reset()
   act(edit heap, edit model, edit action_rng, action)
   after = model.after_reset()
+  unsealed = model.blocks.filter(block => not block.is_sealed).map(block => block.label)
   was_interrupted = heap.memory().was_interrupted
 
   var memory = heap.reset()
   model = if was_interrupted { settle(memory, before, after, action) } else { after }
+
+  // Only a write that wasn't sealed, or a call that was cut short, leaves a bad copy.
+  expect was_interrupted
+    or plain.findings(memory.bytes).needing_repair.all(kept => unsealed.has(kept))
   if rng.below(3) == 0 {
     flip_a_bit(edit memory, edit model, edit rng)
 
     // If it hit one of two intact copies, the other one survives.
-    if action is :replace and was_interrupted and claimable(memory, labels) != model.saved() {
-      model = if claimable(memory, labels) == after.saved() { after } else { before }
+    has_two = action is :replace or (action is :seal and model.uses_spares)
+    if has_two and was_interrupted and not model.is_in(memory) {
+      model = if after.is_in(memory) { after } else { before }
     }
   }
 
@@ -308,18 +351,28 @@ fn act_until_reset(
 // are, so the plain recovery says what's left of them.
 fn recover(take memory: Memory, edit model: Model, edit rng: Rng) -> WarmHeap {
   while rng.below(2) == 0 {
-    memory.interrupt_after(rng.below(10))
+    is_late = model.uses_spares and rng.below(2) == 0
+    memory.interrupt_after(rng.below(if is_late { 400 } else { 10 }))
     memory = WarmHeap.recover(memory).reset()
   }
 
   found = plain.findings(memory.bytes)
-  expect found.saved == model.saved()
-  model.period = ModelPeriod { report: found.report, losses: found.losses }
-  WarmHeap.recover(memory)
+  expect found.saved == model.saved() and found.with_spares == model.with_spares()
+  model.period = ModelPeriod {
+    report: found.report,
+    losses: found.losses,
+    needing_repair: found.needing_repair,
+  }
+
+  heap = WarmHeap.recover(memory)
+  expect plain.findings(heap.memory().bytes).needing_repair.is_empty()
+  heap
 }
 
-test "a heap agrees with a plain list, through resets and flipped bits" (seed: u64) {
-  var rng = random.new(seed), heap = WarmHeap.new(memory_size), model = Model {}
+// The memory should be small enough to fill up.
+fn run_history(seed: u64, memory_size: Int, uses_spares: Bool) {
+  var rng = random.new(seed), heap = WarmHeap.new(memory_size)
+  var model = Model { memory_size, uses_spares }
   for _ in 0..300 {
     action = pick(edit rng, actions)
     if rng.below(12) > 0 {
@@ -330,10 +383,20 @@ test "a heap agrees with a plain list, through resets and flipped bits" (seed: u
     }
 
     for block in model.blocks {
-      if block.handle is some(handle) { expect heap.contents(handle) == block.contents }
+      handle = block.handle else continue
+      expect heap.contents(handle) == block.contents
+      expect heap.has_spare(handle) == (block.spare is not none)
     }
 
     expect heap.is_recovering() == (model.period is not none)
     expect heap.is_recovering() or heap.free_size() == model.free_size()
   }
+}
+
+test "a heap agrees with a plain list, through resets and flipped bits" (seed: u64) {
+  run_history(seed, memory_size: 640, uses_spares: false)
+}
+
+test "so does one in which some blocks have spares" (seed: u64) {
+  run_history(seed, memory_size: 1024, uses_spares: true)
 }

@@ -10,12 +10,16 @@ pub data Findings {
   saved: Saved = Saved(),
   report: Report = Report {},
   losses: Map<Label, Refusal> = Map(),
+  with_spares: Set<Label> = Set(),
+  needing_repair: Set<Label> = Set(),
 }
 
 data Stored {
   address: Int,
   size: Int = 16,
   serial: u64? = none,
+  twin_address: Int? = none,
+  generation: u32 = 0,
   label: Label? = none,
   depends_on: List<u64> = [],
   contents: List<u8> = [],
@@ -23,6 +27,8 @@ data Stored {
 }
 
 pub const mark: [u8; 8] = [0xf7, 0xc0, 0x9d, 0x3b, 0xfa, 0x62, 0xc1, 0x58]
+
+const freed_serial: u64 = 0x6b1d_e847_92c3_5af0
 
 pub fn slots_for(size: Int) -> Int { (size + 15) / 16 * 16 }
 
@@ -33,12 +39,19 @@ fn stored_at(bytes: [u8], address: Int) -> Stored? {
   var stored = Stored { address }
   if block.size < 48 or not block.starts_with(mark) { return stored }
   if block.load_le32(36) != crc.crc32(u32(address), block[8..36]) { return stored }
-  name_start = 48 + 8 * Int(block.load_le32(20))
+  role = block[23] >> 6
+  name_start = 48 + 8 * Int(block.load_le32(20) & 0x3fff_ffff)
   name_end = name_start + block.load_le32(24)
   contents_end = slots_for(name_end) + block.load_le32(28)
-  if slots_for(contents_end) > block.size { return stored }
+  size = slots_for(contents_end) + if role == 0 { 0 } else { 16 }
+  if size > block.size { return stored }
 
-  stored.size = slots_for(contents_end)
+  stored.size = size
+  if role != 0 {
+    stored.twin_address = if role == 1 { address + size } else { address - size }
+    stored.generation = block.load_le32(size - 16)
+  }
+
   stored.serial = block.load_le64(8)
   if block.load_le32(32) != crc.crc32(0, block[48..name_end]) { return stored }
   name = block[name_start..name_end].utf8() else return stored
@@ -50,7 +63,7 @@ fn stored_at(bytes: [u8], address: Int) -> Stored? {
     :bad_contents
   } else if block.load_le32(44) != 0x5ea1_ed5a {
     :unsealed
-  } else if block.load_le32(40) != crc.crc32(0, stored.contents) {
+  } else if block.load_le32(40) != crc.crc32(stored.generation, stored.contents) {
     :bad_contents
   } else {
     none
@@ -70,18 +83,40 @@ fn all_stored(bytes: [u8]) -> List<Stored> {
   blocks
 }
 
-// Of the copies that share a serial number, the first intact one counts, or else the first.
-fn is_spare(block: Stored, blocks: [Stored]) -> Bool {
+fn Stored.has_twin_over(self, address: Int) -> Bool {
+  @twin_address is some(start) and start <= address < start + @size
+}
+
+// Of the copies that share a serial number, the first of the latest intact ones counts. Otherwise
+// it's the first, leaving out any twin that has lost its name. A bad header counts unless it's in a
+// twin.
+fn counts(block: Stored, blocks: [Stored]) -> Bool {
+  if block.serial is none {
+    return not blocks.any(other => other.has_twin_over(block.address))
+  }
+
   copies = blocks.filter(other => other.serial == block.serial)
-  best = copies.first_where(other => other.damage is none) else copies[0]
-  block.serial is not none and best.address != block.address
+  intact = copies.filter(other => other.damage is none)
+  latest = intact.map(other => other.generation).max()
+  best = intact.first_where(other => latest == other.generation)
+    else copies.first_where(other => other.label is not none or other.twin_address is none)
+    else copies[0]
+  best.address == block.address
+}
+
+fn has_sound_twin(block: Stored, blocks: [Stored]) -> Bool {
+  blocks.any(other => {
+    block.twin_address == other.address
+      and other == Stored { ..block, address: other.address, twin_address: block.address }
+  })
 }
 
 pub fn findings(bytes: [u8]) -> Findings {
   blocks = all_stored(bytes).sorted_by(block => block.serial else 0)
   var found = Findings {}, kept = List<u64>()
-  for block in blocks.filter(block => not is_spare(block, blocks)) {
+  for block in blocks.filter(block => counts(block, blocks)) {
     if block.damage is some(damage) {
+      if block.twin_address is some(twin) and bytes.le64(twin + 8) == freed_serial { continue }
       found.report.damaged.push(DamagedBlock { address: block.address, label: block.label, damage })
       if block.label is some(label) { found.losses[label] = :damaged(damage) }
       continue
@@ -96,6 +131,9 @@ pub fn findings(bytes: [u8]) -> Findings {
     } else {
       found.saved[label] = block.contents
       kept.push(serial)
+      if block.twin_address is none { continue }
+      found.with_spares.add(label)
+      if not has_sound_twin(block, blocks) { found.needing_repair.add(label) }
     }
   }
 

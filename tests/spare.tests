@@ -1,7 +1,8 @@
 // Asking for a spare, and updating a block that has one.
 
-import warmheap { Report, WarmHeap }
-import ./helpers { label, restarted }
+import codec
+import warmheap { Memory, Report, WarmHeap }
+import ./helpers { calibration, copy_size, label, restarted, track }
 
 test "a spare doubles a block's room, and adds 32 bytes" (name: Text, contents: List<u8>) {
   size = 2 * (name.size + contents.size) + 256
@@ -30,12 +31,12 @@ test "a block with a spare is claimed, depended on, reported and freed once" {
   expect heap.has_spare(wind) fails :not_held
   kept = heap.reclaim("wind", 1)
   expect heap.reclaim("wind", 1) fails :already_held
-  track = heap.reclaim("track", 1)
-  expect heap.has_spare(kept) and not heap.has_spare(track)
+  dependent = heap.reclaim("track", 1)
+  expect heap.has_spare(kept) and not heap.has_spare(dependent)
   expect heap.finish_recovery() == Report { kept: [label("wind"), label("track")] }
 
   expect heap.free(kept) fails :needed_by(_)
-  heap.free(track)
+  heap.free(dependent)
   heap.free(kept)
   expect heap.free_size() == 1024 and restarted(heap).finish_recovery() == Report {}
 }
@@ -81,6 +82,38 @@ test "a replace only adds or drops a spare if it's asked to" {
   kept = heap.reclaim("wind", 1)
   expect heap.contents(kept) == "gale".bytes and heap.has_spare(kept) == has_spare
   expect heap.reclaim("track", 1) succeeds
+}
+
+// The package stored these before it had spares. They're each block's header and tag.
+const old_calibration = "f7c09d3bfa62c158010000000000000001000000000000000b00000040000000"
+  + "13b4c2fc17729171539ee9605aeda15e63616c6962726174696f6e0000000000"
+
+const old_track = "f7c09d3bfa62c158020000000000000001000000010000000500000040000000"
+  + "bc9023c25681a0425557c13b5aeda15e0100000000000000747261636b000000"
+
+fn from_hex(hex: Str) -> List<u8> { codec.from_hex(hex) else panic("it's hex") }
+
+test "a block from before there were spares can get one, keep it and drop it" {
+  image = concat([from_hex(old_calibration), calibration, from_hex(old_track), track, [u8(0); 768]])
+  var heap = WarmHeap.recover(Memory.of(image))
+  var block = heap.reclaim("calibration", 1)
+  expect heap.contents(heap.reclaim("track", 1)) == track.bytes
+  expect heap.contents(block) == calibration.bytes and not heap.has_spare(block)
+  expect heap.free_size() == 768
+  heap.replace(block, calibration, with_spare: true)
+
+  var memory = heap.reset()
+  memory.flip_bit(256 + each(0, copy_size) + each(0, 20, 48, 64), 0)
+  heap = WarmHeap.recover(memory)
+  block = heap.reclaim("calibration", 1)
+  expect heap.contents(heap.reclaim("track", 1)) == track.bytes
+  expect heap.contents(block) == calibration.bytes and heap.has_spare(block)
+  expect heap.finish_recovery().repaired == [label("calibration")]
+
+  heap.replace(block, calibration)
+  expect heap.has_spare(block)
+  heap.replace(block, calibration, with_spare: false)
+  expect not heap.has_spare(block) and heap.free_size() == 768
 }
 
 test "a replace that has no room for a spare changes nothing" {
