@@ -1,4 +1,4 @@
-// A weather balloon's computer, which resets three times during its flight.
+// A weather balloon's computer, which resets four times during its flight.
 
 import warmheap { Block, Label, Memory, Report, WarmHeap }
 
@@ -25,7 +25,8 @@ fn boot(take memory: Memory, calibration_version: u32) -> Flight {
   print_report(heap.finish_recovery())
 
   // What's missing is made afterward, since blocks that nobody claims may have filled the memory.
-  calibration = saved_calibration else heap.allocate("calibration", calibration_version, "factory")
+  calibration = saved_calibration
+    else heap.allocate("calibration", calibration_version, "factory", with_spare: true)
   track = saved_track else heap.allocate("track", 1, "00 km", [calibration])
   camera = saved_camera else heap.allocate("camera", 1, "00 pictures")
 
@@ -36,6 +37,7 @@ fn boot(take memory: Memory, calibration_version: u32) -> Flight {
 
 fn print_report(report: Report) {
   print_labels("kept", report.kept)
+  print_labels("repaired", report.repaired)
   print_labels("outdated", report.outdated)
   print_labels("orphaned", report.orphaned)
   print_labels("unclaimed", report.unclaimed)
@@ -66,6 +68,11 @@ fn main() {
   Console.print("A reset, after a particle has hit the camera's block")
   var memory = flight.heap.reset()
   memory.flip_bit(memory.bytes.find_bytes("40 pictures") else panic("it was saved"), 2)
+  flight = boot(memory, calibration_version: 1)
+
+  Console.print("A reset, after a particle has hit the calibration, which has a spare")
+  memory = flight.heap.reset()
+  memory.flip_bit(memory.bytes.find_bytes("+3.2 hPa") else panic("it was saved"), 2)
   flight = boot(memory, calibration_version: 1)
 
   Console.print("A reset into new firmware, which has another format for the calibration")
