@@ -205,9 +205,9 @@ pub fn write_spare(edit memory: Memory, place: Place, spare: Place, serial: Seri
 pub fn update_spare(edit memory: Memory, place: Place, spare: Place) {
   require place.extent.end <= memory.bytes.size, spare.extent.end <= memory.bytes.size
 
-  contents = copy place.contents(memory.bytes)
   generation = place.generation(memory.bytes)
-  write_contents(edit memory, spare, 0, contents)
+  memory.store(spare.extent.start + seal_offset, u32(0).le_bytes())
+  memory.copy_within(place.contents_start, spare.contents_start, place.contents_size)
   store_seal(edit memory, spare, generation)
 }
 

@@ -84,12 +84,27 @@ pub fn Memory.store(edit self, at: Address, data: [u8]) {
   claim @was_interrupted == (old @was_interrupted or stored < data.size)
   claim @stores_left == if old @stores_left is some(left) { some(left - stored) } else { none }
 
-  var count = data.size
-  if @stores_left is some(left) {
-    count = min(count, left)
-    @stores_left = left - count
-    if count < data.size { @was_interrupted = true }
-  }
-
+  count = @count_stores(data.size)
   @bytes[at..at + count].copy_from(data[..count])
+}
+
+// Stores bytes from another part of the memory, just as `store` would.
+internal fn Memory.copy_within(edit self, from: Address, to: Address, size: Address) {
+  require from + size <= @bytes.size, to + size <= @bytes.size
+  require from + size <= to or to + size <= from
+  claim only_changed(old @bytes, @bytes, to, to + size)
+  claim @was_interrupted
+    or (not old @was_interrupted and appears_at(@bytes, (old @bytes)[from..from + size], to))
+
+  count = @count_stores(size)
+  @bytes.copy_items(from, to, count)
+}
+
+// Returns how many of the next bytes are stored before the reset.
+fn Memory.count_stores(edit self, size: Size) -> Size {
+  left = @stores_left else return size
+  count = min(size, left)
+  @stores_left = left - count
+  if count < size { @was_interrupted = true }
+  count
 }

@@ -32,3 +32,10 @@ test "flip_bit changes one bit" {
   memory.flip_bit(1, 7)
   expect memory.bytes == [0xff, 0x7f]
 }
+
+test "a copy within the memory is cut short like any store" {
+  var memory = Memory.of([0, 0, 0, 1, 2, 3])
+  memory.interrupt_after(2)
+  memory.copy_within(3, 0, 3)
+  expect memory.was_interrupted and memory.bytes == [1, 2, 0, 1, 2, 3]
+}

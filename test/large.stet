@@ -1,5 +1,5 @@
 // Times the heap with a million blocks, and on the largest memory that it allows, and checks its
-// answers. It needs a little over 4 GiB.
+// answers. It needs a little over 6 GiB.
 
 import warmheap { Block, Memory, WarmHeap }
 
@@ -55,6 +55,52 @@ fn small_blocks(count: Int) {
   if heap.free_size() != count * 144 { panic("memory leaked") }
 }
 
+// Every block loses the header of one copy, in a memory that has no free byte.
+fn small_spares(count: Int) {
+  names = List.filled_by(count, i => "task {i}")
+  var heap = WarmHeap.new(count * 288), blocks = List<Block>()
+  timed("allocate 64 bytes with a spare", count, "block", () => {
+    for name in names {
+      blocks.push(heap.allocate(name, 1, [u8(7); 64], with_spare: true))
+    }
+  })
+
+  timed("write and seal with a spare", count, "block", () => {
+    for i, block in blocks {
+      heap.write(block, 0, u64(i).le_bytes())
+      heap.seal(block)
+    }
+  })
+
+  var memory = timed_restart(heap, "recover with a spare", count, "block").reset()
+  for i in 0..count { memory.flip_bit(i * 288 + i % 2 * 144, 0) }
+  heap = timed("recover and repair", count, "block", () => {
+    WarmHeap.recover(replace(edit memory, Memory.new(0)))
+  })
+
+  for i, name in names {
+    if heap.contents(heap.reclaim(name, 1)).load_le64(0) != u64(i) { panic("block {i} changed") }
+  }
+
+  report = heap.finish_recovery()
+  if report.repaired.size != count or not report.damaged.is_empty() { panic("a repair was missed") }
+}
+
+// Two copies fill the memory, and the first loses its header.
+fn large_spare(memory_size: Int) {
+  size = memory_size / 32 * 16 - 80
+  var heap = WarmHeap.new(memory_size)
+  _ = heap.allocate("picture", 1, List.filled(size, u8(7)), with_spare: true)
+  var memory = heap.reset()
+  memory.flip_bit(0, 0)
+  heap = timed("repair the largest block", size, "byte", () => {
+    WarmHeap.recover(replace(edit memory, Memory.new(0)))
+  })
+
+  block = heap.reclaim("picture", 1)
+  if not heap.has_spare(block) or heap.contents(block).size != size { panic("it wasn't repaired") }
+}
+
 // A recovery that went back over the memory after each bad header would take quadratic time here.
 fn bad_headers(count: Int) {
   var sample = WarmHeap.new(64)
@@ -79,6 +125,8 @@ fn large_blocks(memory_size: Int) {
 
 fn main() {
   small_blocks(1_000_000)
+  small_spares(1_000_000)
   bad_headers(1_000_000)
   large_blocks(0xffff_ffff)
+  large_spare(0xffff_ffff)
 }
