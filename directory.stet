@@ -12,10 +12,15 @@ import ./survival
 // A block that isn't held is waiting: it survived the reset, and can still be claimed.
 pub data Entry {
   tag: Tag,
-  place: Place,          // The copy that's read and written.
-  spare: Place? = none,  // Another copy, which has the contents that were last sealed.
+  place: Place,  // The copy that's read and written.
+  has_spare: Bool = false,
   is_held: Bool,
   dependents: Set<Serial> = Set(),  // The blocks that name this one as a dependency.
+}
+
+// The other copy, which has the contents that were last sealed.
+pub fn Entry.spare(self) -> Place? {
+  if @has_spare { @place.twin() } else { none }
 }
 
 pub type Directory { pub entries: Map<Serial, Entry>, serials: Map<Label, Serial> }

@@ -317,8 +317,9 @@ pub fn write_contents(edit memory: Memory, place: Place, offset: Size, data: [u8
   proof format.update_keeps_block(before, place.extent.of(memory.bytes), place)
 }
 
-// A block that's already sealed is left alone, since a new checksum could only hide damage.
-pub fn seal(edit memory: Memory, place: Place) {
+// A block that's already sealed is left alone, since a new checksum could only hide damage. Returns
+// whether there was an update to seal.
+pub fn seal(edit memory: Memory, place: Place) -> ignorable Bool {
   require place.extent.end <= memory.bytes.size
   claim only_changed(old memory.bytes, memory.bytes, place.extent.start, place.extent.end)
   claim place.contents(memory.bytes) == place.contents(old memory.bytes)
@@ -327,18 +328,13 @@ pub fn seal(edit memory: Memory, place: Place) {
     format.has_seal(after) and format.is_same_block(before, after, place)
   }
 
-  if place.has_seal(memory.bytes) { return }
+  if memory.bytes.load_le32(place.extent.start + seal_offset) == seal_word { return false }
   generation = if place.role is :single { 0 } else { place.generation(memory.bytes) +% 1 }
   store_seal(edit memory, place, generation)
+  true
 }
 
-pub fn Place.has_seal(self, bytes: [u8]) -> Bool {
-  require @extent.end <= bytes.size
-
-  bytes.load_le32(@extent.start + seal_offset) == seal_word
-}
-
-fn store_seal(edit memory: Memory, place: Place, generation: Generation) {
+inline fn store_seal(edit memory: Memory, place: Place, generation: Generation) {
   require place.extent.end <= memory.bytes.size
 
   spec before = place.extent.of(memory.bytes)

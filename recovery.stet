@@ -256,7 +256,7 @@ fn Recovered.judge_other_copy(edit self, found: Found, is_twin: Bool) {
   if is_twin and found.condition is :intact(tag) {
     if edit @directory.entries.get(found.serial) is some(entry) {
       if entry.tag == tag and entry.place.is_mirrored_by(found.place, @arena.memory.bytes) {
-        entry.spare = found.place
+        entry.has_spare = true
         return
       }
     } else {
@@ -279,7 +279,7 @@ fn Recovered.settle_twin(edit self, serial: Serial, twin: Place) {
   }
 
   @arena.store_spare(entry.place, twin, serial, entry.tag)
-  entry.spare = twin
+  entry.has_spare = true
   @period.note_repair(serial)
 }
 

@@ -281,7 +281,7 @@ pub fn WarmHeap.allocate(
   if @directory.find(tag.label) is not none { fail :label_in_use }
   serial = @last_serial.checked_add(1) else fail :out_of_serial_numbers
   place = @arena.store(serial, tag, contents, with_spare) else fail :no_room
-  @directory.add(serial, Entry { tag, place, spare: place.twin(), is_held: true })
+  @directory.add(serial, Entry { tag, place, has_spare: with_spare, is_held: true })
   proof directory.others_stay_stored(old @directory, @directory, old @arena, @arena, serial)
   proof directory.change_makes_no_rivals(
     old @directory,
@@ -316,7 +316,7 @@ pub fn WarmHeap.contents(self, block: Block) -> [u8] fails Problem {
 pub fn WarmHeap.has_spare(self, block: Block) -> Bool fails Problem {
   claim succeeds == @directory.is_held(block.serial)
 
-  @held(block).spare is not none
+  @held(block).has_spare
 }
 
 // Changes part of a block in place. Until the block is sealed again, a reset loses it, or with a
@@ -346,10 +346,12 @@ pub fn WarmHeap.seal(edit self, block: Block) fails Problem {
   }
 
   entry = @held(block)
-  (place, spare) = (entry.place, entry.spare)
-  if place.has_seal(@arena.memory.bytes) { return }
-  layout.seal(edit @arena.memory, place)
-  if spare is some(other) { layout.update_spare(edit @arena.memory, place, other) }
+  (place, has_spare) = (entry.place, entry.has_spare)
+  was_open = layout.seal(edit @arena.memory, place)
+  if has_spare and was_open and place.twin() is some(spare) {
+    layout.update_spare(edit @arena.memory, place, spare)
+  }
+
   proof update_is_safe(@directory, old @arena, @arena, @last_serial, block.serial)
 }
 
@@ -367,13 +369,13 @@ pub fn WarmHeap.replace(edit self, block: Block, contents: [u8], with_spare: Boo
   }
 
   entry = @held(block)
-  (old_place, old_spare) = (entry.place, entry.spare)
-  needs_spare = with_spare else (old_spare is not none)
+  (old_place, old_spare) = (entry.place, entry.spare())
+  needs_spare = with_spare else entry.has_spare
   previous = old_place.generation(@arena.memory.bytes)
   place = @arena.store(block.serial, entry.tag, contents, needs_spare, previous) else fail :no_room
   edit moved = @directory.entries[block.serial]
   moved.place = place
-  moved.spare = place.twin()
+  moved.has_spare = needs_spare
   spec with_both = @arena.memory.bytes
   @arena.erase_copies(old_place, old_spare)
   proof scan.new_blocks_add_up(old @arena.memory.bytes, with_both, @arena.memory.bytes)
@@ -443,7 +445,7 @@ fn WarmHeap.erase_and_orphan(edit self, serial: Serial) {
     if @directory.remove(dependent) is some(orphan) {
       pending.append(orphan.dependents.keys())
       @arena.add_wreck(orphan.place.extent)
-      if orphan.spare is some(spare) { @arena.add_wreck(spare.extent) }
+      if orphan.spare() is some(spare) { @arena.add_wreck(spare.extent) }
       open.note_dropped(orphan.tag.label, is_orphan: true)
     }
 
@@ -472,7 +474,7 @@ fn erase(
   claim stored.has_erased(result.place.extent)
 
   entry = listed.remove(serial) else panic("the block is in the directory")
-  stored.erase_copies(entry.place, entry.spare)
+  stored.erase_copies(entry.place, entry.spare())
   proof directory.others_stay_stored(old listed, listed, old stored, stored, serial)
   entry
 }
