@@ -66,94 +66,157 @@ pub fn Arena.store(
   proved require @is_valid()
   claim @is_valid() and every extent: Extent { @still_protects(old self, extent) }
   claim if result is some(place) {
-    @protects(place.extent) and every extent: Extent {
-      if (old self).protects(extent) { extent.is_apart_from(place.extent) }
+    @protects(place.room(with_spare)) and every extent: Extent {
+      if (old self).protects(extent) { extent.is_apart_from(place.room(with_spare)) }
     }
   }
 
-  claim if result is some(place) and not @memory.was_interrupted {
-    format.is_stored(place.extent.of(@memory.bytes), serial, place, tag)
-      and format.is_intact(place.extent.of(@memory.bytes))
-      and place.contents(@memory.bytes) == contents
-      and scan.is_found(@memory.bytes, place.extent)
+  claim if result is some(place) {
+    @has_sealed(place, serial, tag, contents)
+      and (not with_spare
+        or (place.twin() is some(spare) and @has_sealed(spare, serial, tag, contents)))
   }
 
   claim @memory.was_interrupted or not old @memory.was_interrupted
   claim @memory.was_interrupted
-    or scan.has_no_new_blocks(old @memory.bytes, @memory.bytes, result?.extent)
+    or scan.has_no_new_blocks(old @memory.bytes, @memory.bytes, result?.room(with_spare))
 
   role: Role = if with_spare { :first } else { :single }
   size = layout.block_size(tag.label.name.size, tag.depends_on.size, contents.size, role)
-  room_size = if with_spare { 2 * size } else { size }
-  room = @space.reserve(room_size) else {
-    @erase_wrecks()
-    try @space.reserve(room_size)
-  }
-
+  room = try @reserve(if with_spare { 2 * size } else { size })
   extent = Extent { start: room.start, end: room.start + size }
-  spec before = self
-  prove before.is_valid() and before.protects(extent)
-  prove before.memory.was_interrupted or every other: Extent {
-    if scan.is_found(before.memory.bytes, other) { other.is_apart_from(extent) }
+
+  spec reserved = self
+  proof parts_are_vacant(reserved, room, extent)
+  place = layout.write_block(edit @memory, extent, serial, tag, contents, role, previous)
+  prove @memory.was_interrupted or not reserved.memory.was_interrupted
+  proof filling_is_safe(reserved, self, extent)
+  prove place.room(with_spare) == room
+
+  spec half = self
+  if place.twin() is some(spare) {
+    proof parts_are_vacant(reserved, room, spare.extent)
+    @store_spare(place, spare, serial, tag)
+    prove @still_protects(half, extent)
+    proof if not @memory.was_interrupted {
+      scan.new_blocks_are_in(reserved.memory.bytes, half.memory.bytes, extent, room)
+      scan.new_blocks_are_in(half.memory.bytes, @memory.bytes, spare.extent, room)
+      scan.new_blocks_add_up(reserved.memory.bytes, half.memory.bytes, @memory.bytes)
+    }
   }
 
-  place = layout.write_block(edit @memory, extent, serial, tag, contents, role, previous)
-  prove @memory.was_interrupted or not before.memory.was_interrupted
-  proof if not @memory.was_interrupted { scan.looks_outside_blocks(before.memory.bytes, extent) }
-  proof rewriting_is_safe(before, self, extent)
-  proof scan.new_blocks_add_up(old @memory.bytes, before.memory.bytes, @memory.bytes)
-  if place.twin() is some(spare) { @store_spare(place, spare, serial, tag) }
+  proof scan.new_blocks_add_up(old @memory.bytes, reserved.memory.bytes, @memory.bytes)
   place
+}
+
+// Wrecks are only erased if there's no other room.
+fn Arena.reserve(edit self, size: Int) -> Extent? {
+  proved require @is_valid() and size > 0 and size % slot_size == 0
+  claim @is_valid() and every extent: Extent { @still_protects(old self, extent) }
+  claim @memory.was_interrupted
+    or (not old @memory.was_interrupted
+      and scan.has_no_new_blocks(old @memory.bytes, @memory.bytes, none))
+  claim if result is some(room) { room.size() == size and @has_reserved(old self, room) }
+
+  @space.reserve(size) else {
+    @erase_wrecks()
+    @space.reserve(size)
+  }
 }
 
 // Takes the room next to a block out of the free space, if it's all there.
 pub fn Arena.reserve_at(edit self, room: Extent) -> Bool {
-  proved require @is_valid()
+  proved require @is_valid() and room.is_aligned()
+  claim @is_valid() and every extent: Extent { @still_protects(old self, extent) }
+  claim identical(@memory, old @memory)
+  claim if result { @has_reserved(old self, room) }
 
   @space.reserve_at(room)
 }
 
 // Wipes the room next to a block, if it's free.
 pub fn Arena.wipe(edit self, room: Extent) {
+  proved require @is_valid() and room.is_aligned()
+  claim @is_valid() and every extent: Extent { @still_protects(old self, extent) }
+  claim @only_loses(old self)
+
   if not @reserve_at(room) { return }
+  spec before = self
   layout.wipe(edit @memory, room)
-  @space.release(room)
+  proof blanking_is_safe(before, self, room)
+  @release(room)
 }
 
 // Stores a sound block's other copy, in room that has been reserved for it.
 pub fn Arena.store_spare(edit self, place: Place, spare: Place, serial: Serial, tag: Tag) {
+  proved require @is_valid() and @protects(spare.extent) and @is_vacant(spare.extent)
+  proved require @protects(place.extent) and place.twin() == spare and format.fits(place, tag)
+  claim @is_valid() and @protects(spare.extent)
+  claim @has_sealed(spare, serial, tag, place.contents(old @memory.bytes))
+  claim every other: Extent {
+    if other.is_apart_from(spare.extent) { @still_protects(old self, other) }
+  }
+
+  claim @memory.was_interrupted
+    or (not old @memory.was_interrupted
+      and scan.has_no_new_blocks(old @memory.bytes, @memory.bytes, spare.extent))
+
   layout.write_spare(edit @memory, place, spare, serial, tag)
+  proof filling_is_safe(old self, self, spare.extent)
 }
 
 // A header that was left in free space would bring its block back, and hide any that was stored
 // over it. So nothing is freed without being erased.
 pub fn Arena.erase(edit self, extent: Extent) {
-  proved require @is_valid() and @protects(extent) and @is_step(extent)
+  proved require @is_valid() and @protects(extent) and @can_erase(extent)
   claim @is_valid() and @wrecks == old @wrecks
   claim every other: Extent {
     if other.is_apart_from(extent) { @still_protects(old self, other) }
   }
 
   claim @only_loses(old self)
-  claim @has_erased(extent)
+  claim @has_erased(extent) and @is_vacant(extent)
 
-  spec was = @memory
   layout.erase(edit @memory, extent)
-  prove scan.only_loses(was, @memory) by {
-    if not was.was_interrupted and scan.is_blank(@memory.bytes, extent) {
-      scan.rewriting_is_local(was.bytes, @memory.bytes, extent)
-    }
+  proof erasing_is_safe(old self, self, extent)
+  @release(extent)
+}
+
+fn Arena.release(edit self, extent: Extent) {
+  proved require @is_valid() and @protects(extent) and @is_vacant(extent)
+  claim @is_valid() and @wrecks == old @wrecks and identical(@memory, old @memory)
+  claim every other: Extent {
+    if other.is_apart_from(extent) and (old self).protects(other) { @protects(other) }
   }
 
   @space.release(extent)
 }
 
 // The spare goes last, so that until then a reset finds the contents that were last sealed.
-pub fn Arena.erase_copies(edit self, place: Place, spare: Place?) {
+pub fn Arena.erase_copies(edit self, place: Place, has_spare: Bool) {
+  spec room = place.room(has_spare)
+  proved require @is_valid() and @holds_copies(place, has_spare)
+  claim @is_valid() and @only_loses(old self)
+  claim every other: Extent {
+    if other.is_apart_from(room) { @still_protects(old self, other) }
+  }
+
+  claim @is_vacant(room)
+
   @erase(place.extent)
-  other = spare else return
-  layout.note_freeing(edit @memory, place.extent.start)
-  @erase(other.extent)
+  if has_spare and place.twin() is some(spare) {
+    spec erased = self
+    layout.note_freeing(edit @memory, place.extent)
+    proof blanking_is_safe(erased, self, place.extent)
+    proof scan.losses_add_up(old @memory, erased.memory, @memory)
+    spec noted = self
+    @erase(spare.extent)
+    proof scan.losses_add_up(old @memory, noted.memory, @memory)
+    proof if not @memory.was_interrupted {
+      scan.vacant_room_stays_so(noted.memory.bytes, @memory.bytes, none)
+      prove scan.is_vacant(@memory.bytes, place.extent)
+    }
+  }
 }
 
 pub fn Arena.spoil_seal(edit self, extent: Extent, damage: Damage) {
@@ -169,13 +232,24 @@ pub fn Arena.spoil_seal(edit self, extent: Extent, damage: Damage) {
 }
 
 pub fn Arena.add_wreck(edit self, extent: Extent) {
-  proved require @is_valid() and @protects(extent) and @is_step(extent)
+  proved require @is_valid() and @protects(extent) and @can_erase(extent)
   claim @is_valid()
   claim every other: Extent {
     if other.is_apart_from(extent) { @still_protects(old self, other) }
   }
 
   @wrecks.push(extent)
+}
+
+pub fn Arena.wreck_copies(edit self, place: Place, has_spare: Bool) {
+  proved require @is_valid() and @holds_copies(place, has_spare)
+  claim @is_valid() and identical(@memory, old @memory)
+  claim every other: Extent {
+    if other.is_apart_from(place.room(has_spare)) { @still_protects(old self, other) }
+  }
+
+  @add_wreck(place.extent)
+  if has_spare and place.twin() is some(spare) { @add_wreck(spare.extent) }
 }
 
 pub fn Arena.erase_wrecks(edit self) {
@@ -197,7 +271,7 @@ pub spec fn Arena.is_valid(self) -> Bool {
     and @space.fits_before(@memory.bytes.size)
     and are_apart(@wrecks)
     and (every wreck in @wrecks {
-      wreck.end <= @memory.bytes.size and @space.excludes(wreck) and @is_step(wreck)
+      wreck.end <= @memory.bytes.size and @space.excludes(wreck) and @can_erase(wreck)
     })
     and @is_faithful()
 }
@@ -218,6 +292,37 @@ pub spec fn Arena.is_step(self, extent: Extent) -> Bool {
   @memory.was_interrupted or scan.is_step(@memory.bytes, extent)
 }
 
+// No block has any of the extent, unless a reset has stopped the stores.
+pub spec fn Arena.is_vacant(self, extent: Extent) -> Bool {
+  @memory.was_interrupted or scan.is_vacant(@memory.bytes, extent)
+}
+
+pub spec fn Arena.can_erase(self, extent: Extent) -> Bool { @is_step(extent) or @is_vacant(extent) }
+
+// The room was free, and now it's set aside.
+pub spec fn Arena.has_reserved(self, before: Arena, room: Extent) -> Bool {
+  @protects(room) and @is_vacant(room) and every extent: Extent {
+    if before.protects(extent) { extent.is_apart_from(room) }
+  }
+}
+
+// A block's room is protected, and a pass would step over each of its copies.
+pub spec fn Arena.holds_copies(self, place: Place, has_spare: Bool) -> Bool {
+  @protects(place.room(has_spare))
+    and @is_step(place.extent)
+    and (not has_spare or (place.twin() is some(spare) and @is_step(spare.extent)))
+}
+
+// A pass would find this copy, sealed with these contents, unless a reset has stopped the stores.
+pub spec fn Arena.has_sealed(self, place: Place, serial: Serial, tag: Tag, contents: [u8]) -> Bool {
+  block = place.extent.of(@memory.bytes)
+  @memory.was_interrupted
+    or (scan.is_found(@memory.bytes, place.extent)
+      and format.is_stored(block, serial, place, tag)
+      and format.is_intact(block)
+      and place.contents(@memory.bytes) == contents)
+}
+
 // A pass would find no block here, unless a reset has stopped the stores.
 pub spec fn Arena.has_erased(self, extent: Extent) -> Bool {
   @memory.was_interrupted or not scan.is_found(@memory.bytes, extent)
@@ -230,6 +335,12 @@ pub spec fn Arena.only_loses(self, before: Arena) -> Bool {
 // The extent is in the memory, and has no part that's free or is going to be erased.
 pub spec fn Arena.protects(self, extent: Extent) -> Bool {
   extent.end <= @memory.bytes.size and @space.excludes(extent) and extent.is_apart_from_all(@wrecks)
+}
+
+pub spec fn Arena.still_protects_all_of(self, before: Arena, room: Extent) -> Bool {
+  every extent: Extent {
+    if extent.is_in(room) { @still_protects(before, extent) }
+  }
 }
 
 // If the extent was protected, it still is, and it has the same bytes. No reset was forgotten.

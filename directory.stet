@@ -23,6 +23,8 @@ pub fn Entry.spare(self) -> Place? {
   if @has_spare { @place.twin() } else { none }
 }
 
+pub spec fn Entry.room(self) -> Extent { @place.room(@has_spare) }
+
 pub type Directory { pub entries: Map<Serial, Entry>, serials: Map<Label, Serial> }
 
 pub fn Directory.new() -> Directory { Directory { entries: Map(), serials: Map() } }
@@ -77,6 +79,21 @@ pub fn Directory.add(edit self, serial: Serial, take entry: Entry) {
   @entries[serial] = entry
 }
 
+pub fn Directory.add_spare(edit self, serial: Serial) {
+  proved require @entries.has(serial) and @has_true_labels() and @has_true_links()
+  proved require @holds_dependencies()
+  claim @has_true_labels() and @has_true_links() and @holds_dependencies()
+  claim every last: Serial {
+    if (old self).mentions_none_after(last) { @mentions_none_after(last) }
+  }
+
+  claim @entries.get(serial) is some(entry)
+    and entry.is_like(Entry { ..(old @entries)[serial], has_spare: true })
+  claim every other: Serial { other == serial or @agrees_with(old self, other) }
+
+  @entries[serial].has_spare = true
+}
+
 pub fn Directory.remove(edit self, serial: Serial) -> Entry? {
   proved require @has_true_labels() and @has_true_links() and @holds_dependencies()
   claim @has_true_labels() and @has_true_links()
@@ -103,7 +120,10 @@ pub fn Directory.remove(edit self, serial: Serial) -> Entry? {
 
 // The entries are the same, apart from their dependents.
 pub spec fn Entry.is_like(self, other: Entry) -> Bool {
-  @tag == other.tag and @place == other.place and @is_held == other.is_held
+  @tag == other.tag
+    and @place == other.place
+    and @has_spare == other.has_spare
+    and @is_held == other.is_held
 }
 
 pub spec fn Directory.agrees_with(self, other: Directory, serial: Serial) -> Bool {
@@ -188,11 +208,24 @@ pub spec fn Directory.has_same_bytes(self, before: [u8], after: [u8]) -> Bool {
   }
 }
 
-// Each block here was there before, and has the same bytes.
+// The same blocks are here, and some may have gained a spare.
+pub spec fn Directory.has_only_gained_spares(self, before: Directory) -> Bool {
+  every serial: Serial {
+    if before.entries.get(serial) is some(was) {
+      @entries.get(serial) is some(entry)
+        and entry.is_like(Entry { ..was, has_spare: was.has_spare or entry.has_spare })
+    } else {
+      not @entries.has(serial)
+    }
+  }
+}
+
+// Each block here was there before, and has the same bytes in each of its copies.
 pub spec fn Directory.is_left_of(self, bytes: [u8], was: Directory, before: [u8]) -> Bool {
   opaque
 
-  @is_part_of(was) and @has_same_bytes(before, bytes)
+  @is_part_of(was)
+    and every _, entry in @entries { entry.room().of(bytes) == entry.room().of(before) }
 }
 
 // This block is gone, and any other that's gone was waiting, and depended on one that is.
@@ -242,17 +275,33 @@ pub spec fn Directory.mentions_none_after(self, last: Int) -> Bool {
 // it's listed here, unless a reset has stopped the stores.
 pub spec fn Entry.is_stored_in(self, arena: Arena, serial: Serial) -> Bool {
   block = @place.extent.of(arena.memory.bytes)
-  arena.protects(@place.extent)
-    and arena.is_step(@place.extent)
+  arena.holds_copies(@place, @has_spare)
     and (@is_held or format.is_sound(block, @place, @tag))
     and (arena.memory.was_interrupted or format.is_stored(block, serial, @place, @tag))
+    and (not @has_spare
+      or arena.memory.was_interrupted
+      or has_sound_spare(arena.memory.bytes, serial, @place, @tag))
+}
+
+// The block's twin is sound, and has the same contents unless the block is being updated.
+pub spec fn has_sound_spare(bytes: [u8], serial: Serial, place: Place, tag: Tag) -> Bool {
+  opaque
+
+  place.twin() is some(spare)
+    and place.extent.end <= bytes.size
+    and spare.extent.end <= bytes.size
+    and format.is_stored(spare.extent.of(bytes), serial, spare, tag)
+    and format.is_intact(spare.extent.of(bytes))
+    and if format.is_intact(place.extent.of(bytes)) {
+      spare.contents(bytes) == place.contents(bytes)
+    }
 }
 
 pub spec fn Directory.is_stored_in(self, arena: Arena) -> Bool {
   (every serial, entry in @entries { entry.is_stored_in(arena, serial) })
     and every serial, entry in @entries {
       every other_serial, other in @entries {
-        serial == other_serial or entry.place.extent.is_apart_from(other.place.extent)
+        serial == other_serial or entry.room().is_apart_from(other.room())
       }
     }
 }
@@ -260,6 +309,15 @@ pub spec fn Directory.is_stored_in(self, arena: Arena) -> Bool {
 // Each of these is here, and is older than the block with this serial number.
 pub spec fn Directory.has_older(self, serial: Serial, dependencies: [Serial]) -> Bool {
   every dependency in dependencies { dependency < serial and @entries.has(dependency) }
+}
+
+pub spec fn Entry.can_survive_in(self, bytes: [u8], serial: Serial) -> Bool {
+  survival.can_survive(bytes, serial, @place, @tag)
+    or (@spare() is some(spare) and survival.can_survive(bytes, serial, spare, @tag))
+}
+
+pub spec fn Directory.has_twin(self, serial: Serial) -> Bool {
+  @entries.get(serial) is some(entry) and entry.place.role is not :single
 }
 
 pub spec fn Directory.can_all_survive(self, bytes: [u8]) -> Bool {
@@ -275,7 +333,7 @@ pub spec fn Directory.has_no_rivals(self, memory: Memory, last_serial: Serial) -
     if scan.is_found(memory.bytes, extent) {
       block = extent.of(memory.bytes)
       format.serial_of(block) <= last_serial and every serial, entry in @entries {
-        extent == entry.place.extent
+        extent.is_in(entry.room())
           or format.serial_of(block) < serial
           or (format.serial_of(block) > serial and not format.has_label(block, entry.tag.label))
       }
@@ -283,12 +341,13 @@ pub spec fn Directory.has_no_rivals(self, memory: Memory, last_serial: Serial) -
   }
 }
 
-// The block can survive in these bytes, and so can all that it depends on, however indirectly.
+// A copy of the block can survive in these bytes, and so can all that it depends on, however
+// indirectly.
 pub spec fn Directory.is_safe_in(self, bytes: [u8], serial: Serial) -> Bool {
   decreases serial
 
   @entries.get(serial) is some(entry)
-    and survival.can_survive(bytes, serial, entry.place, entry.tag)
+    and entry.can_survive_in(bytes, serial)
     and every dependency in entry.tag.depends_on {
       dependency < serial and @is_safe_in(bytes, dependency)
     }

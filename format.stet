@@ -116,6 +116,15 @@ pub spec fn has_place(block: [u8], place: Place) -> Bool {
     and place.role == role_of(block)
 }
 
+// Whether the place is just large enough for this tag and its contents.
+pub spec fn fits(place: Place, tag: Tag) -> Bool {
+  tag_size = (8 * tag.depends_on.size + tag.label.name.size + 15) / 16 * 16
+  contents_size = (place.contents_size + 15) / 16 * 16
+  place.contents_start == place.extent.start + 48 + tag_size
+    and place.extent.end
+      == place.contents_start + contents_size + if place.role is :single { 0 } else { 16 }
+}
+
 pub spec fn has_seal(block: [u8]) -> Bool { field(block, 44) == 0x5ea1_ed5a }
 
 // Whether the block's tag and contents match their checksums, and it's sealed.
@@ -198,11 +207,14 @@ pub spec fn is_sound(block: [u8], place: Place, tag: Tag) -> Bool {
 
 // Whether this is just what the block's bytes say.
 pub spec fn describes(found: Found, block: [u8]) -> Bool {
-  has_place(block, found.place) and serial_of(block) == found.serial and match found.condition {
-    :intact(tag) => is_sound(block, found.place, tag)
-    :damaged(some(tag), damage) => is_tagged(block, found.place, tag)
-      and not is_intact(block)
-      and damage == if has_seal(block) or block[44] == 0xa5 { :bad_contents } else { :unsealed }
-    :damaged(none, damage) => not has_readable_tag(block) and damage == :bad_header
-  }
+  has_place(block, found.place)
+    and serial_of(block) == found.serial
+    and generation_of(block) == found.generation
+    and match found.condition {
+      :intact(tag) => is_sound(block, found.place, tag)
+      :damaged(some(tag), damage) => is_tagged(block, found.place, tag)
+        and not is_intact(block)
+        and damage == if has_seal(block) or block[44] == 0xa5 { :bad_contents } else { :unsealed }
+      :damaged(none, damage) => not has_readable_tag(block) and damage == :bad_header
+    }
 }

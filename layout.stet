@@ -150,6 +150,29 @@ pub fn Place.twin(self) -> Place? {
   }
 }
 
+// All that a block takes up, if this is one of its copies.
+pub spec fn Place.room(self, has_spare: Bool) -> Extent {
+  opaque
+
+  claim @extent.is_in(result) and (has_spare or result == @extent)
+
+  if has_spare and @twin() is some(twin) {
+    Extent { start: min(@extent.start, twin.extent.start), end: max(@extent.end, twin.extent.end) }
+  } else {
+    @extent
+  }
+}
+
+pub proof fn same_contents(place: Place, before: [u8], after: [u8]) {
+  require place.extent.end <= before.size, place.extent.of(after) == place.extent.of(before)
+  claim place.extent.end <= after.size and place.contents(after) == place.contents(before)
+
+  if place.contents_size > 0 {
+    end = place.contents_start + place.contents_size
+    memory.same_part(before, after, place.extent, Extent { start: place.contents_start, end })
+  }
+}
+
 // Whether the other place is this copy's twin, with the same generation and contents.
 pub fn Place.is_mirrored_by(self, other: Place, bytes: [u8]) -> Bool {
   require @extent.end <= bytes.size, other.extent.end <= bytes.size
@@ -171,7 +194,7 @@ pub fn write_block(
 ) -> Place {
   require extent.end <= memory.bytes.size
   require extent.size() == block_size(tag.label.name.size, tag.depends_on.size, contents.size, role)
-  claim result.extent == extent and result.role == role
+  claim result.extent == extent and result.role == role and format.fits(result, tag)
   claim only_changed(old memory.bytes, memory.bytes, extent.start, extent.end)
   claim if not memory.was_interrupted {
     block = extent.of(memory.bytes)
@@ -196,6 +219,15 @@ pub fn write_block(
 // Stores a block's other copy, where there's none. The block itself is only read.
 pub fn write_spare(edit memory: Memory, place: Place, spare: Place, serial: Serial, tag: Tag) {
   require place.extent.end <= memory.bytes.size, spare.extent.end <= memory.bytes.size
+  proved require place.twin() == spare and format.fits(place, tag)
+  claim only_changed(old memory.bytes, memory.bytes, spare.extent.start, spare.extent.end)
+  claim if not memory.was_interrupted {
+    block = spare.extent.of(memory.bytes)
+    not old memory.was_interrupted
+      and format.is_stored(block, serial, spare, tag)
+      and format.is_intact(block)
+      and spare.contents(memory.bytes) == place.contents(old memory.bytes)
+  }
 
   write_header(edit memory, spare, serial, tag)
   update_spare(edit memory, place, spare)
@@ -204,21 +236,27 @@ pub fn write_spare(edit memory: Memory, place: Place, spare: Place, serial: Seri
 // Gives the other copy the contents of a block that's sealed, and seals it too.
 pub fn update_spare(edit memory: Memory, place: Place, spare: Place) {
   require place.extent.end <= memory.bytes.size, spare.extent.end <= memory.bytes.size
+  proved require place.twin() == spare
+  claim only_changed(old memory.bytes, memory.bytes, spare.extent.start, spare.extent.end)
+  claim if not memory.was_interrupted {
+    (before, after) = (spare.extent.of(old memory.bytes), spare.extent.of(memory.bytes))
+    not old memory.was_interrupted
+      and format.has_seal(after)
+      and format.is_same_block(before, after, spare)
+      and spare.contents(memory.bytes) == place.contents(old memory.bytes)
+  }
 
+  spec before = spare.extent.of(memory.bytes)
   generation = place.generation(memory.bytes)
   memory.store(spare.extent.start + seal_offset, u32(0).le_bytes())
   memory.copy_within(place.contents_start, spare.contents_start, place.contents_size)
+  proof format.update_keeps_block(before, spare.extent.of(memory.bytes), spare)
   store_seal(edit memory, spare, generation)
 }
 
 fn write_header(edit memory: Memory, place: Place, serial: Serial, tag: Tag) {
-  spec name_size = tag.label.name.size
-  spec dependency_count = tag.depends_on.size
   require place.extent.end <= memory.bytes.size
-  proved require place.extent.size()
-    == block_size(name_size, dependency_count, place.contents_size, place.role)
-  proved require place.contents_start
-    == place.extent.start + contents_offset(name_size, dependency_count)
+  proved require format.fits(place, tag)
   claim only_changed(old memory.bytes, memory.bytes, place.extent.start, place.extent.end)
   claim if not memory.was_interrupted {
     block = place.extent.of(memory.bytes)
@@ -323,6 +361,8 @@ pub fn seal(edit memory: Memory, place: Place) -> ignorable Bool {
   require place.extent.end <= memory.bytes.size
   claim only_changed(old memory.bytes, memory.bytes, place.extent.start, place.extent.end)
   claim place.contents(memory.bytes) == place.contents(old memory.bytes)
+  claim result or identical(memory, old memory)
+  claim result == not format.has_seal(place.extent.of(old memory.bytes))
   claim if not memory.was_interrupted {
     (before, after) = (place.extent.of(old memory.bytes), place.extent.of(memory.bytes))
     format.has_seal(after) and format.is_same_block(before, after, place)
@@ -336,6 +376,15 @@ pub fn seal(edit memory: Memory, place: Place) -> ignorable Bool {
 
 inline fn store_seal(edit memory: Memory, place: Place, generation: Generation) {
   require place.extent.end <= memory.bytes.size
+  proved require place.role is not :single or generation == 0
+  claim only_changed(old memory.bytes, memory.bytes, place.extent.start, place.extent.end)
+  claim place.contents(memory.bytes) == place.contents(old memory.bytes)
+  claim if not memory.was_interrupted {
+    (before, after) = (place.extent.of(old memory.bytes), place.extent.of(memory.bytes))
+    not old memory.was_interrupted
+      and format.has_seal(after)
+      and format.is_same_block(before, after, place)
+  }
 
   spec before = place.extent.of(memory.bytes)
   start = place.extent.start
@@ -352,6 +401,7 @@ inline fn store_seal(edit memory: Memory, place: Place, generation: Generation) 
 // Makes an extent free space. Contents can look like a header, so every mark in it is cleared. The
 // block's own goes last, as it's what hides the others from a scan.
 pub fn erase(edit memory: Memory, extent: Extent) {
+  spec was_blank = extent.is_aligned() and scan.is_blank(old memory.bytes, extent)
   spec is_plain = extent.is_aligned() and scan.is_plain(old memory.bytes, extent)
   require extent.end <= memory.bytes.size
   claim only_changed(old memory.bytes, memory.bytes, extent.start, extent.end)
@@ -361,11 +411,13 @@ pub fn erase(edit memory: Memory, extent: Extent) {
   }
 
   claim if old memory.was_interrupted { memory.bytes == old memory.bytes }
+  claim scan.stays_blank(old memory, memory, extent)
   claim if is_plain {
     memory.bytes == old memory.bytes or scan.is_blank(memory.bytes, extent)
   }
 
   for slot in reverse 0..extent.size() / slot_size {
+    invariant if was_blank { scan.is_blank(memory.bytes, extent) }
     invariant if is_plain {
       memory.bytes == old memory.bytes or (slot == 0 and scan.is_blank(memory.bytes, extent))
     }
@@ -382,10 +434,11 @@ pub fn erase(edit memory: Memory, extent: Extent) {
 
 // Erasing a copy can change its contents before its mark goes. This note, in the room of the twin
 // that was erased before it, keeps a reset at that moment from being reported as damage.
-pub fn note_freeing(edit memory: Memory, erased: Address) {
-  require erased + slot_size <= memory.bytes.size
+pub fn note_freeing(edit memory: Memory, erased: Extent) {
+  require erased.start + slot_size <= erased.end <= memory.bytes.size
+  claim scan.stays_blank(old memory, memory, erased)
 
-  memory.store(erased + serial_offset, freed_serial.le_bytes())
+  memory.store(erased.start + serial_offset, freed_serial.le_bytes())
 }
 
 pub fn Found.is_half_freed(self, bytes: [u8]) -> Bool {
@@ -397,8 +450,11 @@ pub fn Found.is_half_freed(self, bytes: [u8]) -> Bool {
 // Fills the room of a copy that wasn't found with zeros, so that undoing its damage can't mend it.
 pub fn wipe(edit memory: Memory, extent: Extent) {
   require extent.end <= memory.bytes.size
+  claim scan.stays_blank(old memory, memory, extent)
 
   for slot in 0..extent.size() / slot_size {
+    invariant scan.stays_blank(old memory, memory, extent)
+
     memory.store(extent.start + slot * slot_size, [u8(0); slot_size])
   }
 }

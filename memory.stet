@@ -19,6 +19,10 @@ pub spec fn Extent.is_apart_from_all(self, others: [Extent]) -> Bool {
   every other in others { @is_apart_from(other) }
 }
 
+pub spec fn Extent.is_in(self, other: Extent) -> Bool {
+  other.start <= @start and @end <= other.end
+}
+
 pub spec fn Extent.is_aligned(self) -> Bool { @start % 16 == 0 and @end % 16 == 0 }
 
 pub spec fn Extent.of(self, bytes: [u8]) -> [u8] {
@@ -35,6 +39,15 @@ pub spec fn are_apart(extents: [Extent]) -> Bool {
 pub spec fn only_changed(before: [u8], after: [u8], start: Int, end: Int) -> Bool {
   after.size == before.size
     and every at in 0..before.size { start <= at < end or after[at] == before[at] }
+}
+
+pub proof fn same_part(before: [u8], after: [u8], whole: Extent, part: Extent) {
+  require whole.end <= before.size, whole.of(after) == whole.of(before), part.is_in(whole)
+  claim part.of(after) == part.of(before)
+
+  prove every at in part.start..part.end { after[at] == before[at] } by {
+    prove whole.of(after)[at - whole.start] == whole.of(before)[at - whole.start]
+  }
 }
 
 pub type Memory {

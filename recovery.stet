@@ -19,9 +19,11 @@ pub fn recover(take memory: Memory) -> Recovered {
   claim never uses layout.read_slot except [survey.survey]
   claim result.is_valid()
     and result.directory.has_no_rivals(result.arena.memory, result.last_serial)
-  claim scan.only_loses(old memory, result.arena.memory)
+  claim if result.period.repairs.is_empty() { scan.only_loses(old memory, result.arena.memory) }
+  claim every serial in result.period.repairs { result.directory.has_twin(serial) }
   claim result.directory.has_same_bytes(old memory.bytes, result.arena.memory.bytes)
   claim every _, entry in result.directory.entries { not entry.is_held }
+  claim result.period.progress.is_empty()
 
   // It keeps just the blocks that can survive, and whose dependencies it keeps.
   claim result.directory.can_all_survive(old memory.bytes)
@@ -37,30 +39,21 @@ pub fn recover(take memory: Memory) -> Recovered {
     last_serial: 0,
   }
 
-  for i, slot in seen.bad_headers {
-    invariant every later in seen.bad_headers[i..] {
-      state.arena.protects(later) and state.arena.is_step(later)
-    }
-
-    invariant every found in seen.blocks { state.can_judge(found) }
-
-    if is_in_a_twin(slot, seen.blocks) {
-      state.arena.erase(slot)
-    } else {
-      state.period.note_damage(DamagedBlock {
-        address: slot.start,
-        label: none,
-        damage: :bad_header,
-      })
-
-      state.arena.add_wreck(slot)
-    }
+  spec spoiled = state.arena
+  prove scan.only_loses(given, spoiled.memory)
+    and every found in seen.blocks { state.can_judge(found) }
+  prove every found in seen.blocks { found.place.extent.is_aligned() } by {
+    scan.steps_are_apart(bytes, found.place.extent)
   }
 
-  // A copy that wasn't found mustn't heal later, whatever becomes of its twin.
-  for found in seen.blocks {
-    twin = found.place.twin() else continue
-    if not found.is_half_freed(state.arena.memory.bytes) { state.arena.wipe(twin.extent) }
+  note_bad_headers(edit state.arena, edit state.period, seen.bad_headers, seen.blocks)
+  proof scan.losses_add_up(given, spoiled.memory, state.arena.memory)
+  spec noted = state.arena
+  wipe_missing_twins(edit state.arena, seen.blocks)
+  proof scan.losses_add_up(given, noted.memory, state.arena.memory)
+  prove every found in seen.blocks {
+    state.can_judge(found)
+      and found.place.extent.of(state.arena.memory.bytes) == found.place.extent.of(bytes)
   }
 
   // A block is younger than its dependencies, so in this order they're judged before it is.
@@ -79,24 +72,31 @@ pub fn recover(take memory: Memory) -> Recovered {
       blocks[j].place.extent.of(state.arena.memory.bytes) == blocks[j].place.extent.of(bytes)
     }
 
-    // So far it has kept just the right blocks, and erased each spare copy.
+    // So far it has kept just the right blocks, and erased each copy that's left over.
     invariant state.directory.can_all_survive(bytes)
       and state.directory.keeps_survivors(bytes, last_judged(blocks, i))
-      and has_no_spares(state.arena.memory, bytes, blocks, i)
+      and has_no_leftovers(state.arena.memory, state.directory, bytes, blocks, i)
 
-    spec before = state.arena
+    invariant state.directory.has_same_bytes(bytes, state.arena.memory.bytes)
+    invariant scan.only_loses(given, state.arena.memory) and state.period.repairs.is_empty()
+    invariant every _, entry in state.directory.entries { not entry.is_held }
+    invariant state.period.progress.is_empty()
+    invariant are_twins(twins, state.directory, last_judged(blocks, i))
+
+    spec (before, was, earlier) = (state.arena, state.directory, twins)
 
     // A block has several copies if it has a spare, or if a reset cut a `replace` short. The best
     // one sorts first.
     if i > 0 and found.serial <= state.last_serial {
       state.judge_other_copy(found, is_twin: twins.last() == (found.serial, found.place))
-      proof directory.erasing_spares_entries(
-        state.directory, before, state.arena, state.last_serial, found.place.extent, bytes,
+      proof directory.spares_change_no_verdict(was, state.directory, bytes, last_judged(blocks, i))
+      proof spares_keep_bytes(
+        was, state.directory, bytes, before.memory.bytes, state.arena.memory.bytes,
       )
+      proof spares_keep_twins(twins, was, state.directory, last_judged(blocks, i))
     } else {
       state.last_serial = found.serial
       (serial, place) = (found.serial, found.place)
-      spec was = state.directory
       remains = state.judge(found, newest)
       if remains and place.twin() is some(twin) { twins.push((serial, twin)) }
       proof bytes_stay_the_same(
@@ -109,18 +109,74 @@ pub fn recover(take memory: Memory) -> Recovered {
         newest,
       )
       proof judges_rightly(bytes, blocks, newest, i, was, state.directory)
+      proof judging_keeps_twins(earlier, twins, was, state.directory, bytes, blocks, newest, i)
     }
 
     proof scan.losses_add_up(given, before.memory, state.arena.memory)
-    proof spares_stay_gone(before, state.arena, bytes, blocks, i)
+    proof leftovers_stay_gone(before, state.arena, was, state.directory, bytes, blocks, i)
   }
 
   proof no_rival_is_left(
     state.arena.memory, bytes, blocks, newest, state.directory, state.last_serial,
   )
   proof none_is_left(bytes, blocks, newest, state.directory)
-  for (serial, twin) in twins { state.settle_twin(serial, twin) }
+  spec judged = state
+  prove every pair in twins { is_twin_of(pair.0, pair.1, state.directory) }
+  state.settle_twins(twins)
+  proof directory.spares_change_no_verdict(
+    judged.directory,
+    state.directory,
+    bytes,
+    u64.max_value(),
+  )
+  proof spares_keep_bytes(
+    judged.directory, state.directory, bytes, judged.arena.memory.bytes, state.arena.memory.bytes,
+  )
   state
+}
+
+fn note_bad_headers(edit stored: Arena, edit opened: Period, slots: [Extent], blocks: [Found]) {
+  proved require stored.is_valid() and memory.are_apart(slots)
+  proved require every slot in slots { stored.protects(slot) and stored.is_step(slot) }
+  claim stored.is_valid() and stored.only_loses(old stored)
+  claim every other: Extent {
+    if other.is_apart_from_all(slots) { stored.still_protects(old stored, other) }
+  }
+
+  for i, slot in slots {
+    invariant stored.is_valid() and stored.only_loses(old stored)
+    invariant every other: Extent {
+      if other.is_apart_from_all(slots[..i]) { stored.still_protects(old stored, other) }
+    }
+
+    prove slot.is_apart_from_all(slots[..i])
+    spec before = stored.memory
+    if is_in_a_twin(slot, blocks) {
+      stored.erase(slot)
+      proof scan.losses_add_up(old stored.memory, before, stored.memory)
+    } else {
+      opened.note_damage(DamagedBlock { address: slot.start, label: none, damage: :bad_header })
+      stored.add_wreck(slot)
+    }
+  }
+}
+
+// A copy that wasn't found mustn't heal later, whatever becomes of its twin.
+fn wipe_missing_twins(edit stored: Arena, blocks: [Found]) {
+  proved require stored.is_valid() and every found in blocks { found.place.extent.is_aligned() }
+  claim stored.is_valid() and stored.only_loses(old stored)
+  claim every other: Extent { stored.still_protects(old stored, other) }
+
+  for found in blocks {
+    invariant stored.is_valid() and stored.only_loses(old stored)
+    invariant every other: Extent { stored.still_protects(old stored, other) }
+
+    twin = found.place.twin() else continue
+    if found.is_half_freed(stored.memory.bytes) { continue }
+    spec before = stored.memory
+    stored.wipe(twin.extent)
+    proof scan.losses_add_up(old stored.memory, before, stored.memory)
+  }
 }
 
 // A bad header there is what's left of a copy, or of its contents, and the other copy speaks for
@@ -197,6 +253,8 @@ fn Recovered.judge(edit self, take found: Found, newest: Map<Label, Serial>) -> 
   proved require found.serial == @last_serial and @directory.mentions_none_after(found.serial - 1)
   claim @is_valid() and @last_serial == old @last_serial and @has_only_newest(newest)
   claim has_judged(@directory, old @directory, old found, newest)
+  claim identical(@period.repairs, old @period.repairs)
+  claim identical(@period.progress, old @period.progress)
 
   // A block that only a later one kept out is gone from the memory.
   claim if (old found).condition is :intact(tag)
@@ -223,6 +281,13 @@ fn Recovered.judge(edit self, take found: Found, newest: Map<Label, Serial>) -> 
 
   if found.is_half_freed(@arena.memory.bytes) {
     @arena.erase(found.place.extent)
+    proof directory.change_misses_entries(
+      @directory,
+      old @arena,
+      @arena,
+      @last_serial,
+      found.place.extent,
+    )
     return false
   }
 
@@ -237,6 +302,13 @@ fn Recovered.judge(edit self, take found: Found, newest: Map<Label, Serial>) -> 
     } else if newest.get(tag.label) != serial {
       // This can't wait, or freeing the later block would bring this one back.
       @arena.erase(place.extent)
+      proof directory.change_misses_entries(
+        @directory,
+        old @arena,
+        @arena,
+        @last_serial,
+        place.extent,
+      )
       @period.note_superseded(tag.label)
       return false
     } else {
@@ -247,40 +319,120 @@ fn Recovered.judge(edit self, take found: Found, newest: Map<Label, Serial>) -> 
   }
 
   @arena.add_wreck(place.extent)
+  proof directory.change_misses_entries(@directory, old @arena, @arena, @last_serial, place.extent)
   true
 }
 
 // A sound twin shares the best copy's fate. Any other copy is erased now, so that it can't come
 // back once the best one is changed or freed.
 fn Recovered.judge_other_copy(edit self, found: Found, is_twin: Bool) {
+  proved require @is_valid() and @can_judge(found)
+  claim @is_valid() and @last_serial == old @last_serial and identical(@period, old @period)
+  claim @directory.has_only_gained_spares(old @directory)
+  claim @arena.only_loses(old @arena)
+  claim @arena.has_erased(found.place.extent) or is_allowed(found, @directory)
+  claim @directory.has_same_bytes(old @arena.memory.bytes, @arena.memory.bytes)
+  claim every other: Extent {
+    if other.is_apart_from(found.place.extent) { @arena.still_protects(old @arena, other) }
+  }
+
+  claim every other: Found {
+    if (old self).can_judge(other) and other.place.extent.is_apart_from(found.place.extent) {
+      @can_judge(other)
+    }
+  }
+
   if is_twin and found.condition is :intact(tag) {
-    if edit @directory.entries.get(found.serial) is some(entry) {
+    if @directory.entries.get(found.serial) is some(entry) {
       if entry.tag == tag and entry.place.is_mirrored_by(found.place, @arena.memory.bytes) {
-        entry.has_spare = true
+        @directory.add_spare(found.serial)
+        proof mirror_is_a_spare(old self, @directory, found)
         return
       }
     } else {
       @arena.add_wreck(found.place.extent)
+      proof directory.change_misses_entries(
+        @directory,
+        old @arena,
+        @arena,
+        @last_serial,
+        found.place.extent,
+      )
       return
     }
   }
 
   @arena.erase(found.place.extent)
+  proof directory.change_misses_entries(
+    @directory,
+    old @arena,
+    @arena,
+    @last_serial,
+    found.place.extent,
+  )
+}
+
+fn Recovered.settle_twins(edit self, twins: [(Serial, Place)]) {
+  proved require @is_settled() and every pair in twins { is_twin_of(pair.0, pair.1, @directory) }
+  proved require @period.repairs.is_empty()
+  claim @has_only_repaired(old self)
+
+  for (serial, twin) in twins {
+    invariant @has_only_repaired(old self)
+
+    spec before = self
+    prove is_twin_of(serial, twin, old @directory)
+    @settle_twin(serial, twin)
+    proof repairs_add_up(old self, before, self)
+  }
 }
 
 // If a block's other copy was bad, it's been erased by now. Its room is taken back, and it's made
 // again unless the block is lost. Only a header that's valid where it lies can be in the way, and
 // then the block goes without a spare.
 fn Recovered.settle_twin(edit self, serial: Serial, twin: Place) {
-  if not @arena.reserve_at(twin.extent) { return }
-  edit entry = @directory.entries.get(serial) else {
+  proved require @is_settled() and is_twin_of(serial, twin, @directory)
+  claim @has_only_repaired(old self)
+
+  is_free = @arena.reserve_at(twin.extent)
+  proof directory.all_stay_stored(@directory, old @arena, @arena)
+  if not is_free { return }
+  spec reserved = self
+  entry = @directory.entries.get(serial) else {
     @arena.add_wreck(twin.extent)
+    proof directory.change_misses_entries(
+      @directory, reserved.arena, @arena, @last_serial, twin.extent,
+    )
     return
   }
 
+  proof format.tagged_blocks_fit(entry.place.extent.of(@arena.memory.bytes), entry.place, entry.tag)
   @arena.store_spare(entry.place, twin, serial, entry.tag)
-  entry.has_spare = true
+  @directory.add_spare(serial)
+  proof repair_is_safe(reserved, @directory, @arena, serial, twin)
   @period.note_repair(serial)
+}
+
+// Every block has been judged, and none has been claimed.
+spec fn Recovered.is_settled(self) -> Bool {
+  @is_valid()
+    and @directory.has_no_rivals(@arena.memory, @last_serial)
+    and every _, entry in @directory.entries { not entry.is_held }
+}
+
+// The memory has only changed if a block has been repaired, and then not in any best copy.
+spec fn Recovered.has_only_repaired(self, before: Recovered) -> Bool {
+  @is_settled()
+    and @last_serial == before.last_serial
+    and identical(@period.progress, before.period.progress)
+    and @directory.has_only_gained_spares(before.directory)
+    and @directory.has_same_bytes(before.arena.memory.bytes, @arena.memory.bytes)
+    and (every serial in @period.repairs {
+      before.period.repairs.has(serial) or @directory.has_twin(serial)
+    })
+    and if @period.repairs.is_empty() {
+      before.period.repairs.is_empty() and identical(@arena.memory, before.arena.memory)
+    }
 }
 
 pub spec fn Recovered.is_valid(self) -> Bool {
@@ -298,9 +450,7 @@ spec fn Recovered.can_judge(self, found: Found) -> Bool {
   @arena.protects(found.place.extent)
     and @arena.is_step(found.place.extent)
     and found.is_true_of(@arena.memory.bytes)
-    and every _, entry in @directory.entries {
-      entry.place.extent.is_apart_from(found.place.extent)
-    }
+    and every _, entry in @directory.entries { entry.room().is_apart_from(found.place.extent) }
 }
 
 spec fn has_same_steps(before: [u8], after: [u8]) -> Bool {

@@ -3,7 +3,8 @@
 
 part of warmheap
 
-// A reset between any two calls keeps each sealed block whose dependencies are sealed too.
+// A reset between any two calls keeps each block that's sealed or has a spare, if that goes for its
+// dependencies too.
 fn reset_between_calls(heap: WarmHeap) -> WarmHeap {
   claim if not heap.was_interrupted() {
     every serial: Serial {
@@ -19,17 +20,21 @@ fn reset_between_calls(heap: WarmHeap) -> WarmHeap {
   } by {
     sealed_blocks_are_safe(heap, serial)
     directory.safe_blocks_are_kept(heap.directory, heap.arena.memory.bytes, next.directory, serial)
+    kept_copy_is_offered(heap, next, heap.arena.memory.bytes, serial)
   }
 
   next
 }
 
 // A reset at any byte of `recover` loses nothing that it would have kept, whatever the memory held,
-// if it has no decoys. Returns the heap without that reset, and the one after it.
-fn reset_during_recover(image: Memory, byte_count: Size) -> (WarmHeap, WarmHeap) {
-  claim if scan.has_no_decoys(image.bytes) {
-    every serial, _ in result.0.directory.entries { result.1.offers(result.0, serial) }
+// if it has no decoys and there's nothing to repair. Returns the heap without that reset, the one
+// that it cuts short, and the one after it.
+fn reset_during_recover(image: Memory, byte_count: Size) -> (WarmHeap, WarmHeap, WarmHeap) {
+  claim if scan.has_no_decoys(image.bytes) and result.1.has_no_repairs() {
+    every serial, _ in result.0.directory.entries { result.2.offers(result.0, serial) }
   }
+
+  claim if scan.has_no_twins(image.bytes) { result.1.has_no_repairs() }
 
   undisturbed = WarmHeap.recover(image)
   var doomed = copy image
@@ -37,17 +42,22 @@ fn reset_during_recover(image: Memory, byte_count: Size) -> (WarmHeap, WarmHeap)
   cut_short = WarmHeap.recover(doomed)
   next = WarmHeap.recover((copy cut_short).reset())
   prove every serial, _ in undisturbed.directory.entries {
-    if scan.has_no_decoys(image.bytes) { next.offers(undisturbed, serial) }
+    if scan.has_no_decoys(image.bytes) and cut_short.has_no_repairs() {
+      next.offers(undisturbed, serial)
+    }
   } by {
     spec left = cut_short.arena.memory.bytes
     directory.all_are_safe(undisturbed.directory, image.bytes, serial)
     directory.safe_blocks_are_kept(undisturbed.directory, image.bytes, cut_short.directory, serial)
-    directory.all_are_safe(cut_short.directory, image.bytes, serial)
-    directory.stays_safe(cut_short.directory, image.bytes, cut_short.directory, left, serial)
+    directory.all_still_survive(cut_short.directory, image.bytes, left)
+    directory.all_are_safe(cut_short.directory, left, serial)
     directory.safe_blocks_are_kept(cut_short.directory, left, next.directory, serial)
+    spec place = undisturbed.directory.entries[serial].place
+    prove next.directory.entries[serial].place == place
+    layout.same_contents(place, undisturbed.arena.memory.bytes, next.arena.memory.bytes)
   }
 
-  (undisturbed, next)
+  (undisturbed, cut_short, next)
 }
 
 type Release = finish_recovery | discard_unclaimed(Text) | free(Block)
@@ -82,27 +92,44 @@ fn reset_during_release(
   } by {
     spec left = cut_short.arena.memory.bytes
     sealed_blocks_are_safe(heap, serial)
+    prove scan.has_no_new_blocks(heap.arena.memory.bytes, left, none)
+    prove cut_short.directory.is_left_of(left, heap.directory, heap.arena.memory.bytes)
+    prove every other, entry in heap.directory.entries {
+      entry.room().end <= heap.arena.memory.bytes.size
+    } by {
+      prove entry.is_stored_in(heap.arena, other)
+    }
+
     directory.stays_safe(heap.directory, heap.arena.memory.bytes, cut_short.directory, left, serial)
     directory.safe_blocks_are_kept(cut_short.directory, left, next.directory, serial)
+    kept_copy_is_offered(heap, next, left, serial)
   }
 
   (cut_short, next)
 }
 
-// The block is held or waiting, and sealed. So is all that it depends on, however indirectly.
+// The block is held or waiting, and it or its spare is sealed. So is all that it depends on,
+// however indirectly.
 spec fn WarmHeap.is_sealed_throughout(self, serial: Serial) -> Bool {
   decreases serial
 
-  @is_sealed(Block { serial }) and every dependency in @directory.entries[serial].tag.depends_on {
-    dependency >= serial or @is_sealed_throughout(dependency)
-  }
+  @directory.entries.get(serial) is some(entry)
+    and (entry.has_spare or @is_sealed(Block { serial }))
+    and every dependency in entry.tag.depends_on {
+      dependency >= serial or @is_sealed_throughout(dependency)
+    }
 }
 
-// The block waits to be claimed by its name and version, and has the bytes that it had before.
+// The block waits to be claimed by its name and version, in a copy that has the bytes that it had
+// before, and with the contents that were last sealed.
 spec fn WarmHeap.offers(self, before: WarmHeap, serial: Serial) -> Bool {
   before.directory.entries.get(serial) is some(was)
     and @directory.find(was.tag.label) == serial
     and @directory.entries.get(serial) is some(entry)
-    and entry.is_like(Entry { ..was, is_held: false })
-    and @bytes_of(entry) == before.bytes_of(was)
+    and entry.tag == was.tag
+    and not entry.is_held
+    and (entry.place == was.place or was.spare() == entry.place)
+    and @bytes_of(entry) == before.bytes_of(entry)
+    and @is_sealed(Block { serial })
+    and @last_sealed(Block { serial }) == before.last_sealed(Block { serial })
 }

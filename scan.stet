@@ -54,6 +54,22 @@ pub spec fn is_blank(bytes: [u8], extent: Extent) -> Bool {
   every at in extent.start..extent.end { at % 16 != 0 or not has_mark(bytes, at) }
 }
 
+// Only the extent has changed, and if it had no mark it still has none, whenever a reset came.
+pub spec fn stays_blank(before: Memory, after: Memory, extent: Extent) -> Bool {
+  memory.only_changed(before.bytes, after.bytes, extent.start, extent.end)
+    and (if before.was_interrupted { after.was_interrupted and after.bytes == before.bytes })
+    and if extent.is_aligned() and is_blank(before.bytes, extent) { is_blank(after.bytes, extent) }
+}
+
+// The extent is whole slots, and no block that a pass finds has any of them.
+pub spec fn is_vacant(bytes: [u8], extent: Extent) -> Bool {
+  opaque
+
+  extent.is_aligned() and every other: Extent {
+    if is_found(bytes, other) { other.is_apart_from(extent) }
+  }
+}
+
 // The extent was made of whole steps, and has become one block or none. Nothing else has changed.
 pub spec fn is_rewritten(before: [u8], after: [u8], extent: Extent) -> Bool {
   extent.end <= before.size <= memory.max_size
@@ -75,12 +91,12 @@ pub spec fn is_same_around(before: [u8], after: [u8], extent: Extent) -> Bool {
   }
 }
 
-// Each block that a pass finds was there before, unless it's the one added.
+// Each block that a pass finds was there before, unless it's in the room that was added to.
 pub spec fn has_no_new_blocks(before: [u8], after: [u8], added: Extent?) -> Bool {
   opaque
 
   every extent: Extent {
-    if is_found(after, extent) and added != extent {
+    if is_found(after, extent) and not (added is some(room) and extent.is_in(room)) {
       is_found(before, extent) and format.is_as_before(extent.of(after), extent.of(before))
     }
   }
@@ -96,6 +112,13 @@ pub spec fn has_no_decoys(bytes: [u8]) -> Bool {
 
   every extent: Extent {
     if is_found(bytes, extent) { is_plain(bytes, extent) }
+  }
+}
+
+// No block that a pass finds has a twin, as in any memory from before there were spares.
+pub spec fn has_no_twins(bytes: [u8]) -> Bool {
+  every extent: Extent {
+    if is_found(bytes, extent) { format.role_of(extent.of(bytes)) is :single }
   }
 }
 

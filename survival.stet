@@ -1,14 +1,20 @@
 // Which blocks a memory's bytes entitle a task to, for claims. None of this is compiled.
 
-import ./format { has_label, is_intact, serial_of }
+import ./format { generation_of, has_label, is_intact, serial_of }
 import ./layout { Label, Place, Serial, Tag }
 import ./memory { Extent }
 import ./scan { is_found }
 
-// The other block is an intact copy that comes first, or is a later block with the same label.
-pub spec fn outranks(other: [u8], comes_first: Bool, serial: Serial, label: Label) -> Bool {
-  (serial_of(other) == serial and comes_first and is_intact(other))
+// The other block is an intact copy that's preferred, or is a later block with the same label.
+pub spec fn outranks(other: [u8], is_preferred: Bool, serial: Serial, label: Label) -> Bool {
+  (serial_of(other) == serial and is_preferred and is_intact(other))
     or (serial_of(other) > serial and has_label(other, label))
+}
+
+// The other copy has a later generation, or has the same one and comes first.
+pub spec fn is_preferred_to(bytes: [u8], other: Extent, extent: Extent) -> Bool {
+  (theirs, ours) = (generation_of(other.of(bytes)), generation_of(extent.of(bytes)))
+  theirs > ours or (theirs == ours and other.start < extent.start)
 }
 
 // A pass finds this block, it's sound, and no other has a better right to its place.
@@ -21,7 +27,12 @@ pub spec fn can_survive(bytes: [u8], serial: Serial, place: Place, tag: Tag) -> 
     and serial_of(block) == serial
     and every other: Extent {
       if is_found(bytes, other) {
-        not outranks(other.of(bytes), other.start < place.extent.start, serial, tag.label)
+        not outranks(
+          other.of(bytes),
+          is_preferred_to(bytes, other, place.extent),
+          serial,
+          tag.label,
+        )
       }
     }
 }

@@ -11,8 +11,8 @@ import sorted
 import ./arena { Arena }
 import ./directory { Directory, Entry }
 import ./format
-import ./layout { Serial, Tag }
-import ./memory
+import ./layout { Place, Serial, Tag }
+import ./memory { Extent }
 import ./period { Period }
 import ./recovery { Recovered }
 import ./scan
@@ -77,7 +77,8 @@ pub fn WarmHeap.recover(take memory: Memory) -> WarmHeap {
   // That panic takes 2^48 gaps, and Space.add_gap claims that there are far fewer.
   claim never panics except [sorted.SortedMap.count_one_more]
   claim terminates
-  claim scan.only_loses(old memory, result.arena.memory)
+  claim if result.has_no_repairs() { scan.only_loses(old memory, result.arena.memory) }
+  claim if scan.has_no_twins(old memory.bytes) { result.has_no_repairs() }
 
   // On any bytes, it keeps just the blocks that can survive and whose dependencies it keeps.
   claim result.directory.can_all_survive(old memory.bytes)
@@ -217,8 +218,9 @@ pub fn WarmHeap.finish_recovery(edit self) -> Report fails Problem {
     ended.note_dropped(entry.tag.label, is_orphan)
   }
 
-  spec swept = @arena.memory
+  spec (kept, swept) = (@arena, @arena.memory)
   @arena.erase_wrecks()
+  proof directory.all_stay_stored(@directory, kept, @arena)
   proof scan.losses_add_up(old @arena.memory, swept, @arena.memory)
   proof directory.losses_add_up(
     old @directory,
@@ -272,6 +274,7 @@ pub fn WarmHeap.allocate(
     @directory.entries.get(result.serial) is some(entry)
       and entry.tag.label == Label { name, version }
       and entry.tag.depends_on == depends_on.map(block => block.serial)
+      and entry.has_spare == with_spare
       and (@was_interrupted() or (@is_sealed(result) and @contents(result) == contents))
   }
 
@@ -282,6 +285,7 @@ pub fn WarmHeap.allocate(
   serial = @last_serial.checked_add(1) else fail :out_of_serial_numbers
   place = @arena.store(serial, tag, contents, with_spare) else fail :no_room
   @directory.add(serial, Entry { tag, place, has_spare: with_spare, is_held: true })
+  proof new_block_is_stored(@directory.entries[serial], serial, @arena, contents)
   proof directory.others_stay_stored(old @directory, @directory, old @arena, @arena, serial)
   proof directory.change_makes_no_rivals(
     old @directory,
@@ -325,6 +329,10 @@ pub fn WarmHeap.write(edit self, block: Block, offset: Int, data: [u8]) fails Pr
   claim every serial: Serial { serial == block.serial or @keeps(old self, serial) }
   claim succeeds == ((old self).contents(block) returns was and 0 <= offset <= was.size - data.size)
   claim if fails { identical(self, old self) }
+  claim if succeeds and (old self).has_spare(block) and not @was_interrupted() {
+    @last_sealed(block) == (old self).last_sealed(block)
+  }
+
   claim if succeeds and not @was_interrupted() {
     was = (old self).contents(block)
     @contents(block) == was[..offset] + data + was[offset + data.size..] and not @is_sealed(block)
@@ -333,7 +341,11 @@ pub fn WarmHeap.write(edit self, block: Block, offset: Int, data: [u8]) fails Pr
   place = @held(block).place
   if not 0 <= offset <= place.contents_size - data.size { fail :out_of_bounds }
   layout.write_contents(edit @arena.memory, place, offset, data)
-  proof update_is_safe(@directory, old @arena, @arena, @last_serial, block.serial)
+  proof write_is_safe(@directory, old @arena, @arena, @last_serial, block.serial)
+  proof if not @was_interrupted() and @directory.entries[block.serial].has_spare {
+    spare_was_last_sealed(old self, block)
+    spare_was_last_sealed(self, block)
+  }
 }
 
 // Ends an update by storing the checksum of the block's contents, and then copies them to any
@@ -348,11 +360,12 @@ pub fn WarmHeap.seal(edit self, block: Block) fails Problem {
   entry = @held(block)
   (place, has_spare) = (entry.place, entry.has_spare)
   was_open = layout.seal(edit @arena.memory, place)
+  spec sealed = @arena
   if has_spare and was_open and place.twin() is some(spare) {
     layout.update_spare(edit @arena.memory, place, spare)
   }
 
-  proof update_is_safe(@directory, old @arena, @arena, @last_serial, block.serial)
+  proof seal_is_safe(@directory, old @arena, sealed, @arena, @last_serial, block.serial)
 }
 
 // Gives a block new contents of any size, and seals it. A reset during this call leaves either the
@@ -364,21 +377,29 @@ pub fn WarmHeap.replace(edit self, block: Block, contents: [u8], with_spare: Boo
     (succeeds and serial == block.serial) or @keeps(old self, serial)
   }
 
+  claim if succeeds {
+    @has_spare(block) == (with_spare else (old self).has_spare(block))
+  }
+
   claim if succeeds and not @was_interrupted() {
     @is_sealed(block) and @contents(block) == contents
   }
 
   entry = @held(block)
-  (old_place, old_spare) = (entry.place, entry.spare())
-  needs_spare = with_spare else entry.has_spare
+  (old_place, had_spare) = (entry.place, entry.has_spare)
+  needs_spare = with_spare else had_spare
   previous = old_place.generation(@arena.memory.bytes)
   place = @arena.store(block.serial, entry.tag, contents, needs_spare, previous) else fail :no_room
   edit moved = @directory.entries[block.serial]
   moved.place = place
   moved.has_spare = needs_spare
-  spec with_both = @arena.memory.bytes
-  @arena.erase_copies(old_place, old_spare)
-  proof scan.new_blocks_add_up(old @arena.memory.bytes, with_both, @arena.memory.bytes)
+  spec with_both = @arena
+  @arena.erase_copies(old_place, had_spare)
+  proof scan.new_blocks_add_up(old @arena.memory.bytes, with_both.memory.bytes, @arena.memory.bytes)
+  proof new_block_is_stored(@directory.entries[block.serial], block.serial, with_both, contents)
+  proof directory.stays_stored(@directory.entries[block.serial], block.serial, with_both, @arena)
+  prove @arena.still_protects(with_both, place.extent)
+  proof layout.same_contents(place, with_both.memory.bytes, @arena.memory.bytes)
   proof directory.others_stay_stored(old @directory, @directory, old @arena, @arena, block.serial)
   proof directory.change_makes_no_rivals(
     old @directory,
@@ -400,7 +421,7 @@ pub fn WarmHeap.free(edit self, block: Block) fails Problem {
     identical(self, old self)
   } else {
     @directory.has_dropped(old @directory, block.serial)
-      and @arena.has_erased((old @directory).entries[block.serial].place.extent)
+      and @arena.is_vacant((old @directory).entries[block.serial].room())
   }
 
   claim @has_no_more_than(old self) and @arena.only_loses(old @arena)
@@ -419,7 +440,7 @@ fn WarmHeap.erase_and_orphan(edit self, serial: Serial) {
   proved require @directory.entries.has(serial) and not @directory.is_needed(serial)
   claim @directory.has_dropped(old @directory, serial) and @has_no_more_than(old self)
   claim @arena.only_loses(old @arena)
-  claim @arena.has_erased((old @directory).entries[serial].place.extent)
+  claim @arena.is_vacant((old @directory).entries[serial].room())
 
   spec before = @directory
   entry = erase(edit @directory, edit @arena, serial, proof_only(@last_serial))
@@ -444,8 +465,7 @@ fn WarmHeap.erase_and_orphan(edit self, serial: Serial) {
     // It may have been reached by another path.
     if @directory.remove(dependent) is some(orphan) {
       pending.append(orphan.dependents.keys())
-      @arena.add_wreck(orphan.place.extent)
-      if orphan.spare() is some(spare) { @arena.add_wreck(spare.extent) }
+      @arena.wreck_copies(orphan.place, orphan.has_spare)
       open.note_dropped(orphan.tag.label, is_orphan: true)
     }
 
@@ -471,10 +491,10 @@ fn erase(
   claim identical(some(result), (old listed.entries).get(serial)) and not listed.entries.has(serial)
   claim every other: Serial { other == serial or listed.agrees_with(old listed, other) }
   claim listed.is_left_of(stored.memory.bytes, old listed, old stored.memory.bytes)
-  claim stored.has_erased(result.place.extent)
+  claim stored.is_vacant(result.room())
 
   entry = listed.remove(serial) else panic("the block is in the directory")
-  stored.erase_copies(entry.place, entry.spare())
+  stored.erase_copies(entry.place, entry.has_spare)
   proof directory.others_stay_stored(old listed, listed, old stored, stored, serial)
   entry
 }
@@ -483,6 +503,22 @@ fn erase(
 
 spec fn WarmHeap.bytes_of(self, entry: Entry) -> [u8] { entry.place.extent.of(@arena.memory.bytes) }
 
+spec fn WarmHeap.room_of(self, entry: Entry) -> [u8] { entry.room().of(@arena.memory.bytes) }
+
+spec fn WarmHeap.has_no_repairs(self) -> Bool { @period is some(open) and open.repairs.is_empty() }
+
+// The block's own contents if it's sealed, and otherwise its spare's.
+spec fn WarmHeap.last_sealed(self, block: Block) -> [u8] {
+  entry = @directory.entries.get(block.serial) else return []
+  sealed: Place? = if @is_sealed(block) { entry.place } else { entry.spare() }
+  place = sealed else return []
+  if place.extent.end <= @arena.memory.bytes.size {
+    place.contents(@arena.memory.bytes)
+  } else {
+    []
+  }
+}
+
 spec fn WarmHeap.was_interrupted(self) -> Bool { @arena.memory.was_interrupted }
 
 spec fn WarmHeap.is_sealed(self, block: Block) -> Bool {
@@ -490,10 +526,10 @@ spec fn WarmHeap.is_sealed(self, block: Block) -> Bool {
     and format.is_sound(@bytes_of(entry), entry.place, entry.tag)
 }
 
-// If the block was held or waiting before, it still is, and none of its bytes has changed.
+// If the block was held or waiting before, it still is, and no byte of either copy has changed.
 spec fn WarmHeap.keeps(self, before: WarmHeap, serial: Serial) -> Bool {
   if before.directory.entries.get(serial) is some(entry) {
-    @directory.agrees_with(before.directory, serial) and @bytes_of(entry) == before.bytes_of(entry)
+    @directory.agrees_with(before.directory, serial) and @room_of(entry) == before.room_of(entry)
   }
 }
 

@@ -30,7 +30,98 @@ pub proof fn rewriting_is_safe(before: Arena, after: Arena, extent: Extent) {
     }
   }
 
-  if not after.memory.was_interrupted { scan.rewriting_is_local(was, now, extent) }
+  if not after.memory.was_interrupted {
+    scan.rewriting_is_local(was, now, extent)
+    scan.vacant_room_stays_so(was, now, extent)
+  }
+}
+
+proof fn parts_are_vacant(arena: Arena, room: Extent, part: Extent) {
+  require arena.protects(room), arena.is_vacant(room), part.is_in(room)
+  require (part.start - room.start) % 16 == 0, part.size() % 16 == 0
+  claim arena.protects(part) and arena.is_vacant(part)
+}
+
+// Storing a block in vacant room.
+proof fn filling_is_safe(before: Arena, after: Arena, extent: Extent) {
+  spec was = before.memory.bytes
+  spec now = after.memory.bytes
+
+  require before.is_valid(), before.protects(extent), before.is_vacant(extent)
+  require identical(after, before.with_memory(after.memory))
+  require memory.only_changed(was, now, extent.start, extent.end)
+  require after.memory.was_interrupted
+    or (not before.memory.was_interrupted and format.is_block(extent.of(now), extent.start))
+
+  claim after.is_valid() and after.protects(extent)
+  claim every other: Extent {
+    if other.is_apart_from(extent) {
+      after.still_protects(before, other)
+        and (after.is_vacant(other) or not before.is_vacant(other))
+    }
+  }
+
+  claim after.memory.was_interrupted
+    or (scan.has_no_new_blocks(was, now, extent) and scan.is_found(now, extent))
+
+  if not after.memory.was_interrupted {
+    scan.vacant_room_is_blank(was, extent)
+    prove format.has_mark(now, extent.start)
+  }
+
+  rewriting_is_safe(before, after, extent)
+  if not after.memory.was_interrupted { scan.vacant_room_stays_so(was, now, extent) }
+}
+
+// Storing anything but a mark in vacant room, which may be free, changes no block.
+proof fn blanking_is_safe(before: Arena, after: Arena, extent: Extent) {
+  spec was = before.memory.bytes
+  spec now = after.memory.bytes
+
+  require before.is_valid(), before.is_vacant(extent), extent.end <= was.size
+  require extent.is_apart_from_all(before.wrecks)
+  require identical(after, before.with_memory(after.memory))
+  require scan.stays_blank(before.memory, after.memory, extent)
+
+  claim after.is_valid() and after.is_vacant(extent) and after.only_loses(before)
+  claim every other: Extent {
+    if other.is_apart_from(extent) { after.still_protects(before, other) }
+  }
+
+  if not before.memory.was_interrupted {
+    scan.vacant_room_is_blank(was, extent)
+    scan.rewriting_is_local(was, now, extent)
+    scan.vacant_room_stays_so(was, now, none)
+  }
+}
+
+proof fn erasing_is_safe(before: Arena, after: Arena, extent: Extent) {
+  spec was = before.memory.bytes
+  spec now = after.memory.bytes
+
+  require before.is_valid(), before.protects(extent), before.can_erase(extent)
+  require identical(after, before.with_memory(after.memory))
+  require scan.stays_blank(before.memory, after.memory, extent)
+  require if extent.is_aligned() and not after.memory.was_interrupted { scan.is_blank(now, extent) }
+  require if extent.is_aligned() and scan.is_plain(was, extent) {
+    now == was or scan.is_blank(now, extent)
+  }
+
+  claim after.is_valid() and after.is_vacant(extent) and after.only_loses(before)
+  claim after.has_erased(extent)
+  claim every other: Extent {
+    if other.is_apart_from(extent) { after.still_protects(before, other) }
+  }
+
+  if before.is_vacant(extent) {
+    blanking_is_safe(before, after, extent)
+  } else {
+    scan.steps_are_apart(was, extent)
+    rewriting_is_safe(before, after, extent)
+    prove after.only_loses(before) by {
+      if scan.is_blank(now, extent) { scan.rewriting_is_local(was, now, extent) }
+    }
+  }
 }
 
 proof fn spoiling_is_safe(before: Arena, after: Arena, extent: Extent) {

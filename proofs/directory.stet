@@ -11,16 +11,68 @@ pub proof fn others_stay_stored(
   require was.is_stored_in(before)
   require every serial: Serial { serial == changed or now.agrees_with(was, serial) }
   require every serial, entry in was.entries {
-    serial == changed or after.still_protects(before, entry.place.extent)
+    serial == changed or after.still_protects_all_of(before, entry.room())
   }
 
   require if now.entries.get(changed) is some(new) {
     new.is_stored_in(after, changed) and every serial, entry in was.entries {
-      serial == changed or entry.place.extent.is_apart_from(new.place.extent)
+      serial == changed or entry.room().is_apart_from(new.room())
     }
   }
 
   claim now.is_stored_in(after)
+
+  prove every serial, entry in was.entries {
+    if serial != changed { entry.is_stored_in(after, serial) }
+  } by {
+    stays_stored(entry, serial, before, after)
+  }
+}
+
+pub proof fn stays_stored(entry: Entry, serial: Serial, before: Arena, after: Arena) {
+  require entry.is_stored_in(before, serial), after.still_protects_all_of(before, entry.room())
+  claim entry.is_stored_in(after, serial)
+
+  prove after.still_protects(before, entry.room())
+  prove after.still_protects(before, entry.place.extent)
+
+  if entry.spare() is some(spare) {
+    prove spare.extent.is_in(entry.room())
+    prove after.still_protects(before, spare.extent)
+    layout.same_contents(entry.place, before.memory.bytes, after.memory.bytes)
+    layout.same_contents(spare, before.memory.bytes, after.memory.bytes)
+  }
+}
+
+pub proof fn all_stay_stored(listed: Directory, before: Arena, after: Arena) {
+  require listed.is_stored_in(before), every extent: Extent { after.still_protects(before, extent) }
+  claim listed.is_stored_in(after)
+  claim listed.is_left_of(after.memory.bytes, listed, before.memory.bytes)
+
+  prove every serial, entry in listed.entries {
+    entry.is_stored_in(after, serial) and after.still_protects(before, entry.room())
+  } by {
+    stays_stored(entry, serial, before, after)
+  }
+}
+
+// The only blocks that a pass finds in a block's room are its copies.
+pub proof fn room_has_only_copies(entry: Entry, serial: Serial, stored: Arena, extent: Extent) {
+  spec bytes = stored.memory.bytes
+
+  require entry.is_stored_in(stored, serial), not stored.memory.was_interrupted
+  require scan.is_found(bytes, extent), extent.is_in(entry.room())
+
+  claim extent == entry.place.extent or entry.spare()?.extent == extent
+  claim format.serial_of(extent.of(bytes)) == serial
+  claim every label: Label {
+    format.has_label(extent.of(bytes), label) == (label == entry.tag.label)
+  }
+
+  scan.steps_are_apart(bytes, entry.place.extent)
+  if entry.spare() is some(spare) { scan.steps_are_apart(bytes, spare.extent) }
+  prove extent == entry.place.extent or entry.spare()?.extent == extent
+  prove format.has_label(extent.of(bytes), entry.tag.label)
 }
 
 pub proof fn dropping_starts(
@@ -118,17 +170,14 @@ pub proof fn change_makes_no_rivals(
   require every serial: Serial { serial == changed or now.agrees_with(was, serial) }
 
   spec entry = now.entries[changed]
-  spec extent = entry.place.extent
+  spec room = entry.room()
 
   require entry.is_stored_in(after, changed)
   require after.memory.was_interrupted
     or (not before.memory.was_interrupted
-      and scan.has_no_new_blocks(before.memory.bytes, after.memory.bytes, extent))
+      and scan.has_no_new_blocks(before.memory.bytes, after.memory.bytes, room))
   require if was.entries.get(changed) is some(earlier) {
-    earlier.tag == entry.tag
-      and (after.memory.was_interrupted
-        or earlier.place.extent == extent
-        or not scan.is_found(after.memory.bytes, earlier.place.extent))
+    earlier.tag == entry.tag and (earlier.room().is_in(room) or after.is_vacant(earlier.room()))
   } else {
     changed > last_was
   }
@@ -136,10 +185,42 @@ pub proof fn change_makes_no_rivals(
   claim now.has_no_rivals(after.memory, last_now)
 
   if not after.memory.was_interrupted {
-    spec block = extent.of(after.memory.bytes)
-    prove format.serial_of(block) == changed and format.has_label(block, entry.tag.label)
+    prove every extent: Extent {
+      if scan.is_found(after.memory.bytes, extent) and extent.is_in(room) {
+        block = extent.of(after.memory.bytes)
+        format.serial_of(block) == changed and every serial, other in now.entries {
+          serial == changed or not format.has_label(block, other.tag.label)
+        }
+      }
+    } by {
+      room_has_only_copies(entry, changed, after, extent)
+    }
+
+    prove every extent: Extent {
+      if scan.is_found(after.memory.bytes, extent) and not extent.is_in(room) {
+        scan.is_found(before.memory.bytes, extent)
+          and format.is_as_before(extent.of(after.memory.bytes), extent.of(before.memory.bytes))
+          and (was.entries.get(changed) is not some(earlier) or not extent.is_in(earlier.room()))
+      }
+    }
+
     prove every serial, other in now.entries {
-      serial == changed or not format.has_label(block, other.tag.label)
+      if was.entries.get(serial) is some(earlier) {
+        earlier.tag == other.tag and (serial == changed or earlier.room() == other.room())
+      } else {
+        serial > last_was
+      }
+    }
+
+    prove every extent: Extent {
+      if scan.is_found(after.memory.bytes, extent) and not extent.is_in(room) {
+        block = extent.of(after.memory.bytes)
+        format.serial_of(block) <= last_was and every serial, other in now.entries {
+          extent.is_in(other.room())
+            or format.serial_of(block) < serial
+            or (format.serial_of(block) > serial and not format.has_label(block, other.tag.label))
+        }
+      }
     }
   }
 }
@@ -157,40 +238,101 @@ pub proof fn sealed_blocks_can_survive(
 
   spec entry = listed.entries[serial]
 
-  require format.is_intact(entry.place.extent.of(stored.memory.bytes))
+  spec bytes = stored.memory.bytes
 
-  claim survival.can_survive(stored.memory.bytes, serial, entry.place, entry.tag)
+  require entry.has_spare or format.is_intact(entry.place.extent.of(bytes))
+
+  claim entry.can_survive_in(bytes, serial)
+
+  prove every extent: Extent {
+    if scan.is_found(bytes, extent) and extent.is_in(entry.room()) {
+      format.serial_of(extent.of(bytes)) == serial
+        and (extent == entry.place.extent or entry.spare()?.extent == extent)
+    }
+  } by {
+    room_has_only_copies(entry, serial, stored, extent)
+  }
+
+  if entry.spare() is some(spare)
+      and (not format.is_intact(entry.place.extent.of(bytes))
+        or survival.is_preferred_to(bytes, spare.extent, entry.place.extent)) {
+    prove survival.can_survive(bytes, serial, spare, entry.tag)
+  } else {
+    prove survival.can_survive(bytes, serial, entry.place, entry.tag)
+  }
 }
 
 pub proof fn safe_blocks_are_kept(was: Directory, bytes: [u8], kept: Directory, serial: Serial) {
   require was.is_safe_in(bytes, serial), kept.keeps_survivors(bytes, u64.max_value())
   claim kept.entries.get(serial) is some(entry)
-    and entry.place == was.entries[serial].place
     and entry.tag == was.entries[serial].tag
+    and survival.can_survive(bytes, serial, entry.place, entry.tag)
+    and (entry.place == was.entries[serial].place
+      or (was.entries[serial].spare() == entry.place
+        and not survival.can_survive(bytes, serial, was.entries[serial].place, entry.tag)))
   decreases serial
 
   prove every dependency in was.entries[serial].tag.depends_on { kept.entries.has(dependency) } by {
     safe_blocks_are_kept(was, bytes, kept, dependency)
   }
+
+  spec listed = was.entries[serial]
+  if survival.can_survive(bytes, serial, listed.place, listed.tag) {
+    keeps_survivor(kept, bytes, serial, listed)
+  } else if listed.spare() is some(spare) {
+    keeps_survivor(kept, bytes, serial, Entry { ..listed, place: spare })
+  }
 }
 
-pub proof fn erasing_spares_entries(
+proof fn keeps_survivor(kept: Directory, bytes: [u8], serial: Serial, entry: Entry) {
+  require kept.keeps_survivors(bytes, u64.max_value()), kept.has_older(serial, entry.tag.depends_on)
+  require survival.can_survive(bytes, serial, entry.place, entry.tag)
+  claim kept.entries.get(serial) is some(ours)
+    and ours.place == entry.place
+    and ours.tag == entry.tag
+}
+
+// A change outside every block's room leaves them all stored.
+pub proof fn change_misses_entries(
   listed: Directory,
   before: Arena,
   after: Arena,
   last_serial: Serial,
-  erased: Extent,
-  bytes: [u8],
+  changed: Extent,
 ) {
-  require listed.is_valid(before, last_serial),
-    after.is_valid(),
-    listed.has_same_bytes(bytes, before.memory.bytes)
-  require every _, entry in listed.entries { entry.place.extent.is_apart_from(erased) }
+  require listed.is_valid(before, last_serial), after.is_valid()
+  require every _, entry in listed.entries { entry.room().is_apart_from(changed) }
   require every other: Extent {
-    if other.is_apart_from(erased) { after.still_protects(before, other) }
+    if other.is_apart_from(changed) { after.still_protects(before, other) }
   }
 
-  claim listed.is_valid(after, last_serial) and listed.has_same_bytes(bytes, after.memory.bytes)
+  claim listed.is_valid(after, last_serial)
+  claim listed.has_same_bytes(before.memory.bytes, after.memory.bytes)
+
+  prove every serial, entry in listed.entries {
+    entry.is_stored_in(after, serial) and after.still_protects(before, entry.place.extent)
+  } by {
+    stays_stored(entry, serial, before, after)
+  }
+}
+
+// What a recovery keeps doesn't depend on which blocks have spares.
+pub proof fn spares_change_no_verdict(was: Directory, now: Directory, bytes: [u8], last: Int) {
+  require now.has_only_gained_spares(was)
+  require was.can_all_survive(bytes), was.keeps_survivors(bytes, last)
+  claim now.can_all_survive(bytes) and now.keeps_survivors(bytes, last)
+}
+
+pub proof fn all_still_survive(listed: Directory, before: [u8], after: [u8]) {
+  require after.size <= memory.max_size, scan.has_no_new_blocks(before, after, none)
+  require listed.can_all_survive(before), listed.has_same_bytes(before, after)
+  claim listed.can_all_survive(after)
+
+  prove every serial, entry in listed.entries {
+    survival.can_survive(after, serial, entry.place, entry.tag)
+  } by {
+    survival.losing_others_does_no_harm(before, after, serial, entry.place, entry.tag)
+  }
 }
 
 pub proof fn all_are_safe(listed: Directory, bytes: [u8], serial: Serial) {
@@ -212,11 +354,20 @@ pub proof fn stays_safe(was: Directory, before: [u8], now: Directory, after: [u8
   require after.size <= memory.max_size, scan.has_no_new_blocks(before, after, none)
   require now.is_left_of(after, was, before), now.has_dependencies()
   require was.is_safe_in(before, serial), now.entries.has(serial)
+  require every _, entry in was.entries { entry.room().end <= before.size }
   claim now.is_safe_in(after, serial)
   decreases serial
 
   spec entry = now.entries[serial]
-  survival.losing_others_does_no_harm(before, after, serial, entry.place, entry.tag)
+  prove entry.room().of(after) == entry.room().of(before) and entry.can_survive_in(before, serial)
+  if survival.can_survive(before, serial, entry.place, entry.tag) {
+    memory.same_part(before, after, entry.room(), entry.place.extent)
+    survival.losing_others_does_no_harm(before, after, serial, entry.place, entry.tag)
+  } else if entry.spare() is some(spare) {
+    memory.same_part(before, after, entry.room(), spare.extent)
+    survival.losing_others_does_no_harm(before, after, serial, spare, entry.tag)
+  }
+
   prove every dependency in entry.tag.depends_on {
     dependency < serial and now.is_safe_in(after, dependency)
   } by {

@@ -42,3 +42,8 @@ pub proof fn header_and_tag_make_a_block(
   prove block[48..name_end(block)] == tag_bytes(tag)
   prove block[name_start(block)..name_end(block)] == tag.label.name.bytes
 }
+
+pub proof fn tagged_blocks_fit(block: [u8], place: Place, tag: Tag) {
+  require is_tagged(block, place, tag)
+  claim fits(place, tag)
+}

@@ -16,7 +16,9 @@ spec fn is_in_order(blocks: [Found]) -> Bool {
       blocks[i].serial <= later.serial
         and if blocks[i].serial == later.serial and later.condition is :intact(_) {
           blocks[i].condition is :intact(_)
-            and blocks[i].place.extent.start <= later.place.extent.start
+            and (blocks[i].generation > later.generation
+              or (blocks[i].generation == later.generation
+                and blocks[i].place.extent.start <= later.place.extent.start))
         }
     }
   }
@@ -76,6 +78,7 @@ proof fn first_copy_wins(
   prove every other in blocks {
     block = other.place.extent.of(bytes)
     format.serial_of(block) == other.serial
+      and format.generation_of(block) == other.generation
       and format.is_intact(block) == (other.condition is :intact(_))
       and format.has_label(block, tag.label) == (label_of(other) == tag.label)
   }
@@ -171,25 +174,55 @@ proof fn none_is_left(bytes: [u8], blocks: [Found], newest: Map<Label, Serial>, 
   claim kept.keeps_survivors(bytes, u64.max_value())
 }
 
-// No block is new, and of those judged so far, only the first with each serial number is left.
-spec fn has_no_spares(now: Memory, bytes: [u8], blocks: [Found], count: Int) -> Bool {
+// The copy is its block's spare, or else that block wasn't kept.
+spec fn is_allowed(found: Found, kept: Directory) -> Bool {
+  kept.entries.get(found.serial) is not some(entry) or entry.spare() == found.place
+}
+
+// No block is new. Of those judged so far, each that's left is the first with its serial number, or
+// is allowed.
+spec fn has_no_leftovers(
+  now: Memory,
+  kept: Directory,
+  bytes: [u8],
+  blocks: [Found],
+  count: Int,
+) -> Bool {
   opaque
 
   now.was_interrupted
     or (scan.has_no_new_blocks(bytes, now.bytes, none) and every j in 1..min(count, blocks.size) {
       blocks[j - 1].serial < blocks[j].serial
         or not scan.is_found(now.bytes, blocks[j].place.extent)
+        or is_allowed(blocks[j], kept)
     })
 }
 
-proof fn spares_stay_gone(before: Arena, after: Arena, bytes: [u8], blocks: [Found], i: Int) {
-  require 0 <= i < blocks.size,
-    has_no_spares(before.memory, bytes, blocks, i),
-    after.only_loses(before)
-  require blocks[i].serial > last_judged(blocks, i)
-    or after.memory.was_interrupted
-    or not scan.is_found(after.memory.bytes, blocks[i].place.extent)
-  claim has_no_spares(after.memory, bytes, blocks, i + 1)
+proof fn leftovers_stay_gone(
+  before: Arena,
+  after: Arena,
+  was: Directory,
+  now: Directory,
+  bytes: [u8],
+  blocks: [Found],
+  i: Int,
+) {
+  require 0 <= i < blocks.size, is_in_order(blocks)
+  require has_no_leftovers(before.memory, was, bytes, blocks, i), after.only_loses(before)
+  require if blocks[i].serial > last_judged(blocks, i) {
+    every other: Serial { other == blocks[i].serial or now.agrees_with(was, other) }
+  } else {
+    now.has_only_gained_spares(was)
+      and (after.has_erased(blocks[i].place.extent) or is_allowed(blocks[i], now))
+  }
+
+  claim has_no_leftovers(after.memory, now, bytes, blocks, i + 1)
+
+  prove every j in 0..i {
+    if is_allowed(blocks[j], was) { is_allowed(blocks[j], now) }
+  } by {
+    prove blocks[j].serial <= blocks[i - 1].serial
+  }
 }
 
 proof fn no_rival_is_left(
@@ -200,7 +233,7 @@ proof fn no_rival_is_left(
   kept: Directory,
   last_serial: Serial,
 ) {
-  require is_docket(blocks, bytes, newest), has_no_spares(now, bytes, blocks, blocks.size)
+  require is_docket(blocks, bytes, newest), has_no_leftovers(now, kept, bytes, blocks, blocks.size)
   require kept.can_all_survive(bytes), last_serial >= last_judged(blocks, blocks.size)
   claim kept.has_no_rivals(now, last_serial)
 
@@ -213,6 +246,10 @@ proof fn no_rival_is_left(
       }
     } by {
       is_next(bytes, blocks, newest, j, serial, entry)
+    }
+
+    prove every _, entry in kept.entries {
+      if entry.spare() is some(spare) { spare.extent.is_in(entry.room()) }
     }
   }
 }
@@ -230,4 +267,163 @@ proof fn bytes_stay_the_same(
     found.place.extent.of(before) == found.place.extent.of(bytes)
   require was.has_same_bytes(bytes, before), now.has_same_bytes(before, after)
   claim now.has_same_bytes(bytes, after)
+}
+
+proof fn spares_keep_bytes(was: Directory, now: Directory, bytes: [u8], before: [u8], after: [u8]) {
+  require now.has_only_gained_spares(was)
+  require was.has_same_bytes(bytes, before), now.has_same_bytes(before, after)
+  claim now.has_same_bytes(bytes, after)
+}
+
+spec fn is_twin_of(serial: Serial, twin: Place, kept: Directory) -> Bool {
+  twin.extent.is_aligned()
+    and if kept.entries.get(serial) is some(entry) { entry.place.twin() == twin }
+}
+
+spec fn are_twins(twins: [(Serial, Place)], kept: Directory, last: Int) -> Bool {
+  opaque
+
+  every pair in twins { pair.0 <= last and is_twin_of(pair.0, pair.1, kept) }
+}
+
+proof fn spares_keep_twins(twins: [(Serial, Place)], was: Directory, now: Directory, last: Int) {
+  require are_twins(twins, was, last), now.has_only_gained_spares(was)
+  claim are_twins(twins, now, last)
+}
+
+proof fn judging_keeps_twins(
+  earlier: [(Serial, Place)],
+  twins: [(Serial, Place)],
+  was: Directory,
+  now: Directory,
+  bytes: [u8],
+  blocks: [Found],
+  newest: Map<Label, Serial>,
+  i: Int,
+) {
+  require is_docket(blocks, bytes, newest), 0 <= i < blocks.size
+
+  spec found = blocks[i]
+
+  require found.serial > last_judged(blocks, i), has_judged(now, was, found, newest)
+  require are_twins(earlier, was, last_judged(blocks, i))
+  require twins == earlier
+    or (found.place.twin() is some(twin) and twins == earlier + [(found.serial, twin)])
+
+  claim are_twins(twins, now, found.serial)
+
+  scan.steps_are_apart(bytes, found.place.extent)
+}
+
+// A sound twin with the same contents is all that a spare has to be.
+proof fn spare_is_stored(
+  was: Directory,
+  now: Directory,
+  stored: Arena,
+  serial: Serial,
+  spare: Place,
+) {
+  require stored.is_valid(), was.is_stored_in(stored), was.entries.has(serial)
+
+  spec entry = was.entries[serial]
+
+  require now.entries.get(serial) is some(new) and new.is_like(Entry { ..entry, has_spare: true })
+  require every other: Serial { other == serial or now.agrees_with(was, other) }
+  require entry.place.twin() == spare, stored.protects(spare.extent)
+  require stored.has_sealed(spare, serial, entry.tag, entry.place.contents(stored.memory.bytes))
+  require every _, other in was.entries { other.room().is_apart_from(spare.extent) }
+
+  claim now.is_stored_in(stored)
+  claim every other: Extent {
+    if other.is_apart_from(entry.room()) and other.is_apart_from(spare.extent) {
+      other.is_apart_from(now.entries[serial].room())
+    }
+  }
+
+  prove every other: Extent {
+    other.is_apart_from(entry.place.room(true))
+      == (other.is_apart_from(entry.place.extent) and other.is_apart_from(spare.extent))
+  }
+
+  prove stored.protects(entry.place.room(true))
+  prove now.entries[serial].is_stored_in(stored, serial)
+  directory.others_stay_stored(was, now, stored, stored, serial)
+}
+
+proof fn mirror_is_a_spare(before: Recovered, now: Directory, found: Found) {
+  spec was = before.directory
+  spec bytes = before.arena.memory.bytes
+
+  require before.is_valid(), before.can_judge(found), was.entries.has(found.serial)
+
+  spec entry = was.entries[found.serial]
+
+  require now.entries.get(found.serial) is some(new)
+    and new.is_like(Entry { ..entry, has_spare: true })
+  require every other: Serial { other == found.serial or now.agrees_with(was, other) }
+  require found.condition == :intact(entry.tag), entry.place.twin() == found.place
+  require entry.place.contents(bytes) == found.place.contents(bytes)
+
+  claim now.is_stored_in(before.arena)
+  claim every other: Extent {
+    if other.is_apart_from(entry.room()) and other.is_apart_from(found.place.extent) {
+      other.is_apart_from(now.entries[found.serial].room())
+    }
+  }
+
+  prove format.is_stored(found.place.extent.of(bytes), found.serial, found.place, entry.tag)
+  spare_is_stored(was, now, before.arena, found.serial, found.place)
+}
+
+proof fn repair_is_safe(
+  before: Recovered,
+  now: Directory,
+  after: Arena,
+  serial: Serial,
+  twin: Place,
+) {
+  spec was = before.directory
+  spec bytes = before.arena.memory.bytes
+
+  require before.is_settled(), was.entries.has(serial), now.has_true_labels()
+
+  spec entry = was.entries[serial]
+
+  require now.entries.get(serial) is some(new) and new.is_like(Entry { ..entry, has_spare: true })
+  require every other: Serial { other == serial or now.agrees_with(was, other) }
+  require entry.place.twin() == twin, after.is_valid(), after.protects(twin.extent)
+  require every _, other in was.entries { other.room().is_apart_from(twin.extent) }
+  require after.has_sealed(twin, serial, entry.tag, entry.place.contents(bytes))
+  require every other: Extent {
+    if other.is_apart_from(twin.extent) { after.still_protects(before.arena, other) }
+  }
+
+  require after.memory.was_interrupted
+    or (not before.arena.memory.was_interrupted
+      and scan.has_no_new_blocks(bytes, after.memory.bytes, twin.extent))
+
+  claim now.is_stored_in(after) and now.has_no_rivals(after.memory, before.last_serial)
+  claim now.has_same_bytes(bytes, after.memory.bytes)
+
+  directory.change_misses_entries(was, before.arena, after, before.last_serial, twin.extent)
+  layout.same_contents(entry.place, bytes, after.memory.bytes)
+  spare_is_stored(was, now, after, serial, twin)
+  if not after.memory.was_interrupted {
+    scan.new_blocks_are_in(bytes, after.memory.bytes, twin.extent, now.entries[serial].room())
+  }
+
+  prove entry.room().is_in(now.entries[serial].room())
+  directory.change_makes_no_rivals(
+    was, now, before.arena, after, serial, before.last_serial, before.last_serial,
+  )
+}
+
+proof fn repairs_add_up(first: Recovered, second: Recovered, third: Recovered) {
+  require second.has_only_repaired(first), third.has_only_repaired(second)
+  claim third.has_only_repaired(first)
+
+  spares_keep_bytes(
+    second.directory, third.directory, first.arena.memory.bytes, second.arena.memory.bytes,
+    third.arena.memory.bytes,
+  )
 }

@@ -107,7 +107,8 @@ proof fn same_looks(before: [u8], after: [u8], extent: Extent, at: Int) {
 pub proof fn new_blocks_add_up(first: [u8], second: [u8], third: [u8]) {
   claim every added: Extent? {
     if (has_no_new_blocks(first, second, none) and has_no_new_blocks(second, third, added))
-        or (has_no_new_blocks(first, second, added) and has_no_new_blocks(second, third, none)) {
+        or (has_no_new_blocks(first, second, added) and has_no_new_blocks(second, third, none))
+        or (has_no_new_blocks(first, second, added) and has_no_new_blocks(second, third, added)) {
       has_no_new_blocks(first, third, added)
     }
   }
@@ -185,4 +186,36 @@ pub proof fn rewriting_is_local(before: [u8], after: [u8], extent: Extent) {
   } by {
     same_step(before, after, extent, at)
   }
+}
+
+pub proof fn vacant_room_is_blank(bytes: [u8], extent: Extent) {
+  require extent.end <= bytes.size <= memory.max_size
+  require is_vacant(bytes, extent), is_tidy(bytes, bytes.size)
+  claim extent.is_aligned() and is_blank(bytes, extent)
+  claim looks_at(bytes, extent.start) and looks_at(bytes, extent.end)
+
+  looks_outside_blocks(bytes, extent)
+  prove every at in extent.start..extent.end {
+    if at % 16 == 0 { not has_mark(bytes, at) }
+  } by {
+    looks_outside_blocks(bytes, Extent { start: at, end: extent.end })
+    prove not is_loose(bytes, at)
+    if block_at(bytes, at).size > 0 {
+      prove is_found(bytes, Extent { start: at, end: next_look(bytes, at) })
+    }
+  }
+}
+
+pub proof fn vacant_room_stays_so(before: [u8], after: [u8], added: Extent?) {
+  require has_no_new_blocks(before, after, added)
+  claim every extent: Extent {
+    if is_vacant(before, extent) and not (added is some(room) and not room.is_apart_from(extent)) {
+      is_vacant(after, extent)
+    }
+  }
+}
+
+pub proof fn new_blocks_are_in(before: [u8], after: [u8], added: Extent?, room: Extent) {
+  require has_no_new_blocks(before, after, added), added is not some(extent) or extent.is_in(room)
+  claim has_no_new_blocks(before, after, room)
 }

@@ -1,5 +1,75 @@
 part of warmheap
 
+proof fn new_block_is_stored(entry: Entry, serial: Serial, stored: Arena, contents: [u8]) {
+  require entry.is_held, stored.protects(entry.room())
+  require stored.has_sealed(entry.place, serial, entry.tag, contents)
+  require not entry.has_spare
+    or (entry.place.twin() is some(spare) and stored.has_sealed(spare, serial, entry.tag, contents))
+  claim entry.is_stored_in(stored, serial)
+}
+
+// Only this copy has changed, and it's still the same block unless a reset has stopped the stores.
+spec fn is_updated(before: Arena, after: Arena, place: Place) -> Bool {
+  (was, now) = (before.memory.bytes, after.memory.bytes)
+  identical(after, before.with_memory(after.memory))
+    and memory.only_changed(was, now, place.extent.start, place.extent.end)
+    and (after.memory.was_interrupted
+      or (not before.memory.was_interrupted
+        and format.is_same_block(place.extent.of(was), place.extent.of(now), place)))
+}
+
+proof fn updating_a_copy_is_safe(
+  before: Arena,
+  after: Arena,
+  serial: Serial,
+  place: Place,
+  tag: Tag,
+  room: Extent,
+) {
+  spec extent = place.extent
+
+  require before.is_valid(), before.protects(room), extent.is_in(room), before.is_step(extent)
+  require before.memory.was_interrupted
+    or format.is_stored(extent.of(before.memory.bytes), serial, place, tag)
+  require is_updated(before, after, place)
+
+  claim after.is_valid() and after.protects(room) and after.is_step(extent)
+  claim every other: Extent {
+    if other.is_apart_from(extent) { after.still_protects(before, other) }
+  }
+
+  claim after.memory.was_interrupted
+    or (format.is_stored(extent.of(after.memory.bytes), serial, place, tag)
+      and scan.has_no_new_blocks(before.memory.bytes, after.memory.bytes, room))
+
+  if not after.memory.was_interrupted {
+    prove format.is_stored(extent.of(after.memory.bytes), serial, place, tag)
+    prove format.is_block(extent.of(after.memory.bytes), extent.start)
+    prove format.has_mark(after.memory.bytes, extent.start)
+    scan.steps_are_apart(before.memory.bytes, extent)
+  }
+
+  arena.rewriting_is_safe(before, after, extent)
+  if not after.memory.was_interrupted {
+    scan.new_blocks_are_in(before.memory.bytes, after.memory.bytes, extent, room)
+  }
+}
+
+// The heap's claims hold again, and no other block has changed.
+spec fn is_safely_updated(
+  listed: Directory,
+  before: Arena,
+  after: Arena,
+  last_serial: Serial,
+  serial: Serial,
+) -> Bool {
+  listed.is_valid(after, last_serial)
+    and listed.has_no_rivals(after.memory, last_serial)
+    and every other, kept in listed.entries {
+      other == serial or after.still_protects(before, kept.room())
+    }
+}
+
 proof fn update_is_safe(
   listed: Directory,
   before: Arena,
@@ -12,31 +82,119 @@ proof fn update_is_safe(
     listed.is_held(serial)
 
   spec entry = listed.entries[serial]
-  spec extent = entry.place.extent
 
-  require identical(after, before.with_memory(after.memory))
-  require memory.only_changed(before.memory.bytes, after.memory.bytes, extent.start, extent.end)
+  require after.is_valid(), entry.is_stored_in(after, serial)
+  require every other: Extent {
+    if other.is_apart_from(entry.room()) { after.still_protects(before, other) }
+  }
+
   require after.memory.was_interrupted
     or (not before.memory.was_interrupted
-      and format.is_same_block(
-        extent.of(before.memory.bytes),
-        extent.of(after.memory.bytes),
-        entry.place,
-      ))
+      and scan.has_no_new_blocks(before.memory.bytes, after.memory.bytes, entry.room()))
 
-  claim listed.is_valid(after, last_serial) and listed.has_no_rivals(after.memory, last_serial)
-  claim every other, kept in listed.entries {
-    other == serial or after.still_protects(before, kept.place.extent)
-  }
+  claim is_safely_updated(listed, before, after, last_serial, serial)
 
-  if not after.memory.was_interrupted {
-    prove format.is_stored(extent.of(after.memory.bytes), serial, entry.place, entry.tag)
-    prove format.is_block(extent.of(after.memory.bytes), extent.start)
-    prove format.has_mark(after.memory.bytes, extent.start)
-  }
-
-  arena.rewriting_is_safe(before, after, extent)
+  directory.others_stay_stored(listed, listed, before, after, serial)
   directory.change_makes_no_rivals(listed, listed, before, after, serial, last_serial, last_serial)
+}
+
+proof fn write_is_safe(
+  listed: Directory,
+  before: Arena,
+  after: Arena,
+  last_serial: Serial,
+  serial: Serial,
+) {
+  require listed.is_valid(before, last_serial),
+    listed.has_no_rivals(before.memory, last_serial),
+    listed.is_held(serial)
+
+  spec entry = listed.entries[serial]
+
+  require is_updated(before, after, entry.place)
+  require after.memory.was_interrupted
+    or not format.has_seal(entry.place.extent.of(after.memory.bytes))
+
+  claim is_safely_updated(listed, before, after, last_serial, serial)
+  claim if entry.spare() is some(spare) {
+    spare.extent.end <= before.memory.bytes.size
+      and spare.contents(after.memory.bytes) == spare.contents(before.memory.bytes)
+  }
+
+  updating_a_copy_is_safe(before, after, serial, entry.place, entry.tag, entry.room())
+  if entry.spare() is some(spare) {
+    prove spare.extent.is_in(entry.room())
+    prove after.still_protects(before, spare.extent)
+    layout.same_contents(spare, before.memory.bytes, after.memory.bytes)
+  }
+
+  update_is_safe(listed, before, after, last_serial, serial)
+}
+
+// The block is sealed first, and then any spare is given its contents.
+proof fn seal_is_safe(
+  listed: Directory,
+  before: Arena,
+  sealed: Arena,
+  after: Arena,
+  last_serial: Serial,
+  serial: Serial,
+) {
+  require listed.is_valid(before, last_serial),
+    listed.has_no_rivals(before.memory, last_serial),
+    listed.is_held(serial)
+
+  spec entry = listed.entries[serial]
+  spec extent = entry.place.extent
+
+  require is_updated(before, sealed, entry.place)
+  require if entry.spare() is some(spare) and not format.has_seal(extent.of(before.memory.bytes)) {
+    spare.extent.end <= before.memory.bytes.size
+      and is_updated(sealed, after, spare)
+      and (after.memory.was_interrupted
+        or (format.has_seal(spare.extent.of(after.memory.bytes))
+          and spare.contents(after.memory.bytes) == entry.place.contents(sealed.memory.bytes)))
+  } else {
+    identical(after, sealed) and (not entry.has_spare or identical(sealed, before))
+  }
+
+  claim is_safely_updated(listed, before, after, last_serial, serial)
+  claim extent.of(after.memory.bytes) == extent.of(sealed.memory.bytes)
+  claim entry.place.contents(after.memory.bytes) == entry.place.contents(sealed.memory.bytes)
+
+  updating_a_copy_is_safe(before, sealed, serial, entry.place, entry.tag, entry.room())
+  if entry.spare() is some(spare) and not format.has_seal(extent.of(before.memory.bytes)) {
+    prove spare.extent.is_in(entry.room())
+    prove sealed.still_protects(before, spare.extent)
+    updating_a_copy_is_safe(sealed, after, serial, spare, entry.tag, entry.room())
+    prove after.still_protects(sealed, extent)
+    layout.same_contents(entry.place, sealed.memory.bytes, after.memory.bytes)
+    scan.new_blocks_add_up(before.memory.bytes, sealed.memory.bytes, after.memory.bytes)
+  }
+
+  update_is_safe(listed, before, after, last_serial, serial)
+}
+
+// The copy that a recovery keeps has the contents that were last sealed.
+proof fn kept_copy_is_offered(heap: WarmHeap, next: WarmHeap, bytes: [u8], serial: Serial) {
+  require not heap.was_interrupted(),
+    heap.directory.entries.has(serial),
+    next.directory.entries.has(serial)
+
+  spec was = heap.directory.entries[serial]
+  spec entry = next.directory.entries[serial]
+
+  require entry.tag == was.tag, not entry.is_held
+  require entry.place == was.place or was.spare() == entry.place
+  require was.room().of(bytes) == heap.room_of(was)
+  require next.bytes_of(entry) == entry.place.extent.of(bytes)
+
+  claim next.offers(heap, serial)
+
+  prove was.is_stored_in(heap.arena, serial) and entry.is_stored_in(next.arena, serial)
+  prove entry.place.extent.is_in(was.room())
+  memory.same_part(heap.arena.memory.bytes, bytes, was.room(), entry.place.extent)
+  layout.same_contents(entry.place, heap.arena.memory.bytes, next.arena.memory.bytes)
 }
 
 proof fn sealed_blocks_are_safe(heap: WarmHeap, serial: Serial) {
@@ -51,4 +209,14 @@ proof fn sealed_blocks_are_safe(heap: WarmHeap, serial: Serial) {
   } by {
     sealed_blocks_are_safe(heap, dependency)
   }
+}
+
+proof fn spare_was_last_sealed(heap: WarmHeap, block: Block) {
+  require not heap.was_interrupted()
+  require heap.directory.entries.get(block.serial) is some(entry) and entry.has_spare
+  claim heap.directory.entries[block.serial].spare() is some(spare)
+    and spare.extent.end <= heap.arena.memory.bytes.size
+    and heap.last_sealed(block) == spare.contents(heap.arena.memory.bytes)
+
+  prove heap.directory.entries[block.serial].is_stored_in(heap.arena, block.serial)
 }
