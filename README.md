@@ -30,18 +30,19 @@ fn main() {
 }
 ```
 
-demo/main.stet is a flight with an interrupted update, a flipped bit and new firmware. Build it with `stet build demo/main.stet -o tmp/demo`, and run `tmp/demo`.
+demo/main.stet is a flight with an interrupted update, a flipped bit, a spare that saves the calibration, and new firmware. Build it with `stet build demo/main.stet -o tmp/demo`, and run `tmp/demo`.
 
 | Call | What it does |
 |-|-|
-| `WarmHeap.recover(memory)` | Starts from whatever the memory holds, and opens the claim period. |
+| `WarmHeap.recover(memory)` | Starts from whatever the memory holds, repairs blocks that have one bad copy, and opens the claim period. |
 | `reclaim(name, version)` | Hands a block back, or fails with the reason. Claim its dependencies first, or it fails with `:waiting_for`, and you can try again later. |
 | `discard_unclaimed(name)` | Gives up on the versions of a block that haven't been claimed, and on the blocks that depend on them. |
-| `finish_recovery()` | Frees what wasn't claimed, and reports what was `kept`, `outdated`, `damaged`, `orphaned` or `unclaimed`. |
-| `allocate(name, version, contents, depends_on)` | Makes a sealed block. During the claim period, blocks that may still be claimed keep their room. |
+| `finish_recovery()` | Frees what wasn't claimed, and reports what was `kept`, `outdated`, `damaged`, `orphaned` or `unclaimed`, and which of the kept blocks were `repaired`. |
+| `allocate(name, version, contents, depends_on, with_spare)` | Makes a sealed block, with a spare if you ask. During the claim period, blocks that may still be claimed keep their room. |
 | `contents(block)` | Reads a block without copying it. |
-| `write(block, offset, data)`, `seal(block)` | Update a block in place. **A reset between the two loses the block.** |
-| `replace(block, contents)` | Updates or resizes a block so that a reset leaves the old contents or the new. It needs room for both. Use it for what you can't lose. |
+| `has_spare(block)` | Says whether a held block has a spare. |
+| `write(block, offset, data)`, `seal(block)` | Update a block in place. **A reset between the two loses the block,** unless it has a spare. |
+| `replace(block, contents, with_spare)` | Updates or resizes a block so that a reset leaves the old contents or the new. It needs room for both. It only adds or drops a spare if you pass `with_spare`. |
 | `free(block)` | Frees a block, unless a held one depends on it. |
 | `reset()`, `interrupt_after(n)`, `Memory.flip_bit(at, bit)` | Simulate a reset, one that comes n stored bytes from now, and damage between a reset and `recover`. |
 
@@ -49,22 +50,38 @@ A memory can have up to 2^32 - 1 bytes. A block takes 48, plus its name and 8 fo
 
 With a million blocks of 64 bytes, on one x86-64 core, allocating one took about 0.5 µs, a write and seal 0.05 µs, and recovery 0.6 µs for each. Recovering 4 GiB of large blocks took under half a second. test/large.stet measures these.
 
+## Spares
+For a block that mustn't be lost, call `heap.allocate("calibration", 1, contents, with_spare: true)`. It's kept as two copies, but it's still one block, which is claimed, depended on, freed and reported once. If either copy is sound after a reset, the block and its dependents survive, and `recover` makes the other copy again in its own room. A `write` changes one copy, and `seal` then brings the other up to date, so a reset before the seal gives back the contents that were last sealed. A reset during a seal or a replace gives the old contents or the new, and that choice stands. If neither copy is sound, the block is lost as any other is.
+
+**What it costs.** Twice the block's usual room plus 32 bytes, in one gap. A 64-byte "calibration" takes 288 bytes in place of 128. A `replace` needs room for the new copies while the old ones are still there. A seal copies all of the contents, however few were written. In the test above, a write and seal took 0.1 µs, recovery about 1 µs for each block, and 3.5 µs if each needed a repair.
+
+**Where the copies lie.** Side by side, in the two halves of that room, so the calibration's start 144 bytes apart. Each has its own header, name and contents, and then 16 bytes whose first 4 count its seals. The other 12 are unused, so a run of 14 or more bad bytes across the middle can spoil both copies.
+
+A memory from before there were spares still opens. But older code takes each copy of a block with a spare for a damaged header, so drop the spares before you go back to it.
+
+## Limits
+These hold for blocks with spares too.
+- **Contents that imitate a header at its own address.** Once a header is damaged, what follows it is searched for headers. One that's valid at the very address where it lies is taken for a block, and can replace or hide another, including the other copy. That takes a forgery, or bytes that were put back at the addresses they came from. A repair never overwrites such a block, so the one that needed its room is handed back without a spare.
+- **A destroyed mark, where neither copy's header can be read.** If the 8 bytes that mark a header lose more than 8 bits, or their last byte becomes zero, it looks like free space. Unless its other copy's header says where it is, it isn't reported or erased, and it comes back if that damage is undone.
+- **Bits that flip while the heap is running.** Only `recover` verifies checksums. Until then `contents` doesn't notice such a flip, and the next `write` and `seal` would vouch for it, in both copies.
+
 ## What's proved
 **Getting a block back**
 - A block is handed back only if its header in memory has the name and version that were asked for, it's sealed, its checksums match, and every block that it depends on is held. A waiting block whose dependencies are held is always handed back. Claiming changes nothing in the memory.
 - A held block's dependencies are always held.
+- Between calls, a block's spare is always sound, and has the same contents as the block unless a write is waiting for its seal. So both copies are sound when a block with a spare is handed back. This leaves out the calls that come after a simulated reset has stopped the stores.
 - A refusal of `:too_late`, `:already_held`, `:waiting_for` or `:outdated` is true, and `:missing` means that no version is waiting. Which reason a lost block gets is only tested.
 
 **Surviving a reset**
-- When `allocate`, `write`, `seal` or `replace` succeeds and no reset cuts it short, the block has just the bytes that it was given, and all but `write` leave it sealed.
-- After a reset between any two calls, with no damage, each sealed block waits to be claimed with the same bytes, if all that it depends on is sealed too.
-- On any bytes, `recover` keeps just the sound blocks that a pass comes to, whose dependencies it keeps, and that aren't outranked by another copy or by a later block with their name and version. It changes none of their bytes.
-- A reset at any byte of `recover` loses nothing that it would have kept.
-- A reset at any byte of `finish_recovery`, `discard_unclaimed` or `free` loses no block that the call would have kept, if that and all that it depends on are sealed.
+- When `allocate`, `write`, `seal` or `replace` succeeds and no reset cuts it short, the block has just the bytes that it was given, and all but `write` leave it sealed. `allocate` and `replace` leave it with a spare or without, as asked, and `write` doesn't change the contents of its spare.
+- After a reset between any two calls, with no damage, each block that's sealed or has a spare waits to be claimed with the contents that were last sealed, if that goes for all that it depends on too.
+- On any bytes, `recover` keeps just the sound blocks that a pass comes to, whose dependencies it keeps, and that aren't outranked by another copy or by a later block with their name and version. One sound copy is enough, and of two it prefers the one that was sealed later. It changes none of that copy's bytes.
+- A reset at any byte of `recover` loses nothing that it would have kept, if it has nothing to repair. It never has in a memory without spares.
+- A reset at any byte of `finish_recovery`, `discard_unclaimed` or `free` loses no block that the call would have kept, if that and all that it depends on are sealed or have spares.
 
 resets.stet states the rules about resets. The last two stop at a *decoy*: a block with 8 bytes inside it, at the start of a slot, that are within 8 bits of a header's mark. They say nothing of a memory that has one. Random data has one in about 57 GB, but a copy of a heap's memory has one for each of its blocks.
 
-**Leaving other blocks alone**
+**Leaving other blocks alone,** where both copies count as the block
 - Allocating changes no byte of any block that's held or can still be claimed, and takes none of them away. Nor does writing, sealing or replacing another block.
 - `free` and `discard_unclaimed` drop what was named, and the waiting blocks that depend on it, however indirectly. Every other block stays as it was. `free` erases its block from the memory, unless a reset cuts the call short. That `discard_unclaimed` does so is only tested.
 - Once `finish_recovery` returns, the only blocks in use are the held ones, which are as they were.
@@ -72,14 +89,17 @@ resets.stet states the rules about resets. The last two stop at a *decoy*: a blo
 
 **Getting through recovery**
 - `recover`, `reclaim`, `discard_unclaimed` and `finish_recovery` always end, and don't panic, on any bytes. That leaves out running out of ordinary memory, and a library's limit of 2^48 entries in an index that's proved to have at most 2^32. The other calls keep run-time guards.
-- `recover` makes one pass, which looks for a header at most once per 16 bytes of memory. A look hands 48 bytes to the code that checks a header. If that's valid, it hands just that block, once, to the code that checks the rest, and those blocks together are no larger than the memory. How often that code goes over the bytes that it's given isn't covered, and nor is sorting, indexing or erasing what was found.
+- `recover` makes one pass, which looks for a header at most once per 16 bytes of memory. A look hands 48 bytes to the code that checks a header. If that's valid, it hands just that block, once, to the code that checks the rest, and those blocks together are no larger than the memory. How often that code goes over the bytes that it's given isn't covered, and nor is sorting, indexing, erasing or repairing what was found, or comparing a block's two copies.
 
 ## What's only tested
-Long random histories are compared with a plain list, and each recovery in them with a plain one. They have resets at any byte of a call or of `recover`, decoys, and bits that flip and flip back.
+Long random histories are compared with a plain list, and each recovery in them with a plain one. They have spares, resets at any byte of a call or of `recover`, decoys, and bits that flip and flip back.
 - A reset during `allocate`, `write`, `seal` or `replace` costs no other block, and `replace` leaves the old contents or the new.
-- A second reset loses nothing more where there are decoys, or where tasks allocate during the claim period.
-- A flipped bit costs at most one block, and those that depend on it. That isn't so if the block holds headers that are valid where they lie (see NOTES.md).
+- With a spare, a reset at any byte of a seal or a replace gives the old contents or the new, and that choice stands. One during `allocate` leaves nothing, an unsealed block or the whole block, and one during `free` leaves the whole block or nothing.
+- Whatever happens to one copy, the pass comes to the other. The block is repaired with no free room, keeps its spare, and isn't reported as damaged.
+- Damage and a reset together never give contents that are half written, or that a finished update replaced.
+- A second reset loses nothing more where there are decoys or repairs, or where tasks allocate during the claim period.
+- A flipped bit costs at most one block, and those that depend on it. That isn't so if the block holds headers that are valid where they lie (see Limits).
 - A block that was reported as damaged stays lost, even if the damage is undone.
-- An allocation finds room if there is some, no space leaks, and nothing that a claim period freed comes back.
+- A spare takes the room that's given above. An allocation finds room if a gap is large enough, no space leaks, and nothing that a claim period freed comes back.
 - The report, the reason that a lost block gets, and why `allocate`, `replace` or `free` failed.
 - Recovery is quick on large memories, even one that's full of bad headers. So is claiming, when a block has many dependencies or a name has many versions.
