@@ -91,13 +91,14 @@ pub fn Arena.store(
   place = layout.write_block(edit @memory, extent, serial, tag, contents, role, previous)
   prove @memory.was_interrupted or not reserved.memory.was_interrupted
   proof filling_is_safe(reserved, self, extent)
+
+  // The twin is the other half of what was reserved.
   prove place.room(with_spare) == room
 
   spec half = self
   if place.twin() is some(spare) {
     proof parts_are_vacant(reserved, room, spare.extent)
     @store_spare(place, spare, serial, tag)
-    prove @still_protects(half, extent)
     proof if not @memory.was_interrupted {
       scan.new_blocks_are_in(reserved.memory.bytes, half.memory.bytes, extent, room)
       scan.new_blocks_are_in(half.memory.bytes, @memory.bytes, spare.extent, room)
@@ -212,10 +213,7 @@ pub fn Arena.erase_copies(edit self, place: Place, has_spare: Bool) {
     spec noted = self
     @erase(spare.extent)
     proof scan.losses_add_up(old @memory, noted.memory, @memory)
-    proof if not @memory.was_interrupted {
-      scan.vacant_room_stays_so(noted.memory.bytes, @memory.bytes, none)
-      prove scan.is_vacant(@memory.bytes, place.extent)
-    }
+    proof if not @memory.was_interrupted { prove scan.is_vacant(@memory.bytes, place.extent) }
   }
 }
 

@@ -166,11 +166,6 @@ pub spec fn Place.room(self, has_spare: Bool) -> Extent {
 pub proof fn same_contents(place: Place, before: [u8], after: [u8]) {
   require place.extent.end <= before.size, place.extent.of(after) == place.extent.of(before)
   claim place.extent.end <= after.size and place.contents(after) == place.contents(before)
-
-  if place.contents_size > 0 {
-    end = place.contents_start + place.contents_size
-    memory.same_part(before, after, place.extent, Extent { start: place.contents_start, end })
-  }
 }
 
 // Whether the other place is this copy's twin, with the same generation and contents.
@@ -401,7 +396,6 @@ inline fn store_seal(edit memory: Memory, place: Place, generation: Generation) 
 // Makes an extent free space. Contents can look like a header, so every mark in it is cleared. The
 // block's own goes last, as it's what hides the others from a scan.
 pub fn erase(edit memory: Memory, extent: Extent) {
-  spec was_blank = extent.is_aligned() and scan.is_blank(old memory.bytes, extent)
   spec is_plain = extent.is_aligned() and scan.is_plain(old memory.bytes, extent)
   require extent.end <= memory.bytes.size
   claim only_changed(old memory.bytes, memory.bytes, extent.start, extent.end)
@@ -417,7 +411,6 @@ pub fn erase(edit memory: Memory, extent: Extent) {
   }
 
   for slot in reverse 0..extent.size() / slot_size {
-    invariant if was_blank { scan.is_blank(memory.bytes, extent) }
     invariant if is_plain {
       memory.bytes == old memory.bytes or (slot == 0 and scan.is_blank(memory.bytes, extent))
     }
@@ -453,8 +446,6 @@ pub fn wipe(edit memory: Memory, extent: Extent) {
   claim scan.stays_blank(old memory, memory, extent)
 
   for slot in 0..extent.size() / slot_size {
-    invariant scan.stays_blank(old memory, memory, extent)
-
     memory.store(extent.start + slot * slot_size, [u8(0); slot_size])
   }
 }

@@ -44,10 +44,6 @@ pub spec fn only_changed(before: [u8], after: [u8], start: Int, end: Int) -> Boo
 pub proof fn same_part(before: [u8], after: [u8], whole: Extent, part: Extent) {
   require whole.end <= before.size, whole.of(after) == whole.of(before), part.is_in(whole)
   claim part.of(after) == part.of(before)
-
-  prove every at in part.start..part.end { after[at] == before[at] } by {
-    prove whole.of(after)[at - whole.start] == whole.of(before)[at - whole.start]
-  }
 }
 
 pub type Memory {

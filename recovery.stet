@@ -168,9 +168,6 @@ fn wipe_missing_twins(edit stored: Arena, blocks: [Found]) {
   claim every other: Extent { stored.still_protects(old stored, other) }
 
   for found in blocks {
-    invariant stored.is_valid() and stored.only_loses(old stored)
-    invariant every other: Extent { stored.still_protects(old stored, other) }
-
     twin = found.place.twin() else continue
     if found.is_half_freed(stored.memory.bytes) { continue }
     spec before = stored.memory
@@ -378,10 +375,7 @@ fn Recovered.settle_twins(edit self, twins: [(Serial, Place)]) {
   claim @has_only_repaired(old self)
 
   for (serial, twin) in twins {
-    invariant @has_only_repaired(old self)
-
     spec before = self
-    prove is_twin_of(serial, twin, old @directory)
     @settle_twin(serial, twin)
     proof repairs_add_up(old self, before, self)
   }

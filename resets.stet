@@ -92,8 +92,6 @@ fn reset_during_release(
   } by {
     spec left = cut_short.arena.memory.bytes
     sealed_blocks_are_safe(heap, serial)
-    prove scan.has_no_new_blocks(heap.arena.memory.bytes, left, none)
-    prove cut_short.directory.is_left_of(left, heap.directory, heap.arena.memory.bytes)
     prove every other, entry in heap.directory.entries {
       entry.room().end <= heap.arena.memory.bytes.size
     } by {

@@ -344,7 +344,6 @@ pub fn WarmHeap.write(edit self, block: Block, offset: Int, data: [u8]) fails Pr
   proof write_is_safe(@directory, old @arena, @arena, @last_serial, block.serial)
   proof if not @was_interrupted() and @directory.entries[block.serial].has_spare {
     spare_was_last_sealed(old self, block)
-    spare_was_last_sealed(self, block)
   }
 }
 
@@ -398,7 +397,6 @@ pub fn WarmHeap.replace(edit self, block: Block, contents: [u8], with_spare: Boo
   proof scan.new_blocks_add_up(old @arena.memory.bytes, with_both.memory.bytes, @arena.memory.bytes)
   proof new_block_is_stored(@directory.entries[block.serial], block.serial, with_both, contents)
   proof directory.stays_stored(@directory.entries[block.serial], block.serial, with_both, @arena)
-  prove @arena.still_protects(with_both, place.extent)
   proof layout.same_contents(place, with_both.memory.bytes, @arena.memory.bytes)
   proof directory.others_stay_stored(old @directory, @directory, old @arena, @arena, block.serial)
   proof directory.change_makes_no_rivals(

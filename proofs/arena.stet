@@ -64,13 +64,9 @@ proof fn filling_is_safe(before: Arena, after: Arena, extent: Extent) {
   claim after.memory.was_interrupted
     or (scan.has_no_new_blocks(was, now, extent) and scan.is_found(now, extent))
 
-  if not after.memory.was_interrupted {
-    scan.vacant_room_is_blank(was, extent)
-    prove format.has_mark(now, extent.start)
-  }
+  if not after.memory.was_interrupted { scan.vacant_room_is_blank(was, extent) }
 
   rewriting_is_safe(before, after, extent)
-  if not after.memory.was_interrupted { scan.vacant_room_stays_so(was, now, extent) }
 }
 
 // Storing anything but a mark in vacant room, which may be free, changes no block.

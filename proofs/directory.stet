@@ -34,10 +34,8 @@ pub proof fn stays_stored(entry: Entry, serial: Serial, before: Arena, after: Ar
   claim entry.is_stored_in(after, serial)
 
   prove after.still_protects(before, entry.room())
-  prove after.still_protects(before, entry.place.extent)
 
   if entry.spare() is some(spare) {
-    prove spare.extent.is_in(entry.room())
     prove after.still_protects(before, spare.extent)
     layout.same_contents(entry.place, before.memory.bytes, after.memory.bytes)
     layout.same_contents(spare, before.memory.bytes, after.memory.bytes)
@@ -71,7 +69,6 @@ pub proof fn room_has_only_copies(entry: Entry, serial: Serial, stored: Arena, e
 
   scan.steps_are_apart(bytes, entry.place.extent)
   if entry.spare() is some(spare) { scan.steps_are_apart(bytes, spare.extent) }
-  prove extent == entry.place.extent or entry.spare()?.extent == extent
   prove format.has_label(extent.of(bytes), entry.tag.label)
 }
 
@@ -196,30 +193,11 @@ pub proof fn change_makes_no_rivals(
       room_has_only_copies(entry, changed, after, extent)
     }
 
-    prove every extent: Extent {
-      if scan.is_found(after.memory.bytes, extent) and not extent.is_in(room) {
-        scan.is_found(before.memory.bytes, extent)
-          and format.is_as_before(extent.of(after.memory.bytes), extent.of(before.memory.bytes))
-          and (was.entries.get(changed) is not some(earlier) or not extent.is_in(earlier.room()))
-      }
-    }
-
     prove every serial, other in now.entries {
       if was.entries.get(serial) is some(earlier) {
         earlier.tag == other.tag and (serial == changed or earlier.room() == other.room())
       } else {
         serial > last_was
-      }
-    }
-
-    prove every extent: Extent {
-      if scan.is_found(after.memory.bytes, extent) and not extent.is_in(room) {
-        block = extent.of(after.memory.bytes)
-        format.serial_of(block) <= last_was and every serial, other in now.entries {
-          extent.is_in(other.room())
-            or format.serial_of(block) < serial
-            or (format.serial_of(block) > serial and not format.has_label(block, other.tag.label))
-        }
       }
     }
   }
@@ -257,8 +235,6 @@ pub proof fn sealed_blocks_can_survive(
       and (not format.is_intact(entry.place.extent.of(bytes))
         or survival.is_preferred_to(bytes, spare.extent, entry.place.extent)) {
     prove survival.can_survive(bytes, serial, spare, entry.tag)
-  } else {
-    prove survival.can_survive(bytes, serial, entry.place, entry.tag)
   }
 }
 
@@ -364,6 +340,7 @@ pub proof fn stays_safe(was: Directory, before: [u8], now: Directory, after: [u8
     memory.same_part(before, after, entry.room(), entry.place.extent)
     survival.losing_others_does_no_harm(before, after, serial, entry.place, entry.tag)
   } else if entry.spare() is some(spare) {
+    // If it was the spare that could survive, the same reasoning goes for that.
     memory.same_part(before, after, entry.room(), spare.extent)
     survival.losing_others_does_no_harm(before, after, serial, spare, entry.tag)
   }

@@ -220,8 +220,6 @@ proof fn leftovers_stay_gone(
 
   prove every j in 0..i {
     if is_allowed(blocks[j], was) { is_allowed(blocks[j], now) }
-  } by {
-    prove blocks[j].serial <= blocks[i - 1].serial
   }
 }
 
@@ -311,8 +309,6 @@ proof fn judging_keeps_twins(
     or (found.place.twin() is some(twin) and twins == earlier + [(found.serial, twin)])
 
   claim are_twins(twins, now, found.serial)
-
-  scan.steps_are_apart(bytes, found.place.extent)
 }
 
 // A sound twin with the same contents is all that a spare has to be.
@@ -340,13 +336,6 @@ proof fn spare_is_stored(
     }
   }
 
-  prove every other: Extent {
-    other.is_apart_from(entry.place.room(true))
-      == (other.is_apart_from(entry.place.extent) and other.is_apart_from(spare.extent))
-  }
-
-  prove stored.protects(entry.place.room(true))
-  prove now.entries[serial].is_stored_in(stored, serial)
   directory.others_stay_stored(was, now, stored, stored, serial)
 }
 
@@ -371,7 +360,6 @@ proof fn mirror_is_a_spare(before: Recovered, now: Directory, found: Found) {
     }
   }
 
-  prove format.is_stored(found.place.extent.of(bytes), found.serial, found.place, entry.tag)
   spare_is_stored(was, now, before.arena, found.serial, found.place)
 }
 

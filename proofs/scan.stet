@@ -194,12 +194,10 @@ pub proof fn vacant_room_is_blank(bytes: [u8], extent: Extent) {
   claim extent.is_aligned() and is_blank(bytes, extent)
   claim looks_at(bytes, extent.start) and looks_at(bytes, extent.end)
 
-  looks_outside_blocks(bytes, extent)
   prove every at in extent.start..extent.end {
     if at % 16 == 0 { not has_mark(bytes, at) }
   } by {
     looks_outside_blocks(bytes, Extent { start: at, end: extent.end })
-    prove not is_loose(bytes, at)
     if block_at(bytes, at).size > 0 {
       prove is_found(bytes, Extent { start: at, end: next_look(bytes, at) })
     }

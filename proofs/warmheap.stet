@@ -44,15 +44,9 @@ proof fn updating_a_copy_is_safe(
 
   if not after.memory.was_interrupted {
     prove format.is_stored(extent.of(after.memory.bytes), serial, place, tag)
-    prove format.is_block(extent.of(after.memory.bytes), extent.start)
-    prove format.has_mark(after.memory.bytes, extent.start)
-    scan.steps_are_apart(before.memory.bytes, extent)
   }
 
   arena.rewriting_is_safe(before, after, extent)
-  if not after.memory.was_interrupted {
-    scan.new_blocks_are_in(before.memory.bytes, after.memory.bytes, extent, room)
-  }
 }
 
 // The heap's claims hold again, and no other block has changed.
@@ -123,7 +117,6 @@ proof fn write_is_safe(
 
   updating_a_copy_is_safe(before, after, serial, entry.place, entry.tag, entry.room())
   if entry.spare() is some(spare) {
-    prove spare.extent.is_in(entry.room())
     prove after.still_protects(before, spare.extent)
     layout.same_contents(spare, before.memory.bytes, after.memory.bytes)
   }
