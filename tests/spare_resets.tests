@@ -1,7 +1,7 @@
 // A block with a spare, after a reset at each byte of a call.
 
 import warmheap { Block, Memory, Report, WarmHeap }
-import ./helpers { restarted }
+import ./helpers { flip_bits, restarted }
 
 data Cut { memory: Memory, has_finished: Bool }
 
@@ -134,6 +134,26 @@ test "a reset and damage together never give contents that are half written or w
       contents = next.contents(block).utf8_lossy()
       expect contents == "gale" or (contents == "gust" and not cut.has_finished)
     }
+  }
+}
+
+test "an old copy that was hidden when a replace was cut short doesn't heal later" {
+  (heap, wind) = calm()
+  with_spare = each(true, false)
+  mark_end = each(224, 320) + 7
+  for cut in cuts(heap, (edit trial) => trial.replace(wind, "gale", with_spare)) {
+    // With the other old copy gone, this would be README.md's limit on destroyed marks.
+    if cut.memory.bytes[224 + 7] == 0 or cut.memory.bytes[320 + 7] == 0 { continue }
+    var memory = copy cut.memory
+    flip_bits(edit memory, mark_end, 0x58)
+    var next = WarmHeap.recover(memory)
+    kept = next.reclaim("wind", 1)
+    expect next.finish_recovery().damaged.is_empty()
+    next.free(kept)
+
+    memory = next.reset()
+    flip_bits(edit memory, mark_end, 0x58)
+    expect WarmHeap.recover(memory).reclaim("wind", 1) fails :missing
   }
 }
 
