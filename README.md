@@ -75,7 +75,7 @@ These hold for blocks with spares too.
 **Surviving a reset**
 - When `allocate`, `write`, `seal` or `replace` succeeds and no reset cuts it short, the block has just the bytes that it was given, and all but `write` leave it sealed. `allocate` and `replace` leave it with a spare or without, as asked, and `write` doesn't change the contents of its spare.
 - After a reset between any two calls, with no damage, each block that's sealed or has a spare waits to be claimed with the contents that were last sealed, if that goes for all that it depends on too.
-- On any bytes, `recover` keeps just the sound blocks that a pass comes to, whose dependencies it keeps, and that aren't outranked by another copy or by a later block with their name and version. One sound copy is enough, and of two it prefers the one that was sealed later. It changes none of that copy's bytes.
+- On any bytes, `recover` keeps just the sound blocks that a pass comes to, whose dependencies it keeps, and that aren't outranked by another copy or by a later block with their name and version. One sound copy is enough, and of two it prefers the one with the higher count of seals. It changes none of that copy's bytes.
 - A reset at any byte of `recover` loses nothing that it would have kept, if it has nothing to repair. It never has in a memory without spares.
 - A reset at any byte of `finish_recovery`, `discard_unclaimed` or `free` loses no block that the call would have kept, if that and all that it depends on are sealed or have spares.
 
@@ -95,7 +95,7 @@ resets.stet states the rules about resets. The last two stop at a *decoy*: a blo
 Long random histories are compared with a plain list, and each recovery in them with a plain one. They have spares, resets at any byte of a call or of `recover`, decoys, and bits that flip and flip back.
 - A reset during `allocate`, `write`, `seal` or `replace` costs no other block, and `replace` leaves the old contents or the new.
 - With a spare, a reset at any byte of a seal or a replace gives the old contents or the new, and that choice stands. One during `allocate` leaves nothing, an unsealed block or the whole block, and one during `free` leaves the whole block or nothing.
-- Whatever happens to one copy, the pass comes to the other. The block is repaired with no free room, keeps its spare, and isn't reported as damaged.
+- Whatever happens to one copy, within the limits above, the pass comes to the other, and each seal raises the count that tells which is the later. The block is repaired with no free room, keeps its spare, and isn't reported as damaged.
 - Damage and a reset together never give contents that are half written, or that a finished update replaced.
 - A second reset loses nothing more where there are decoys or repairs, or where tasks allocate during the claim period.
 - A flipped bit costs at most one block, and those that depend on it. That isn't so if the block holds headers that are valid where they lie (see Limits).
