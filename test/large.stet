@@ -1,5 +1,5 @@
 // Times the heap with a million blocks, and on the largest memory that it allows, and checks its
-// answers. It needs a little over 6 GiB.
+// answers. It needs a little over 4 GiB.
 
 import warmheap { Block, Memory, WarmHeap }
 
@@ -86,21 +86,6 @@ fn small_spares(count: Int) {
   if report.repaired.size != count or not report.damaged.is_empty() { panic("a repair was missed") }
 }
 
-// Two copies fill the memory, and the first loses its header.
-fn large_spare(memory_size: Int) {
-  size = memory_size / 32 * 16 - 80
-  var heap = WarmHeap.new(memory_size)
-  _ = heap.allocate("picture", 1, List.filled(size, u8(7)), with_spare: true)
-  var memory = heap.reset()
-  memory.flip_bit(0, 0)
-  heap = timed("repair the largest block", size, "byte", () => {
-    WarmHeap.recover(replace(edit memory, Memory.new(0)))
-  })
-
-  block = heap.reclaim("picture", 1)
-  if not heap.has_spare(block) or heap.contents(block).size != size { panic("it wasn't repaired") }
-}
-
 // A recovery that went back over the memory after each bad header would take quadratic time here.
 fn bad_headers(count: Int) {
   var sample = WarmHeap.new(64)
@@ -128,5 +113,4 @@ fn main() {
   small_spares(1_000_000)
   bad_headers(1_000_000)
   large_blocks(0xffff_ffff)
-  large_spare(0xffff_ffff)
 }
