@@ -53,7 +53,7 @@ With a million blocks of 64 bytes, on one x86-64 core, allocating one took about
 ## Spares
 For a block that mustn't be lost, call `heap.allocate("calibration", 1, contents, with_spare: true)`. It's kept as two copies, but it's still one block, which is claimed, depended on, freed and reported once. If either copy is sound after a reset, the block and its dependents survive, and `recover` makes the other copy again in its own room. A `write` changes one copy, and `seal` then brings the other up to date, so a reset before the seal gives back the contents that were last sealed. A reset during a seal or a replace gives the old contents or the new, and that choice stands. If neither copy is sound, the block is lost as any other is.
 
-**What it costs.** Twice the block's usual room plus 32 bytes, in one gap. A 64-byte "calibration" takes 288 bytes in place of 128. A `replace` needs room for the new copies while the old ones are still there. A seal copies all of the contents, however few were written. In the test above, a write and seal took 0.1 µs, recovery about 1 µs for each block, and 3.5 µs if each needed a repair.
+**What it costs.** Twice the block's usual room plus 32 bytes, in one gap. A 64-byte "calibration" takes 288 bytes in place of 128. A `replace` needs room for the new copies while the old ones are still there. A seal copies all of the contents, however few were written. With a million such blocks, a write and seal took 0.1 µs, and recovery about 1 µs for each, or 3.5 µs if each needed a repair. Repairing a block of 2 GiB took 1.5 s.
 
 **Where the copies lie.** Side by side, in the two halves of that room, so the calibration's start 144 bytes apart. Each has its own header, name and contents, and then 16 bytes whose first 4 count its seals. The other 12 are unused, so a run of 14 or more bad bytes across the middle can spoil both copies.
 
