@@ -25,19 +25,25 @@ The owner agreed with these eight answers. README.md gives three of them as limi
 8. A block with a spare comes back with the contents that I last sealed, after any damage to one copy, or a reset at any byte of an update or a repair. A reset during a seal or a replace may give the old contents or the new.
 9. If damage and a reset together lose a block with a spare, I get nothing: never half-written contents, and never ones that a finished update replaced.
 10. Once a seal or a replace has finished, or a recovery has handed back the old contents or the new, that choice stands, whichever copy is damaged later.
+11. After a reset at any byte of a replace that gives a new version, I get the old version with the old contents, or the new version with the new contents. I never get a mixture, or both.
+12. Whichever of those I get, the blocks that depend on it come back too.
 
-Rules 1 to 7 hold for blocks with spares too, and both copies count as the block.
+Rules 1 to 7 hold for blocks with spares too, and both copies count as the block. Rules 11 and 12 don't save a block that's already lost to a write without its seal.
 
 ## Other rules
-- A block is known by its name and version together, so two versions can exist side by side while one is converted. Names are compared byte for byte.
+- A block is known by its name and version together, so two versions can exist side by side. Names are compared byte for byte.
 - `allocate` refuses a name and version that can still be claimed, so a task can't lose its block by forgetting to claim it.
+- A `replace` that gives a new version *converts* its block. It fails with `:label_in_use` if another block with that name and version is held or can still be claimed, before it looks for room.
+- A converted block is known by its new version in claims, refusals and later reports, and its old version is free for another block. The report of a period that's already open lists it once, under the version by which it was claimed.
+- If a reset cuts a conversion short and neither version is sound, the block is reported once, under either version. `reclaim` says that the other is missing.
 - Dependencies are fixed when a block is allocated, and are on that very block. They outlast its updates, but a new block with the same name doesn't count. There can be no cycles.
 - Freeing a block orphans any that depend on it and haven't been claimed yet. Even a `free` that's refused may take time for each of those.
 - A block that wasn't claimed is reported as outdated if the last request for its name was for another version. Otherwise it's orphaned if one of its dependencies wasn't kept, and else unclaimed. One whose dependency was already lost at the restart is always orphaned.
 - If damage hits a block's header or name, the report has its address but no name, and `reclaim` says that it's missing.
 - An older block that's found beside a later one with its name and version is erased, and reported as outdated.
-- A refusal of `:outdated` names the version of the newest block that's still waiting under that name.
+- A refusal of `:outdated` names the version of the newest block that's still waiting under that name. A block's age counts from its `allocate`, even if it has been converted.
 - Damaged and orphaned blocks stay in memory until the period ends, so a second reset reports them again, even if they've been made afresh. They go sooner if an allocation finds no other room.
+- A lost block also goes sooner if an older block is converted to its name and version, since it would take that block's place at the next reset, against rule 3. So does one whose name can't be read, if it has that version and a name of that length. The open period still reports it, and its room is freed with the other lost blocks'.
 - A reset during `allocate` leaves nothing, or a block that's reported as unsealed. With a spare, it may also leave the whole block.
 - A seal vouches for all of a block's contents as they are then. Sealing a block that hasn't been written to does nothing.
 - Blocks never move, except by `replace`, so an allocation can fail when the free bytes are in several gaps.
