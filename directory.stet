@@ -94,6 +94,14 @@ pub fn Directory.add_spare(edit self, serial: Serial) {
   @entries[serial].has_spare = true
 }
 
+// The label has to be new.
+pub fn Directory.relabel(edit self, serial: Serial, label: Label) {
+  edit entry = @entries[serial]
+  @serials.swap_remove(entry.tag.label)
+  @serials[label] = serial
+  entry.tag.label = label
+}
+
 pub fn Directory.remove(edit self, serial: Serial) -> Entry? {
   proved require @has_true_labels() and @has_true_links() and @holds_dependencies()
   claim @has_true_labels() and @has_true_links()

@@ -369,9 +369,15 @@ pub fn WarmHeap.seal(edit self, block: Block) fails Problem {
 
 // Gives a block new contents of any size, and seals it. A reset during this call leaves either the
 // old contents or the new ones, so it needs room for both. The block keeps a spare or stays without
-// one, unless `with_spare` says otherwise.
-pub fn WarmHeap.replace(edit self, block: Block, contents: [u8], with_spare: Bool? = none)
-    fails Problem {
+// one, unless `with_spare` says otherwise. Giving a `version` converts the block: that changes in
+// the same step as the contents, and the blocks that depend on it still do.
+pub fn WarmHeap.replace(
+  edit self,
+  block: Block,
+  contents: [u8],
+  with_spare: Bool? = none,
+  version: u32? = none,
+) fails Problem {
   claim every serial: Serial {
     (succeeds and serial == block.serial) or @keeps(old self, serial)
   }
@@ -388,7 +394,16 @@ pub fn WarmHeap.replace(edit self, block: Block, contents: [u8], with_spare: Boo
   (old_place, had_spare) = (entry.place, entry.has_spare)
   needs_spare = with_spare else had_spare
   previous = old_place.generation(@arena.memory.bytes)
-  place = @arena.store(block.serial, entry.tag, contents, needs_spare, previous) else fail :no_room
+  place = if version is some(new) and new != entry.tag.label.version {
+    tag = Tag { ..entry.tag, label: Label { ..entry.tag.label, version: new } }
+    if @directory.find(tag.label) is not none { fail :label_in_use }
+    converted = @arena.store(block.serial, tag, contents, needs_spare, previous) else fail :no_room
+    @directory.relabel(block.serial, tag.label)
+    converted
+  } else {
+    @arena.store(block.serial, entry.tag, contents, needs_spare, previous) else fail :no_room
+  }
+
   edit moved = @directory.entries[block.serial]
   moved.place = place
   moved.has_spare = needs_spare

@@ -46,3 +46,18 @@ pub fn flip_bits(edit memory: Memory, at: Int, mask: u8) {
     if (mask >> bit) & 1 == 1 { memory.flip_bit(at, bit) }
   }
 }
+
+pub data Cut { memory: Memory, has_finished: Bool }
+
+// Returns what a reset leaves at each byte of the work, and once it has finished.
+pub fn cuts<E>(heap: WarmHeap, work: fn(edit WarmHeap) fails E) -> List<Cut> fails E {
+  var all = List<Cut>()
+  loop {
+    var trial = copy heap
+    trial.interrupt_after(all.size)
+    work(edit trial)
+    has_finished = not trial.memory().was_interrupted
+    all.push(Cut { memory: trial.reset(), has_finished })
+    if has_finished { return all }
+  }
+}

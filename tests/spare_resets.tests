@@ -1,22 +1,7 @@
 // A block with a spare, after a reset at each byte of a call.
 
 import warmheap { Block, Memory, Report, WarmHeap }
-import ./helpers { flip_bits, restarted }
-
-data Cut { memory: Memory, has_finished: Bool }
-
-// Returns what a reset leaves at each byte of the work, and once it has finished.
-fn cuts<E>(heap: WarmHeap, work: fn(edit WarmHeap) fails E) -> List<Cut> fails E {
-  var all = List<Cut>()
-  loop {
-    var trial = copy heap
-    trial.interrupt_after(all.size)
-    work(edit trial)
-    has_finished = not trial.memory().was_interrupted
-    all.push(Cut { memory: trial.reset(), has_finished })
-    if has_finished { return all }
-  }
-}
+import ./helpers { Cut, cuts, flip_bits, restarted }
 
 // The track depends on the wind. New copies may go on either side of the wind's, and a repair may
 // have made its second copy the one that's written.
