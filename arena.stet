@@ -3,8 +3,9 @@
 part proofs/arena
 
 import ./format
-import ./layout { Damage, Generation, Place, Role, Serial, Tag, slot_size }
+import ./layout { Damage, Generation, Label, Place, Role, Serial, Tag, slot_size }
 import ./memory { Address, Extent, Memory, are_apart }
+import ./namesakes { Namesakes }
 import ./scan
 import ./space { Space }
 
@@ -14,6 +15,7 @@ pub type Arena {
   // Lost blocks that haven't been erased yet. While they last, a second reset reports them too. It
   // would take whatever is in a copy's twin for part of it, so that room is kept here as well.
   wrecks: List<Extent>,
+  namesakes: Namesakes,
 }
 
 pub fn Arena.new(size: Address) -> Arena {
@@ -48,7 +50,7 @@ pub fn Arena.with_gaps(take memory: Memory, gaps: [Extent]) -> Arena {
     space.release(gap)
   }
 
-  Arena { memory, space, wrecks: [] }
+  Arena { memory, space, wrecks: [], namesakes: Namesakes.new() }
 }
 
 pub fn Arena.free_size(self) -> Int { @space.size }
@@ -255,12 +257,25 @@ pub fn Arena.erase_wrecks(edit self) {
   claim @is_valid() and every extent: Extent { @still_protects(old self, extent) }
   claim @only_loses(old self)
 
+  @namesakes = Namesakes.new()
   while @wrecks.pop() is some(wreck) {
     invariant @is_valid() and every extent: Extent { @still_protects(old self, extent) }
 
     spec was = @memory
     @erase(wreck)
     proof scan.losses_add_up(old @memory, was, @memory)
+  }
+}
+
+// A recovery lets the latest block with a label take the place of any other, even if it's lost. So
+// before a block takes a new label, each later wreck that may have it is erased. Their room is
+// freed with the other wrecks'.
+pub fn Arena.erase_namesakes(edit self, serial: Serial, label: Label) {
+  @namesakes.catch_up(@wrecks, @memory.bytes)
+  for wreck in @namesakes.of(label) {
+    if layout.may_supersede(@memory.bytes[wreck.start..wreck.end], serial, label) {
+      layout.erase(edit @memory, wreck)
+    }
   }
 }
 

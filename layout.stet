@@ -104,6 +104,10 @@ pub data Found { serial: Serial, place: Place, condition: Condition, generation:
 
 pub type Reading = nothing | bad_header | block(Found)
 
+pub fn Found.label(self) -> Label? {
+  if @condition is :intact(tag) | :damaged(some(tag), _) { tag.label } else { none }
+}
+
 pub spec fn Found.is_true_of(self, bytes: [u8]) -> Bool {
   @place.extent.end <= bytes.size and format.describes(self, @place.extent.of(bytes))
 }
@@ -515,6 +519,15 @@ fn clear_mark(edit memory: Memory, at: Address) {
 // A last byte of zero means that the header was being stored or erased.
 fn resembles_mark(word: u64) -> Bool {
   (word ^ mark).count_ones() <= max_wrong_mark_bits and word >> 56 != 0
+}
+
+// Whether the block is later than this serial number, and has this label as far as its header says.
+pub fn may_supersede(block: [u8], serial: Serial, label: Label) -> Bool {
+  block.size >= header_size
+    and block.load_le64(0) == mark
+    and block.load_le64(serial_offset) > serial
+    and block.load_le32(version_offset) == label.version
+    and block.load_le32(name_size_offset) == label.name.size
 }
 
 // Says what starts in a slot. The bytes may be anything.

@@ -394,16 +394,16 @@ pub fn WarmHeap.replace(
   (old_place, had_spare) = (entry.place, entry.has_spare)
   needs_spare = with_spare else had_spare
   previous = old_place.generation(@arena.memory.bytes)
-  place = if version is some(new) and new != entry.tag.label.version {
-    tag = Tag { ..entry.tag, label: Label { ..entry.tag.label, version: new } }
+  label = Label { ..entry.tag.label, version: version else entry.tag.label.version }
+  is_converting = label.version != entry.tag.label.version
+  tag = Tag { label, depends_on: entry.tag.depends_on }
+  if is_converting {
     if @directory.find(tag.label) is not none { fail :label_in_use }
-    converted = @arena.store(block.serial, tag, contents, needs_spare, previous) else fail :no_room
-    @directory.relabel(block.serial, tag.label)
-    converted
-  } else {
-    @arena.store(block.serial, entry.tag, contents, needs_spare, previous) else fail :no_room
+    @arena.erase_namesakes(block.serial, tag.label)
   }
 
+  place = @arena.store(block.serial, tag, contents, needs_spare, previous) else fail :no_room
+  if is_converting { @directory.relabel(block.serial, tag.label) }
   edit moved = @directory.entries[block.serial]
   moved.place = place
   moved.has_spare = needs_spare

@@ -19,6 +19,19 @@ test "a task can claim each block that it's told to wait for, however many there
   expect heap.reclaim("album", 1) succeeds
 }
 
+test "converting a block doesn't go over the lost blocks that have other labels" {
+  var heap = WarmHeap.new((2 * count + 2) * 80)
+  for i in 0..count { _ = heap.allocate("log {i}", 1, "") }
+  needed = heap.allocate("radio", 1, "")
+  for i in 0..count { _ = heap.allocate("log {i}", 2, "", depends_on: [needed]) }
+
+  heap = restarted(heap)
+  heap.discard_unclaimed("radio")
+  for i in 0..count { heap.replace(heap.reclaim("log {i}", 1), "", version: 2) }
+  heap = restarted(heap)
+  for i in 0..count { expect heap.reclaim("log {i}", 2) succeeds }
+}
+
 // How the blocks are related.
 type Shape = strangers | versions_of_one_name | one_needs_all | all_need_one
 
