@@ -17,6 +17,7 @@ data ModelBlock {
 data Model {
   memory_size: Int,
   uses_spares: Bool,
+  uses_conversions: Bool,
   blocks: List<ModelBlock> = [],  // Those that are held or can be claimed, oldest first.
   period: ModelPeriod? = none,
   weak_bit: Int = 0,
@@ -31,6 +32,14 @@ data ModelPeriod {
 
 fn Model.get(self, wanted: Label) -> edit ModelBlock? {
   @blocks.first_where(block => block.label == wanted)
+}
+
+// It's still the same block, so it keeps its age, and those that depend on it still do.
+fn Model.convert(edit self, from: Label, to: Label) {
+  for edit block in @blocks {
+    if block.label == from { block.label = to }
+    block.depends_on = block.depends_on.map(needed => if needed == from { to } else { needed })
+  }
 }
 
 // Keeps the blocks that pass the test, if their dependencies are kept too.
@@ -97,7 +106,7 @@ fn Model.with_spares(self) -> Set<Label> {
 }
 
 fn Model.is_in(self, memory: Memory) -> Bool {
-  claimable(memory, labels) == @saved()
+  claimable(memory, @labels()) == @saved()
     and plain.findings(memory.bytes).with_spares == @with_spares()
 }
 
@@ -144,6 +153,20 @@ const labels: List<Label> = [
   label("barometer calibration"),
 ]
 
+// With few names, a conversion often meets a block that has its new version, or that had it.
+const versioned_labels: List<Label> = [
+  label("wind", 0),
+  label("wind"),
+  label("wind", 2),
+  label("rain", 0),
+  label("rain"),
+  label("rain", 2),
+]
+
+fn Model.labels(self) -> List<Label> {
+  if @uses_conversions { versioned_labels } else { labels }
+}
+
 fn pick<T: Copy>(edit rng: Rng, items: [T]) -> T { items[rng.below(items.size)] }
 
 // Some has a decoy, which is nearly a mark. Erasing a block that has one takes more than one step.
@@ -161,7 +184,7 @@ fn noise(edit rng: Rng, size: Size) -> List<u8> {
 fn allocate(edit heap: WarmHeap, edit model: Model, edit rng: Rng) {
   needed = model.held().filter(_ => rng.below(3) == 0)
   var block = ModelBlock {
-    label: pick(edit rng, labels),
+    label: pick(edit rng, model.labels()),
     contents: noise(edit rng, rng.below(100)),
     depends_on: needed.map(other => other.label),
     handle: none,
@@ -243,10 +266,23 @@ fn change_held_block(edit heap: WarmHeap, edit model: Model, edit rng: Rng, acti
       }
 
       block.spare = if with_spare else (block.spare is not none) { block.contents } else { none }
-      heap.replace(handle, block.contents, with_spare) catch :no_room {
-        expect not model.must_have_room(block)
+      version: u32? = if model.uses_conversions and rng.below(4) > 0 {
+        u32(rng.below(3))
+      } else {
+        none
+      }
+
+      wanted = label(block.label.name, version else block.label.version)
+      is_taken = wanted != block.label and model.get(wanted) is not none
+      heap.replace(handle, block.contents, with_spare, version) catch problem {
+        expect problem == if is_taken { :label_in_use } else { :no_room }
+        expect is_taken or not model.must_have_room(block)
         return
       }
+
+      expect not is_taken
+      model.convert(block.label, wanted)
+      block.label = wanted
     }
     else => free(edit heap, edit model, block.label, handle)
   }
@@ -257,10 +293,10 @@ fn change_held_block(edit heap: WarmHeap, edit model: Model, edit rng: Rng, acti
 fn act(edit heap: WarmHeap, edit model: Model, edit rng: Rng, action: Action) {
   match action {
     :allocate => allocate(edit heap, edit model, edit rng)
-    :reclaim => reclaim(edit heap, edit model, pick(edit rng, labels))
+    :reclaim => reclaim(edit heap, edit model, pick(edit rng, model.labels()))
     :write | :seal | :replace | :free => change_held_block(edit heap, edit model, edit rng, action)
     :discard => {
-      name = pick(edit rng, labels).name
+      name = pick(edit rng, model.labels()).name
       heap.discard_unclaimed(name)
       model.drop(block => block.handle is none and block.label.name == name)
     }
@@ -270,7 +306,7 @@ fn act(edit heap: WarmHeap, edit model: Model, edit rng: Rng, action: Action) {
 
 // Returns the model of a memory whose last action may have been cut short.
 fn settle(memory: Memory, before: Model, after: Model, action: Action) -> Model {
-  found = claimable(memory, labels)
+  found = claimable(memory, after.labels())
   if after.is_in(memory) { return after }
 
   // These two free several blocks, and may have got through only some of them.
@@ -290,7 +326,7 @@ fn flip_a_bit(edit memory: Memory, edit model: Model, edit rng: Rng) {
   if rng.below(2) == 0 { model.weak_bit = rng.below(model.memory_size * 8) }
   exposed = plain.findings(memory.bytes).needing_repair
   memory.flip_bit(model.weak_bit / 8, model.weak_bit % 8)
-  found = claimable(memory, labels)
+  found = claimable(memory, model.labels())
   victim = model.blocks.first_where(block => not found.has(block.label))?.label
   expect victim is not some(lost) or exposed.has(lost) or not model.with_spares().has(lost)
   model.keep(block => block.label != victim)
@@ -370,11 +406,11 @@ fn recover(take memory: Memory, edit model: Model, edit rng: Rng) -> WarmHeap {
 }
 
 // The memory should be small enough to fill up.
-fn run_history(seed: u64, memory_size: Int, uses_spares: Bool) {
+fn run_history(seed: u64, memory_size: Int, uses_spares: Bool, uses_conversions: Bool = false) {
   var rng = random.new(seed), heap = WarmHeap.new(memory_size)
-  var model = Model { memory_size, uses_spares }
+  var model = Model { memory_size, uses_spares, uses_conversions }
   for _ in 0..300 {
-    action = pick(edit rng, actions)
+    action = if uses_conversions and rng.below(4) == 0 { :replace } else { pick(edit rng, actions) }
     if rng.below(12) > 0 {
       act(edit heap, edit model, edit rng, action)
     } else {
@@ -399,4 +435,8 @@ test "a heap agrees with a plain list, through resets and flipped bits" (seed: u
 
 test "so does one in which some blocks have spares" (seed: u64) {
   run_history(seed, memory_size: 1024, uses_spares: true)
+}
+
+test "so does one in which blocks are converted to other versions" (seed: u64, uses_spares: Bool) {
+  run_history(seed, memory_size: 1024, uses_spares, uses_conversions: true)
 }
