@@ -1,4 +1,4 @@
-// A weather balloon's computer, which resets four times during its flight.
+// A weather balloon's computer, which resets five times during its flight.
 
 import warmheap { Block, Label, Memory, Report, WarmHeap }
 
@@ -16,15 +16,35 @@ fn start_task(edit heap: WarmHeap, name: Str, version: u32) -> Block? {
   block
 }
 
+// Version 1 of the calibration is in hectopascals, and version 2 is in pascals.
+fn in_pascals(calibration: Str) -> Text {
+  offset = calibration.strip_suffix(" hPa")?.to_float() else return "factory"
+  "{(offset * 100.0).to_fixed(0)} Pa"
+}
+
 // The same code serves for the first start and for every restart.
 fn boot(take memory: Memory, calibration_version: u32) -> Flight {
   var heap = WarmHeap.recover(memory)
-  saved_calibration = start_task(edit heap, "calibration", calibration_version)
+
+  // The new firmware claims the old calibration if that's there, so that the track comes back too.
+  old_calibration: Block? = if calibration_version == 2 {
+    heap.reclaim("calibration", 1) catch _ { none }
+  } else {
+    none
+  }
+
+  saved_calibration = old_calibration else start_task(edit heap, "calibration", calibration_version)
   saved_track = start_task(edit heap, "track", 1)
   saved_camera = start_task(edit heap, "camera", 1)
   print_report(heap.finish_recovery())
 
-  // What's missing is made afterward, since blocks that nobody claims may have filled the memory.
+  // Blocks are converted or made afterward, since those that nobody claims may have filled the
+  // memory.
+  if old_calibration is some(block) {
+    heap.replace(block, in_pascals(heap.contents(block).utf8_lossy()), version: 2)
+    Console.print("  converted: calibration v1 to v2")
+  }
+
   calibration = saved_calibration
     else heap.allocate("calibration", calibration_version, "factory", with_spare: true)
   track = saved_track else heap.allocate("track", 1, "00 km", [calibration])
@@ -76,5 +96,8 @@ fn main() {
   flight = boot(memory, calibration_version: 1)
 
   Console.print("A reset into new firmware, which has another format for the calibration")
+  flight = boot(flight.heap.reset(), calibration_version: 2)
+
+  Console.print("Another reset, with the new firmware")
   _ = boot(flight.heap.reset(), calibration_version: 2)
 }

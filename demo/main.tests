@@ -10,10 +10,12 @@ test "each restart of the flight has what it should" {
     "+3.2 hPa, 12 km, 40 pictures",
     "+3.2 hPa, 12 km, 00 pictures",
     "+3.2 hPa, 12 km, 00 pictures",
-    "factory, 00 km, 00 pictures",
+    "320 Pa, 12 km, 00 pictures",
+    "320 Pa, 12 km, 00 pictures",
   ]
 
   expect printed.contains("damaged: camera, at byte 272\n")
   expect printed.contains("kept: calibration v1, track v1, camera v1\n  repaired: calibration v1\n")
-  expect printed.contains("outdated: calibration v1\n  orphaned: track v1\n")
+  expect printed.contains("kept: calibration v1, track v1, camera v1\n  converted: calibration")
+  expect printed.contains("kept: calibration v2, track v1, camera v1\n  now: ")
 }
