@@ -30,7 +30,7 @@ fn main() {
 }
 ```
 
-demo/main.stet is a flight with an interrupted update, a flipped bit, a spare that saves the calibration, and new firmware. Build it with `stet build demo/main.stet -o tmp/demo`, and run `tmp/demo`.
+demo/main.stet is a flight with an interrupted update, a flipped bit, a spare that saves the calibration, and new firmware that converts it. Build it with `stet build demo/main.stet -o tmp/demo`, and run `tmp/demo`.
 
 | Call | What it does |
 |-|-|
@@ -42,13 +42,55 @@ demo/main.stet is a flight with an interrupted update, a flipped bit, a spare th
 | `contents(block)` | Reads a block without copying it. |
 | `has_spare(block)` | Says whether a held block has a spare. |
 | `write(block, offset, data)`, `seal(block)` | Update a block in place. **A reset between the two loses the block,** unless it has a spare. |
-| `replace(block, contents, with_spare)` | Updates or resizes a block so that a reset leaves the old contents or the new. It needs room for both. It only adds or drops a spare if you pass `with_spare`. |
+| `replace(block, contents, with_spare, version)` | Updates or resizes a block so that a reset leaves the old contents or the new. It needs room for both. It only adds or drops a spare if you pass `with_spare`, and only changes the version if you pass `version`. |
 | `free(block)` | Frees a block, unless a held one depends on it. |
 | `reset()`, `interrupt_after(n)`, `Memory.flip_bit(at, bit)` | Simulate a reset, one that comes n stored bytes from now, and damage between a reset and `recover`. |
 
 A memory can have up to 2^32 - 1 bytes. A block takes 48, plus its name and 8 for each dependency, plus its contents, with those two parts each rounded up to 16. layout.stet has the format. The indexes that a recovery builds are in the program's ordinary memory. The checksums are CRC-32, which catches accidents but not forgery.
 
 With a million blocks of 64 bytes, on one x86-64 core, allocating one took about 0.5 µs, a write and seal 0.05 µs, and recovery 0.6 µs for each. Recovering 4 GiB of large blocks took under half a second. test/large.stet measures these.
+
+## Converting a block
+When new firmware has another format for a block, its task claims the old version and replaces it with the new one.
+
+```stet
+import balloon/warmheap { Block, Memory, WarmHeap }
+
+// Version 1 of the calibration is a byte of hectopascals, and version 2 is two bytes of pascals.
+fn boot(take memory: Memory) -> WarmHeap {
+  var heap = WarmHeap.recover(memory)
+
+  // Claim whichever version is there, so that the track can be claimed too.
+  old_calibration: Block? = heap.reclaim("calibration", 1) catch _ { none }
+  saved_calibration: Block? = old_calibration else (heap.reclaim("calibration", 2) catch _ { none })
+  saved_track: Block? = heap.reclaim("track", 1) catch _ { none }
+  _ = heap.finish_recovery()
+
+  // Convert it afterward, since that needs room for both versions.
+  if old_calibration is some(block) {
+    pascals = u16(heap.contents(block)[0]) * 100
+    heap.replace(block, pascals.le_bytes(), version: 2)
+  }
+
+  calibration = saved_calibration else heap.allocate("calibration", 2, u16(0).le_bytes())
+  track = saved_track else heap.allocate("track", 1, "0 km", [calibration])
+  Console.print("{heap.contents(calibration).load_le16(0)} Pa, {heap.contents(track).utf8_lossy()}")
+  heap
+}
+
+fn main() {
+  var heap = WarmHeap.new(1024)
+  calibration = heap.allocate("calibration", 1, [3])
+  _ = heap.allocate("track", 1, "12 km", [calibration])
+
+  heap = boot(heap.reset())  // 300 Pa, 12 km
+  _ = boot(heap.reset())  // 300 Pa, 12 km
+}
+```
+
+The version may be higher or lower. It's still the same block, with its handle, its name, its dependencies, any spare, and the blocks that depend on it, whether they're held or waiting. A reset during the call leaves the old version with the old contents, or the new version with the new, and the dependents come back with either. From then on it's known by its new version, but the report of a period that's already open lists it under the one by which it was claimed.
+
+A call that fails leaves the version and the contents as they were. It fails with `:label_in_use` if another block with that name and version is held or can still be claimed, so free or discard that one first. A damaged or orphaned one isn't in the way, but it may be erased, and then a second reset doesn't report it again.
 
 ## Spares
 For a block that mustn't be lost, call `heap.allocate("calibration", 1, contents, with_spare: true)`. It's kept as two copies, but it's still one block, which is claimed, depended on, freed and reported once. If either copy is sound after a reset, the block and its dependents survive, and `recover` makes the other copy again in its own room. A `write` changes one copy, and `seal` then brings the other up to date, so a reset before the seal gives back the contents that were last sealed. A reset during a seal or a replace gives the old contents or the new, and that choice stands. If neither copy is sound, the block is lost as any other is.
@@ -62,7 +104,7 @@ A memory from before there were spares still opens. But older code takes each co
 ## Limits
 These hold for blocks with spares too.
 - **Contents that imitate a header at its own address.** Once a header is damaged, what follows it is searched for headers. One that's valid at the very address where it lies is taken for a block, and can replace or hide another, including the other copy. That takes a forgery, or bytes that were put back at the addresses they came from. A repair never overwrites such a block, so the one that needed its room is handed back without a spare.
-- **A destroyed mark, where neither copy's header can be read.** If the 8 bytes that mark a header lose more than 8 bits, or their last byte becomes zero, it looks like free space. Unless its other copy's header says where it is, it isn't reported or erased, and it comes back if that damage is undone.
+- **A destroyed mark, where neither copy's header can be read.** If the 8 bytes that mark a header lose more than 8 bits, or their last byte becomes zero, it looks like free space. Unless its other copy's header says where it is, it isn't reported or erased, and it comes back if that damage is undone. It can then take the place of an older block that has been converted to its name and version.
 - **Bits that flip while the heap is running.** Only `recover` verifies checksums. Until then `contents` doesn't notice such a flip, and the next `write` and `seal` would vouch for it, in both copies.
 
 ## What's proved

@@ -1,9 +1,13 @@
 #!/bin/sh
-# Callers copy the README's example, so this builds it as it's written, and then tries its `boot`.
+# Callers copy the README's examples, so this builds each as it's written, and then tries its `boot`.
 set -eu
 mkdir -p tmp/readme
 
-example() { sed -n '/^```stet$/,/^```$/p' README.md | sed '/^```/d; s|balloon/warmheap|warmheap|'; }
+# Prints the example that has this number.
+example() {
+  awk -v wanted="$1" '/^```/ { inside = $0 == "```stet" && ++count == wanted; next } inside' README.md |
+    sed 's|balloon/warmheap|warmheap|'
+}
 
 # Builds and runs the program that's piped in, and saves what it prints.
 run() {
@@ -13,15 +17,17 @@ run() {
 }
 
 with_main() {
-  example | sed '/^fn main/,$d'
+  example "$1" | sed '/^fn main/,$d'
   cat
 }
 
-# It prints what its comments say.
-example | run
-example | sed -n 's|.*  // boot |boot |p' | diff - tmp/readme/printed
+# Each prints what its comments say.
+for number in 1 2; do
+  example $number | run
+  example $number | sed -n 's|.*boot(.*  // ||p' | diff - tmp/readme/printed
+done
 
-with_main <<'END' | run
+with_main 1 <<'END' | run
 fn main() {
   var heap = boot(Memory.new(4096))
   for _ in 1..300 { heap = boot(heap.reset()) }
@@ -31,7 +37,7 @@ tail -n 1 tmp/readme/printed | grep -x 'boot 300 kept 2 blocks'
 
 # Whatever other firmware left, and wherever a reset or a flipped bit comes, it boots. A boot that
 # failed would fail again each time, as the memory stays as it was.
-with_main <<'END' | run
+with_main 1 <<'END' | run
 fn main() {
   for name in ["calibration", "boots", "pictures"] {
     for size in 0..=192 by 16 {
@@ -49,3 +55,22 @@ fn main() {
   }
 }
 END
+
+# Wherever a reset comes in the conversion, the next boot has the calibration and the track. The
+# pictures fill the memory until the claim period ends.
+with_main 2 <<'END' | run
+fn main() {
+  for step in 0..256 {
+    var earlier = WarmHeap.new(256)
+    calibration = earlier.allocate("calibration", 1, [3])
+    _ = earlier.allocate("track", 1, "12 km", [calibration])
+    _ = earlier.allocate("pictures", 1, [u8(7); 32])
+    var memory = earlier.reset()
+    memory.interrupt_after(step)
+    memory = boot(memory).reset()
+    Console.print("after the reset")
+    _ = boot(memory)
+  }
+}
+END
+test "$(grep -A 1 -x 'after the reset' tmp/readme/printed | grep -c -x '300 Pa, 12 km')" = 256
