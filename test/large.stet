@@ -86,6 +86,33 @@ fn small_spares(count: Int) {
   if report.repaired.size != count or not report.damaged.is_empty() { panic("a repair was missed") }
 }
 
+// Each block is converted to the name and version of a later one that's been orphaned.
+fn conversions(count: Int) {
+  names = List.filled_by(count, i => "task {i}")
+  contents = [u8(7); 64]
+  var heap = WarmHeap.new(count * 272 + 256)
+  var blocks = names.map(name => heap.allocate(name, 1, contents))
+  timed("replace", count, "block", () => {
+    for block in blocks { heap.replace(block, contents) }
+  })
+
+  radio = heap.allocate("radio", 1, [])
+  for name in names { _ = heap.allocate(name, 2, contents, [radio]) }
+  heap = WarmHeap.recover(heap.reset())
+  heap.discard_unclaimed("radio")
+  blocks = names.map(name => heap.reclaim(name, 1))
+  timed("convert, erasing an orphan", count, "block", () => {
+    for block in blocks { heap.replace(block, contents, version: 2) }
+  })
+
+  heap = WarmHeap.recover(heap.reset())
+  blocks = names.map(name => heap.reclaim(name, 2))
+  if not heap.finish_recovery().orphaned.is_empty() { panic("an orphan was left") }
+  timed("convert", count, "block", () => {
+    for block in blocks { heap.replace(block, contents, version: 3) }
+  })
+}
+
 // A recovery that went back over the memory after each bad header would take quadratic time here.
 fn bad_headers(count: Int) {
   var sample = WarmHeap.new(64)
@@ -111,6 +138,7 @@ fn large_blocks(memory_size: Int) {
 fn main() {
   small_blocks(1_000_000)
   small_spares(1_000_000)
+  conversions(1_000_000)
   bad_headers(1_000_000)
   large_blocks(0xffff_ffff)
 }
