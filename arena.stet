@@ -82,6 +82,7 @@ pub fn Arena.store(
   claim @memory.was_interrupted or not old @memory.was_interrupted
   claim @memory.was_interrupted
     or scan.has_no_new_blocks(old @memory.bytes, @memory.bytes, result?.room(with_spare))
+  claim @revives_nothing(old self, result?.room(with_spare))
 
   role: Role = if with_spare { :first } else { :single }
   size = layout.block_size(tag.label.name.size, tag.depends_on.size, contents.size, role)
@@ -120,6 +121,7 @@ fn Arena.reserve(edit self, size: Int) -> Extent? {
     or (not old @memory.was_interrupted
       and scan.has_no_new_blocks(old @memory.bytes, @memory.bytes, none))
   claim if result is some(room) { room.size() == size and @has_reserved(old self, room) }
+  claim @revives_nothing(old self, none)
 
   @space.reserve(size) else {
     @erase_wrecks()
@@ -163,6 +165,7 @@ pub fn Arena.store_spare(edit self, place: Place, spare: Place, serial: Serial, 
   claim @memory.was_interrupted
     or (not old @memory.was_interrupted
       and scan.has_no_new_blocks(old @memory.bytes, @memory.bytes, spare.extent))
+  claim @revives_nothing(old self, spare.extent)
 
   layout.write_spare(edit @memory, place, spare, serial, tag)
   proof filling_is_safe(old self, self, spare.extent)
@@ -177,7 +180,7 @@ pub fn Arena.erase(edit self, extent: Extent) {
     if other.is_apart_from(extent) { @still_protects(old self, other) }
   }
 
-  claim @only_loses(old self)
+  claim @only_loses(old self) and @revives_nothing(old self, none)
   claim @has_erased(extent) and @is_vacant(extent)
 
   layout.erase(edit @memory, extent)
@@ -199,7 +202,7 @@ fn Arena.release(edit self, extent: Extent) {
 pub fn Arena.erase_copies(edit self, place: Place, has_spare: Bool) {
   spec room = place.room(has_spare)
   proved require @is_valid() and @holds_copies(place, has_spare)
-  claim @is_valid() and @only_loses(old self)
+  claim @is_valid() and @only_loses(old self) and @revives_nothing(old self, none)
   claim every other: Extent {
     if other.is_apart_from(room) { @still_protects(old self, other) }
   }
@@ -222,6 +225,7 @@ pub fn Arena.erase_copies(edit self, place: Place, has_spare: Bool) {
 pub fn Arena.spoil_seal(edit self, extent: Extent, damage: Damage) {
   proved require @is_valid() and @protects(extent) and @is_step(extent) and extent.size() >= 48
   claim @is_valid() and @protects(extent) and @is_step(extent) and @only_loses(old self)
+  claim @revives_nothing(old self, none)
   claim every other: Extent {
     if other.is_apart_from(extent) { @still_protects(old self, other) }
   }
@@ -233,7 +237,7 @@ pub fn Arena.spoil_seal(edit self, extent: Extent, damage: Damage) {
 
 pub fn Arena.add_wreck(edit self, extent: Extent) {
   proved require @is_valid() and @protects(extent) and @can_erase(extent)
-  claim @is_valid()
+  claim @is_valid() and @revives_nothing(old self, none) and not @is_live(extent)
   claim every other: Extent {
     if other.is_apart_from(extent) { @still_protects(old self, other) }
   }
@@ -243,7 +247,9 @@ pub fn Arena.add_wreck(edit self, extent: Extent) {
 
 pub fn Arena.wreck_copies(edit self, place: Place, has_spare: Bool) {
   proved require @is_valid() and @holds_copies(place, has_spare)
-  claim @is_valid() and identical(@memory, old @memory)
+  claim @is_valid() and identical(@memory, old @memory) and @revives_nothing(old self, none)
+  claim not @is_live(place.extent)
+  claim if has_spare and place.twin() is some(spare) { not @is_live(spare.extent) }
   claim every other: Extent {
     if other.is_apart_from(place.room(has_spare)) { @still_protects(old self, other) }
   }
@@ -255,11 +261,12 @@ pub fn Arena.wreck_copies(edit self, place: Place, has_spare: Bool) {
 pub fn Arena.erase_wrecks(edit self) {
   proved require @is_valid()
   claim @is_valid() and every extent: Extent { @still_protects(old self, extent) }
-  claim @only_loses(old self)
+  claim @only_loses(old self) and @revives_nothing(old self, none)
 
   @namesakes = Namesakes.new()
   while @wrecks.pop() is some(wreck) {
     invariant @is_valid() and every extent: Extent { @still_protects(old self, extent) }
+    invariant @namesakes.is_empty() and @revives_nothing(old self, none)
 
     spec was = @memory
     @erase(wreck)
@@ -271,10 +278,34 @@ pub fn Arena.erase_wrecks(edit self) {
 // before a block takes a new label, each later wreck that may have it is erased. Their room is
 // freed with the other wrecks'.
 pub fn Arena.erase_namesakes(edit self, serial: Serial, label: Label) {
+  proved require @is_valid()
+  claim @is_valid() and every extent: Extent { @still_protects(old self, extent) }
+  claim @only_loses(old self) and @revives_nothing(old self, none)
+  claim every extent: Extent {
+    if @finds_superseding(extent, serial, label) { @is_live(extent) }
+  }
+
   @namesakes.catch_up(@wrecks, @memory.bytes)
-  for wreck in @namesakes.of(label) {
+  suspects = @namesakes.of(label)
+  prove every wreck in suspects { @wrecks.has(wreck) }
+  prove every wreck in @wrecks {
+    if @finds_superseding(wreck, serial, label) { suspects.has(wreck) }
+  }
+
+  for i, wreck in suspects {
+    invariant @is_valid() and every extent: Extent { @still_protects(old self, extent) }
+    invariant @only_loses(old self)
+    invariant every other in @wrecks {
+      if @finds_superseding(other, serial, label) {
+        any j in i..suspects.size { suspects[j] == other }
+      }
+    }
+
     if layout.may_supersede(@memory.bytes[wreck.start..wreck.end], serial, label) {
+      spec before = self
       layout.erase(edit @memory, wreck)
+      proof erasing_a_wreck_is_safe(before, self, wreck)
+      proof scan.losses_add_up(old @memory, before.memory, @memory)
     }
   }
 }
@@ -287,6 +318,8 @@ pub spec fn Arena.is_valid(self) -> Bool {
       wreck.end <= @memory.bytes.size and @space.excludes(wreck) and @can_erase(wreck)
     })
     and @is_faithful()
+    and @namesakes.lists_only(@wrecks)
+    and (@memory.was_interrupted or @namesakes.misses_none(@wrecks, @memory.bytes))
 }
 
 // Until a reset stops the stores, a pass would find no block in the free space, and a store can't
@@ -339,6 +372,24 @@ pub spec fn Arena.has_sealed(self, place: Place, serial: Serial, tag: Tag, conte
 // A pass would find no block here, unless a reset has stopped the stores.
 pub spec fn Arena.has_erased(self, extent: Extent) -> Bool {
   @memory.was_interrupted or not scan.is_found(@memory.bytes, extent)
+}
+
+// A pass finds a block here, and it isn't a wreck. Nothing is, once a reset has stopped the stores.
+pub spec fn Arena.is_live(self, extent: Extent) -> Bool {
+  not @has_erased(extent) and not @wrecks.has(extent)
+}
+
+// Each live block was live before, unless it's in the room that was added to.
+pub spec fn Arena.revives_nothing(self, before: Arena, added: Extent?) -> Bool {
+  every extent: Extent {
+    if @is_live(extent) {
+      before.is_live(extent) or (added is some(room) and extent.is_in(room))
+    }
+  }
+}
+
+pub spec fn Arena.finds_superseding(self, extent: Extent, serial: Serial, label: Label) -> Bool {
+  not @has_erased(extent) and format.supersedes(extent.of(@memory.bytes), serial, label)
 }
 
 pub spec fn Arena.only_loses(self, before: Arena) -> Bool {

@@ -96,6 +96,14 @@ pub fn Directory.add_spare(edit self, serial: Serial) {
 
 // The label has to be new.
 pub fn Directory.relabel(edit self, serial: Serial, label: Label) {
+  proved require @entries.has(serial) and @has_true_labels() and @find(label) is none
+  claim @has_true_labels()
+  claim @entries.get(serial) is some(entry)
+    and identical(entry, (old @entries)[serial].labeled(label))
+  claim every other: Serial {
+    other == serial or identical(@entries.get(other), (old @entries).get(other))
+  }
+
   edit entry = @entries[serial]
   @serials.swap_remove(entry.tag.label)
   @serials[label] = serial
@@ -124,6 +132,10 @@ pub fn Directory.remove(edit self, serial: Serial) -> Entry? {
   }
 
   entry
+}
+
+pub spec fn Entry.labeled(self, label: Label) -> Entry {
+  Entry { ..self, tag: Tag { ..@tag, label } }
 }
 
 // The entries are the same, apart from their dependents.
@@ -347,6 +359,17 @@ pub spec fn Directory.has_no_rivals(self, memory: Memory, last_serial: Serial) -
       }
     }
   }
+}
+
+// A pass finds a block here that's neither a wreck nor in the room of any block that's listed.
+pub spec fn Directory.is_stray(self, arena: Arena, extent: Extent) -> Bool {
+  arena.is_live(extent) and every _, entry in @entries { not extent.is_in(entry.room()) }
+}
+
+pub spec fn Directory.has_no_strays(self, arena: Arena) -> Bool {
+  opaque
+
+  every extent: Extent { not @is_stray(arena, extent) }
 }
 
 // A copy of the block can survive in these bytes, and so can all that it depends on, however

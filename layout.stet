@@ -523,6 +523,8 @@ fn resembles_mark(word: u64) -> Bool {
 
 // Whether the block is later than this serial number, and has this label as far as its header says.
 pub fn may_supersede(block: [u8], serial: Serial, label: Label) -> Bool {
+  claim if format.has_mark(block, 0) and format.supersedes(block, serial, label) { result }
+
   block.size >= header_size
     and block.load_le64(0) == mark
     and block.load_le64(serial_offset) > serial

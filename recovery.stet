@@ -19,6 +19,7 @@ pub fn recover(take memory: Memory) -> Recovered {
   claim never uses layout.read_slot except [survey.survey]
   claim result.is_valid()
     and result.directory.has_no_rivals(result.arena.memory, result.last_serial)
+    and result.directory.has_no_strays(result.arena)
   claim if result.period.repairs.is_empty() { scan.only_loses(old memory, result.arena.memory) }
   claim every serial in result.period.repairs { result.directory.has_twin(serial) }
   claim result.directory.has_same_bytes(old memory.bytes, result.arena.memory.bytes)
@@ -62,6 +63,7 @@ pub fn recover(take memory: Memory) -> Recovered {
   spec blocks = seen.blocks
   prove survey.blocks_are_apart(blocks)
   prove survey.are_all_the_blocks(blocks, bytes, bytes.size)
+  proof accounting_starts(state.directory, state.arena, given, blocks)
   var twins = List<(Serial, Place)>()  // Where each block's best copy says that its other one is.
   for i, found in take seen.blocks {
     invariant state.is_valid() and (i > 0 or state.directory.entries.is_empty())
@@ -81,6 +83,7 @@ pub fn recover(take memory: Memory) -> Recovered {
     invariant scan.only_loses(given, state.arena.memory) and state.period.repairs.is_empty()
     invariant every _, entry in state.directory.entries { not entry.is_held }
     invariant state.period.progress.is_empty()
+    invariant has_accounted_for(state.directory, state.arena, bytes, blocks, i)
     invariant are_twins(twins, state.directory, last_judged(blocks, i))
 
     spec (before, was, earlier) = (state.arena, state.directory, twins)
@@ -113,12 +116,14 @@ pub fn recover(take memory: Memory) -> Recovered {
     }
 
     proof scan.losses_add_up(given, before.memory, state.arena.memory)
+    proof accounting_goes_on(was, state.directory, before, state.arena, bytes, blocks, i)
     proof leftovers_stay_gone(before, state.arena, was, state.directory, bytes, blocks, i)
   }
 
   proof no_rival_is_left(
     state.arena.memory, bytes, blocks, newest, state.directory, state.last_serial,
   )
+  proof no_stray_is_left(state.directory, state.arena, bytes, blocks)
   proof none_is_left(bytes, blocks, newest, state.directory)
   spec judged = state
   prove every pair in twins { is_twin_of(pair.0, pair.1, state.directory) }
@@ -250,6 +255,7 @@ fn Recovered.judge(edit self, take found: Found, newest: Map<Label, Serial>) -> 
   proved require found.serial == @last_serial and @directory.mentions_none_after(found.serial - 1)
   claim @is_valid() and @last_serial == old @last_serial and @has_only_newest(newest)
   claim has_judged(@directory, old @directory, old found, newest)
+  claim accounts_for(@directory, old @directory, @arena, old @arena, (old found).place.extent)
   claim identical(@period.repairs, old @period.repairs)
   claim identical(@period.progress, old @period.progress)
 
@@ -326,6 +332,7 @@ fn Recovered.judge_other_copy(edit self, found: Found, is_twin: Bool) {
   proved require @is_valid() and @can_judge(found)
   claim @is_valid() and @last_serial == old @last_serial and identical(@period, old @period)
   claim @directory.has_only_gained_spares(old @directory)
+  claim accounts_for(@directory, old @directory, @arena, old @arena, found.place.extent)
   claim @arena.only_loses(old @arena)
   claim @arena.has_erased(found.place.extent) or is_allowed(found, @directory)
   claim @directory.has_same_bytes(old @arena.memory.bytes, @arena.memory.bytes)
@@ -390,10 +397,12 @@ fn Recovered.settle_twin(edit self, serial: Serial, twin: Place) {
 
   is_free = @arena.reserve_at(twin.extent)
   proof directory.all_stay_stored(@directory, old @arena, @arena)
+  proof directory.losses_make_no_strays(@directory, old @arena, @arena)
   if not is_free { return }
   spec reserved = self
   entry = @directory.entries.get(serial) else {
     @arena.add_wreck(twin.extent)
+    proof directory.losses_make_no_strays(@directory, reserved.arena, @arena)
     proof directory.change_misses_entries(
       @directory, reserved.arena, @arena, @last_serial, twin.extent,
     )
@@ -411,6 +420,7 @@ fn Recovered.settle_twin(edit self, serial: Serial, twin: Place) {
 spec fn Recovered.is_settled(self) -> Bool {
   @is_valid()
     and @directory.has_no_rivals(@arena.memory, @last_serial)
+    and @directory.has_no_strays(@arena)
     and every _, entry in @directory.entries { not entry.is_held }
 }
 

@@ -36,6 +36,8 @@ pub type WarmHeap {
 }
   claim @directory.is_valid(@arena, @last_serial) and @directory.has_dependencies()
   claim @directory.has_no_rivals(@arena.memory, @last_serial)
+  // A conversion relies on this to find every block that has its new label.
+  claim @directory.has_no_strays(@arena)
   // Blocks only wait during the claim period, which knows of each.
   claim every _, entry in @directory.entries {
     entry.is_held or (@period is some(open) and open.knows(entry.tag.label))
@@ -197,7 +199,7 @@ pub fn WarmHeap.finish_recovery(edit self) -> Report fails Problem {
     invariant every j in i..waiting.size { not @directory.is_held(waiting[j]) }
     invariant every other, entry in @directory.entries { entry.is_held or waiting.has(other) }
     invariant every j in 0..waiting.size { @directory.entries.has(waiting[j]) == (j >= i) }
-    invariant @directory.is_valid(@arena, @last_serial)
+    invariant @directory.is_valid(@arena, @last_serial) and @directory.has_no_strays(@arena)
     invariant @has_no_more_than(old self) and @arena.only_loses(old @arena)
     invariant every other, _ in (old @directory).entries {
       @directory.entries.has(other) or waiting[..i].has(other)
@@ -221,6 +223,7 @@ pub fn WarmHeap.finish_recovery(edit self) -> Report fails Problem {
   spec (kept, swept) = (@arena, @arena.memory)
   @arena.erase_wrecks()
   proof directory.all_stay_stored(@directory, kept, @arena)
+  proof directory.losses_make_no_strays(@directory, kept, @arena)
   proof scan.losses_add_up(old @arena.memory, swept, @arena.memory)
   proof directory.losses_add_up(
     old @directory,
@@ -296,6 +299,7 @@ pub fn WarmHeap.allocate(
     @last_serial,
     serial,
   )
+  proof directory.change_makes_no_strays(old @directory, @directory, old @arena, @arena, serial)
   @last_serial = serial
   Block { serial }
 }
@@ -390,6 +394,23 @@ pub fn WarmHeap.replace(
     @is_sealed(block) and @contents(block) == contents
   }
 
+  // It's the same block, known by just its new label, which it never takes from another.
+  spec wanted = (old self).label_after(block, version)
+  claim if succeeds {
+    @directory.is_held(block.serial)
+      and @directory.entries[block.serial].tag.depends_on
+        == (old @directory).entries[block.serial].tag.depends_on
+      and every label: Label {
+        (@directory.find(label) == block.serial) == (wanted == label)
+      }
+  }
+
+  claim (fails :not_held) == (wanted is none)
+  claim (fails :label_in_use)
+    == (wanted is some(label)
+      and (old @directory).find(label) is some(other)
+      and other != block.serial)
+
   entry = @held(block)
   (old_place, had_spare) = (entry.place, entry.has_spare)
   needs_spare = with_spare else had_spare
@@ -400,29 +421,22 @@ pub fn WarmHeap.replace(
   if is_converting {
     if @directory.find(tag.label) is not none { fail :label_in_use }
     @arena.erase_namesakes(block.serial, tag.label)
+    proof label_is_clear(old self, @arena, block.serial, tag.label)
   }
 
+  spec cleared = @arena
+  prove is_ready_to_replace(old self, cleared, block.serial, tag.label)
   place = @arena.store(block.serial, tag, contents, needs_spare, previous) else fail :no_room
+  proof directory.stays_stored(@directory.entries[block.serial], block.serial, cleared, @arena)
   if is_converting { @directory.relabel(block.serial, tag.label) }
   edit moved = @directory.entries[block.serial]
   moved.place = place
   moved.has_spare = needs_spare
   spec with_both = @arena
-  @arena.erase_copies(old_place, had_spare)
-  proof scan.new_blocks_add_up(old @arena.memory.bytes, with_both.memory.bytes, @arena.memory.bytes)
+  proof directory.moving_keeps_links(old @directory, @directory, block.serial)
   proof new_block_is_stored(@directory.entries[block.serial], block.serial, with_both, contents)
-  proof directory.stays_stored(@directory.entries[block.serial], block.serial, with_both, @arena)
-  proof layout.same_contents(place, with_both.memory.bytes, @arena.memory.bytes)
-  proof directory.others_stay_stored(old @directory, @directory, old @arena, @arena, block.serial)
-  proof directory.change_makes_no_rivals(
-    old @directory,
-    @directory,
-    old @arena,
-    @arena,
-    block.serial,
-    @last_serial,
-    @last_serial,
-  )
+  @arena.erase_copies(old_place, had_spare)
+  proof replace_is_safe(old self, @directory, cleared, with_both, @arena, block.serial)
 }
 
 // Frees a block, unless a held one depends on it. Any that depend on it and are still waiting to be
@@ -466,6 +480,7 @@ fn WarmHeap.erase_and_orphan(edit self, serial: Serial) {
   proof directory.dropping_starts(before, @directory, serial, pending)
   while pending.pop() is some(dependent) {
     invariant @directory.is_valid(@arena, @last_serial) and identical(@arena.memory, erased)
+    invariant @directory.has_no_strays(@arena)
     invariant every _, other in before.entries { other.is_held or open.knows(other.tag.label) }
     invariant @directory.is_dropping(before, serial, pending) and identical(open.progress, progress)
     decreases (@directory.entries.size, pending.size)
@@ -479,9 +494,16 @@ fn WarmHeap.erase_and_orphan(edit self, serial: Serial) {
     if @directory.remove(dependent) is some(orphan) {
       pending.append(orphan.dependents.keys())
       @arena.wreck_copies(orphan.place, orphan.has_spare)
+      prove every extent: Extent {
+        if stored.is_live(extent) and extent.is_in(orphan.room()) { not @arena.is_live(extent) }
+      } by {
+        directory.room_has_only_copies(orphan, dependent, stored, extent)
+      }
+
       open.note_dropped(orphan.tag.label, is_orphan: true)
     }
 
+    proof directory.change_makes_no_strays(was, @directory, stored, @arena, dependent)
     proof directory.others_stay_stored(was, @directory, stored, @arena, dependent)
     proof directory.dropping_goes_on(before, was, @directory, serial, rest, dependent, pending)
   }
@@ -500,7 +522,9 @@ fn erase(
   proved require listed.is_valid(stored, last_serial)
     and listed.entries.has(serial)
     and not listed.is_needed(serial)
+    and listed.has_no_strays(stored)
   claim listed.is_valid(stored, last_serial) and stored.only_loses(old stored)
+  claim listed.has_no_strays(stored)
   claim identical(some(result), (old listed.entries).get(serial)) and not listed.entries.has(serial)
   claim every other: Serial { other == serial or listed.agrees_with(old listed, other) }
   claim listed.is_left_of(stored.memory.bytes, old listed, old stored.memory.bytes)
@@ -509,6 +533,7 @@ fn erase(
   entry = listed.remove(serial) else panic("the block is in the directory")
   stored.erase_copies(entry.place, entry.has_spare)
   proof directory.others_stay_stored(old listed, listed, old stored, stored, serial)
+  proof directory.change_makes_no_strays(old listed, listed, old stored, stored, serial)
   entry
 }
 
@@ -530,6 +555,13 @@ spec fn WarmHeap.last_sealed(self, block: Block) -> [u8] {
   } else {
     []
   }
+}
+
+// The label that a held block would have after a replace that gives this version.
+spec fn WarmHeap.label_after(self, block: Block, version: u32?) -> Label? {
+  entry = try @directory.entries.get(block.serial)
+  if not entry.is_held { return none }
+  Label { name: entry.tag.label.name, version: version else entry.tag.label.version }
 }
 
 spec fn WarmHeap.was_interrupted(self) -> Bool { @arena.memory.was_interrupted }

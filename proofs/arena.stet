@@ -6,7 +6,7 @@ pub proof fn rewriting_is_safe(before: Arena, after: Arena, extent: Extent) {
   spec now = after.memory.bytes
 
   require before.is_valid() and before.protects(extent)
-  require identical(after.space, before.space) and after.wrecks == before.wrecks
+  require identical(after, before.with_memory(after.memory))
   require memory.only_changed(was, now, extent.start, extent.end)
   require after.memory.was_interrupted
     or (not before.memory.was_interrupted
@@ -33,6 +33,7 @@ pub proof fn rewriting_is_safe(before: Arena, after: Arena, extent: Extent) {
   if not after.memory.was_interrupted {
     scan.rewriting_is_local(was, now, extent)
     scan.vacant_room_stays_so(was, now, extent)
+    namesakes.none_is_missed_later(before.namesakes, before.wrecks, was, now, extent)
   }
 }
 
@@ -88,6 +89,7 @@ proof fn blanking_is_safe(before: Arena, after: Arena, extent: Extent) {
     scan.vacant_room_is_blank(was, extent)
     scan.rewriting_is_local(was, now, extent)
     scan.vacant_room_stays_so(was, now, none)
+    namesakes.none_is_missed_later(before.namesakes, before.wrecks, was, now, none)
   }
 }
 
@@ -117,6 +119,36 @@ proof fn erasing_is_safe(before: Arena, after: Arena, extent: Extent) {
     prove after.only_loses(before) by {
       if scan.is_blank(now, extent) { scan.rewriting_is_local(was, now, extent) }
     }
+  }
+}
+
+proof fn erasing_a_wreck_is_safe(before: Arena, after: Arena, wreck: Extent) {
+  spec was = before.memory.bytes
+  spec now = after.memory.bytes
+
+  require before.is_valid(), before.wrecks.has(wreck)
+  require identical(after, before.with_memory(after.memory))
+  require scan.stays_blank(before.memory, after.memory, wreck)
+  require if wreck.is_aligned() and not after.memory.was_interrupted { scan.is_blank(now, wreck) }
+  require if wreck.is_aligned() and scan.is_plain(was, wreck) {
+    now == was or scan.is_blank(now, wreck)
+  }
+
+  claim after.is_valid() and after.only_loses(before) and after.has_erased(wreck)
+  claim every other: Extent { after.still_protects(before, other) }
+
+  // If there were no wrecks, it would be erased as any block is.
+  spec bare = Arena { ..before, wrecks: [], namesakes: Namesakes.new() }
+  spec erased = bare.with_memory(after.memory)
+  erasing_is_safe(bare, erased, wreck)
+  prove every other in before.wrecks { other == wreck or erased.still_protects(bare, other) }
+  prove every other: Extent {
+    if before.protects(other) { erased.still_protects(bare, other) }
+  }
+
+  if not after.memory.was_interrupted {
+    scan.vacant_room_stays_so(was, now, none)
+    namesakes.none_is_missed_later(before.namesakes, before.wrecks, was, now, none)
   }
 }
 

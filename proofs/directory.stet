@@ -174,7 +174,10 @@ pub proof fn change_makes_no_rivals(
     or (not before.memory.was_interrupted
       and scan.has_no_new_blocks(before.memory.bytes, after.memory.bytes, room))
   require if was.entries.get(changed) is some(earlier) {
-    earlier.tag == entry.tag and (earlier.room().is_in(room) or after.is_vacant(earlier.room()))
+    (earlier.room().is_in(room) or after.is_vacant(earlier.room()))
+      and (earlier.tag.label == entry.tag.label or every extent: Extent {
+        not before.finds_superseding(extent, changed, entry.tag.label)
+      })
   } else {
     changed > last_was
   }
@@ -195,11 +198,88 @@ pub proof fn change_makes_no_rivals(
 
     prove every serial, other in now.entries {
       if was.entries.get(serial) is some(earlier) {
-        earlier.tag == other.tag and (serial == changed or earlier.room() == other.room())
+        serial == changed or (earlier.tag == other.tag and earlier.room() == other.room())
       } else {
         serial > last_was
       }
     }
+  }
+}
+
+// One held block has a new place, and perhaps a new label. Each still depends on what it did.
+pub proof fn moving_keeps_links(was: Directory, now: Directory, moved: Serial) {
+  require was.is_held(moved), now.is_held(moved)
+  require now.entries[moved].tag.depends_on == was.entries[moved].tag.depends_on
+  require identical(now.entries[moved].dependents, was.entries[moved].dependents)
+  require every other: Serial {
+    other == moved or identical(now.entries.get(other), was.entries.get(other))
+  }
+
+  require was.has_true_links(), was.holds_dependencies(), was.has_dependencies()
+
+  claim now.has_true_links() and now.holds_dependencies() and now.has_dependencies()
+  claim every other: Serial { other == moved or now.agrees_with(was, other) }
+  claim every last: Serial {
+    if was.mentions_none_after(last) { now.mentions_none_after(last) }
+  }
+
+  claim every progress: Map<Serial, Size> {
+    if was.has_got_as_far_as(progress) { now.has_got_as_far_as(progress) }
+  }
+
+  prove every serial: Serial { now.is_held(serial) == was.is_held(serial) }
+}
+
+// A label that no listed block has is on no live block.
+pub proof fn free_label_is_unused(listed: Directory, stored: Arena, label: Label) {
+  require listed.is_stored_in(stored), listed.has_true_labels(), listed.has_no_strays(stored)
+  require listed.find(label) is none
+  claim every extent: Extent {
+    if stored.is_live(extent) { not format.has_label(extent.of(stored.memory.bytes), label) }
+  }
+
+  prove every serial, entry in listed.entries {
+    every extent: Extent {
+      if stored.is_live(extent) and extent.is_in(entry.room()) {
+        not format.has_label(extent.of(stored.memory.bytes), label)
+      }
+    }
+  } by {
+    room_has_only_copies(entry, serial, stored, extent)
+  }
+
+  prove every extent: Extent { not listed.is_stray(stored, extent) }
+}
+
+// One block may have been added, moved or dropped, if nothing live is left where it was.
+pub proof fn change_makes_no_strays(
+  was: Directory,
+  now: Directory,
+  before: Arena,
+  after: Arena,
+  changed: Serial,
+) {
+  require was.has_no_strays(before)
+  require every serial: Serial { serial == changed or now.agrees_with(was, serial) }
+  require after.revives_nothing(before, now.entries.get(changed)?.room())
+  require if was.entries.get(changed) is some(earlier) {
+    (now.entries.get(changed) is some(entry) and earlier.room().is_in(entry.room()))
+      or every extent: Extent { not (after.is_live(extent) and extent.is_in(earlier.room())) }
+  }
+
+  claim now.has_no_strays(after)
+
+  prove every extent: Extent { not now.is_stray(after, extent) } by {
+    prove not was.is_stray(before, extent)
+  }
+}
+
+pub proof fn losses_make_no_strays(listed: Directory, before: Arena, after: Arena) {
+  require listed.has_no_strays(before), after.revives_nothing(before, none)
+  claim listed.has_no_strays(after)
+
+  prove every extent: Extent { not listed.is_stray(after, extent) } by {
+    prove not listed.is_stray(before, extent)
   }
 }
 

@@ -252,6 +252,68 @@ proof fn no_rival_is_left(
   }
 }
 
+// The block that was judged is now erased, a wreck or listed, and the others are no worse off.
+spec fn accounts_for(
+  now: Directory,
+  was: Directory,
+  after: Arena,
+  before: Arena,
+  judged: Extent,
+) -> Bool {
+  after.revives_nothing(before, none)
+    and (every serial, earlier in was.entries {
+      now.entries.get(serial) is some(entry) and earlier.room().is_in(entry.room())
+    })
+    and not now.is_stray(after, judged)
+}
+
+// The only strays are blocks that haven't been judged yet.
+spec fn has_accounted_for(
+  kept: Directory,
+  stored: Arena,
+  bytes: [u8],
+  blocks: [Found],
+  count: Int,
+) -> Bool {
+  opaque
+
+  every extent: Extent {
+    if kept.is_stray(stored, extent) {
+      scan.is_found(bytes, extent)
+        and every j in 0..min(count, blocks.size) { blocks[j].place.extent != extent }
+    }
+  }
+}
+
+proof fn accounting_starts(kept: Directory, stored: Arena, given: Memory, blocks: [Found]) {
+  require scan.only_loses(given, stored.memory)
+  claim has_accounted_for(kept, stored, given.bytes, blocks, 0)
+}
+
+proof fn accounting_goes_on(
+  was: Directory,
+  now: Directory,
+  before: Arena,
+  after: Arena,
+  bytes: [u8],
+  blocks: [Found],
+  i: Int,
+) {
+  require 0 <= i < blocks.size, has_accounted_for(was, before, bytes, blocks, i)
+  require accounts_for(now, was, after, before, blocks[i].place.extent)
+  claim has_accounted_for(now, after, bytes, blocks, i + 1)
+
+  prove every extent: Extent {
+    if now.is_stray(after, extent) { was.is_stray(before, extent) }
+  }
+}
+
+proof fn no_stray_is_left(kept: Directory, stored: Arena, bytes: [u8], blocks: [Found]) {
+  require survey.are_all_the_blocks(blocks, bytes, bytes.size)
+  require has_accounted_for(kept, stored, bytes, blocks, blocks.size)
+  claim kept.has_no_strays(stored)
+}
+
 proof fn bytes_stay_the_same(
   was: Directory,
   now: Directory,
@@ -390,7 +452,10 @@ proof fn repair_is_safe(
     or (not before.arena.memory.was_interrupted
       and scan.has_no_new_blocks(bytes, after.memory.bytes, twin.extent))
 
+  require after.revives_nothing(before.arena, twin.extent)
+
   claim now.is_stored_in(after) and now.has_no_rivals(after.memory, before.last_serial)
+  claim now.has_no_strays(after)
   claim now.has_same_bytes(bytes, after.memory.bytes)
 
   directory.change_misses_entries(was, before.arena, after, before.last_serial, twin.extent)
@@ -401,6 +466,7 @@ proof fn repair_is_safe(
   }
 
   prove entry.room().is_in(now.entries[serial].room())
+  directory.change_makes_no_strays(was, now, before.arena, after, serial)
   directory.change_makes_no_rivals(
     was, now, before.arena, after, serial, before.last_serial, before.last_serial,
   )

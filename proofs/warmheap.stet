@@ -59,6 +59,7 @@ spec fn is_safely_updated(
 ) -> Bool {
   listed.is_valid(after, last_serial)
     and listed.has_no_rivals(after.memory, last_serial)
+    and (listed.has_no_strays(after) or not listed.has_no_strays(before))
     and every other, kept in listed.entries {
       other == serial or after.still_protects(before, kept.room())
     }
@@ -78,6 +79,7 @@ proof fn update_is_safe(
   spec entry = listed.entries[serial]
 
   require after.is_valid(), entry.is_stored_in(after, serial)
+  require identical(after, before.with_memory(after.memory))
   require every other: Extent {
     if other.is_apart_from(entry.room()) { after.still_protects(before, other) }
   }
@@ -90,6 +92,9 @@ proof fn update_is_safe(
 
   directory.others_stay_stored(listed, listed, before, after, serial)
   directory.change_makes_no_rivals(listed, listed, before, after, serial, last_serial, last_serial)
+  if listed.has_no_strays(before) {
+    directory.change_makes_no_strays(listed, listed, before, after, serial)
+  }
 }
 
 proof fn write_is_safe(
@@ -166,6 +171,95 @@ proof fn seal_is_safe(
   }
 
   update_is_safe(listed, before, after, last_serial, serial)
+}
+
+// The heap's claims hold with this arena, and no later block in it has the label.
+spec fn is_ready_to_replace(heap: WarmHeap, cleared: Arena, serial: Serial, label: Label) -> Bool {
+  heap.directory.is_valid(cleared, heap.last_serial)
+    and heap.directory.has_no_rivals(cleared.memory, heap.last_serial)
+    and heap.directory.has_no_strays(cleared)
+    and heap.directory.is_left_of(cleared.memory.bytes, heap.directory, heap.arena.memory.bytes)
+    and heap.directory.entries.get(serial) is some(entry)
+    and (entry.tag.label == label
+      or every extent: Extent { not cleared.finds_superseding(extent, serial, label) })
+}
+
+// Each block that a pass finds is listed or is a wreck, so a label that neither has is unused.
+proof fn label_is_clear(heap: WarmHeap, cleared: Arena, serial: Serial, label: Label) {
+  spec listed = heap.directory
+
+  require listed.entries.has(serial), listed.find(label) is none
+  require cleared.is_valid(), every extent: Extent { cleared.still_protects(heap.arena, extent) }
+  require cleared.only_loses(heap.arena), cleared.revives_nothing(heap.arena, none)
+  require every extent: Extent {
+    if cleared.finds_superseding(extent, serial, label) { cleared.is_live(extent) }
+  }
+
+  claim is_ready_to_replace(heap, cleared, serial, label)
+
+  directory.all_stay_stored(listed, heap.arena, cleared)
+  directory.losses_make_no_rivals(listed, listed, heap.arena, cleared, heap.last_serial)
+  directory.losses_make_no_strays(listed, heap.arena, cleared)
+  directory.free_label_is_unused(listed, cleared, label)
+}
+
+// The new copies are stored first, and then the old ones are erased.
+proof fn replace_is_safe(
+  heap: WarmHeap,
+  now: Directory,
+  cleared: Arena,
+  with_both: Arena,
+  after: Arena,
+  serial: Serial,
+) {
+  spec was = heap.directory
+
+  require was.entries.has(serial), now.entries.has(serial), now.has_true_labels()
+  require every other: Serial { other == serial or now.agrees_with(was, other) }
+
+  spec entry = now.entries[serial]
+  spec old_room = was.entries[serial].room()
+
+  require is_ready_to_replace(heap, cleared, serial, entry.tag.label)
+  require entry.is_stored_in(with_both, serial), with_both.revives_nothing(cleared, entry.room())
+  require every extent: Extent {
+    with_both.still_protects(cleared, extent)
+      and if cleared.protects(extent) { extent.is_apart_from(entry.room()) }
+  }
+
+  require with_both.memory.was_interrupted
+    or (not cleared.memory.was_interrupted
+      and scan.has_no_new_blocks(cleared.memory.bytes, with_both.memory.bytes, entry.room()))
+  require after.only_loses(with_both), after.revives_nothing(with_both, none)
+  require after.is_vacant(old_room),
+    every extent: Extent {
+      if extent.is_apart_from(old_room) { after.still_protects(with_both, extent) }
+    }
+
+  claim now.is_stored_in(after) and now.has_no_strays(after)
+  claim now.has_no_rivals(after.memory, heap.last_serial)
+  claim entry.place.extent.of(after.memory.bytes) == entry.place.extent.of(with_both.memory.bytes)
+  claim after.memory.was_interrupted or not with_both.memory.was_interrupted
+  claim entry.place.contents(after.memory.bytes) == entry.place.contents(with_both.memory.bytes)
+  claim every other, kept in was.entries {
+    other == serial or kept.room().of(after.memory.bytes) == heap.room_of(kept)
+  }
+
+  prove old_room.is_apart_from(entry.room())
+  prove every other, kept in was.entries {
+    other == serial
+      or (cleared.protects(kept.room()) and after.still_protects_all_of(cleared, kept.room()))
+  }
+
+  scan.new_blocks_add_up(cleared.memory.bytes, with_both.memory.bytes, after.memory.bytes)
+  directory.stays_stored(entry, serial, with_both, after)
+  prove after.still_protects(with_both, entry.place.extent)
+  layout.same_contents(entry.place, with_both.memory.bytes, after.memory.bytes)
+  directory.others_stay_stored(was, now, cleared, after, serial)
+  directory.change_makes_no_strays(was, now, cleared, after, serial)
+  directory.change_makes_no_rivals(
+    was, now, cleared, after, serial, heap.last_serial, heap.last_serial,
+  )
 }
 
 // The copy that a recovery keeps has the contents that were last sealed.
