@@ -24,7 +24,6 @@ pub fn Namesakes.catch_up(edit self, wrecks: [Extent], bytes: [u8]) {
   claim if (old self).misses_none(wrecks, bytes) { @misses_none(wrecks, bytes) }
 
   while wrecks.get(@listed_count) is some(wreck) {
-    invariant @lists_only(wrecks)
     invariant if (old self).misses_none(wrecks, bytes) { @misses_none(wrecks, bytes) }
     decreases wrecks.size - @listed_count
 

@@ -355,13 +355,6 @@ fn Recovered.judge_other_copy(edit self, found: Found, is_twin: Bool) {
       }
     } else {
       @arena.add_wreck(found.place.extent)
-      proof directory.change_misses_entries(
-        @directory,
-        old @arena,
-        @arena,
-        @last_serial,
-        found.place.extent,
-      )
       return
     }
   }

@@ -436,7 +436,7 @@ pub fn WarmHeap.replace(
   proof directory.moving_keeps_links(old @directory, @directory, block.serial)
   proof new_block_is_stored(@directory.entries[block.serial], block.serial, with_both, contents)
   @arena.erase_copies(old_place, had_spare)
-  proof replace_is_safe(old self, @directory, cleared, with_both, @arena, block.serial)
+  proof replace_is_safe(old self, @directory, cleared, with_both, @arena, block.serial, contents)
 }
 
 // Frees a block, unless a held one depends on it. Any that depend on it and are still waiting to be

@@ -33,7 +33,6 @@ pub proof fn rewriting_is_safe(before: Arena, after: Arena, extent: Extent) {
   if not after.memory.was_interrupted {
     scan.rewriting_is_local(was, now, extent)
     scan.vacant_room_stays_so(was, now, extent)
-    namesakes.none_is_missed_later(before.namesakes, before.wrecks, was, now, extent)
   }
 }
 
@@ -142,14 +141,8 @@ proof fn erasing_a_wreck_is_safe(before: Arena, after: Arena, wreck: Extent) {
   spec erased = bare.with_memory(after.memory)
   erasing_is_safe(bare, erased, wreck)
   prove every other in before.wrecks { other == wreck or erased.still_protects(bare, other) }
-  prove every other: Extent {
-    if before.protects(other) { erased.still_protects(bare, other) }
-  }
 
-  if not after.memory.was_interrupted {
-    scan.vacant_room_stays_so(was, now, none)
-    namesakes.none_is_missed_later(before.namesakes, before.wrecks, was, now, none)
-  }
+  if not after.memory.was_interrupted { scan.vacant_room_stays_so(was, now, none) }
 }
 
 proof fn spoiling_is_safe(before: Arena, after: Arena, extent: Extent) {

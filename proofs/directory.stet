@@ -33,10 +33,7 @@ pub proof fn stays_stored(entry: Entry, serial: Serial, before: Arena, after: Ar
   require entry.is_stored_in(before, serial), after.still_protects_all_of(before, entry.room())
   claim entry.is_stored_in(after, serial)
 
-  prove after.still_protects(before, entry.room())
-
   if entry.spare() is some(spare) {
-    prove after.still_protects(before, spare.extent)
     layout.same_contents(entry.place, before.memory.bytes, after.memory.bytes)
     layout.same_contents(spare, before.memory.bytes, after.memory.bytes)
   }
@@ -247,8 +244,6 @@ pub proof fn free_label_is_unused(listed: Directory, stored: Arena, label: Label
   } by {
     room_has_only_copies(entry, serial, stored, extent)
   }
-
-  prove every extent: Extent { not listed.is_stray(stored, extent) }
 }
 
 // One block may have been added, moved or dropped, if nothing live is left where it was.
@@ -277,10 +272,6 @@ pub proof fn change_makes_no_strays(
 pub proof fn losses_make_no_strays(listed: Directory, before: Arena, after: Arena) {
   require listed.has_no_strays(before), after.revives_nothing(before, none)
   claim listed.has_no_strays(after)
-
-  prove every extent: Extent { not listed.is_stray(after, extent) } by {
-    prove not listed.is_stray(before, extent)
-  }
 }
 
 pub proof fn sealed_blocks_can_survive(

@@ -38,7 +38,6 @@ pub proof fn header_and_tag_make_a_block(
   claim is_stored(block, serial, place, tag) and not has_seal(block)
 
   prove block[8..36] == header[8..36]
-  prove block[48..name_end(block)] == tag_bytes(tag)
   prove block[name_start(block)..name_end(block)] == tag.label.name.bytes
 }
 

@@ -302,10 +302,6 @@ proof fn accounting_goes_on(
   require 0 <= i < blocks.size, has_accounted_for(was, before, bytes, blocks, i)
   require accounts_for(now, was, after, before, blocks[i].place.extent)
   claim has_accounted_for(now, after, bytes, blocks, i + 1)
-
-  prove every extent: Extent {
-    if now.is_stray(after, extent) { was.is_stray(before, extent) }
-  }
 }
 
 proof fn no_stray_is_left(kept: Directory, stored: Arena, bytes: [u8], blocks: [Found]) {

@@ -198,8 +198,6 @@ proof fn label_is_clear(heap: WarmHeap, cleared: Arena, serial: Serial, label: L
   claim is_ready_to_replace(heap, cleared, serial, label)
 
   directory.all_stay_stored(listed, heap.arena, cleared)
-  directory.losses_make_no_rivals(listed, listed, heap.arena, cleared, heap.last_serial)
-  directory.losses_make_no_strays(listed, heap.arena, cleared)
   directory.free_label_is_unused(listed, cleared, label)
 }
 
@@ -211,6 +209,7 @@ proof fn replace_is_safe(
   with_both: Arena,
   after: Arena,
   serial: Serial,
+  contents: [u8],
 ) {
   spec was = heap.directory
 
@@ -221,6 +220,7 @@ proof fn replace_is_safe(
   spec old_room = was.entries[serial].room()
 
   require is_ready_to_replace(heap, cleared, serial, entry.tag.label)
+  require with_both.has_sealed(entry.place, serial, entry.tag, contents)
   require entry.is_stored_in(with_both, serial), with_both.revives_nothing(cleared, entry.room())
   require every extent: Extent {
     with_both.still_protects(cleared, extent)
@@ -238,9 +238,11 @@ proof fn replace_is_safe(
 
   claim now.is_stored_in(after) and now.has_no_strays(after)
   claim now.has_no_rivals(after.memory, heap.last_serial)
-  claim entry.place.extent.of(after.memory.bytes) == entry.place.extent.of(with_both.memory.bytes)
-  claim after.memory.was_interrupted or not with_both.memory.was_interrupted
-  claim entry.place.contents(after.memory.bytes) == entry.place.contents(with_both.memory.bytes)
+  claim if not after.memory.was_interrupted {
+    format.is_sound(entry.place.extent.of(after.memory.bytes), entry.place, entry.tag)
+      and entry.place.contents(after.memory.bytes) == contents
+  }
+
   claim every other, kept in was.entries {
     other == serial or kept.room().of(after.memory.bytes) == heap.room_of(kept)
   }
@@ -253,6 +255,8 @@ proof fn replace_is_safe(
 
   scan.new_blocks_add_up(cleared.memory.bytes, with_both.memory.bytes, after.memory.bytes)
   directory.stays_stored(entry, serial, with_both, after)
+
+  // Erasing the old copies leaves the new one sealed.
   prove after.still_protects(with_both, entry.place.extent)
   layout.same_contents(entry.place, with_both.memory.bytes, after.memory.bytes)
   directory.others_stay_stored(was, now, cleared, after, serial)
