@@ -92,6 +92,8 @@ The version may be higher or lower. It's still the same block, with its handle, 
 
 A call that fails leaves the version and the contents as they were. It fails with `:label_in_use` if another block with that name and version is held or can still be claimed, so free or discard that one first. A damaged or orphaned one isn't in the way, but it may be erased, and then a second reset doesn't report it again.
 
+It takes the room that any `replace` takes. With a million blocks of 64 bytes, converting one took about 1 µs. The first conversion in a claim period also reads the damaged and orphaned blocks once.
+
 ## Spares
 For a block that mustn't be lost, call `heap.allocate("calibration", 1, contents, with_spare: true)`. It's kept as two copies, but it's still one block, which is claimed, depended on, freed and reported once. If either copy is sound after a reset, the block and its dependents survive, and `recover` makes the other copy again in its own room. A `write` changes one copy, and `seal` then brings the other up to date, so a reset before the seal gives back the contents that were last sealed. A reset during a seal or a replace gives the old contents or the new, and that choice stands. If neither copy is sound, the block is lost as any other is.
 
@@ -114,6 +116,11 @@ These hold for blocks with spares too.
 - Between calls, a block's spare is always sound, and has the same contents as the block unless a write is waiting for its seal. So both copies are sound when a block with a spare is handed back. This leaves out the calls that come after a simulated reset has stopped the stores.
 - A refusal of `:too_late`, `:already_held`, `:waiting_for` or `:outdated` is true, and `:missing` means that no version is waiting. Which reason a lost block gets is only tested.
 
+**Converting a block**
+- A `replace` that succeeds leaves the block held, with its name and its dependencies, and known by just the version that was given, or else the one that it had. Its header in memory has that version too, unless a reset cuts the call short. The blocks that depend on it stay as they were.
+- It fails with `:label_in_use` just when another block that's held or waiting has that name and version. A `replace` that fails changes no block's version or bytes, if it's held or waiting.
+- Once the call has finished, no lost block that a pass comes to can take the converted one's place. So the rule below about a reset between calls holds for it, under its new version, and for its dependents. A reset in the middle of the call is only tested.
+
 **Surviving a reset**
 - When `allocate`, `write`, `seal` or `replace` succeeds and no reset cuts it short, the block has just the bytes that it was given, and all but `write` leave it sealed. `allocate` and `replace` leave it with a spare or without, as asked, and `write` doesn't change the contents of its spare.
 - After a reset between any two calls, with no damage, each block that's sealed or has a spare waits to be claimed with the contents that were last sealed, if that goes for all that it depends on too.
@@ -134,8 +141,10 @@ resets.stet states the rules about resets. The last two stop at a *decoy*: a blo
 - `recover` makes one pass, which looks for a header at most once per 16 bytes of memory. A look hands 48 bytes to the code that checks a header. If that's valid, it hands just that block, once, to the code that checks the rest, and those blocks together are no larger than the memory. How often that code goes over the bytes that it's given isn't covered, and nor is sorting, indexing, erasing or repairing what was found, or comparing a block's two copies.
 
 ## What's only tested
-Long random histories are compared with a plain list, and each recovery in them with a plain one. They have spares, resets at any byte of a call or of `recover`, decoys, and bits that flip and flip back.
+Long random histories are compared with a plain list, and each recovery in them with a plain one. They have spares, conversions, resets at any byte of a call or of `recover`, decoys, and bits that flip and flip back.
 - A reset during `allocate`, `write`, `seal` or `replace` costs no other block, and `replace` leaves the old contents or the new.
+- A reset at any byte of a conversion leaves just one version, with its own contents and its dependents, with a spare or without.
+- A lost block doesn't take a converted one's place when its name heals, and a conversion erases no lost block but those that NOTES.md gives.
 - With a spare, a reset at any byte of a seal or a replace gives the old contents or the new, and that choice stands. One during `allocate` leaves nothing, an unsealed block or the whole block, and one during `free` leaves the whole block or nothing.
 - Whatever happens to one copy, within the limits above, the pass comes to the other, and each seal raises the count that tells which is the later. The block is repaired with no free room, keeps its spare, and isn't reported as damaged.
 - Damage and a reset together never give contents that are half written, or that a finished update replaced.
@@ -143,5 +152,5 @@ Long random histories are compared with a plain list, and each recovery in them 
 - A flipped bit costs at most one block, and those that depend on it. That isn't so if the block holds headers that are valid where they lie (see Limits).
 - A block that was reported as damaged stays lost, even if the damage is undone.
 - A spare takes the room that's given above. An allocation finds room if a gap is large enough, no space leaks, and nothing that a claim period freed comes back.
-- The report, the reason that a lost block gets, and why `allocate`, `replace` or `free` failed.
-- Recovery is quick on large memories, even one that's full of bad headers. So is claiming, when a block has many dependencies or a name has many versions.
+- The report, the reason that a lost block gets, why `allocate` or `free` failed, and that `replace` only fails with `:no_room` when there's none.
+- Recovery is quick on large memories, even one that's full of bad headers. So is claiming, when a block has many dependencies or a name has many versions, and so is converting among many orphans.
