@@ -110,30 +110,38 @@ These hold for blocks with spares too.
 - **Bits that flip while the heap is running.** Only `recover` verifies checksums. Until then `contents` doesn't notice such a flip, and the next `write` and `seal` would vouch for it, in both copies.
 
 ## What's proved
+A block is *held* once a task has allocated or claimed it, and *waiting* while it can still be claimed. A copy is *sound* if it's sealed and matches its checksums.
+
+These rules share three gaps:
+- That damage makes a copy unsound is only tested. It isn't always so: two flipped bits can pass unnoticed in a block with a spare (REVIEWS.md, bug 1).
+- What comes back after a reset in the middle of `allocate`, `write`, `seal` or `replace`, including a conversion, is only tested.
+- A `Block` is only good until the next reset. One that's kept longer may reach another task's block, so use the one that `reclaim` returns.
+
 **Getting a block back**
 - A block is handed back only if its header in memory has the name and version that were asked for, it's sealed, its checksums match, and every block that it depends on is held. A waiting block whose dependencies are held is always handed back. Claiming changes nothing in the memory.
 - A held block's dependencies are always held.
-- Between calls, a block's spare is always sound, and has the same contents as the block unless a write is waiting for its seal. So both copies are sound when a block with a spare is handed back. This leaves out the calls that come after a simulated reset has stopped the stores.
+- Between calls, a block's spare is always sound, and has the same contents as the block unless a write is waiting for its seal. This holds until `interrupt_after` stops the stores. That a block still has its spare after a reset, and that a bad copy is repaired, are only tested.
 - A refusal of `:too_late`, `:already_held`, `:waiting_for` or `:outdated` is true, and `:missing` means that no version is waiting. Which reason a lost block gets is only tested.
 
 **Converting a block**
-- A `replace` that succeeds leaves the block held, with its name and its dependencies, and known by just the version that was given, or else the one that it had. Its header in memory has that version too, unless a reset cuts the call short. The blocks that depend on it stay as they were.
-- It fails with `:label_in_use` just when another block that's held or waiting has that name and version. A `replace` that fails changes no block's version or bytes, if it's held or waiting.
-- Once the call has finished, no lost block that a pass comes to can take the converted one's place. So the rule below about a reset between calls holds for it, under its new version, and for its dependents. A reset in the middle of the call is only tested.
+- A `replace` that succeeds leaves the block held, with its name and its dependencies. It's known by just the version that was given, or by its old one if none was. Its header in memory has that version too, unless a reset cuts the call short. The blocks that depend on it stay as they were.
+- It fails with `:label_in_use` just when another block that's held or waiting has that name and version. A `replace` that fails leaves every held or waiting block as it was.
+- Once the call has finished, the rule below about a reset between calls holds for the block under its new version, and for its dependents. That's so even if a damaged or orphaned block had that name and version, as long as no damage is undone.
 
 **Surviving a reset**
-- When `allocate`, `write`, `seal` or `replace` succeeds and no reset cuts it short, the block has just the bytes that it was given, and all but `write` leave it sealed. `allocate` and `replace` leave it with a spare or without, as asked, and `write` doesn't change the contents of its spare.
-- After a reset between any two calls, with no damage, each block that's sealed or has a spare waits to be claimed with the contents that were last sealed, if that goes for all that it depends on too.
-- On any bytes, `recover` keeps just the sound blocks that a pass comes to, whose dependencies it keeps, and that aren't outranked by another copy or by a later block with their name and version. One sound copy is enough, and of two it prefers the one with the higher count of seals. It changes none of that copy's bytes.
-- A reset at any byte of `recover` loses nothing that it would have kept, if it has nothing to repair. It never has in a memory without spares.
-- A reset at any byte of `finish_recovery`, `discard_unclaimed` or `free` loses no block that the call would have kept, if that and all that it depends on are sealed or have spares.
+- When `allocate`, `write`, `seal` or `replace` succeeds and no reset cuts it short, the block has the bytes that it was given. `write` leaves the rest of the contents alone, and the others leave the block sealed. `allocate` and `replace` leave it with a spare or without, as asked, and `write` doesn't change the contents of its spare.
+- After a reset between any two calls, with no damage, a block waits to be claimed with the contents that were last sealed, as long as it and all that it depends on are sealed or have spares.
+- On any bytes, `recover` keeps a block just when its pass finds a sound copy, finds no later block with that name and version, and keeps the block's dependencies. Of two sound copies it takes the one with the higher count of seals, and changes none of its bytes. After damage, it's only tested that this copy is the one that was last sealed, and REVIEWS.md has cases where it isn't (bugs 1 and 2).
+- A reset at any byte of `recover` loses nothing that it would have kept, if it has nothing to repair. A memory without spares never needs a repair.
+- A reset at any byte of `finish_recovery`, `discard_unclaimed` or `free` loses no block that the call would have kept, as long as the block and all that it depends on are sealed or have spares.
 
-resets.stet states the rules about resets. The last two stop at a *decoy*: a block with 8 bytes inside it, at the start of a slot, that are within 8 bits of a header's mark. They say nothing of a memory that has one. Random data has one in about 57 GB, but a copy of a heap's memory has one for each of its blocks.
+resets.stet states the rules about resets. The last two say nothing of a memory that has a *decoy*: 8 bytes inside a block, at an address that's a multiple of 16, that are within 8 bits of the mark that starts a header. Random data has one in about 57 GB, but a copy of a heap's memory has one for each of its blocks.
 
 **Leaving other blocks alone,** where both copies count as the block
 - Allocating changes no byte of any block that's held or can still be claimed, and takes none of them away. Nor does writing, sealing or replacing another block.
-- `free` and `discard_unclaimed` drop what was named, and the waiting blocks that depend on it, however indirectly. Every other block stays as it was. `free` erases its block from the memory, unless a reset cuts the call short. That `discard_unclaimed` does so is only tested.
-- Once `finish_recovery` returns, the only blocks in use are the held ones, which are as they were.
+- `free` and `discard_unclaimed` drop what was named, and the waiting blocks that depend on it, however indirectly. Every other block stays as it was.
+- Once `finish_recovery` returns, no block is waiting, and the held ones are as they were.
+- `free` erases its block from the memory, unless a reset cuts the call short. That `discard_unclaimed` and `finish_recovery` erase theirs, and that the room can be used again, are only tested.
 - Blocks never overlap each other or the free space, whatever memory the heap started from. That a chosen gap is large enough is checked on every call.
 
 **Getting through recovery**
@@ -141,7 +149,7 @@ resets.stet states the rules about resets. The last two stop at a *decoy*: a blo
 - `recover` makes one pass, which looks for a header at most once per 16 bytes of memory. A look hands 48 bytes to the code that checks a header. If that's valid, it hands just that block, once, to the code that checks the rest, and those blocks together are no larger than the memory. How often that code goes over the bytes that it's given isn't covered, and nor is sorting, indexing, erasing or repairing what was found, or comparing a block's two copies.
 
 ## What's only tested
-Long random histories are compared with a plain list, and each recovery in them with a plain one. They have spares, conversions, resets at any byte of a call or of `recover`, decoys, and bits that flip and flip back.
+Long random histories are compared with a plain list, and each recovery in them with a plain one. They have spares, conversions, resets at any byte of a call or of `recover`, decoys, and bits that flip and flip back. REVIEWS.md has four bugs that these tests miss.
 - A reset during `allocate`, `write`, `seal` or `replace` costs no other block, and `replace` leaves the old contents or the new.
 - A reset at any byte of a conversion leaves just one version, with its own contents and its dependents, with a spare or without.
 - A lost block doesn't take a converted one's place when its name heals, and a conversion erases no lost block but those that NOTES.md gives.
