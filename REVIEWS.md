@@ -74,3 +74,73 @@ Fill a memory of 256,004,096 bytes with two million 64-byte blocks, named "senso
 - **A destroyed mark that heals can cost a converted block and its dependents,** as README.md says. Keep version 1 of the calibration, a track that depends on it, and a later version 2. Zero the last byte of version 2's mark, recover, and convert version 1 to 2. Restore that byte at the next reset, and the stale version 2 is handed back, while the track is orphaned. The owner settled this limit before there were conversions.
 - **A block can lose its spare without a word in the report.** Cut bug 1's undamaged memory to 150 bytes. The calibration is listed only as kept, and just `has_spare` shows the loss. Should the report say so?
 - **Already settled:** a block that held part of another heap's memory, at the addresses it came from, replaced the calibration after one flipped bit in its own header. I couldn't try bits that flip while the heap runs, as the package gives no way to.
+
+## 2027-01-08, at 8edd763
+Three more bugs, none of them fixed yet. The code is the same as above, so bugs 1 to 4 stand, and the numbers go on from there.
+
+### What I tried
+I read the code, and called the package from another project, looking where the review above didn't:
+- Every bit and pair of bits in a block that holds a copy of another block.
+- Every run of 0x00, 0x55, 0xa5 or 0xff over a small block, with a spare and without, and then with that damage undone.
+- README.md's second `boot`, on a full memory, and on what the ticket's old way of converting leaves at each of its first 200 bytes.
+- Damage to the free space that a cut-short `replace` leaves.
+- Times with a million dependents on one block, and with 300,000 versions of one name that have spares and up to 20 dependencies each. Updating, discarding, refilling and freeing each took under a second in all.
+
+### Bugs, worst first
+
+**5. Two flipped bits in one task's block replace another task's undamaged block, even if it has a spare.**
+```stet
+var heap = WarmHeap.new(2048)
+calibration = heap.allocate("calibration", 1, "+3 hPa")
+_ = heap.allocate("track", 1, [u8(7); 48], [calibration])
+dump = copy heap.memory().bytes[0..80]
+_ = heap.allocate("dump", 1, dump)  // It's bytes 192 to 335, with its contents from 256.
+heap.replace(calibration, "+9 hPa", with_spare: true)  // It's the same without a spare.
+var memory = heap.reset()
+memory.flip_bit(200, 0)
+memory.flip_bit(265, 0)
+heap = WarmHeap.recover(memory)
+```
+- **Right:** only "dump" is lost. The calibration comes back as "+9 hPa", and the track comes back too (NOTES.md, rules 1, 3 and 8).
+- **Seen:** the calibration comes back as "+3 hPa", and is listed both as kept and as outdated. The track is orphaned.
+- Of the 662,976 pairs of bits in "dump", 320 lose "+9 hPa". No single bit does.
+- The settled limit on imitated headers takes a forgery, or bytes put back at the addresses they came from, and these lie 256 bytes from theirs. Unlike bug 1, it needs no spare. Unlike bug 2, what comes back is the copy in "dump".
+
+**6. README.md's conversion example loses the track and the newer calibration, if both versions are there.**
+```stet
+var heap = WarmHeap.new(1024)
+_ = heap.allocate("calibration", 1, [3])
+calibration = heap.allocate("calibration", 2, u16(900).le_bytes())
+_ = heap.allocate("track", 1, "12 km", [calibration])
+heap = boot(heap.reset())  // This is the `boot` under "Converting a block".
+```
+- **Right:** "900 Pa, 12 km". Nothing is damaged, and the example says that it claims "whichever version is there, so that the track can be claimed too".
+- **Seen:** "300 Pa, 0 km", with no warning, and the same at the next boot.
+- The old way of converting that TICKET.md describes leaves these three blocks, if a reset comes after the track is remade and before version 1 is freed. The package itself can still hand the track back, but callers will copy the example.
+
+**7. A block that was refused as damaged comes back, if its seal read as zeros and then heals.**
+```stet
+var heap = WarmHeap.new(1024)
+calibration = heap.allocate("calibration", 1, "+3 hPa")
+_ = heap.allocate("track", 1, "12 km", [calibration])
+var memory = heap.reset()
+was = copy memory.bytes[44..48]
+memory.store(44, [u8(0); 4])
+heap = WarmHeap.recover(memory)  // `reclaim` refuses the calibration as `:damaged(:unsealed)`.
+heap.free(heap.allocate("calibration", 1, "+9 hPa"))  // Its task starts afresh, and then frees that.
+memory = heap.reset()
+memory.store(44, was)
+heap = WarmHeap.recover(memory)
+```
+- **Right:** both blocks stay lost. NOTES.md says that a block whose damage goes away hasn't survived "once a recovery has seen the damage". The mark is untouched, so the limit on destroyed marks doesn't apply.
+- **Seen:** "+3 hPa" and the track are handed back, and reported as kept.
+- Each run of zeros that starts at 40 to 44 and covers 47 does it, which is 165 runs in an 80-byte block. The second reset has to come before `finish_recovery`.
+
+**Another input for bug 1, which a fix should be tried on.** Allocate "boots" with a spare, as `u32(1).le_bytes()`, and write and seal 2, 3, 4 and 5. Reset, and store 20 bytes of 0xff at 64, all in the first copy. It should come back as 5, but comes back as 4,294,967,295, and is listed as repaired. It's the same after counting to 1 or to 1,000, and runs of 0x55 or 0xa5 also give wrong contents. So for a plain counter, one run of bad bytes is enough.
+
+### Gaps for the owner to decide
+- **One wrong byte in free space can undo a replace that a recovery has settled,** against rules 6 and 10. In a new heap, replace "+3 hPa" with "+9 hPa" after `interrupt_after(75)`. Recover, claim "+9 hPa", and end the period. If byte 7 becomes 0x58 at the next reset, which takes three flipped bits, "+3 hPa" comes back with no damage listed. If it becomes 1, a bad header is reported though nothing was lost. This is near the limit on destroyed marks, but no earlier damage is undone.
+- **A block with a spare can be reported as damaged, and come back after the period has ended.** With bug 1's block, set bytes 0 to 96 to 0xff. The report lists damage at 96. Flip the same bits back at the next reset, and the calibration is handed back. It's within the limit on destroyed marks, but README.md says that such a block isn't reported, and that a reported one stays lost.
+- **The conversion example can't boot without room for both versions.** With its two blocks in 224 bytes, it fails with `:no_room`, though both are sound. Should it show how to carry on?
+- **`recover` accepts a memory that's still halted.** After `interrupt_after` has stopped the stores, pass it `heap.memory()` in place of `heap.reset()`. Allocating "+3 hPa" then succeeds, and it reads as six zeros. Should `recover` restart the memory, or refuse it?
+- **Two costs that are mentioned without a size.** Making, recovering and claiming a million 64-byte blocks in a 128 MB memory took about 700 MB at its peak. A refused `free` took about 20 ms each time, with a million dependents waiting.
