@@ -1,0 +1,72 @@
+// Memories that the package wrote in its first edition of the format.
+
+import codec
+import warmheap { Memory, Report, WarmHeap }
+import ./helpers { label, restarted }
+
+// The calibration and the boot counter have spares, and the track depends on the calibration.
+const stored: List<Text> = [
+  "f7c09d3bfa62c158010000000000000001000000000000400b00000006000000",
+  "13b4c2fcd628ee23997c8c975aeda15e63616c6962726174696f6e0000000000",
+  "2b33206850610000000000000000000001000000000000000000000000000000",
+  "f7c09d3bfa62c158010000000000000001000000000000800b00000006000000",
+  "13b4c2fc8a78c965997c8c975aeda15e63616c6962726174696f6e0000000000",
+  "2b33206850610000000000000000000001000000000000000000000000000000",
+  "f7c09d3bfa62c158020000000000000001000000000000400500000004000000",
+  "0c24418757aeb51f1cdf44215aeda15e626f6f74730000000000000000000000",
+  "0500000000000000000000000000000005000000000000000000000000000000",
+  "f7c09d3bfa62c158020000000000000001000000000000800500000004000000",
+  "0c244187ca6be0ed1cdf44215aeda15e626f6f74730000000000000000000000",
+  "0500000000000000000000000000000005000000000000000000000000000000",
+  "f7c09d3bfa62c158030000000000000001000000010000000500000005000000",
+  "bc9023c283abe44c68bf068d5aeda15e0100000000000000747261636b000000",
+  "3132206b6d0000000000000000000000",
+]
+
+fn legacy_flight() -> Memory {
+  bytes = codec.from_hex(stored.join("")) else panic("it's hex")
+  Memory.of(bytes + List.filled(1024 - bytes.size, u8(0)))
+}
+
+// Claims the three blocks, checks them, and returns the report.
+fn expect_flight(edit heap: WarmHeap, calibration: Str, boots: u32) -> Report {
+  for (name, contents) in [("calibration", calibration.bytes), ("boots", boots.le_bytes()[..])] {
+    block = heap.reclaim(name, 1)
+    expect heap.contents(block) == contents and heap.has_spare(block)
+  }
+
+  track = heap.reclaim("track", 1)
+  expect heap.contents(track) == "12 km".bytes and not heap.has_spare(track)
+  heap.finish_recovery()
+}
+
+const all_kept = Report { kept: [label("calibration"), label("boots"), label("track")] }
+
+test "a legacy memory opens with all its blocks" {
+  var heap = WarmHeap.recover(legacy_flight())
+  expect expect_flight(edit heap, "+3 hPa", 5) == all_kept
+  expect heap.memory().bytes == legacy_flight().bytes
+}
+
+test "a legacy block is repaired from either copy" {
+  var memory = legacy_flight()
+  memory.flip_bit(each(64, 160), 0)
+  var heap = WarmHeap.recover(memory)
+  expect expect_flight(edit heap, "+3 hPa", 5)
+    == Report { ..all_kept, repaired: [label("calibration")] }
+  expect heap.memory().bytes == legacy_flight().bytes
+}
+
+fn updated_flight() -> WarmHeap {
+  var heap = WarmHeap.recover(legacy_flight())
+  boots = heap.reclaim("boots", 1)
+  heap.write(boots, 0, u32(6).le_bytes())
+  heap.seal(boots)
+  heap.replace(heap.reclaim("calibration", 1), "+9 hPa")
+  heap
+}
+
+test "legacy blocks can be updated and replaced" {
+  var heap = restarted(updated_flight())
+  expect expect_flight(edit heap, "+9 hPa", 6) == all_kept
+}
