@@ -1,0 +1,49 @@
+// Damage to one copy that changes its contents and its count of seals together.
+
+import warmheap { Memory, Report, WarmHeap }
+import ./helpers { label }
+
+// The two copies of each of these take this many bytes apiece, from address 0.
+const copy_size = 96
+
+fn calibrated() -> Memory {
+  var heap = WarmHeap.new(1024)
+  _ = heap.allocate("calibration", 1, "+3 hPa", with_spare: true)
+  heap.reset()
+}
+
+fn after_five_boots() -> Memory {
+  var heap = WarmHeap.new(1024)
+  boots = heap.allocate("boots", 1, u32(1).le_bytes(), with_spare: true)
+  for count in 2..=5 {
+    heap.write(boots, 0, u32(count).le_bytes())
+    heap.seal(boots)
+  }
+
+  heap.reset()
+}
+
+fn expect_back(take memory: Memory, name: Str, contents: [u8]) -> ignorable WarmHeap {
+  var heap = WarmHeap.recover(memory)
+  block = heap.reclaim(name, 1)
+  expect heap.contents(block) == contents and heap.has_spare(block)
+  heap
+}
+
+test "a bit of the contents and the same bit of the count don't hide each other" {
+  var memory = calibrated()
+  for at in [65, 81] { memory.flip_bit(at, 2) }
+  var heap = expect_back(memory, "calibration", "+3 hPa")
+  expect heap.finish_recovery()
+    == Report { kept: [label("calibration")], repaired: [label("calibration")] }
+
+  memory = heap.reset()
+  memory.flip_bit(64, 0)
+  expect_back(memory, "calibration", "+3 hPa")
+}
+
+test "a run of 0xff over a counter and its count of seals is repaired" {
+  var memory = after_five_boots()
+  memory.store(64, [u8(0xff); 20])
+  expect_back(memory, "boots", u32(5).le_bytes())
+}
