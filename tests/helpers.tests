@@ -47,6 +47,19 @@ pub fn flip_bits(edit memory: Memory, at: Int, mask: u8) {
   }
 }
 
+// Checks the memory once for each pair of bits from start to end, with just those two flipped.
+pub fn after_each_pair_of_flips<E>(sound: Memory, start: Int, end: Int, check: fn(Memory) fails E)
+    fails E {
+  var memory = copy sound
+  for first in start * 8..end * 8 {
+    for second in first + 1..end * 8 {
+      for bit in [first, second] { memory.flip_bit(bit / 8, bit % 8) }
+      check(memory)
+      for bit in [first, second] { memory.flip_bit(bit / 8, bit % 8) }
+    }
+  }
+}
+
 pub data Cut { memory: Memory, has_finished: Bool }
 
 // Returns what a reset leaves at each byte of the work, and once it has finished.

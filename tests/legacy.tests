@@ -2,7 +2,7 @@
 
 import codec
 import warmheap { Memory, Report, WarmHeap }
-import ./helpers { label, restarted }
+import ./helpers { after_each_pair_of_flips, label, restarted }
 
 // The calibration and the boot counter have spares, and the track depends on the calibration.
 const stored: List<Text> = [
@@ -69,4 +69,15 @@ fn updated_flight() -> WarmHeap {
 test "legacy blocks can be updated and replaced" {
   var heap = restarted(updated_flight())
   expect expect_flight(edit heap, "+9 hPa", 6) == all_kept
+}
+
+test "once it's replaced, no pair of flipped bits in one copy changes a legacy block" {
+  set_time_limit(120s)
+  sound = updated_flight().reset()
+  start = stored.join("").size / 2 + each(0, 96)
+  expect sound.bytes[start + 64..].starts_with("+9 hPa")
+  after_each_pair_of_flips(sound, start, start + 96, memory => {
+    var heap = WarmHeap.recover(memory)
+    expect heap.contents(heap.reclaim("calibration", 1)) == "+9 hPa".bytes
+  })
 }

@@ -1,7 +1,7 @@
-// Damage to one copy that changes its contents and its count of seals together.
+// Damage to one copy that changes several of its fields together.
 
 import warmheap { Memory, Report, WarmHeap }
-import ./helpers { label }
+import ./helpers { after_each_pair_of_flips, label }
 
 // The two copies of each of these take this many bytes apiece, from address 0.
 const copy_size = 96
@@ -46,4 +46,38 @@ test "a run of 0xff over a counter and its count of seals is repaired" {
   var memory = after_five_boots()
   memory.store(64, [u8(0xff); 20])
   expect_back(memory, "boots", u32(5).le_bytes())
+}
+
+test "no pair of flipped bits in one copy changes what comes back" {
+  set_time_limit(120s)
+  start = each(0, copy_size)
+  after_each_pair_of_flips(calibrated(), start, start + copy_size, memory => {
+    expect_back(memory, "calibration", "+3 hPa")
+  })
+}
+
+test "nor does any run of one byte" {
+  (sound, start, byte) = (after_five_boots(), each(0, copy_size), each(u8(0), 0x55, 0xa5, 0xff))
+  for from in 0..copy_size {
+    for size in 1..=copy_size - from {
+      var memory = copy sound
+      memory.store(start + from, List.filled(size, byte))
+      expect_back(memory, "boots", u32(5).le_bytes())
+    }
+  }
+}
+
+test "nor does any run of bytes from a block that's like it, and has been sealed more often" {
+  var heap = WarmHeap.recover(calibrated())
+  other = heap.allocate("calibration", 2, "+0 hPa", with_spare: true)
+  heap.write(other, 1, "9")
+  heap.seal(other)
+  (sound, start) = (heap.reset(), each(0, copy_size))
+  for from in 0..copy_size {
+    for to in from + 1..=copy_size {
+      var memory = copy sound
+      memory.store(start + from, sound.bytes[2 * copy_size..][from..to])
+      expect_back(memory, "calibration", "+3 hPa")
+    }
+  }
 }
