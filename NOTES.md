@@ -1,7 +1,7 @@
 # Notes
 
 ## Open questions about the spec
-None.
+- **Does "whatever happens" cover damage that leaves a checksum as it was?** Blocks are to take no more room, so each checksum is still a CRC-32, and about one change in four billion passes it. I took that to be within the limit that README.md has always given.
 
 ## Settled questions
 The owner agreed with these eight answers. README.md gives three of them as limits.
@@ -54,4 +54,5 @@ Rules 1 to 7 hold for blocks with spares too, and both copies count as the block
 - Undoing an unsealed write counts as a repair, and so does finishing a copy that a reset cut short. A repair that was finished before a second reset isn't listed again.
 - If both copies are sound but differ, the one that was sealed later wins. That's told by a count of 32 bits, which starts over.
 - If neither copy is sound, the block is reported once, at the address of a copy whose name can be read, or else of one whose header can. It keeps the room of both until damaged blocks are freed. If neither header can be read, nothing says that they were one block, so each is reported.
+- A *legacy* block is one that an earlier release stored. It keeps its format through writes, seals and repairs, until it's replaced.
 - A repair never overwrites another block. If a header that's valid where it lies is found in the bad copy's room, the block is handed back without a spare.

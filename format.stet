@@ -4,8 +4,8 @@
 part proofs/format
 
 import crc
-import ./layout { Found, Label, Place, Role, Tag }
-import ./memory { Address, only_changed }
+import ./layout { Edition, Found, Label, Place, Role, Tag }
+import ./memory { only_changed }
 
 pub spec fn has_mark(bytes: [u8], at: Int) -> Bool {
   0 <= at <= bytes.size - 8 and bytes.load_le64(at) == 0x58c1_62fa_3b9d_c0f7
@@ -31,7 +31,11 @@ pub spec fn serial_of(block: [u8]) -> u64 {
   if block.size >= 16 { block.load_le64(8) } else { 0 }
 }
 
-spec fn dependency_count(block: [u8]) -> Int { field(block, 20) % 0x4000_0000 }
+spec fn dependency_count(block: [u8]) -> Int { field(block, 20) % 0x2000_0000 }
+
+pub spec fn edition_of(block: [u8]) -> Edition {
+  if field(block, 20) % 0x4000_0000 < 0x2000_0000 { :legacy } else { :current }
+}
 
 pub spec fn role_of(block: [u8]) -> Role {
   if field(block, 20) < 0x4000_0000 { return :single }
@@ -40,6 +44,12 @@ pub spec fn role_of(block: [u8]) -> Role {
 
 pub spec fn generation_of(block: [u8]) -> u32 {
   if role_of(block) is :single or block.size < 16 { 0 } else { block.load_le32(block.size - 16) }
+}
+
+// What the checksum of the contents starts from.
+spec fn contents_seed(block: [u8]) -> u32 {
+  if edition_of(block) is :legacy { return generation_of(block) }
+  crc.crc32_of(u32(field(block, 36)), generation_of(block).le_bytes())
 }
 
 spec fn name_start(block: [u8]) -> Int { 48 + 8 * dependency_count(block) }
@@ -119,6 +129,7 @@ pub spec fn has_place(block: [u8], place: Place) -> Bool {
     and place.contents_start == place.extent.start + contents_start(block)
     and place.contents_size == field(block, 28)
     and place.role == role_of(block)
+    and place.edition == edition_of(block)
 }
 
 // Whether the place is just large enough for this tag and its contents.
@@ -139,7 +150,7 @@ pub spec fn is_intact(block: [u8]) -> Bool {
   has_readable_tag(block)
     and has_seal(block)
     and field(block, 40)
-      == checksum(block, contents_start(block), contents_end(block), generation_of(block))
+      == checksum(block, contents_start(block), contents_end(block), contents_seed(block))
 }
 
 // Whether it's the block that the directory takes it for. It may be in the middle of an update,
@@ -185,24 +196,18 @@ pub spec fn serial_bytes(serials: [u64]) -> [u8] {
 pub spec fn tag_bytes(tag: Tag) -> [u8] { serial_bytes(tag.depends_on) + tag.label.name.bytes }
 
 // Whether this is the header of a block that hasn't been sealed yet.
-pub spec fn is_new_header(
-  header: [u8],
-  address: Address,
-  serial: u64,
-  tag: Tag,
-  contents_size: Int,
-  role: Role,
-) -> Bool {
+pub spec fn is_new_header(header: [u8], place: Place, serial: u64, tag: Tag) -> Bool {
   header.size == 48
     and has_mark(header, 0)
     and serial_of(header) == serial
     and field(header, 16) == tag.label.version
     and dependency_count(header) == tag.depends_on.size
-    and role_of(header) == role
+    and role_of(header) == place.role
+    and edition_of(header) == place.edition
     and field(header, 24) == tag.label.name.size
-    and field(header, 28) == contents_size
+    and field(header, 28) == place.contents_size
     and field(header, 32) == crc.crc32_of(0, tag_bytes(tag))
-    and field(header, 36) == checksum(header, 8, 36, u32(address))
+    and field(header, 36) == checksum(header, 8, 36, u32(place.extent.start))
     and not has_seal(header)
 }
 

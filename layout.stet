@@ -7,12 +7,12 @@
 //    0       8    the mark, which says that a block starts here
 //    8       8    the serial number
 //   16       4    the version
-//   20       4    the number of dependencies, with the role in its top two bits
+//   20       4    the number of dependencies, below one bit for the edition and two for the role
 //   24       4    the size of the name
 //   28       4    the size of the contents
 //   32       4    the checksum of the tag
 //   36       4    the checksum of the block's address, and of offsets 8 to 36
-//   40       4    the checksum of the contents, starting from the generation
+//   40       4    the checksum of the generation and the contents, starting from the one above
 //   44       4    the seal, which is zero during an update, and 0xa5 once the contents are found bad
 //   48            the tag: each dependency's serial number, and then the name
 //                 the contents, from the start of the next slot
@@ -22,6 +22,9 @@
 // A block with a spare is stored twice in a row, and the two copies are each other's twins. Their
 // roles are 1 and 2, so either header says where the other copy is. Each ends with one more slot,
 // whose first 4 bytes are its generation. Any other block's role and generation are 0.
+//
+// Each new block is in edition 1. One in edition 0 stays so until it's replaced. Its contents'
+// checksum only starts from the generation, so a change to both can cancel out.
 
 import crc
 import ./format
@@ -47,7 +50,9 @@ const seal_offset = 44
 
 const serial_size = 8
 
-// No memory has room for this many dependencies, so the role is stored as a multiple of it.
+// No memory has room for this many dependencies, so the edition and the role are stored as
+// multiples of them.
+const edition_unit = 1 << 29
 const role_unit = 1 << 30
 
 // These bytes aren't UTF-8, so no name has them.
@@ -86,12 +91,24 @@ pub table Role | code: u8 | trailer_size: u8 {
   second       | 2        | 16
 }
 
+// Which of the two ways to work out its checksums a block uses.
+pub table Edition | code: u8 {
+  legacy          | 0
+  current         | 1
+}
+
 // Counts the seals of a block with a spare, to tell which of two sound copies is the later. It
 // starts over after the largest, which only lets the older copy win until that seal has finished.
 pub type Generation = u32
 
 // Where one copy of a block is. Its header is at the start of the extent.
-pub data Place { extent: Extent, contents_start: Address, contents_size: Address, role: Role }
+pub data Place {
+  extent: Extent,
+  contents_start: Address,
+  contents_size: Address,
+  role: Role,
+  edition: Edition,
+}
   where extent.start + header_size <= contents_start
     and contents_start + contents_size + role.trailer_size <= extent.end
 
@@ -151,6 +168,7 @@ pub fn Place.twin(self) -> Place? {
     contents_start: @contents_start + shift,
     contents_size: @contents_size,
     role: if @role is :first { :second } else { :first },
+    edition: @edition,
   }
 }
 
@@ -203,7 +221,7 @@ pub fn write_block(
   }
 
   contents_start = extent.start + contents_offset(tag.label.name.size, tag.depends_on.size)
-  place = Place { extent, contents_start, contents_size: contents.size, role }
+  place = Place { extent, contents_start, contents_size: contents.size, role, edition: :current }
   write_header(edit memory, place, serial, tag)
 
   // The contents come after the header, so that a scan steps over them whatever they look like.
@@ -263,7 +281,7 @@ fn write_header(edit memory: Memory, place: Place, serial: Serial, tag: Tag) {
   }
 
   start = place.extent.start
-  header = encode_header(start, serial, tag, place.contents_size, place.role)
+  header = encode_header(place, serial, tag)
 
   // The mark's last byte stays zero until the rest is in place, so no reset leaves half a header.
   memory.store(start + commit_offset, [0])
@@ -300,15 +318,9 @@ fn write_tag(edit memory: Memory, start: Address, tag: Tag) {
   memory.store(start + tag.depends_on.size * serial_size, tag.label.name)
 }
 
-fn encode_header(
-  at: Address,
-  serial: Serial,
-  tag: Tag,
-  contents_size: Address,
-  role: Role,
-) -> [u8; header_size] {
-  require tag.depends_on.size < role_unit
-  claim format.is_new_header(result, at, serial, tag, contents_size, role)
+fn encode_header(place: Place, serial: Serial, tag: Tag) -> [u8; header_size] {
+  require tag.depends_on.size < edition_unit
+  claim format.is_new_header(result, place, serial, tag)
 
   var tag_checksum = u32(0)
   for i, dependency in tag.depends_on {
@@ -317,15 +329,16 @@ fn encode_header(
     tag_checksum = crc.crc32(tag_checksum, dependency.le_bytes())
   }
 
+  kind = Int(place.role.code) * role_unit + Int(place.edition.code) * edition_unit
   var header = [u8(0); header_size]
   header.store_le64(0, mark)
   header.store_le64(serial_offset, serial)
   header.store_le32(version_offset, tag.label.version)
-  header.store_le32(dependency_count_offset, u32(Int(role.code) * role_unit + tag.depends_on.size))
+  header.store_le32(dependency_count_offset, u32(kind + tag.depends_on.size))
   header.store_le32(name_size_offset, u32(tag.label.name.size))
-  header.store_le32(contents_size_offset, u32(contents_size))
+  header.store_le32(contents_size_offset, u32(place.contents_size))
   header.store_le32(tag_checksum_offset, crc.crc32(tag_checksum, tag.label.name))
-  header.store_le32(header_checksum_offset, header_checksum(at, header))
+  header.store_le32(header_checksum_offset, header_checksum(place.extent.start, header))
   header
 }
 
@@ -334,6 +347,24 @@ fn header_checksum(at: Address, header: [u8]) -> u32 {
   require header.size == header_size
 
   crc.crc32(u32(at), header[serial_offset..header_checksum_offset])
+}
+
+// What a CRC starts from is only XORed with the first 4 bytes, so a number that may be damaged
+// along with them has to go in as data. Starting from the header's checksum ties it to this copy.
+fn contents_checksum(
+  header: [u8],
+  edition: Edition,
+  generation: Generation,
+  contents: [u8],
+) -> u32 {
+  require header.size == header_size
+
+  seed = match edition {
+    :legacy => generation
+    :current => crc.crc32(header.load_le32(header_checksum_offset), generation.le_bytes())
+  }
+
+  crc.crc32(seed, contents)
 }
 
 // Breaks the seal first, so that a half-finished update is always noticed, whatever its checksum.
@@ -387,7 +418,8 @@ inline fn store_seal(edit memory: Memory, place: Place, generation: Generation) 
 
   spec before = place.extent.of(memory.bytes)
   start = place.extent.start
-  checksum = crc.crc32(generation, place.contents(memory.bytes))
+  header = memory.bytes[start..start + header_size]
+  checksum = contents_checksum(header, place.edition, generation, place.contents(memory.bytes))
   if place.role is not :single {
     memory.store(place.extent.end - slot_size, generation.le_bytes())
   }
@@ -561,10 +593,16 @@ fn read_place(header: [u8], at: Address, memory_size: Address) -> Place? {
   require header.size == header_size
 
   if header.load_le64(0) != mark { return none }
+  edition: Edition = if header.load_le32(dependency_count_offset) % role_unit < edition_unit {
+    :legacy
+  } else {
+    :current
+  }
+
   if header.load_le32(header_checksum_offset) != header_checksum(at, header) { return none }
 
   name_size = header.load_le32(name_size_offset)
-  dependency_count = header.load_le32(dependency_count_offset) % role_unit
+  dependency_count = header.load_le32(dependency_count_offset) % edition_unit
   role: Role = match header.load_le32(dependency_count_offset) / role_unit {
     0 => :single
     1 => :first
@@ -576,7 +614,7 @@ fn read_place(header: [u8], at: Address, memory_size: Address) -> Place? {
   if end > memory_size { return none }
 
   contents_start = at + contents_offset(name_size, dependency_count)
-  Place { extent: Extent { start: at, end }, contents_start, contents_size, role }
+  Place { extent: Extent { start: at, end }, contents_start, contents_size, role, edition }
 }
 
 pub fn read_condition(block: [u8], place: Place) -> Condition {
@@ -589,8 +627,9 @@ pub fn read_condition(block: [u8], place: Place) -> Condition {
   if header[seal_offset] == bad_contents_flag { return :damaged(tag, :bad_contents) }
   if header.load_le32(seal_offset) != seal_word { return :damaged(tag, :unsealed) }
   generation = if place.role is :single { 0 } else { block.load_le32(block.size - slot_size) }
+  contents = block[start..start + place.contents_size]
   if header.load_le32(contents_checksum_offset)
-      != crc.crc32(generation, block[start..start + place.contents_size]) {
+      != contents_checksum(header, place.edition, generation, contents) {
     return :damaged(tag, :bad_contents)
   }
 
@@ -600,7 +639,7 @@ pub fn read_condition(block: [u8], place: Place) -> Condition {
 fn read_tag(header: [u8], padded: [u8]) -> Tag? {
   require header.size == header_size
 
-  name_start = Int(header.load_le32(dependency_count_offset) % role_unit) * serial_size
+  name_start = Int(header.load_le32(dependency_count_offset) % edition_unit) * serial_size
   encoded = try padded.slice(0, name_start + header.load_le32(name_size_offset))
   if header.load_le32(tag_checksum_offset) != crc.crc32(0, encoded) { return none }
 

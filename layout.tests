@@ -20,8 +20,8 @@ test "the format, worked by hand" {
   expect memory.bytes.chunks(slot_size).map(slot => codec.hex(slot)) == [
     "00000000000000000000000000000000",
     "f7c09d3bfa62c1580700000000000000",
-    "02000000010000000400000003000000",
-    "9d3a39e3ace95827c24124355aeda15e",
+    "02000000010000200400000003000000",
+    "9d3a39e359a2269478f733c95aeda15e",
     "050000000000000077696e6400000000",
     "61626300000000000000000000000000",
   ]
@@ -146,14 +146,14 @@ test "the format of a block with a spare, worked by hand" {
   _ = write_twins(edit memory)
   expect memory.bytes.chunks(slot_size).map(slot => codec.hex(slot)) == [
     "f7c09d3bfa62c1580700000000000000",
-    "02000000010000400400000003000000",
-    "9d3a39e3d7a98a814d7af53a5aeda15e",
+    "02000000010000600400000003000000",
+    "9d3a39e322e2f432f656a9265aeda15e",
     "050000000000000077696e6400000000",
     "61626300000000000000000000000000",
     "09000000000000000000000000000000",
     "f7c09d3bfa62c1580700000000000000",
-    "02000000010000800400000003000000",
-    "9d3a39e38bf9adc74d7af53a5aeda15e",
+    "02000000010000a00400000003000000",
+    "9d3a39e37eb2d3743729cc035aeda15e",
     "050000000000000077696e6400000000",
     "61626300000000000000000000000000",
     "09000000000000000000000000000000",

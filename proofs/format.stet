@@ -13,7 +13,7 @@ pub proof fn update_keeps_block(before: [u8], after: [u8], place: Place) {
 
   claim if not has_seal(after)
       or field(after, 40)
-        == checksum(after, start, start + place.contents_size, generation_of(after)) {
+        == checksum(after, start, start + place.contents_size, contents_seed(after)) {
     is_same_block(before, after, place)
   }
 
@@ -31,7 +31,7 @@ pub proof fn header_and_tag_make_a_block(
   place: Place,
   tag: Tag,
 ) {
-  require is_new_header(header, place.extent.start, serial, tag, place.contents_size, place.role)
+  require is_new_header(header, place, serial, tag)
   require appears_at(block, header, 0), appears_at(block, tag_bytes(tag), 48)
   require block.size == place.extent.size() == stated_size(header)
   require place.contents_start == place.extent.start + contents_start(header)

@@ -3,6 +3,7 @@
 import codec
 import warmheap { Memory, Report, WarmHeap }
 import ./helpers { after_each_pair_of_flips, label, restarted }
+import ./plain
 
 // The calibration and the boot counter have spares, and the track depends on the calibration.
 const stored: List<Text> = [
@@ -46,6 +47,19 @@ test "a legacy memory opens with all its blocks" {
   var heap = WarmHeap.recover(legacy_flight())
   expect expect_flight(edit heap, "+3 hPa", 5) == all_kept
   expect heap.memory().bytes == legacy_flight().bytes
+}
+
+test "the other tests' legacy memories are just what the package used to write" {
+  var heap = WarmHeap.new(1024)
+  calibration = heap.allocate("calibration", 1, "+3 hPa", with_spare: true)
+  boots = heap.allocate("boots", 1, u32(1).le_bytes(), with_spare: true)
+  for count in 2..=5 {
+    heap.write(boots, 0, u32(count).le_bytes())
+    heap.seal(boots)
+  }
+
+  _ = heap.allocate("track", 1, "12 km", [calibration])
+  expect plain.as_legacy(heap.reset()).bytes == legacy_flight().bytes
 }
 
 test "a legacy block is repaired from either copy" {

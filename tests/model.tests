@@ -18,6 +18,7 @@ data Model {
   memory_size: Int,
   uses_spares: Bool,
   uses_conversions: Bool,
+  uses_legacy: Bool,
   blocks: List<ModelBlock> = [],  // Those that are held or can be claimed, oldest first.
   period: ModelPeriod? = none,
   weak_bit: Int = 0,
@@ -365,6 +366,7 @@ fn act_until_reset(
   was_interrupted = heap.memory().was_interrupted
 
   var memory = heap.reset()
+  if model.uses_legacy and rng.below(2) == 0 { memory = plain.as_legacy(memory) }
   model = if was_interrupted { settle(memory, before, after, action) } else { after }
 
   // Only a write that wasn't sealed, or a call that was cut short, leaves a bad copy.
@@ -406,9 +408,15 @@ fn recover(take memory: Memory, edit model: Model, edit rng: Rng) -> WarmHeap {
 }
 
 // The memory should be small enough to fill up.
-fn run_history(seed: u64, memory_size: Int, uses_spares: Bool, uses_conversions: Bool = false) {
+fn run_history(
+  seed: u64,
+  memory_size: Int,
+  uses_spares: Bool,
+  uses_conversions: Bool = false,
+  uses_legacy: Bool = false,
+) {
   var rng = random.new(seed), heap = WarmHeap.new(memory_size)
-  var model = Model { memory_size, uses_spares, uses_conversions }
+  var model = Model { memory_size, uses_spares, uses_conversions, uses_legacy }
   for _ in 0..300 {
     action = if uses_conversions and rng.below(4) == 0 { :replace } else { pick(edit rng, actions) }
     if rng.below(12) > 0 {
@@ -439,4 +447,11 @@ test "so does one in which some blocks have spares" (seed: u64) {
 
 test "so does one in which blocks are converted to other versions" (seed: u64, uses_spares: Bool) {
   run_history(seed, memory_size: 1024, uses_spares, uses_conversions: true)
+}
+
+test "so does one in which some blocks are in the legacy edition" (
+  seed: u64,
+  uses_conversions: Bool,
+) {
+  run_history(seed, memory_size: 1024, uses_spares: true, uses_conversions, uses_legacy: true)
 }

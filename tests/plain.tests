@@ -2,7 +2,7 @@
 // with the package.
 
 import crc
-import warmheap { Damage, DamagedBlock, Label, Refusal, Report }
+import warmheap { Damage, DamagedBlock, Label, Memory, Refusal, Report }
 import ./helpers { Saved }
 
 // What's in the memory, before any task has asked for anything.
@@ -17,6 +17,7 @@ pub data Findings {
 data Stored {
   address: Int,
   size: Int = 16,
+  is_legacy: Bool = false,
   serial: u64? = none,
   twin_address: Int? = none,
   generation: u32 = 0,
@@ -32,21 +33,31 @@ const freed_serial: u64 = 0x6b1d_e847_92c3_5af0
 
 pub fn slots_for(size: Int) -> Int { (size + 15) / 16 * 16 }
 
+fn is_legacy(header: [u8]) -> Bool { header[23] & 0x20 == 0 }
+
+fn header_checksum(header: [u8], address: Int) -> u32 { crc.crc32(u32(address), header[8..36]) }
+
+fn Stored.checksum(self, header: [u8]) -> u32 {
+  if is_legacy(header) { return crc.crc32(@generation, @contents) }
+  crc.crc32(header.load_le32(36), concat([@generation.le_bytes(), @contents]))
+}
+
 fn stored_at(bytes: [u8], address: Int) -> Stored? {
   block = bytes[address..]
   if block[7] == 0 or (block.load_le64(0) ^ mark.load_le64(0)).count_ones() > 8 { return none }
 
   var stored = Stored { address }
   if block.size < 48 or not block.starts_with(mark) { return stored }
-  if block.load_le32(36) != crc.crc32(u32(address), block[8..36]) { return stored }
+  if block.load_le32(36) != header_checksum(block, address) { return stored }
   role = block[23] >> 6
-  name_start = 48 + 8 * Int(block.load_le32(20) & 0x3fff_ffff)
+  name_start = 48 + 8 * Int(block.load_le32(20) & 0x1fff_ffff)
   name_end = name_start + block.load_le32(24)
   contents_end = slots_for(name_end) + block.load_le32(28)
   size = slots_for(contents_end) + if role == 0 { 0 } else { 16 }
   if size > block.size { return stored }
 
   stored.size = size
+  stored.is_legacy = is_legacy(block)
   if role != 0 {
     stored.twin_address = if role == 1 { address + size } else { address - size }
     stored.generation = block.load_le32(size - 16)
@@ -63,7 +74,7 @@ fn stored_at(bytes: [u8], address: Int) -> Stored? {
     :bad_contents
   } else if block.load_le32(44) != 0x5ea1_ed5a {
     :unsealed
-  } else if block.load_le32(40) != crc.crc32(stored.generation, stored.contents) {
+  } else if block.load_le32(40) != stored.checksum(block) {
     :bad_contents
   } else {
     none
@@ -81,6 +92,20 @@ fn all_stored(bytes: [u8]) -> List<Stored> {
   }
 
   blocks
+}
+
+// Returns the memory with each sound copy as the legacy edition would have stored it.
+pub fn as_legacy(memory: Memory) -> Memory {
+  var bytes = copy memory.bytes
+  for block in all_stored(memory.bytes).filter(block => block.damage is none) {
+    var header = copy bytes[block.address..block.address + 48]
+    header[23] &= ~0x20
+    header.store_le32(36, header_checksum(header, block.address))
+    header.store_le32(40, block.checksum(header))
+    bytes[block.address..block.address + 48].copy_from(header)
+  }
+
+  Memory.of(bytes)
 }
 
 fn Stored.has_twin_over(self, address: Int) -> Bool {
