@@ -1,0 +1,30 @@
+// A damaged header uncovers its block's contents, and the pass looks for headers in them.
+
+import warmheap { Memory, WarmHeap }
+import ./helpers { label }
+
+// The dump takes bytes 192 to 335, and holds the calibration as it was before it was replaced.
+fn with_dump(with_spare: Bool) -> Memory {
+  var heap = WarmHeap.new(2048)
+  calibration = heap.allocate("calibration", 1, "+3 hPa")
+  _ = heap.allocate("track", 1, [u8(7); 48], [calibration])
+  _ = heap.allocate("dump", 1, copy heap.memory().bytes[..80])
+  heap.replace(calibration, "+9 hPa", with_spare)
+  heap.reset()
+}
+
+fn expect_both(take memory: Memory) -> ignorable WarmHeap {
+  var heap = WarmHeap.recover(memory)
+  expect heap.contents(heap.reclaim("calibration", 1)) == "+9 hPa".bytes
+  expect heap.contents(heap.reclaim("track", 1)) == [u8(7); 48]
+  heap
+}
+
+test "a copy of a block doesn't take its place when a bit of its serial number flips" {
+  var memory = with_dump(with_spare: each(false, true))
+  for at in [200, 265] { memory.flip_bit(at, 0) }
+  report = expect_both(memory).finish_recovery()
+  expect report.kept == [label("calibration"), label("track")]
+  expect report.damaged.map(block => block.address) == [192, 256]
+  expect report.outdated.is_empty() and report.orphaned.is_empty()
+}
