@@ -83,6 +83,22 @@ test "a header isn't valid at another address, or if its block runs past the mem
   expect read_slot(memory.bytes[..16], 0) == :bad_header
 }
 
+test "nor do one or two flipped bits make it valid there, in either edition" {
+  set_time_limit(120s)
+  var memory = Memory.new(2048)
+  home = each(0, 1024)
+  _ = write_at(edit memory, home, wind(), "abc")
+  sound = copy memory.bytes[home..home + header_size]
+  for first in 64..320 {
+    for second in first..320 {
+      var header = copy sound
+      header[first / 8] ^= u8(1) << (first % 8)
+      if second != first { header[second / 8] ^= u8(1) << (second % 8) }
+      for at in 0..2048 by slot_size { expect read_place(header, at, 0xffff_ffff) is none }
+    }
+  }
+}
+
 test "a write that's cut short leaves nothing, or an unsealed block" {
   var memory = Memory.of(List.filled(80, each(u8(0xf7), 0x58)))
   memory.interrupt_after(each(0..72))

@@ -1,7 +1,7 @@
 // A damaged header uncovers its block's contents, and the pass looks for headers in them.
 
 import warmheap { Memory, WarmHeap }
-import ./helpers { label }
+import ./helpers { after_each_pair_of_flips, label }
 
 // The dump takes bytes 192 to 335, and holds the calibration as it was before it was replaced.
 fn with_dump(with_spare: Bool) -> Memory {
@@ -27,4 +27,11 @@ test "a copy of a block doesn't take its place when a bit of its serial number f
   expect report.kept == [label("calibration"), label("track")]
   expect report.damaged.map(block => block.address) == [192, 256]
   expect report.outdated.is_empty() and report.orphaned.is_empty()
+}
+
+test "no pair of flipped bits in a dump costs another block" {
+  set_time_limit(120s)
+  after_each_pair_of_flips(with_dump(with_spare: each(false, true)), 192, 336, memory => {
+    expect_both(memory)
+  })
 }
