@@ -46,6 +46,11 @@ pub spec fn generation_of(block: [u8]) -> u32 {
   if role_of(block) is :single or block.size < 16 { 0 } else { block.load_le32(block.size - 16) }
 }
 
+// What the checksum of the header starts from.
+spec fn header_seed(block: [u8], address: u32) -> u32 {
+  if edition_of(block) is :legacy { address } else { crc.crc32_of(0, address.le_bytes()) }
+}
+
 // What the checksum of the contents starts from.
 spec fn contents_seed(block: [u8]) -> u32 {
   if edition_of(block) is :legacy { return generation_of(block) }
@@ -74,7 +79,7 @@ pub spec fn is_block(block: [u8], address: Int) -> Bool {
 
   has_mark(block, 0)
     and 0 <= address <= 0xffff_ffff
-    and field(block, 36) == checksum(block, 8, 36, u32(address))
+    and field(block, 36) == checksum(block, 8, 36, header_seed(block, u32(address)))
     and block.size == stated_size(block)
 }
 
@@ -207,7 +212,7 @@ pub spec fn is_new_header(header: [u8], place: Place, serial: u64, tag: Tag) -> 
     and field(header, 24) == tag.label.name.size
     and field(header, 28) == place.contents_size
     and field(header, 32) == crc.crc32_of(0, tag_bytes(tag))
-    and field(header, 36) == checksum(header, 8, 36, u32(place.extent.start))
+    and field(header, 36) == checksum(header, 8, 36, header_seed(header, u32(place.extent.start)))
     and not has_seal(header)
 }
 

@@ -23,8 +23,10 @@
 // roles are 1 and 2, so either header says where the other copy is. Each ends with one more slot,
 // whose first 4 bytes are its generation. Any other block's role and generation are 0.
 //
-// Each new block is in edition 1. One in edition 0 stays so until it's replaced. Its contents'
-// checksum only starts from the generation, so a change to both can cancel out.
+// Each new block is in edition 1. One in edition 0 stays so until it's replaced. Its checksums
+// start from the address and from the generation, in place of taking them as data. That's weaker,
+// since what a CRC starts from is only XORed with the first 4 bytes, and a change to both cancels
+// out.
 
 import crc
 import ./format
@@ -342,24 +344,23 @@ fn encode_header(place: Place, serial: Serial, tag: Tag) -> [u8; header_size] {
   header
 }
 
-// Starting from the address keeps a copy of a header from being valid anywhere else.
+// The address keeps a copy of a header from being valid anywhere else.
 fn header_checksum(at: Address, header: [u8]) -> u32 {
   require header.size == header_size
 
-  crc.crc32(u32(at), header[serial_offset..header_checksum_offset])
+  seed = match read_edition(header) {
+    :legacy => u32(at)
+    :current => crc.crc32(0, u32(at).le_bytes())
+  }
+
+  crc.crc32(seed, header[serial_offset..header_checksum_offset])
 }
 
-// What a CRC starts from is only XORed with the first 4 bytes, so a number that may be damaged
-// along with them has to go in as data. Starting from the header's checksum ties it to this copy.
-fn contents_checksum(
-  header: [u8],
-  edition: Edition,
-  generation: Generation,
-  contents: [u8],
-) -> u32 {
+// Starting from the header's checksum keeps it from being valid in any other copy.
+fn contents_checksum(header: [u8], generation: Generation, contents: [u8]) -> u32 {
   require header.size == header_size
 
-  seed = match edition {
+  seed = match read_edition(header) {
     :legacy => generation
     :current => crc.crc32(header.load_le32(header_checksum_offset), generation.le_bytes())
   }
@@ -419,7 +420,7 @@ inline fn store_seal(edit memory: Memory, place: Place, generation: Generation) 
   spec before = place.extent.of(memory.bytes)
   start = place.extent.start
   header = memory.bytes[start..start + header_size]
-  checksum = contents_checksum(header, place.edition, generation, place.contents(memory.bytes))
+  checksum = contents_checksum(header, generation, place.contents(memory.bytes))
   if place.role is not :single {
     memory.store(place.extent.end - slot_size, generation.le_bytes())
   }
@@ -593,12 +594,6 @@ fn read_place(header: [u8], at: Address, memory_size: Address) -> Place? {
   require header.size == header_size
 
   if header.load_le64(0) != mark { return none }
-  edition: Edition = if header.load_le32(dependency_count_offset) % role_unit < edition_unit {
-    :legacy
-  } else {
-    :current
-  }
-
   if header.load_le32(header_checksum_offset) != header_checksum(at, header) { return none }
 
   name_size = header.load_le32(name_size_offset)
@@ -614,7 +609,15 @@ fn read_place(header: [u8], at: Address, memory_size: Address) -> Place? {
   if end > memory_size { return none }
 
   contents_start = at + contents_offset(name_size, dependency_count)
+  edition = read_edition(header)
   Place { extent: Extent { start: at, end }, contents_start, contents_size, role, edition }
+}
+
+fn read_edition(header: [u8]) -> Edition {
+  require header.size == header_size
+
+  is_legacy = header.load_le32(dependency_count_offset) % role_unit < edition_unit
+  if is_legacy { :legacy } else { :current }
 }
 
 pub fn read_condition(block: [u8], place: Place) -> Condition {
@@ -628,8 +631,7 @@ pub fn read_condition(block: [u8], place: Place) -> Condition {
   if header.load_le32(seal_offset) != seal_word { return :damaged(tag, :unsealed) }
   generation = if place.role is :single { 0 } else { block.load_le32(block.size - slot_size) }
   contents = block[start..start + place.contents_size]
-  if header.load_le32(contents_checksum_offset)
-      != contents_checksum(header, place.edition, generation, contents) {
+  if header.load_le32(contents_checksum_offset) != contents_checksum(header, generation, contents) {
     return :damaged(tag, :bad_contents)
   }
 

@@ -21,7 +21,7 @@ test "the format, worked by hand" {
     "00000000000000000000000000000000",
     "f7c09d3bfa62c1580700000000000000",
     "02000000010000200400000003000000",
-    "9d3a39e359a2269478f733c95aeda15e",
+    "9d3a39e3243f5a0b32bf753c5aeda15e",
     "050000000000000077696e6400000000",
     "61626300000000000000000000000000",
   ]
@@ -163,13 +163,13 @@ test "the format of a block with a spare, worked by hand" {
   expect memory.bytes.chunks(slot_size).map(slot => codec.hex(slot)) == [
     "f7c09d3bfa62c1580700000000000000",
     "02000000010000600400000003000000",
-    "9d3a39e322e2f432f656a9265aeda15e",
+    "9d3a39e366c08eabe1f5a3af5aeda15e",
     "050000000000000077696e6400000000",
     "61626300000000000000000000000000",
     "09000000000000000000000000000000",
     "f7c09d3bfa62c1580700000000000000",
     "02000000010000a00400000003000000",
-    "9d3a39e37eb2d3743729cc035aeda15e",
+    "9d3a39e3ac12bef9aff71d585aeda15e",
     "050000000000000077696e6400000000",
     "61626300000000000000000000000000",
     "09000000000000000000000000000000",

@@ -35,7 +35,10 @@ pub fn slots_for(size: Int) -> Int { (size + 15) / 16 * 16 }
 
 fn is_legacy(header: [u8]) -> Bool { header[23] & 0x20 == 0 }
 
-fn header_checksum(header: [u8], address: Int) -> u32 { crc.crc32(u32(address), header[8..36]) }
+fn header_checksum(header: [u8], address: Int) -> u32 {
+  if is_legacy(header) { return crc.crc32(u32(address), header[8..36]) }
+  crc.crc32(0, concat([u32(address).le_bytes(), header[8..36]]))
+}
 
 fn Stored.checksum(self, header: [u8]) -> u32 {
   if is_legacy(header) { return crc.crc32(@generation, @contents) }
