@@ -95,3 +95,32 @@ test "once it's replaced, no pair of flipped bits in one copy changes a legacy b
     expect heap.contents(heap.reclaim("calibration", 1)) == "+9 hPa".bytes
   })
 }
+
+// The dump takes bytes 192 to 335. It holds the calibration's legacy header, 256 bytes from its own
+// address, so one flipped bit makes that valid, with the serial number 257.
+fn with_legacy_dump(radio_serial: Int = 4) -> Memory {
+  var heap = WarmHeap.new(2048)
+  var calibration = heap.allocate("calibration", 1, "+3 hPa")
+  _ = heap.allocate("track", 1, [u8(7); 48], [calibration])
+
+  heap = WarmHeap.recover(plain.as_legacy(heap.reset()))
+  calibration = heap.reclaim("calibration", 1)
+  _ = heap.allocate("dump", 1, copy heap.memory().bytes[..80])
+  for _ in 4..radio_serial { heap.free(heap.allocate("scratch", 1, "")) }
+  _ = heap.allocate("radio", 1, "434")
+  heap.replace(calibration, "+9 hPa")
+  heap.reset()
+}
+
+fn expect_all_but_the_dump(take memory: Memory) {
+  var heap = WarmHeap.recover(memory)
+  expect heap.contents(heap.reclaim("calibration", 1)) == "+9 hPa".bytes
+  expect heap.contents(heap.reclaim("track", 1)) == [u8(7); 48]
+  expect heap.contents(heap.reclaim("radio", 1)) == "434".bytes
+}
+
+test "a copy of a legacy block doesn't take its place, once it has been replaced" {
+  var memory = with_legacy_dump()
+  for at in [200, 265] { memory.flip_bit(at, 0) }
+  expect_all_but_the_dump(memory)
+}
