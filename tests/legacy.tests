@@ -124,3 +124,9 @@ test "a copy of a legacy block doesn't take its place, once it has been replaced
   for at in [200, 265] { memory.flip_bit(at, 0) }
   expect_all_but_the_dump(memory)
 }
+
+test "no pair of flipped bits lets it take the name or the serial number of a newer block" {
+  set_time_limit(120s)
+  sound = with_legacy_dump(radio_serial: each(4, 257))
+  after_each_pair_of_flips(sound, 192, 336, memory => expect_all_but_the_dump(memory))
+}
