@@ -54,5 +54,5 @@ Rules 1 to 7 hold for blocks with spares too, and both copies count as the block
 - Undoing an unsealed write counts as a repair, and so does finishing a copy that a reset cut short. A repair that was finished before a second reset isn't listed again.
 - If both copies are sound but differ, the one that was sealed later wins. That's told by a count of 32 bits, which starts over.
 - If neither copy is sound, the block is reported once, at the address of a copy whose name can be read, or else of one whose header can. It keeps the room of both until damaged blocks are freed. If neither header can be read, nothing says that they were one block, so each is reported.
-- A *legacy* block is one that an earlier release stored. It keeps its format through writes, seals and repairs, until it's replaced.
+- A *legacy* block is one that an earlier release stored. It keeps its format through writes, seals and repairs, until it's replaced. It counts as older than any block that's been stored or replaced since.
 - A repair never overwrites another block. If a header that's valid where it lies is found in the bad copy's room, the block is handed back without a spare.

@@ -345,7 +345,7 @@ pub spec fn Directory.can_all_survive(self, bytes: [u8]) -> Bool {
 }
 
 // No other block that a pass finds shares a serial number with one here, or has its label and is
-// later. So none can outrank it, now or after an update.
+// newer. So none can outrank it, now or after an update.
 pub spec fn Directory.has_no_rivals(self, memory: Memory, last_serial: Serial) -> Bool {
   opaque
 
@@ -354,8 +354,8 @@ pub spec fn Directory.has_no_rivals(self, memory: Memory, last_serial: Serial) -
       block = extent.of(memory.bytes)
       format.serial_of(block) <= last_serial and every serial, entry in @entries {
         extent.is_in(entry.room())
-          or format.serial_of(block) < serial
-          or (format.serial_of(block) > serial and not format.has_label(block, entry.tag.label))
+          or (format.serial_of(block) != serial
+            and not survival.ousts(block, serial, entry.place.edition, entry.tag.label))
       }
     }
   }

@@ -46,6 +46,11 @@ pub spec fn generation_of(block: [u8]) -> u32 {
   if role_of(block) is :single or block.size < 16 { 0 } else { block.load_le32(block.size - 16) }
 }
 
+// Any current copy of a block is more recent than a legacy one.
+pub spec fn recency_of(block: [u8]) -> Int {
+  Int(generation_of(block)) + if edition_of(block) is :legacy { 0 } else { 0x1_0000_0000 }
+}
+
 // What the checksum of the header starts from.
 spec fn header_seed(block: [u8], address: u32) -> u32 {
   if edition_of(block) is :legacy { address } else { crc.crc32_of(0, address.le_bytes()) }
@@ -183,6 +188,7 @@ pub spec fn is_as_before(block: [u8], before: [u8]) -> Bool {
   claim if block == before { result }
   claim if result {
     serial_of(block) == serial_of(before)
+      and edition_of(block) == edition_of(before)
       and (block == before or not is_intact(block))
       and every label: Label { has_label(block, label) == has_label(before, label) }
   }

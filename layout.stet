@@ -127,6 +127,9 @@ pub fn Found.label(self) -> Label? {
   if @condition is :intact(tag) | :damaged(some(tag), _) { tag.label } else { none }
 }
 
+// Of two sound copies of a block, this is higher for the one that was sealed later.
+pub fn Found.recency(self) -> Int { (Int(@place.edition.code) << 32) + @generation }
+
 pub spec fn Found.is_true_of(self, bytes: [u8]) -> Bool {
   @place.extent.end <= bytes.size and format.describes(self, @place.extent.of(bytes))
 }

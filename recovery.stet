@@ -7,6 +7,7 @@ import ./directory { Directory, Entry }
 import ./format
 import ./layout { Found, Label, Place, Serial, Tag }
 import ./memory { Extent, Memory }
+import ./newest { Newest }
 import ./period { DamagedBlock, Period }
 import ./scan
 import ./survey
@@ -59,7 +60,7 @@ pub fn recover(take memory: Memory) -> Recovered {
 
   // A block is younger than its dependencies, so in this order they're judged before it is.
   seen.blocks.sort_by(found => (found.serial, rank(found), found.place.extent.start))
-  newest = newest_by_label(seen.blocks)
+  newest = Newest.among(seen.blocks)
   spec blocks = seen.blocks
   prove survey.blocks_are_apart(blocks)
   prove survey.are_all_the_blocks(blocks, bytes, bytes.size)
@@ -225,32 +226,19 @@ fn spoil_headers(edit memory: Memory, slots: [Extent]) {
   }
 }
 
-// Of a block's copies, the lowest is the best: the intact one that was sealed last. If both twins
-// are damaged, one that has its name speaks for the block.
+// Of a block's copies, the lowest is the best: the intact one that was sealed last, which is never
+// a legacy one if there's a current one. If both twins are damaged, one that has its name speaks
+// for the block.
 fn rank(found: Found) -> Int {
   match found.condition {
-    :intact(_) => -Int(found.generation)
+    :intact(_) => -found.recency()
     :damaged(none, _) if found.place.role is not :single => 2
     :damaged(_, _) => 1
   }
 }
 
-// A label is only reused once its block is lost, and an old block mustn't come back in place of the
-// new one, even if it's intact again. The blocks have to be in order of serial number.
-fn newest_by_label(blocks: [Found]) -> Map<Label, Serial> {
-  proved require is_in_order(blocks)
-  claim lists_newest(result, blocks)
-
-  var newest = Map<Label, Serial>()
-  for found in blocks {
-    if found.condition is :intact(tag) | :damaged(some(tag), _) { newest[tag.label] = found.serial }
-  }
-
-  newest
-}
-
 // Returns whether the block is still in the memory, either to be claimed or as a wreck.
-fn Recovered.judge(edit self, take found: Found, newest: Map<Label, Serial>) -> Bool {
+fn Recovered.judge(edit self, take found: Found, newest: Newest) -> Bool {
   proved require @is_valid() and @can_judge(found) and @has_only_newest(newest)
   proved require found.serial == @last_serial and @directory.mentions_none_after(found.serial - 1)
   claim @is_valid() and @last_serial == old @last_serial and @has_only_newest(newest)
@@ -302,7 +290,7 @@ fn Recovered.judge(edit self, take found: Found, newest: Map<Label, Serial>) -> 
     }
     :intact(tag) => if not tag.depends_on.all(dependency => @directory.entries.has(dependency)) {
       @period.note_dropped(tag.label, is_orphan: true)
-    } else if newest.get(tag.label) != serial {
+    } else if not newest.has(tag.label, serial, place.edition) {
       // This can't wait, or freeing the later block would bring this one back.
       @arena.erase(place.extent)
       proof directory.change_misses_entries(
@@ -438,8 +426,10 @@ pub spec fn Recovered.is_valid(self) -> Bool {
     and every _, entry in @directory.entries { @period.knows(entry.tag.label) }
 }
 
-spec fn Recovered.has_only_newest(self, newest: Map<Label, Serial>) -> Bool {
-  every serial, entry in @directory.entries { newest.get(entry.tag.label) == serial }
+spec fn Recovered.has_only_newest(self, newest: Newest) -> Bool {
+  every serial, entry in @directory.entries {
+    newest.has(entry.tag.label, serial, entry.place.edition)
+  }
 }
 
 // What the survey said about the block is still true, and nothing else has its room.

@@ -1,19 +1,39 @@
 // Which blocks a memory's bytes entitle a task to, for claims. None of this is compiled.
 
-import ./format { generation_of, has_label, is_intact, serial_of }
-import ./layout { Label, Place, Serial, Tag }
+import ./format { edition_of, has_label, is_intact, recency_of, serial_of }
+import ./layout { Edition, Label, Place, Serial, Tag }
 import ./memory { Extent }
 import ./scan { is_found }
 
-// The other block is an intact copy that's preferred, or is a later block with the same label.
-pub spec fn outranks(other: [u8], is_preferred: Bool, serial: Serial, label: Label) -> Bool {
-  (serial_of(other) == serial and is_preferred and is_intact(other))
-    or (serial_of(other) > serial and has_label(other, label))
+// The other is a different block, and is the newer by its edition, or else by its serial number.
+pub spec fn is_newer(
+  other: Serial,
+  other_edition: Edition,
+  serial: Serial,
+  edition: Edition,
+) -> Bool {
+  if other_edition == edition { other > serial } else { other != serial and edition is :legacy }
 }
 
-// The other copy has a later generation, or has the same one and comes first.
+pub spec fn ousts(other: [u8], serial: Serial, edition: Edition, label: Label) -> Bool {
+  is_newer(serial_of(other), edition_of(other), serial, edition) and has_label(other, label)
+}
+
+// The other block is an intact copy that's preferred, or is a newer block with the same label.
+pub spec fn outranks(
+  other: [u8],
+  is_preferred: Bool,
+  serial: Serial,
+  edition: Edition,
+  label: Label,
+) -> Bool {
+  (serial_of(other) == serial and is_preferred and is_intact(other))
+    or ousts(other, serial, edition, label)
+}
+
+// The other copy is more recent, or is as recent and comes first.
 pub spec fn is_preferred_to(bytes: [u8], other: Extent, extent: Extent) -> Bool {
-  (theirs, ours) = (generation_of(other.of(bytes)), generation_of(extent.of(bytes)))
+  (theirs, ours) = (recency_of(other.of(bytes)), recency_of(extent.of(bytes)))
   theirs > ours or (theirs == ours and other.start < extent.start)
 }
 
@@ -31,6 +51,7 @@ pub spec fn can_survive(bytes: [u8], serial: Serial, place: Place, tag: Tag) -> 
           other.of(bytes),
           is_preferred_to(bytes, other, place.extent),
           serial,
+          place.edition,
           tag.label,
         )
       }

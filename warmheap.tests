@@ -83,7 +83,8 @@ test "repeated serial numbers and labels, and cycles, don't confuse a recovery" 
 const wind_labels: List<Label> = List.filled_by(4, i => Label { name: "wind", version: u32(i) })
 
 // Returns a memory of blocks that are each other's copies, successors and dependencies. Some are
-// damaged. Only in a forged one do blocks with the same serial number have different tags.
+// damaged. Only in a forged one do blocks with the same serial number have different tags, or can a
+// legacy block have any serial number.
 fn tangle(seed: u64, is_forged: Bool, has_spares: Bool = false) -> Memory {
   size = if has_spares { 1536 } else { 640 }
   var rng = random.new(seed), tangled = Arena.new(size), tags = Map<Int, Tag>()
@@ -97,6 +98,7 @@ fn tangle(seed: u64, is_forged: Bool, has_spares: Bool = false) -> Memory {
     with_spare = has_spares and rng.below(3) > 0
     previous = if with_spare { u32(rng.below(3)) } else { 0 }
     expect tangled.store(u64(serial), tags[serial], [u8(i)], with_spare, previous) is not none
+    if is_forged and rng.below(8) == 0 { tangled.memory = plain.as_legacy(tangled.memory) }
   }
 
   for _ in 0..rng.below(size / 80) { tangled.memory.flip_bit(rng.below(size), rng.below(8)) }

@@ -1,13 +1,13 @@
 part of recovery
 
 // These are all the blocks in the bytes, in the order in which they're judged.
-spec fn is_docket(blocks: [Found], bytes: [u8], newest: Map<Label, Serial>) -> Bool {
+spec fn is_docket(blocks: [Found], bytes: [u8], newest: Newest) -> Bool {
   opaque
 
   survey.are_all_the_blocks(blocks, bytes, bytes.size)
     and survey.blocks_are_apart(blocks)
     and is_in_order(blocks)
-    and lists_newest(newest, blocks)
+    and newest.is_of(blocks)
 }
 
 spec fn is_in_order(blocks: [Found]) -> Bool {
@@ -16,34 +16,19 @@ spec fn is_in_order(blocks: [Found]) -> Bool {
       blocks[i].serial <= later.serial
         and if blocks[i].serial == later.serial and later.condition is :intact(_) {
           blocks[i].condition is :intact(_)
-            and (blocks[i].generation > later.generation
-              or (blocks[i].generation == later.generation
+            and (blocks[i].recency() > later.recency()
+              or (blocks[i].recency() == later.recency()
                 and blocks[i].place.extent.start <= later.place.extent.start))
         }
     }
   }
 }
 
-spec fn label_of(found: Found) -> Label? {
-  if found.condition is :intact(tag) | :damaged(some(tag), _) { tag.label } else { none }
-}
-
-spec fn lists_newest(newest: Map<Label, Serial>, blocks: [Found]) -> Bool {
-  (every found in blocks {
-    if label_of(found) is some(label) {
-      newest.get(label) is some(serial) and serial >= found.serial
-    }
-  })
-    and every label, serial in newest {
-      any found in blocks { found.serial == serial and label_of(found) == label }
-    }
-}
-
 // What a block's bytes say is what the survey said of it.
 proof fn reads_one_way(found: Found, block: [u8]) {
   require format.describes(found, block)
   claim format.is_intact(block) == (found.condition is :intact(_))
-  claim every label: Label { format.has_label(block, label) == (label_of(found) == label) }
+  claim every label: Label { format.has_label(block, label) == (found.label() == label) }
   claim every place: Place {
     every tag: Tag {
       if place.extent == found.place.extent {
@@ -59,7 +44,7 @@ proof fn reads_one_way(found: Found, block: [u8]) {
 proof fn first_copy_wins(
   bytes: [u8],
   blocks: [Found],
-  newest: Map<Label, Serial>,
+  newest: Newest,
   i: Int,
   place: Place,
   tag: Tag,
@@ -71,16 +56,17 @@ proof fn first_copy_wins(
     == ((i == 0 or blocks[i - 1].serial < blocks[i].serial)
       and place == blocks[i].place
       and blocks[i].condition == :intact(tag)
-      and newest.get(tag.label) == blocks[i].serial)
+      and newest.has(tag.label, blocks[i].serial, place.edition))
 
   spec found = blocks[i]
   reads_one_way(found, found.place.extent.of(bytes))
   prove every other in blocks {
     block = other.place.extent.of(bytes)
     format.serial_of(block) == other.serial
-      and format.generation_of(block) == other.generation
+      and format.edition_of(block) == other.place.edition
+      and format.recency_of(block) == other.recency()
       and format.is_intact(block) == (other.condition is :intact(_))
-      and format.has_label(block, tag.label) == (label_of(other) == tag.label)
+      and format.has_label(block, tag.label) == (other.label() == tag.label)
   }
 
   if i > 0 { prove scan.is_found(bytes, blocks[i - 1].place.extent) }
@@ -94,7 +80,7 @@ spec fn last_judged(blocks: [Found], count: Int) -> Int {
 proof fn is_next(
   bytes: [u8],
   blocks: [Found],
-  newest: Map<Label, Serial>,
+  newest: Newest,
   i: Int,
   serial: Serial,
   entry: Entry,
@@ -106,7 +92,7 @@ proof fn is_next(
   claim if serial == blocks[i].serial {
     blocks[i].place == entry.place
       and blocks[i].condition == :intact(entry.tag)
-      and newest.get(entry.tag.label) == serial
+      and newest.has(entry.tag.label, serial, entry.place.edition)
   }
 
   if blocks.find_where(found => found.place.extent == entry.place.extent) is some(j) {
@@ -115,16 +101,11 @@ proof fn is_next(
 }
 
 // The directory has gained this block if it should have, and is otherwise as it was.
-spec fn has_judged(
-  now: Directory,
-  was: Directory,
-  found: Found,
-  newest: Map<Label, Serial>,
-) -> Bool {
+spec fn has_judged(now: Directory, was: Directory, found: Found, newest: Newest) -> Bool {
   (every other: Serial { other == found.serial or now.agrees_with(was, other) })
     and if found.condition is :intact(tag)
         and was.has_older(found.serial, tag.depends_on)
-        and newest.get(tag.label) == found.serial {
+        and newest.has(tag.label, found.serial, found.place.edition) {
           now.entries.get(found.serial) is some(entry)
             and entry.place == found.place
             and entry.tag == tag
@@ -136,7 +117,7 @@ spec fn has_judged(
 proof fn judges_rightly(
   bytes: [u8],
   blocks: [Found],
-  newest: Map<Label, Serial>,
+  newest: Newest,
   i: Int,
   was: Directory,
   now: Directory,
@@ -168,7 +149,7 @@ proof fn judges_rightly(
   }
 }
 
-proof fn none_is_left(bytes: [u8], blocks: [Found], newest: Map<Label, Serial>, kept: Directory) {
+proof fn none_is_left(bytes: [u8], blocks: [Found], newest: Newest, kept: Directory) {
   require is_docket(blocks, bytes, newest),
     kept.keeps_survivors(bytes, last_judged(blocks, blocks.size))
   claim kept.keeps_survivors(bytes, u64.max_value())
@@ -227,7 +208,7 @@ proof fn no_rival_is_left(
   now: Memory,
   bytes: [u8],
   blocks: [Found],
-  newest: Map<Label, Serial>,
+  newest: Newest,
   kept: Directory,
   last_serial: Serial,
 ) {
@@ -317,7 +298,7 @@ proof fn bytes_stay_the_same(
   before: [u8],
   after: [u8],
   found: Found,
-  newest: Map<Label, Serial>,
+  newest: Newest,
 ) {
   require has_judged(now, was, found, newest),
     found.place.extent.of(before) == found.place.extent.of(bytes)
@@ -354,7 +335,7 @@ proof fn judging_keeps_twins(
   now: Directory,
   bytes: [u8],
   blocks: [Found],
-  newest: Map<Label, Serial>,
+  newest: Newest,
   i: Int,
 ) {
   require is_docket(blocks, bytes, newest), 0 <= i < blocks.size

@@ -97,14 +97,14 @@ fn all_stored(bytes: [u8]) -> List<Stored> {
   blocks
 }
 
-// Returns the memory with each sound copy as the legacy edition would have stored it.
+// Returns the memory with each copy as the legacy edition would have stored it.
 pub fn as_legacy(memory: Memory) -> Memory {
   var bytes = copy memory.bytes
-  for block in all_stored(memory.bytes).filter(block => block.damage is none) {
+  for block in all_stored(memory.bytes).filter(block => block.serial is not none) {
     var header = copy bytes[block.address..block.address + 48]
     header[23] &= ~0x20
     header.store_le32(36, header_checksum(header, block.address))
-    header.store_le32(40, block.checksum(header))
+    if block.damage is none { header.store_le32(40, block.checksum(header)) }
     bytes[block.address..block.address + 48].copy_from(header)
   }
 
@@ -115,9 +115,9 @@ fn Stored.has_twin_over(self, address: Int) -> Bool {
   @twin_address is some(start) and start <= address < start + @size
 }
 
-// Of the copies that share a serial number, the first of the latest intact ones counts. Otherwise
-// it's the first, leaving out any twin that has lost its name. A bad header counts unless it's in a
-// twin.
+// Of the copies that share a serial number, the first of the latest intact ones counts, and a
+// current one is later than any legacy one. Otherwise it's the first, leaving out any twin that has
+// lost its name. A bad header counts unless it's in a twin.
 fn counts(block: Stored, blocks: [Stored]) -> Bool {
   if block.serial is none {
     return not blocks.any(other => other.has_twin_over(block.address))
@@ -125,11 +125,16 @@ fn counts(block: Stored, blocks: [Stored]) -> Bool {
 
   copies = blocks.filter(other => other.serial == block.serial)
   intact = copies.filter(other => other.damage is none)
-  latest = intact.map(other => other.generation).max()
-  best = intact.first_where(other => latest == other.generation)
+  latest = intact.map(other => (not other.is_legacy, other.generation)).max()
+  best = intact.first_where(other => latest == (not other.is_legacy, other.generation))
     else copies.first_where(other => other.label is not none or other.twin_address is none)
     else copies[0]
   best.address == block.address
+}
+
+fn Stored.is_newer_than(self, other: Stored) -> Bool {
+  @serial != other.serial
+    and (not @is_legacy, @serial else 0) > (not other.is_legacy, other.serial else 0)
 }
 
 fn has_sound_twin(block: Stored, blocks: [Stored]) -> Bool {
@@ -154,7 +159,7 @@ pub fn findings(bytes: [u8]) -> Findings {
     if not block.depends_on.all(needed => kept.has(needed)) {
       found.report.orphaned.push(label)
       found.losses[label] = :orphaned
-    } else if blocks.any(other => other.label == label and (other.serial else 0) > serial) {
+    } else if blocks.any(other => other.label == label and other.is_newer_than(block)) {
       found.report.outdated.push(label)
     } else {
       found.saved[label] = block.contents

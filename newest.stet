@@ -1,0 +1,58 @@
+// Says which block has the right to each label.
+//
+// A label is only reused once its block is lost, and an old block mustn't come back in place of the
+// new one, even if it's intact again. Within an edition, the newer has the higher serial number.
+// But a legacy block is never newer than a current one. One that seems so is a damaged copy of a
+// legacy header, which another block's contents held.
+
+import ./layout { Edition, Found, Label, Serial }
+import ./survival
+
+pub type Newest { legacy: Map<Label, Serial>, current: Map<Label, Span> }
+
+data Span { lowest: Serial, highest: Serial }
+
+// The blocks have to be in order of serial number.
+pub fn Newest.among(blocks: [Found]) -> Newest {
+  proved require every j, later in blocks {
+    every i in 0..j { blocks[i].serial <= later.serial }
+  }
+
+  claim result.is_of(blocks)
+
+  var legacy = Map<Label, Serial>(), current = Map<Label, Span>()
+  for found in blocks {
+    (:intact(tag) | :damaged(some(tag), _)) = found.condition else continue
+    serial = found.serial
+    match found.place.edition {
+      :legacy => legacy[tag.label] = serial
+      :current =>
+        current.get_or_insert(tag.label, Span { lowest: serial, highest: serial }).highest = serial
+    }
+  }
+
+  Newest { legacy, current }
+}
+
+// A legacy block isn't ousted by its own new copy, which a reset may have cut short.
+pub fn Newest.has(self, label: Label, serial: Serial, edition: Edition) -> Bool {
+  match edition {
+    :legacy => @legacy.get(label) == serial
+      and (@current.get(label) is not some(span) or span.lowest == serial == span.highest)
+    :current => @current.get(label)?.highest == serial
+  }
+}
+
+// It has just those of the blocks that no other one ousts.
+pub spec fn Newest.is_of(self, blocks: [Found]) -> Bool {
+  every found in blocks {
+    if found.label() is some(label) {
+      @has(label, found.serial, found.place.edition) == every other in blocks {
+        other.label() != label
+          or not survival.is_newer(
+            other.serial, other.place.edition, found.serial, found.place.edition,
+          )
+      }
+    }
+  }
+}
