@@ -97,6 +97,11 @@ fn all_stored(bytes: [u8]) -> List<Stored> {
   blocks
 }
 
+// Counts the valid headers that a pass comes to.
+pub fn count_headers(bytes: [u8]) -> Int {
+  all_stored(bytes).count(block => block.serial is not none)
+}
+
 // Returns the memory with each copy as the legacy edition would have stored it.
 pub fn as_legacy(memory: Memory) -> Memory {
   var bytes = copy memory.bytes

@@ -1,7 +1,8 @@
 // What a block's room, or the free space, held before.
 
-import warmheap { Memory, WarmHeap }
-import ./helpers { cuts }
+import warmheap { Memory, Report, WarmHeap }
+import ./helpers { cuts, label }
+import ./plain
 
 // The calibration's old copy was at 64, and the room from 0 to 144 is free.
 fn after_replace() -> WarmHeap {
@@ -39,4 +40,63 @@ test "nor does a header there that a reset cut short" {
     memory.flip_bit(8, 0)
     expect_new_calibration(memory)
   }
+}
+
+// The start of the memory is free, and has all of a replaced copy but its mark, as a reset or the
+// legacy edition can leave it. Returns the new copy's header too.
+fn with_leftover(pad_size: Int) -> (WarmHeap, List<u8>) {
+  var heap = WarmHeap.new(2048)
+  pad = heap.allocate("pad", 1, List.filled(pad_size, u8(0)))
+  calibration = heap.allocate("calibration", 1, [u8(3); 400])
+  start = 64 + pad_size
+  is_legacy = each(false, true)
+  before = if is_legacy { plain.as_legacy(heap.memory()) } else { heap.memory() }
+  heap.replace(calibration, "+9 hPa")
+  heap.free(pad)
+
+  var memory = if is_legacy { plain.as_legacy(heap.reset()) } else { heap.reset() }
+  memory.store(start + 8, before.bytes[start + 8..start + 464])
+  if each(false, true) { memory.store(start, plain.mark[..7]) }
+  (WarmHeap.recover(memory), copy before.bytes[start..start + 48])
+}
+
+test "no part of a header that a block stores makes a block out of what was there before" {
+  set_time_limit(120s)
+  (heap, header) = with_leftover(pad_size: each(0, 16, 32, 96, 112, 128, 144))
+  with_spare = each(false, true)
+
+  // Only its checksum depends on its address, so all of that would be a header that was put back.
+  contents = concat([
+    List.filled(each(0, 32), u8(0)),
+    header[..each(8, 16, 32, 36)],
+    List.filled(each(0, 48), u8(1)),
+  ])
+  is_written_later = each(false, true)
+  for cut in cuts(heap, (edit trial) => {
+    first = if is_written_later { List.filled(contents.size, u8(0)) } else { copy contents }
+    peek = trial.allocate("peek", 1, first, with_spare: with_spare)
+    if is_written_later {
+      trial.write(peek, 0, contents)
+      trial.seal(peek)
+    }
+  }) {
+    var memory = copy cut.memory
+    memory.flip_bit(8, 0)
+    if with_spare { memory.flip_bit(80 + plain.slots_for(contents.size) + 8, 0) }
+    report = expect_new_calibration(memory).finish_recovery()
+    expect Report { ..report, damaged: [] } == Report { kept: [label("calibration")] }
+    expect plain.count_headers(memory.bytes) == 1
+  }
+}
+
+test "a mark that's stored in free space doesn't bring back what was replaced or freed" {
+  var heap = WarmHeap.new(1024)
+  with_spare = each(false, true)
+  wind = heap.allocate("wind", 1, "calm", with_spare: with_spare)
+  calibration = heap.allocate("calibration", 1, "+3 hPa", with_spare: with_spare)
+  heap.replace(calibration, "+9 hPa", with_spare: false)
+  heap.free(wind)
+  var memory = heap.reset()
+  memory.store(each(0..if with_spare { 24 } else { 10 }) * 16, plain.mark)
+  expect expect_new_calibration(memory).reclaim("wind", 1) fails :missing
 }
