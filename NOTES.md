@@ -47,6 +47,7 @@ Rules 1 to 7 hold for blocks with spares too, and both copies count as the block
 - A reset during `allocate` leaves nothing, or a block that's reported as unsealed. With a spare, it may also leave the whole block.
 - A seal vouches for all of a block's contents as they are then. Sealing a block that hasn't been written to does nothing.
 - Blocks never move, except by `replace`, so an allocation can fail when the free bytes are in several gaps.
+- A new block's contents are stored from the last byte to the first. Its padding, and 8 bytes of the free space after it, are cleared first if they aren't zeros.
 - The memory stores one byte at a time, in program order, and a reset can come between any two. Once it has, nothing more is stored until the restart.
 - A reset during `free` leaves a block with a spare whole, as it was last sealed, or leaves nothing to claim or report.
 - A reset during a `replace` that adds or drops a spare leaves the block wholly as before or wholly as asked.

@@ -113,7 +113,7 @@ pub fn Arena.store(
   place
 }
 
-// Wrecks are only erased if there's no other room.
+// Sets aside room for a new block. Wrecks are only erased if there's no other.
 fn Arena.reserve(edit self, size: Int) -> Extent? {
   proved require @is_valid() and size > 0 and size % slot_size == 0
   claim @is_valid() and every extent: Extent { @still_protects(old self, extent) }
@@ -123,10 +123,19 @@ fn Arena.reserve(edit self, size: Int) -> Extent? {
   claim if result is some(room) { room.size() == size and @has_reserved(old self, room) }
   claim @revives_nothing(old self, none)
 
-  @space.reserve(size) else {
+  room = try (@space.reserve(size) else {
     @erase_wrecks()
     @space.reserve(size)
+  })
+
+  if @space.gap_at(room.end) is some(rest) {
+    spec before = self
+    layout.clear_overhang(edit @memory, rest)
+    proof blanking_is_safe(before, self, rest)
+    proof scan.new_blocks_add_up(old @memory.bytes, before.memory.bytes, @memory.bytes)
   }
+
+  room
 }
 
 // Takes the room next to a block out of the free space, if it's all there.

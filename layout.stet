@@ -230,8 +230,9 @@ pub fn write_block(
   write_header(edit memory, place, serial, tag)
 
   // The contents come after the header, so that a scan steps over them whatever they look like.
+  // They're stored backward, so that a mark in them is never followed by what was there before.
   spec before = extent.of(memory.bytes)
-  memory.store(contents_start, contents)
+  memory.store_backward(contents_start, contents)
   if role is not :single { memory.store(extent.end - slot_size, previous.le_bytes()) }
   proof format.update_keeps_block(before, extent.of(memory.bytes), place)
   seal(edit memory, place)
@@ -288,6 +289,11 @@ fn write_header(edit memory: Memory, place: Place, serial: Serial, tag: Tag) {
   start = place.extent.start
   header = encode_header(place, serial, tag)
 
+  // The padding may have part of an earlier header, which the contents could complete.
+  name_start = start + header_size + tag.depends_on.size * serial_size
+  clear(edit memory, name_start + tag.label.name.size, place.contents_start)
+  clear(edit memory, place.contents_start + place.contents_size, place.extent.end)
+
   // The mark's last byte stays zero until the rest is in place, so no reset leaves half a header.
   memory.store(start + commit_offset, [0])
   memory.store(start, header[..commit_offset])
@@ -300,6 +306,26 @@ fn write_header(edit memory: Memory, place: Place, serial: Serial, tag: Tag) {
   } by {
     format.header_and_tag_make_a_block(place.extent.of(memory.bytes), header, serial, place, tag)
   }
+}
+
+// A header spans three slots, so an earlier one in a new block's last two ends in the free space
+// that follows. Without its checksum, the block's contents can't complete it.
+pub fn clear_overhang(edit memory: Memory, following: Extent) {
+  require following.end <= memory.bytes.size
+  claim scan.stays_blank(old memory, memory, following)
+
+  for slot in 0..min(2, following.size() / slot_size) {
+    at = following.start + slot * slot_size + header_checksum_offset % slot_size
+    clear(edit memory, at, at + 4)
+  }
+}
+
+// Makes a few bytes zeros, unless they are already.
+fn clear(edit memory: Memory, start: Address, end: Address) {
+  require start <= end <= memory.bytes.size, end - start <= 2 * slot_size
+
+  zeros = [u8(0); 2 * slot_size]
+  if memory.bytes[start..end] != zeros[..end - start] { memory.store(start, zeros[..end - start]) }
 }
 
 fn write_tag(edit memory: Memory, start: Address, tag: Tag) {
@@ -463,6 +489,10 @@ pub fn erase(edit memory: Memory, extent: Extent) {
     if resembles_mark(memory.bytes.load_le64(at)) { clear_mark(edit memory, at) }
     prove memory.was_interrupted or not format.has_mark(memory.bytes, at)
   }
+
+  // Otherwise damage that put the mark back would be enough to bring the block back.
+  checksum_start = extent.start + header_checksum_offset
+  if extent.size() >= header_size { clear(edit memory, checksum_start, checksum_start + 4) }
 }
 
 // Erasing a copy can change its contents before its mark goes. This note, in the room of the twin

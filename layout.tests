@@ -115,7 +115,7 @@ test "erasing never uncovers contents that look like a block" {
   place = write_at(edit memory, 0, wind(), decoy.bytes[64..])
   expect condition_at(memory, 64) == :intact(wind())
 
-  memory.interrupt_after(each(0..=16))
+  memory.interrupt_after(each(0..=20))
   erase(edit memory, place.extent)
   expect read_slot(memory.bytes, 0) is :block(_) or read_slot(memory.bytes, 64) == :nothing
   expect memory.was_interrupted or read_slot(memory.bytes, 0) == :nothing

@@ -97,7 +97,17 @@ pub fn Memory.store(edit self, at: Address, data: [u8]) {
   @bytes[at..at + count].copy_from(data[..count])
 }
 
-// Stores bytes from another part of the memory, just as `store` would.
+// Stores the bytes from the last to the first.
+internal fn Memory.store_backward(edit self, at: Address, data: [u8]) {
+  require at + data.size <= @bytes.size
+  claim only_changed(old @bytes, @bytes, at, at + data.size)
+  claim @was_interrupted or (not old @was_interrupted and appears_at(@bytes, data, at))
+
+  skipped = data.size - @count_stores(data.size)
+  @bytes[at + skipped..at + data.size].copy_from(data[skipped..])
+}
+
+// Stores bytes from another part of the memory, just as `store_backward` would.
 internal fn Memory.copy_within(edit self, from: Address, to: Address, size: Address) {
   require from + size <= @bytes.size, to + size <= @bytes.size
   require from + size <= to or to + size <= from
@@ -105,8 +115,8 @@ internal fn Memory.copy_within(edit self, from: Address, to: Address, size: Addr
   claim @was_interrupted
     or (not old @was_interrupted and appears_at(@bytes, (old @bytes)[from..from + size], to))
 
-  count = @count_stores(size)
-  @bytes.copy_items(from, to, count)
+  skipped = size - @count_stores(size)
+  @bytes.copy_items(from + skipped, to + skipped, size - skipped)
 }
 
 // Returns how many of the next bytes are stored before the reset.

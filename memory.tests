@@ -33,9 +33,16 @@ test "flip_bit changes one bit" {
   expect memory.bytes == [0xff, 0x7f]
 }
 
-test "a copy within the memory is cut short like any store" {
+test "a backward store that's cut short has stored its last bytes" {
+  var memory = Memory.new(5)
+  memory.interrupt_after(2)
+  memory.store_backward(1, [1, 2, 3])
+  expect memory.was_interrupted and memory.bytes == [0, 0, 2, 3, 0]
+}
+
+test "so has a copy within the memory" {
   var memory = Memory.of([0, 0, 0, 1, 2, 3])
   memory.interrupt_after(2)
   memory.copy_within(3, 0, 3)
-  expect memory.was_interrupted and memory.bytes == [1, 2, 0, 1, 2, 3]
+  expect memory.was_interrupted and memory.bytes == [0, 2, 3, 1, 2, 3]
 }

@@ -77,6 +77,13 @@ pub fn Space.reserve_at(edit self, extent: Extent) -> Bool {
   true
 }
 
+// Returns the gap that starts here, if there is one.
+pub fn Space.gap_at(self, start: Address) -> Extent? {
+  proved require @is_valid()
+
+  Extent { start, end: try @end_by_start.get(start) }
+}
+
 fn Space.best_fit(self, size: Address) -> Address? {
   for gap in @by_size.iter().at_least((size, 0)) { return gap.key.1 }
   none

@@ -355,9 +355,9 @@ fn act_until_reset(
   var action_rng = random.new(u64(rng.below(1 << 32)))
   total = stores_of(heap, model, action_rng, action)
 
-  // Much happens at a call's first and last bytes. A `replace` has two copies 8 before its end.
+  // Much happens at a call's first and last bytes. A `replace` has two copies 12 before its end.
   count =
-    pick(edit rng, [rng.below(10), rng.below(total + 1), total - rng.below(10), total - 8, total])
+    pick(edit rng, [rng.below(10), rng.below(total + 1), total - rng.below(14), total - 12, total])
   heap.interrupt_after(max(count, 0))
   before = model.after_reset()
   act(edit heap, edit model, edit action_rng, action)

@@ -8,7 +8,7 @@ test "a reset at any byte of a replace leaves the old contents or the new, and t
   _ = heap.allocate("track", 1, "north", depends_on: [wind])
   if each(true, false) { heap.free(filler) }  // The new copy may be on either side of the old one.
 
-  heap.interrupt_after(each(0..=125))
+  heap.interrupt_after(each(0..=130))
   heap.replace(wind, "a gale from the west")
   was_interrupted = heap.memory().was_interrupted
 
