@@ -2,7 +2,7 @@
 
 import random
 import warmheap { Label, Memory, WarmHeap }
-import ./helpers { claimable, damage, flip_bits, label }
+import ./helpers { claimable, damage, flip_bits, label, restarted }
 
 test "a header with a wrong byte doesn't take the place of a new block when that heals" {
   // The wind is the newest block, and the radio keeps a new one from being stored over it.
@@ -88,4 +88,31 @@ test "a reset while damage is being spoiled doesn't change how it's reported" {
   expected = WarmHeap.recover(memory).finish_recovery()
   memory.interrupt_after(each(0..=9))
   expect WarmHeap.recover(WarmHeap.recover(memory).reset()).finish_recovery() == expected
+}
+
+const calibration_and_track: List<Label> = [label("calibration"), label("track")]
+
+fn calibrated(with_spare: Bool = false) -> Memory {
+  var heap = WarmHeap.new(1024)
+  calibration = heap.allocate("calibration", 1, "+3 hPa", with_spare: with_spare)
+  _ = heap.allocate("track", 1, "12 km", [calibration])
+  heap.reset()
+}
+
+// The calibration's task starts afresh and frees that, without ending the period. After some more
+// resets, the bits that the damage flipped are flipped again.
+fn expect_stays_lost(sound: Memory, damaged: Memory, more_resets: Int) {
+  var heap = WarmHeap.recover(damaged)
+  heap.free(heap.allocate("calibration", 1, "+9 hPa"))
+  for _ in 0..more_resets { heap = restarted(heap) }
+  var memory = heap.reset()
+  for at, byte in sound.bytes { flip_bits(edit memory, at, byte ^ damaged.bytes[at]) }
+  expect claimable(memory, calibration_and_track).is_empty()
+}
+
+test "a block whose seal became zeros stays lost when they flip back" {
+  var memory = calibrated()
+  memory.store(44, [u8(0); 4])
+  expect WarmHeap.recover(memory).reclaim("calibration", 1) fails :damaged(:unsealed)
+  expect_stays_lost(calibrated(), memory, more_resets: each(0..=2))
 }
