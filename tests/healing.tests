@@ -116,3 +116,36 @@ test "a block whose seal became zeros stays lost when they flip back" {
   expect WarmHeap.recover(memory).reclaim("calibration", 1) fails :damaged(:unsealed)
   expect_stays_lost(calibrated(), memory, more_resets: each(0..=2))
 }
+
+test "so does one that any run of one byte cost" {
+  (sound, byte, more_resets) = (calibrated(), each(u8(0), 0x55, 0xa5, 0xff), each(0..=2))
+  for from in 8..80 {
+    for size in 1..=80 - from {
+      var memory = copy sound
+      memory.store(from, List.filled(size, byte))
+      if claimable(memory, calibration_and_track).is_empty() {
+        expect_stays_lost(sound, memory, more_resets)
+      }
+    }
+  }
+}
+
+test "so does one with a spare, if one copy became zeros and the other was hit too" {
+  sound = calibrated(with_spare: true)
+  var memory = copy sound
+  start = each(0, 96)
+  memory.store(start, List.filled(each(8, 16, 48, 96), u8(0)))
+  memory.flip_bit(96 - start + each(44, 48, 64), 0)
+  expect_stays_lost(sound, memory, more_resets: each(0..=2))
+}
+
+// The worst damage is whatever a recovery would store itself.
+test "so does one that's damaged into just what some recoveries would leave of it" {
+  with_spare = each(false, true)
+  sound = calibrated(with_spare)
+  var memory = copy sound
+  flip_bits(edit memory, each(0, 8, 40, 44, 48, 64), each(u8(0x01), 0xff))
+  if with_spare { memory.flip_bit(96 + 64, 0) }
+  for _ in 0..each(1..=3) { memory = WarmHeap.recover(memory).reset() }
+  expect_stays_lost(sound, memory, more_resets: each(0..=2))
+}
