@@ -27,6 +27,8 @@ The owner agreed with these eight answers. README.md gives three of them as limi
 10. Once a seal or a replace has finished, or a recovery has handed back the old contents or the new, that choice stands, whichever copy is damaged later.
 11. After a reset at any byte of a replace that gives a new version, I get the old version with the old contents, or the new version with the new contents. I never get a mixture, or both.
 12. Whichever of those I get, the blocks that depend on it come back too.
+13. I get back just the contents that I last sealed, whatever happens to one of my block's two copies, or to a block that mine doesn't depend on. Contents that a finished replace replaced never come back.
+14. Once a recovery has refused a block as damaged, it stays lost, even if the same bits flip back.
 
 Rules 1 to 7 hold for blocks with spares too, and both copies count as the block. Rules 11 and 12 don't save a block that's already lost to a write without its seal.
 

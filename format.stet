@@ -181,7 +181,7 @@ pub spec fn is_same_block(before: [u8], after: [u8], place: Place) -> Bool {
   }
 }
 
-// The block is just as it was, unless its seal has been spoiled.
+// The block is just as it was, unless its seal and that checksum have been spoiled.
 pub spec fn is_as_before(block: [u8], before: [u8]) -> Bool {
   opaque
 
@@ -193,7 +193,7 @@ pub spec fn is_as_before(block: [u8], before: [u8]) -> Bool {
       and every label: Label { has_label(block, label) == has_label(before, label) }
   }
 
-  block == before or (only_changed(before, block, 44, 48) and not has_seal(block))
+  block == before or (only_changed(before, block, 40, 48) and not has_seal(block))
 }
 
 pub spec fn serial_bytes(serials: [u64]) -> [u8] {

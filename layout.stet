@@ -71,8 +71,8 @@ const max_wrong_mark_bits = 8
 // A spoiled mark has these bits of its first byte flipped. It still resembles the mark.
 const spoiling_bits: u8 = 0x0f
 
-// A spoiled header has this serial number, which doesn't match its checksum.
-const spoiled_serial: u64 = 0xa73e_9d05_c462_3f7b
+// This is odd, so a scar takes 2^32 steps to come back to any value.
+const scar_step: u32 = 0x9e37_79b9
 
 // A copy that's been erased has this serial number, if its twin was to be erased next.
 const freed_serial: u64 = 0x6b1d_e847_92c3_5af0
@@ -510,12 +510,24 @@ pub fn Found.is_half_freed(self, bytes: [u8]) -> Bool {
     and bytes.le64(twin.extent.start + serial_offset) == freed_serial
 }
 
-// Fills the room of a copy that wasn't found with zeros, so that undoing its damage can't mend it.
+// Changes 4 bytes, whatever they were and however often it's been done. Storing a fixed value
+// wouldn't do, since the damage may have left just that, and undoing it would then mend the block.
+fn scar(edit memory: Memory, at: Address) {
+  require at + 4 <= memory.bytes.size
+  claim memory.was_interrupted or memory.bytes.load_le32(at) != (old memory.bytes).load_le32(at)
+
+  memory.store(at, (memory.bytes.load_le32(at) +% scar_step).le_bytes())
+}
+
+// Clears the room of a copy that wasn't found, and scars its serial number, so that undoing its
+// damage can't mend it.
 pub fn wipe(edit memory: Memory, extent: Extent) {
-  require extent.end <= memory.bytes.size
+  require extent.start + slot_size <= extent.end <= memory.bytes.size
   claim scan.stays_blank(old memory, memory, extent)
 
-  for slot in 0..extent.size() / slot_size {
+  clear(edit memory, extent.start, extent.start + serial_offset)
+  scar(edit memory, extent.start + serial_offset)
+  for slot in 1..extent.size() / slot_size {
     memory.store(extent.start + slot * slot_size, [u8(0); slot_size])
   }
 }
@@ -524,7 +536,12 @@ pub fn wipe(edit memory: Memory, extent: Extent) {
 // new one, and could otherwise be handed this one later.
 pub fn spoil_seal(edit memory: Memory, start: Address, damage: Damage) {
   require start + header_size <= memory.bytes.size
-  claim only_changed(old memory.bytes, memory.bytes, start + seal_offset, start + header_size)
+  claim only_changed(
+    old memory.bytes,
+    memory.bytes,
+    start + contents_checksum_offset,
+    start + header_size,
+  )
   claim if old memory.was_interrupted {
     memory.was_interrupted and memory.bytes == old memory.bytes
   }
@@ -535,6 +552,8 @@ pub fn spoil_seal(edit memory: Memory, start: Address, damage: Damage) {
   if memory.bytes.load_le32(start + seal_offset) != spoiled {
     memory.store(start + seal_offset, spoiled.le_bytes())
   }
+
+  scar(edit memory, start + contents_checksum_offset)
 }
 
 // Keeps a bad header bad, even if its damage goes away. Its serial number and its block's room may
@@ -552,9 +571,7 @@ pub fn spoil_header(edit memory: Memory, at: Address) {
   spoil_mark(edit memory, at)
 
   // The mark has to go on resembling one, so it can't always be made worse than the damage did.
-  if memory.bytes.load_le64(at + serial_offset) != spoiled_serial {
-    memory.store(at + serial_offset, spoiled_serial.le_bytes())
-  }
+  scar(edit memory, at + serial_offset)
 }
 
 fn spoil_mark(edit memory: Memory, at: Address) {

@@ -145,7 +145,8 @@ test "a spoiled header is still reported, and no one bit mends it" {
 
   spoiled = copy memory.bytes
   spoil_header(edit memory, 0)
-  expect memory.bytes == spoiled
+  expect memory.bytes[..8] == spoiled[..8] and memory.bytes[12..] == spoiled[12..]
+  expect memory.bytes[8..12] != spoiled[8..12]
   expect (memory.bytes.load_le64(0) ^ mark).count_ones() > 1
 }
 
