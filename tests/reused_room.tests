@@ -1,7 +1,7 @@
 // What a block's room, or the free space, held before.
 
 import warmheap { Memory, Report, WarmHeap }
-import ./helpers { cuts, label }
+import ./helpers { Cut, claimable, cuts, label }
 import ./plain
 
 // The calibration's old copy was at 64, and the room from 0 to 144 is free.
@@ -99,4 +99,36 @@ test "a mark that's stored in free space doesn't bring back what was replaced or
   var memory = heap.reset()
   memory.store(each(0..if with_spare { 24 } else { 10 }) * 16, plain.mark)
   expect expect_new_calibration(memory).reclaim("wind", 1) fails :missing
+}
+
+// The calibration's version 1 is at 512, and its conversion goes where the log and the wind were.
+fn conversions_over_freed_blocks(is_unsealed: Bool) -> List<Cut> {
+  var heap = WarmHeap.new(2048)
+  log = heap.allocate("log", 1, [u8(1); 96])
+  wind = heap.allocate("wind", 1, [u8(2); 96], with_spare: true)
+  calibration = heap.allocate("calibration", 1, [u8(67); 64])
+  for block in [log, wind] { heap.free(block) }
+  if is_unsealed { heap.write(calibration, 0, "x") }
+  cuts(heap, (edit trial) => trial.replace(calibration, [u8(68); 80], with_spare: true, version: 2))
+}
+
+fn expect_reported_once(take memory: Memory) {
+  var heap = WarmHeap.recover(memory)
+  for version in [u32(1), 2] { expect heap.reclaim("calibration", version) fails _ }
+  report = heap.finish_recovery()
+  expect report.damaged is [lost] and lost.label?.name == "calibration"
+  expect Report { ..report, damaged: [] } == Report {}
+}
+
+test "a lost block is reported, if its conversion was cut short where a spare had been freed" {
+  is_unsealed = each(false, true)
+  for byte_count, cut in conversions_over_freed_blocks(is_unsealed) {
+    var memory = copy cut.memory
+    if not is_unsealed { memory.flip_bit(576, 0) }
+    if claimable(memory, [label("calibration", 2)]).get(label("calibration", 2)) is some(contents) {
+      expect byte_count != 100 and contents == [u8(68); 80]
+    } else {
+      expect_reported_once(memory)
+    }
+  }
 }
