@@ -1,7 +1,7 @@
 // What a block's room, or the free space, held before.
 
 import warmheap { Memory, Report, WarmHeap }
-import ./helpers { Cut, claimable, cuts, label }
+import ./helpers { Cut, claimable, cuts, flip_bits, label }
 import ./plain
 
 // The calibration's old copy was at 64, and the room from 0 to 144 is free.
@@ -131,4 +131,52 @@ test "a lost block is reported, if its conversion was cut short where a spare ha
       expect_reported_once(memory)
     }
   }
+}
+
+// Returns a heap whose free space repeats one slot. It's any of those that a freed block leaves, or
+// one that's just too far from a mark to be taken for one.
+fn used_heap() -> WarmHeap {
+  var heap = WarmHeap.new(96 * 2 + 16)
+  heap.free(heap.allocate("wind", 1, "calm", with_spare: true))
+  var memory = heap.reset()
+  memory.store(96 * 2, plain.mark)
+  flip_bits(edit memory, 96 * 2, 0xff)
+  memory.flip_bit(96 * 2 + 6, 0)
+  start = each(0..13) * 16
+  WarmHeap.recover(Memory.of(memory.bytes[start..start + 16].repeat(32)))
+}
+
+test "a block that loses every copy is reported once, at any byte of a replace in any room" {
+  set_time_limit(120s)
+  var heap = used_heap()
+  (had_spare, with_spare) = (each(false, true), each(false, true))
+  calibration = heap.allocate("calibration", 1, "+3 hPa", with_spare: had_spare)
+  if each(false, true) { heap.write(calibration, 0, "-") }
+  version = each(u32(1), 2)
+  new_start = if had_spare { 192 } else { 80 }
+  for cut in cuts(heap, (edit trial) => trial.replace(calibration, "+9 hPa", with_spare, version)) {
+    var memory = copy cut.memory
+    for start in [0, new_start, new_start + 96] { memory.flip_bit(start + 64, 0) }
+    if had_spare { memory.flip_bit(96 + 64, 0) }
+    expect_reported_once(memory)
+  }
+}
+
+test "so is one that loses its header, in any room" {
+  var heap = used_heap()
+  _ = heap.allocate("w", 1, "w")
+  var memory = heap.reset()
+  memory.flip_bit(8, 0)
+  expect WarmHeap.recover(memory).finish_recovery().damaged.size == 1
+}
+
+test "so is an unsealed copy that an earlier release stored next to what a free had left" {
+  var heap = WarmHeap.new(192)
+  heap.free(heap.allocate("wind", 1, "calm", with_spare: true))
+  left = copy heap.memory().bytes[..16]
+  heap.interrupt_after(70)
+  _ = heap.allocate("calibration", 1, "+3 hPa", with_spare: true)
+  var memory = plain.as_legacy(heap.reset())
+  memory.store(96, left)
+  expect_reported_once(memory)
 }
