@@ -29,6 +29,7 @@ The owner agreed with these eight answers. README.md gives three of them as limi
 12. Whichever of those I get, the blocks that depend on it come back too.
 13. I get back just the contents that I last sealed, whatever happens to one of my block's two copies, or to a block that mine doesn't depend on. Contents that a finished replace replaced never come back.
 14. Once a recovery has refused a block as damaged, it stays lost, even if the same bits flip back.
+15. A block that's lost to damage, or to a write without its seal, is reported once, whatever its room or the free space held before.
 
 Rules 1 to 7 hold for blocks with spares too, and both copies count as the block. Rules 11 and 12 don't save a block that's already lost to a write without its seal.
 
@@ -49,7 +50,7 @@ Rules 1 to 7 hold for blocks with spares too, and both copies count as the block
 - A reset during `allocate` leaves nothing, or a block that's reported as unsealed. With a spare, it may also leave the whole block.
 - A seal vouches for all of a block's contents as they are then. Sealing a block that hasn't been written to does nothing.
 - Blocks never move, except by `replace`, so an allocation can fail when the free bytes are in several gaps.
-- A new block's contents are stored from the last byte to the first. Its padding, and 8 bytes of the free space after it, are cleared first if they aren't zeros.
+- A new block's contents are stored from the last byte to the first. Before that, a few bytes of its room, and 8 of the free space after it, are cleared if they aren't zeros. So how many bytes a call stores depends on what the room held.
 - The memory stores one byte at a time, in program order, and a reset can come between any two. Once it has, nothing more is stored until the restart.
 - A reset during `free` leaves a block with a spare whole, as it was last sealed, or leaves nothing to claim or report.
 - A reset during a `replace` that adds or drops a spare leaves the block wholly as before or wholly as asked.

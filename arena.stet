@@ -88,6 +88,12 @@ pub fn Arena.store(
   size = layout.block_size(tag.label.name.size, tag.depends_on.size, contents.size, role)
   room = try @reserve(if with_spare { 2 * size } else { size })
   extent = Extent { start: room.start, end: room.start + size }
+  if with_spare {
+    spec before = self
+    layout.clear_note(edit @memory, Extent { start: extent.end, end: room.end })
+    proof blanking_is_safe(before, self, room)
+    proof scan.new_blocks_add_up(old @memory.bytes, before.memory.bytes, @memory.bytes)
+  }
 
   spec reserved = self
   proof parts_are_vacant(reserved, room, extent)

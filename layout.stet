@@ -290,9 +290,13 @@ fn write_header(edit memory: Memory, place: Place, serial: Serial, tag: Tag) {
   header = encode_header(place, serial, tag)
 
   // The padding may have part of an earlier header, which the contents could complete.
-  name_start = start + header_size + tag.depends_on.size * serial_size
-  clear(edit memory, name_start + tag.label.name.size, place.contents_start)
   clear(edit memory, place.contents_start + place.contents_size, place.extent.end)
+
+  // A slot that's only partly stored could otherwise come to resemble a mark, and be reported.
+  for slot in 1..(place.contents_start - start) / slot_size {
+    at = start + slot * slot_size + commit_offset
+    clear(edit memory, at, at + 1)
+  }
 
   // The mark's last byte stays zero until the rest is in place, so no reset leaves half a header.
   memory.store(start + commit_offset, [0])
@@ -320,12 +324,14 @@ pub fn clear_overhang(edit memory: Memory, following: Extent) {
   }
 }
 
-// Makes a few bytes zeros, unless they are already.
+// Makes a few bytes zeros, unless they are already. Going backward never leaves the like of a mark.
 fn clear(edit memory: Memory, start: Address, end: Address) {
   require start <= end <= memory.bytes.size, end - start <= 2 * slot_size
 
   zeros = [u8(0); 2 * slot_size]
-  if memory.bytes[start..end] != zeros[..end - start] { memory.store(start, zeros[..end - start]) }
+  if memory.bytes[start..end] != zeros[..end - start] {
+    memory.store_backward(start, zeros[..end - start])
+  }
 }
 
 fn write_tag(edit memory: Memory, start: Address, tag: Tag) {
@@ -504,8 +510,18 @@ pub fn note_freeing(edit memory: Memory, erased: Extent) {
   memory.store(erased.start + serial_offset, freed_serial.le_bytes())
 }
 
+// A note outlasts its block, and would speak for any copy that was later stored next to it. This
+// leaves the half of it where there may be a scar.
+pub fn clear_note(edit memory: Memory, room: Extent) {
+  require room.start + slot_size <= room.end <= memory.bytes.size
+  claim scan.stays_blank(old memory, memory, room)
+
+  clear(edit memory, room.start + serial_offset + 4, room.start + slot_size)
+}
+
+// The copy that's erased last is always sealed.
 pub fn Found.is_half_freed(self, bytes: [u8]) -> Bool {
-  @condition is :damaged(_, _)
+  @condition is :damaged(_, :bad_header | :bad_contents)
     and @place.twin() is some(twin)
     and bytes.le64(twin.extent.start + serial_offset) == freed_serial
 }

@@ -59,7 +59,7 @@ pub fn recover(take memory: Memory) -> Recovered {
   }
 
   // A block is younger than its dependencies, so in this order they're judged before it is.
-  seen.blocks.sort_by(found => (found.serial, rank(found), found.place.extent.start))
+  seen.blocks.sort_by(found => (found.serial, state.rank(found), found.place.extent.start))
   newest = Newest.among(seen.blocks)
   spec blocks = seen.blocks
   prove survey.blocks_are_apart(blocks)
@@ -228,10 +228,11 @@ fn spoil_headers(edit memory: Memory, slots: [Extent]) {
 
 // Of a block's copies, the lowest is the best: the intact one that was sealed last, which is never
 // a legacy one if there's a current one. If both twins are damaged, one that has its name speaks
-// for the block.
-fn rank(found: Found) -> Int {
+// for the block. One that's half freed comes last, as it's never reported.
+fn Recovered.rank(self, found: Found) -> Int {
   match found.condition {
     :intact(_) => -found.recency()
+    :damaged(_, _) if found.is_half_freed(@arena.memory.bytes) => 3
     :damaged(none, _) if found.place.role is not :single => 2
     :damaged(_, _) => 1
   }

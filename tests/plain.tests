@@ -20,6 +20,7 @@ data Stored {
   is_legacy: Bool = false,
   serial: u64? = none,
   twin_address: Int? = none,
+  is_half_freed: Bool = false,
   generation: u32 = 0,
   label: Label? = none,
   depends_on: List<u64> = [],
@@ -89,9 +90,13 @@ fn stored_at(bytes: [u8], address: Int) -> Stored? {
 fn all_stored(bytes: [u8]) -> List<Stored> {
   var blocks = List<Stored>(), address = 0
   while address + 16 <= bytes.size {
-    stored = stored_at(bytes, address)
+    var stored = stored_at(bytes, address)
     address += stored?.size else 16
-    if stored is some(block) { blocks.push(block) }
+    edit block = stored else continue
+    block.is_half_freed = block.damage is some(:bad_header | :bad_contents)
+      and block.twin_address is some(twin)
+      and bytes.le64(twin + 8) == freed_serial
+    blocks.push(block)
   }
 
   blocks
@@ -128,7 +133,8 @@ fn counts(block: Stored, blocks: [Stored]) -> Bool {
     return not blocks.any(other => other.has_twin_over(block.address))
   }
 
-  copies = blocks.filter(other => other.serial == block.serial)
+  if block.is_half_freed { return false }
+  copies = blocks.filter(other => other.serial == block.serial and not other.is_half_freed)
   intact = copies.filter(other => other.damage is none)
   latest = intact.map(other => (not other.is_legacy, other.generation)).max()
   best = intact.first_where(other => latest == (not other.is_legacy, other.generation))
@@ -154,7 +160,6 @@ pub fn findings(bytes: [u8]) -> Findings {
   var found = Findings {}, kept = List<u64>()
   for block in blocks.filter(block => counts(block, blocks)) {
     if block.damage is some(damage) {
-      if block.twin_address is some(twin) and bytes.le64(twin + 8) == freed_serial { continue }
       found.report.damaged.push(DamagedBlock { address: block.address, label: block.label, damage })
       if block.label is some(label) { found.losses[label] = :damaged(damage) }
       continue

@@ -156,8 +156,8 @@ test "a block that loses every copy is reported once, at any byte of a replace i
   new_start = if had_spare { 192 } else { 80 }
   for cut in cuts(heap, (edit trial) => trial.replace(calibration, "+9 hPa", with_spare, version)) {
     var memory = copy cut.memory
-    for start in [0, new_start, new_start + 96] { memory.flip_bit(start + 64, 0) }
-    if had_spare { memory.flip_bit(96 + 64, 0) }
+    for start in [0, new_start, new_start + 96] { memory.flip_bit(start + 65, 0) }
+    if had_spare { memory.flip_bit(96 + 65, 0) }
     expect_reported_once(memory)
   }
 }
@@ -174,6 +174,7 @@ test "so is an unsealed copy that an earlier release stored next to what a free 
   var heap = WarmHeap.new(192)
   heap.free(heap.allocate("wind", 1, "calm", with_spare: true))
   left = copy heap.memory().bytes[..16]
+  heap = WarmHeap.new(192)
   heap.interrupt_after(70)
   _ = heap.allocate("calibration", 1, "+3 hPa", with_spare: true)
   var memory = plain.as_legacy(heap.reset())
