@@ -170,13 +170,14 @@ fn Model.labels(self) -> List<Label> {
 
 fn pick<T: Copy>(edit rng: Rng, items: [T]) -> T { items[rng.below(items.size)] }
 
-// Some has a decoy, which is nearly a mark. Erasing a block that has one takes more than one step.
+// Some has a decoy, which is a mark or nearly one. Erasing a block that has one takes more than one
+// step.
 fn noise(edit rng: Rng, size: Size) -> List<u8> {
   var bytes = List.filled_by(size, _ => u8(rng.below(256)))
   if size >= 8 and rng.below(4) == 0 {
     at = rng.below((size + 8) / 16) * 16
     bytes[at..at + 8].copy_from(plain.mark)
-    bytes[at + 2] ^= 0x0f
+    if rng.below(2) == 0 { bytes[at + 2] ^= 0x0f }
   }
 
   bytes
