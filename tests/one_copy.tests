@@ -1,5 +1,6 @@
 // Damage to one copy that changes several of its fields together.
 
+import crc
 import warmheap { Memory, Report, WarmHeap }
 import ./helpers { after_each_pair_of_flips, label }
 
@@ -80,4 +81,25 @@ test "nor does any run of bytes from a block that's like it, and has been sealed
       expect_back(memory, "calibration", "+3 hPa")
     }
   }
+}
+
+// A record that ends with its own CRC. Four bytes of 0xff have just those for their CRC.
+fn checked(count: u32, is_castagnoli: Bool = false) -> List<u8> {
+  bytes = count.le_bytes()
+  concat([
+    bytes,
+    (if is_castagnoli { crc.crc32c(0, bytes) } else { crc.crc32(0, bytes) }).le_bytes(),
+  ])
+}
+
+fn with_record(record: [u8]) -> Memory {
+  var heap = WarmHeap.new(1024)
+  _ = heap.allocate("boots", 1, record, with_spare: true)
+  heap.reset()
+}
+
+test "a run of 0xff over a counter and its own CRC is repaired" {
+  var memory = with_record(checked(5))
+  memory.store(64, [u8(0xff); 8])
+  expect_back(memory, "boots", checked(5))
 }
