@@ -103,3 +103,13 @@ test "a run of 0xff over a counter and its own CRC is repaired" {
   memory.store(64, [u8(0xff); 8])
   expect_back(memory, "boots", checked(5))
 }
+
+test "no record with a standard CRC passes for another" (
+  count: u32,
+  other: u32,
+  is_castagnoli: Bool,
+) {
+  var memory = with_record(checked(count, is_castagnoli))
+  memory.store(each(0, copy_size) + 64, checked(other, is_castagnoli))
+  expect_back(memory, "boots", checked(count, is_castagnoli))
+}
