@@ -1,7 +1,7 @@
 # Notes
 
 ## Open questions about the spec
-- **Does "whatever happens" cover damage that leaves a checksum as it was?** Blocks are to take no more room, so each checksum is still a CRC-32, and about one change in four billion passes it. I took that to be within the limit that README.md has always given.
+- **Does "whatever happens" cover damage that leaves a checksum as it was?** Blocks are to take no more room, so each checksum is still a CRC of 32 bits, and about one change in four billion passes it. I took that to be within the limit that README.md has always given.
 
 ## Settled questions
 The owner agreed with these eight answers. README.md gives three of them as limits.

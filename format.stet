@@ -56,10 +56,11 @@ spec fn header_seed(block: [u8], address: u32) -> u32 {
   if edition_of(block) is :legacy { address } else { crc.crc32_of(0, address.le_bytes()) }
 }
 
-// What the checksum of the contents starts from.
-spec fn contents_seed(block: [u8]) -> u32 {
-  if edition_of(block) is :legacy { return generation_of(block) }
-  crc.crc32_of(u32(field(block, 36)), generation_of(block).le_bytes())
+spec fn contents_checksum(block: [u8], start: Int, end: Int) -> Int {
+  if edition_of(block) is :legacy { return checksum(block, start, end, generation_of(block)) }
+  if not 0 <= start <= end <= block.size { return -1 }
+  seed = crc.crc32_of(u32(field(block, 36)), generation_of(block).le_bytes())
+  crc.Crc.register_after(seed, 0xe792_105a, block[start..end], end - start)
 }
 
 spec fn name_start(block: [u8]) -> Int { 48 + 8 * dependency_count(block) }
@@ -159,8 +160,7 @@ pub spec fn is_intact(block: [u8]) -> Bool {
 
   has_readable_tag(block)
     and has_seal(block)
-    and field(block, 40)
-      == checksum(block, contents_start(block), contents_end(block), contents_seed(block))
+    and field(block, 40) == contents_checksum(block, contents_start(block), contents_end(block))
 }
 
 // Whether it's the block that the directory takes it for. It may be in the middle of an update,

@@ -1,7 +1,8 @@
 // How one block is laid out in memory, and the order in which its bytes have to be stored.
 //
 // Memory is divided into slots of 16 bytes, and a block takes a run of them. Free space has no
-// headers: it's whatever no block covers. Numbers are little-endian, and checksums are CRC-32.
+// headers: it's whatever no block covers. Numbers are little-endian, and checksums are CRC-32,
+// though that of the contents has a polynomial of its own.
 //
 //   offset  size
 //    0       8    the mark, which says that a block starts here
@@ -12,7 +13,7 @@
 //   28       4    the size of the contents
 //   32       4    the checksum of the tag
 //   36       4    the checksum of the block's address, and of offsets 8 to 36
-//   40       4    the checksum of the generation and the contents, starting from the one above
+//   40       4    the checksum of the contents, starting from that of the one above and the generation
 //   44       4    the seal, which is zero during an update, and 0xa5 once the contents are found bad
 //   48            the tag: each dependency's serial number, and then the name
 //                 the contents, from the start of the next slot
@@ -60,6 +61,10 @@ const role_unit = 1 << 30
 // These bytes aren't UTF-8, so no name has them.
 const mark: u64 = 0x58c1_62fa_3b9d_c0f7
 const seal_word: u32 = 0x5ea1_ed5a
+
+// All records that end with their own CRC have the same CRC, so contents need a polynomial that no
+// common standard uses. This one is primitive, as CRC-32's is, so it has the same reach.
+const contents_crc = crc.Crc.of(0xe792_105a)
 
 // Only the seal's first byte is compared with this, so that it takes effect in one step.
 const bad_contents_flag: u8 = 0xa5
@@ -395,12 +400,9 @@ fn header_checksum(at: Address, header: [u8]) -> u32 {
 fn contents_checksum(header: [u8], generation: Generation, contents: [u8]) -> u32 {
   require header.size == header_size
 
-  seed = match read_edition(header) {
-    :legacy => generation
-    :current => crc.crc32(header.load_le32(header_checksum_offset), generation.le_bytes())
-  }
-
-  crc.crc32(seed, contents)
+  if read_edition(header) is :legacy { return crc.crc32(generation, contents) }
+  seed = crc.crc32(header.load_le32(header_checksum_offset), generation.le_bytes())
+  contents_crc.update_raw(seed, contents)
 }
 
 // Breaks the seal first, so that a half-finished update is always noticed, whatever its checksum.

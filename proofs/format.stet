@@ -12,8 +12,7 @@ pub proof fn update_keeps_block(before: [u8], after: [u8], place: Place) {
   require every at in 0..start { 40 <= at < 48 or after[at] == before[at] }
 
   claim if not has_seal(after)
-      or field(after, 40)
-        == checksum(after, start, start + place.contents_size, contents_seed(after)) {
+      or field(after, 40) == contents_checksum(after, start, start + place.contents_size) {
     is_same_block(before, after, place)
   }
 

@@ -43,7 +43,15 @@ fn header_checksum(header: [u8], address: Int) -> u32 {
 
 fn Stored.checksum(self, header: [u8]) -> u32 {
   if is_legacy(header) { return crc.crc32(@generation, @contents) }
-  crc.crc32(header.load_le32(36), concat([@generation.le_bytes(), @contents]))
+  var register = crc.crc32(header.load_le32(36), @generation.le_bytes())
+  for byte in @contents {
+    register ^= u32(byte)
+    for _ in 0..8 {
+      register = (register >> 1) ^ if register & 1 == 1 { 0xe792_105a } else { 0 }
+    }
+  }
+
+  register
 }
 
 fn stored_at(bytes: [u8], address: Int) -> Stored? {
