@@ -74,7 +74,8 @@ pub fn Arena.store(
   }
 
   claim if result is some(place) {
-    @has_sealed(place, serial, tag, contents)
+    place.edition is :current
+      and @has_sealed(place, serial, tag, contents)
       and (not with_spare
         or (place.twin() is some(spare) and @has_sealed(spare, serial, tag, contents)))
   }

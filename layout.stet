@@ -222,6 +222,7 @@ pub fn write_block(
   require extent.end <= memory.bytes.size
   require extent.size() == block_size(tag.label.name.size, tag.depends_on.size, contents.size, role)
   claim result.extent == extent and result.role == role and format.fits(result, tag)
+  claim result.edition is :current
   claim only_changed(old memory.bytes, memory.bytes, extent.start, extent.end)
   claim if not memory.was_interrupted {
     block = extent.of(memory.bytes)
@@ -288,7 +289,9 @@ fn write_header(edit memory: Memory, place: Place, serial: Serial, tag: Tag) {
   claim only_changed(old memory.bytes, memory.bytes, place.extent.start, place.extent.end)
   claim if not memory.was_interrupted {
     block = place.extent.of(memory.bytes)
-    format.is_stored(block, serial, place, tag) and not format.has_seal(block)
+    not old memory.was_interrupted
+      and format.is_stored(block, serial, place, tag)
+      and not format.has_seal(block)
   }
 
   start = place.extent.start

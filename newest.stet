@@ -21,7 +21,9 @@ pub fn Newest.among(blocks: [Found]) -> Newest {
   claim result.is_of(blocks)
 
   var legacy = Map<Label, Serial>(), current = Map<Label, Span>()
-  for found in blocks {
+  for i, found in blocks {
+    invariant has_serials_of(Newest { legacy, current }, blocks, i)
+
     (:intact(tag) | :damaged(some(tag), _)) = found.condition else continue
     serial = found.serial
     match found.place.edition {
@@ -54,5 +56,36 @@ pub spec fn Newest.is_of(self, blocks: [Found]) -> Bool {
           )
       }
     }
+  }
+}
+
+// It has the highest and lowest serial numbers among this many of the blocks.
+spec fn has_serials_of(newest: Newest, blocks: [Found], count: Int) -> Bool {
+  (every i in 0..min(count, blocks.size) {
+    serial = blocks[i].serial
+    if blocks[i].label() is some(label) {
+      match blocks[i].place.edition {
+        :legacy => newest.legacy.get(label) is some(highest) and serial <= highest
+        :current =>
+          newest.current.get(label) is some(span) and span.lowest <= serial <= span.highest
+      }
+    }
+  })
+    and (every label, highest in newest.legacy { is_among(blocks, count, label, highest, :legacy) })
+    and every label, span in newest.current {
+      is_among(blocks, count, label, span.lowest, :current)
+        and is_among(blocks, count, label, span.highest, :current)
+    }
+}
+
+spec fn is_among(
+  blocks: [Found],
+  count: Int,
+  label: Label,
+  serial: Serial,
+  edition: Edition,
+) -> Bool {
+  any i in 0..min(count, blocks.size) {
+    blocks[i].label() == label and blocks[i].serial == serial and blocks[i].place.edition == edition
   }
 }

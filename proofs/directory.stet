@@ -172,11 +172,13 @@ pub proof fn change_makes_no_rivals(
       and scan.has_no_new_blocks(before.memory.bytes, after.memory.bytes, room))
   require if was.entries.get(changed) is some(earlier) {
     (earlier.room().is_in(room) or after.is_vacant(earlier.room()))
+      and (entry.place.edition is :current
+        or (earlier.place.edition is :legacy and earlier.tag.label == entry.tag.label))
       and (earlier.tag.label == entry.tag.label or every extent: Extent {
         not before.finds_superseding(extent, changed, entry.tag.label)
       })
   } else {
-    changed > last_was
+    changed > last_was and entry.place.edition is :current
   }
 
   claim now.has_no_rivals(after.memory, last_now)
@@ -195,7 +197,10 @@ pub proof fn change_makes_no_rivals(
 
     prove every serial, other in now.entries {
       if was.entries.get(serial) is some(earlier) {
-        serial == changed or (earlier.tag == other.tag and earlier.room() == other.room())
+        serial == changed
+          or (earlier.tag == other.tag
+            and earlier.place == other.place
+            and earlier.room() == other.room())
       } else {
         serial > last_was
       }

@@ -220,6 +220,7 @@ proof fn replace_is_safe(
   spec old_room = was.entries[serial].room()
 
   require is_ready_to_replace(heap, cleared, serial, entry.tag.label)
+  require entry.place.edition is :current
   require with_both.has_sealed(entry.place, serial, entry.tag, contents)
   require entry.is_stored_in(with_both, serial), with_both.revives_nothing(cleared, entry.room())
   require every extent: Extent {
