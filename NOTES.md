@@ -2,9 +2,11 @@
 
 ## Open questions about the spec
 - **Does "whatever happens" cover damage that leaves a checksum as it was?** Blocks are to take no more room, so each checksum is still a CRC of 32 bits, and about one change in four billion passes it. I took that to be within the limit that README.md has always given.
+- **Is a copy of a legacy header, in a block that was stored since, something that the earlier release wrote?** Nothing tells it from a real legacy header once two bits have flipped, and those have to stay valid. So I took it to be. It can't take a newer block's place, but it can hide one, and README.md gives that as a limit.
+- **Is a block reported "once" if a damaged header is listed beside it?** If a reset cuts a `replace` short and the old copy's header is damaged too, nothing says that the two were one block. The report then has the unsealed new copy by name, and the header by its address alone.
 
 ## Settled questions
-The owner agreed with these eight answers. README.md gives three of them as limits.
+The owner agreed with these eight answers. README.md gives three of them as limits, along with the reviews' gaps, which the owner has accepted.
 - **Has a dependency "survived" if it's intact, but nobody has come back for it?** It may still turn out to be outdated, or be freed as unclaimed. So the answer here is no: a block is handed back only after the blocks that it depends on have been. A task that asks too early is told which block to wait for, and loses nothing.
 - **What if the reset comes between a write and its seal?** Without a spare, the old contents are gone by then, so the block is reported as damaged. For data that mustn't be lost that way, ask for a spare, or use `replace`, which updates a block in one step.
 - **Does asking for the wrong version destroy a block?** No. It can be claimed by its own version until the period ends, so that new firmware can convert it.
@@ -31,7 +33,7 @@ The owner agreed with these eight answers. README.md gives three of them as limi
 14. Once a recovery has refused a block as damaged, it stays lost, even if the same bits flip back.
 15. A block that's lost to damage, or to a write without its seal, is reported once, whatever its room or the free space held before.
 
-Rules 1 to 7 hold for blocks with spares too, and both copies count as the block. Rules 11 and 12 don't save a block that's already lost to a write without its seal.
+They all hold within README.md's limits. Rules 1 to 7 hold for blocks with spares too, and both copies count as the block. Rules 11 and 12 don't save a block that's already lost to a write without its seal.
 
 ## Other rules
 - A block is known by its name and version together, so two versions can exist side by side. Names are compared byte for byte.
@@ -58,5 +60,5 @@ Rules 1 to 7 hold for blocks with spares too, and both copies count as the block
 - Undoing an unsealed write counts as a repair, and so does finishing a copy that a reset cut short. A repair that was finished before a second reset isn't listed again.
 - If both copies are sound but differ, the one that was sealed later wins. That's told by a count of 32 bits, which starts over.
 - If neither copy is sound, the block is reported once, at the address of a copy whose name can be read, or else of one whose header can. It keeps the room of both until damaged blocks are freed. If neither header can be read, nothing says that they were one block, so each is reported.
-- A *legacy* block is one that an earlier release stored. It keeps its format through writes, seals and repairs, until it's replaced. It counts as older than any block that's been stored or replaced since.
+- A legacy block counts as older than any that's been stored or replaced since. So if a reset cuts its `replace` short and both copies are sound, the new one wins.
 - A repair never overwrites another block. If a header that's valid where it lies is found in the bad copy's room, the block is handed back without a spare.

@@ -46,7 +46,7 @@ demo/main.stet is a flight with an interrupted update, a flipped bit, a spare th
 | `free(block)` | Frees a block, unless a held one depends on it. |
 | `reset()`, `interrupt_after(n)`, `Memory.flip_bit(at, bit)` | Simulate a reset, one that comes n stored bytes from now, and damage between a reset and `recover`. |
 
-A memory can have up to 2^32 - 1 bytes. A block takes 48, plus its name and 8 for each dependency, plus its contents, with those two parts each rounded up to 16. layout.stet has the format. The indexes that a recovery builds are in the program's ordinary memory. The checksums are CRC-32, which catches accidents but not forgery.
+A memory can have up to 2^32 - 1 bytes. A block takes 48, plus its name and 8 for each dependency, plus its contents, with those two parts each rounded up to 16. layout.stet has the format. The indexes that a recovery builds are in the program's ordinary memory. The checksums are CRCs of 32 bits, which miss about one accident in four billion, and don't catch forgery.
 
 With a million blocks of 64 bytes, on one x86-64 core, allocating one took about 0.5 µs, a write and seal 0.05 µs, and recovery 0.6 µs for each. Recovering 4 GiB of large blocks took under half a second. test/large.stet measures these.
 
@@ -101,19 +101,30 @@ For a block that mustn't be lost, call `heap.allocate("calibration", 1, contents
 
 **Where the copies lie.** Side by side, in the two halves of that room, so the calibration's start 144 bytes apart. Each has its own header, name and contents, and then 16 bytes whose first 4 count its seals. The other 12 are unused, so a run of 14 or more bad bytes across the middle can spoil both copies.
 
-A memory from before there were spares still opens. But older code takes each copy of a block with a spare for a damaged header, so drop the spares before you go back to it.
+## Memories from earlier releases
+They still open, with all their blocks. Those are *legacy* blocks, and keep their weaker checksums through writes, seals and repairs. **Replace each once,** even with the same contents, to end the limits on them below. There's no going back, as earlier releases take each new block for a damaged header.
 
 ## Limits
 These hold for blocks with spares too.
 - **Contents that imitate a header at its own address.** Once a header is damaged, what follows it is searched for headers. One that's valid at the very address where it lies is taken for a block, and can replace or hide another, including the other copy. That takes a forgery, or bytes that were put back at the addresses they came from. A repair never overwrites such a block, so the one that needed its room is handed back without a spare.
 - **A destroyed mark, where neither copy's header can be read.** If the 8 bytes that mark a header lose more than 8 bits, or their last byte becomes zero, it looks like free space. Unless its other copy's header says where it is, it isn't reported or erased, and it comes back if that damage is undone. It can then take the place of an older block that has been converted to its name and version.
 - **Bits that flip while the heap is running.** Only `recover` verifies checksums. Until then `contents` doesn't notice such a flip, and the next `write` and `seal` would vouch for it, in both copies.
+- **A legacy block, until it's replaced.** If it has a spare, damage to one copy can give wrong contents, when it changes the count of seals and the first 4 bytes alike, or leaves the CRC-32 as it was. A mark in its contents can complete a header that an earlier release erased, and damage to its own header then brings that block back. And if a reset cut an earlier release short as it stored a first copy, damage to that copy may go unreported.
+- **A copy of a legacy header in any block's contents,** until that block is replaced with contents that have none. Two flipped bits can make the copy pass for a block. It can bring back one that was freed or converted, take a legacy block's place, and hide what lies within the size that it gives. It never takes the name or the serial number of a block that this release stored.
+- **A block with a spare that has one mark destroyed and the other header damaged.** It's reported, without its name, but comes back if that damage is undone, even after the period has ended.
+- **Damage to free space where a reset cut an erasure or a header short.** All of that header may be left but for one byte of its mark. If damage restores the byte, the block comes back, which can undo a cut-short `replace` that a recovery had settled. Another value there is reported as a bad header, though nothing was lost.
+- **One run of bad bytes across both copies.** They lie side by side, so 14 bytes can lose the block.
+- **A spare that's lost with the end of the memory.** If a memory is cut short, a block whose second copy is gone is only listed as kept. `has_spare` shows the loss.
+- **A handle from before a reset.** It isn't always refused, and may reach another task's block. Use the one that `reclaim` returns.
+- **A memory that's still halted.** `recover` accepts one whose stores `interrupt_after` has stopped. Calls then succeed, but store nothing. Pass it `heap.reset()`, and not `heap.memory()`.
+- **Converting needs room for both versions.** Without it, the example's `boot` fails with `:no_room` each time, though its blocks are sound.
+- **Two costs.** Making, recovering and claiming a million blocks of 64 bytes, in a memory of 128 MB, takes about 700 MB at its peak. A `free` that's refused takes about 20 ms if a million dependents are waiting.
 
 ## What's proved
 A block is *held* once a task has allocated or claimed it, and *waiting* while it can still be claimed. A copy is *sound* if it's sealed and matches its checksums.
 
 These rules share three gaps:
-- That damage makes a copy unsound is only tested. It isn't always so: two flipped bits can pass unnoticed in a block with a spare (REVIEWS.md, bug 1).
+- That damage makes a copy unsound is only tested.
 - What comes back after a reset in the middle of `allocate`, `write`, `seal` or `replace`, including a conversion, is only tested.
 - A `Block` is only good until the next reset. One that's kept longer may reach another task's block, so use the one that `reclaim` returns.
 
@@ -131,7 +142,7 @@ These rules share three gaps:
 **Surviving a reset**
 - When `allocate`, `write`, `seal` or `replace` succeeds and no reset cuts it short, the block has the bytes that it was given. `write` leaves the rest of the contents alone, and the others leave the block sealed. `allocate` and `replace` leave it with a spare or without, as asked, and `write` doesn't change the contents of its spare.
 - After a reset between any two calls, with no damage, a block waits to be claimed with the contents that were last sealed, as long as it and all that it depends on are sealed or have spares.
-- On any bytes, `recover` keeps a block just when its pass finds a sound copy, finds no later block with that name and version, and keeps the block's dependencies. Of two sound copies it takes the one with the higher count of seals, and changes none of its bytes. After damage, it's only tested that this copy is the one that was last sealed, and REVIEWS.md has cases where it isn't (bugs 1 and 2).
+- On any bytes, `recover` keeps a block just when its pass finds a sound copy, finds no later block with that name and version, and keeps the block's dependencies. Of two sound copies it takes the one with the higher count of seals, and changes none of its bytes. In both choices, a legacy block counts as earlier than any other. After damage, it's only tested that this copy is the one that was last sealed.
 - A reset at any byte of `recover` loses nothing that it would have kept, if it has nothing to repair. A memory without spares never needs a repair.
 - A reset at any byte of `finish_recovery`, `discard_unclaimed` or `free` loses no block that the call would have kept, as long as the block and all that it depends on are sealed or have spares.
 
@@ -149,16 +160,20 @@ resets.stet states the rules about resets. The last two say nothing of a memory 
 - `recover` makes one pass, which looks for a header at most once per 16 bytes of memory. A look hands 48 bytes to the code that checks a header. If that's valid, it hands just that block, once, to the code that checks the rest, and those blocks together are no larger than the memory. How often that code goes over the bytes that it's given isn't covered, and nor is sorting, indexing, erasing or repairing what was found, or comparing a block's two copies.
 
 ## What's only tested
-Long random histories are compared with a plain list, and each recovery in them with a plain one. They have spares, conversions, resets at any byte of a call or of `recover`, decoys, and bits that flip and flip back. REVIEWS.md has four bugs that these tests miss.
+Long random histories are compared with a plain list, and each recovery in them with a plain one. They have spares, conversions, legacy blocks, resets at any byte of a call or of `recover`, decoys, and bits that flip and flip back. Bugs 4 and 6 in REVIEWS.md are still open: converting is slow in a badly damaged memory, and the conversion example loses the track if both versions are there.
 - A reset during `allocate`, `write`, `seal` or `replace` costs no other block, and `replace` leaves the old contents or the new.
 - A reset at any byte of a conversion leaves just one version, with its own contents and its dependents, with a spare or without.
 - A lost block doesn't take a converted one's place when its name heals, and a conversion erases no lost block but those that NOTES.md gives.
 - With a spare, a reset at any byte of a seal or a replace gives the old contents or the new, and that choice stands. One during `allocate` leaves nothing, an unsealed block or the whole block, and one during `free` leaves the whole block or nothing.
 - Whatever happens to one copy, within the limits above, the pass comes to the other, and each seal raises the count that tells which is the later. The block is repaired with no free room, keeps its spare, and isn't reported as damaged.
+- No pair of flipped bits or run of one byte in one copy changes what comes back, and no pair in a dump of the heap costs another block. Small blocks are tried with each.
+- Nothing that a new block stores completes an erased header, at any byte of the call, and nor does a mark that's put in free space after a finished `replace` or `free`.
 - Damage and a reset together never give contents that are half written, or that a finished update replaced.
 - A second reset loses nothing more where there are decoys or repairs, or where tasks allocate during the claim period.
 - A flipped bit costs at most one block, and those that depend on it. That isn't so if the block holds headers that are valid where they lie (see Limits).
-- A block that was reported as damaged stays lost, even if the damage is undone.
+- A block that was refused as damaged stays lost, even if the same bits flip back. So does one whose header was reported as damaged, within the limits above.
+- A lost block is reported once, whatever its room or the free space held before.
+- A memory from an earlier release opens with all its blocks.
 - A spare takes the room that's given above. An allocation finds room if a gap is large enough, no space leaks, and nothing that a claim period freed comes back.
 - The report, the reason that a lost block gets, why `allocate` or `free` failed, and that `replace` only fails with `:no_room` when there's none.
 - Recovery is quick on large memories, even one that's full of bad headers. So is claiming, when a block has many dependencies or a name has many versions, and so is converting among many orphans.

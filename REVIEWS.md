@@ -1,4 +1,5 @@
 # Reviews
+Bugs 1, 2, 3, 5 and 7 have been fixed since, and bugs 4 and 6 are open. The owner has accepted the gaps, which README.md gives as limits.
 
 ## 2027-01-08, at 2ffb080
 Four bugs, none of them fixed yet.

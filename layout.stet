@@ -13,7 +13,7 @@
 //   28       4    the size of the contents
 //   32       4    the checksum of the tag
 //   36       4    the checksum of the block's address, and of offsets 8 to 36
-//   40       4    the checksum of the contents, starting from that of the one above and the generation
+//   40       4    the checksum of the contents
 //   44       4    the seal, which is zero during an update, and 0xa5 once the contents are found bad
 //   48            the tag: each dependency's serial number, and then the name
 //                 the contents, from the start of the next slot
@@ -24,10 +24,11 @@
 // roles are 1 and 2, so either header says where the other copy is. Each ends with one more slot,
 // whose first 4 bytes are its generation. Any other block's role and generation are 0.
 //
-// Each new block is in edition 1. One in edition 0 stays so until it's replaced. Its checksums
-// start from the address and from the generation, in place of taking them as data. That's weaker,
-// since what a CRC starts from is only XORed with the first 4 bytes, and a change to both cancels
-// out.
+// The checksum of the contents starts from that of the generation, which starts from the header's.
+//
+// Each new block is in edition 1, and one in edition 0 stays so until it's replaced. There, each
+// checksum is a CRC-32, and starts from the address or the generation itself. That's weaker, since
+// what a CRC starts from is only XORed with the first 4 bytes, and a change to both cancels out.
 
 import crc
 import ./format
@@ -399,7 +400,7 @@ fn header_checksum(at: Address, header: [u8]) -> u32 {
   crc.crc32(seed, header[serial_offset..header_checksum_offset])
 }
 
-// Starting from the header's checksum keeps it from being valid in any other copy.
+// The header's checksum keeps this one from being valid in any other copy.
 fn contents_checksum(header: [u8], generation: Generation, contents: [u8]) -> u32 {
   require header.size == header_size
 
