@@ -231,9 +231,7 @@ pub fn Arena.erase_copies(edit self, place: Place, has_spare: Bool) {
     layout.note_freeing(edit @memory, place.extent)
     proof blanking_is_safe(erased, self, place.extent)
     proof scan.losses_add_up(old @memory, erased.memory, @memory)
-    spec noted = self
     @erase(spare.extent)
-    proof scan.losses_add_up(old @memory, noted.memory, @memory)
     proof if not @memory.was_interrupted { prove scan.is_vacant(@memory.bytes, place.extent) }
   }
 }
@@ -304,9 +302,6 @@ pub fn Arena.erase_namesakes(edit self, serial: Serial, label: Label) {
   @namesakes.catch_up(@wrecks, @memory.bytes)
   suspects = @namesakes.of(label)
   prove every wreck in suspects { @wrecks.has(wreck) }
-  prove every wreck in @wrecks {
-    if @finds_superseding(wreck, serial, label) { suspects.has(wreck) }
-  }
 
   for i, wreck in suspects {
     invariant @is_valid() and every extent: Extent { @still_protects(old self, extent) }

@@ -413,6 +413,7 @@ pub proof fn stays_safe(was: Directory, before: [u8], now: Directory, after: [u8
   spec entry = now.entries[serial]
   prove entry.room().of(after) == entry.room().of(before) and entry.can_survive_in(before, serial)
   if survival.can_survive(before, serial, entry.place, entry.tag) {
+    // The copy has the same bytes, so losing other blocks can't have hurt it.
     memory.same_part(before, after, entry.room(), entry.place.extent)
     survival.losing_others_does_no_harm(before, after, serial, entry.place, entry.tag)
   } else if entry.spare() is some(spare) {
