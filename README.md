@@ -110,7 +110,7 @@ These hold for blocks with spares too.
 - **A destroyed mark, where neither copy's header can be read.** If the 8 bytes that mark a header lose more than 8 bits, or their last byte becomes zero, it looks like free space. Unless its other copy's header says where it is, it isn't reported or erased, and it comes back if that damage is undone. It can then take the place of an older block that has been converted to its name and version.
 - **Bits that flip while the heap is running.** Only `recover` verifies checksums. Until then `contents` doesn't notice such a flip, and the next `write` and `seal` would vouch for it, in both copies.
 - **A legacy block, until it's replaced.** If it has a spare, damage to one copy can give wrong contents, when it changes the count of seals and the first 4 bytes alike, or leaves the CRC-32 as it was. A mark in its contents can complete a header that an earlier release erased, and damage to its own header then brings that block back. And if a reset cut an earlier release short as it stored a first copy, damage to that copy may go unreported.
-- **A copy of a legacy header in any block's contents,** until that block is replaced with contents that have none. Two flipped bits can make the copy pass for a block. It can bring back one that was freed or converted, take a legacy block's place, and hide what lies within the size that it gives. It never takes the name or the serial number of a block that this release stored.
+- **A copy of a legacy header in any block's contents,** until that block is replaced with contents that have none. Two flipped bits can make the copy pass for a block. It can bring back one that was freed or converted, take a legacy block's place, and hide what lies within the size that it gives. It never comes back in place of a sound block that this release stored.
 - **A block with a spare that has one mark destroyed and the other header damaged.** It's reported, without its name, but comes back if that damage is undone, even after the period has ended.
 - **Damage to free space where a reset cut an erasure or a header short.** All of that header may be left but for one byte of its mark. If damage restores the byte, the block comes back, which can undo a cut-short `replace` that a recovery had settled. Another value there is reported as a bad header, though nothing was lost.
 - **One run of bad bytes across both copies.** They lie side by side, so 14 bytes can lose the block.
