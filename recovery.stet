@@ -68,7 +68,7 @@ pub fn recover(take memory: Memory) -> Recovered {
   var twins = List<(Serial, Place)>()  // Where each block's best copy says that its other one is.
   for i, found in take seen.blocks {
     invariant state.is_valid() and (i > 0 or state.directory.entries.is_empty())
-    invariant state.has_only_newest(newest)
+    invariant has_only_newest(state.directory, newest)
     invariant every j in i..blocks.size { state.can_judge(blocks[j]) }
     invariant i == 0 or state.last_serial == blocks[i - 1].serial
     invariant every j in i..blocks.size {
@@ -97,6 +97,7 @@ pub fn recover(take memory: Memory) -> Recovered {
       proof spares_keep_bytes(
         was, state.directory, bytes, before.memory.bytes, state.arena.memory.bytes,
       )
+      proof spares_keep_newest(was, state.directory, newest)
       proof spares_keep_twins(twins, was, state.directory, last_judged(blocks, i))
     } else {
       state.last_serial = found.serial
@@ -240,9 +241,9 @@ fn Recovered.rank(self, found: Found) -> Int {
 
 // Returns whether the block is still in the memory, either to be claimed or as a wreck.
 fn Recovered.judge(edit self, take found: Found, newest: Newest) -> Bool {
-  proved require @is_valid() and @can_judge(found) and @has_only_newest(newest)
+  proved require @is_valid() and @can_judge(found) and has_only_newest(@directory, newest)
   proved require found.serial == @last_serial and @directory.mentions_none_after(found.serial - 1)
-  claim @is_valid() and @last_serial == old @last_serial and @has_only_newest(newest)
+  claim @is_valid() and @last_serial == old @last_serial and has_only_newest(@directory, newest)
   claim has_judged(@directory, old @directory, old found, newest)
   claim accounts_for(@directory, old @directory, @arena, old @arena, (old found).place.extent)
   claim identical(@period.repairs, old @period.repairs)
@@ -306,6 +307,8 @@ fn Recovered.judge(edit self, take found: Found, newest: Newest) -> Bool {
     } else {
       @period.note_survivor(tag.label)
       @directory.add(serial, Entry { tag, place, is_held: false })
+      proof directory.others_stay_stored(old @directory, @directory, @arena, @arena, serial)
+      prove every _, entry in @directory.entries { @period.knows(entry.tag.label) }
       return true
     }
   }
@@ -427,10 +430,10 @@ pub spec fn Recovered.is_valid(self) -> Bool {
     and every _, entry in @directory.entries { @period.knows(entry.tag.label) }
 }
 
-spec fn Recovered.has_only_newest(self, newest: Newest) -> Bool {
-  every serial, entry in @directory.entries {
-    newest.has(entry.tag.label, serial, entry.place.edition)
-  }
+spec fn has_only_newest(kept: Directory, newest: Newest) -> Bool {
+  opaque
+
+  every serial, entry in kept.entries { newest.has(entry.tag.label, serial, entry.place.edition) }
 }
 
 // What the survey said about the block is still true, and nothing else has its room.

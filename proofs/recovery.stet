@@ -312,6 +312,11 @@ proof fn spares_keep_bytes(was: Directory, now: Directory, bytes: [u8], before: 
   claim now.has_same_bytes(bytes, after)
 }
 
+proof fn spares_keep_newest(was: Directory, now: Directory, newest: Newest) {
+  require has_only_newest(was, newest), now.has_only_gained_spares(was)
+  claim has_only_newest(now, newest)
+}
+
 spec fn is_twin_of(serial: Serial, twin: Place, kept: Directory) -> Bool {
   twin.extent.is_aligned()
     and if kept.entries.get(serial) is some(entry) { entry.place.twin() == twin }
