@@ -37,7 +37,7 @@ demo/main.stet is a flight with an interrupted update, a flipped bit, a spare th
 | `WarmHeap.recover(memory)` | Starts from whatever the memory holds, repairs blocks that have one bad copy, and opens the claim period. |
 | `reclaim(name, version)` | Hands a block back, or fails with the reason. Claim its dependencies first, or it fails with `:waiting_for`, and you can try again later. |
 | `discard_unclaimed(name)` | Gives up on the versions of a block that haven't been claimed, and on the blocks that depend on them. |
-| `finish_recovery()` | Frees what wasn't claimed, and reports what was `kept`, `outdated`, `damaged`, `orphaned` or `unclaimed`, and which of the kept blocks were `repaired`. |
+| `finish_recovery()` | Ends the period, which has no clock. It frees what wasn't claimed, and reports what was `kept`, `outdated`, `damaged`, `orphaned` or `unclaimed`, and which of the kept blocks were `repaired`. |
 | `allocate(name, version, contents, depends_on, with_spare)` | Makes a sealed block, with a spare if you ask. During the claim period, blocks that may still be claimed keep their room. |
 | `contents(block)` | Reads a block without copying it. |
 | `has_spare(block)` | Says whether a held block has a spare. |
@@ -46,7 +46,7 @@ demo/main.stet is a flight with an interrupted update, a flipped bit, a spare th
 | `free(block)` | Frees a block, unless a held one depends on it. |
 | `reset()`, `interrupt_after(n)`, `Memory.flip_bit(at, bit)` | Simulate a reset, one that comes n stored bytes from now, and damage between a reset and `recover`. |
 
-A memory can have up to 2^32 - 1 bytes. A block takes 48, plus its name and 8 for each dependency, plus its contents, with those two parts each rounded up to 16. layout.stet has the format. The indexes that a recovery builds are in the program's ordinary memory. The checksums are CRCs of 32 bits, which miss about one accident in four billion, and don't catch forgery.
+A memory can have up to 2^32 - 1 bytes. A block takes 48, plus its name and 8 for each dependency, plus its contents, with those two parts each rounded up to 16. layout.stet has the format. The indexes that a recovery builds are in the program's ordinary memory.
 
 With a million blocks of 64 bytes, on one x86-64 core, allocating one took about 0.5 µs, a write and seal 0.05 µs, and recovery 0.6 µs for each. Recovering 4 GiB of large blocks took under half a second. test/large.stet measures these.
 
@@ -92,7 +92,7 @@ The version may be higher or lower. It's still the same block, with its handle, 
 
 A call that fails leaves the version and the contents as they were. It fails with `:label_in_use` if another block with that name and version is held or can still be claimed, so free or discard that one first. A damaged or orphaned one isn't in the way, but it may be erased, and then a second reset doesn't report it again.
 
-It takes the room that any `replace` takes. With a million blocks of 64 bytes, converting one took about 1 µs. The first conversion in a claim period also reads the damaged and orphaned blocks once.
+It takes the room that any `replace` takes. With a million blocks of 64 bytes, converting one took about 1 µs.
 
 ## Spares
 For a block that mustn't be lost, call `heap.allocate("calibration", 1, contents, with_spare: true)`. It's kept as two copies, but it's still one block, which is claimed, depended on, freed and reported once. If either copy is sound after a reset, the block and its dependents survive, and `recover` makes the other copy again in its own room. A `write` changes one copy, and `seal` then brings the other up to date, so a reset before the seal gives back the contents that were last sealed. A reset during a seal or a replace gives the old contents or the new, and that choice stands. If neither copy is sound, the block is lost as any other is.
@@ -106,11 +106,15 @@ They still open, with all their blocks. Those are *legacy* blocks, and keep thei
 
 ## Limits
 These hold for blocks with spares too.
+- **Damage that leaves a checksum as it was.** The checksums are CRCs of 32 bits, which miss about one accident in four billion, and don't catch forgery. A block's own earlier contents and checksum, put back at their addresses, also pass for sound.
+- **Converting during the claim period.** Each conversion goes over every lost block whose name can't be read. Among a million blocks with 100,000 flipped bits, converting the survivors took 29 s, against 0.6 s after the period. So convert afterward.
+- **One loss with two entries in the report.** If a reset cuts a `replace` short and the old copy's header is damaged too, the report has the unsealed new copy by name, and the header by its address alone.
+- **Free space in several gaps.** Blocks never move, except by `replace`, so an allocation can fail though there are enough free bytes.
 - **Contents that imitate a header at its own address.** Once a header is damaged, what follows it is searched for headers. One that's valid at the very address where it lies is taken for a block, and can replace or hide another, including the other copy. That takes a forgery, or bytes that were put back at the addresses they came from. A repair never overwrites such a block, so the one that needed its room is handed back without a spare.
 - **A destroyed mark, where neither copy's header can be read.** If the 8 bytes that mark a header lose more than 8 bits, or their last byte becomes zero, it looks like free space. Unless its other copy's header says where it is, it isn't reported or erased, and it comes back if that damage is undone. It can then take the place of an older block that has been converted to its name and version.
 - **Bits that flip while the heap is running.** Only `recover` verifies checksums. Until then `contents` doesn't notice such a flip, and the next `write` and `seal` would vouch for it, in both copies.
 - **A legacy block, until it's replaced.** If it has a spare, damage to one copy can give wrong contents, when it changes the count of seals and the first 4 bytes alike, or leaves the CRC-32 as it was. A mark in its contents can complete a header that an earlier release erased, and damage to its own header then brings that block back. And if a reset cut an earlier release short as it stored a first copy, damage to that copy may go unreported.
-- **A copy of a legacy header in any block's contents,** until that block is replaced with contents that have none. Two flipped bits can make the copy pass for a block. It can bring back one that was freed or converted, take a legacy block's place, and hide what lies within the size that it gives. It never comes back in place of a sound block that this release stored.
+- **A copy of a legacy header in any block's contents,** until that block is replaced with contents that have none. That's so even if this release stored the block. Two flipped bits can make the copy pass for a block. It can bring back one that was freed or converted, take a legacy block's place, and hide what lies within the size that it gives. It never comes back in place of a sound block that this release stored.
 - **A block with a spare that has one mark destroyed and the other header damaged.** It's reported, without its name, but comes back if that damage is undone, even after the period has ended.
 - **Damage to free space where a reset cut an erasure or a header short.** All of that header may be left but for one byte of its mark. If damage restores the byte, the block comes back, which can undo a cut-short `replace` that a recovery had settled. Another value there is reported as a bad header, though nothing was lost.
 - **One run of bad bytes across both copies.** They lie side by side, so 14 bytes can lose the block.
@@ -160,7 +164,7 @@ resets.stet states the rules about resets. The last two say nothing of a memory 
 - `recover` makes one pass, which looks for a header at most once per 16 bytes of memory. A look hands 48 bytes to the code that checks a header. If that's valid, it hands just that block, once, to the code that checks the rest, and those blocks together are no larger than the memory. How often that code goes over the bytes that it's given isn't covered, and nor is sorting, indexing, erasing or repairing what was found, or comparing a block's two copies.
 
 ## What's only tested
-Long random histories are compared with a plain list, and each recovery in them with a plain one. They have spares, conversions, legacy blocks, resets at any byte of a call or of `recover`, decoys, and bits that flip and flip back. Bugs 4 and 6 in REVIEWS.md are still open: converting is slow in a badly damaged memory, and the conversion example loses the track if both versions are there.
+Long random histories are compared with a plain list, and each recovery in them with a plain one. They have spares, conversions, legacy blocks, resets at any byte of a call or of `recover`, decoys, and bits that flip and flip back.
 - A reset during `allocate`, `write`, `seal` or `replace` costs no other block, and `replace` leaves the old contents or the new.
 - A reset at any byte of a conversion leaves just one version, with its own contents and its dependents, with a spare or without.
 - A lost block doesn't take a converted one's place when its name heals, and a conversion erases no lost block but those that NOTES.md gives.
