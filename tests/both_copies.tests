@@ -1,12 +1,13 @@
 // A block with a spare, when neither copy is sound or a dependency is lost.
 
 import warmheap { DamagedBlock, Memory, Report, WarmHeap }
-import ./helpers { calibrated, claimable, copy_size, damage, flip_bits, label, restarted }
+import ./helpers { Hit, claimable, damage, flip_bits, label, restarted }
+import ./samples { long_copy_size, long_pair, memory_with }
 
 test "with bad contents in both copies, the block is reported once and stays lost" {
-  var memory = calibrated().reset()
+  var memory = memory_with(long_pair)
   sound = copy memory.bytes
-  flipped = [64 + each(0, 63), copy_size + 64 + each(0, 63)]
+  flipped = [64 + each(0, 63), long_copy_size + 64 + each(0, 63)]
   for at in flipped { memory.flip_bit(at, 0) }
   var heap = WarmHeap.recover(memory)
   expect heap.reclaim("calibration", 1) fails :damaged(:bad_contents)
@@ -23,30 +24,29 @@ test "with bad contents in both copies, the block is reported once and stays los
   expect heap.free_size() == 1024
 }
 
-data Hit { offset: Int, mask: u8, spares_name: Bool = false }
-
+// Each is at an offset in a copy. The header's checksum covers the first 40 bytes.
 const hits: List<Hit> = [
-  Hit { offset: 0, mask: 0x01 },
-  Hit { offset: 7, mask: 0x58 },  // This destroys the mark.
-  Hit { offset: 8, mask: 0x01 },
-  Hit { offset: 23, mask: 0xc0 },  // This swaps the role.
-  Hit { offset: 40, mask: 0x01, spares_name: true },
-  Hit { offset: 44, mask: 0x01, spares_name: true },
-  Hit { offset: 48, mask: 0x01 },
-  Hit { offset: 64, mask: 0x01, spares_name: true },
-  Hit { offset: 128, mask: 0x01, spares_name: true },
+  Hit { at: 0, mask: 0x01 },
+  Hit { at: 7, mask: 0x58 },  // This destroys the mark.
+  Hit { at: 8, mask: 0x01 },
+  Hit { at: 23, mask: 0xc0 },  // This swaps the role.
+  Hit { at: 40, mask: 0x01 },
+  Hit { at: 44, mask: 0x01 },
+  Hit { at: 48, mask: 0x01 },  // This is in the name.
+  Hit { at: 64, mask: 0x01 },
+  Hit { at: 128, mask: 0x01 },
 ]
 
 test "wherever both copies are hit, either's name is reported, and neither heals" {
   (first, second) = (each(hits), each(hits))
-  var memory = calibrated().reset()
-  flip_bits(edit memory, first.offset, first.mask)
-  flip_bits(edit memory, copy_size + second.offset, second.mask)
+  var memory = memory_with(long_pair)
+  flip_bits(edit memory, first.at, first.mask)
+  flip_bits(edit memory, long_copy_size + second.at, second.mask)
   var heap = WarmHeap.recover(memory)
   report = (copy heap).finish_recovery()
   expect report.orphaned == [label("track")]
-  has_name = first.spares_name or second.spares_name
-  has_header = first.offset >= 40 or second.offset >= 40
+  has_name = [first, second].any(hit => hit.at >= 40 and hit.at != 48)
+  has_header = first.at >= 40 or second.at >= 40
   if has_name { expect heap.reclaim("calibration", 1) fails :damaged(_) }
   if has_header {
     expect report.damaged is [block] and (block.label == label("calibration")) == has_name
@@ -60,21 +60,21 @@ test "wherever both copies are hit, either's name is reported, and neither heals
   }
 
   // README.md's limit is a destroyed mark where neither header can be read.
-  if not has_header and (first.offset == 7 or second.offset == 7) { return }
+  if not has_header and (first.at == 7 or second.at == 7) { return }
   if each(true, false) { _ = heap.finish_recovery() }
   memory = heap.reset()
-  flip_bits(edit memory, first.offset, first.mask)
-  flip_bits(edit memory, copy_size + second.offset, second.mask)
+  flip_bits(edit memory, first.at, first.mask)
+  flip_bits(edit memory, long_copy_size + second.at, second.mask)
   expect claimable(memory, [label("calibration")]).is_empty()
 }
 
 test "a lost block keeps the room of both copies, until there's no other" {
-  var memory = calibrated().reset()
-  start = each(0, copy_size)
-  memory.store(start, [u8(0); copy_size])
-  memory.flip_bit(copy_size - start + 64, 0)
+  var memory = memory_with(long_pair)
+  start = each(0, long_copy_size)
+  memory.store(start, [u8(0); long_copy_size])
+  memory.flip_bit(long_copy_size - start + 64, 0)
   var heap = WarmHeap.recover(memory)
-  expect heap.free_size() == 1024 - 2 * copy_size - 128
+  expect heap.free_size() == 1024 - 2 * long_copy_size - 128
   expect restarted(heap).free_size() == heap.free_size()
   expect heap.allocate("", 1, [u8(7); 976]) succeeds
 }

@@ -2,7 +2,7 @@ import warmheap { Label, Report, WarmHeap }
 import ./helpers { damage, label, restarted }
 
 // The landing site depends on the track, which depends on the calibration. The radio stands alone.
-fn flight() -> WarmHeap {
+fn chain_and_radio() -> WarmHeap {
   var heap = WarmHeap.new(1024)
   calibration = heap.allocate("calibration", 1, "+3 hPa")
   track = heap.allocate("track", 1, "north", depends_on: [calibration])
@@ -12,13 +12,13 @@ fn flight() -> WarmHeap {
 }
 
 test "a block waits until its dependencies have been claimed" {
-  var heap = restarted(flight())
+  var heap = restarted(chain_and_radio())
   expect heap.reclaim("landing", 1) fails :waiting_for(Label { name: "track", version: 1 })
   for name in ["calibration", "track", "landing", "radio"] { expect heap.reclaim(name, 1) succeeds }
 }
 
 test "damage orphans every block that depends on it, however indirectly" {
-  var memory = flight().reset()
+  var memory = chain_and_radio().reset()
   damage(edit memory, each("+3 hPa", "calibration"))
   var heap = WarmHeap.recover(memory)
   expect heap.reclaim("track", 1) fails :orphaned
@@ -28,7 +28,7 @@ test "damage orphans every block that depends on it, however indirectly" {
 }
 
 test "a new block with the same name doesn't stand in for a lost dependency" {
-  var memory = flight().reset()
+  var memory = chain_and_radio().reset()
   damage(edit memory, "+3 hPa")
   var heap = WarmHeap.recover(memory)
   _ = heap.allocate("calibration", 1, "+3 hPa")
@@ -39,7 +39,7 @@ test "a new block with the same name doesn't stand in for a lost dependency" {
 }
 
 test "a block isn't handed back if its dependency is outdated" {
-  var heap = restarted(flight())
+  var heap = restarted(chain_and_radio())
   expect heap.reclaim("calibration", 2) fails :outdated(1)
   expect heap.reclaim("track", 1) fails :waiting_for(_)
   expect heap.finish_recovery() == Report {
@@ -72,7 +72,7 @@ test "a block can't be freed while a held one depends on it, or be depended on o
 }
 
 test "freeing a block orphans those that are waiting for it" {
-  var heap = restarted(flight())
+  var heap = restarted(chain_and_radio())
   heap.free(heap.reclaim("calibration", 1))
   expect heap.reclaim("landing", 1) fails :orphaned
   expect restarted(heap).finish_recovery().orphaned == [label("track"), label("landing")]
@@ -80,7 +80,7 @@ test "freeing a block orphans those that are waiting for it" {
 }
 
 test "discarding an outdated block lets the tasks that depended on it start afresh" {
-  var heap = restarted(flight())
+  var heap = restarted(chain_and_radio())
   expect heap.reclaim("calibration", 2) fails :outdated(1)
   calibration = heap.allocate("calibration", 2, "+300 Pa")
   heap.discard_unclaimed("calibration")

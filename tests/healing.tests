@@ -2,7 +2,8 @@
 
 import random
 import warmheap { Label, Memory, WarmHeap }
-import ./helpers { claimable, damage, flip_bits, label, restarted }
+import ./helpers { Hit, claimable, damage, flip_bits, label, restarted }
+import ./samples { memory_with, short_calibration, short_copy_size, short_track }
 
 test "a header with a wrong byte doesn't take the place of a new block when that heals" {
   // The wind is the newest block, and the radio keeps a new one from being stored over it.
@@ -45,9 +46,9 @@ test "a damaged block that a task gave up on isn't handed back when it heals" {
 }
 
 // Each block takes 80 bytes. The track depends on the wind.
-const labels: List<Label> = [label("wind"), label("track"), label("radio")]
+const three_labels: List<Label> = [label("wind"), label("track"), label("radio")]
 
-fn flight() -> Memory {
+fn three_blocks() -> Memory {
   var heap = WarmHeap.new(240)
   wind = heap.allocate("wind", 1, "calm")
   _ = heap.allocate("track", 1, "north", depends_on: [wind])
@@ -55,18 +56,16 @@ fn flight() -> Memory {
   heap.reset()
 }
 
-data Hit { at: Int, mask: u8 }
-
 // The memory is damaged and recovered, and then the damage is undone.
 fn expect_no_return(hits: [Hit]) {
-  var memory = flight()
+  var memory = three_blocks()
   for hit in hits { flip_bits(edit memory, hit.at, hit.mask) }
   report = WarmHeap.recover(memory).finish_recovery()
 
   memory = WarmHeap.recover(memory).reset()
   for hit in hits { flip_bits(edit memory, hit.at, hit.mask) }
-  found = claimable(memory, labels)
-  for block in report.damaged { expect not found.has(labels[block.address / 80]) }
+  found = claimable(memory, three_labels)
+  for block in report.damaged { expect not found.has(three_labels[block.address / 80]) }
 }
 
 test "a block that was reported as damaged stays lost, whichever byte was wrong" {
@@ -83,7 +82,7 @@ test "a block that was reported as damaged stays lost, after several hits" (seed
 }
 
 test "a reset while damage is being spoiled doesn't change how it's reported" {
-  var memory = flight()
+  var memory = three_blocks()
   memory.flip_bit(each(0..80), 0)
   expected = WarmHeap.recover(memory).finish_recovery()
   memory.interrupt_after(each(0..=9))
@@ -91,13 +90,6 @@ test "a reset while damage is being spoiled doesn't change how it's reported" {
 }
 
 const calibration_and_track: List<Label> = [label("calibration"), label("track")]
-
-fn calibrated(with_spare: Bool = false) -> Memory {
-  var heap = WarmHeap.new(1024)
-  calibration = heap.allocate("calibration", 1, "+3 hPa", with_spare: with_spare)
-  _ = heap.allocate("track", 1, "12 km", [calibration])
-  heap.reset()
-}
 
 // The calibration's task starts afresh and frees that, without ending the period. After some more
 // resets, the bits that the damage flipped are flipped again.
@@ -111,14 +103,16 @@ fn expect_stays_lost(sound: Memory, damaged: Memory, more_resets: Int) {
 }
 
 test "a block whose seal became zeros stays lost when they flip back" {
-  var memory = calibrated()
+  sound = memory_with([short_calibration, short_track])
+  var memory = copy sound
   memory.store(44, [u8(0); 4])
   expect WarmHeap.recover(memory).reclaim("calibration", 1) fails :damaged(:unsealed)
-  expect_stays_lost(calibrated(), memory, more_resets: each(0..=2))
+  expect_stays_lost(sound, memory, more_resets: each(0..=2))
 }
 
 test "so does one that any run of one byte cost" {
-  (sound, byte, more_resets) = (calibrated(), each(u8(0), 0x55, 0xa5, 0xff), each(0..=2))
+  sound = memory_with([short_calibration, short_track])
+  (byte, more_resets) = (each(u8(0), 0x55, 0xa5, 0xff), each(0..=2))
   for from in 8..80 {
     for size in 1..=80 - from {
       var memory = copy sound
@@ -131,21 +125,21 @@ test "so does one that any run of one byte cost" {
 }
 
 test "so does one with a spare, if one copy became zeros and the other was hit too" {
-  sound = calibrated(with_spare: true)
+  sound = memory_with([short_calibration.with_spare(), short_track])
   var memory = copy sound
-  start = each(0, 96)
-  memory.store(start, List.filled(each(8, 16, 48, 96), u8(0)))
-  memory.flip_bit(96 - start + each(44, 48, 64), 0)
+  start = each(0, short_copy_size)
+  memory.store(start, List.filled(each(8, 16, 48, short_copy_size), u8(0)))
+  memory.flip_bit(short_copy_size - start + each(44, 48, 64), 0)
   expect_stays_lost(sound, memory, more_resets: each(0..=2))
 }
 
 // The worst damage is whatever a recovery would store itself.
 test "so does one that's damaged into just what some recoveries would leave of it" {
   with_spare = each(false, true)
-  sound = calibrated(with_spare)
+  sound = memory_with([short_calibration.with_spare(with_spare), short_track])
   var memory = copy sound
   flip_bits(edit memory, each(0, 8, 40, 44, 48, 64), each(u8(0x01), 0xff))
-  if with_spare { memory.flip_bit(96 + 64, 0) }
+  if with_spare { memory.flip_bit(short_copy_size + 64, 0) }
   for _ in 0..each(1..=3) { memory = WarmHeap.recover(memory).reset() }
   expect_stays_lost(sound, memory, more_resets: each(0..=2))
 }

@@ -11,19 +11,6 @@ pub fn damage(edit memory: Memory, bytes: [u8]) -> ignorable Int {
   at
 }
 
-pub const calibration = "+3.2 hPa".repeat(8)
-pub const track = "north...".repeat(8)
-
-// The calibration's two copies start at 0 and at this address, and the track follows them.
-pub const copy_size = 144
-
-pub fn calibrated() -> WarmHeap {
-  var heap = WarmHeap.new(1024)
-  needed = heap.allocate("calibration", 1, calibration, with_spare: true)
-  _ = heap.allocate("track", 1, track, depends_on: [needed])
-  heap
-}
-
 pub type Saved = Map<Label, List<u8>>
 
 // Returns what tasks would get back from this memory, if they tried each label until none was left
@@ -46,6 +33,9 @@ pub fn flip_bits(edit memory: Memory, at: Int, mask: u8) {
     if (mask >> bit) & 1 == 1 { memory.flip_bit(at, bit) }
   }
 }
+
+// The bits to flip in one byte.
+pub data Hit { at: Int, mask: u8 }
 
 // Checks the memory once for each pair of bits from start to end, with just those two flipped.
 pub fn after_each_pair_of_flips<E>(sound: Memory, start: Int, end: Int, check: fn(Memory) fails E)

@@ -2,8 +2,11 @@
 
 import codec
 import warmheap { Memory, Report, WarmHeap }
-import ./helpers { after_each_pair_of_flips, label, restarted }
+import ./helpers { after_each_pair_of_flips, label }
 import ./plain
+import ./samples {
+  Sample, expect_back, new_calibration, sample, short_calibration, short_copy_size, short_track,
+}
 
 // The calibration and the boot counter have spares, and the track depends on the calibration.
 const stored: List<Text> = [
@@ -24,29 +27,21 @@ const stored: List<Text> = [
   "3132206b6d0000000000000000000000",
 ]
 
-fn legacy_flight() -> Memory {
+fn legacy_memory() -> Memory {
   bytes = codec.from_hex(stored.join("")) else panic("it's hex")
   Memory.of(bytes + List.filled(1024 - bytes.size, u8(0)))
 }
 
-// Claims the three blocks, checks them, and returns the report.
-fn expect_flight(edit heap: WarmHeap, calibration: Str, boots: u32) -> Report {
-  for (name, contents) in [("calibration", calibration.bytes), ("boots", boots.le_bytes()[..])] {
-    block = heap.reclaim(name, 1)
-    expect heap.contents(block) == contents and heap.has_spare(block)
-  }
+fn boots_at(count: u32) -> Sample { sample("boots", count.le_bytes()).with_spare() }
 
-  track = heap.reclaim("track", 1)
-  expect heap.contents(track) == "12 km".bytes and not heap.has_spare(track)
-  heap.finish_recovery()
-}
+const legacy_blocks: List<Sample> = [short_calibration.with_spare(), boots_at(5), short_track]
 
 const all_kept = Report { kept: [label("calibration"), label("boots"), label("track")] }
 
 test "a legacy memory opens with all its blocks" {
-  var heap = WarmHeap.recover(legacy_flight())
-  expect expect_flight(edit heap, "+3 hPa", 5) == all_kept
-  expect heap.memory().bytes == legacy_flight().bytes
+  var heap = expect_back(legacy_memory(), legacy_blocks)
+  expect heap.finish_recovery() == all_kept
+  expect heap.memory().bytes == legacy_memory().bytes
 }
 
 test "the other tests' legacy memories are just what the package used to write" {
@@ -59,20 +54,19 @@ test "the other tests' legacy memories are just what the package used to write" 
   }
 
   _ = heap.allocate("track", 1, "12 km", [calibration])
-  expect plain.as_legacy(heap.reset()).bytes == legacy_flight().bytes
+  expect plain.as_legacy(heap.reset()).bytes == legacy_memory().bytes
 }
 
 test "a legacy block is repaired from either copy" {
-  var memory = legacy_flight()
+  var memory = legacy_memory()
   memory.flip_bit(each(64, 160), 0)
-  var heap = WarmHeap.recover(memory)
-  expect expect_flight(edit heap, "+3 hPa", 5)
-    == Report { ..all_kept, repaired: [label("calibration")] }
-  expect heap.memory().bytes == legacy_flight().bytes
+  var heap = expect_back(memory, legacy_blocks)
+  expect heap.finish_recovery() == Report { ..all_kept, repaired: [label("calibration")] }
+  expect heap.memory().bytes == legacy_memory().bytes
 }
 
-fn updated_flight() -> WarmHeap {
-  var heap = WarmHeap.recover(legacy_flight())
+fn after_updates() -> WarmHeap {
+  var heap = WarmHeap.recover(legacy_memory())
   boots = heap.reclaim("boots", 1)
   heap.write(boots, 0, u32(6).le_bytes())
   heap.seal(boots)
@@ -81,18 +75,17 @@ fn updated_flight() -> WarmHeap {
 }
 
 test "legacy blocks can be updated and replaced" {
-  var heap = restarted(updated_flight())
-  expect expect_flight(edit heap, "+9 hPa", 6) == all_kept
+  updated = [new_calibration.with_spare(), boots_at(6), short_track]
+  expect expect_back(after_updates().reset(), updated).finish_recovery() == all_kept
 }
 
 test "once it's replaced, no pair of flipped bits in one copy changes a legacy block" {
   set_time_limit(120s)
-  sound = updated_flight().reset()
-  start = stored.join("").size / 2 + each(0, 96)
+  sound = after_updates().reset()
+  start = stored.join("").size / 2 + each(0, short_copy_size)
   expect sound.bytes[start + 64..].starts_with("+9 hPa")
-  after_each_pair_of_flips(sound, start, start + 96, memory => {
-    var heap = WarmHeap.recover(memory)
-    expect heap.contents(heap.reclaim("calibration", 1)) == "+9 hPa".bytes
+  after_each_pair_of_flips(sound, start, start + short_copy_size, memory => {
+    expect_back(memory, [new_calibration.with_spare()])
   })
 }
 
@@ -112,21 +105,20 @@ fn with_legacy_dump(radio_serial: Int = 4) -> Memory {
   heap.reset()
 }
 
-fn expect_all_but_the_dump(take memory: Memory) {
-  var heap = WarmHeap.recover(memory)
-  expect heap.contents(heap.reclaim("calibration", 1)) == "+9 hPa".bytes
-  expect heap.contents(heap.reclaim("track", 1)) == [u8(7); 48]
-  expect heap.contents(heap.reclaim("radio", 1)) == "434".bytes
-}
+const all_but_the_dump: List<Sample> = [
+  new_calibration,
+  sample("track", [u8(7); 48]),
+  sample("radio", "434"),
+]
 
 test "a copy of a legacy block doesn't take its place, once it has been replaced" {
   var memory = with_legacy_dump()
   for at in [200, 265] { memory.flip_bit(at, 0) }
-  expect_all_but_the_dump(memory)
+  expect_back(memory, all_but_the_dump)
 }
 
 test "no pair of flipped bits lets it take the name or the serial number of a newer block" {
   set_time_limit(120s)
   sound = with_legacy_dump(radio_serial: each(4, 257))
-  after_each_pair_of_flips(sound, 192, 336, memory => expect_all_but_the_dump(memory))
+  after_each_pair_of_flips(sound, 192, 336, memory => { expect_back(memory, all_but_the_dump) })
 }

@@ -3,19 +3,16 @@
 import crc
 import warmheap { Memory, Report, WarmHeap }
 import ./helpers { after_each_pair_of_flips, label }
-
-// The two copies of each of these take this many bytes apiece, from address 0.
-const copy_size = 96
-
-fn calibrated() -> Memory {
-  var heap = WarmHeap.new(1024)
-  _ = heap.allocate("calibration", 1, "+3 hPa", with_spare: true)
-  heap.reset()
+import ./samples {
+  Sample, expect_back, heap_with, memory_with, sample, short_calibration, short_copy_size,
 }
 
+const calibration_alone: List<Sample> = [short_calibration.with_spare()]
+
+fn boots_with(contents: [u8]) -> List<Sample> { [sample("boots", contents).with_spare()] }
+
 fn after_five_boots() -> Memory {
-  var heap = WarmHeap.new(1024)
-  boots = heap.allocate("boots", 1, u32(1).le_bytes(), with_spare: true)
+  var (heap, boots) = heap_with(boots_with(u32(1).le_bytes()))
   for count in 2..=5 {
     heap.write(boots, 0, u32(count).le_bytes())
     heap.seal(boots)
@@ -24,61 +21,58 @@ fn after_five_boots() -> Memory {
   heap.reset()
 }
 
-fn expect_back(take memory: Memory, name: Str, contents: [u8]) -> ignorable WarmHeap {
-  var heap = WarmHeap.recover(memory)
-  block = heap.reclaim(name, 1)
-  expect heap.contents(block) == contents and heap.has_spare(block)
-  heap
-}
-
 test "a bit of the contents and the same bit of the count don't hide each other" {
-  var memory = calibrated()
+  var memory = memory_with(calibration_alone)
   for at in [65, 81] { memory.flip_bit(at, 2) }
-  var heap = expect_back(memory, "calibration", "+3 hPa")
+  var heap = expect_back(memory, calibration_alone)
   expect heap.finish_recovery()
     == Report { kept: [label("calibration")], repaired: [label("calibration")] }
 
   memory = heap.reset()
   memory.flip_bit(64, 0)
-  expect_back(memory, "calibration", "+3 hPa")
+  expect_back(memory, calibration_alone)
 }
 
 test "a run of 0xff over a counter and its count of seals is repaired" {
   var memory = after_five_boots()
   memory.store(64, [u8(0xff); 20])
-  expect_back(memory, "boots", u32(5).le_bytes())
+  expect_back(memory, boots_with(u32(5).le_bytes()))
 }
 
 test "no pair of flipped bits in one copy changes what comes back" {
   set_time_limit(120s)
-  start = each(0, copy_size)
-  after_each_pair_of_flips(calibrated(), start, start + copy_size, memory => {
-    expect_back(memory, "calibration", "+3 hPa")
-  })
+  start = each(0, short_copy_size)
+  after_each_pair_of_flips(
+    memory_with(calibration_alone),
+    start,
+    start + short_copy_size,
+    memory => { expect_back(memory, calibration_alone) },
+  )
 }
 
 test "nor does any run of one byte" {
-  (sound, start, byte) = (after_five_boots(), each(0, copy_size), each(u8(0), 0x55, 0xa5, 0xff))
-  for from in 0..copy_size {
-    for size in 1..=copy_size - from {
+  (sound, start, byte) =
+    (after_five_boots(), each(0, short_copy_size), each(u8(0), 0x55, 0xa5, 0xff))
+  for from in 0..short_copy_size {
+    for size in 1..=short_copy_size - from {
       var memory = copy sound
       memory.store(start + from, List.filled(size, byte))
-      expect_back(memory, "boots", u32(5).le_bytes())
+      expect_back(memory, boots_with(u32(5).le_bytes()))
     }
   }
 }
 
 test "nor does any run of bytes from a block that's like it, and has been sealed more often" {
-  var heap = WarmHeap.recover(calibrated())
+  var heap = WarmHeap.recover(memory_with(calibration_alone))
   other = heap.allocate("calibration", 2, "+0 hPa", with_spare: true)
   heap.write(other, 1, "9")
   heap.seal(other)
-  (sound, start) = (heap.reset(), each(0, copy_size))
-  for from in 0..copy_size {
-    for to in from + 1..=copy_size {
+  (sound, start) = (heap.reset(), each(0, short_copy_size))
+  for from in 0..short_copy_size {
+    for to in from + 1..=short_copy_size {
       var memory = copy sound
-      memory.store(start + from, sound.bytes[2 * copy_size..][from..to])
-      expect_back(memory, "calibration", "+3 hPa")
+      memory.store(start + from, sound.bytes[2 * short_copy_size..][from..to])
+      expect_back(memory, calibration_alone)
     }
   }
 }
@@ -92,16 +86,10 @@ fn checked(count: u32, is_castagnoli: Bool = false) -> List<u8> {
   ])
 }
 
-fn with_record(record: [u8]) -> Memory {
-  var heap = WarmHeap.new(1024)
-  _ = heap.allocate("boots", 1, record, with_spare: true)
-  heap.reset()
-}
-
 test "a run of 0xff over a counter and its own CRC is repaired" {
-  var memory = with_record(checked(5))
+  var memory = memory_with(boots_with(checked(5)))
   memory.store(64, [u8(0xff); 8])
-  expect_back(memory, "boots", checked(5))
+  expect_back(memory, boots_with(checked(5)))
 }
 
 test "no record with a standard CRC passes for another" (
@@ -109,7 +97,7 @@ test "no record with a standard CRC passes for another" (
   other: u32,
   is_castagnoli: Bool,
 ) {
-  var memory = with_record(checked(count, is_castagnoli))
-  memory.store(each(0, copy_size) + 64, checked(other, is_castagnoli))
-  expect_back(memory, "boots", checked(count, is_castagnoli))
+  var memory = memory_with(boots_with(checked(count, is_castagnoli)))
+  memory.store(each(0, short_copy_size) + 64, checked(other, is_castagnoli))
+  expect_back(memory, boots_with(checked(count, is_castagnoli)))
 }

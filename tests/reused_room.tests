@@ -3,6 +3,7 @@
 import warmheap { Memory, Report, WarmHeap }
 import ./helpers { Cut, claimable, cuts, flip_bits, label }
 import ./plain
+import ./samples { expect_back, new_calibration }
 
 // The calibration's old copy was at 64, and the room from 0 to 144 is free.
 fn after_replace() -> WarmHeap {
@@ -14,12 +15,6 @@ fn after_replace() -> WarmHeap {
   heap
 }
 
-fn expect_new_calibration(take memory: Memory) -> ignorable WarmHeap {
-  var heap = WarmHeap.recover(memory)
-  expect heap.contents(heap.reclaim("calibration", 1)) == "+9 hPa".bytes
-  heap
-}
-
 test "a mark in a later block's contents doesn't bring back what was replaced" {
   var heap = after_replace()
   mark = copy heap.memory().bytes[144..152]
@@ -27,7 +22,7 @@ test "a mark in a later block's contents doesn't bring back what was replaced" {
   var memory = heap.reset()
   expect memory.bytes[64..72] == mark
   memory.flip_bit(8, 0)
-  report = expect_new_calibration(memory).finish_recovery()
+  report = expect_back(memory, [new_calibration]).finish_recovery()
   expect report.damaged.any(block => block.address == 0)
 }
 
@@ -38,7 +33,7 @@ test "nor does a header there that a reset cut short" {
   for cut in cuts(after_replace(), (edit trial) => { _ = trial.allocate("peek", 1, image) }) {
     var memory = copy cut.memory
     memory.flip_bit(8, 0)
-    expect_new_calibration(memory)
+    expect_back(memory, [new_calibration])
   }
 }
 
@@ -83,7 +78,7 @@ test "no part of a header that a block stores makes a block out of what was ther
     var memory = copy cut.memory
     memory.flip_bit(8, 0)
     if with_spare { memory.flip_bit(80 + plain.slots_for(contents.size) + 8, 0) }
-    report = expect_new_calibration(memory).finish_recovery()
+    report = expect_back(memory, [new_calibration]).finish_recovery()
     expect Report { ..report, damaged: [] } == Report { kept: [label("calibration")] }
     expect plain.count_headers(memory.bytes) == 1
   }
@@ -98,7 +93,7 @@ test "a mark that's stored in free space doesn't bring back what was replaced or
   heap.free(wind)
   var memory = heap.reset()
   memory.store(each(0..if with_spare { 24 } else { 10 }) * 16, plain.mark)
-  expect expect_new_calibration(memory).reclaim("wind", 1) fails :missing
+  expect expect_back(memory, [new_calibration]).reclaim("wind", 1) fails :missing
 }
 
 // The calibration's version 1 is at 512, and its conversion goes where the log and the wind were.

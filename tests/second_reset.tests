@@ -2,7 +2,7 @@ import warmheap { Label, Memory, Report, WarmHeap }
 import ./helpers { claimable, damage, label, restarted }
 import ./plain { mark }
 
-const labels: List<Label> = [
+const all_labels: List<Label> = [
   label("calibration"),
   label("track"),
   label("radio"),
@@ -49,7 +49,7 @@ fn start_tasks(take memory: Memory) -> WarmHeap {
 }
 
 test "after a reset at any byte of a recovery, the next one ends with the same blocks" {
-  expected = claimable(start_tasks(after_first_reset()).reset(), labels)
+  expected = claimable(start_tasks(after_first_reset()).reset(), all_labels)
   expect expected == Map.of_pairs([
     (label("calibration"), copy "+2 hPa".bytes),
     (label("track"), copy "north".bytes),
@@ -66,7 +66,7 @@ test "after a reset at any byte of a recovery, the next one ends with the same b
 
     heap = start_tasks(interrupted.reset())
     expect heap.free_size() == 800 - 4 * 80
-    expect claimable(heap.reset(), labels) == expected
+    expect claimable(heap.reset(), all_labels) == expected
     if not was_interrupted { break }
     byte_count += 1
   }

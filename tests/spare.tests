@@ -2,7 +2,11 @@
 
 import codec
 import warmheap { Memory, Report, WarmHeap }
-import ./helpers { calibration, copy_size, label, restarted, track }
+import ./helpers { label, restarted }
+import ./samples {
+  expect_back, expect_claims, long_calibration, long_copy_size, long_pair, long_track, sample,
+  short_copy_size,
+}
 
 test "a spare doubles a block's room, and adds 32 bytes" (name: Text, contents: List<u8>) {
   size = 2 * (name.size + contents.size) + 256
@@ -78,10 +82,10 @@ test "a replace only adds or drops a spare if it's asked to" {
   expect heap.has_spare(wind) == has_spare
   expect heap.free_size() == 1024 - 80 - if has_spare { 192 } else { 80 }
 
-  heap = restarted(heap)
-  kept = heap.reclaim("wind", 1)
-  expect heap.contents(kept) == "gale".bytes and heap.has_spare(kept) == has_spare
-  expect heap.reclaim("track", 1) succeeds
+  expect_back(heap.reset(), [
+    sample("wind", "gale").with_spare(has_spare),
+    sample("track", "north"),
+  ])
 }
 
 // The package stored these before it had spares. They're each block's header and tag.
@@ -94,25 +98,28 @@ const old_track = "f7c09d3bfa62c158020000000000000001000000010000000500000040000
 fn from_hex(hex: Str) -> List<u8> { codec.from_hex(hex) else panic("it's hex") }
 
 test "a block from before there were spares can get one, keep it and drop it" {
-  image = concat([from_hex(old_calibration), calibration, from_hex(old_track), track, [u8(0); 768]])
+  contents = long_calibration.contents
+  image = concat([
+    from_hex(old_calibration),
+    contents,
+    from_hex(old_track),
+    long_track.contents,
+    [u8(0); 768],
+  ])
   var heap = WarmHeap.recover(Memory.of(image))
-  var block = heap.reclaim("calibration", 1)
-  expect heap.contents(heap.reclaim("track", 1)) == track.bytes
-  expect heap.contents(block) == calibration.bytes and not heap.has_spare(block)
+  var block = expect_claims(edit heap, [long_calibration, long_track])
   expect heap.free_size() == 768
-  heap.replace(block, calibration, with_spare: true)
+  heap.replace(block, contents, with_spare: true)
 
   var memory = heap.reset()
-  memory.flip_bit(256 + each(0, copy_size) + each(0, 20, 48, 64), 0)
+  memory.flip_bit(256 + each(0, long_copy_size) + each(0, 20, 48, 64), 0)
   heap = WarmHeap.recover(memory)
-  block = heap.reclaim("calibration", 1)
-  expect heap.contents(heap.reclaim("track", 1)) == track.bytes
-  expect heap.contents(block) == calibration.bytes and heap.has_spare(block)
+  block = expect_claims(edit heap, long_pair)
   expect heap.finish_recovery().repaired == [label("calibration")]
 
-  heap.replace(block, calibration)
+  heap.replace(block, contents)
   expect heap.has_spare(block)
-  heap.replace(block, calibration, with_spare: false)
+  heap.replace(block, contents, with_spare: false)
   expect not heap.has_spare(block) and heap.free_size() == 768
 }
 
@@ -127,8 +134,8 @@ test "a replace that has no room for a spare changes nothing" {
 test "a copy that goes back to all its earlier bytes doesn't undo an update" {
   var heap = WarmHeap.new(384)
   wind = heap.allocate("wind", 1, "calm", with_spare: true)
-  start = each(0, 96)
-  earlier = copy heap.memory().bytes[start..start + 96]
+  start = each(0, short_copy_size)
+  earlier = copy heap.memory().bytes[start..start + short_copy_size]
   if each(true, false) {
     heap.write(wind, 0, "gale")
     heap.seal(wind)
@@ -139,6 +146,5 @@ test "a copy that goes back to all its earlier bytes doesn't undo an update" {
 
   var memory = heap.reset()
   memory.store(start, earlier)
-  heap = WarmHeap.recover(memory)
-  expect heap.contents(heap.reclaim("wind", 1)) == "gale".bytes
+  expect_back(memory, [sample("wind", "gale").with_spare()])
 }

@@ -2,6 +2,7 @@
 
 import warmheap { Block, Memory, Report, WarmHeap }
 import ./helpers { Cut, cuts, flip_bits, restarted }
+import ./samples { Sample, sample }
 
 // The track depends on the wind. New copies may go on either side of the wind's, and a repair may
 // have made its second copy the one that's written.
@@ -18,30 +19,28 @@ fn calm(with_spare: Bool = true) -> (WarmHeap, Block) {
   (heap, kept)
 }
 
-data Wind { contents: Text, has_spare: Bool }
-
-fn claim_wind(edit heap: WarmHeap) -> Wind {
+// Returns whatever wind comes back, once the track has too, and nothing is reported as damaged.
+fn surviving_wind(take memory: Memory) -> Sample {
+  var heap = WarmHeap.recover(memory)
   block = heap.reclaim("wind", 1)
   _ = heap.reclaim("track", 1)
   expect heap.finish_recovery().damaged.is_empty()
-  Wind { contents: heap.contents(block).utf8_lossy(), has_spare: heap.has_spare(block) }
+  sample("wind", heap.contents(block)).with_spare(heap.has_spare(block))
 }
 
 // The wind comes back as before or as asked, and then stays so, whichever copy is damaged.
-fn expect_either(cut: Cut, before: Wind, asked: Wind) {
-  var heap = WarmHeap.recover(cut.memory)
-  var memory = (copy heap).reset()
-  found = claim_wind(edit heap)
+fn expect_either(cut: Cut, before: Sample, asked: Sample) {
+  found = surviving_wind(cut.memory)
   expect found == asked or (found == before and not cut.has_finished)
   if not found.has_spare { return }
 
   // Each copy's name is 48 bytes after its mark, and 4 after its seal.
+  var memory = WarmHeap.recover(cut.memory).reset()
   for at in 0..memory.bytes.size by 16 {
     if memory.bytes[at..].starts_with("wind") {
       for offset in [-48, -4, 16] {
         memory.flip_bit(at + offset, 0)
-        heap = WarmHeap.recover(memory)
-        expect claim_wind(edit heap) == found
+        expect surviving_wind(memory) == found
         memory.flip_bit(at + offset, 0)
       }
     }
@@ -75,18 +74,14 @@ test "a reset during an update gives the old contents or the new, and that stand
   })
 
   for cut in updates {
-    expect_either(
-      cut,
-      Wind { contents: "calm", has_spare: true },
-      Wind { contents: "gale", has_spare: true },
-    )
+    expect_either(cut, sample("wind", "calm").with_spare(), sample("wind", "gale").with_spare())
   }
 }
 
 test "a reset during a replace leaves the block wholly as before or as asked, and that stands" {
   set_time_limit(120s)
-  before = Wind { contents: "calm", has_spare: each(true, false) }
-  asked = Wind { contents: "a gale from the north-west", has_spare: each(true, false) }
+  before = sample("wind", "calm").with_spare(each(true, false))
+  asked = sample("wind", "a gale from the north-west").with_spare(each(true, false))
   (sealed, wind) = calm(before.has_spare)
   var heap = copy sealed
   if before.has_spare and each(true, false) { heap.write(wind, 0, "gust") }

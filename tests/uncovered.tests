@@ -2,6 +2,7 @@
 
 import warmheap { Memory, WarmHeap }
 import ./helpers { after_each_pair_of_flips, label }
+import ./samples { Sample, expect_back, new_calibration, sample }
 
 // The dump takes bytes 192 to 335, and holds the calibration as it was before it was replaced.
 fn with_dump(with_spare: Bool) -> Memory {
@@ -13,17 +14,15 @@ fn with_dump(with_spare: Bool) -> Memory {
   heap.reset()
 }
 
-fn expect_both(take memory: Memory) -> ignorable WarmHeap {
-  var heap = WarmHeap.recover(memory)
-  expect heap.contents(heap.reclaim("calibration", 1)) == "+9 hPa".bytes
-  expect heap.contents(heap.reclaim("track", 1)) == [u8(7); 48]
-  heap
+fn beside_the_dump(with_spare: Bool) -> List<Sample> {
+  [new_calibration.with_spare(with_spare), sample("track", [u8(7); 48])]
 }
 
 test "a copy of a block doesn't take its place when a bit of its serial number flips" {
-  var memory = with_dump(with_spare: each(false, true))
+  with_spare = each(false, true)
+  var memory = with_dump(with_spare)
   for at in [200, 265] { memory.flip_bit(at, 0) }
-  report = expect_both(memory).finish_recovery()
+  report = expect_back(memory, beside_the_dump(with_spare)).finish_recovery()
   expect report.kept == [label("calibration"), label("track")]
   expect report.damaged.map(block => block.address) == [192, 256]
   expect report.outdated.is_empty() and report.orphaned.is_empty()
@@ -31,7 +30,9 @@ test "a copy of a block doesn't take its place when a bit of its serial number f
 
 test "no pair of flipped bits in a dump costs another block" {
   set_time_limit(120s)
-  after_each_pair_of_flips(with_dump(with_spare: each(false, true)), 192, 336, memory => {
-    expect_both(memory)
+  with_spare = each(false, true)
+  others = beside_the_dump(with_spare)
+  after_each_pair_of_flips(with_dump(with_spare), 192, 336, memory => {
+    expect_back(memory, others)
   })
 }
