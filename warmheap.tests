@@ -116,18 +116,11 @@ test "a recovery agrees with a plain one, on blocks that compete" (seed: u64, is
 test "a reset at any byte of `recover` loses nothing" (seed: u64, is_forged: Bool) {
   image = tangle(seed, is_forged, has_spares: each(false, true))
   expected = plain.findings(image.bytes).saved
-  var byte_count = 0
-  loop {
-    var tangled = copy image
-    tangled.interrupt_after(byte_count)
-    heap = WarmHeap.recover(tangled)
-    was_interrupted = heap.memory().was_interrupted
-    found = helpers.claimable(heap.reset(), wind_labels)
+  for cut in helpers.restart_cuts(image, tangled => WarmHeap.recover(tangled)) {
+    found = helpers.claimable(cut.memory, wind_labels)
     expect expected.all((label, contents) => found.get(label) == contents)
 
     // A forged copy can come into its own, once the block that had its serial number is erased.
     expect is_forged or found == expected
-    if not was_interrupted { break }
-    byte_count += 1
   }
 }

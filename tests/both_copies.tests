@@ -1,7 +1,7 @@
 // A block with a spare, when neither copy is sound or a dependency is lost.
 
 import warmheap { DamagedBlock, Memory, Report, WarmHeap }
-import ./helpers { Hit, claimable, damage, flip_bits, label, restarted }
+import ./helpers { Hit, claimable, damage, flip_bits, label, restart_cuts, restarted }
 import ./samples { long_copy_size, long_pair, memory_with }
 
 test "with bad contents in both copies, the block is reported once and stays lost" {
@@ -53,10 +53,8 @@ test "wherever both copies are hit, either's name is reported, and neither heals
   }
 
   // A second reset reports the same, even if it cuts the first recovery short.
-  for byte_count in 0..170 {
-    var doomed = copy memory
-    doomed.interrupt_after(byte_count)
-    expect restarted(WarmHeap.recover(doomed)).finish_recovery() == report
+  for cut in restart_cuts(memory, trial => WarmHeap.recover(trial)) {
+    expect WarmHeap.recover(cut.memory).finish_recovery() == report
   }
 
   // README.md's limit is a destroyed mark where neither header can be read.

@@ -54,13 +54,30 @@ pub data Cut { memory: Memory, has_finished: Bool }
 
 // Returns what a reset leaves at each byte of the work, and once it has finished.
 pub fn cuts<E>(heap: WarmHeap, work: fn(edit WarmHeap) fails E) -> List<Cut> fails E {
+  cuts_of(byte_count => {
+    var trial = copy heap
+    trial.interrupt_after(byte_count)
+    work(edit trial)
+    trial
+  })
+}
+
+// Does the same for a restart, which makes a heap from the memory, as `recover` does.
+pub fn restart_cuts<E>(memory: Memory, restart: fn(Memory) -> WarmHeap fails E) -> List<Cut>
+    fails E {
+  cuts_of(byte_count => {
+    var trial = copy memory
+    trial.interrupt_after(byte_count)
+    restart(trial)
+  })
+}
+
+fn cuts_of<E>(attempt: fn(Size) -> WarmHeap fails E) -> List<Cut> fails E {
   var all = List<Cut>()
   loop {
-    var trial = copy heap
-    trial.interrupt_after(all.size)
-    work(edit trial)
-    has_finished = not trial.memory().was_interrupted
-    all.push(Cut { memory: trial.reset(), has_finished })
+    heap = attempt(all.size)
+    has_finished = not heap.memory().was_interrupted
+    all.push(Cut { memory: heap.reset(), has_finished })
     if has_finished { return all }
   }
 }

@@ -2,7 +2,7 @@
 
 import random
 import warmheap { Memory, Report, WarmHeap }
-import ./helpers { label }
+import ./helpers { label, restart_cuts }
 import ./samples {
   expect_back, expect_claims, heap_with, long_calibration, long_copy_size, long_pair, memory_with,
   sample,
@@ -55,12 +55,12 @@ test "a copy that's overwritten with its twin, or with another block, is repaire
 const filler = sample("filler", [u8(7); 544])
 
 // Recovers a memory that the long pair and the filler have left no room in.
-fn restart_when_full(take memory: Memory) -> Memory {
+fn restart_when_full(take memory: Memory) -> WarmHeap {
   var heap = WarmHeap.recover(memory)
   expect heap.allocate("", 1, []) fails :no_room
   expect_claims(edit heap, long_pair + [filler])
   expect heap.finish_recovery().damaged.is_empty() and heap.free_size() == 0
-  heap.reset()
+  heap
 }
 
 test "a repair needs no free room, and a second reset may cut it short at any byte" {
@@ -68,21 +68,17 @@ test "a repair needs no free room, and a second reset may cut it short at any by
   _ = heap.allocate("filler", 1, filler.contents)
   expect heap.free_size() == 0
   start = each(0, long_copy_size)
-  var byte_count = 0, has_finished = false
-  while not has_finished {
-    var memory = (copy heap).reset()
-    memory.store(start, [u8(0); long_copy_size])
-    memory.interrupt_after(byte_count)
-    has_finished = not WarmHeap.recover(memory).memory().was_interrupted
+  var damaged = heap.reset()
+  damaged.store(start, [u8(0); long_copy_size])
 
-    // The calls after a reset still give the right answers, though they store nothing.
-    memory = restart_when_full(restart_when_full(memory))
+  // The calls after a reset still give the right answers, though they store nothing.
+  repairs = restart_cuts(damaged, memory => restart_when_full(memory))
+  expect repairs.size > 128
+  for cut in repairs {
+    var memory = restart_when_full(cut.memory).reset()
     memory.store(long_copy_size - start, [u8(0xff); long_copy_size])
     _ = restart_when_full(memory)
-    byte_count += 1
   }
-
-  expect byte_count > 128
 }
 
 test "headers in a bad copy's contents aren't reported" {

@@ -1,5 +1,5 @@
 import warmheap { Report, WarmHeap }
-import ./helpers { label, restarted }
+import ./helpers { cuts, label, restarted }
 
 test "a reset at any byte of a replace leaves the old contents or the new, and the dependents" {
   var heap = WarmHeap.new(400)
@@ -8,23 +8,21 @@ test "a reset at any byte of a replace leaves the old contents or the new, and t
   _ = heap.allocate("track", 1, "north", depends_on: [wind])
   if each(true, false) { heap.free(filler) }  // The new copy may be on either side of the old one.
 
-  heap.interrupt_after(each(0..=130))
-  heap.replace(wind, "a gale from the west")
-  was_interrupted = heap.memory().was_interrupted
+  for cut in cuts(heap, (edit trial) => trial.replace(wind, "a gale from the west")) {
+    var next = WarmHeap.recover(cut.memory)
+    kept = next.reclaim("wind", 1)
+    contents = next.contents(kept).utf8_lossy()
+    expect contents == "a gale from the west" or (not cut.has_finished and contents == "calm")
 
-  heap = restarted(heap)
-  kept = heap.reclaim("wind", 1)
-  contents = heap.contents(kept).utf8_lossy()
-  expect contents == "a gale from the west" or (was_interrupted and contents == "calm")
+    // The other copy mustn't come back when this one is freed.
+    next.free(next.reclaim("track", 1))
+    next.free(kept)
+    expect restarted(next).reclaim("wind", 1) fails :missing
 
-  // The other copy mustn't come back when this one is freed.
-  heap.free(heap.reclaim("track", 1))
-  heap.free(kept)
-  expect restarted(heap).reclaim("wind", 1) fails :missing
-
-  report = heap.finish_recovery()
-  expect Report { ..report, unclaimed: [] } == Report { kept: [label("wind"), label("track")] }
-  expect heap.free_size() == 400
+    report = next.finish_recovery()
+    expect Report { ..report, unclaimed: [] } == Report { kept: [label("wind"), label("track")] }
+    expect next.free_size() == 400
+  }
 }
 
 test "a replace that has no room changes nothing" {

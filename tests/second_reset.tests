@@ -1,5 +1,5 @@
 import warmheap { Label, Memory, Report, WarmHeap }
-import ./helpers { claimable, damage, label, restarted }
+import ./helpers { claimable, damage, label, restart_cuts, restarted }
 import ./plain { mark }
 
 const all_labels: List<Label> = [
@@ -57,21 +57,13 @@ test "after a reset at any byte of a recovery, the next one ends with the same b
     (label("camera"), copy "f/11".bytes),
   ])
 
-  var byte_count = 0
-  loop {
-    var memory = after_first_reset()
-    memory.interrupt_after(byte_count)
-    interrupted = start_tasks(memory)
-    was_interrupted = interrupted.memory().was_interrupted
-
-    heap = start_tasks(interrupted.reset())
+  restarts = restart_cuts(after_first_reset(), memory => start_tasks(memory))
+  expect restarts.count(cut => not cut.has_finished) > 150
+  for cut in restarts {
+    heap = start_tasks(cut.memory)
     expect heap.free_size() == 800 - 4 * 80
     expect claimable(heap.reset(), all_labels) == expected
-    if not was_interrupted { break }
-    byte_count += 1
   }
-
-  expect byte_count > 150
 }
 
 test "a second reset during the claim period leaves the report as it was" {
