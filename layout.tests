@@ -83,7 +83,7 @@ test "a header isn't valid at another address, or if its block runs past the mem
   expect read_slot(memory.bytes[..16], 0) == :bad_header
 }
 
-test "nor do one or two flipped bits make it valid there, in either edition" {
+test "one or two flipped bits don't make a header valid at any address, in either edition" {
   set_time_limit(120s)
   var memory = Memory.new(2048)
   home = each(0, 1024)

@@ -40,7 +40,7 @@ test "a backward store that's cut short has stored its last bytes" {
   expect memory.was_interrupted and memory.bytes == [0, 0, 2, 3, 0]
 }
 
-test "so has a copy within the memory" {
+test "a copy within the memory that's cut short has stored its last bytes" {
   var memory = Memory.of([0, 0, 0, 1, 2, 3])
   memory.interrupt_after(2)
   memory.copy_within(3, 0, 3)

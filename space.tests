@@ -39,7 +39,7 @@ fn plain_best_fit(is_free: [Bool], size: Int) -> Extent? {
   Extent { start: best.start, end: best.start + size }
 }
 
-test "it agrees with a flag for each byte" (steps: List<Step>) {
+test "the free space agrees with a flag for each byte" (steps: List<Step>) {
   var space = Space.new(), is_free = List.filled(40, true), taken = List<Extent>()
   space.release(Extent { start: 0, end: 40 })
   for step in steps {

@@ -1,11 +1,12 @@
 // Damage that goes away again, after a recovery has acted on it.
 
 import random
-import warmheap { Label, Memory, WarmHeap }
+import warmheap { DamagedBlock, Label, Memory, Report, WarmHeap }
 import ./helpers { Hit, claimable, damage, flip_bits, label, restarted }
 import ./samples { memory_with, short_calibration, short_copy_size, short_track }
 
-test "a header with a wrong byte doesn't take the place of a new block when that heals" {
+// The recovery can't read the damaged block's serial number, and gives it out again.
+test "a damaged header doesn't take the place of a new block when it heals" {
   // The wind is the newest block, and the radio keeps a new one from being stored over it.
   var heap = WarmHeap.new(240)
   filler = heap.allocate("filler", 1, "x")
@@ -13,15 +14,21 @@ test "a header with a wrong byte doesn't take the place of a new block when that
   heap.free(filler)
   _ = heap.allocate("wind", 1, "calm")
   var memory = heap.reset()
-  flip_bits(edit memory, 2, 0xff)
+  hit = each(List.filled_by(40, at => Hit { at, mask: 0x01 }) + [Hit { at: 2, mask: 0xff }])
+  flip_bits(edit memory, hit.at, hit.mask)
   heap = WarmHeap.recover(memory)
   name = each("wind", "track")
   _ = heap.allocate(name, 1, "gale")
 
   memory = heap.reset()
-  flip_bits(edit memory, 2, 0xff)
+  flip_bits(edit memory, hit.at, hit.mask)
   heap = WarmHeap.recover(memory)
   expect heap.contents(heap.reclaim(name, 1)) == "gale".bytes
+  expect heap.finish_recovery() == Report {
+    kept: [label(name)],
+    unclaimed: [label("radio")],
+    damaged: [DamagedBlock { address: 0, label: none, damage: :bad_header }],
+  }
 }
 
 type Ending = freed | lost_its_header | never_made
@@ -110,7 +117,7 @@ test "a block whose seal became zeros stays lost when they flip back" {
   expect_stays_lost(sound, memory, more_resets: each(0..=2))
 }
 
-test "so does one that any run of one byte cost" {
+test "a block that any run of one byte cost stays lost when that's undone" {
   sound = memory_with([short_calibration, short_track])
   (byte, more_resets) = (each(u8(0), 0x55, 0xa5, 0xff), each(0..=2))
   for from in 8..80 {
@@ -124,7 +131,7 @@ test "so does one that any run of one byte cost" {
   }
 }
 
-test "so does one with a spare, if one copy became zeros and the other was hit too" {
+test "a block with a spare stays lost, if one copy became zeros and the other was hit too" {
   sound = memory_with([short_calibration.with_spare(), short_track])
   var memory = copy sound
   start = each(0, short_copy_size)
@@ -134,7 +141,7 @@ test "so does one with a spare, if one copy became zeros and the other was hit t
 }
 
 // The worst damage is whatever a recovery would store itself.
-test "so does one that's damaged into just what some recoveries would leave of it" {
+test "a block stays lost if it's damaged into just what some recoveries would leave of it" {
   with_spare = each(false, true)
   sound = memory_with([short_calibration.with_spare(with_spare), short_track])
   var memory = copy sound

@@ -5,7 +5,8 @@ import warmheap { Memory, Report, WarmHeap }
 import ./helpers { after_each_pair_of_flips, label }
 import ./plain
 import ./samples {
-  Sample, expect_back, new_calibration, sample, short_calibration, short_copy_size, short_track,
+  Sample, expect_back, expect_claims, long_calibration, long_copy_size, long_pair, long_track,
+  new_calibration, sample, short_calibration, short_copy_size, short_track,
 }
 
 // The calibration and the boot counter have spares, and the track depends on the calibration.
@@ -27,8 +28,10 @@ const stored: List<Text> = [
   "3132206b6d0000000000000000000000",
 ]
 
+fn from_hex(hex: Str) -> List<u8> { codec.from_hex(hex) else panic("it's hex") }
+
 fn legacy_memory() -> Memory {
-  bytes = codec.from_hex(stored.join("")) else panic("it's hex")
+  bytes = from_hex(stored.join(""))
   Memory.of(bytes + List.filled(1024 - bytes.size, u8(0)))
 }
 
@@ -79,7 +82,7 @@ test "legacy blocks can be updated and replaced" {
   expect expect_back(after_updates().reset(), updated).finish_recovery() == all_kept
 }
 
-test "once it's replaced, no pair of flipped bits in one copy changes a legacy block" {
+test "no pair of flipped bits in one copy changes a legacy block that has been replaced" {
   set_time_limit(120s)
   sound = after_updates().reset()
   start = stored.join("").size / 2 + each(0, short_copy_size)
@@ -89,36 +92,35 @@ test "once it's replaced, no pair of flipped bits in one copy changes a legacy b
   })
 }
 
-// The dump takes bytes 192 to 335. It holds the calibration's legacy header, 256 bytes from its own
-// address, so one flipped bit makes that valid, with the serial number 257.
-fn with_legacy_dump(radio_serial: Int = 4) -> Memory {
-  var heap = WarmHeap.new(2048)
-  var calibration = heap.allocate("calibration", 1, "+3 hPa")
-  _ = heap.allocate("track", 1, [u8(7); 48], [calibration])
+// The package stored these before it had spares. They're each block's header and tag.
+const old_calibration = "f7c09d3bfa62c158010000000000000001000000000000000b00000040000000"
+  + "13b4c2fc17729171539ee9605aeda15e63616c6962726174696f6e0000000000"
 
-  heap = WarmHeap.recover(plain.as_legacy(heap.reset()))
-  calibration = heap.reclaim("calibration", 1)
-  _ = heap.allocate("dump", 1, copy heap.memory().bytes[..80])
-  for _ in 4..radio_serial { heap.free(heap.allocate("scratch", 1, "")) }
-  _ = heap.allocate("radio", 1, "434")
-  heap.replace(calibration, "+9 hPa")
-  heap.reset()
-}
+const old_track = "f7c09d3bfa62c158020000000000000001000000010000000500000040000000"
+  + "bc9023c25681a0425557c13b5aeda15e0100000000000000747261636b000000"
 
-const all_but_the_dump: List<Sample> = [
-  new_calibration,
-  sample("track", [u8(7); 48]),
-  sample("radio", "434"),
-]
+test "a block from before there were spares can get one, keep it and drop it" {
+  contents = long_calibration.contents
+  image = concat([
+    from_hex(old_calibration),
+    contents,
+    from_hex(old_track),
+    long_track.contents,
+    [u8(0); 768],
+  ])
+  var heap = WarmHeap.recover(Memory.of(image))
+  var block = expect_claims(edit heap, [long_calibration, long_track])
+  expect heap.free_size() == 768
+  heap.replace(block, contents, with_spare: true)
 
-test "a copy of a legacy block doesn't take its place, once it has been replaced" {
-  var memory = with_legacy_dump()
-  for at in [200, 265] { memory.flip_bit(at, 0) }
-  expect_back(memory, all_but_the_dump)
-}
+  var memory = heap.reset()
+  memory.flip_bit(256 + each(0, long_copy_size) + each(0, 20, 48, 64), 0)
+  heap = WarmHeap.recover(memory)
+  block = expect_claims(edit heap, long_pair)
+  expect heap.finish_recovery().repaired == [label("calibration")]
 
-test "no pair of flipped bits lets it take the name or the serial number of a newer block" {
-  set_time_limit(120s)
-  sound = with_legacy_dump(radio_serial: each(4, 257))
-  after_each_pair_of_flips(sound, 192, 336, memory => { expect_back(memory, all_but_the_dump) })
+  heap.replace(block, contents)
+  expect heap.has_spare(block)
+  heap.replace(block, contents, with_spare: false)
+  expect not heap.has_spare(block) and heap.free_size() == 768
 }

@@ -442,15 +442,18 @@ test "a heap agrees with a plain list, through resets and flipped bits" (seed: u
   run_history(seed, memory_size: 640, uses_spares: false)
 }
 
-test "so does one in which some blocks have spares" (seed: u64) {
+test "a heap agrees with a plain list when some blocks have spares" (seed: u64) {
   run_history(seed, memory_size: 1024, uses_spares: true)
 }
 
-test "so does one in which blocks are converted to other versions" (seed: u64, uses_spares: Bool) {
+test "a heap agrees with a plain list when blocks are converted to other versions" (
+  seed: u64,
+  uses_spares: Bool,
+) {
   run_history(seed, memory_size: 1024, uses_spares, uses_conversions: true)
 }
 
-test "so does one in which some blocks are in the legacy edition" (
+test "a heap agrees with a plain list when some blocks are in the legacy edition" (
   seed: u64,
   uses_conversions: Bool,
 ) {

@@ -142,32 +142,6 @@ test "an old block doesn't stand in for a newer one that's damaged" {
   }
 }
 
-// The recovery can't read the damaged block's serial number, and gives it out again.
-test "a header whose bit flips back doesn't take the place of a new block" {
-  // The wind is the newest block, and the radio keeps a new one from being stored over it.
-  var heap = WarmHeap.new(240)
-  filler = heap.allocate("filler", 1, "x")
-  _ = heap.allocate("radio", 1, "434")
-  heap.free(filler)
-  _ = heap.allocate("wind", 1, "calm")
-  var memory = heap.reset()
-  at = each(0..40)
-  memory.flip_bit(at, 0)
-  heap = WarmHeap.recover(memory)
-  name = each("wind", "track")
-  _ = heap.allocate(name, 1, "gale")
-
-  memory = heap.reset()
-  memory.flip_bit(at, 0)
-  heap = WarmHeap.recover(memory)
-  expect heap.contents(heap.reclaim(name, 1)) == "gale".bytes
-  expect heap.finish_recovery() == Report {
-    kept: [label(name)],
-    unclaimed: [label("radio")],
-    damaged: [DamagedBlock { address: 0, label: none, damage: :bad_header }],
-  }
-}
-
 test "a handle from before the reset doesn't skip the claim" {
   var heap = WarmHeap.new(80)
   wind = heap.allocate("wind", 1, "calm")

@@ -1,7 +1,7 @@
 // What a block's room, or the free space, held before.
 
 import warmheap { Memory, Report, WarmHeap }
-import ./helpers { Cut, claimable, cuts, flip_bits, label }
+import ./helpers { Cut, claimable, cuts, flip_bits, label, restarted }
 import ./plain
 import ./samples { expect_back, new_calibration }
 
@@ -26,7 +26,7 @@ test "a mark in a later block's contents doesn't bring back what was replaced" {
   expect report.damaged.any(block => block.address == 0)
 }
 
-test "nor does a header there that a reset cut short" {
+test "a half-stored header in a later block's contents doesn't bring back what was replaced" {
   var other = WarmHeap.new(64)
   _ = other.allocate("x", 1, "")
   image = other.reset().bytes
@@ -96,6 +96,24 @@ test "a mark that's stored in free space doesn't bring back what was replaced or
   expect expect_back(memory, [new_calibration]).reclaim("wind", 1) fails :missing
 }
 
+// The new contents end with the start of a mark, and a damaged header uncovers them.
+test "a new block's contents don't complete the mark of a block that a reset left half erased" {
+  var heap = WarmHeap.new(160)
+  filler = heap.allocate("filler", 1, "x")
+  wind = heap.allocate("wind", 1, "calm")
+  heap.free(filler)
+  erased = each(1..8)
+  heap.interrupt_after(erased)
+  heap.free(wind)
+
+  heap = restarted(heap)
+  expect heap.finish_recovery() == Report {}
+  _ = heap.allocate("log", 1, concat(["sixteen bytes...", plain.mark[..erased]]))
+  var memory = heap.reset()
+  memory.flip_bit(8, 0)
+  expect claimable(memory, [label("wind")]).is_empty()
+}
+
 // The calibration's version 1 is at 512, and its conversion goes where the log and the wind were.
 fn conversions_over_freed_blocks(is_unsealed: Bool) -> List<Cut> {
   var heap = WarmHeap.new(2048)
@@ -157,7 +175,7 @@ test "a block that loses every copy is reported once, at any byte of a replace i
   }
 }
 
-test "so is one that loses its header, in any room" {
+test "a block that loses its header is reported once, in any room" {
   var heap = used_heap()
   _ = heap.allocate("w", 1, "w")
   var memory = heap.reset()
@@ -165,7 +183,7 @@ test "so is one that loses its header, in any room" {
   expect WarmHeap.recover(memory).finish_recovery().damaged.size == 1
 }
 
-test "so is an unsealed copy that an earlier release stored next to what a free had left" {
+test "an unsealed legacy copy is reported once, even next to the note that a free had left" {
   var heap = WarmHeap.new(192)
   heap.free(heap.allocate("wind", 1, "calm", with_spare: true))
   left = copy heap.memory().bytes[..16]

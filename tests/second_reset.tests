@@ -1,6 +1,7 @@
+// A reset that comes during a recovery, or during the claim period.
+
 import warmheap { Label, Memory, Report, WarmHeap }
 import ./helpers { claimable, damage, label, restart_cuts, restarted }
-import ./plain { mark }
 
 const all_labels: List<Label> = [
   label("calibration"),
@@ -68,7 +69,9 @@ test "after a reset at any byte of a recovery, the next one ends with the same b
 
 test "a second reset during the claim period leaves the report as it was" {
   var first = WarmHeap.recover(after_first_reset())
-  expect first.memory().bytes != after_first_reset().bytes  // It erased the spare copy.
+
+  // It erased the copy that the replace had made.
+  expect first.memory().bytes != after_first_reset().bytes
   _ = first.reclaim("calibration", 1)
   _ = first.reclaim("track", 1)
 
@@ -78,22 +81,4 @@ test "a second reset during the claim period leaves the report as it was" {
   report = second.finish_recovery()
   expect report == first.finish_recovery()
   expect report.damaged.map(block => block.label) == [some(label("camera"))]
-}
-
-// The new contents end with the start of a mark, and a damaged header uncovers them.
-test "a new block's contents don't complete the mark of one that was half freed" {
-  var heap = WarmHeap.new(160)
-  filler = heap.allocate("filler", 1, "x")
-  wind = heap.allocate("wind", 1, "calm")
-  heap.free(filler)
-  erased = each(1..8)
-  heap.interrupt_after(erased)
-  heap.free(wind)
-
-  heap = restarted(heap)
-  expect heap.finish_recovery() == Report {}
-  _ = heap.allocate("log", 1, concat(["sixteen bytes...", mark[..erased]]))
-  var memory = heap.reset()
-  memory.flip_bit(8, 0)
-  expect claimable(memory, [label("wind")]).is_empty()
 }

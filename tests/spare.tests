@@ -1,6 +1,5 @@
 // Asking for a spare, and updating a block that has one.
 
-import codec
 import warmheap { Memory, Report, WarmHeap }
 import ./helpers { label, restarted }
 import ./samples {
@@ -86,41 +85,6 @@ test "a replace only adds or drops a spare if it's asked to" {
     sample("wind", "gale").with_spare(has_spare),
     sample("track", "north"),
   ])
-}
-
-// The package stored these before it had spares. They're each block's header and tag.
-const old_calibration = "f7c09d3bfa62c158010000000000000001000000000000000b00000040000000"
-  + "13b4c2fc17729171539ee9605aeda15e63616c6962726174696f6e0000000000"
-
-const old_track = "f7c09d3bfa62c158020000000000000001000000010000000500000040000000"
-  + "bc9023c25681a0425557c13b5aeda15e0100000000000000747261636b000000"
-
-fn from_hex(hex: Str) -> List<u8> { codec.from_hex(hex) else panic("it's hex") }
-
-test "a block from before there were spares can get one, keep it and drop it" {
-  contents = long_calibration.contents
-  image = concat([
-    from_hex(old_calibration),
-    contents,
-    from_hex(old_track),
-    long_track.contents,
-    [u8(0); 768],
-  ])
-  var heap = WarmHeap.recover(Memory.of(image))
-  var block = expect_claims(edit heap, [long_calibration, long_track])
-  expect heap.free_size() == 768
-  heap.replace(block, contents, with_spare: true)
-
-  var memory = heap.reset()
-  memory.flip_bit(256 + each(0, long_copy_size) + each(0, 20, 48, 64), 0)
-  heap = WarmHeap.recover(memory)
-  block = expect_claims(edit heap, long_pair)
-  expect heap.finish_recovery().repaired == [label("calibration")]
-
-  heap.replace(block, contents)
-  expect heap.has_spare(block)
-  heap.replace(block, contents, with_spare: false)
-  expect not heap.has_spare(block) and heap.free_size() == 768
 }
 
 test "a replace that has no room for a spare changes nothing" {

@@ -45,7 +45,7 @@ test "a later block that was lost doesn't take a converted block's place, at any
   }
 }
 
-test "the open period still reports that block, and frees its room with the others'" {
+test "the open period still reports a lost block that a conversion erased, and frees its room" {
   var (heap, wind) = after_losing_version_2(each(Loss.all), with_spare: each(false, true))
   var plain = copy heap
   plain.replace(wind, "gale")
@@ -55,7 +55,7 @@ test "the open period still reports that block, and frees its room with the othe
   expect heap.free_size() == 1024 - 80
 }
 
-test "nor does it take that place when its damage goes away, wherever that was" {
+test "a lost block doesn't take a converted one's place when it heals, wherever the damage was" {
   var memory = two_winds()
   at = each(240..308)
   flip_bits(edit memory, at, 0x01)
@@ -92,7 +92,7 @@ test "a block that's stored where a lost one was isn't taken for it" {
   expect claimable(heap.reset(), [label("wind", 2), label("rain", 2), label("snow", 2)]).size == 3
 }
 
-test "a second reset still reports the lost blocks that couldn't take its place" {
+test "a second reset still reports the lost blocks that couldn't take a converted one's place" {
   var heap = WarmHeap.new(1024)
   _ = heap.allocate("wind", 2, "lost, but older")
   _ = heap.allocate("wind", 1, "calm")
