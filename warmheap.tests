@@ -1,6 +1,7 @@
 import random
 import ./tests/helpers
 import ./tests/plain
+import ./tests/samples
 
 test "a block holds what was written to it" {
   var heap = WarmHeap.new(256)
@@ -46,6 +47,45 @@ test "freeing makes room, and the old handle doesn't reach the new block" {
   expect heap.seal(old_block) fails :not_held
   expect heap.free(old_block) fails :not_held
   expect heap.contents(new_block) == "gale".bytes
+}
+
+test "each problem and refusal says what's wrong" {
+  var heap = WarmHeap.new(256)
+  calibration = heap.allocate("calibration", 1, "+3 hPa")
+  track = heap.allocate("track", 3, "12 km", depends_on: [calibration])
+  expect heap.free(calibration) fails needed
+    and "{needed}" == "version 3 of track depends on the block"
+  expect heap.write(track, 4, "xx") fails too_long
+    and "{too_long}" == "the write doesn't fit in the block"
+
+  heap = helpers.restarted(heap)
+  for (wanted, words) in [
+    (helpers.label("track", 3), "version 1 of calibration has to be claimed first"),
+    (helpers.label("track", 4), "the block that was found has version 3"),
+    (helpers.label("wind"), "no such block was found"),
+  ] {
+    expect heap.reclaim(wanted.name, wanted.version) fails refusal and "{refusal}" == words
+  }
+
+  _ = heap.finish_recovery()
+  expect heap.reclaim("track", 3) fails late and "{late}" == "the claim period is over"
+}
+
+test "the count of seals starts over, and either copy then has the new contents" {
+  var worn = Arena.new(1024)
+  tag = Tag { label: helpers.label("wind"), depends_on: [] }
+  expect worn.store(1, tag, "calm", with_spare: true, previous: 0xffff_fffe) is not none
+  count_addresses = [80, 176]
+  expect count_addresses.all(at => worn.memory.bytes.load_le32(at) == 4_294_967_295)
+
+  var heap = WarmHeap.recover(worn.memory)
+  wind = heap.reclaim("wind", 1)
+  heap.write(wind, 0, "gale")
+  heap.seal(wind)
+  var surviving = heap.reset()
+  expect count_addresses.all(at => surviving.bytes.load_le32(at) == 0)
+  if each(none, some(64), some(160)) is some(at) { surviving.flip_bit(at, 0) }
+  samples.expect_back(surviving, [samples.sample("wind", "gale").with_spare()])
 }
 
 test "serial numbers never start over" {

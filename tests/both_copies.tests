@@ -2,7 +2,7 @@
 
 import warmheap { DamagedBlock, Memory, Report, WarmHeap }
 import ./helpers { Hit, claimable, damage, flip_bits, label, restart_cuts, restarted }
-import ./samples { long_copy_size, long_pair, memory_with }
+import ./samples { long_copy_size, long_pair, memory_with, short_calibration }
 
 test "with bad contents in both copies, the block is reported once and stays lost" {
   var memory = memory_with(long_pair)
@@ -22,6 +22,16 @@ test "with bad contents in both copies, the block is reported once and stays los
   }
 
   expect heap.free_size() == 1024
+}
+
+test "a run of 14 bad bytes across the middle loses both copies, which are reported once" {
+  var memory = memory_with([short_calibration.with_spare()])
+  memory.store(83, [u8(0xff); 14])
+  var heap = WarmHeap.recover(memory)
+  expect heap.reclaim("calibration", 1) fails :damaged(:bad_contents)
+  expect heap.finish_recovery() == Report {
+    damaged: [DamagedBlock { address: 0, label: label("calibration"), damage: :bad_contents }],
+  }
 }
 
 // Each is at an offset in a copy. The header's checksum covers the first 40 bytes.

@@ -6,7 +6,7 @@ import ./helpers { after_each_pair_of_flips, label }
 import ./plain
 import ./samples {
   Sample, expect_back, expect_claims, long_calibration, long_copy_size, long_pair, long_track,
-  new_calibration, sample, short_calibration, short_copy_size, short_track,
+  memory_with, new_calibration, sample, short_calibration, short_copy_size, short_track,
 }
 
 // The calibration and the boot counter have spares, and the track depends on the calibration.
@@ -80,6 +80,21 @@ fn after_updates() -> WarmHeap {
 test "legacy blocks can be updated and replaced" {
   updated = [new_calibration.with_spare(), boots_at(6), short_track]
   expect expect_back(after_updates().reset(), updated).finish_recovery() == all_kept
+}
+
+// Both copies are sound after 74 bytes, and the old one is gone after 75.
+test "if a replace leaves two sound copies, the new one wins at once over a legacy one" {
+  is_legacy = each(false, true)
+  current = memory_with([short_calibration])
+  var heap = WarmHeap.recover(if is_legacy { plain.as_legacy(current) } else { current })
+  calibration = heap.reclaim("calibration", 1)
+  byte_count = each(73..=75)
+  heap.interrupt_after(byte_count)
+  heap.replace(calibration, "+9 hPa")
+
+  is_new = byte_count >= if is_legacy { 74 } else { 75 }
+  heap = expect_back(heap.reset(), [if is_new { new_calibration } else { short_calibration }])
+  expect heap.finish_recovery() == Report { kept: [label("calibration")] }
 }
 
 test "no pair of flipped bits in one copy changes a legacy block that has been replaced" {

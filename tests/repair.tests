@@ -119,6 +119,19 @@ test "a repaired block that nobody claims is only unclaimed, and stays gone" {
   expect WarmHeap.recover(memory).reclaim("calibration", 1) fails :missing
 }
 
+test "a block whose second copy is past the end of the memory comes back without a spare" {
+  memory = Memory.of(memory_with([short_calibration.with_spare()]).bytes[..150])
+  var heap = expect_back(memory, [short_calibration])
+  expect heap.finish_recovery() == Report { kept: [label("calibration")] }
+  expect heap.free_size() == 48
+}
+
+test "a run of 13 bad bytes across the middle leaves one copy sound" {
+  var memory = memory_with([short_calibration.with_spare()])
+  memory.store(each(83, 84), [u8(0xff); 13])
+  expect_back(memory, [short_calibration.with_spare()])
+}
+
 // The rest of these damage several fields of one copy together, which a weak checksum could miss.
 
 const calibration_alone: List<Sample> = [short_calibration.with_spare()]

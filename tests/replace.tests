@@ -1,5 +1,6 @@
-import warmheap { Report, WarmHeap }
+import warmheap { DamagedBlock, Report, WarmHeap }
 import ./helpers { cuts, label, restarted }
+import ./samples { heap_with, short_calibration }
 
 test "a reset at any byte of a replace leaves the old contents or the new, and the dependents" {
   var heap = WarmHeap.new(400)
@@ -22,6 +23,23 @@ test "a reset at any byte of a replace leaves the old contents or the new, and t
     report = next.finish_recovery()
     expect Report { ..report, unclaimed: [] } == Report { kept: [label("wind"), label("track")] }
     expect next.free_size() == 400
+  }
+}
+
+test "a replace that's cut short gives two entries in the report, if the old header is damaged" {
+  var (heap, calibration) = heap_with([short_calibration])
+  heap.interrupt_after(63)
+  heap.replace(calibration, "+9 hPa")
+  var memory = heap.reset()
+  memory.flip_bit(8, 0)
+
+  heap = WarmHeap.recover(memory)
+  expect heap.reclaim("calibration", 1) fails :damaged(:unsealed)
+  expect heap.finish_recovery() == Report {
+    damaged: [
+      DamagedBlock { address: 0, label: none, damage: :bad_header },
+      DamagedBlock { address: 80, label: label("calibration"), damage: :unsealed },
+    ],
   }
 }
 

@@ -1,9 +1,9 @@
 // What a block's room, or the free space, held before.
 
-import warmheap { Memory, Report, WarmHeap }
+import warmheap { DamagedBlock, Memory, Report, WarmHeap }
 import ./helpers { Cut, claimable, cuts, flip_bits, label, restarted }
 import ./plain
-import ./samples { expect_back, new_calibration }
+import ./samples { expect_back, new_calibration, short_calibration }
 
 // The calibration's old copy was at 64, and the room from 0 to 144 is free.
 fn after_replace() -> WarmHeap {
@@ -193,4 +193,32 @@ test "an unsealed legacy copy is reported once, even next to the note that a fre
   var memory = plain.as_legacy(heap.reset())
   memory.store(96, left)
   expect_reported_once(memory)
+}
+
+test "a new block is repaired or reported, if its spare's room has the note of an earlier free" {
+  var heap = WarmHeap.new(1024)
+  pad = heap.allocate("pad", 1, [u8(0); 32])
+  wind = heap.allocate("wind", 1, "calm", with_spare: true)
+  for block in [pad, wind] { heap.free(block) }
+  allocations = cuts(heap, (edit trial) => {
+    _ = trial.allocate("calibration", 1, "+3 hPa", with_spare: true)
+  })
+
+  wanted = label("calibration")
+  var outcomes = Set<Bool>()
+  for cut in allocations.filter(cut => claimable(cut.memory, [wanted]).has(wanted)) {
+    var memory = copy cut.memory
+    memory.flip_bit(64, 0)
+    is_back = claimable(memory, [wanted]).has(wanted)
+    outcomes.add(is_back)
+    if is_back {
+      report = expect_back(memory, [short_calibration.with_spare()]).finish_recovery()
+      expect report == Report { kept: [wanted], repaired: [wanted] }
+    } else {
+      expect WarmHeap.recover(memory).finish_recovery()
+        == Report { damaged: [DamagedBlock { address: 0, label: wanted, damage: :bad_contents }] }
+    }
+  }
+
+  expect outcomes == Set.of([false, true])
 }

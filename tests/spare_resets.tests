@@ -1,8 +1,8 @@
 // A block with a spare, after a reset at each byte of a call.
 
-import warmheap { Block, Memory, Report, WarmHeap }
-import ./helpers { Cut, cuts, flip_bits, restarted }
-import ./samples { Sample, sample }
+import warmheap { Block, DamagedBlock, Memory, Report, WarmHeap }
+import ./helpers { Cut, cuts, flip_bits, label, restarted }
+import ./samples { Sample, expect_back, heap_with, sample }
 
 // The track depends on the wind. New copies may go on either side of the wind's, and a repair may
 // have made its second copy the one that's written.
@@ -76,6 +76,29 @@ test "a reset during an update gives the old contents or the new, and that stand
   for cut in updates {
     expect_either(cut, sample("wind", "calm").with_spare(), sample("wind", "gale").with_spare())
   }
+}
+
+// The first copy has been sealed, and the second is unsealed.
+fn halfway_through_a_seal() -> Memory {
+  var (heap, wind) = heap_with([sample("wind", "calm").with_spare()])
+  heap.write(wind, 0, "gale")
+  heap.interrupt_after(18)
+  heap.seal(wind)
+  heap.reset()
+}
+
+test "a seal that had reached one copy stands, and the other is repaired" {
+  var heap = expect_back(halfway_through_a_seal(), [sample("wind", "gale").with_spare()])
+  expect heap.finish_recovery() == Report { kept: [label("wind")], repaired: [label("wind")] }
+}
+
+test "if the one sealed copy loses its name, the unsealed one speaks for the block" {
+  var memory = halfway_through_a_seal()
+  memory.flip_bit(48, 0)
+  var heap = WarmHeap.recover(memory)
+  expect heap.reclaim("wind", 1) fails :damaged(:unsealed)
+  expect heap.finish_recovery()
+    == Report { damaged: [DamagedBlock { address: 96, label: label("wind"), damage: :unsealed }] }
 }
 
 test "a reset during a replace leaves the block wholly as before or as asked, and that stands" {
