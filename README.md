@@ -56,26 +56,39 @@ When new firmware has another format for a block, its task claims the old versio
 ```stet
 import balloon/warmheap { Block, Memory, WarmHeap }
 
-// Version 1 of the calibration is a byte of hectopascals, and version 2 is two bytes of pascals.
 fn boot(take memory: Memory) -> WarmHeap {
   var heap = WarmHeap.recover(memory)
 
-  // Claim whichever version is there, so that the track can be claimed too.
-  old_calibration: Block? = heap.reclaim("calibration", 1) catch _ { none }
-  saved_calibration: Block? = old_calibration else (heap.reclaim("calibration", 2) catch _ { none })
+  // Both versions may be there, and the track may depend on either, so claim both.
+  version_1: Block? = heap.reclaim("calibration", 1) catch _ { none }
+  version_2: Block? = heap.reclaim("calibration", 2) catch _ { none }
   saved_track: Block? = heap.reclaim("track", 1) catch _ { none }
   _ = heap.finish_recovery()
 
-  // Convert it afterward, since that needs room for both versions.
-  if old_calibration is some(block) {
-    pascals = u16(heap.contents(block)[0]) * 100
-    heap.replace(block, pascals.le_bytes(), version: 2)
+  // Convert afterward, when there's the most room, and it's quickest.
+  calibration = match version_1 {
+    some(block) => convert(edit heap, block, version_2)
+    none => version_2 else heap.allocate("calibration", 2, u16(0).le_bytes())
   }
 
-  calibration = saved_calibration else heap.allocate("calibration", 2, u16(0).le_bytes())
   track = saved_track else heap.allocate("track", 1, "0 km", [calibration])
   Console.print("{heap.contents(calibration).load_le16(0)} Pa, {heap.contents(track).utf8_lossy()}")
   heap
+}
+
+// Version 1 is a byte of hectopascals, and version 2 is two bytes of pascals.
+fn convert(edit heap: WarmHeap, version_1: Block, version_2: Block?) -> Block {
+  // If there's a version 2 already, it has to make way, unless the track depends on it.
+  if version_2 is some(block) {
+    heap.free(block) catch :needed_by(_) {
+      heap.free(version_1) catch :needed_by(_) {}
+      return block
+    }
+  }
+
+  pascals = u16(heap.contents(version_1)[0]) * 100
+  heap.replace(version_1, pascals.le_bytes(), version: 2)
+  version_1
 }
 
 fn main() {

@@ -22,31 +22,50 @@ fn in_pascals(calibration: Str) -> Text {
   "{(offset * 100.0).to_fixed(0)} Pa"
 }
 
+// Returns the calibration as version 2. If there's one already, it has to make way, unless the
+// track depends on it.
+fn convert(edit heap: WarmHeap, version_1: Block, version_2: Block?) -> Block {
+  if version_2 is some(block) {
+    heap.free(block) catch :needed_by(_) {
+      heap.free(version_1) catch :needed_by(_) {}
+      return block
+    }
+  }
+
+  heap.replace(version_1, in_pascals(heap.contents(version_1).utf8_lossy()), version: 2)
+  Console.print("  converted: calibration v1 to v2")
+  version_1
+}
+
 // The same code serves for the first start and for every restart.
 fn boot(take memory: Memory, calibration_version: u32) -> Flight {
   var heap = WarmHeap.recover(memory)
 
-  // The new firmware claims the old calibration if that's there, so that the track comes back too.
+  // The new firmware claims both versions, since the track may depend on either.
   old_calibration: Block? = if calibration_version == 2 {
     heap.reclaim("calibration", 1) catch _ { none }
   } else {
     none
   }
 
-  saved_calibration = old_calibration else start_task(edit heap, "calibration", calibration_version)
+  saved_calibration: Block? = if old_calibration is none {
+    start_task(edit heap, "calibration", calibration_version)
+  } else {
+    heap.reclaim("calibration", 2) catch _ { none }
+  }
+
   saved_track = start_task(edit heap, "track", 1)
   saved_camera = start_task(edit heap, "camera", 1)
   print_report(heap.finish_recovery())
 
   // Blocks are converted or made afterward, since those that nobody claims may have filled the
   // memory.
-  if old_calibration is some(block) {
-    heap.replace(block, in_pascals(heap.contents(block).utf8_lossy()), version: 2)
-    Console.print("  converted: calibration v1 to v2")
+  calibration = match old_calibration {
+    some(block) => convert(edit heap, block, saved_calibration)
+    none => saved_calibration
+      else heap.allocate("calibration", calibration_version, "factory", with_spare: true)
   }
 
-  calibration = saved_calibration
-    else heap.allocate("calibration", calibration_version, "factory", with_spare: true)
   track = saved_track else heap.allocate("track", 1, "00 km", [calibration])
   camera = saved_camera else heap.allocate("camera", 1, "00 pictures")
 

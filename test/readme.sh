@@ -74,3 +74,31 @@ fn main() {
 }
 END
 test "$(grep -A 1 -x 'after the reset' tmp/readme/printed | grep -c -x '300 Pa, 12 km')" = 256
+
+# With both versions there, it keeps the one that the track depends on, wherever a reset comes.
+# The first boot's memory has halted, so only the next two boots count.
+expect_with_both_versions() {
+  with_main 2 <<END | run
+fn main() {
+  for step in 0..256 {
+    var earlier = WarmHeap.new(1024)
+    versions = [
+      earlier.allocate("calibration", 1, [3]),
+      earlier.allocate("calibration", 2, u16(900).le_bytes()),
+    ]
+
+    _ = earlier.allocate("track", 1, "12 km", versions[$1])
+    var memory = earlier.reset()
+    memory.interrupt_after(step)
+    memory = boot(memory).reset()
+    Console.print("after the reset")
+    _ = boot(boot(memory).reset())
+  }
+}
+END
+  test "$(grep -A 2 -x 'after the reset' tmp/readme/printed | grep -c -x "$2")" = 512
+}
+
+expect_with_both_versions 0..1 '300 Pa, 12 km'
+expect_with_both_versions 1..2 '900 Pa, 12 km'
+expect_with_both_versions 0..2 '900 Pa, 12 km'
