@@ -3,11 +3,15 @@
 part proofs/arena
 
 import ./format
-import ./layout { Damage, Generation, Label, Place, Role, Serial, Tag, slot_size }
+import ./blocks/layout { Damage, Generation, Label, Place, Role, Serial, Tag, slot_size }
+import ./blocks/scarring
+import ./blocks/erasing
+import ./blocks/writing
 import ./memory { Address, Extent, Memory, are_apart }
 import ./namesakes { Namesakes }
 import ./scan
 import ./space { Space }
+import ./blocks/reading
 
 pub type Arena {
   pub memory: Memory,
@@ -91,14 +95,14 @@ pub fn Arena.store(
   extent = Extent { start: room.start, end: room.start + size }
   if with_spare {
     spec before = self
-    layout.clear_note(edit @memory, Extent { start: extent.end, end: room.end })
+    erasing.clear_note(edit @memory, Extent { start: extent.end, end: room.end })
     proof blanking_is_safe(before, self, room)
     proof scan.new_blocks_add_up(old @memory.bytes, before.memory.bytes, @memory.bytes)
   }
 
   spec reserved = self
   proof parts_are_vacant(reserved, room, extent)
-  place = layout.write_block(edit @memory, extent, serial, tag, contents, role, previous)
+  place = writing.write_block(edit @memory, extent, serial, tag, contents, role, previous)
   prove @memory.was_interrupted or not reserved.memory.was_interrupted
   proof filling_is_safe(reserved, self, extent)
 
@@ -137,7 +141,7 @@ fn Arena.reserve(edit self, size: Int) -> Extent? {
 
   if @space.gap_at(room.end) is some(rest) {
     spec before = self
-    layout.clear_overhang(edit @memory, rest)
+    erasing.clear_overhang(edit @memory, rest)
     proof blanking_is_safe(before, self, rest)
     proof scan.new_blocks_add_up(old @memory.bytes, before.memory.bytes, @memory.bytes)
   }
@@ -163,7 +167,7 @@ pub fn Arena.wipe(edit self, room: Extent) {
 
   if not @reserve_at(room) { return }
   spec before = self
-  layout.wipe(edit @memory, room)
+  scarring.wipe(edit @memory, room)
   proof blanking_is_safe(before, self, room)
   @release(room)
 }
@@ -183,7 +187,7 @@ pub fn Arena.store_spare(edit self, place: Place, spare: Place, serial: Serial, 
       and scan.has_no_new_blocks(old @memory.bytes, @memory.bytes, spare.extent))
   claim @revives_nothing(old self, spare.extent)
 
-  layout.write_spare(edit @memory, place, spare, serial, tag)
+  writing.write_spare(edit @memory, place, spare, serial, tag)
   proof filling_is_safe(old self, self, spare.extent)
 }
 
@@ -199,7 +203,7 @@ pub fn Arena.erase(edit self, extent: Extent) {
   claim @only_loses(old self) and @revives_nothing(old self, none)
   claim @has_erased(extent) and @is_vacant(extent)
 
-  layout.erase(edit @memory, extent)
+  erasing.erase(edit @memory, extent)
   proof erasing_is_safe(old self, self, extent)
   @release(extent)
 }
@@ -228,7 +232,7 @@ pub fn Arena.erase_copies(edit self, place: Place, has_spare: Bool) {
   @erase(place.extent)
   if has_spare and place.twin() is some(spare) {
     spec erased = self
-    layout.note_freeing(edit @memory, place.extent)
+    erasing.note_freeing(edit @memory, place.extent)
     proof blanking_is_safe(erased, self, place.extent)
     proof scan.losses_add_up(old @memory, erased.memory, @memory)
     @erase(spare.extent)
@@ -245,7 +249,7 @@ pub fn Arena.spoil_seal(edit self, extent: Extent, damage: Damage) {
   }
 
   spec before = self
-  layout.spoil_seal(edit @memory, extent.start, damage)
+  scarring.spoil_seal(edit @memory, extent.start, damage)
   proof spoiling_is_safe(before, self, extent)
 }
 
@@ -312,9 +316,9 @@ pub fn Arena.erase_namesakes(edit self, serial: Serial, label: Label) {
       }
     }
 
-    if layout.may_supersede(@memory.bytes[wreck.start..wreck.end], serial, label) {
+    if reading.may_supersede(@memory.bytes[wreck.start..wreck.end], serial, label) {
       spec before = self
-      layout.erase(edit @memory, wreck)
+      erasing.erase(edit @memory, wreck)
       proof erasing_a_wreck_is_safe(before, self, wreck)
       proof scan.losses_add_up(old @memory, before.memory, @memory)
     }

@@ -4,7 +4,7 @@ part proofs/directory
 
 import ./arena { Arena }
 import ./format
-import ./layout { Label, Place, Serial, Tag }
+import ./blocks/layout { Label, Place, Serial, Tag }
 import ./memory { Extent, Memory }
 import ./scan
 import ./survival

@@ -1,10 +1,10 @@
-// What a block's bytes mean, for claims. It follows the table in layout.stet, and shares no code
-// with it. None of this is compiled.
+// What a block's bytes mean, for claims. It follows the table in blocks/layout.stet, and shares no
+// code with it. None of this is compiled.
 
 part proofs/format
 
 import crc
-import ./layout { Edition, Found, Label, Place, Role, Tag }
+import ./blocks/layout { Edition, Found, Label, Place, Role, Tag }
 import ./memory { only_changed }
 
 pub spec fn has_mark(bytes: [u8], at: Int) -> Bool {

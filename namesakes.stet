@@ -2,9 +2,10 @@
 // one.
 
 import ./format
-import ./layout { Label }
+import ./blocks/layout { Label }
 import ./memory { Extent }
 import ./scan
+import ./blocks/reading
 
 pub type Namesakes {
   by_label: Map<Label?, List<Extent>>,  // Those whose names can't be read are under none.
@@ -27,7 +28,7 @@ pub fn Namesakes.catch_up(edit self, wrecks: [Extent], bytes: [u8]) {
     invariant if (old self).misses_none(wrecks, bytes) { @misses_none(wrecks, bytes) }
     decreases wrecks.size - @listed_count
 
-    if layout.read_slot(bytes, wreck.start) is :block(found) {
+    if reading.read_slot(bytes, wreck.start) is :block(found) {
       @by_label.get_or_insert(found.label(), []).push(wreck)
     }
 

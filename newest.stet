@@ -5,7 +5,7 @@
 // But a legacy block is never newer than a current one. One that seems so is a damaged copy of a
 // legacy header, which another block's contents held.
 
-import ./layout { Edition, Found, Label, Serial }
+import ./blocks/layout { Edition, Found, Label, Serial }
 import ./survival
 
 pub type Newest { legacy: Map<Label, Serial>, current: Map<Label, Span> }

@@ -1,6 +1,6 @@
 // What a heap remembers while blocks can be claimed, and the report that it ends with.
 
-import ./layout { Damage, Label, Serial }
+import ./blocks/layout { Damage, Label, Serial }
 import ./memory { Address }
 
 // Each block that the restart found is in just one of these lists, apart from `repaired`.

@@ -5,19 +5,22 @@ part proofs/recovery
 import ./arena { Arena }
 import ./directory { Directory, Entry }
 import ./format
-import ./layout { Found, Label, Place, Serial, Tag }
+import ./blocks/layout { Found, Label, Place, Serial, Tag }
+import ./blocks/scarring
+import ./blocks/erasing
 import ./memory { Extent, Memory }
 import ./newest { Newest }
 import ./period { DamagedBlock, Period }
 import ./scan
 import ./survey
 import ./survival
+import ./blocks/reading
 
 pub data Recovered { arena: Arena, directory: Directory, period: Period, last_serial: Serial }
 
 pub fn recover(take memory: Memory) -> Recovered {
   claim survey.survey.calls.size == 1
-  claim never uses layout.read_slot except [survey.survey]
+  claim never uses reading.read_slot except [survey.survey]
   claim result.is_valid()
     and result.directory.has_no_rivals(result.arena.memory, result.last_serial)
     and result.directory.has_no_strays(result.arena)
@@ -176,7 +179,7 @@ fn wipe_missing_twins(edit stored: Arena, blocks: [Found]) {
 
   for found in blocks {
     twin = found.place.twin() else continue
-    if found.is_half_freed(stored.memory.bytes) { continue }
+    if erasing.is_half_freed(found, stored.memory.bytes) { continue }
     spec before = stored.memory
     stored.wipe(twin.extent)
     proof scan.losses_add_up(old stored.memory, before, stored.memory)
@@ -219,7 +222,7 @@ fn spoil_headers(edit memory: Memory, slots: [Extent]) {
     }
 
     spec (before, had_halted) = (memory.bytes, memory.was_interrupted)
-    layout.spoil_header(edit memory, slot.start)
+    scarring.spoil_header(edit memory, slot.start)
     proof if not had_halted and not format.has_mark(memory.bytes, slot.start) {
       scan.steps_are_apart(before, slot)
       scan.rewriting_is_local(before, memory.bytes, slot)
@@ -233,7 +236,7 @@ fn spoil_headers(edit memory: Memory, slots: [Extent]) {
 fn Recovered.rank(self, found: Found) -> Int {
   match found.condition {
     :intact(_) => -found.recency()
-    :damaged(_, _) if found.is_half_freed(@arena.memory.bytes) => 3
+    :damaged(_, _) if erasing.is_half_freed(found, @arena.memory.bytes) => 3
     :damaged(none, _) if found.place.role is not :single => 2
     :damaged(_, _) => 1
   }
@@ -272,7 +275,7 @@ fn Recovered.judge(edit self, take found: Found, newest: Newest) -> Bool {
     }
   }
 
-  if found.is_half_freed(@arena.memory.bytes) {
+  if erasing.is_half_freed(found, @arena.memory.bytes) {
     @arena.erase(found.place.extent)
     proof directory.change_misses_entries(
       @directory,

@@ -1,9 +1,10 @@
 // The one pass over memory that a restart makes.
 
-import ./layout { Found, slot_size }
+import ./blocks/layout { Found, slot_size }
 import ./memory { Address, Extent, are_apart }
 import ./format
 import ./scan
+import ./blocks/reading
 
 // Each slot of the memory is in just one of these lists, which are in order of address.
 pub data Survey {
@@ -19,11 +20,11 @@ pub fn survey(bytes: [u8]) -> Survey {
   require bytes.size <= memory.max_size
   claim never panics
   claim terminates
-  claim layout.read_slot.calls.size <= bytes.size / slot_size
+  claim reading.read_slot.calls.size <= bytes.size / slot_size
 
   // The blocks that it finds are the only ones that it reads, and together they're no larger than
   // the memory.
-  claim layout.read_condition.calls.size == result.blocks.size
+  claim reading.read_condition.calls.size == result.blocks.size
   claim result.blocks.sum(found => found.place.extent.size()) <= bytes.size
   claim result.fits_before(bytes.size) and result.has_no_overlaps()
   claim are_all_the_blocks(result.blocks, bytes, bytes.size)
@@ -34,8 +35,8 @@ pub fn survey(bytes: [u8]) -> Survey {
   var at: Address = 0, gap_start: Address = 0
   while at + slot_size <= bytes.size {
     invariant gap_start <= at <= bytes.size and seen.fits_before(gap_start)
-    invariant layout.read_slot.calls.size * slot_size <= at
-    invariant layout.read_condition.calls.size == seen.blocks.size
+    invariant reading.read_slot.calls.size * slot_size <= at
+    invariant reading.read_condition.calls.size == seen.blocks.size
     invariant seen.blocks.sum(found => found.place.extent.size()) <= at
     invariant scan.looks_at(bytes, at) and gap_start % slot_size == 0
     invariant are_all_the_blocks(seen.blocks, bytes, at)
@@ -43,7 +44,7 @@ pub fn survey(bytes: [u8]) -> Survey {
 
     proof scan.moves_on(bytes, at)
     start = at
-    match layout.read_slot(bytes, at) {
+    match reading.read_slot(bytes, at) {
       :nothing => {
         at += slot_size
         continue

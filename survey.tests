@@ -1,12 +1,13 @@
 import random
-import ./layout { Label, Tag }
+import ./blocks/layout { Label, Tag }
+import ./blocks/writing
 import ./memory { Memory }
 
 // Each block takes 80 bytes, and its serial number is its address.
 fn with_blocks_at(take memory: Memory, starts: [Address]) -> Memory {
   tag = Tag { label: Label { name: "wind", version: 1 }, depends_on: [] }
   for start in starts {
-    _ = layout.write_block(edit memory, Extent { start, end: start + 80 }, u64(start), tag, "abc")
+    _ = writing.write_block(edit memory, Extent { start, end: start + 80 }, u64(start), tag, "abc")
   }
 
   memory

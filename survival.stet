@@ -1,7 +1,7 @@
 // Which blocks a memory's bytes entitle a task to, for claims. None of this is compiled.
 
 import ./format { edition_of, has_label, is_intact, recency_of, serial_of }
-import ./layout { Edition, Label, Place, Serial, Tag }
+import ./blocks/layout { Edition, Label, Place, Serial, Tag }
 import ./memory { Extent }
 import ./scan { is_found }
 

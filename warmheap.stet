@@ -11,7 +11,8 @@ import sorted
 import ./arena { Arena }
 import ./directory { Directory, Entry }
 import ./format
-import ./layout { Place, Serial, Tag }
+import ./blocks/layout { Place, Serial, Tag }
+import ./blocks/writing
 import ./memory { Extent }
 import ./period { Period }
 import ./recovery { Recovered }
@@ -344,7 +345,7 @@ pub fn WarmHeap.write(edit self, block: Block, offset: Int, data: [u8]) fails Pr
 
   place = @held(block).place
   if not 0 <= offset <= place.contents_size - data.size { fail :out_of_bounds }
-  layout.write_contents(edit @arena.memory, place, offset, data)
+  writing.write_contents(edit @arena.memory, place, offset, data)
   proof write_is_safe(@directory, old @arena, @arena, @last_serial, block.serial)
   proof if not @was_interrupted() and @directory.entries[block.serial].has_spare {
     spare_was_last_sealed(old self, block)
@@ -362,10 +363,10 @@ pub fn WarmHeap.seal(edit self, block: Block) fails Problem {
 
   entry = @held(block)
   (place, has_spare) = (entry.place, entry.has_spare)
-  was_open = layout.seal(edit @arena.memory, place)
+  was_open = writing.seal(edit @arena.memory, place)
   spec sealed = @arena
   if has_spare and was_open and place.twin() is some(spare) {
-    layout.update_spare(edit @arena.memory, place, spare)
+    writing.update_spare(edit @arena.memory, place, spare)
   }
 
   proof seal_is_safe(@directory, old @arena, sealed, @arena, @last_serial, block.serial)

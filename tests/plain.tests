@@ -1,5 +1,5 @@
-// A slow, plain recovery, written from NOTES.md and the table in layout.stet. It shares no code
-// with the package.
+// A slow, plain recovery, written from NOTES.md and the table in blocks/layout.stet. It shares no
+// code with the package.
 
 import crc
 import warmheap { Damage, DamagedBlock, Label, Memory, Refusal, Report }

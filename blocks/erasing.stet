@@ -1,0 +1,106 @@
+// Erases a block, and what an earlier one left where a new one is to go.
+
+import ../format
+import ../memory { Address, Extent, Memory, only_changed }
+import ../scan
+import ./layout {
+  Found, commit_offset, header_checksum_offset, header_size, resembles_mark, serial_offset,
+  slot_size,
+}
+
+// A copy that's been erased has this serial number, if its twin was to be erased next.
+const freed_serial: u64 = 0x6b1d_e847_92c3_5af0
+
+// Makes an extent free space. Contents can look like a header, so every mark in it is cleared. The
+// block's own goes last, as it's what hides the others from a scan.
+pub fn erase(edit memory: Memory, extent: Extent) {
+  spec is_plain = extent.is_aligned() and scan.is_plain(old memory.bytes, extent)
+  require extent.end <= memory.bytes.size
+  claim only_changed(old memory.bytes, memory.bytes, extent.start, extent.end)
+  claim memory.was_interrupted or not old memory.was_interrupted
+  claim if not memory.was_interrupted and extent.is_aligned() {
+    scan.is_blank(memory.bytes, extent)
+  }
+
+  claim if old memory.was_interrupted { memory.bytes == old memory.bytes }
+  claim scan.stays_blank(old memory, memory, extent)
+  claim if is_plain {
+    memory.bytes == old memory.bytes or scan.is_blank(memory.bytes, extent)
+  }
+
+  for slot in reverse 0..extent.size() / slot_size {
+    invariant if is_plain {
+      memory.bytes == old memory.bytes or (slot == 0 and scan.is_blank(memory.bytes, extent))
+    }
+
+    invariant memory.was_interrupted or every done in slot..extent.size() / slot_size {
+      not format.has_mark(memory.bytes, extent.start + done * slot_size)
+    }
+
+    at = extent.start + slot * slot_size
+    if resembles_mark(memory.bytes.load_le64(at)) { clear_mark(edit memory, at) }
+    prove memory.was_interrupted or not format.has_mark(memory.bytes, at)
+  }
+
+  // Otherwise damage that put the mark back would be enough to bring the block back.
+  checksum_start = extent.start + header_checksum_offset
+  if extent.size() >= header_size { clear(edit memory, checksum_start, checksum_start + 4) }
+}
+
+fn clear_mark(edit memory: Memory, at: Address) {
+  claim only_changed(old memory.bytes, memory.bytes, at, at + 8)
+  claim if old memory.was_interrupted { memory.bytes == old memory.bytes }
+  claim memory.was_interrupted or not old memory.was_interrupted
+  claim (memory.was_interrupted and memory.bytes == old memory.bytes)
+    or not format.has_mark(memory.bytes, at)
+
+  memory.store(at + commit_offset, [0])
+  memory.store(at, [u8(0); commit_offset])
+}
+
+// A header spans three slots, so an earlier one in a new block's last two ends in the free space
+// that follows. Without its checksum, the block's contents can't complete it.
+pub fn clear_overhang(edit memory: Memory, following: Extent) {
+  require following.end <= memory.bytes.size
+  claim scan.stays_blank(old memory, memory, following)
+
+  for slot in 0..min(2, following.size() / slot_size) {
+    at = following.start + slot * slot_size + header_checksum_offset % slot_size
+    clear(edit memory, at, at + 4)
+  }
+}
+
+// Erasing a copy can change its contents before its mark goes. This note, in the room of the twin
+// that was erased before it, keeps a reset at that moment from being reported as damage.
+pub fn note_freeing(edit memory: Memory, erased: Extent) {
+  require erased.start + slot_size <= erased.end <= memory.bytes.size
+  claim scan.stays_blank(old memory, memory, erased)
+
+  memory.store(erased.start + serial_offset, freed_serial.le_bytes())
+}
+
+// A note outlasts its block, and would speak for any copy that was later stored next to it. This
+// leaves the half of it where there may be a scar.
+pub fn clear_note(edit memory: Memory, room: Extent) {
+  require room.start + slot_size <= room.end <= memory.bytes.size
+  claim scan.stays_blank(old memory, memory, room)
+
+  clear(edit memory, room.start + serial_offset + 4, room.start + slot_size)
+}
+
+// The copy that's erased last is always sealed.
+pub fn is_half_freed(found: Found, bytes: [u8]) -> Bool {
+  found.condition is :damaged(_, :bad_header | :bad_contents)
+    and found.place.twin() is some(twin)
+    and bytes.le64(twin.extent.start + serial_offset) == freed_serial
+}
+
+// Makes a few bytes zeros, unless they are already. Going backward never leaves the like of a mark.
+internal fn clear(edit memory: Memory, start: Address, end: Address) {
+  require start <= end <= memory.bytes.size, end - start <= 2 * slot_size
+
+  zeros = [u8(0); 2 * slot_size]
+  if memory.bytes[start..end] != zeros[..end - start] {
+    memory.store_backward(start, zeros[..end - start])
+  }
+}
