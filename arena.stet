@@ -91,14 +91,8 @@ pub fn Arena.store(
 
   role: Role = if with_spare { :first } else { :single }
   size = layout.block_size(tag.label.name.size, tag.depends_on.size, contents.size, role)
-  room = try @reserve(if with_spare { 2 * size } else { size })
+  room = try @prepare_room(size, with_spare)
   extent = Extent { start: room.start, end: room.start + size }
-  if with_spare {
-    spec before = self
-    erasing.clear_note(edit @memory, Extent { start: extent.end, end: room.end })
-    proof blanking_is_safe(before, self, room)
-    proof scan.new_blocks_add_up(old @memory.bytes, before.memory.bytes, @memory.bytes)
-  }
 
   spec reserved = self
   proof parts_are_vacant(reserved, room, extent)
@@ -124,16 +118,21 @@ pub fn Arena.store(
   place
 }
 
-// Sets aside room for a new block. Wrecks are only erased if there's no other.
-fn Arena.reserve(edit self, size: Int) -> Extent? {
-  proved require @is_valid() and size > 0 and size % slot_size == 0
+// Takes room for a new block's copies out of the free space, and erases what earlier blocks left
+// that could be taken for part of it. Wrecks are only erased if there's no other room.
+fn Arena.prepare_room(edit self, copy_size: Int, with_spare: Bool) -> Extent? {
+  proved require @is_valid() and copy_size > 0 and copy_size % slot_size == 0
   claim @is_valid() and every extent: Extent { @still_protects(old self, extent) }
   claim @memory.was_interrupted
     or (not old @memory.was_interrupted
       and scan.has_no_new_blocks(old @memory.bytes, @memory.bytes, none))
-  claim if result is some(room) { room.size() == size and @has_reserved(old self, room) }
+  claim if result is some(room) {
+    room.size() == copy_size * (if with_spare { 2 } else { 1 }) and @has_reserved(old self, room)
+  }
+
   claim @revives_nothing(old self, none)
 
+  size = if with_spare { 2 * copy_size } else { copy_size }
   room = try (@space.reserve(size) else {
     @erase_wrecks()
     @space.reserve(size)
@@ -141,8 +140,15 @@ fn Arena.reserve(edit self, size: Int) -> Extent? {
 
   if @space.gap_at(room.end) is some(rest) {
     spec before = self
-    erasing.clear_overhang(edit @memory, rest)
+    erasing.erase_leftovers_after(edit @memory, rest)
     proof blanking_is_safe(before, self, rest)
+    proof scan.new_blocks_add_up(old @memory.bytes, before.memory.bytes, @memory.bytes)
+  }
+
+  if with_spare {
+    spec before = self
+    erasing.erase_note(edit @memory, Extent { start: room.start + copy_size, end: room.end })
+    proof blanking_is_safe(before, self, room)
     proof scan.new_blocks_add_up(old @memory.bytes, before.memory.bytes, @memory.bytes)
   }
 
@@ -159,15 +165,15 @@ pub fn Arena.reserve_at(edit self, room: Extent) -> Bool {
   @space.reserve_at(room)
 }
 
-// Wipes the room next to a block, if it's free.
-pub fn Arena.wipe(edit self, room: Extent) {
+// Scars the room next to a block, if it's free.
+pub fn Arena.scar_missing_copy(edit self, room: Extent) {
   proved require @is_valid() and room.is_aligned()
   claim @is_valid() and every extent: Extent { @still_protects(old self, extent) }
   claim @only_loses(old self)
 
   if not @reserve_at(room) { return }
   spec before = self
-  scarring.wipe(edit @memory, room)
+  scarring.scar_missing_copy(edit @memory, room)
   proof blanking_is_safe(before, self, room)
   @release(room)
 }
@@ -232,7 +238,7 @@ pub fn Arena.erase_copies(edit self, place: Place, has_spare: Bool) {
   @erase(place.extent)
   if has_spare and place.twin() is some(spare) {
     spec erased = self
-    erasing.note_freeing(edit @memory, place.extent)
+    erasing.write_note(edit @memory, place.extent)
     proof blanking_is_safe(erased, self, place.extent)
     proof scan.losses_add_up(old @memory, erased.memory, @memory)
     @erase(spare.extent)
@@ -240,7 +246,7 @@ pub fn Arena.erase_copies(edit self, place: Place, has_spare: Bool) {
   }
 }
 
-pub fn Arena.spoil_seal(edit self, extent: Extent, damage: Damage) {
+pub fn Arena.scar_copy(edit self, extent: Extent, damage: Damage) {
   proved require @is_valid() and @protects(extent) and @is_step(extent) and extent.size() >= 48
   claim @is_valid() and @protects(extent) and @is_step(extent) and @only_loses(old self)
   claim @revives_nothing(old self, none)
@@ -249,8 +255,8 @@ pub fn Arena.spoil_seal(edit self, extent: Extent, damage: Damage) {
   }
 
   spec before = self
-  scarring.spoil_seal(edit @memory, extent.start, damage)
-  proof spoiling_is_safe(before, self, extent)
+  scarring.scar_copy(edit @memory, extent.start, damage)
+  proof scarring_is_safe(before, self, extent)
 }
 
 pub fn Arena.add_wreck(edit self, extent: Extent) {

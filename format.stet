@@ -181,7 +181,7 @@ pub spec fn is_same_block(before: [u8], after: [u8], place: Place) -> Bool {
   }
 }
 
-// The block is just as it was, unless its seal and that checksum have been spoiled.
+// The block is just as it was, unless its seal and that checksum have been scarred.
 pub spec fn is_as_before(block: [u8], before: [u8]) -> Bool {
   opaque
 

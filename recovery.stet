@@ -36,7 +36,7 @@ pub fn recover(take memory: Memory) -> Recovered {
 
   spec (given, bytes) = (memory, memory.bytes)
   var seen = survey.survey(memory.bytes)
-  spoil_headers(edit memory, seen.bad_headers)
+  scar_headers(edit memory, seen.bad_headers)
   var state = Recovered {
     arena: Arena.with_gaps(memory, seen.gaps),
     directory: Directory.new(),
@@ -44,17 +44,17 @@ pub fn recover(take memory: Memory) -> Recovered {
     last_serial: 0,
   }
 
-  spec spoiled = state.arena
-  prove scan.only_loses(given, spoiled.memory)
+  spec scarred = state.arena
+  prove scan.only_loses(given, scarred.memory)
     and every found in seen.blocks { state.can_judge(found) }
   prove every found in seen.blocks { found.place.extent.is_aligned() } by {
     scan.steps_are_apart(bytes, found.place.extent)
   }
 
   note_bad_headers(edit state.arena, edit state.period, seen.bad_headers, seen.blocks)
-  proof scan.losses_add_up(given, spoiled.memory, state.arena.memory)
+  proof scan.losses_add_up(given, scarred.memory, state.arena.memory)
   spec noted = state.arena
-  wipe_missing_twins(edit state.arena, seen.blocks)
+  scar_missing_twins(edit state.arena, seen.blocks)
   proof scan.losses_add_up(given, noted.memory, state.arena.memory)
   prove every found in seen.blocks {
     state.can_judge(found)
@@ -172,7 +172,7 @@ fn note_bad_headers(edit stored: Arena, edit opened: Period, slots: [Extent], bl
 }
 
 // A copy that wasn't found mustn't heal later, whatever becomes of its twin.
-fn wipe_missing_twins(edit stored: Arena, blocks: [Found]) {
+fn scar_missing_twins(edit stored: Arena, blocks: [Found]) {
   proved require stored.is_valid() and every found in blocks { found.place.extent.is_aligned() }
   claim stored.is_valid() and stored.only_loses(old stored)
   claim every other: Extent { stored.still_protects(old stored, other) }
@@ -181,7 +181,7 @@ fn wipe_missing_twins(edit stored: Arena, blocks: [Found]) {
     twin = found.place.twin() else continue
     if erasing.is_half_freed(found, stored.memory.bytes) { continue }
     spec before = stored.memory
-    stored.wipe(twin.extent)
+    stored.scar_missing_copy(twin.extent)
     proof scan.losses_add_up(old stored.memory, before, stored.memory)
   }
 }
@@ -197,7 +197,7 @@ fn is_in_a_twin(slot: Extent, blocks: [Found]) -> Bool {
 }
 
 // This comes before any other store, and in order of address, as a header spans three slots.
-fn spoil_headers(edit memory: Memory, slots: [Extent]) {
+fn scar_headers(edit memory: Memory, slots: [Extent]) {
   spec bytes = old memory.bytes
   proved require survey.are_the_bad_headers(slots, memory.bytes, memory.bytes.size)
   claim has_same_steps(bytes, memory.bytes)
@@ -222,7 +222,7 @@ fn spoil_headers(edit memory: Memory, slots: [Extent]) {
     }
 
     spec (before, had_halted) = (memory.bytes, memory.was_interrupted)
-    scarring.spoil_header(edit memory, slot.start)
+    scarring.scar_header(edit memory, slot.start)
     proof if not had_halted and not format.has_mark(memory.bytes, slot.start) {
       scan.steps_are_apart(before, slot)
       scan.rewriting_is_local(before, memory.bytes, slot)
@@ -290,7 +290,7 @@ fn Recovered.judge(edit self, take found: Found, newest: Newest) -> Bool {
   Found { serial, place, condition, .. } = take found
   match take condition {
     :damaged(tag, damage) => {
-      @arena.spoil_seal(place.extent, damage)
+      @arena.scar_copy(place.extent, damage)
       @period.note_damage(DamagedBlock { address: place.extent.start, label: tag?.label, damage })
     }
     :intact(tag) => if not tag.depends_on.all(dependency => @directory.entries.has(dependency)) {

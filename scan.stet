@@ -122,7 +122,7 @@ pub spec fn has_no_twins(bytes: [u8]) -> Bool {
   }
 }
 
-// Some blocks may have been erased or spoiled, and nothing else has happened to any. If a reset cut
+// Some blocks may have been erased or scarred, and nothing else has happened to any. If a reset cut
 // that short, this only speaks of a memory that had no decoys.
 pub spec fn only_loses(before: Memory, after: Memory) -> Bool {
   opaque

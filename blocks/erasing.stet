@@ -1,14 +1,26 @@
-// Erases a block, and what an earlier one left where a new one is to go.
+// Erases blocks, so that they never come back.
+//
+// Free space keeps most of an erased header's bytes. Damage may put a mark back, and a later
+// block's contents may be anything, which a pass searches if that block's header is damaged. A
+// header is only valid with both its mark and its checksum, and four things keep those apart:
+//
+// 1. A mark is made and unmade by its last byte, so each takes one step. If it were the first, a
+//    later block's contents could stop just after it, and complete a mark that a reset had left.
+// 2. `erase` zeroes the checksum as well, so a mark alone doesn't bring the header back.
+// 3. A reset or an earlier release may have left the checksum. So before a block is stored, the
+//    `erase_leftovers_` functions zero what it won't overwrite, in its room and just after it.
+// 4. Its contents are then stored backward, so a mark in them is never followed by what was there
+//    before.
 
 import ../format
 import ../memory { Address, Extent, Memory, only_changed }
 import ../scan
 import ./layout {
-  Found, commit_offset, header_checksum_offset, header_size, resembles_mark, serial_offset,
+  Found, Place, commit_offset, header_checksum_offset, header_size, resembles_mark, serial_offset,
   slot_size,
 }
 
-// A copy that's been erased has this serial number, if its twin was to be erased next.
+// A note is this in place of a serial number.
 const freed_serial: u64 = 0x6b1d_e847_92c3_5af0
 
 // Makes an extent free space. Contents can look like a header, so every mark in it is cleared. The
@@ -38,16 +50,15 @@ pub fn erase(edit memory: Memory, extent: Extent) {
     }
 
     at = extent.start + slot * slot_size
-    if resembles_mark(memory.bytes.load_le64(at)) { clear_mark(edit memory, at) }
+    if resembles_mark(memory.bytes.load_le64(at)) { erase_mark(edit memory, at) }
     prove memory.was_interrupted or not format.has_mark(memory.bytes, at)
   }
 
-  // Otherwise damage that put the mark back would be enough to bring the block back.
   checksum_start = extent.start + header_checksum_offset
-  if extent.size() >= header_size { clear(edit memory, checksum_start, checksum_start + 4) }
+  if extent.size() >= header_size { zero(edit memory, checksum_start, checksum_start + 4) }
 }
 
-fn clear_mark(edit memory: Memory, at: Address) {
+fn erase_mark(edit memory: Memory, at: Address) {
   claim only_changed(old memory.bytes, memory.bytes, at, at + 8)
   claim if old memory.was_interrupted { memory.bytes == old memory.bytes }
   claim memory.was_interrupted or not old memory.was_interrupted
@@ -58,21 +69,38 @@ fn clear_mark(edit memory: Memory, at: Address) {
   memory.store(at, [u8(0); commit_offset])
 }
 
-// A header spans three slots, so an earlier one in a new block's last two ends in the free space
-// that follows. Without its checksum, the block's contents can't complete it.
-pub fn clear_overhang(edit memory: Memory, following: Extent) {
+// Readies a new copy's room, before its header is stored.
+internal fn erase_leftovers_in(edit memory: Memory, place: Place) {
+  require place.extent.end <= memory.bytes.size
+  proved require place.extent.end - place.contents_start - place.contents_size <= 2 * slot_size
+  claim only_changed(old memory.bytes, memory.bytes, place.extent.start, place.extent.end)
+  claim memory.was_interrupted or not old memory.was_interrupted
+
+  zero(edit memory, place.contents_start + place.contents_size, place.extent.end)
+
+  // A slot that's only partly stored could otherwise come to resemble a mark, and be reported.
+  start = place.extent.start
+  for slot in 1..(place.contents_start - start) / slot_size {
+    at = start + slot * slot_size + commit_offset
+    zero(edit memory, at, at + 1)
+  }
+}
+
+// Readies the free space that follows a new block. A header spans three slots, so an earlier one in
+// the block's last two has its checksum here.
+pub fn erase_leftovers_after(edit memory: Memory, following: Extent) {
   require following.end <= memory.bytes.size
   claim scan.stays_blank(old memory, memory, following)
 
   for slot in 0..min(2, following.size() / slot_size) {
     at = following.start + slot * slot_size + header_checksum_offset % slot_size
-    clear(edit memory, at, at + 4)
+    zero(edit memory, at, at + 4)
   }
 }
 
-// Erasing a copy can change its contents before its mark goes. This note, in the room of the twin
-// that was erased before it, keeps a reset at that moment from being reported as damage.
-pub fn note_freeing(edit memory: Memory, erased: Extent) {
+// Erasing a copy can change its contents before its mark goes. A note, in the room of the twin that
+// was erased before it, keeps a reset at that moment from being reported as damage.
+pub fn write_note(edit memory: Memory, erased: Extent) {
   require erased.start + slot_size <= erased.end <= memory.bytes.size
   claim scan.stays_blank(old memory, memory, erased)
 
@@ -81,14 +109,15 @@ pub fn note_freeing(edit memory: Memory, erased: Extent) {
 
 // A note outlasts its block, and would speak for any copy that was later stored next to it. This
 // leaves the half of it where there may be a scar.
-pub fn clear_note(edit memory: Memory, room: Extent) {
+pub fn erase_note(edit memory: Memory, room: Extent) {
   require room.start + slot_size <= room.end <= memory.bytes.size
   claim scan.stays_blank(old memory, memory, room)
 
-  clear(edit memory, room.start + serial_offset + 4, room.start + slot_size)
+  zero(edit memory, room.start + serial_offset + 4, room.start + slot_size)
 }
 
-// The copy that's erased last is always sealed.
+// Whether a reset came while this copy was being erased, after its twin had been. It can't be an
+// unsealed one, since the copy that's erased last is always sealed.
 pub fn is_half_freed(found: Found, bytes: [u8]) -> Bool {
   found.condition is :damaged(_, :bad_header | :bad_contents)
     and found.place.twin() is some(twin)
@@ -96,7 +125,7 @@ pub fn is_half_freed(found: Found, bytes: [u8]) -> Bool {
 }
 
 // Makes a few bytes zeros, unless they are already. Going backward never leaves the like of a mark.
-internal fn clear(edit memory: Memory, start: Address, end: Address) {
+internal fn zero(edit memory: Memory, start: Address, end: Address) {
   require start <= end <= memory.bytes.size, end - start <= 2 * slot_size
 
   zeros = [u8(0); 2 * slot_size]

@@ -18,6 +18,13 @@
 //   48            the tag: each dependency's serial number, and then the name
 //                 the contents, from the start of the next slot
 //
+// What's no longer a sound block may have these in its header:
+//
+//    0       1    a scar on the mark, if a recovery found the header bad (scarring.stet)
+//    8       4    a scar, if a recovery found the header bad, or found no copy where one should be
+//    8       8    a note, in an erased copy, that its twin was to be erased next (erasing.stet)
+//   40       4    a scar, if a recovery found a valid header but a damaged copy
+//
 // The header has a checksum of its own so that its sizes can be trusted before they're followed.
 //
 // A block with a spare is stored twice in a row, and the two copies are each other's twins. Their
@@ -37,8 +44,7 @@ import ../memory { Address, Extent }
 pub const slot_size = 16
 pub const header_size = 48
 
-// The mark's last byte is the one that makes or unmakes a block. If it were the first, a later
-// block's contents could stop just after it, and so complete a mark that a reset had left.
+// The mark's last byte is the one that makes or unmakes a block.
 internal const commit_offset = 7
 
 internal const serial_offset = 8

@@ -1,4 +1,8 @@
-// Makes damage permanent, so that a block that a recovery found bad stays so.
+// Makes damage permanent, so that a copy that a recovery found bad stays so, even if the damage
+// goes away. Its task may have started afresh by then, and mustn't be handed the old contents.
+//
+// There's a scar for each thing that a pass can find: a damaged copy, a bad header, or nothing
+// where a copy should be. The first two are reported just as they were before.
 
 import ../format
 import ../memory { Address, Extent, Memory, only_changed }
@@ -9,15 +13,14 @@ import ./layout {
   serial_offset, slot_size,
 }
 
-// A spoiled mark has these bits of its first byte flipped. It still resembles the mark.
-const spoiling_bits: u8 = 0x0f
+// A broken mark has these bits of its first byte flipped. It still resembles the mark.
+const breaking_bits: u8 = 0x0f
 
 // This is odd, so a scar takes 2^32 steps to come back to any value.
 const scar_step: u32 = 0x9e37_79b9
 
-// Keeps a damaged block damaged, in the same way, even if its damage goes away. Its task may make a
-// new one, and could otherwise be handed this one later.
-pub fn spoil_seal(edit memory: Memory, start: Address, damage: Damage) {
+// Scars a damaged copy whose header is valid. Its seal goes on saying what kind of damage it had.
+pub fn scar_copy(edit memory: Memory, start: Address, damage: Damage) {
   require start + header_size <= memory.bytes.size
   claim only_changed(
     old memory.bytes,
@@ -31,17 +34,17 @@ pub fn spoil_seal(edit memory: Memory, start: Address, damage: Damage) {
 
   claim memory.bytes == old memory.bytes or memory.bytes.load_le32(start + seal_offset) != seal_word
 
-  spoiled: u32 = if damage is :bad_contents { bad_contents_flag } else { 0 }
-  if memory.bytes.load_le32(start + seal_offset) != spoiled {
-    memory.store(start + seal_offset, spoiled.le_bytes())
+  broken_seal: u32 = if damage is :bad_contents { bad_contents_flag } else { 0 }
+  if memory.bytes.load_le32(start + seal_offset) != broken_seal {
+    memory.store(start + seal_offset, broken_seal.le_bytes())
   }
 
-  scar(edit memory, start + contents_checksum_offset)
+  change_word(edit memory, start + contents_checksum_offset)
 }
 
-// Keeps a bad header bad, even if its damage goes away. Its serial number and its block's room may
-// be given out again, so it could otherwise take a newer block's place.
-pub fn spoil_header(edit memory: Memory, at: Address) {
+// Scars a bad header. Its serial number and its block's room may be given out again, so it could
+// otherwise heal and take a newer block's place.
+pub fn scar_header(edit memory: Memory, at: Address) {
   require at + slot_size <= memory.bytes.size
   claim only_changed(old memory.bytes, memory.bytes, at, at + slot_size)
   claim if old memory.was_interrupted {
@@ -51,13 +54,13 @@ pub fn spoil_header(edit memory: Memory, at: Address) {
   claim (memory.was_interrupted and memory.bytes == old memory.bytes)
     or not format.has_mark(memory.bytes, at)
 
-  spoil_mark(edit memory, at)
+  break_mark(edit memory, at)
 
   // The mark has to go on resembling one, so it can't always be made worse than the damage did.
-  scar(edit memory, at + serial_offset)
+  change_word(edit memory, at + serial_offset)
 }
 
-fn spoil_mark(edit memory: Memory, at: Address) {
+fn break_mark(edit memory: Memory, at: Address) {
   require at + slot_size <= memory.bytes.size
   claim only_changed(old memory.bytes, memory.bytes, at, at + 1)
   claim if memory.was_interrupted {
@@ -66,19 +69,18 @@ fn spoil_mark(edit memory: Memory, at: Address) {
     not old memory.was_interrupted and not format.has_mark(memory.bytes, at)
   }
 
-  if (memory.bytes.load_le64(at) ^ mark).count_ones() < spoiling_bits.count_ones() {
-    memory.store(at, [u8.wrap(mark) ^ spoiling_bits])
+  if (memory.bytes.load_le64(at) ^ mark).count_ones() < breaking_bits.count_ones() {
+    memory.store(at, [u8.wrap(mark) ^ breaking_bits])
   }
 }
 
-// Clears the room of a copy that wasn't found, and scars its serial number, so that undoing its
-// damage can't mend it.
-pub fn wipe(edit memory: Memory, extent: Extent) {
+// Scars the room of a copy that wasn't found, and leaves the rest of that room as zeros.
+pub fn scar_missing_copy(edit memory: Memory, extent: Extent) {
   require extent.start + slot_size <= extent.end <= memory.bytes.size
   claim scan.stays_blank(old memory, memory, extent)
 
-  erasing.clear(edit memory, extent.start, extent.start + serial_offset)
-  scar(edit memory, extent.start + serial_offset)
+  erasing.zero(edit memory, extent.start, extent.start + serial_offset)
+  change_word(edit memory, extent.start + serial_offset)
   for slot in 1..extent.size() / slot_size {
     memory.store(extent.start + slot * slot_size, [u8(0); slot_size])
   }
@@ -86,7 +88,7 @@ pub fn wipe(edit memory: Memory, extent: Extent) {
 
 // Changes 4 bytes, whatever they were and however often it's been done. Storing a fixed value
 // wouldn't do, since the damage may have left just that, and undoing it would then mend the block.
-fn scar(edit memory: Memory, at: Address) {
+fn change_word(edit memory: Memory, at: Address) {
   require at + 4 <= memory.bytes.size
   claim memory.was_interrupted or memory.bytes.load_le32(at) != (old memory.bytes).load_le32(at)
 

@@ -39,7 +39,7 @@ pub fn write_block(
   write_header(edit memory, place, serial, tag)
 
   // The contents come after the header, so that a scan steps over them whatever they look like.
-  // They're stored backward, so that a mark in them is never followed by what was there before.
+  // erasing.stet says why they're stored backward.
   spec before = extent.of(memory.bytes)
   memory.store_backward(contents_start, contents)
   if role is not :single { memory.store(extent.end - slot_size, previous.le_bytes()) }
@@ -99,15 +99,7 @@ fn write_header(edit memory: Memory, place: Place, serial: Serial, tag: Tag) {
 
   start = place.extent.start
   header = encode_header(place, serial, tag)
-
-  // The padding may have part of an earlier header, which the contents could complete.
-  erasing.clear(edit memory, place.contents_start + place.contents_size, place.extent.end)
-
-  // A slot that's only partly stored could otherwise come to resemble a mark, and be reported.
-  for slot in 1..(place.contents_start - start) / slot_size {
-    at = start + slot * slot_size + commit_offset
-    erasing.clear(edit memory, at, at + 1)
-  }
+  erasing.erase_leftovers_in(edit memory, place)
 
   // The mark's last byte stays zero until the rest is in place, so no reset leaves half a header.
   memory.store(start + commit_offset, [0])

@@ -143,7 +143,7 @@ proof fn erasing_a_wreck_is_safe(before: Arena, after: Arena, wreck: Extent) {
   prove every other in before.wrecks { other == wreck or erased.still_protects(bare, other) }
 }
 
-proof fn spoiling_is_safe(before: Arena, after: Arena, extent: Extent) {
+proof fn scarring_is_safe(before: Arena, after: Arena, extent: Extent) {
   spec was = before.memory.bytes
   spec now = after.memory.bytes
 

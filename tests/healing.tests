@@ -88,7 +88,7 @@ test "a block that was reported as damaged stays lost, after several hits" (seed
   }))
 }
 
-test "a reset while damage is being spoiled doesn't change how it's reported" {
+test "a reset while damage is being scarred doesn't change how it's reported" {
   var memory = three_blocks()
   memory.flip_bit(each(0..80), 0)
   expected = WarmHeap.recover(memory).finish_recovery()
