@@ -8,17 +8,17 @@
 //    0       8    the mark, which says that a block starts here
 //    8       8    the serial number
 //   16       4    the version
-//   20       4    the number of dependencies, below one bit for the edition and two for the role
+//   20       4    the form: two bits of role, above one of edition, above the dependency count
 //   24       4    the size of the name
 //   28       4    the size of the contents
 //   32       4    the checksum of the tag
 //   36       4    the checksum of the block's address, and of offsets 8 to 36
 //   40       4    the checksum of the contents
-//   44       4    the seal, which is zero during an update, and 0xa5 once the contents are found bad
+//   44       4    the seal, which is zero during an update, and 0xa5 if the contents were found bad
 //   48            the tag: each dependency's serial number, and then the name
 //                 the contents, from the start of the next slot
 //
-// What's no longer a sound block may have these in its header:
+// These may be stored over the header of a copy that's been erased or found bad:
 //
 //    0       1    a scar on the mark, if a recovery found the header bad (scarring.stet)
 //    8       4    a scar, if a recovery found the header bad, or found no copy where one should be
@@ -49,7 +49,7 @@ internal const commit_offset = 7
 
 internal const serial_offset = 8
 internal const version_offset = 16
-internal const dependency_count_offset = 20
+internal const form_offset = 20
 internal const name_size_offset = 24
 internal const contents_size_offset = 28
 internal const tag_checksum_offset = 32
@@ -61,8 +61,8 @@ internal const serial_size = 8
 
 // No memory has room for this many dependencies, so the edition and the role are stored as
 // multiples of them.
-internal const edition_unit = 1 << 29
-internal const role_unit = 1 << 30
+const edition_unit = 1 << 29
+const role_unit = 1 << 30
 
 // These bytes aren't UTF-8, so no name has them.
 internal const mark: u64 = 0x58c1_62fa_3b9d_c0f7
@@ -99,6 +99,30 @@ pub table Role | code: u8 | trailer_size: u8 {
 pub table Edition | code: u8 {
   legacy          | 0
   current         | 1
+}
+
+// The three things that share one word of the header.
+internal data Form { dependency_count: DependencyCount, edition: Edition, role: Role }
+
+internal type DependencyCount = Int where 0 <= it < edition_unit
+
+internal fn Form.word(self) -> u32 {
+  u32(Int(@role.code) * role_unit + Int(@edition.code) * edition_unit + @dependency_count)
+}
+
+internal fn Form.of_header(header: [u8]) -> Form {
+  require header.size == header_size
+
+  word = header.load_le32(form_offset)
+  Form {
+    dependency_count: word % edition_unit,
+    edition: if word % role_unit < edition_unit { :legacy } else { :current },
+    role: match word / role_unit {
+      0 => :single
+      1 => :first
+      else => :second
+    },
+  }
 }
 
 // Counts the seals of a block with a spare, to tell which of two sound copies is the later. It
@@ -210,7 +234,7 @@ pub fn Place.is_mirrored_by(self, other: Place, bytes: [u8]) -> Bool {
 internal fn header_checksum(at: Address, header: [u8]) -> u32 {
   require header.size == header_size
 
-  seed = match read_edition(header) {
+  seed = match Form.of_header(header).edition {
     :legacy => u32(at)
     :current => crc.crc32(0, u32(at).le_bytes())
   }
@@ -222,7 +246,7 @@ internal fn header_checksum(at: Address, header: [u8]) -> u32 {
 internal fn contents_checksum(header: [u8], generation: Generation, contents: [u8]) -> u32 {
   require header.size == header_size
 
-  if read_edition(header) is :legacy { return crc.crc32(generation, contents) }
+  if Form.of_header(header).edition is :legacy { return crc.crc32(generation, contents) }
   seed = crc.crc32(header.load_le32(header_checksum_offset), generation.le_bytes())
   contents_crc.update_raw(seed, contents)
 }
@@ -230,11 +254,4 @@ internal fn contents_checksum(header: [u8], generation: Generation, contents: [u
 // A last byte of zero means that the header was being stored or erased.
 internal fn resembles_mark(word: u64) -> Bool {
   (word ^ mark).count_ones() <= max_wrong_mark_bits and word >> 56 != 0
-}
-
-internal fn read_edition(header: [u8]) -> Edition {
-  require header.size == header_size
-
-  is_legacy = header.load_le32(dependency_count_offset) % role_unit < edition_unit
-  if is_legacy { :legacy } else { :current }
 }

@@ -4,11 +4,11 @@ import crc
 import ../format
 import ../memory { Address, Extent }
 import ./layout {
-  Condition, Found, Label, Place, Reading, Role, Serial, Tag, bad_contents_flag, block_size,
+  Condition, Form, Found, Label, Place, Reading, Serial, Tag, bad_contents_flag, block_size,
   contents_checksum, contents_checksum_offset, contents_offset, contents_size_offset,
-  dependency_count_offset, edition_unit, header_checksum, header_checksum_offset, header_size, mark,
-  name_size_offset, read_edition, resembles_mark, role_unit, seal_offset, seal_word, serial_offset,
-  serial_size, slot_size, tag_checksum_offset, version_offset,
+  header_checksum, header_checksum_offset, header_size, mark, name_size_offset, resembles_mark,
+  seal_offset, seal_word, serial_offset, serial_size, slot_size, tag_checksum_offset,
+  version_offset,
 }
 
 // Says what starts in a slot. The bytes may be anything.
@@ -43,19 +43,12 @@ fn read_place(header: [u8], at: Address, memory_size: Address) -> Place? {
   if header.load_le32(header_checksum_offset) != header_checksum(at, header) { return none }
 
   name_size = header.load_le32(name_size_offset)
-  dependency_count = header.load_le32(dependency_count_offset) % edition_unit
-  role: Role = match header.load_le32(dependency_count_offset) / role_unit {
-    0 => :single
-    1 => :first
-    else => :second
-  }
-
+  Form { dependency_count, edition, role } = Form.of_header(header)
   contents_size = header.load_le32(contents_size_offset)
   end = at + block_size(name_size, dependency_count, contents_size, role)
   if end > memory_size { return none }
 
   contents_start = at + contents_offset(name_size, dependency_count)
-  edition = read_edition(header)
   Place { extent: Extent { start: at, end }, contents_start, contents_size, role, edition }
 }
 
@@ -80,7 +73,7 @@ pub fn read_condition(block: [u8], place: Place) -> Condition {
 fn read_tag(header: [u8], padded: [u8]) -> Tag? {
   require header.size == header_size
 
-  name_start = Int(header.load_le32(dependency_count_offset) % edition_unit) * serial_size
+  name_start = Form.of_header(header).dependency_count * serial_size
   encoded = try padded.slice(0, name_start + header.load_le32(name_size_offset))
   if header.load_le32(tag_checksum_offset) != crc.crc32(0, encoded) { return none }
 

@@ -5,11 +5,10 @@ import ../format
 import ../memory { Address, Extent, Memory, only_changed }
 import ./erasing
 import ./layout {
-  Generation, Place, Role, Serial, Tag, block_size, commit_offset, contents_checksum,
-  contents_checksum_offset, contents_offset, contents_size_offset, dependency_count_offset,
-  edition_unit, header_checksum, header_checksum_offset, header_size, mark, name_size_offset,
-  role_unit, seal_offset, seal_word, serial_offset, serial_size, slot_size, tag_checksum_offset,
-  version_offset,
+  DependencyCount, Form, Generation, Place, Role, Serial, Tag, block_size, commit_offset,
+  contents_checksum, contents_checksum_offset, contents_offset, contents_size_offset, form_offset,
+  header_checksum, header_checksum_offset, header_size, mark, name_size_offset, seal_offset,
+  seal_word, serial_offset, serial_size, slot_size, tag_checksum_offset, version_offset,
 }
 
 // Stores a sealed block in an extent of just its size. A copy's generation follows the one given.
@@ -137,7 +136,7 @@ fn write_tag(edit memory: Memory, start: Address, tag: Tag) {
 }
 
 fn encode_header(place: Place, serial: Serial, tag: Tag) -> [u8; header_size] {
-  require tag.depends_on.size < edition_unit
+  require DependencyCount.of(tag.depends_on.size) is not none
   claim format.is_new_header(result, place, serial, tag)
 
   var tag_checksum = u32(0)
@@ -147,12 +146,12 @@ fn encode_header(place: Place, serial: Serial, tag: Tag) -> [u8; header_size] {
     tag_checksum = crc.crc32(tag_checksum, dependency.le_bytes())
   }
 
-  kind = Int(place.role.code) * role_unit + Int(place.edition.code) * edition_unit
+  form = Form { dependency_count: tag.depends_on.size, edition: place.edition, role: place.role }
   var header = [u8(0); header_size]
   header.store_le64(0, mark)
   header.store_le64(serial_offset, serial)
   header.store_le32(version_offset, tag.label.version)
-  header.store_le32(dependency_count_offset, u32(kind + tag.depends_on.size))
+  header.store_le32(form_offset, form.word())
   header.store_le32(name_size_offset, u32(tag.label.name.size))
   header.store_le32(contents_size_offset, u32(place.contents_size))
   header.store_le32(tag_checksum_offset, crc.crc32(tag_checksum, tag.label.name))
