@@ -8,9 +8,10 @@ import ./blocks/scarring
 import ./blocks/erasing
 import ./blocks/writing
 import ./memory { Address, Extent, Memory, are_apart }
-import ./namesakes { Namesakes }
+import ./wreck_index { WreckIndex }
 import ./scan
 import ./space { Space }
+import ./survival
 import ./blocks/reading
 
 pub type Arena {
@@ -19,7 +20,7 @@ pub type Arena {
   // Lost blocks that haven't been erased yet. While they last, a second reset reports them too. It
   // would take whatever is in a copy's twin for part of it, so that room is kept here as well.
   wrecks: List<Extent>,
-  namesakes: Namesakes,
+  wreck_index: WreckIndex,
 }
 
 pub fn Arena.new(size: Address) -> Arena {
@@ -54,7 +55,7 @@ pub fn Arena.with_gaps(take memory: Memory, gaps: [Extent]) -> Arena {
     space.release(gap)
   }
 
-  Arena { memory, space, wrecks: [], namesakes: Namesakes.new() }
+  Arena { memory, space, wrecks: [], wreck_index: WreckIndex.new() }
 }
 
 pub fn Arena.free_size(self) -> Int { @space.size }
@@ -287,10 +288,10 @@ pub fn Arena.erase_wrecks(edit self) {
   claim @is_valid() and every extent: Extent { @still_protects(old self, extent) }
   claim @only_loses(old self) and @revives_nothing(old self, none)
 
-  @namesakes = Namesakes.new()
+  @wreck_index = WreckIndex.new()
   while @wrecks.pop() is some(wreck) {
     invariant @is_valid() and every extent: Extent { @still_protects(old self, extent) }
-    invariant @namesakes.is_empty() and @revives_nothing(old self, none)
+    invariant @wreck_index.is_empty() and @revives_nothing(old self, none)
 
     spec was = @memory
     @erase(wreck)
@@ -298,31 +299,31 @@ pub fn Arena.erase_wrecks(edit self) {
   }
 }
 
-// A recovery lets the latest block with a label take the place of any other, even if it's lost. So
-// before a block takes a new label, each later wreck that may have it is erased. Their room is
-// freed with the other wrecks'.
-pub fn Arena.erase_namesakes(edit self, serial: Serial, label: Label) {
+// At a recovery, the newest block with a label ousts any other, even if it's lost. So before a
+// block takes a new label, each wreck that may oust it is erased. `survival.ousts_within_edition`
+// says which. Their room is freed with the other wrecks'.
+pub fn Arena.erase_ousting_wrecks(edit self, serial: Serial, label: Label) {
   proved require @is_valid()
   claim @is_valid() and every extent: Extent { @still_protects(old self, extent) }
   claim @only_loses(old self) and @revives_nothing(old self, none)
   claim every extent: Extent {
-    if @finds_superseding(extent, serial, label) { @is_live(extent) }
+    if @finds_ousting(extent, serial, label) { @is_live(extent) }
   }
 
-  @namesakes.catch_up(@wrecks, @memory.bytes)
-  suspects = @namesakes.of(label)
+  @wreck_index.catch_up(@wrecks, @memory.bytes)
+  suspects = @wreck_index.of(label)
   prove every wreck in suspects { @wrecks.has(wreck) }
 
   for i, wreck in suspects {
     invariant @is_valid() and every extent: Extent { @still_protects(old self, extent) }
     invariant @only_loses(old self)
     invariant every other in @wrecks {
-      if @finds_superseding(other, serial, label) {
+      if @finds_ousting(other, serial, label) {
         any j in i..suspects.size { suspects[j] == other }
       }
     }
 
-    if reading.may_supersede(@memory.bytes[wreck.start..wreck.end], serial, label) {
+    if reading.may_oust(@memory.bytes[wreck.start..wreck.end], serial, label) {
       spec before = self
       erasing.erase(edit @memory, wreck)
       proof erasing_a_wreck_is_safe(before, self, wreck)
@@ -339,8 +340,8 @@ pub spec fn Arena.is_valid(self) -> Bool {
       wreck.end <= @memory.bytes.size and @space.excludes(wreck) and @can_erase(wreck)
     })
     and @is_faithful()
-    and @namesakes.lists_only(@wrecks)
-    and (@memory.was_interrupted or @namesakes.misses_none(@wrecks, @memory.bytes))
+    and @wreck_index.lists_only(@wrecks)
+    and (@memory.was_interrupted or @wreck_index.misses_none(@wrecks, @memory.bytes))
 }
 
 // Until a reset stops the stores, a pass would find no block in the free space, and a store can't
@@ -409,8 +410,8 @@ pub spec fn Arena.revives_nothing(self, before: Arena, added: Extent?) -> Bool {
   }
 }
 
-pub spec fn Arena.finds_superseding(self, extent: Extent, serial: Serial, label: Label) -> Bool {
-  not @has_erased(extent) and format.supersedes(extent.of(@memory.bytes), serial, label)
+pub spec fn Arena.finds_ousting(self, extent: Extent, serial: Serial, label: Label) -> Bool {
+  not @has_erased(extent) and survival.ousts_within_edition(extent.of(@memory.bytes), serial, label)
 }
 
 pub spec fn Arena.only_loses(self, before: Arena) -> Bool {

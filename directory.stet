@@ -344,8 +344,7 @@ pub spec fn Directory.can_all_survive(self, bytes: [u8]) -> Bool {
   every serial, entry in @entries { survival.can_survive(bytes, serial, entry.place, entry.tag) }
 }
 
-// No other block that a pass finds shares a serial number with one here, or has its label and is
-// newer. So none can outrank it, now or after an update.
+// No block here has a rival outside its own room, so none can lose its place, even after an update.
 pub spec fn Directory.has_no_rivals(self, memory: Memory, last_serial: Serial) -> Bool {
   opaque
 
@@ -354,8 +353,7 @@ pub spec fn Directory.has_no_rivals(self, memory: Memory, last_serial: Serial) -
       block = extent.of(memory.bytes)
       format.serial_of(block) <= last_serial and every serial, entry in @entries {
         extent.is_in(entry.room())
-          or (format.serial_of(block) != serial
-            and not survival.ousts(block, serial, entry.place.edition, entry.tag.label))
+          or not survival.is_rival(block, serial, entry.place.edition, entry.tag.label)
       }
     }
   }

@@ -117,11 +117,6 @@ pub spec fn has_label(block: [u8], label: Label) -> Bool {
     and block[name_start(block)..name_end(block)] == label.name.bytes
 }
 
-// Whether it's a later block with this label, which a recovery would prefer even if it's damaged.
-pub spec fn supersedes(block: [u8], serial: u64, label: Label) -> Bool {
-  serial_of(block) > serial and has_label(block, label)
-}
-
 // Whether the block has a valid header that gives this place, and has this tag.
 pub spec fn is_tagged(block: [u8], place: Place, tag: Tag) -> Bool {
   opaque

@@ -1,4 +1,4 @@
-// Says which block has the right to each label.
+// Says which block has the right to each label, which is the one that no other ousts.
 //
 // A label is only reused once its block is lost, and an old block mustn't come back in place of the
 // new one, even if it's intact again. Within an edition, the newer has the higher serial number.
@@ -8,8 +8,14 @@
 import ./blocks/layout { Edition, Found, Label, Serial }
 import ./survival
 
-pub type Newest { legacy: Map<Label, Serial>, current: Map<Label, Span> }
+pub type Newest {
+  legacy: Map<Label, Serial>,  // The highest serial number of the legacy blocks with each label.
+  current: Map<Label, Span>,
+}
 
+// The serial numbers of the current blocks with one label. The highest is the newest. The lowest
+// only tells whether they're all one block, as a legacy block is ousted by any of them but its own
+// new copy, which a `replace` that was cut short may have left.
 data Span { lowest: Serial, highest: Serial }
 
 // The blocks have to be in order of serial number.
@@ -36,7 +42,7 @@ pub fn Newest.among(blocks: [Found]) -> Newest {
   Newest { legacy, current }
 }
 
-// A legacy block isn't ousted by its own new copy, which a reset may have cut short.
+// Whether no other block ousts this one.
 pub fn Newest.has(self, label: Label, serial: Serial, edition: Edition) -> Bool {
   match edition {
     :legacy => @legacy.get(label) == serial

@@ -73,8 +73,8 @@ pub fn Period.note_damage(edit self, take block: DamagedBlock) {
   @report.damaged.push(block)
 }
 
-// Notes an intact block that a later one with the same label has taken the place of.
-pub fn Period.note_superseded(edit self, take label: Label) { @report.outdated.push(label) }
+// Notes an intact block that a newer one with the same label has ousted.
+pub fn Period.note_ousted(edit self, take label: Label) { @report.outdated.push(label) }
 
 pub fn Period.note_request(edit self, label: Label) {
   claim @wanted.get(label.name) == label.version

@@ -252,7 +252,7 @@ fn Recovered.judge(edit self, take found: Found, newest: Newest) -> Bool {
   claim identical(@period.repairs, old @period.repairs)
   claim identical(@period.progress, old @period.progress)
 
-  // A block that only a later one kept out is gone from the memory.
+  // A block that only a newer one kept out is gone from the memory.
   claim if (old found).condition is :intact(tag)
       and (old @directory).has_older((old found).serial, tag.depends_on)
       and not @directory.entries.has((old found).serial) {
@@ -296,7 +296,7 @@ fn Recovered.judge(edit self, take found: Found, newest: Newest) -> Bool {
     :intact(tag) => if not tag.depends_on.all(dependency => @directory.entries.has(dependency)) {
       @period.note_dropped(tag.label, is_orphan: true)
     } else if not newest.has(tag.label, serial, place.edition) {
-      // This can't wait, or freeing the later block would bring this one back.
+      // This can't wait, or freeing the newer block would bring this one back.
       @arena.erase(place.extent)
       proof directory.change_misses_entries(
         @directory,
@@ -305,7 +305,7 @@ fn Recovered.judge(edit self, take found: Found, newest: Newest) -> Bool {
         @last_serial,
         place.extent,
       )
-      @period.note_superseded(tag.label)
+      @period.note_ousted(tag.label)
       return false
     } else {
       @period.note_survivor(tag.label)

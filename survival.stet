@@ -1,4 +1,9 @@
 // Which blocks a memory's bytes entitle a task to, for claims. None of this is compiled.
+//
+// What a pass finds can compete with a block in two ways, and either makes it a *rival*:
+// - It's a newer block with the same label. That *ousts* the block, even if it's damaged itself.
+// - It has the same serial number, and so is another copy of the block. Of the intact copies, the
+//   *best* is the one that survives.
 
 import ./format { edition_of, has_label, is_intact, recency_of, serial_of }
 import ./blocks/layout { Edition, Label, Place, Serial, Tag }
@@ -19,25 +24,27 @@ pub spec fn ousts(other: [u8], serial: Serial, edition: Edition, label: Label) -
   is_newer(serial_of(other), edition_of(other), serial, edition) and has_label(other, label)
 }
 
-// The other block is an intact copy that's preferred, or is a newer block with the same label.
-pub spec fn outranks(
-  other: [u8],
-  is_preferred: Bool,
-  serial: Serial,
-  edition: Edition,
-  label: Label,
-) -> Bool {
-  (serial_of(other) == serial and is_preferred and is_intact(other))
-    or ousts(other, serial, edition, label)
+// A conversion erases the wrecks that this is true of, without looking at their editions. Its new
+// copy is a current one, so they include all that would oust it. The legacy ones among them
+// wouldn't, but they're lost already, and erasing one only keeps it out of a second reset's report.
+pub spec fn ousts_within_edition(other: [u8], serial: Serial, label: Label) -> Bool {
+  ousts(other, serial, edition_of(other), label)
 }
 
-// The other copy is more recent, or is as recent and comes first.
-pub spec fn is_preferred_to(bytes: [u8], other: Extent, extent: Extent) -> Bool {
-  (theirs, ours) = (recency_of(other.of(bytes)), recency_of(extent.of(bytes)))
-  theirs > ours or (theirs == ours and other.start < extent.start)
+pub spec fn is_rival(other: [u8], serial: Serial, edition: Edition, label: Label) -> Bool {
+  serial_of(other) == serial or ousts(other, serial, edition, label)
 }
 
-// A pass finds this block, it's sound, and no other has a better right to its place.
+// The other is an intact copy of the same block, and is more recent, or as recent and comes first.
+pub spec fn is_better_copy(bytes: [u8], other: Extent, extent: Extent) -> Bool {
+  (theirs, ours) = (other.of(bytes), extent.of(bytes))
+  serial_of(theirs) == serial_of(ours)
+    and is_intact(theirs)
+    and (recency_of(theirs) > recency_of(ours)
+      or (recency_of(theirs) == recency_of(ours) and other.start < extent.start))
+}
+
+// A pass finds this block, it's sound, it's the best copy, and nothing ousts it.
 pub spec fn can_survive(bytes: [u8], serial: Serial, place: Place, tag: Tag) -> Bool {
   opaque
 
@@ -47,13 +54,8 @@ pub spec fn can_survive(bytes: [u8], serial: Serial, place: Place, tag: Tag) -> 
     and serial_of(block) == serial
     and every other: Extent {
       if is_found(bytes, other) {
-        not outranks(
-          other.of(bytes),
-          is_preferred_to(bytes, other, place.extent),
-          serial,
-          place.edition,
-          tag.label,
-        )
+        not is_better_copy(bytes, other, place.extent)
+          and not ousts(other.of(bytes), serial, place.edition, tag.label)
       }
     }
 }

@@ -421,7 +421,7 @@ pub fn WarmHeap.replace(
   tag = Tag { label, depends_on: entry.tag.depends_on }
   if is_converting {
     if @directory.find(tag.label) is not none { fail :label_in_use }
-    @arena.erase_namesakes(block.serial, tag.label)
+    @arena.erase_ousting_wrecks(block.serial, tag.label)
     proof label_is_clear(old self, @arena, block.serial, tag.label)
   }
 

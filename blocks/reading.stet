@@ -10,6 +10,7 @@ import ./layout {
   seal_offset, seal_word, serial_offset, serial_size, slot_size, tag_checksum_offset,
   version_offset,
 }
+import ../survival
 
 // Says what starts in a slot. The bytes may be anything.
 pub fn read_slot(bytes: [u8], at: Address) -> Reading {
@@ -84,9 +85,11 @@ fn read_tag(header: [u8], padded: [u8]) -> Tag? {
   }
 }
 
-// Whether the block is later than this serial number, and has this label as far as its header says.
-pub fn may_supersede(block: [u8], serial: Serial, label: Label) -> Bool {
-  claim if format.has_mark(block, 0) and format.supersedes(block, serial, label) { result }
+// Whether the block has a higher serial number, and has this label as far as its header says.
+pub fn may_oust(block: [u8], serial: Serial, label: Label) -> Bool {
+  claim if format.has_mark(block, 0) and survival.ousts_within_edition(block, serial, label) {
+    result
+  }
 
   block.size >= header_size
     and block.load_le64(0) == mark

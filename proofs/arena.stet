@@ -88,7 +88,7 @@ proof fn blanking_is_safe(before: Arena, after: Arena, extent: Extent) {
     scan.vacant_room_is_blank(was, extent)
     scan.rewriting_is_local(was, now, extent)
     scan.vacant_room_stays_so(was, now, none)
-    namesakes.none_is_missed_later(before.namesakes, before.wrecks, was, now, none)
+    wreck_index.none_is_missed_later(before.wreck_index, before.wrecks, was, now, none)
   }
 }
 
@@ -137,7 +137,7 @@ proof fn erasing_a_wreck_is_safe(before: Arena, after: Arena, wreck: Extent) {
   claim every other: Extent { after.still_protects(before, other) }
 
   // If there were no wrecks, it would be erased as any block is.
-  spec bare = Arena { ..before, wrecks: [], namesakes: Namesakes.new() }
+  spec bare = Arena { ..before, wrecks: [], wreck_index: WreckIndex.new() }
   spec erased = bare.with_memory(after.memory)
   erasing_is_safe(bare, erased, wreck)
   prove every other in before.wrecks { other == wreck or erased.still_protects(bare, other) }

@@ -174,9 +174,8 @@ pub proof fn change_makes_no_rivals(
     (earlier.room().is_in(room) or after.is_vacant(earlier.room()))
       and (entry.place.edition is :current
         or (earlier.place.edition is :legacy and earlier.tag.label == entry.tag.label))
-      and (earlier.tag.label == entry.tag.label or every extent: Extent {
-        not before.finds_superseding(extent, changed, entry.tag.label)
-      })
+      and (earlier.tag.label == entry.tag.label
+        or every extent: Extent { not before.finds_ousting(extent, changed, entry.tag.label) })
   } else {
     changed > last_was and entry.place.edition is :current
   }
@@ -309,7 +308,7 @@ pub proof fn sealed_blocks_can_survive(
 
   if entry.spare() is some(spare)
       and (not format.is_intact(entry.place.extent.of(bytes))
-        or survival.is_preferred_to(bytes, spare.extent, entry.place.extent)) {
+        or survival.is_better_copy(bytes, spare.extent, entry.place.extent)) {
     prove survival.can_survive(bytes, serial, spare, entry.tag)
   }
 }

@@ -173,7 +173,7 @@ proof fn seal_is_safe(
   update_is_safe(listed, before, after, last_serial, serial)
 }
 
-// The heap's claims hold with this arena, and no later block in it has the label.
+// The heap's claims hold with this arena, and nothing in it ousts the block under this label.
 spec fn is_ready_to_replace(heap: WarmHeap, cleared: Arena, serial: Serial, label: Label) -> Bool {
   heap.directory.is_valid(cleared, heap.last_serial)
     and heap.directory.has_no_rivals(cleared.memory, heap.last_serial)
@@ -181,7 +181,7 @@ spec fn is_ready_to_replace(heap: WarmHeap, cleared: Arena, serial: Serial, labe
     and heap.directory.is_left_of(cleared.memory.bytes, heap.directory, heap.arena.memory.bytes)
     and heap.directory.entries.get(serial) is some(entry)
     and (entry.tag.label == label
-      or every extent: Extent { not cleared.finds_superseding(extent, serial, label) })
+      or every extent: Extent { not cleared.finds_ousting(extent, serial, label) })
 }
 
 // Each block that a pass finds is listed or is a wreck, so a label that neither has is unused.
@@ -192,7 +192,7 @@ proof fn label_is_clear(heap: WarmHeap, cleared: Arena, serial: Serial, label: L
   require cleared.is_valid(), every extent: Extent { cleared.still_protects(heap.arena, extent) }
   require cleared.only_loses(heap.arena), cleared.revives_nothing(heap.arena, none)
   require every extent: Extent {
-    if cleared.finds_superseding(extent, serial, label) { cleared.is_live(extent) }
+    if cleared.finds_ousting(extent, serial, label) { cleared.is_live(extent) }
   }
 
   claim is_ready_to_replace(heap, cleared, serial, label)
@@ -294,7 +294,7 @@ proof fn sealed_blocks_are_safe(heap: WarmHeap, serial: Serial) {
   claim heap.directory.is_safe_in(heap.arena.memory.bytes, serial)
   decreases serial
 
-  // The heap's own claims say that a pass finds the block, and that nothing outranks it.
+  // The heap's own claims say that a pass finds the block, and that it has no rival.
   directory.sealed_blocks_can_survive(heap.directory, heap.arena, heap.last_serial, serial)
   prove every dependency in heap.directory.entries[serial].tag.depends_on {
     dependency < serial and heap.directory.is_safe_in(heap.arena.memory.bytes, dependency)

@@ -7,19 +7,19 @@ import ./memory { Extent }
 import ./scan
 import ./blocks/reading
 
-pub type Namesakes {
+pub type WreckIndex {
   by_label: Map<Label?, List<Extent>>,  // Those whose names can't be read are under none.
   pub readonly listed_count: Size,  // How many of the wrecks, from the first on, have been read.
 }
 
-pub fn Namesakes.new() -> Namesakes {
+pub fn WreckIndex.new() -> WreckIndex {
   claim result.is_empty()
 
-  Namesakes { by_label: Map(), listed_count: 0 }
+  WreckIndex { by_label: Map(), listed_count: 0 }
 }
 
 // Reads the wrecks that have been added since the last call.
-pub fn Namesakes.catch_up(edit self, wrecks: [Extent], bytes: [u8]) {
+pub fn WreckIndex.catch_up(edit self, wrecks: [Extent], bytes: [u8]) {
   proved require @lists_only(wrecks) and every wreck in wrecks { wreck.end <= bytes.size }
   claim @lists_only(wrecks) and @listed_count == wrecks.size
   claim if (old self).misses_none(wrecks, bytes) { @misses_none(wrecks, bytes) }
@@ -37,7 +37,8 @@ pub fn Namesakes.catch_up(edit self, wrecks: [Extent], bytes: [u8]) {
 }
 
 // Returns the wrecks that have this label, and those whose names can't be read, as that may heal.
-pub fn Namesakes.of(self, label: Label) -> List<Extent> {
+// So each conversion goes over all of those, which README.md gives as a limit.
+pub fn WreckIndex.of(self, label: Label) -> List<Extent> {
   claim every wreck: Extent {
     result.has(wreck) == (@lists(wreck, label) or @lists(wreck, none))
   }
@@ -45,15 +46,15 @@ pub fn Namesakes.of(self, label: Label) -> List<Extent> {
   @under(label) + @under(none)
 }
 
-fn Namesakes.under(self, label: Label?) -> [Extent] { @by_label.get(label) else return [] }
+fn WreckIndex.under(self, label: Label?) -> [Extent] { @by_label.get(label) else return [] }
 
-pub spec fn Namesakes.is_empty(self) -> Bool { @listed_count == 0 and @by_label.is_empty() }
+pub spec fn WreckIndex.is_empty(self) -> Bool { @listed_count == 0 and @by_label.is_empty() }
 
-pub spec fn Namesakes.lists(self, wreck: Extent, label: Label?) -> Bool {
+pub spec fn WreckIndex.lists(self, wreck: Extent, label: Label?) -> Bool {
   @by_label.get(label) is some(listed) and listed.has(wreck)
 }
 
-pub spec fn Namesakes.lists_only(self, wrecks: [Extent]) -> Bool {
+pub spec fn WreckIndex.lists_only(self, wrecks: [Extent]) -> Bool {
   opaque
 
   claim if @is_empty() { result }
@@ -64,7 +65,7 @@ pub spec fn Namesakes.lists_only(self, wrecks: [Extent]) -> Bool {
 }
 
 // Of the wrecks that have been read, each that a pass finds with a label is listed under it.
-pub spec fn Namesakes.misses_none(self, wrecks: [Extent], bytes: [u8]) -> Bool {
+pub spec fn WreckIndex.misses_none(self, wrecks: [Extent], bytes: [u8]) -> Bool {
   opaque
 
   claim if @is_empty() { result }
@@ -79,7 +80,7 @@ pub spec fn Namesakes.misses_none(self, wrecks: [Extent], bytes: [u8]) -> Bool {
 }
 
 pub proof fn none_is_missed_later(
-  index: Namesakes,
+  index: WreckIndex,
   wrecks: [Extent],
   before: [u8],
   after: [u8],
