@@ -73,22 +73,22 @@ pub fn Arena.store(
   proved require @is_valid()
   claim @is_valid() and every extent: Extent { @still_protects(old self, extent) }
   claim if result is some(place) {
-    @protects(place.room(with_spare)) and every extent: Extent {
-      if (old self).protects(extent) { extent.is_apart_from(place.room(with_spare)) }
+    @protects(place.room_with_twin()) and every extent: Extent {
+      if (old self).protects(extent) { extent.is_apart_from(place.room_with_twin()) }
     }
   }
 
   claim if result is some(place) {
     place.edition is :current
       and @has_sealed(place, serial, tag, contents)
-      and (not with_spare
-        or (place.twin() is some(spare) and @has_sealed(spare, serial, tag, contents)))
+      and with_spare == (place.twin() is not none)
+      and if place.twin() is some(spare) { @has_sealed(spare, serial, tag, contents) }
   }
 
   claim @memory.was_interrupted or not old @memory.was_interrupted
   claim @memory.was_interrupted
-    or scan.has_no_new_blocks(old @memory.bytes, @memory.bytes, result?.room(with_spare))
-  claim @revives_nothing(old self, result?.room(with_spare))
+    or scan.has_no_new_blocks(old @memory.bytes, @memory.bytes, result?.room_with_twin())
+  claim @revives_nothing(old self, result?.room_with_twin())
 
   role: Role = if with_spare { :first } else { :single }
   size = layout.block_size(tag.label.name.size, tag.depends_on.size, contents.size, role)
@@ -102,7 +102,7 @@ pub fn Arena.store(
   proof filling_is_safe(reserved, self, extent)
 
   // The twin is the other half of what was reserved.
-  prove place.room(with_spare) == room
+  prove place.room_with_twin() == room
 
   spec half = self
   if place.twin() is some(spare) {
@@ -226,9 +226,9 @@ fn Arena.release(edit self, extent: Extent) {
 }
 
 // The spare goes last, so that until then a reset finds the contents that were last sealed.
-pub fn Arena.erase_copies(edit self, place: Place, has_spare: Bool) {
-  spec room = place.room(has_spare)
-  proved require @is_valid() and @holds_copies(place, has_spare)
+pub fn Arena.erase_copies(edit self, place: Place, spare: Place?) {
+  spec room = place.room_with(spare)
+  proved require @is_valid() and @holds_copies(place, spare)
   claim @is_valid() and @only_loses(old self) and @revives_nothing(old self, none)
   claim every other: Extent {
     if other.is_apart_from(room) { @still_protects(old self, other) }
@@ -237,12 +237,12 @@ pub fn Arena.erase_copies(edit self, place: Place, has_spare: Bool) {
   claim @is_vacant(room)
 
   @erase(place.extent)
-  if has_spare and place.twin() is some(spare) {
+  if spare is some(twin) {
     spec erased = self
     erasing.write_note(edit @memory, place.extent)
     proof blanking_is_safe(erased, self, place.extent)
     proof scan.losses_add_up(old @memory, erased.memory, @memory)
-    @erase(spare.extent)
+    @erase(twin.extent)
     proof if not @memory.was_interrupted { prove scan.is_vacant(@memory.bytes, place.extent) }
   }
 }
@@ -270,17 +270,17 @@ pub fn Arena.add_wreck(edit self, extent: Extent) {
   @wrecks.push(extent)
 }
 
-pub fn Arena.wreck_copies(edit self, place: Place, has_spare: Bool) {
-  proved require @is_valid() and @holds_copies(place, has_spare)
+pub fn Arena.wreck_copies(edit self, place: Place, spare: Place?) {
+  proved require @is_valid() and @holds_copies(place, spare)
   claim @is_valid() and identical(@memory, old @memory) and @revives_nothing(old self, none)
   claim not @is_live(place.extent)
-  claim if has_spare and place.twin() is some(spare) { not @is_live(spare.extent) }
+  claim if spare is some(twin) { not @is_live(twin.extent) }
   claim every other: Extent {
-    if other.is_apart_from(place.room(has_spare)) { @still_protects(old self, other) }
+    if other.is_apart_from(place.room_with(spare)) { @still_protects(old self, other) }
   }
 
   @add_wreck(place.extent)
-  if has_spare and place.twin() is some(spare) { @add_wreck(spare.extent) }
+  if spare is some(twin) { @add_wreck(twin.extent) }
 }
 
 pub fn Arena.erase_wrecks(edit self) {
@@ -375,10 +375,10 @@ pub spec fn Arena.has_reserved(self, before: Arena, room: Extent) -> Bool {
 }
 
 // A block's room is protected, and a pass would step over each of its copies.
-pub spec fn Arena.holds_copies(self, place: Place, has_spare: Bool) -> Bool {
-  @protects(place.room(has_spare))
+pub spec fn Arena.holds_copies(self, place: Place, spare: Place?) -> Bool {
+  @protects(place.room_with(spare))
     and @is_step(place.extent)
-    and (not has_spare or (place.twin() is some(spare) and @is_step(spare.extent)))
+    and if spare is some(twin) { place.twin() == twin and @is_step(twin.extent) }
 }
 
 // A pass would find this copy, sealed with these contents, unless a reset has stopped the stores.

@@ -23,7 +23,7 @@ pub fn Entry.spare(self) -> Place? {
   if @has_spare { @place.twin() } else { none }
 }
 
-pub spec fn Entry.room(self) -> Extent { @place.room(@has_spare) }
+pub spec fn Entry.room(self) -> Extent { @place.room_with(@spare()) }
 
 pub type Directory { pub entries: Map<Serial, Entry>, serials: Map<Label, Serial> }
 
@@ -295,7 +295,8 @@ pub spec fn Directory.mentions_none_after(self, last: Int) -> Bool {
 // it's listed here, unless a reset has stopped the stores.
 pub spec fn Entry.is_stored_in(self, arena: Arena, serial: Serial) -> Bool {
   block = @place.extent.of(arena.memory.bytes)
-  arena.holds_copies(@place, @has_spare)
+  arena.holds_copies(@place, @spare())
+    and @has_spare == (@spare() is not none)
     and (@is_held or format.is_sound(block, @place, @tag))
     and (arena.memory.was_interrupted or format.is_stored(block, serial, @place, @tag))
     and (not @has_spare

@@ -343,9 +343,9 @@ fn Recovered.judge_other_copy(edit self, found: Found, is_twin: Bool) {
 
   if is_twin and found.condition is :intact(tag) {
     if @directory.entries.get(found.serial) is some(entry) {
-      if entry.tag == tag and entry.place.is_mirrored_by(found.place, @arena.memory.bytes) {
+      if entry.tag == tag and found.place.can_be_spare_of(entry.place, @arena.memory.bytes) {
         @directory.add_spare(found.serial)
-        proof mirror_is_a_spare(old self, @directory, found)
+        proof matching_twin_is_a_spare(old self, @directory, found)
         return
       }
     } else {

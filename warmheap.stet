@@ -362,13 +362,10 @@ pub fn WarmHeap.seal(edit self, block: Block) fails Problem {
   }
 
   entry = @held(block)
-  (place, has_spare) = (entry.place, entry.has_spare)
+  (place, spare) = (entry.place, entry.spare())
   was_open = writing.seal(edit @arena.memory, place)
   spec sealed = @arena
-  if has_spare and was_open and place.twin() is some(spare) {
-    writing.update_spare(edit @arena.memory, place, spare)
-  }
-
+  if was_open and spare is some(twin) { writing.update_spare(edit @arena.memory, place, twin) }
   proof seal_is_safe(@directory, old @arena, sealed, @arena, @last_serial, block.serial)
 }
 
@@ -413,8 +410,8 @@ pub fn WarmHeap.replace(
       and other != block.serial)
 
   entry = @held(block)
-  (old_place, had_spare) = (entry.place, entry.has_spare)
-  needs_spare = with_spare else had_spare
+  (old_place, old_spare) = (entry.place, entry.spare())
+  needs_spare = with_spare else entry.has_spare
   previous = old_place.generation(@arena.memory.bytes)
   label = Label { ..entry.tag.label, version: version else entry.tag.label.version }
   is_converting = label.version != entry.tag.label.version
@@ -436,7 +433,7 @@ pub fn WarmHeap.replace(
   spec with_both = @arena
   proof directory.moving_keeps_links(old @directory, @directory, block.serial)
   proof new_block_is_stored(@directory.entries[block.serial], block.serial, with_both, contents)
-  @arena.erase_copies(old_place, had_spare)
+  @arena.erase_copies(old_place, old_spare)
   proof replace_is_safe(old self, @directory, cleared, with_both, @arena, block.serial, contents)
 }
 
@@ -494,7 +491,7 @@ fn WarmHeap.erase_and_orphan(edit self, serial: Serial) {
     // It may have been reached by another path.
     if @directory.remove(dependent) is some(orphan) {
       pending.append(orphan.dependents.keys())
-      @arena.wreck_copies(orphan.place, orphan.has_spare)
+      @arena.wreck_copies(orphan.place, orphan.spare())
       prove every extent: Extent {
         if stored.is_live(extent) and extent.is_in(orphan.room()) { not @arena.is_live(extent) }
       } by {
@@ -532,7 +529,7 @@ fn erase(
   claim stored.is_vacant(result.room())
 
   entry = listed.remove(serial) else panic("the block is in the directory")
-  stored.erase_copies(entry.place, entry.has_spare)
+  stored.erase_copies(entry.place, entry.spare())
   proof directory.others_stay_stored(old listed, listed, old stored, stored, serial)
   proof directory.change_makes_no_strays(old listed, listed, old stored, stored, serial)
   entry

@@ -27,9 +27,13 @@
 //
 // The header has a checksum of its own so that its sizes can be trusted before they're followed.
 //
-// A block with a spare is stored twice in a row, and the two copies are each other's twins. Their
-// roles are 1 and 2, so either header says where the other copy is. Each ends with one more slot,
-// whose first 4 bytes are its generation. Any other block's role and generation are 0.
+// A block with a spare is stored twice in a row. The copies' roles are 1 and 2, so either header
+// says where the other is. Each ends with one more slot, whose first 4 bytes are its generation.
+// Any other block's role and generation are 0.
+//
+// A copy's *twin* is just that other place, which may hold anything after a reset. It's the block's
+// *spare* once it's known to be sound and to have the same contents. The spare is the copy that
+// tasks don't read or write, and may be either the first or the second.
 //
 // The checksum of the contents starts from that of the generation, which starts from the header's.
 //
@@ -203,29 +207,28 @@ pub fn Place.twin(self) -> Place? {
   }
 }
 
-// All that a block takes up, if this is one of its copies.
-pub spec fn Place.room(self, has_spare: Bool) -> Extent {
+// All that a block takes up, if it has this copy and this spare.
+pub spec fn Place.room_with(self, spare: Place?) -> Extent {
   opaque
 
-  claim @extent.is_in(result) and (has_spare or result == @extent)
+  claim @extent.is_in(result) and (spare is not none or result == @extent)
 
-  if has_spare and @twin() is some(twin) {
-    Extent { start: min(@extent.start, twin.extent.start), end: max(@extent.end, twin.extent.end) }
-  } else {
-    @extent
-  }
+  other = spare?.extent else return @extent
+  Extent { start: min(@extent.start, other.start), end: max(@extent.end, other.end) }
 }
+
+pub spec fn Place.room_with_twin(self) -> Extent { @room_with(@twin()) }
 
 pub proof fn same_contents(place: Place, before: [u8], after: [u8]) {
   require place.extent.end <= before.size, place.extent.of(after) == place.extent.of(before)
   claim place.extent.end <= after.size and place.contents(after) == place.contents(before)
 }
 
-// Whether the other place is this copy's twin, with the same generation and contents.
-pub fn Place.is_mirrored_by(self, other: Place, bytes: [u8]) -> Bool {
+// Whether this is the other copy's twin, with the same generation and contents.
+pub fn Place.can_be_spare_of(self, other: Place, bytes: [u8]) -> Bool {
   require @extent.end <= bytes.size, other.extent.end <= bytes.size
 
-  @twin() == other
+  other.twin() == self
     and @generation(bytes) == other.generation(bytes)
     and @contents(bytes) == other.contents(bytes)
 }

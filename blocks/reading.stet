@@ -3,6 +3,7 @@
 import crc
 import ../format
 import ../memory { Address, Extent }
+import ../survival
 import ./layout {
   Condition, Form, Found, Label, Place, Reading, Serial, Tag, bad_contents_flag, block_size,
   contents_checksum, contents_checksum_offset, contents_offset, contents_size_offset,
@@ -10,7 +11,6 @@ import ./layout {
   seal_offset, seal_word, serial_offset, serial_size, slot_size, tag_checksum_offset,
   version_offset,
 }
-import ../survival
 
 // Says what starts in a slot. The bytes may be anything.
 pub fn read_slot(bytes: [u8], at: Address) -> Reading {

@@ -383,7 +383,7 @@ proof fn spare_is_stored(
   directory.others_stay_stored(was, now, stored, stored, serial)
 }
 
-proof fn mirror_is_a_spare(before: Recovered, now: Directory, found: Found) {
+proof fn matching_twin_is_a_spare(before: Recovered, now: Directory, found: Found) {
   spec was = before.directory
   spec bytes = before.arena.memory.bytes
 

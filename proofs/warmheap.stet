@@ -3,8 +3,8 @@ part of warmheap
 proof fn new_block_is_stored(entry: Entry, serial: Serial, stored: Arena, contents: [u8]) {
   require entry.is_held, stored.protects(entry.room())
   require stored.has_sealed(entry.place, serial, entry.tag, contents)
-  require not entry.has_spare
-    or (entry.place.twin() is some(spare) and stored.has_sealed(spare, serial, entry.tag, contents))
+  require entry.has_spare == (entry.place.twin() is not none)
+  require if entry.spare() is some(spare) { stored.has_sealed(spare, serial, entry.tag, contents) }
   claim entry.is_stored_in(stored, serial)
 }
 
