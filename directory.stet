@@ -94,20 +94,27 @@ pub fn Directory.add_spare(edit self, serial: Serial) {
   @entries[serial].has_spare = true
 }
 
-// The label has to be new.
-pub fn Directory.relabel(edit self, serial: Serial, label: Label) {
-  proved require @entries.has(serial) and @has_true_labels() and @find(label) is none
+// Points a block at the copies that have replaced its old ones. No other block may have its name
+// and this version.
+pub fn Directory.move(edit self, serial: Serial, version: u32, place: Place, has_spare: Bool) {
+  proved require @entries.has(serial) and @has_true_labels()
+  spec was = (old @entries)[serial]
+  spec label = Label { ..was.tag.label, version }
+  proved require @find(label) is not some(other) or other == serial
   claim @has_true_labels()
   claim @entries.get(serial) is some(entry)
-    and identical(entry, (old @entries)[serial].labeled(label))
+    and identical(entry, Entry { ..was, tag: Tag { ..was.tag, label }, place, has_spare })
   claim every other: Serial {
     other == serial or identical(@entries.get(other), (old @entries).get(other))
   }
 
   edit entry = @entries[serial]
+  entry.place = place
+  entry.has_spare = has_spare
+  if entry.tag.label.version == version { return }
   @serials.swap_remove(entry.tag.label)
-  @serials[label] = serial
-  entry.tag.label = label
+  entry.tag.label.version = version
+  @serials[entry.tag.label] = serial
 }
 
 pub fn Directory.remove(edit self, serial: Serial) -> Entry? {
@@ -132,10 +139,6 @@ pub fn Directory.remove(edit self, serial: Serial) -> Entry? {
   }
 
   entry
-}
-
-pub spec fn Entry.labeled(self, label: Label) -> Entry {
-  Entry { ..self, tag: Tag { ..@tag, label } }
 }
 
 // The entries are the same, apart from their dependents.

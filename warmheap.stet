@@ -414,27 +414,34 @@ pub fn WarmHeap.replace(
   needs_spare = with_spare else entry.has_spare
   previous = old_place.generation(@arena.memory.bytes)
   label = Label { ..entry.tag.label, version: version else entry.tag.label.version }
-  is_converting = label.version != entry.tag.label.version
   tag = Tag { label, depends_on: entry.tag.depends_on }
-  if is_converting {
-    if @directory.find(tag.label) is not none { fail :label_in_use }
-    @arena.erase_ousting_wrecks(block.serial, tag.label)
-    proof label_is_clear(old self, @arena, block.serial, tag.label)
-  }
+  if tag.label.version != entry.tag.label.version { @make_way_for(block.serial, tag.label) }
 
   spec cleared = @arena
   prove is_ready_to_replace(old self, cleared, block.serial, tag.label)
   place = @arena.store(block.serial, tag, contents, needs_spare, previous) else fail :no_room
   proof directory.stays_stored(@directory.entries[block.serial], block.serial, cleared, @arena)
-  if is_converting { @directory.relabel(block.serial, tag.label) }
-  edit moved = @directory.entries[block.serial]
-  moved.place = place
-  moved.has_spare = needs_spare
+  @directory.move(block.serial, tag.label.version, place, needs_spare)
   spec with_both = @arena
   proof directory.moving_keeps_links(old @directory, @directory, block.serial)
   proof new_block_is_stored(@directory.entries[block.serial], block.serial, with_both, contents)
   @arena.erase_copies(old_place, old_spare)
   proof replace_is_safe(old self, @directory, cleared, with_both, @arena, block.serial, contents)
+}
+
+// Readies the label that a block is to be converted to. Lost blocks have to give it up.
+fn WarmHeap.make_way_for(edit self, serial: Serial, label: Label) fails Problem {
+  proved require @directory.entries.has(serial)
+  claim every other: Serial { @keeps(old self, other) }
+  claim if (old @directory).find(label) is none {
+    succeeds and is_ready_to_replace(old self, @arena, serial, label)
+  } else {
+    fails :label_in_use
+  }
+
+  if @directory.find(label) is not none { fail :label_in_use }
+  @arena.erase_ousting_wrecks(serial, label)
+  proof label_is_clear(old self, @arena, serial, label)
 }
 
 // Frees a block, unless a held one depends on it. Any that depend on it and are still waiting to be
