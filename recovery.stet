@@ -7,11 +7,11 @@ import ./directory { Directory, Entry }
 import ./format
 import ./blocks/layout { Found, Label, Place, Serial, Tag }
 import ./blocks/scarring
-import ./blocks/erasing
 import ./memory { Extent, Memory }
 import ./newest { Newest }
 import ./period { DamagedBlock, Period }
 import ./scan
+import ./standing { sort_for_judging, standing_of }
 import ./survey
 import ./survival
 import ./blocks/reading
@@ -61,8 +61,7 @@ pub fn recover(take memory: Memory) -> Recovered {
       and found.place.extent.of(state.arena.memory.bytes) == found.place.extent.of(bytes)
   }
 
-  // A block is younger than its dependencies, so in this order they're judged before it is.
-  seen.blocks.sort_by(found => (found.serial, state.rank(found), found.place.extent.start))
+  sort_for_judging(edit seen.blocks, state.arena.memory.bytes)
   newest = Newest.among(seen.blocks)
   spec blocks = seen.blocks
   prove survey.blocks_are_apart(blocks)
@@ -92,10 +91,18 @@ pub fn recover(take memory: Memory) -> Recovered {
 
     spec (before, was, earlier) = (state.arena, state.directory, twins)
 
-    // A block has several copies if it has a spare, or if a reset cut a `replace` short. The best
-    // one sorts first.
-    if i > 0 and found.serial <= state.last_serial {
+    is_first = i == 0 or found.serial > state.last_serial
+    state.last_serial = found.serial
+    if not is_first or not standing_of(found, state.arena.memory.bytes).counts {
       state.judge_other_copy(found, is_twin: twins.last() == (found.serial, found.place))
+      proof if is_first {
+        judges_rightly(bytes, blocks, newest, i, was, state.directory)
+      }
+
+      proof if is_first {
+        judging_keeps_twins(earlier, twins, was, state.directory, bytes, blocks, newest, i)
+      }
+
       proof directory.spares_change_no_verdict(was, state.directory, bytes, last_judged(blocks, i))
       proof spares_keep_bytes(
         was, state.directory, bytes, before.memory.bytes, state.arena.memory.bytes,
@@ -103,7 +110,6 @@ pub fn recover(take memory: Memory) -> Recovered {
       proof spares_keep_newest(was, state.directory, newest)
       proof spares_keep_twins(twins, was, state.directory, last_judged(blocks, i))
     } else {
-      state.last_serial = found.serial
       (serial, place) = (found.serial, found.place)
       remains = state.judge(found, newest)
       if remains and place.twin() is some(twin) { twins.push((serial, twin)) }
@@ -179,7 +185,7 @@ fn scar_missing_twins(edit stored: Arena, blocks: [Found]) {
 
   for found in blocks {
     twin = found.place.twin() else continue
-    if erasing.is_half_freed(found, stored.memory.bytes) { continue }
+    if not standing_of(found, stored.memory.bytes).counts { continue }
     spec before = stored.memory
     stored.scar_missing_copy(twin.extent)
     proof scan.losses_add_up(old stored.memory, before, stored.memory)
@@ -230,19 +236,8 @@ fn scar_headers(edit memory: Memory, slots: [Extent]) {
   }
 }
 
-// Of a block's copies, the lowest is the best: the intact one that was sealed last, which is never
-// a legacy one if there's a current one. If both twins are damaged, one that has its name speaks
-// for the block. One that's half freed comes last, as it's never reported.
-fn Recovered.rank(self, found: Found) -> Int {
-  match found.condition {
-    :intact(_) => -found.recency()
-    :damaged(_, _) if erasing.is_half_freed(found, @arena.memory.bytes) => 3
-    :damaged(none, _) if found.place.role is not :single => 2
-    :damaged(_, _) => 1
-  }
-}
-
-// Returns whether the block is still in the memory, either to be claimed or as a wreck.
+// Judges a block by its best copy. Returns whether that's still in the memory, either to be claimed
+// or as a wreck.
 fn Recovered.judge(edit self, take found: Found, newest: Newest) -> Bool {
   proved require @is_valid() and @can_judge(found) and has_only_newest(@directory, newest)
   proved require found.serial == @last_serial and @directory.mentions_none_after(found.serial - 1)
@@ -273,18 +268,6 @@ fn Recovered.judge(edit self, take found: Found, newest: Newest) -> Bool {
     if (old self).can_judge(other) and other.place.extent.is_apart_from((old found).place.extent) {
       @can_judge(other)
     }
-  }
-
-  if erasing.is_half_freed(found, @arena.memory.bytes) {
-    @arena.erase(found.place.extent)
-    proof directory.change_misses_entries(
-      @directory,
-      old @arena,
-      @arena,
-      @last_serial,
-      found.place.extent,
-    )
-    return false
   }
 
   Found { serial, place, condition, .. } = take found
@@ -327,6 +310,7 @@ fn Recovered.judge_other_copy(edit self, found: Found, is_twin: Bool) {
   proved require @is_valid() and @can_judge(found)
   claim @is_valid() and @last_serial == old @last_serial and identical(@period, old @period)
   claim @directory.has_only_gained_spares(old @directory)
+  claim found.condition is :intact(_) or identical(@directory, old @directory)
   claim accounts_for(@directory, old @directory, @arena, old @arena, found.place.extent)
   claim @arena.only_loses(old @arena)
   claim @arena.has_erased(found.place.extent) or is_allowed(found, @directory)

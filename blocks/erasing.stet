@@ -16,7 +16,7 @@ import ../format
 import ../memory { Address, Extent, Memory, only_changed }
 import ../scan
 import ./layout {
-  Found, Place, commit_offset, header_checksum_offset, header_size, resembles_mark, serial_offset,
+  Place, commit_offset, header_checksum_offset, header_size, resembles_mark, serial_offset,
   slot_size,
 }
 
@@ -116,12 +116,8 @@ pub fn erase_note(edit memory: Memory, room: Extent) {
   zero(edit memory, room.start + serial_offset + 4, room.start + slot_size)
 }
 
-// Whether a reset came while this copy was being erased, after its twin had been. It can't be an
-// unsealed one, since the copy that's erased last is always sealed.
-pub fn is_half_freed(found: Found, bytes: [u8]) -> Bool {
-  found.condition is :damaged(_, :bad_header | :bad_contents)
-    and found.place.twin() is some(twin)
-    and bytes.le64(twin.extent.start + serial_offset) == freed_serial
+pub fn has_note(bytes: [u8], room: Extent) -> Bool {
+  bytes.le64(room.start + serial_offset) == freed_serial
 }
 
 // Makes a few bytes zeros, unless they are already. Going backward never leaves the like of a mark.
