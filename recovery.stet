@@ -3,18 +3,18 @@
 part proofs/recovery
 
 import ./arena { Arena }
+import ./blocks/layout { Found, Label, Place, Serial, Tag }
+import ./blocks/reading
+import ./blocks/scarring
 import ./directory { Directory, Entry }
 import ./format
-import ./blocks/layout { Found, Label, Place, Serial, Tag }
-import ./blocks/scarring
 import ./memory { Extent, Memory }
 import ./newest { Newest }
 import ./period { DamagedBlock, Period }
 import ./scan
 import ./standing { sort_for_judging, standing_of }
-import ./survey
+import ./survey { Survey }
 import ./survival
-import ./blocks/reading
 
 pub data Recovered { arena: Arena, directory: Directory, period: Period, last_serial: Serial }
 
@@ -34,8 +34,23 @@ pub fn recover(take memory: Memory) -> Recovered {
   claim result.directory.can_all_survive(old memory.bytes)
   claim result.directory.keeps_survivors(old memory.bytes, u64.max_value())
 
-  spec (given, bytes) = (memory, memory.bytes)
+  spec given = memory
   var seen = survey.survey(memory.bytes)
+  var state = Recovered.start(memory, seen)
+  sort_for_judging(edit seen.blocks, state.arena.memory.bytes)
+  twins = state.judge_all(take seen.blocks, proof_only(given))
+  spec judged = state
+  state.settle_twins(twins)
+  proof repairs_change_no_verdict(judged, state, given.bytes)
+  state
+}
+
+// Deals with the damage that isn't a block's to report: bad headers, and twins that are missing.
+fn Recovered.start(take memory: Memory, seen: Survey) -> Recovered {
+  proved require is_survey_of(seen, memory.bytes)
+  claim result.is_ready_to_judge(seen.blocks, old memory)
+
+  spec given = memory
   scar_headers(edit memory, seen.bad_headers)
   var state = Recovered {
     arena: Arena.with_gaps(memory, seen.gaps),
@@ -48,7 +63,7 @@ pub fn recover(take memory: Memory) -> Recovered {
   prove scan.only_loses(given, scarred.memory)
     and every found in seen.blocks { state.can_judge(found) }
   prove every found in seen.blocks { found.place.extent.is_aligned() } by {
-    scan.steps_are_apart(bytes, found.place.extent)
+    scan.steps_are_apart(given.bytes, found.place.extent)
   }
 
   note_bad_headers(edit state.arena, edit state.period, seen.bad_headers, seen.blocks)
@@ -56,98 +71,6 @@ pub fn recover(take memory: Memory) -> Recovered {
   spec noted = state.arena
   scar_missing_twins(edit state.arena, seen.blocks)
   proof scan.losses_add_up(given, noted.memory, state.arena.memory)
-  prove every found in seen.blocks {
-    state.can_judge(found)
-      and found.place.extent.of(state.arena.memory.bytes) == found.place.extent.of(bytes)
-  }
-
-  sort_for_judging(edit seen.blocks, state.arena.memory.bytes)
-  newest = Newest.among(seen.blocks)
-  spec blocks = seen.blocks
-  prove survey.blocks_are_apart(blocks)
-  prove survey.are_all_the_blocks(blocks, bytes, bytes.size)
-  proof accounting_starts(state.directory, state.arena, given, blocks)
-  var twins = List<(Serial, Place)>()  // Where each block's best copy says that its other one is.
-  for i, found in take seen.blocks {
-    invariant state.is_valid() and (i > 0 or state.directory.entries.is_empty())
-    invariant has_only_newest(state.directory, newest)
-    invariant every j in i..blocks.size { state.can_judge(blocks[j]) }
-    invariant i == 0 or state.last_serial == blocks[i - 1].serial
-    invariant every j in i..blocks.size {
-      blocks[j].place.extent.of(state.arena.memory.bytes) == blocks[j].place.extent.of(bytes)
-    }
-
-    // So far it has kept just the right blocks, and erased each copy that's left over.
-    invariant state.directory.can_all_survive(bytes)
-      and state.directory.keeps_survivors(bytes, last_judged(blocks, i))
-      and has_no_leftovers(state.arena.memory, state.directory, bytes, blocks, i)
-
-    invariant state.directory.has_same_bytes(bytes, state.arena.memory.bytes)
-    invariant scan.only_loses(given, state.arena.memory) and state.period.repairs.is_empty()
-    invariant every _, entry in state.directory.entries { not entry.is_held }
-    invariant state.period.progress.is_empty()
-    invariant has_accounted_for(state.directory, state.arena, bytes, blocks, i)
-    invariant are_twins(twins, state.directory, last_judged(blocks, i))
-
-    spec (before, was, earlier) = (state.arena, state.directory, twins)
-
-    is_first = i == 0 or found.serial > state.last_serial
-    state.last_serial = found.serial
-    if not is_first or not standing_of(found, state.arena.memory.bytes).counts {
-      state.judge_other_copy(found, is_twin: twins.last() == (found.serial, found.place))
-      proof if is_first {
-        judges_rightly(bytes, blocks, newest, i, was, state.directory)
-      }
-
-      proof if is_first {
-        judging_keeps_twins(earlier, twins, was, state.directory, bytes, blocks, newest, i)
-      }
-
-      proof directory.spares_change_no_verdict(was, state.directory, bytes, last_judged(blocks, i))
-      proof spares_keep_bytes(
-        was, state.directory, bytes, before.memory.bytes, state.arena.memory.bytes,
-      )
-      proof spares_keep_newest(was, state.directory, newest)
-      proof spares_keep_twins(twins, was, state.directory, last_judged(blocks, i))
-    } else {
-      (serial, place) = (found.serial, found.place)
-      remains = state.judge(found, newest)
-      if remains and place.twin() is some(twin) { twins.push((serial, twin)) }
-      proof bytes_stay_the_same(
-        was,
-        state.directory,
-        bytes,
-        before.memory.bytes,
-        state.arena.memory.bytes,
-        blocks[i],
-        newest,
-      )
-      proof judges_rightly(bytes, blocks, newest, i, was, state.directory)
-      proof judging_keeps_twins(earlier, twins, was, state.directory, bytes, blocks, newest, i)
-    }
-
-    proof scan.losses_add_up(given, before.memory, state.arena.memory)
-    proof accounting_goes_on(was, state.directory, before, state.arena, bytes, blocks, i)
-    proof leftovers_stay_gone(before, state.arena, was, state.directory, bytes, blocks, i)
-  }
-
-  proof no_rival_is_left(
-    state.arena.memory, bytes, blocks, newest, state.directory, state.last_serial,
-  )
-  proof no_stray_is_left(state.directory, state.arena, bytes, blocks)
-  proof none_is_left(bytes, blocks, newest, state.directory)
-  spec judged = state
-  prove every pair in twins { is_twin_of(pair.0, pair.1, state.directory) }
-  state.settle_twins(twins)
-  proof directory.spares_change_no_verdict(
-    judged.directory,
-    state.directory,
-    bytes,
-    u64.max_value(),
-  )
-  proof spares_keep_bytes(
-    judged.directory, state.directory, bytes, judged.arena.memory.bytes, state.arena.memory.bytes,
-  )
   state
 }
 
@@ -236,38 +159,58 @@ fn scar_headers(edit memory: Memory, slots: [Extent]) {
   }
 }
 
+// Keeps, wrecks or erases each copy. Returns where each block that's left says that its twin is.
+fn Recovered.judge_all(
+  edit self,
+  take blocks: List<Found>,
+  given: ProofOnly<Memory>,
+) -> List<(Serial, Place)> {
+  proved require @is_ready_to_judge(blocks, given) and is_in_order(blocks)
+  proved require survey.are_all_the_blocks(blocks, given.bytes, given.bytes.size)
+  proved require survey.blocks_are_apart(blocks)
+  claim @has_judged_all(given) and every pair in result { is_twin_of(pair.0, pair.1, @directory) }
+
+  newest = Newest.among(blocks)
+  var twins = List<(Serial, Place)>()
+  proof judging_starts(self, given, blocks, newest)
+  for i, found in take blocks {
+    invariant @has_judged_first(i, old blocks, given, newest, twins)
+
+    spec (before, earlier) = (self, twins)
+    (serial, place) = (found.serial, found.place)
+    is_best = i == 0 or serial > @last_serial
+    @last_serial = serial
+    if is_best and standing_of(found, @arena.memory.bytes).counts {
+      remains = @judge(found, newest)
+      if remains and place.twin() is some(twin) { twins.push((serial, twin)) }
+    } else {
+      @judge_other_copy(found, is_twin: twins.last() == (serial, place))
+    }
+
+    proof judging_goes_on(before, self, i, old blocks, given, newest, earlier, twins)
+  }
+
+  proof judging_ends(self, old blocks, given, newest, twins)
+  twins
+}
+
 // Judges a block by its best copy. Returns whether that's still in the memory, either to be claimed
 // or as a wreck.
 fn Recovered.judge(edit self, take found: Found, newest: Newest) -> Bool {
   proved require @is_valid() and @can_judge(found) and has_only_newest(@directory, newest)
   proved require found.serial == @last_serial and @directory.mentions_none_after(found.serial - 1)
-  claim @is_valid() and @last_serial == old @last_serial and has_only_newest(@directory, newest)
-  claim has_judged(@directory, old @directory, old found, newest)
+  claim @is_valid() and @last_serial == old @last_serial
   claim accounts_for(@directory, old @directory, @arena, old @arena, (old found).place.extent)
-  claim identical(@period.repairs, old @period.repairs)
-  claim identical(@period.progress, old @period.progress)
+  claim @has_only_changed((old found).place.extent, old self)
+  claim @can_still_judge_others((old found).place.extent, old self)
+  claim has_judged(@directory, old @directory, old found, newest)
+    and has_only_newest(@directory, newest)
 
   // A block that only a newer one kept out is gone from the memory.
   claim if (old found).condition is :intact(tag)
       and (old @directory).has_older((old found).serial, tag.depends_on)
       and not @directory.entries.has((old found).serial) {
     @arena.has_erased((old found).place.extent)
-  }
-
-  claim @arena.only_loses(old @arena)
-  claim @directory.has_same_bytes(old @arena.memory.bytes, @arena.memory.bytes)
-  claim every other: Extent {
-    if other.is_apart_from((old found).place.extent) { @arena.still_protects(old @arena, other) }
-  }
-
-  claim every serial, entry in @directory.entries {
-    if entry.is_held { (old @directory).is_held(serial) }
-  }
-
-  claim every other: Found {
-    if (old self).can_judge(other) and other.place.extent.is_apart_from((old found).place.extent) {
-      @can_judge(other)
-    }
   }
 
   Found { serial, place, condition, .. } = take found
@@ -309,21 +252,12 @@ fn Recovered.judge(edit self, take found: Found, newest: Newest) -> Bool {
 fn Recovered.judge_other_copy(edit self, found: Found, is_twin: Bool) {
   proved require @is_valid() and @can_judge(found)
   claim @is_valid() and @last_serial == old @last_serial and identical(@period, old @period)
+  claim accounts_for(@directory, old @directory, @arena, old @arena, found.place.extent)
+  claim @has_only_changed(found.place.extent, old self)
+  claim @can_still_judge_others(found.place.extent, old self)
   claim @directory.has_only_gained_spares(old @directory)
   claim found.condition is :intact(_) or identical(@directory, old @directory)
-  claim accounts_for(@directory, old @directory, @arena, old @arena, found.place.extent)
-  claim @arena.only_loses(old @arena)
   claim @arena.has_erased(found.place.extent) or is_allowed(found, @directory)
-  claim @directory.has_same_bytes(old @arena.memory.bytes, @arena.memory.bytes)
-  claim every other: Extent {
-    if other.is_apart_from(found.place.extent) { @arena.still_protects(old @arena, other) }
-  }
-
-  claim every other: Found {
-    if (old self).can_judge(other) and other.place.extent.is_apart_from(found.place.extent) {
-      @can_judge(other)
-    }
-  }
 
   if is_twin and found.condition is :intact(tag) {
     if @directory.entries.get(found.serial) is some(entry) {
@@ -386,6 +320,26 @@ fn Recovered.settle_twin(edit self, serial: Serial, twin: Place) {
   @directory.add_spare(serial)
   proof repair_is_safe(reserved, @directory, @arena, serial, twin)
   @period.note_repair(serial)
+}
+
+// The memory has lost at most what was in the extent, and no block has been repaired or claimed.
+spec fn Recovered.has_only_changed(self, extent: Extent, before: Recovered) -> Bool {
+  identical(@period.repairs, before.period.repairs)
+    and identical(@period.progress, before.period.progress)
+    and @arena.only_loses(before.arena)
+    and @directory.has_same_bytes(before.arena.memory.bytes, @arena.memory.bytes)
+    and (every other: Extent {
+      if other.is_apart_from(extent) { @arena.still_protects(before.arena, other) }
+    })
+    and every serial, entry in @directory.entries {
+      if entry.is_held { before.directory.is_held(serial) }
+    }
+}
+
+spec fn Recovered.can_still_judge_others(self, extent: Extent, before: Recovered) -> Bool {
+  every other: Found {
+    if before.can_judge(other) and other.place.extent.is_apart_from(extent) { @can_judge(other) }
+  }
 }
 
 // Every block has been judged, and none has been claimed.

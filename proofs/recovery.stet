@@ -1,5 +1,157 @@
 part of recovery
 
+spec fn is_survey_of(seen: Survey, bytes: [u8]) -> Bool {
+  seen.fits_before(bytes.size)
+    and seen.has_no_overlaps()
+    and survey.are_all_the_blocks(seen.blocks, bytes, bytes.size)
+    and survey.are_the_bad_headers(seen.bad_headers, bytes, bytes.size)
+    and every gap in seen.gaps { gap.is_aligned() }
+}
+
+// Since the memory was given, blocks have only been lost, and none has been repaired or claimed.
+spec fn Recovered.has_only_lost(self, given: Memory) -> Bool {
+  @is_valid()
+    and scan.only_loses(given, @arena.memory)
+    and @directory.has_same_bytes(given.bytes, @arena.memory.bytes)
+    and @period.repairs.is_empty()
+    and @period.progress.is_empty()
+    and every _, entry in @directory.entries { not entry.is_held }
+}
+
+spec fn Recovered.has_left_alone(self, found: Found, given: Memory) -> Bool {
+  @can_judge(found)
+    and found.place.extent.of(@arena.memory.bytes) == found.place.extent.of(given.bytes)
+}
+
+spec fn Recovered.is_ready_to_judge(self, blocks: [Found], given: Memory) -> Bool {
+  @has_only_lost(given)
+    and @directory.entries.is_empty()
+    and every found in blocks { @has_left_alone(found, given) }
+}
+
+// So far it has kept just the right blocks, and erased each copy that's left over.
+spec fn Recovered.has_judged_first(
+  self,
+  count: Int,
+  blocks: [Found],
+  given: Memory,
+  newest: Newest,
+  twins: [(Serial, Place)],
+) -> Bool {
+  last = last_judged(blocks, count)
+  0 <= count <= blocks.size
+    and is_docket(blocks, given.bytes, newest)
+    and @has_only_lost(given)
+    and (if count == 0 { @directory.entries.is_empty() } else { @last_serial == last })
+    and (every j in count..blocks.size { @has_left_alone(blocks[j], given) })
+    and has_only_newest(@directory, newest)
+    and @directory.can_all_survive(given.bytes)
+    and @directory.keeps_survivors(given.bytes, last)
+    and has_no_leftovers(@arena.memory, @directory, given.bytes, blocks, count)
+    and has_accounted_for(@directory, @arena, given.bytes, blocks, count)
+    and are_twins(twins, @directory, last)
+}
+
+spec fn Recovered.has_judged_all(self, given: Memory) -> Bool {
+  @is_settled()
+    and @has_only_lost(given)
+    and @directory.can_all_survive(given.bytes)
+    and @directory.keeps_survivors(given.bytes, u64.max_value())
+}
+
+proof fn judging_starts(state: Recovered, given: Memory, blocks: [Found], newest: Newest) {
+  require state.is_ready_to_judge(blocks, given), is_docket(blocks, given.bytes, newest)
+  claim state.has_judged_first(0, blocks, given, newest, [])
+
+  accounting_starts(state.directory, state.arena, given, blocks)
+}
+
+proof fn judging_goes_on(
+  before: Recovered,
+  after: Recovered,
+  i: Int,
+  blocks: [Found],
+  given: Memory,
+  newest: Newest,
+  earlier: [(Serial, Place)],
+  twins: [(Serial, Place)],
+) {
+  require i < blocks.size, before.has_judged_first(i, blocks, given, newest, earlier)
+
+  spec found = blocks[i]
+  spec last = last_judged(blocks, i)
+  spec was = before.directory
+  spec now = after.directory
+
+  require after.is_valid(), after.last_serial == found.serial
+  require accounts_for(now, was, after.arena, before.arena, found.place.extent)
+  require after.has_only_changed(found.place.extent, before)
+  require after.can_still_judge_others(found.place.extent, before)
+  require if found.serial > last {
+    has_judged(now, was, found, newest)
+      and has_only_newest(now, newest)
+      and (twins == earlier
+        or (found.place.twin() is some(twin) and twins == earlier + [(found.serial, twin)]))
+  } else {
+    now.has_only_gained_spares(was)
+      and (after.arena.has_erased(found.place.extent) or is_allowed(found, now))
+      and twins == earlier
+  }
+
+  claim after.has_judged_first(i + 1, blocks, given, newest, twins)
+
+  spec bytes = given.bytes
+  if found.serial > last {
+    bytes_stay_the_same(
+      was, now, bytes, before.arena.memory.bytes, after.arena.memory.bytes, found, newest,
+    )
+    judges_rightly(bytes, blocks, newest, i, was, now)
+    judging_keeps_twins(earlier, twins, was, now, bytes, blocks, newest, i)
+  } else {
+    prove found.serial == last
+    directory.spares_change_no_verdict(was, now, bytes, last)
+    spares_keep_bytes(was, now, bytes, before.arena.memory.bytes, after.arena.memory.bytes)
+    spares_keep_newest(was, now, newest)
+    spares_keep_twins(twins, was, now, last)
+  }
+
+  scan.losses_add_up(given, before.arena.memory, after.arena.memory)
+  accounting_goes_on(was, now, before.arena, after.arena, bytes, blocks, i)
+  leftovers_stay_gone(before.arena, after.arena, was, now, bytes, blocks, i)
+  prove every j in i + 1..blocks.size { blocks[j].place.extent.is_apart_from(found.place.extent) }
+}
+
+proof fn judging_ends(
+  state: Recovered,
+  blocks: [Found],
+  given: Memory,
+  newest: Newest,
+  twins: [(Serial, Place)],
+) {
+  require state.has_judged_first(blocks.size, blocks, given, newest, twins)
+  claim state.has_judged_all(given)
+  claim every pair in twins { is_twin_of(pair.0, pair.1, state.directory) }
+
+  spec kept = state.directory
+  no_rival_is_left(state.arena.memory, given.bytes, blocks, newest, kept, state.last_serial)
+  no_stray_is_left(kept, state.arena, given.bytes, blocks)
+  none_is_left(given.bytes, blocks, newest, kept)
+}
+
+proof fn repairs_change_no_verdict(judged: Recovered, repaired: Recovered, bytes: [u8]) {
+  spec was = judged.directory
+  spec now = repaired.directory
+
+  require repaired.has_only_repaired(judged), was.has_same_bytes(bytes, judged.arena.memory.bytes)
+  require was.can_all_survive(bytes), was.keeps_survivors(bytes, u64.max_value())
+
+  claim now.can_all_survive(bytes) and now.keeps_survivors(bytes, u64.max_value())
+  claim now.has_same_bytes(bytes, repaired.arena.memory.bytes)
+
+  directory.spares_change_no_verdict(was, now, bytes, u64.max_value())
+  spares_keep_bytes(was, now, bytes, judged.arena.memory.bytes, repaired.arena.memory.bytes)
+}
+
 // These are all the blocks in the bytes, in the order in which they're judged.
 spec fn is_docket(blocks: [Found], bytes: [u8], newest: Newest) -> Bool {
   opaque
