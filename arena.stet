@@ -2,17 +2,17 @@
 
 part proofs/arena
 
-import ./format
-import ./blocks/layout { Damage, Generation, Label, Place, Role, Serial, Tag, slot_size }
-import ./blocks/scarring
 import ./blocks/erasing
+import ./blocks/layout { Damage, Generation, Label, Place, Role, Serial, Tag, slot_size }
+import ./blocks/reading
+import ./blocks/scarring
 import ./blocks/writing
+import ./format
 import ./memory { Address, Extent, Memory, are_apart }
-import ./wreck_index { WreckIndex }
 import ./scan
 import ./space { Space }
 import ./survival
-import ./blocks/reading
+import ./wreck_index { WreckIndex }
 
 pub type Arena {
   pub memory: Memory,

@@ -3,8 +3,8 @@
 part proofs/directory
 
 import ./arena { Arena }
-import ./format
 import ./blocks/layout { Label, Place, Serial, Tag }
+import ./format
 import ./memory { Extent, Memory }
 import ./scan
 import ./survival

@@ -1,10 +1,10 @@
 // The one pass over memory that a restart makes.
 
 import ./blocks/layout { Found, slot_size }
-import ./memory { Address, Extent, are_apart }
-import ./format
-import ./scan
 import ./blocks/reading
+import ./format
+import ./memory { Address, Extent, are_apart }
+import ./scan
 
 // Each slot of the memory is in just one of these lists, which are in order of address.
 pub data Survey {

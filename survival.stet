@@ -5,8 +5,8 @@
 // - It has the same serial number, and so is another copy of the block. Of the intact copies, the
 //   *best* is the one that survives.
 
-import ./format { edition_of, has_label, is_intact, recency_of, serial_of }
 import ./blocks/layout { Edition, Label, Place, Serial, Tag }
+import ./format { edition_of, has_label, is_intact, recency_of, serial_of }
 import ./memory { Extent }
 import ./scan { is_found }
 

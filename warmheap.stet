@@ -9,10 +9,10 @@ part resets, proofs/warmheap
 
 import sorted
 import ./arena { Arena }
-import ./directory { Directory, Entry }
-import ./format
 import ./blocks/layout { Place, Serial, Tag }
 import ./blocks/writing
+import ./directory { Directory, Entry }
+import ./format
 import ./memory { Extent }
 import ./period { Period }
 import ./recovery { Recovered }

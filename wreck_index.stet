@@ -1,11 +1,11 @@
 // Finds wrecks by their labels. Only a conversion needs that, so they aren't read until there's
 // one.
 
-import ./format
 import ./blocks/layout { Label }
+import ./blocks/reading
+import ./format
 import ./memory { Extent }
 import ./scan
-import ./blocks/reading
 
 pub type WreckIndex {
   by_label: Map<Label?, List<Extent>>,  // Those whose names can't be read are under none.
