@@ -34,6 +34,8 @@ pub inline fn sort_for_judging(edit copies: List<Found>, bytes: [u8]) {
   copies.sort_by(found => {
     standing = standing_of(found, bytes)
     recency = if standing is :intact { found.recency() } else { 0 }
-    (found.serial, Int(standing), -recency, found.place.extent.start)
+
+    // The narrow types keep the key small, and so the sort quick.
+    (found.serial, u8(Int(standing)), -recency, u32(found.place.extent.start))
   })
 }
