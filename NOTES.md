@@ -9,7 +9,7 @@ These hold within README.md's limits. Where a block has a spare, both copies cou
 1. I only get a block back if it has the name and version that I asked for, and just the contents that I last sealed. They're never half written, and never ones that a finished update replaced. With a spare, I do get them back after any damage to one copy, or a reset at any byte of an update or a repair. If damage and a reset together lose both copies, I get nothing.
 2. I never get a block back without every block that it depends on.
 3. A block that I sealed is there after a reset, whatever happens to other blocks, unless it or something that it depends on was lost to damage, freed or left unclaimed.
-4. A reset at any byte of a replace leaves my block wholly as it was or wholly as I asked, in its contents, its version and its spare. I never get a mixture, or both, and the blocks that depend on it come back with either. A block that was already lost to a write without its seal stays lost, unless the new contents made it. With a spare, a reset during a seal also gives the old contents or the new.
+4. A reset at any byte of a replace leaves my block wholly as it was or wholly as I asked, in its contents, its version and its spare. I never get a mixture, or both, and the blocks that depend on it come back with either. That doesn't save old contents that were already lost to a write without its seal. With a spare, a reset during a seal also gives the old contents or the new.
 5. Once a seal or a replace has finished, or a recovery has handed back the old contents or the new, that choice stands, whichever copy is damaged later.
 6. Nobody's allocation or write touches a block that I hold or can still claim.
 7. Whatever is in the memory, recovery gets through it in one pass, without crashing. A reset at any moment of it loses nothing that it would have kept.
@@ -31,7 +31,6 @@ These hold within README.md's limits. Where a block has a spare, both copies cou
 - A seal vouches for all of a block's contents as they are then. Sealing a block that hasn't been written to does nothing.
 - A reset during `allocate` leaves nothing, or a block that's reported as unsealed. With a spare, it may also leave the whole block.
 - A reset during `free` leaves a block with a spare whole, as it was last sealed, or leaves nothing to claim or report.
-- If a reset cuts a `replace` short and both copies are sound, the new one wins if the old one is a legacy one.
 
 **The report**
 - A block that wasn't claimed is reported as outdated if the last request for its name was for another version. Otherwise it's orphaned if one of its dependencies wasn't kept, and else unclaimed. One whose dependency was already lost at the restart is always orphaned.
@@ -45,7 +44,7 @@ These hold within README.md's limits. Where a block has a spare, both copies cou
 - A conversion erases each lost block that was allocated after the converted one, and has its new name and version, since that could take its place at the next reset. That includes one whose name can't be read, if it has that version and a name of that length. The open period still reports it, but a second reset doesn't, and its room is freed with the other lost blocks'.
 
 **Spares**
-- `recover` repairs each block that can be claimed, in its bad copy's own room. An orphan isn't repaired. A block is only listed as repaired if it's then claimed.
+- An orphan isn't repaired, and a block is only listed as repaired if it's then claimed.
 - Undoing an unsealed write counts as a repair, and so does finishing a copy that a reset cut short. A repair that was finished before a second reset isn't listed again.
-- If both copies are sound but differ, the one that was sealed later wins. That's told by a count of 32 bits, which starts over.
+- The count of seals, which tells the later of two sound copies, has 32 bits and starts over.
 - If neither copy is sound, the block is reported once, at the address of a copy whose name can be read, or else of one whose header can. It keeps the room of both until damaged blocks are freed. If neither header can be read, nothing says that they were one block, so each is reported.
