@@ -90,6 +90,7 @@ pub fn WarmHeap.recover(take memory: Memory) -> WarmHeap {
   claim result.is_recovering() and every _, entry in result.directory.entries { not entry.is_held }
 
   Recovered { arena, directory, period: opened, last_serial } = recovery.recover(memory)
+  proof only_twins_are_repaired(directory, opened, old memory.bytes)
   WarmHeap { arena, directory, period: opened, last_serial }
 }
 

@@ -1,5 +1,16 @@
 part of warmheap
 
+proof fn only_twins_are_repaired(kept: Directory, opened: Period, bytes: [u8]) {
+  require kept.can_all_survive(bytes), every serial in opened.repairs { kept.has_twin(serial) }
+  claim if scan.has_no_twins(bytes) { opened.repairs.is_empty() }
+
+  // The pass found each block that was kept, with the role that its entry gives.
+  prove every _, entry in kept.entries {
+    scan.is_found(bytes, entry.place.extent)
+      and format.role_of(entry.place.extent.of(bytes)) == entry.place.role
+  }
+}
+
 proof fn new_block_is_stored(entry: Entry, serial: Serial, stored: Arena, contents: [u8]) {
   require entry.is_held, stored.protects(entry.room())
   require stored.has_sealed(entry.place, serial, entry.tag, contents)
