@@ -312,11 +312,9 @@ pub fn Arena.erase_ousting_wrecks(edit self, serial: Serial, label: Label) {
 
   @wreck_index.catch_up(@wrecks, @memory.bytes)
   suspects = @wreck_index.of(label)
-  prove every wreck in suspects { @wrecks.has(wreck) }
 
   for i, wreck in suspects {
     invariant @is_valid() and every extent: Extent { @still_protects(old self, extent) }
-    invariant @only_loses(old self)
     invariant every other in @wrecks {
       if @finds_ousting(other, serial, label) {
         any j in i..suspects.size { suspects[j] == other }

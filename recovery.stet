@@ -62,11 +62,10 @@ fn Recovered.start(take memory: Memory, seen: Survey) -> Recovered {
   spec scarred = state.arena
   prove scan.only_loses(given, scarred.memory)
     and every found in seen.blocks { state.can_judge(found) }
-  prove every found in seen.blocks { found.place.extent.is_aligned() } by {
-    scan.steps_are_apart(given.bytes, found.place.extent)
-  }
 
   note_bad_headers(edit state.arena, edit state.period, seen.bad_headers, seen.blocks)
+
+  // Each step only loses blocks, and so together they do too.
   proof scan.losses_add_up(given, scarred.memory, state.arena.memory)
   spec noted = state.arena
   scar_missing_twins(edit state.arena, seen.blocks)
@@ -83,12 +82,10 @@ fn note_bad_headers(edit stored: Arena, edit opened: Period, slots: [Extent], bl
   }
 
   for i, slot in slots {
-    invariant stored.is_valid() and stored.only_loses(old stored)
     invariant every other: Extent {
       if other.is_apart_from_all(slots[..i]) { stored.still_protects(old stored, other) }
     }
 
-    prove slot.is_apart_from_all(slots[..i])
     spec before = stored.memory
     if is_in_a_twin(slot, blocks) {
       stored.erase(slot)
@@ -172,7 +169,6 @@ fn Recovered.judge_all(
 
   newest = Newest.among(blocks)
   var twins = List<(Serial, Place)>()
-  proof judging_starts(self, given, blocks, newest)
   for i, found in take blocks {
     invariant @has_judged_first(i, old blocks, given, newest, twins)
 

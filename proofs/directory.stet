@@ -410,7 +410,6 @@ pub proof fn stays_safe(was: Directory, before: [u8], now: Directory, after: [u8
   decreases serial
 
   spec entry = now.entries[serial]
-  prove entry.room().of(after) == entry.room().of(before) and entry.can_survive_in(before, serial)
   if survival.can_survive(before, serial, entry.place, entry.tag) {
     // The copy has the same bytes, so losing other blocks can't have hurt it.
     memory.same_part(before, after, entry.room(), entry.place.extent)
@@ -418,6 +417,8 @@ pub proof fn stays_safe(was: Directory, before: [u8], now: Directory, after: [u8
   } else if entry.spare() is some(spare) {
     // If it was the spare that could survive, the same reasoning goes for that.
     memory.same_part(before, after, entry.room(), spare.extent)
+
+    // It has the same bytes too, so it isn't hurt either.
     survival.losing_others_does_no_harm(before, after, serial, spare, entry.tag)
   }
 

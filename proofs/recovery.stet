@@ -59,13 +59,6 @@ spec fn Recovered.has_judged_all(self, given: Memory) -> Bool {
     and @directory.keeps_survivors(given.bytes, u64.max_value())
 }
 
-proof fn judging_starts(state: Recovered, given: Memory, blocks: [Found], newest: Newest) {
-  require state.is_ready_to_judge(blocks, given), is_docket(blocks, given.bytes, newest)
-  claim state.has_judged_first(0, blocks, given, newest, [])
-
-  accounting_starts(state.directory, state.arena, given, blocks)
-}
-
 proof fn judging_goes_on(
   before: Recovered,
   after: Recovered,
@@ -112,13 +105,11 @@ proof fn judging_goes_on(
     directory.spares_change_no_verdict(was, now, bytes, last)
     spares_keep_bytes(was, now, bytes, before.arena.memory.bytes, after.arena.memory.bytes)
     spares_keep_newest(was, now, newest)
-    spares_keep_twins(twins, was, now, last)
   }
 
   scan.losses_add_up(given, before.arena.memory, after.arena.memory)
   accounting_goes_on(was, now, before.arena, after.arena, bytes, blocks, i)
   leftovers_stay_gone(before.arena, after.arena, was, now, bytes, blocks, i)
-  prove every j in i + 1..blocks.size { blocks[j].place.extent.is_apart_from(found.place.extent) }
 }
 
 proof fn judging_ends(
@@ -134,7 +125,6 @@ proof fn judging_ends(
 
   spec kept = state.directory
   no_rival_is_left(state.arena.memory, given.bytes, blocks, newest, kept, state.last_serial)
-  no_stray_is_left(kept, state.arena, given.bytes, blocks)
   none_is_left(given.bytes, blocks, newest, kept)
 }
 
@@ -149,7 +139,6 @@ proof fn repairs_change_no_verdict(judged: Recovered, repaired: Recovered, bytes
   claim now.has_same_bytes(bytes, repaired.arena.memory.bytes)
 
   directory.spares_change_no_verdict(was, now, bytes, u64.max_value())
-  spares_keep_bytes(was, now, bytes, judged.arena.memory.bytes, repaired.arena.memory.bytes)
 }
 
 // These are all the blocks in the bytes, in the order in which they're judged.
@@ -418,11 +407,6 @@ spec fn has_accounted_for(
   }
 }
 
-proof fn accounting_starts(kept: Directory, stored: Arena, given: Memory, blocks: [Found]) {
-  require scan.only_loses(given, stored.memory)
-  claim has_accounted_for(kept, stored, given.bytes, blocks, 0)
-}
-
 proof fn accounting_goes_on(
   was: Directory,
   now: Directory,
@@ -435,12 +419,6 @@ proof fn accounting_goes_on(
   require 0 <= i < blocks.size, has_accounted_for(was, before, bytes, blocks, i)
   require accounts_for(now, was, after, before, blocks[i].place.extent)
   claim has_accounted_for(now, after, bytes, blocks, i + 1)
-}
-
-proof fn no_stray_is_left(kept: Directory, stored: Arena, bytes: [u8], blocks: [Found]) {
-  require survey.are_all_the_blocks(blocks, bytes, bytes.size)
-  require has_accounted_for(kept, stored, bytes, blocks, blocks.size)
-  claim kept.has_no_strays(stored)
 }
 
 proof fn bytes_stay_the_same(
@@ -478,11 +456,6 @@ spec fn are_twins(twins: [(Serial, Place)], kept: Directory, last: Int) -> Bool 
   opaque
 
   every pair in twins { pair.0 <= last and is_twin_of(pair.0, pair.1, kept) }
-}
-
-proof fn spares_keep_twins(twins: [(Serial, Place)], was: Directory, now: Directory, last: Int) {
-  require are_twins(twins, was, last), now.has_only_gained_spares(was)
-  claim are_twins(twins, now, last)
 }
 
 proof fn judging_keeps_twins(
